@@ -1,0 +1,112 @@
+// What the family holds, and how it wants the risk to be shared.
+import csv
+import ./input { BadInput }
+import ./money { Cash, Money, PerUnit, Price, max_money }
+
+// Targets are relative, so they can be percentages, fractions or plain ratios. The range keeps the
+// solver's arithmetic far from overflow.
+pub type Target = F64 where it == 0.0 or 1e-6 <= it <= 1e9
+
+pub type Quantity = Int where it >= 0
+pub type Lot = Int where it >= 1
+
+pub data Holding {
+  name: Text,
+  quantity: Quantity,
+  price: Price,
+  lot: Lot,
+  target: Target?,  // Only a locked holding goes without one.
+  is_locked: Bool,
+}
+
+pub data Portfolio { holdings: List<Holding>, cash: Cash }
+
+pub fn Holding.value(self) -> Money { money.value(@quantity, @price) }
+
+// Returns what each holding is worth, for the arithmetic of risk.
+pub fn Portfolio.values(self) -> List<F64> { @holdings.map(holding => F64(holding.value())) }
+
+pub fn Portfolio.total_value(self) -> Money { @holdings.sum(holding => holding.value()) + @cash }
+
+// The cells are read as text, so that each mistake gets a message of its own. Every column is
+// required, since a misspelled "locked" would otherwise unlock everything.
+data Row { name: Text, quantity: Text, price: Text, lot: Text, target: Text, locked: Text }
+
+Row is csv.Csv
+
+pub fn parse(text: Str, cash: Cash) -> Portfolio {
+  var holdings = List<Holding>(), names = Set<Text>(), room: Money = max_money - cash
+  for (line, row) in read_rows(text) {
+    holding = parse_holding(row, line)
+    if names.has(holding.name) { fail input.at_line(line, "{holding.name} is listed twice") }
+    if not is_worth_at_most(holding.lot, holding.price, max_money) {
+      fail input.at_line(line, "one lot is worth more than ten trillion")
+    }
+
+    if not is_worth_at_most(holding.quantity, holding.price, room) {
+      fail input.at_line(line, "the portfolio is worth more than ten trillion")
+    }
+
+    room -= holding.value()
+    names.add(holding.name)
+    holdings.push(holding)
+  }
+
+  if not holdings.any(holding => (holding.target else 0.0) > 0.0) {
+    fail BadInput { message: "no holding has a target above 0" }
+  }
+
+  Portfolio { holdings, cash }
+}
+
+fn is_worth_at_most(quantity: Int, price: Price, limit: Money) -> Bool {
+  money.checked_value(quantity, price) is some(value) and value <= limit
+}
+
+// Returns each row with its line number.
+fn read_rows(text: Str) -> List<(Int, Row)> {
+  var rows = List<(Int, Row)>()
+  {
+    var reader = csv.named_reader(text, ',')
+    reader.rename_columns(name => name.trim().lower_ascii())
+    while reader.next() {
+      rows.push((reader.line, reader.decode<Row>(csv.RecordOptions { trim_cells: true })))
+    }
+  } catch e {
+    fail BadInput { message: "{e}" }
+  }
+
+  rows
+}
+
+fn parse_holding(row: Row, line: Int) -> Holding {
+  if row.name.is_empty() or row.name.char_list().any(c => c.is_unsafe_to_print()) {
+    fail input.at_line(line, "the name is blank, or has a control character")
+  }
+
+  quantity = parse_quantity(row.quantity)
+    else fail input.at_line(line, "the quantity must be a whole number, 0 or more")
+  price = parse_price(row.price)
+    else fail input.at_line(line, "the price must be from 0.0001 to a billion, with up to 6 places")
+  lot = parse_lot(row.lot) else fail input.at_line(line, "the lot must be a whole number above 0")
+  is_locked = parse_locked(row.locked.lower_ascii())
+    else fail input.at_line(line, "locked must be yes, no or blank")
+
+  target = parse_target(row.target)
+  if target is none and not (is_locked and row.target.is_empty()) {
+    fail input.at_line(line, "the target must be 0, or a number from 0.000001 to a billion")
+  }
+
+  Holding { name: row.name, quantity, price, lot, target, is_locked }
+}
+
+fn parse_quantity(cell: Str) -> Quantity? { Quantity.of(try cell.to_int()) }
+fn parse_price(cell: Str) -> Price? { Price.of(try PerUnit.read(cell)) }
+fn parse_lot(cell: Str) -> Lot? { Lot.of(try cell.to_int()) }
+fn parse_target(cell: Str) -> Target? { Target.of(try cell.to_float()) }
+
+table parse_locked(cell: Str) -> Bool? {
+  "yes"      => true
+  "no" or "" => false
+  else       => none
+}

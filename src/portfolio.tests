@@ -1,0 +1,60 @@
+const header = "name,quantity,price,lot,target,locked\n"
+
+fn problem(text: Str) -> Text {
+  _ = parse(text, 0) catch e { return e.message }
+  "no problem"
+}
+
+test "reads holdings, with columns in any order" {
+  portfolio = parse(
+    """
+      Locked, Name ,price,quantity,lot,target,broker
+      no,"Bonds, short", 99.125 ,30,10,2.5,A
+      YES,Firm,7,1000,1,,B
+      """,
+    5.25,
+  )
+
+  expect portfolio.holdings == [
+    Holding {
+      name: "Bonds, short",
+      quantity: 30,
+      price: 99.125,
+      lot: 10,
+      target: 2.5,
+      is_locked: false,
+    },
+    Holding { name: "Firm", quantity: 1000, price: 7, lot: 1, target: none, is_locked: true },
+  ]
+  expect portfolio.values() == [2973.75, 7000.0]
+  expect portfolio.total_value() == 9979.00
+}
+
+test "a bad cell is refused with its line" {
+  (row, start) = each(
+    (",1,1,1,1,", "the name is blank"),
+    ("B\u{1b},1,1,1,1,", "the name is blank, or has a control character"),
+    ("A,1,1,1,1,", "A is listed twice"),
+    ("B,-1,1,1,1,", "the quantity"),
+    ("B,1.5,1,1,1,", "the quantity"),
+    ("B,1,0,1,1,", "the price"),
+    ("B,1,1.0000001,1,1,", "the price"),
+    ("B,1,1,0,1,", "the lot"),
+    ("B,1,1,1,,no", "the target"),
+    ("B,1,1,1,-1,", "the target"),
+    ("B,1,1,1,x,yes", "the target"),
+    ("B,1,1,1,1,maybe", "locked must be"),
+    ("B,1,1,9223372036854775807,1,", "one lot is worth more"),
+    ("B,10000000000000,1,1,1,", "the portfolio is worth more"),
+  )
+  expect problem("{header}A,1,1,1,1,\n{row}\n").starts_with("line 3: {start}")
+}
+
+test "a file without a locked column is refused" {
+  expect problem("name,quantity,price,lot,target,lock\nA,1,1,1,1,yes\n").contains("locked")
+}
+
+test "some holding has to want risk" {
+  rows = each("", "A,1,1,1,0,\nB,1,1,1,,yes\n")
+  expect problem("{header}{rows}") == "no holding has a target above 0"
+}
