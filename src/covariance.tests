@@ -1,0 +1,78 @@
+import ./cholesky
+import ./samples
+
+// The textbook formulas, a pair of holdings at a time.
+fn plain_covariance(periods: [Period]) -> List<List<F64>> {
+  n = periods[0].returns.size
+  t = F64(periods.size)
+  means = List.filled_by(n, i => periods.map(p => p.returns[i]).sum() / t)
+  deviations = List.filled_by(n, i => {
+    (periods.map(p => (p.returns[i] - means[i]).powi(2)).sum() / (t - 1.0)).sqrt()
+  })
+
+  var correlations = List.filled(n, List.filled(n, 1.0)), pairs = List<F64>(), noise = 0.0
+  for i in 0..n {
+    for j in 0..n {
+      if i == j { continue }
+      products = periods.map(p => {
+        (p.returns[i] - means[i]) / deviations[i] * (p.returns[j] - means[j]) / deviations[j]
+      })
+
+      mean = products.sum() / t
+      correlations[i][j] = products.sum() / (t - 1.0)
+      pairs.push(correlations[i][j])
+      noise += products.map(w => (w - mean).powi(2)).sum() * t / (t - 1.0).powi(3)
+    }
+  }
+
+  common = (pairs.sum() / F64(pairs.size)).clamp(0.0, 0.99)
+  shrinkage = (noise / pairs.map(r => (r - common).powi(2)).sum()).clamp(1.0 / t, 1.0)
+  List.filled_by(n, i => List.filled_by(n, j => {
+    shrunk = if i == j { 1.0 } else { shrinkage * common + (1.0 - shrinkage) * correlations[i][j] }
+    shrunk * deviations[i] * deviations[j]
+  }))
+}
+
+test "the estimate matches the textbook formulas" (seed: u8) {
+  (size, length) = each((2, 3), (3, 40), (11, 6), (11, 40))
+  periods = samples.market(seed, size, length)
+  covariance = estimate(periods)
+  plain = plain_covariance(periods)
+  for a in 0..size {
+    for b in 0..size { expect (covariance.at(a, b) - plain[a][b]).abs() < 1e-13 }
+  }
+}
+
+fn is_positive_definite(covariance: Covariance) -> Bool {
+  cholesky.factor(covariance.correlations, covariance.volatilities.map(_ => -1e-6)) is not none
+}
+
+test "no mix looks riskless, even with more holdings than periods" (seed: u8) {
+  expect is_positive_definite(estimate(samples.market(seed, 20, each(3, 4, 10))))
+}
+
+test "nor with holdings that copy or mirror each other" {
+  sign = each(1.0, -1.0)
+  rows: List<List<F64>> = [0.1, -0.1, 0.1, -0.1].map(r => [r, r, sign * r])
+  expect is_positive_definite(estimate(samples.periods_of(rows)))
+}
+
+test "a shorter history is shrunk further" {
+  periods = samples.market(1, 12, 400)
+  expect estimate(periods[..10]).shrinkage > 0.2
+  expect estimate(periods).shrinkage < 0.05
+}
+
+test "a holding whose return never varies has no risk, and changes nothing else" {
+  periods = samples.market(2, 4, 30)
+  with_deposit = estimate(samples.periods_of(periods.map(period => period.returns + [0.0003])))
+  without = estimate(periods)
+  for a in 0..4 {
+    expect with_deposit.at(a, 4) == 0.0
+    for b in 0..4 {
+      expect (with_deposit.at(a, b) - without.at(a, b)).abs() < 1e-15
+    }
+  }
+
+  expect with_deposit.at(4, 4) == 0.0
+}

@@ -1,0 +1,87 @@
+// The holdings' past returns.
+import csv
+import time { Date }
+import ./input { BadInput }
+
+// A return of -1 is a total loss. The upper limit keeps sums of squares far from overflow.
+const max_return = 1e6
+
+// Fewer returns than this say nothing about how two holdings move together.
+pub const min_returns = 3
+
+// The returns of the period that ends on `date`, one for each holding, in the portfolio's order.
+pub data Period { date: Date, returns: List<F64> }
+
+// Reads a table with a row for each date and a column for each holding, and returns its periods,
+// oldest first. Columns that aren't in `names` are ignored.
+pub fn parse(text: Str, names: [Str]) -> List<Period> {
+  var periods = List<Period>()
+  {
+    var reader = csv.named_reader(text, ',')
+    columns = find_columns(reader.names, names)
+    while reader.next() { periods.push(parse_period(reader.row, reader.line, columns)) }
+  } catch csv.ParseError(e) {
+    fail input.at_line(e.line, "{e.kind.message()}")
+  }
+
+  periods.sort_by(period => period.date)
+  for at in 1..periods.size {
+    if periods[at - 1].date == periods[at].date {
+      fail BadInput { message: "{periods[at].date} is listed twice" }
+    }
+  }
+
+  if periods.size < min_returns {
+    fail BadInput { message: "at least {min_returns} rows of returns are needed" }
+  }
+
+  periods
+}
+
+data Column { name: Text, position: Size }
+
+// The first column holds the date, whatever it's called.
+fn find_columns(header: [Text], names: [Str]) -> List<Column> {
+  var positions = Map<Text, Size>(), repeated = Set<Text>()
+  for position in 1..header.size {
+    name = header[position].trim()
+    if positions.has(name) { repeated.add(name) }
+    positions[name] = position
+  }
+
+  names.map(name => {
+    position = positions.get(name) else fail BadInput { message: "there's no column for {name}" }
+    if repeated.has(name) {
+      fail BadInput { message: "there are two columns for {name}" }
+    }
+
+    Column { name, position }
+  })
+}
+
+fn parse_period(cells: [Text], line: Int, columns: [Column]) -> Period {
+  date = Date.parse(cells[0].trim())
+    else fail input.at_line(line, "the first cell must be a date such as 2026-03-31")
+  returns = columns.map(column => {
+    parse_return(cells[column.position].trim()) else fail bad_return(line, column.name)
+  })
+
+  Period { date, returns }
+}
+
+fn parse_return(cell: Str) -> F64? {
+  number = try cell.to_float()
+  if -1.0 <= number <= max_return { number } else { none }
+}
+
+fn bad_return(line: Int, name: Str) -> BadInput {
+  input.at_line(line, "{name} needs a return from -1 to a million, such as 0.012 for 1.2%")
+}
+
+// Works out from the dates whether the returns are daily, monthly or anything else.
+pub fn periods_per_year(periods: [Period]) -> F64 {
+  require periods.size >= 2
+
+  days = time.days_between(periods[0].date, periods[periods.size - 1].date)
+  F64(periods.size - 1) * 365.25 / F64(days)
+}

@@ -1,0 +1,43 @@
+const valid = "date,A,B\n2026-01-31,0.1,0.2\n2026-02-28,0,0\n2026-03-31,-1,1e-2\n"
+
+fn problem(text: Str) -> Text {
+  _ = parse(text, ["A", "B"]) catch e { return e.message }
+  "no problem"
+}
+
+test "periods come oldest first, with returns in the portfolio's order" {
+  periods = parse(
+    "\u{feff}Day, B ,Other,\"A, Inc\"\r\n2026-03-31,5,x,6\r\n\r\n2026-01-31, 1 ,,2\r\n2026-02-28,3,,\"4\"",
+    ["A, Inc", "B"],
+  )
+
+  expect periods.map(period => "{period.date}") == ["2026-01-31", "2026-02-28", "2026-03-31"]
+  expect periods.map(period => period.returns) == [[2.0, 1.0], [4.0, 3.0], [6.0, 5.0]]
+}
+
+test "a bad row is refused" {
+  (row, start) = each(
+    ("2026-04-31,0,0", "line 5: the first cell must be a date"),
+    ("2026-04-30,0,-1.5", "line 5: B needs a return"),
+    ("2026-04-30,1%,0", "line 5: A needs a return"),
+    ("2026-04-30,nan,0", "line 5: A needs a return"),
+    ("2026-04-30,1e300,0", "line 5: A needs a return"),
+    ("2026-04-30,0", "line 5: "),
+    ("2026-04-30,0,0,0", "line 5: "),
+    ("2026-04-30,0,\"0", "line 5: "),
+    ("2026-01-31,0,0", "2026-01-31 is listed twice"),
+  )
+  expect problem("{valid}{row}\n").starts_with(start)
+}
+
+test problem {
+  ""                           => "there's no column for A"
+  "A,B\n"                      => "there's no column for A"
+  "date,A,B, B\n"              => "there are two columns for B"
+  "date,A,B\n2026-01-31,0,0\n" => "at least 3 rows of returns are needed"
+  valid                        => "no problem"
+}
+
+test "month ends come about twelve times a year" {
+  expect (periods_per_year(parse(valid, ["A"])) - 12.0).abs() < 0.5
+}
