@@ -1,7 +1,10 @@
 // Made-up markets for the tests.
 import random
 import time { Date }
+import ./covariance { Covariance }
 import ./history { Period }
+import ./matrix { Matrix }
+import ./portfolio { Holding, Target }
 
 pub fn day(number: Int) -> Date {
   Date.of(2020, 1, 1)?.plus_days(number) else panic("tests stay near 2020")
@@ -23,4 +26,27 @@ pub fn market(seed: Int, holdings: Size, length: Size) -> List<Period> {
     (first, second) = (rng.normal(), rng.normal())
     kinds.map(((scale, a, b)) => max(scale * (a * first + b * second + 0.5 * rng.normal()), -1.0))
   }))
+}
+
+// A covariance that's given exactly, with the same correlation for every pair.
+pub fn uniform(volatilities: [F64], correlation: F64) -> Covariance {
+  Covariance {
+    volatilities: copy volatilities,
+    correlations: Matrix.filled_by(volatilities.size, (a, b) => if a == b {
+      1.0
+    } else {
+      correlation
+    }),
+    shrinkage: 0.0,
+    common_correlation: 0.0,
+  }
+}
+
+// A holding that trades in single units worth 1 each.
+pub fn free(quantity: Int, target: F64) -> Holding {
+  Holding { name: "X", quantity, price: 1, lot: 1, target, is_locked: false }
+}
+
+pub fn locked(quantity: Int, target: Target?) -> Holding {
+  Holding { ..free(quantity, 0.0), target, is_locked: true }
 }

@@ -1,0 +1,69 @@
+// A portfolio's total risk, each holding's part in it, and how far that is from the targets.
+import math
+import ./covariance { Covariance }
+import ./portfolio { Holding }
+
+// Risk is the standard deviation of one period's gain, in money. The contributions add up to
+// `total`, and a hedge's is negative.
+pub data Risk { total: F64, contributions: List<F64> }
+
+pub fn measure(covariance: Covariance, values: [F64]) -> Risk {
+  with_portfolio = covariance.times(values)
+  from_variances(List.filled_by(values.size, i => values[i] * with_portfolio[i]))
+}
+
+// Takes the covariance of each holding's gain with the whole portfolio's.
+pub fn from_variances(parts: [F64]) -> Risk {
+  variance = math.sum(parts)
+  if variance <= 0.0 {
+    return Risk { total: 0.0, contributions: List.filled(parts.size, 0.0) }
+  }
+
+  total = variance.sqrt()
+  Risk { total, contributions: parts.map(part => part / total) }
+}
+
+// Returns a holding's share of the total risk, or none if there's no risk to share.
+pub fn Risk.share(self, holding: Size) -> F64? {
+  if @total > 0.0 { @contributions[holding] / @total } else { none }
+}
+
+// The shares of risk that are wanted, which add up to 1. A holding with none is left out of the
+// balance: it carries what it carries, and the others divide the rest.
+pub data Targets { shares: List<F64?> }
+
+// A holding with no risk can't be given a share of it, so it's left out.
+pub fn Targets.of(holdings: [Holding], covariance: Covariance) -> Targets {
+  var wanted = List<F64?>()
+  for i, holding in holdings {
+    wanted.push(if covariance.volatilities[i] > 0.0 { holding.target } else { none })
+  }
+
+  total = wanted.map(target => target else 0.0).sum()
+  Targets { shares: wanted.map(target => if total > 0.0 { (try target) / total } else { none }) }
+}
+
+// Returns the risk that's carried by the holdings that have a target.
+pub fn Targets.shared_risk(self, risk: Risk) -> F64 {
+  var shared = 0.0
+  for i, share in @shares {
+    if share is not none { shared += risk.contributions[i] }
+  }
+
+  shared
+}
+
+// Returns the root of the summed squares of the gaps between shares and targets, so one large gap
+// counts for more than many small ones. It's infinite if there's no risk to share, so that selling
+// everything never looks balanced.
+pub fn Targets.distance(self, risk: Risk) -> F64 {
+  shared = @shared_risk(risk)
+  if shared == 0.0 { return F64.infinity() }
+
+  var squares = 0.0
+  for i, share in @shares {
+    if share is some(wanted) { squares += (risk.contributions[i] / shared - wanted).powi(2) }
+  }
+
+  squares.sqrt()
+}
