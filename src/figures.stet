@@ -1,0 +1,48 @@
+// How the report writes its numbers and tables.
+import unicode { Align }
+import ./money { Money }
+
+pub fn cents(amount: Money) -> Text { amount.text().with_commas() }
+
+// For an estimate, where cents would be false precision.
+pub fn whole(amount: F64) -> Text { fixed(amount, 0).with_commas() }
+
+pub fn percent(fraction: F64?) -> Text {
+  if fraction is some(known) { "{fixed(known * 100.0, 2)}%" } else { "-" }
+}
+
+pub fn points(distance: F64) -> Text {
+  if distance.is_finite() { "{fixed(distance * 100.0, 2)} points" } else { "-" }
+}
+
+// Returns none if the total is 0.
+pub fn ratio(part: F64, total: F64) -> F64? {
+  if total == 0.0 { none } else { part / total }
+}
+
+// Never writes a negative zero.
+pub fn fixed(number: F64, places: Int) -> Text {
+  require 0 <= places <= 10
+
+  text = number.to_fixed(places)
+  if text.trim_chars(ascii_set("-0.")).is_empty() { text.trim_prefix("-") } else { text }
+}
+
+// The first `word_columns` columns are aligned left, and the numbers after them right.
+pub fn grid(rows: [List<Text>], word_columns: Size = 1) -> Text {
+  alignments =
+    List.filled_by(rows[0].size, at => if at < word_columns { Align.left } else { :right })
+  unicode.format_table(rows, alignments)
+}
+
+pub fn section(title: Str, body: Str) -> Text { "== {title} ==\n{body}" }
+
+test percent {
+  0.12346   => "12.35%"
+  -0.01     => "-1.00%"
+  -0.000001 => "0.00%"
+  none      => "-"
+}
+
+expect cents(-1234567.5) == "-1,234,567.50"
+expect points(F64.infinity()) == "-"
