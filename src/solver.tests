@@ -1,0 +1,84 @@
+import random
+import ./covariance
+import ./samples
+
+fn uniform_problem(volatilities: [F64], correlation: F64, shares: [F64], fixed: [F64]) -> Problem {
+  Problem {
+    correlations: samples.uniform(volatilities, correlation).correlations,
+    volatilities: copy volatilities,
+    shares: copy shares,
+    fixed: copy fixed,
+    budget: 700.0,
+  }
+}
+
+fn expect_values(solution: Solution, expected: [F64]) {
+  for i, value in expected { expect (solution.values[i] - value).abs() < 1e-3 }
+}
+
+test "equal shares at one correlation go by the inverse of volatility" {
+  correlation = each(0.0, 0.9, -0.45)
+  solution = solve(uniform_problem([0.1, 0.2, 0.4], correlation, [1.0; 3], [0.0; 3]))
+  expect solution.is_exact
+  expect_values(solution, [400.0, 200.0, 100.0])
+}
+
+test "unrelated holdings go by the square roots of their shares" {
+  expect_values(solve(uniform_problem([0.1, 0.1], 0.0, [0.36, 0.64], [0.0; 2])), [300.0, 400.0])
+}
+
+test "a budget that's too small to outweigh a hedge all goes to the hedge" {
+  solution = solve(uniform_problem([0.1, 0.1], 0.0, [0.5, 0.5], [-500.0, 500.0]))
+  expect not solution.is_exact
+  expect_values(solution, [700.0, 0.0])
+}
+
+// The last holding of the market is fixed, and the shares span `decades` powers of ten.
+fn market_problem(seed: u16, size: Size, length: Size, fixed_value: F64, decades: F64) -> Problem {
+  var rng = random.new(seed)
+  market = covariance.estimate(samples.market(seed, size + 1, length))
+  exposure = fixed_value * market.volatilities[size]
+  Problem {
+    correlations: Matrix.filled_by(size, (a, b) => market.correlations.at(a, b)),
+    volatilities: market.volatilities[..size],
+    shares: List.filled_by(size, _ => F64(10).pow(-decades * rng.float())),
+    fixed: List.filled_by(size, i => market.correlations.at(i, size) * exposure),
+    budget: 1000.0,
+  }
+}
+
+fn variance_parts(problem: Problem, values: [F64]) -> List<F64> {
+  List.filled_by(values.size, a => {
+    var marginal = problem.fixed[a]
+    for b, value in values {
+      marginal += problem.correlations.at(a, b) * problem.volatilities[b] * value
+    }
+
+    values[a] * problem.volatilities[a] * marginal
+  })
+}
+
+fn expect_solved(problem: Problem) {
+  solution = solve(problem)
+  expect solution.values.all(value => value > 0.0)
+  expect (solution.values.sum() - 1000.0).abs() < 1e-9
+
+  parts = variance_parts(problem, solution.values)
+  if solution.is_exact {
+    for i, part in parts {
+      expect (part / parts.sum() - problem.shares[i] / problem.shares.sum()).abs() < 1e-6
+    }
+  } else {
+    // The only excuse is that the budget, all together, lowers the risk of what's fixed.
+    expect parts.sum() < 0.0
+  }
+}
+
+test "the solution uses the budget, and divides risk as asked" (seed: u16) {
+  (size, length) = each((1, 5), (3, 200), (12, 4), (12, 60))
+  expect_solved(market_problem(seed, size, length, each(0.0, 300.0, 1e5), each(1.0, 15.0)))
+}
+
+test "a budget that only just outweighs a hedge" {
+  expect_solved(market_problem(7763, 12, 60, 300.0, 1.0))
+}
