@@ -5,7 +5,7 @@ import system
 import ./covariance
 import ./history { Period }
 import ./input { BadInput }
-import ./money { Cash }
+import ./money { Amount }
 import ./portfolio { Portfolio }
 import ./report
 
@@ -13,14 +13,14 @@ import ./report
 data Options {
   holdings: cli.File,  // a CSV file with the columns name, quantity, price, lot, target and locked
   returns: cli.File,  // a CSV file with a column of dates, and a column of returns for each holding
-  cash: Cash = 0,  // cash that's free to invest
+  cash: Amount = 0,  // cash that's free to invest
 }
 
 Options is cli.Cli {
   holdings as "HOLDINGS", returns as "RETURNS", cash as "--cash AMOUNT"
 }
 
-fn read_portfolio(file: cli.File, cash: Cash) -> Portfolio {
+fn read_portfolio(file: cli.File, cash: Amount) -> Portfolio {
   text = io.read_text(file.path()) catch e { fail BadInput { message: "{e.unquoted()}" } }
   portfolio.parse(text, cash) catch e { fail in_file(file, e) }
 }

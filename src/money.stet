@@ -5,7 +5,10 @@ pub type Money = Decimal(2)
 // Ten trillion. Amounts up to this add up without overflow, and are exact as floats of cents.
 pub const max_money: Money = 10_000_000_000_000
 
-pub type Cash = Money where 0 <= it <= max_money, "must be from 0 to ten trillion"
+// An amount that the user gives.
+pub type Amount = Money where 0 <= it <= max_money, "must be from 0 to ten trillion"
+
+pub type Cash = Money where it >= 0
 
 pub type PerUnit = Decimal(6)
 pub type Price = PerUnit where 0.0001 <= it <= 1_000_000_000

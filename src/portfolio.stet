@@ -1,7 +1,7 @@
 // What the family holds, and how it wants the risk to be shared.
 import csv
 import ./input { BadInput }
-import ./money { Cash, Money, PerUnit, Price, max_money }
+import ./money { Amount, Cash, Money, PerUnit, Price, max_money }
 
 // Targets are relative, so they can be percentages, fractions or plain ratios. The range keeps the
 // solver's arithmetic far from overflow.
@@ -34,7 +34,7 @@ data Row { name: Text, quantity: Text, price: Text, lot: Text, target: Text, loc
 
 Row is csv.Csv
 
-pub fn parse(text: Str, cash: Cash) -> Portfolio {
+pub fn parse(text: Str, cash: Amount) -> Portfolio {
   var holdings = List<Holding>(), names = Set<Text>(), room: Money = max_money - cash
   for (line, row) in read_rows(text) {
     holding = parse_holding(row, line)
