@@ -3,7 +3,7 @@
 import ./money { Amount, Cash, Money, Price }
 import ./portfolio { Holding, Portfolio }
 
-type Percent = Decimal(4)
+pub type Percent = Decimal(4)
 
 // With this limit, and the smallest trade that rounding allows, a sale always covers its own fee.
 pub type FeePercent = Percent where 0 <= it <= 50, "must be from 0 to 50"
