@@ -1,0 +1,109 @@
+import ./money { Amount, Money }
+import ./portfolio { Holding }
+import ./samples { free, locked, uniform }
+import ./matrix
+
+// Returns the quantities after the proposed trades.
+fn outcome(take holdings: List<Holding>, covariance: Covariance, cash: Amount = 0) -> List<Int>? {
+  list = try choose(Portfolio { holdings, cash }, covariance, Terms {}).trades
+  list.after().holdings.map(holding => Int(holding.quantity))
+}
+
+test "the calmer holding gets more of the money" {
+  expect outcome([free(450, 1.0), free(450, 1.0)], uniform([0.2, 0.1], 0.3)) == [300, 600]
+}
+
+test "cash alone is invested" {
+  expect outcome([free(0, 1.0), free(0, 1.0)], uniform([0.2, 0.1], 0.3), 900) == [300, 600]
+}
+
+test "a balanced portfolio is left alone, and so is an empty one" {
+  (first, second) = each((300, 600), (0, 0))
+  expect outcome([free(first, 1.0), free(second, 1.0)], uniform([0.2, 0.1], 0.3)) is none
+}
+
+test "nothing is proposed if a whole lot would overshoot" {
+  holdings = [free(560, 1.0), free(440, 1.0)]
+  covariance = uniform([0.1, 0.1], 0.0)
+  expect outcome(holdings.map(one => Holding { ..one, lot: 60 }), covariance) == [500, 500]
+  expect outcome(holdings.map(one => Holding { ..one, lot: 120 }), covariance) is none
+  expect outcome(holdings.map(one => Holding { ..one, lot: 121 }), covariance) is none
+}
+
+test "a target of 0 sells the holding, and one with no risk is left alone" {
+  holdings: List<Holding> = [free(100, 0.0), free(100, 1.0), free(100, 1.0)]
+  expect outcome(holdings, uniform([0.1, 0.1, 0.0], 0.2)) == [0, 200, 100]
+}
+
+test "the others lean away from what moves with a locked holding" {
+  var covariance = uniform([0.1, 0.1, 0.1], 0.0)
+  covariance.correlations = matrix.Matrix.filled_by(3, (a, b) => {
+    if a == b { 1.0 } else if a + b == 1 { 0.5 } else { 0.0 }
+  })
+
+  // 100 × (100 + 0.5 × 600) = 200 × 200
+  expect outcome([locked(600, none), free(150, 1.0), free(150, 1.0)], covariance) == [600, 100, 200]
+}
+
+test "balancing the others isn't proposed if it takes a locked holding further from its target" {
+  covariance = uniform([0.2, 0.2, 0.02], 0.0)
+  others = [free(500, 1.0), free(500, 1.0)]
+  expect outcome([locked(800, 1.0)] + others, covariance) is none
+  expect outcome([locked(800, none)] + others, covariance) == [800, 91, 909]
+}
+
+// The distance from the targets, from its definition in the README.
+fn plain_distance(holdings: [Holding], covariance: Covariance) -> F64 {
+  var parts = List<F64>(), targets = List<F64>()
+  for a, holding in holdings {
+    target = holding.target else continue
+    var part = 0.0
+    for b, other in holdings {
+      part += F64(holding.value()) * F64(other.value()) * covariance.at(a, b)
+    }
+
+    parts.push(part)
+    targets.push(target)
+  }
+
+  if parts.sum() == 0.0 { return F64.infinity() }
+  gaps = List.filled_by(parts.size, i => parts[i] / parts.sum() - targets[i] / targets.sum())
+  gaps.map(gap => gap * gap).sum().sqrt()
+}
+
+type Kind = free | locked | locked_without_target
+data Drawn { quantity: u16, price_cents: u16, lot: u8, target: u8, kind: Kind }
+type SomeDrawn = List<Drawn> where 1 <= it.size <= 10
+
+test "whatever is proposed does no harm" (
+  drawn: SomeDrawn,
+  seed: u8,
+  cash: u32,
+  fee: u8,
+  basis_points: u8,
+) {
+  holdings = drawn.map(one => Holding {
+    name: "X",
+    quantity: one.quantity,
+    price: money.PerUnit.units((Int(one.price_cents) + 1) * 10_000),
+    lot: Int(one.lot) + 1,
+    target: if one.kind is :locked_without_target { none } else { F64(one.target) },
+    is_locked: one.kind is not :free,
+  })
+
+  held = Portfolio { holdings, cash: Money.units(cash) }
+  covariance = covariance.estimate(samples.market(seed, holdings.size, 20))
+  fees = Fees { fixed: Money(fee), percent: trades.Percent.units(Int(basis_points) * 100) }
+  list = choose(held, covariance, Terms { fees }).trades else return
+
+  after = list.after()
+  expect plain_distance(after.holdings, covariance) < plain_distance(holdings, covariance)
+  expect after.holdings.any(holding => holding.quantity > 0)
+
+  // With prices in whole cents, the fees are all that we lose.
+  expect after.total_value() == held.total_value() - list.total_fees()
+  for i, holding in holdings {
+    change = after.holdings[i].quantity - holding.quantity
+    expect change % holding.lot == 0 and (change == 0 or not holding.is_locked)
+  }
+}
