@@ -1,8 +1,15 @@
 // How the report writes its numbers and tables.
 import unicode { Align }
-import ./money { Money }
+import ./money { Money, Price }
 
 pub fn cents(amount: Money) -> Text { amount.text().with_commas() }
+
+// Has two places, and any more that aren't zero.
+pub fn price(amount: Price) -> Text {
+  var text = amount.text().with_commas()
+  for _ in 2..6 { text = text.trim_suffix("0") }
+  text
+}
 
 // For an estimate, where cents would be false precision.
 pub fn whole(amount: F64) -> Text { fixed(amount, 0).with_commas() }
@@ -42,6 +49,12 @@ test percent {
   -0.01     => "-1.00%"
   -0.000001 => "0.00%"
   none      => "-"
+}
+
+test price {
+  1200    => "1,200.00"
+  0.5     => "0.50"
+  55.3275 => "55.3275"
 }
 
 expect cents(-1234567.5) == "-1,234,567.50"

@@ -7,17 +7,32 @@ import ./history { Period }
 import ./input { BadInput }
 import ./money { Amount }
 import ./portfolio { Portfolio }
+import ./proposal
 import ./report
+import ./rounding { Terms }
+import ./trades { FeePercent, Fees }
 
-// Shows where a portfolio's risk comes from.
+// Shows where a portfolio's risk comes from, and proposes trades toward your targets for it.
 data Options {
   holdings: cli.File,  // a CSV file with the columns name, quantity, price, lot, target and locked
-  returns: cli.File,  // a CSV file with a column of dates, and a column of returns for each holding
+  returns: cli.File,  // a CSV file with a column of dates, and one of returns for each holding
   cash: Amount = 0,  // cash that's free to invest
+  fee: Amount = 0,  // the fixed fee for each trade
+  fee_percent: FeePercent = 0,  // a further fee, as a percentage of each trade
+  min_trade: Amount = 0,  // skip trades below this, as well as those below 20 fixed fees
 }
 
 Options is cli.Cli {
-  holdings as "HOLDINGS", returns as "RETURNS", cash as "--cash AMOUNT"
+  holdings as "HOLDINGS",
+  returns as "RETURNS",
+  cash as "--cash AMOUNT",
+  fee as "--fee AMOUNT",
+  fee_percent as "--fee-percent PERCENT",
+  min_trade as "--min-trade AMOUNT"
+}
+
+fn Options.terms(self) -> Terms {
+  Terms { fees: Fees { fixed: @fee, percent: @fee_percent }, min_trade: @min_trade }
 }
 
 fn read_portfolio(file: cli.File, cash: Amount) -> Portfolio {
@@ -39,11 +54,19 @@ fn run(options: Options) -> Text {
   held = read_portfolio(options.holdings, options.cash)
   periods = read_history(options.returns, held)
   estimate = covariance.estimate(periods)
+  proposed = proposal.choose(held, estimate, options.terms())
   per_year = history.periods_per_year(periods)
-  [
+  var sections: List<Text> = [
     report.estimate(held, periods, estimate),
     report.contributions("Risk now", held, estimate, per_year),
-  ].join("\n")
+    report.proposed_trades(proposed, held, options.terms()),
+  ]
+
+  if proposed.trades is some(list) {
+    sections.push(report.contributions("Risk after the trades", list.after(), estimate, per_year))
+  }
+
+  sections.join("\n")
 }
 
 fn main() -> u8 {

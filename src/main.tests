@@ -35,7 +35,7 @@ fn small_report(holdings: Str, options: Str = "") -> Text {
 
 test "the example's report is the one that's shown with it" with scenarios {
   with_tool(() => {
-    expect run_command("holdings returns --cash 25000")
+    expect run_command("holdings returns --cash 25000 --fee 9.95 --fee-percent 0.05")
       == CommandResult { stdout: example_report.utf8_lossy() }
   })
 }
@@ -48,6 +48,32 @@ test "twice the volatility carries four times the risk" with scenarios {
     )
     expect shown.contains("\nC 500.00 20.00% 0 0.00% -\n")
     expect shown.contains("C has returns that never vary")
+  })
+}
+
+test "the trades and the cash are listed to the cent" with scenarios {
+  with_tool(() => {
+    shown =
+      small_report("B,150,10,10,1,\nA,150,10.005,10,1,\n", "--cash 5 --fee 1 --fee-percent 0.1")
+    expect shown.contains("\nSell A 5 50 10.005 500.25 1.50\nBuy B 5 50 10.00 500.00 1.50\n")
+    expect shown.contains(
+      "\nCash before 5.00\n+ Sales 500.25\n- Purchases 500.00\n- Fees 3.00\n= Cash after 2.25\n"
+    )
+  })
+}
+
+test "with no trades that help, the report says so" with scenarios {
+  (holdings, options) = each(
+    ("A,100,10,1,1,\nB,200,10,1,1,\n", ""),
+    ("A,150,10,150,1,\nB,150,10,150,1,\n", ""),
+    ("A,150,10,1,1,\nB,150,10,1,1,\n", "--min-trade 5000"),
+    ("A,150,10,1,1,yes\nB,150,10,1,1,yes\n", "--cash 1000"),
+    ("A,0,10,1,1,\nB,0,10,1,1,\n", ""),
+    ("C,5,10,1,1,\n", "--cash 1000"),
+  )
+  with_tool(() => {
+    shown = small_report(holdings, options)
+    expect shown.contains("== Trades ==\nNone.") and not shown.contains("Risk after")
   })
 }
 

@@ -3,7 +3,10 @@ import ./covariance { Covariance }
 import ./figures { cents, grid, percent, points, ratio, section, whole }
 import ./history { Period }
 import ./portfolio { Portfolio }
+import ./proposal { Proposal }
 import ./risk { Risk, Targets }
+import ./rounding { Terms }
+import ./trades { TradeList }
 
 pub fn estimate(portfolio: Portfolio, periods: [Period], covariance: Covariance) -> Text {
   var body = "{portfolio.holdings.size.with_noun("holding", "holdings")}, and {span(periods)}, "
@@ -69,4 +72,61 @@ pub fn contributions(
 
 fn largest_first(measured: Risk) -> List<Int> {
   List.filled_by(measured.contributions.size, i => i).sorted_by(i => -measured.contributions[i])
+}
+
+pub fn proposed_trades(proposed: Proposal, held: Portfolio, terms: Terms) -> Text {
+  var body = if proposed.trades is some(list) {
+    "{trade_grid(list)}\n{cash_grid(list)}"
+  } else {
+    "None. No trades were found that, in whole lots and after fees, come closer to the targets.\n"
+  }
+
+  if terms.smallest_trade() > 0.01 {
+    body += "Trades worth less than {cents(terms.smallest_trade())} weren't considered.\n"
+  }
+
+  if not proposed.has_exact_goals {
+    body += "No mix was found that meets the targets, even without lots. "
+    body += "That happens when the free money is too little to outweigh a hedge of what's locked.\n"
+  }
+
+  if held.holdings.any(holding => holding.is_locked and holding.target is not none) {
+    body += "A locked holding's target counts toward the balance, and can hold other trades back. "
+    body += "Leave it blank to balance the others around that holding.\n"
+  }
+
+  section("Trades", body)
+}
+
+// Sales come first, since they pay for the purchases.
+fn trade_grid(list: TradeList) -> Text {
+  var sales = List<List<Text>>(), purchases = List<List<Text>>()
+  for i, trade in list.trades {
+    if trade.quantity == 0 { continue }
+
+    holding = list.before.holdings[i]
+    edit rows = if trade.quantity < 0 { sales } else { purchases }
+    rows.push([
+      if trade.quantity < 0 { "Sell" } else { "Buy" },
+      holding.name,
+      (trade.quantity.abs() / holding.lot).with_commas(),
+      trade.quantity.abs().with_commas(),
+      figures.price(holding.price),
+      cents(trade.amount.abs()),
+      cents(trade.fee),
+    ])
+  }
+
+  header: List<List<Text>> = [["Trade", "Holding", "Lots", "Quantity", "Price", "Amount", "Fee"]]
+  grid(header + sales + purchases, word_columns: 2)
+}
+
+fn cash_grid(list: TradeList) -> Text {
+  grid([
+    ["Cash before", cents(list.before.cash)],
+    ["+ Sales", cents(list.sales())],
+    ["- Purchases", cents(list.purchases())],
+    ["- Fees", cents(list.total_fees())],
+    ["= Cash after", cents(list.cash_after)],
+  ])
 }

@@ -3,7 +3,8 @@
 set -eu
 example=$(dirname "$0")/../example
 
-"$PROGRAM" "$example/holdings.csv" "$example/returns.csv" --cash 25000 > out
+"$PROGRAM" "$example/holdings.csv" "$example/returns.csv" \
+  --cash 25000 --fee 9.95 --fee-percent 0.05 > out
 diff "$example/report.txt" out
 
 code=0
