@@ -1,28 +1,28 @@
 date,Family Software,Chip Maker,Cloud Fund,Online Retail,Growth Fund,Bank Shares,Health Fund,Utilities,Long Treasuries,Corporate Bonds,Gold,Energy Fund
-2019-01-31,-0.0708,-0.0234,-0.0137,0.0117,-0.0403,-0.1038,0.0044,0.0187,0.0472,0.0205,-0.0071,-0.0522
-2019-02-28,0.0890,0.1025,0.0882,0.0995,0.1068,0.1395,0.0856,0.0244,-0.0398,0.0040,-0.0689,-0.0009
-2019-03-31,0.0888,-0.0515,-0.0346,-0.0962,-0.0522,-0.0091,-0.0300,-0.0146,-0.0199,-0.0206,0.0164,-0.0356
-2019-04-30,0.0891,0.0375,0.0721,0.0619,0.0813,0.1020,0.0533,0.0203,0.0240,0.0251,0.0618,0.0342
-2019-05-31,0.0578,0.0356,0.0374,0.0351,0.0486,0.0751,0.0433,0.0374,0.0139,0.0141,0.0174,0.0421
-2019-06-30,0.0654,0.0975,0.0745,0.0287,0.0912,0.1549,0.0446,0.0326,-0.0265,-0.0055,0.0469,0.1410
-2019-07-31,0.0488,0.1168,0.0997,0.0682,0.0570,-0.0037,0.0317,0.0234,0.0075,0.0041,0.0399,0.0977
-2019-08-31,-0.0637,-0.1479,-0.1101,-0.0725,-0.0366,0.0668,0.0219,0.0816,0.0309,0.0260,0.0467,0.1211
-2019-09-30,0.0247,0.0841,0.0910,0.0690,0.0781,-0.0150,0.0386,0.0114,0.0219,0.0182,0.0304,0.0409
-2019-10-31,0.0391,-0.0280,-0.0271,-0.0615,-0.0146,0.0181,0.0519,-0.0161,-0.0469,-0.0337,0.0738,0.0778
-2019-11-30,0.0048,-0.0263,-0.0470,-0.1239,-0.0519,-0.0978,-0.0184,-0.0980,-0.0526,-0.0241,0.1235,0.0958
-2019-12-31,-0.0336,-0.0327,-0.0279,-0.0454,-0.0204,-0.0440,0.0328,-0.0065,0.0365,0.0071,-0.0213,-0.1163
-2020-01-31,0.0307,-0.0184,-0.0383,-0.0347,-0.0477,-0.1268,-0.0732,-0.0329,0.0583,0.0217,0.0180,0.0459
-2020-02-29,-0.0381,0.0716,0.0314,0.0824,0.0334,0.0309,0.0341,-0.0317,0.0475,0.0217,-0.0298,-0.0480
-2020-03-31,0.0513,0.0008,0.0762,0.0917,0.0557,0.0171,0.0285,0.0477,0.0324,0.0197,-0.0515,-0.0132
-2020-04-30,0.0490,0.0391,0.0396,0.0043,0.0444,0.1127,0.0446,0.0224,0.0063,0.0121,0.0207,0.0126
-2020-05-31,-0.0140,-0.0084,0.0403,-0.0574,0.0207,-0.0066,-0.0124,-0.0069,-0.0197,-0.0080,-0.0262,-0.0475
-2020-06-30,-0.0058,0.0107,0.0240,0.0742,0.0295,-0.0201,0.0378,-0.0301,-0.0078,0.0004,-0.0752,-0.1059
-2020-07-31,0.0585,0.0038,0.0084,-0.0157,-0.0080,-0.1280,-0.0386,-0.0226,0.0527,0.0324,0.0631,-0.0872
-2020-08-31,-0.0475,-0.1057,-0.0610,-0.0553,-0.0830,-0.0557,-0.0378,-0.0251,-0.0246,-0.0209,0.0476,0.0513
-2020-09-30,-0.0187,0.0431,0.0551,-0.0190,0.0198,-0.0726,-0.0064,-0.0166,0.0187,0.0122,0.0032,0.0380
-2020-10-31,-0.0759,-0.0371,-0.0448,-0.1170,-0.0415,0.0678,0.0320,0.0126,0.0274,0.0111,-0.0538,-0.0531
-2020-11-30,-0.0632,0.0310,-0.0211,-0.0192,-0.0032,-0.0210,-0.0192,0.0189,0.0532,0.0199,0.0025,0.0274
-2020-12-31,0.0341,0.0814,0.0788,0.1108,0.0616,0.0009,0.0225,0.0143,0.0315,0.0246,-0.0477,-0.1030
+2019-01-31,-0.0708,-0.0234,,0.0117,-0.0403,-0.1038,0.0044,0.0187,0.0472,0.0205,-0.0071,-0.0522
+2019-02-28,0.0890,0.1025,,0.0995,0.1068,0.1395,0.0856,0.0244,-0.0398,0.0040,-0.0689,-0.0009
+2019-03-31,0.0888,-0.0515,,-0.0962,-0.0522,-0.0091,-0.0300,-0.0146,-0.0199,-0.0206,0.0164,-0.0356
+2019-04-30,0.0891,0.0375,,0.0619,0.0813,0.1020,0.0533,0.0203,0.0240,0.0251,0.0618,0.0342
+2019-05-31,0.0578,0.0356,,0.0351,0.0486,0.0751,0.0433,0.0374,0.0139,0.0141,0.0174,0.0421
+2019-06-30,0.0654,0.0975,,0.0287,0.0912,0.1549,0.0446,0.0326,-0.0265,-0.0055,0.0469,0.1410
+2019-07-31,0.0488,0.1168,,0.0682,0.0570,-0.0037,0.0317,0.0234,0.0075,0.0041,0.0399,0.0977
+2019-08-31,-0.0637,-0.1479,,-0.0725,-0.0366,0.0668,0.0219,0.0816,0.0309,0.0260,0.0467,0.1211
+2019-09-30,0.0247,0.0841,,0.0690,0.0781,-0.0150,0.0386,0.0114,0.0219,0.0182,0.0304,0.0409
+2019-10-31,0.0391,-0.0280,,-0.0615,-0.0146,0.0181,0.0519,-0.0161,-0.0469,-0.0337,0.0738,0.0778
+2019-11-30,0.0048,-0.0263,,-0.1239,-0.0519,-0.0978,-0.0184,-0.0980,-0.0526,-0.0241,0.1235,0.0958
+2019-12-31,-0.0336,-0.0327,,-0.0454,-0.0204,-0.0440,0.0328,-0.0065,0.0365,0.0071,-0.0213,-0.1163
+2020-01-31,0.0307,-0.0184,,-0.0347,-0.0477,-0.1268,-0.0732,-0.0329,0.0583,0.0217,0.0180,0.0459
+2020-02-29,-0.0381,0.0716,,0.0824,0.0334,0.0309,0.0341,-0.0317,0.0475,0.0217,-0.0298,-0.0480
+2020-03-31,0.0513,0.0008,,0.0917,0.0557,0.0171,0.0285,0.0477,0.0324,0.0197,-0.0515,-0.0132
+2020-04-30,0.0490,0.0391,,0.0043,0.0444,0.1127,0.0446,0.0224,0.0063,0.0121,0.0207,0.0126
+2020-05-31,-0.0140,-0.0084,,-0.0574,0.0207,-0.0066,-0.0124,-0.0069,-0.0197,-0.0080,-0.0262,-0.0475
+2020-06-30,-0.0058,0.0107,,0.0742,0.0295,-0.0201,0.0378,-0.0301,-0.0078,0.0004,-0.0752,-0.1059
+2020-07-31,0.0585,0.0038,,-0.0157,-0.0080,-0.1280,-0.0386,-0.0226,0.0527,0.0324,0.0631,-0.0872
+2020-08-31,-0.0475,-0.1057,,-0.0553,-0.0830,-0.0557,-0.0378,-0.0251,-0.0246,-0.0209,0.0476,0.0513
+2020-09-30,-0.0187,0.0431,,-0.0190,0.0198,-0.0726,-0.0064,-0.0166,0.0187,0.0122,0.0032,0.0380
+2020-10-31,-0.0759,-0.0371,,-0.1170,-0.0415,0.0678,0.0320,0.0126,0.0274,0.0111,-0.0538,-0.0531
+2020-11-30,-0.0632,0.0310,,-0.0192,-0.0032,-0.0210,-0.0192,0.0189,0.0532,0.0199,0.0025,0.0274
+2020-12-31,0.0341,0.0814,,0.1108,0.0616,0.0009,0.0225,0.0143,0.0315,0.0246,-0.0477,-0.1030
 2021-01-31,0.0620,0.0588,0.0255,0.0364,-0.0062,-0.0645,-0.0307,0.0269,0.0476,0.0214,0.0487,0.0624
 2021-02-28,-0.0436,-0.0896,-0.0652,-0.1193,-0.0404,-0.0289,-0.0262,0.0747,0.0364,0.0319,-0.0072,-0.0575
 2021-03-31,0.1050,0.0618,0.0870,0.0520,0.0435,0.0150,0.0186,-0.0090,-0.0023,-0.0065,0.0291,0.0057

@@ -5,10 +5,9 @@
 // toward the average one, as Ledoit and Wolf propose, by the share of their spread that chance
 // would explain (Schäfer and Strimmer's estimate).
 import math
-import parallel
 import ./history { Period, min_returns }
 import ./matrix { Matrix }
-import ./series { Series }
+import ./series
 
 // Shrinking toward a correlation of 1 would leave the matrix singular.
 const max_common_correlation = 0.99
@@ -36,15 +35,14 @@ pub fn Covariance.times(self, values: [F64]) -> List<F64> {
 pub fn estimate(periods: [Period]) -> Covariance {
   require periods.size >= min_returns
 
-  size = periods[0].returns.size
-  all_series = parallel.filled_by(size, holding => Series.of(periods, holding))
+  all_series = series.of_all(periods)
   volatilities = all_series.map(one => one.volatility)
   var moves = List<List<F64>>()
   for one in take all_series { moves.push(take one.moves) }
 
   sample = matrix.cross_products(moves, periods.size)
   (shrinkage, common_correlation) = choose_shrinkage(sample, moves, volatilities)
-  correlations = Matrix.filled_by(size, (a, b) => {
+  correlations = Matrix.filled_by(sample.size, (a, b) => {
     if a == b { return 1.0 }
     if volatilities[a] == 0.0 or volatilities[b] == 0.0 { return 0.0 }
     (1.0 - shrinkage) * sample.at(a, b) + shrinkage * common_correlation

@@ -1,21 +1,23 @@
+import random
 import ./cholesky
 import ./samples
 
 // The textbook formulas, a pair of holdings at a time.
 fn plain_covariance(periods: [Period]) -> List<List<F64>> {
-  n = periods[0].returns.size
+  rows = periods.map(period => period.returns.filter_map(cell => cell))
+  n = rows[0].size
   t = F64(periods.size)
-  means = List.filled_by(n, i => periods.map(p => p.returns[i]).sum() / t)
+  means = List.filled_by(n, i => rows.map(row => row[i]).sum() / t)
   deviations = List.filled_by(n, i => {
-    (periods.map(p => (p.returns[i] - means[i]).powi(2)).sum() / (t - 1.0)).sqrt()
+    (rows.map(row => (row[i] - means[i]).powi(2)).sum() / (t - 1.0)).sqrt()
   })
 
   var correlations = List.filled(n, List.filled(n, 1.0)), pairs = List<F64>(), noise = 0.0
   for i in 0..n {
     for j in 0..n {
       if i == j { continue }
-      products = periods.map(p => {
-        (p.returns[i] - means[i]) / deviations[i] * (p.returns[j] - means[j]) / deviations[j]
+      products = rows.map(row => {
+        (row[i] - means[i]) / deviations[i] * (row[j] - means[j]) / deviations[j]
       })
 
       mean = products.sum() / t
@@ -65,7 +67,8 @@ test "a shorter history is shrunk further" {
 
 test "a holding whose return never varies has no risk, and changes nothing else" {
   periods = samples.market(2, 4, 30)
-  with_deposit = estimate(samples.periods_of(periods.map(period => period.returns + [0.0003])))
+  with_deposit =
+    estimate(periods.map(period => Period { ..period, returns: period.returns + [some(0.0003)] }))
   without = estimate(periods)
   for a in 0..4 {
     expect with_deposit.at(a, 4) == 0.0
@@ -75,4 +78,40 @@ test "a holding whose return never varies has no risk, and changes nothing else"
   }
 
   expect with_deposit.at(4, 4) == 0.0
+}
+
+test "histories may start anywhere, and still no mix looks riskless" (seed: u8, starts: [u8; 9]) {
+  cut = samples.starting_at(samples.market(seed, 9, 12), starts.map(start => Int(start) % 13))
+  expect is_positive_definite(estimate(cut))
+}
+
+test "newer holdings don't look less related than they are" {
+  var rng = random.new(3)
+  periods = samples.periods_of(List.filled_by(1000, _ => {
+    (market, sector) = (rng.normal(), rng.normal())
+    List.filled_by(10, i => {
+      common = if i < 7 { market } else if i < 9 { 0.5 * market + sector } else { -market }
+      0.01 * (common + 0.5 * rng.normal())
+    })
+  }))
+
+  full = estimate(periods)
+  cut = estimate(samples.starting_at(periods, [0, 0, 0, 0, 0, 400, 800, 750, 750, 700]))
+  for a in 0..10 {
+    expect (cut.volatilities[a] / full.volatilities[a] - 1.0).abs() < 0.15
+    for b in 0..a {
+      expect (cut.correlations.at(a, b) - full.correlations.at(a, b)).abs() < 0.15
+    }
+  }
+}
+
+test "three lucky returns don't make a hedge" {
+  rows = List.filled_by(50, at => {
+    move = F64(at % 7) / 100.0
+    [move, -move].map(r => r)
+  })
+
+  expect estimate(samples.periods_of(rows)).correlations.at(0, 1) < -0.9
+  cut = samples.starting_at(samples.periods_of(rows), [0, 47])
+  expect estimate(cut).correlations.at(0, 1) > 0.0
 }

@@ -10,7 +10,8 @@ const max_return = 1e6
 pub const min_returns = 3
 
 // The returns of the period that ends on `date`, one for each holding, in the portfolio's order.
-pub data Period { date: Date, returns: List<F64> }
+// A holding has none until its history starts, and has one in every period from then on.
+pub data Period { date: Date, returns: List<F64?> }
 
 // Reads a table with a row for each date and a column for each holding, and returns its periods,
 // oldest first. Columns that aren't in `names` are ignored.
@@ -31,11 +32,32 @@ pub fn parse(text: Str, names: [Str]) -> List<Period> {
     }
   }
 
-  if periods.size < min_returns {
-    fail BadInput { message: "at least {min_returns} rows of returns are needed" }
+  check_histories(periods, names)
+  periods.retain(period => period.returns.any(cell => cell is not none))
+  periods
+}
+
+fn check_histories(periods: [Period], names: [Str]) {
+  var counts = List.filled(names.size, 0)
+  for period in periods {
+    for i, cell in period.returns {
+      if cell is not none {
+        counts[i] += 1
+      } else if counts[i] > 0 {
+        hint = "write 0 if its price didn't move"
+        fail BadInput { message: "{names[i]} has no return on {period.date}: {hint}" }
+      }
+    }
   }
 
-  periods
+  if counts.find_where(count => count < min_returns) is some(i) {
+    fail BadInput { message: "{names[i]} needs at least {min_returns} returns" }
+  }
+}
+
+// Returns how many of the periods have a return for this holding.
+pub fn count_returns(periods: [Period], holding: Size) -> Int {
+  periods.size - periods.partition_point(period => period.returns[holding] is none)
 }
 
 data Column { name: Text, position: Size }
@@ -62,9 +84,13 @@ fn find_columns(header: [Text], names: [Str]) -> List<Column> {
 fn parse_period(cells: [Text], line: Int, columns: [Column]) -> Period {
   date = Date.parse(cells[0].trim())
     else fail input.at_line(line, "the first cell must be a date such as 2026-03-31")
-  returns = columns.map(column => {
-    parse_return(cells[column.position].trim()) else fail bad_return(line, column.name)
-  })
+  var returns = List<F64?>()
+  for column in columns {
+    cell = cells[column.position].trim()
+    number = parse_return(cell)
+    if number is none and not cell.is_empty() { fail bad_return(line, column.name) }
+    returns.push(number)
+  }
 
   Period { date, returns }
 }

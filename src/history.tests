@@ -15,6 +15,12 @@ test "periods come oldest first, with returns in the portfolio's order" {
   expect periods.map(period => period.returns) == [[2.0, 1.0], [4.0, 3.0], [6.0, 5.0]]
 }
 
+test "a history may start late, and rows before any has started are dropped" {
+  periods = parse("{valid}2025-12-31,0.5,\n2025-11-30,,\n", ["A", "B"])
+  expect periods.size == 4 and periods[0].returns == [0.5, none]
+  expect (count_returns(periods, 0), count_returns(periods, 1)) == (4, 3)
+}
+
 test "a bad row is refused" {
   (row, start) = each(
     ("2026-04-31,0,0", "line 5: the first cell must be a date"),
@@ -22,6 +28,8 @@ test "a bad row is refused" {
     ("2026-04-30,1%,0", "line 5: A needs a return"),
     ("2026-04-30,nan,0", "line 5: A needs a return"),
     ("2026-04-30,1e300,0", "line 5: A needs a return"),
+    ("2026-04-30,0,", "B has no return on 2026-04-30"),
+    ("2026-02-01,,0", "A has no return on 2026-02-01"),
     ("2026-04-30,0", "line 5: "),
     ("2026-04-30,0,0,0", "line 5: "),
     ("2026-04-30,0,\"0", "line 5: "),
@@ -34,7 +42,7 @@ test problem {
   ""                           => "there's no column for A"
   "A,B\n"                      => "there's no column for A"
   "date,A,B, B\n"              => "there are two columns for B"
-  "date,A,B\n2026-01-31,0,0\n" => "at least 3 rows of returns are needed"
+  "date,A,B\n2026-01-31,0,0\n" => "A needs at least 3 returns"
   valid                        => "no problem"
 }
 

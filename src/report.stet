@@ -14,8 +14,11 @@ pub fn estimate(portfolio: Portfolio, periods: [Period], covariance: Covariance)
   body += "Correlations are shrunk {percent(covariance.shrinkage)} of the way toward "
   body += "{figures.fixed(covariance.common_correlation, 2)}, to allow for chance.\n"
   for i, holding in portfolio.holdings {
+    count = history.count_returns(periods, i)
     if covariance.volatilities[i] == 0.0 {
       body += "{holding.name} has returns that never vary, so it's left out of the balance.\n"
+    } else if count < periods.size {
+      body += "{holding.name} has only the last {count.with_commas()} returns, so its estimates are rougher.\n"
     }
   }
 

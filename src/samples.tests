@@ -11,7 +11,10 @@ pub fn day(number: Int) -> Date {
 }
 
 pub fn periods_of(rows: [List<F64>]) -> List<Period> {
-  List.filled_by(rows.size, at => Period { date: day(at), returns: rows[at] })
+  List.filled_by(rows.size, at => Period {
+    date: day(at),
+    returns: rows[at].map(cell => some(cell)),
+  })
 }
 
 // Returns that follow two common factors. Volatilities differ widely, and some holdings hedge
@@ -26,6 +29,16 @@ pub fn market(seed: Int, holdings: Size, length: Size) -> List<Period> {
     (first, second) = (rng.normal(), rng.normal())
     kinds.map(((scale, a, b)) => max(scale * (a * first + b * second + 0.5 * rng.normal()), -1.0))
   }))
+}
+
+// Blanks each holding's returns before its start.
+pub fn starting_at(periods: [Period], starts: [Int]) -> List<Period> {
+  var cut = copy periods
+  for holding, start in starts {
+    for at in 0..start { cut[at].returns[holding] = none }
+  }
+
+  cut
 }
 
 // A covariance that's given exactly, with the same correlation for every pair.
