@@ -59,3 +59,13 @@ Online Retail                78,540.00    1.56%        9,926    2.60%   2.61%
 Cash                             32.29    0.00%
 Total                     5,028,080.15  100.00%      382,360  100.00%
 Volatility: 7.60% a year. Distance from the targets: 0.59 points.
+
+== Test on later data ==
+Today's portfolio is traded as the 72 periods from 2019-01-31 to 2024-12-31 suggest,
+and then held through the 24 periods from 2025-01-31 to 2026-12-31.
+                                     Unchanged        Traded
+Forecast volatility a year              14.50%         8.20%
+Actual volatility a year                12.38%         5.65%
+Actual distance from the targets  51.78 points  19.77 points
+Return, after fees                      31.03%        24.25%
+Worst fall                               9.74%         3.13%

@@ -104,6 +104,14 @@ fn bad_return(line: Int, name: Str) -> BadInput {
   input.at_line(line, "{name} needs a return from -1 to a million, such as 0.012 for 1.2%")
 }
 
+pub data Span { count: Size, first: Date, last: Date }
+
+pub fn Span.of(periods: [Period]) -> Span {
+  require periods.size > 0
+
+  Span { count: periods.size, first: periods[0].date, last: periods[periods.size - 1].date }
+}
+
 // Works out from the dates whether the returns are daily, monthly or anything else.
 pub fn periods_per_year(periods: [Period]) -> F64 {
   require periods.size >= 2

@@ -2,8 +2,10 @@
 import cli
 import io
 import system
+import time { Date }
+import ./backtest { Backtest }
 import ./covariance
-import ./history { Period }
+import ./history { Period, min_returns }
 import ./input { BadInput }
 import ./money { Amount }
 import ./portfolio { Portfolio }
@@ -20,6 +22,7 @@ data Options {
   fee: Amount = 0,  // the fixed fee for each trade
   fee_percent: FeePercent = 0,  // a further fee, as a percentage of each trade
   min_trade: Amount = 0,  // skip trades below this, as well as those below 20 fixed fees
+  test_from: Date?,  // where the test on later data starts (the last quarter by default)
 }
 
 Options is cli.Cli {
@@ -28,7 +31,8 @@ Options is cli.Cli {
   cash as "--cash AMOUNT",
   fee as "--fee AMOUNT",
   fee_percent as "--fee-percent PERCENT",
-  min_trade as "--min-trade AMOUNT"
+  min_trade as "--min-trade AMOUNT",
+  test_from as "--test-from DATE"
 }
 
 fn Options.terms(self) -> Terms {
@@ -50,6 +54,19 @@ fn in_file(file: cli.File, problem: BadInput) -> BadInput {
   BadInput { message: "{file.text()}: {problem.message}" }
 }
 
+// Returns none if the history is too short to test on. But a date that was asked for has to work.
+fn test_later(options: Options, held: Portfolio, periods: [Period]) -> Backtest? {
+  start = options.test_from else backtest.default_start(periods)
+  tested = backtest.run(held, periods, start, options.terms())
+  if tested is none and options.test_from is not none {
+    fail BadInput {
+      message: "--test-from needs {min_returns} periods before it, and {min_returns} from it on",
+    }
+  }
+
+  tested
+}
+
 fn run(options: Options) -> Text {
   held = read_portfolio(options.holdings, options.cash)
   periods = read_history(options.returns, held)
@@ -66,6 +83,7 @@ fn run(options: Options) -> Text {
     sections.push(report.contributions("Risk after the trades", list.after(), estimate, per_year))
   }
 
+  sections.push(report.later_data(test_later(options, held, periods), per_year))
   sections.join("\n")
 }
 

@@ -77,6 +77,21 @@ test "with no trades that help, the report says so" with scenarios {
   })
 }
 
+test "the test starts where it's asked to, or is skipped if the history is too short"
+    with scenarios {
+  with_tool(() => {
+    shown = run_command("holdings returns --test-from 2020-01-31").stdout
+    expect shown.contains("as the 12 periods from 2019-01-31 to 2019-12-31 suggest")
+    expect shown.contains("through the 84 periods from 2020-01-31 to 2026-12-31")
+    expect shown.contains("to measure before the test: 1 holding.")
+    expect small_report("A,1,1,1,1,\n").contains("Skipped, since the history is too short")
+    for date in ["1900-01-01", "2019-03-31", "2026-11-01", "9999-01-01"] {
+      expect run_command("holdings returns --test-from {date}")
+        == refusal("--test-from needs 3 periods before it, and 3 from it on")
+    }
+  })
+}
+
 fn refusal(message: Str) -> CommandResult {
   CommandResult { exit_code: 2, stderr: "balancer: {message}\n" }
 }

@@ -1,7 +1,8 @@
 // Words the results for a person to read.
+import ./backtest { Backtest, Trial }
 import ./covariance { Covariance }
 import ./figures { cents, grid, percent, points, ratio, section, whole }
-import ./history { Period }
+import ./history { Period, Span }
 import ./portfolio { Portfolio }
 import ./proposal { Proposal }
 import ./risk { Risk, Targets }
@@ -9,7 +10,8 @@ import ./rounding { Terms }
 import ./trades { TradeList }
 
 pub fn estimate(portfolio: Portfolio, periods: [Period], covariance: Covariance) -> Text {
-  var body = "{portfolio.holdings.size.with_noun("holding", "holdings")}, and {span(periods)}, "
+  var body =
+    "{portfolio.holdings.size.with_noun("holding", "holdings")}, and {dates(Span.of(periods))}, "
   body += "about {whole(history.periods_per_year(periods))} a year.\n"
   body += "Correlations are shrunk {percent(covariance.shrinkage)} of the way toward "
   body += "{figures.fixed(covariance.common_correlation, 2)}, to allow for chance.\n"
@@ -25,8 +27,8 @@ pub fn estimate(portfolio: Portfolio, periods: [Period], covariance: Covariance)
   section("Estimate", body)
 }
 
-fn span(periods: [Period]) -> Text {
-  "{periods.size.with_commas()} periods from {periods[0].date} to {periods[periods.size - 1].date}"
+fn dates(span: Span) -> Text {
+  "{span.count.with_commas()} periods from {span.first} to {span.last}"
 }
 
 // Lists the holdings, with the largest contribution first.
@@ -132,4 +134,52 @@ fn cash_grid(list: TradeList) -> Text {
     ["- Fees", cents(list.total_fees())],
     ["= Cash after", cents(list.cash_after)],
   ])
+}
+
+pub fn later_data(tested: Backtest?, periods_per_year: F64) -> Text {
+  title = "Test on later data"
+  found = tested else return section(title, "Skipped, since the history is too short to split.\n")
+
+  var body = "Today's portfolio is traded as the {dates(found.earlier)} suggest,\n"
+  body += "and then held through the {dates(found.later)}.\n"
+
+  var columns: List<List<Text>> = [
+    trial_labels,
+    trial_column("Unchanged", found.unchanged, periods_per_year),
+  ]
+  if found.traded is some(traded) {
+    columns.push(trial_column("Traded", traded, periods_per_year))
+  } else {
+    body += "No trades would have been proposed.\n"
+  }
+
+  body += grid(List.filled_by(columns[0].size, row => columns.map(column => column[row])))
+
+  unknown = found.decision.covariance.volatilities.count(volatility => volatility == 0.0)
+  if unknown > 0 {
+    body += "Not traded, for lack of any risk to measure before the test: "
+    body += "{unknown.with_noun("holding", "holdings")}.\n"
+  }
+
+  section(title, body)
+}
+
+const trial_labels: List<Text> = [
+  "",
+  "Forecast volatility a year",
+  "Actual volatility a year",
+  "Actual distance from the targets",
+  "Return, after fees",
+  "Worst fall",
+]
+
+fn trial_column(title: Str, trial: Trial, periods_per_year: F64) -> List<Text> {
+  [
+    title,
+    percent(trial.forecast * periods_per_year.sqrt()),
+    percent(trial.outcome.risk.total * periods_per_year.sqrt()),
+    points(trial.distance),
+    percent(trial.outcome.gain),
+    percent(trial.outcome.worst_fall),
+  ]
 }

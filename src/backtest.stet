@@ -1,0 +1,84 @@
+// The test on later data. It asks what would have happened if we'd had today's portfolio on an
+// earlier date, made the trades that this program would have proposed then, and held on.
+import time { Date }
+import ./covariance { Covariance }
+import ./history { Period, Span, min_returns }
+import ./portfolio { Portfolio }
+import ./proposal
+import ./replay { Outcome }
+import ./risk { Targets }
+import ./rounding { Terms }
+import ./trades { TradeList }
+
+// All that's known or chosen before the later periods are looked at.
+pub data Decision { covariance: Covariance, trades: TradeList? }
+
+pub data Backtest {
+  decision: Decision,
+  earlier: Span,
+  later: Span,
+  unchanged: Trial,
+  traded: Trial?,  // This is none if no trades would have been proposed.
+}
+
+// The forecast is of volatility, for one period and as a fraction of the portfolio's value.
+pub data Trial { forecast: F64, outcome: Outcome, distance: F64 }
+
+// By default, the test is on the last quarter of the periods.
+pub fn default_start(periods: [Period]) -> Date {
+  require periods.size >= min_returns
+
+  periods[periods.size - max(periods.size / 4, min_returns)].date
+}
+
+// Tests on the periods that are dated `start` or later. Returns none if there are too few of those,
+// or too few before them.
+pub fn run(held: Portfolio, periods: [Period], start: Date, terms: Terms) -> Backtest? {
+  earlier = periods.filter(period => period.date < start)
+  later = periods.filter(period => period.date >= start)
+  if earlier.size < min_returns or later.size < min_returns { return none }
+
+  decision = decide(held, earlier, terms)
+  Backtest {
+    earlier: Span.of(earlier),
+    later: Span.of(later),
+    unchanged: trial(held, held, decision.covariance, later),
+    traded: decision.trades.map(list => trial(held, list.after(), decision.covariance, later)),
+    decision,
+  }
+}
+
+// Whatever happens from the start of the test on, and however much of it there is, the estimates
+// and the trades are the same.
+pub proof fn future_is_unseen(
+  held: Portfolio,
+  terms: Terms,
+  start: Date,
+  one: [Period],
+  other: [Period],
+) {
+  require identical(
+    one.filter(period => period.date < start),
+    other.filter(period => period.date < start),
+  )
+
+  claim if run(held, one, start, terms) is some(a) and run(held, other, start, terms) is some(b) {
+    identical(a.decision, b.decision)
+  }
+}
+
+fn decide(held: Portfolio, earlier: [Period], terms: Terms) -> Decision {
+  estimate = covariance.estimate(earlier)
+  Decision { trades: proposal.choose(held, estimate, terms).trades, covariance: estimate }
+}
+
+fn trial(before: Portfolio, after: Portfolio, estimate: Covariance, later: [Period]) -> Trial {
+  worth = F64(after.total_value())
+  expected = risk.measure(estimate, after.values()).total
+  outcome = replay.hold(after.values(), F64(after.cash), F64(before.total_value()), later)
+  Trial {
+    forecast: if worth > 0.0 { expected / worth } else { 0.0 },
+    distance: Targets.of(after.holdings, estimate).distance(outcome.risk),
+    outcome,
+  }
+}

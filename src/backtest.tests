@@ -1,0 +1,42 @@
+import ./samples { day, free, locked }
+
+fn family() -> Portfolio {
+  Portfolio {
+    holdings: [free(9000, 1.0), free(500, 1.0), free(500, 2.0), locked(700, none)],
+    cash: 50,
+  }
+}
+
+fn tested(periods: [Period], start: Date) -> Backtest {
+  run(family(), periods, start, Terms {}) else panic("the history is long enough")
+}
+
+test "another future changes the outcome, but not the trades" (seed: u8) {
+  periods = samples.starting_at(samples.market(seed, 4, 40), [0, 10, each(0, 29, 35)])
+  other = periods[..30] + samples.market(Int(seed) + 1000, 4, 50)[30..]
+  (one, two) = (tested(periods, day(30)), tested(other, day(30)))
+  expect one.decision.trades?.trades == two.decision.trades?.trades
+  expect one.unchanged.forecast == two.unchanged.forecast
+  expect one.traded?.forecast == two.traded?.forecast
+  expect one.unchanged.outcome.gain != two.unchanged.outcome.gain
+}
+
+test "the period that's dated at the start is tested on, and the one before it is learned from" {
+  periods = samples.market(1, 4, 40)
+  expect default_start(periods) == day(30)
+  found = tested(periods, day(30))
+  expect found.earlier == Span { count: 30, first: day(0), last: day(29) }
+  expect found.later == Span { count: 10, first: day(30), last: day(39) }
+
+  var changed = copy periods
+  changed[29].returns[0] = 0.5
+  expect tested(changed, day(30)).decision.trades?.trades != found.decision.trades?.trades
+  expect tested(changed, day(30)).unchanged.outcome == found.unchanged.outcome
+}
+
+test "in a market that doesn't change, the forecast and the balance hold up" {
+  found = tested(samples.market(5, 4, 4000), day(2000))
+  traded = found.traded else panic("the family is far from its targets")
+  expect (traded.outcome.risk.total / traded.forecast).is_near(1.0, 0.2)
+  expect traded.distance < found.unchanged.distance / 2.0
+}

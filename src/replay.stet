@@ -1,0 +1,59 @@
+// What becomes of a portfolio that's left alone through some periods.
+import math
+import ./history { Period }
+import ./risk { Risk }
+
+// These are all fractions of the portfolio's value, and the risk is for one period. The worst fall
+// is from a peak to a later low.
+pub data Outcome { risk: Risk, gain: F64, worst_fall: F64 }
+
+// `paid` is what the portfolio cost, with fees. Cash earns nothing, and nor does a holding until
+// its history starts.
+pub fn hold(values: [F64], cash: F64, paid: F64, periods: [Period]) -> Outcome {
+  require periods.size >= 2
+
+  // Rescaling the weights in each period keeps compounding from overflowing.
+  var weights = values + [cash], path = Growth {}
+  worth = rescale(edit weights)
+  if paid > 0.0 { path.grow(worth / paid) }
+
+  var sums = List.filled(values.size, 0.0), products = List.filled(values.size, 0.0)
+  for period in periods {
+    gains = List.filled_by(values.size, i => weights[i] * (period.returns[i] else 0.0))
+    total = math.sum(gains)
+    for i, gain in gains {
+      sums[i] += gain
+      products[i] += gain * total
+      weights[i] += gain
+    }
+
+    if worth > 0.0 { path.grow(rescale(edit weights)) }
+  }
+
+  count = F64(periods.size)
+  mean = math.sum(sums) / count
+  parts = List.filled_by(values.size, i => (products[i] - sums[i] * mean) / (count - 1.0))
+  Outcome {
+    risk: risk.from_variances(parts),
+    gain: path.log_growth.expm1(),
+    worst_fall: path.worst_fall,
+  }
+}
+
+// Scales the weights to add up to 1, unless they're all 0, and returns what they added up to.
+fn rescale(edit weights: [F64]) -> F64 {
+  total = math.sum(weights)
+  if total > 0.0 {
+    for edit weight in weights { weight /= total }
+  }
+
+  total
+}
+
+type Growth { log_growth: F64 = 0.0, of_peak: F64 = 1.0, worst_fall: F64 = 0.0 }
+
+fn Growth.grow(edit self, factor: F64) {
+  @log_growth += factor.ln()
+  @of_peak = min(@of_peak * factor, 1.0)
+  @worst_fall = max(@worst_fall, 1.0 - @of_peak)
+}
