@@ -3,6 +3,15 @@
 Correlations are shrunk 13.93% of the way toward 0.23, to allow for chance.
 Cloud Fund has only the last 72 returns, so its estimates are rougher.
 
+== Largest bets ==
+Led by           Holdings  Weight  Share of risk
+Chip Maker              5  69.53%         93.20%
+Bank Shares             2   8.42%          3.83%
+Corporate Bonds         2  13.97%          2.39%
+Energy Fund             1   2.58%          0.37%
+Utilities               1   2.57%          0.27%
+A bet is a holding, and those whose correlation with it is 0.5 or more.
+
 == Risk now ==
 Holding                          Value   Weight  Risk a year    Share  Target
 Chip Maker                  791,490.00   15.73%      173,925   25.02%   3.12%
@@ -20,6 +29,7 @@ Gold                        121,950.00    2.42%         -384   -0.06%   9.37%
 Cash                         25,000.00    0.50%
 Total                     5,030,473.00  100.00%      695,203  100.00%
 Volatility: 13.82% a year. Distance from the targets: 47.04 points.
+These holdings diversify as well as 1.9 independent bets would.
 
 == Trades ==
 Trade  Holding            Lots  Quantity    Price      Amount     Fee
@@ -59,6 +69,7 @@ Online Retail                78,540.00    1.56%        9,926    2.60%   2.61%
 Cash                             32.29    0.00%
 Total                     5,028,080.15  100.00%      382,360  100.00%
 Volatility: 7.60% a year. Distance from the targets: 0.59 points.
+These holdings diversify as well as 3.8 independent bets would.
 
 == Test on later data ==
 Today's portfolio is traded as the 72 periods from 2019-01-31 to 2024-12-31 suggest,

@@ -75,6 +75,7 @@ fn run(options: Options) -> Text {
   per_year = history.periods_per_year(periods)
   var sections: List<Text> = [
     report.estimate(held, periods, estimate),
+    report.largest_bets(held, estimate),
     report.contributions("Risk now", held, estimate, per_year),
     report.proposed_trades(proposed, held, options.terms()),
   ]

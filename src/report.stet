@@ -1,13 +1,16 @@
 // Words the results for a person to read.
 import ./backtest { Backtest, Trial }
+import ./concentration
 import ./covariance { Covariance }
 import ./figures { cents, grid, percent, points, ratio, section, whole }
 import ./history { Period, Span }
 import ./portfolio { Portfolio }
 import ./proposal { Proposal }
-import ./risk { Risk, Targets }
+import ./risk { Targets }
 import ./rounding { Terms }
 import ./trades { TradeList }
+
+const max_bets_shown = 5
 
 pub fn estimate(portfolio: Portfolio, periods: [Period], covariance: Covariance) -> Text {
   var body =
@@ -31,6 +34,29 @@ fn dates(span: Span) -> Text {
   "{span.count.with_commas()} periods from {span.first} to {span.last}"
 }
 
+pub fn largest_bets(portfolio: Portfolio, covariance: Covariance) -> Text {
+  title = "Largest bets"
+  values = portfolio.values()
+  measured = risk.measure(covariance, values)
+  bets = concentration.bets(covariance, values, measured)
+  if bets.is_empty() {
+    return section(title, "None, since nothing that's held has any risk.\n")
+  }
+
+  var rows: List<List<Text>> = [["Led by", "Holdings", "Weight", "Share of risk"]]
+  for bet in bets.first_items(max_bets_shown) {
+    rows.push([
+      portfolio.holdings[bet.leader].name,
+      bet.size.with_commas(),
+      percent(ratio(bet.value, F64(portfolio.total_value()))),
+      percent(ratio(bet.risk, measured.total)),
+    ])
+  }
+
+  rule = "A bet is a holding, and those whose correlation with it is {concentration.min_correlation} or more."
+  section(title, "{grid(rows)}{rule}\n")
+}
+
 // Lists the holdings, with the largest contribution first.
 pub fn contributions(
   title: Str,
@@ -48,7 +74,7 @@ pub fn contributions(
   shared = ratio(targets.shared_risk(measured), measured.total) else 1.0
 
   var rows: List<List<Text>> = [["Holding", "Value", "Weight", "Risk a year", "Share", "Target"]]
-  for i in largest_first(measured) {
+  for i in measured.largest_first() {
     holding = portfolio.holdings[i]
     rows.push([
       if holding.is_locked { "{holding.name} (locked)" } else { holding.name },
@@ -72,11 +98,11 @@ pub fn contributions(
   var body = grid(rows)
   body += "Volatility: {percent(ratio(measured.total * to_yearly, worth))} a year. "
   body += "Distance from the targets: {points(targets.distance(measured))}.\n"
-  section(title, body)
-}
+  if concentration.independent_bets(covariance, values, measured) is some(count) {
+    body += "These holdings diversify as well as {figures.fixed(count, 1)} independent bets would.\n"
+  }
 
-fn largest_first(measured: Risk) -> List<Int> {
-  List.filled_by(measured.contributions.size, i => i).sorted_by(i => -measured.contributions[i])
+  section(title, body)
 }
 
 pub fn proposed_trades(proposed: Proposal, held: Portfolio, terms: Terms) -> Text {

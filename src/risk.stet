@@ -28,6 +28,11 @@ pub fn Risk.share(self, holding: Size) -> F64? {
   if @total > 0.0 { @contributions[holding] / @total } else { none }
 }
 
+// Returns the holdings' positions, in order of their contributions.
+pub fn Risk.largest_first(self) -> List<Int> {
+  List.filled_by(@contributions.size, i => i).sorted_by(i => -@contributions[i])
+}
+
 // The shares of risk that are wanted, which add up to 1. A holding with none is left out of the
 // balance: it carries what it carries, and the others divide the rest.
 pub data Targets { shares: List<F64?> }
