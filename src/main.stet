@@ -4,7 +4,8 @@ import io
 import system
 import time { Date }
 import ./backtest { Backtest }
-import ./covariance
+import ./covariance { Covariance }
+import ./exports
 import ./history { Period, min_returns }
 import ./input { BadInput }
 import ./money { Amount }
@@ -23,7 +24,10 @@ data Options {
   fee_percent: FeePercent = 0,  // a further fee, as a percentage of each trade
   min_trade: Amount = 0,  // skip trades below this, as well as those below 20 fixed fees
   test_from: Date?,  // where the test on later data starts (the last quarter by default)
+  csv: Export?,  // print only this, as CSV
 }
+
+type Export = trades | covariance
 
 Options is cli.Cli {
   holdings as "HOLDINGS",
@@ -32,7 +36,8 @@ Options is cli.Cli {
   fee as "--fee AMOUNT",
   fee_percent as "--fee-percent PERCENT",
   min_trade as "--min-trade AMOUNT",
-  test_from as "--test-from DATE"
+  test_from as "--test-from DATE",
+  csv as "--csv"
 }
 
 fn Options.terms(self) -> Terms {
@@ -71,6 +76,14 @@ fn run(options: Options) -> Text {
   held = read_portfolio(options.holdings, options.cash)
   periods = read_history(options.returns, held)
   estimate = covariance.estimate(periods)
+  match options.csv {
+    some(:trades) => exports.trade_rows(proposal.choose(held, estimate, options.terms()).trades)
+    some(:covariance) => exports.covariance_rows(held, estimate)
+    none => full_report(options, held, periods, estimate)
+  }
+}
+
+fn full_report(options: Options, held: Portfolio, periods: [Period], estimate: Covariance) -> Text {
   proposed = proposal.choose(held, estimate, options.terms())
   per_year = history.periods_per_year(periods)
   var sections: List<Text> = [

@@ -92,6 +92,20 @@ test "the test starts where it's asked to, or is skipped if the history is too s
   })
 }
 
+test "the trades and the covariances can be printed as CSV" with scenarios {
+  with_tool(() => {
+    holdings = "A,150,10,10,1,\nB,150,10,10,1,\n"
+    expect small_report(holdings, "--cash 2 --fee 1 --csv trades")
+      == "name,quantity,price,amount,fee\nA,-50,10,-500.00,1.00\nB,50,10,500.00,1.00"
+    expect small_report("A,1,1,1,1,\n", "--csv trades") == "name,quantity,price,amount,fee"
+
+    shown = small_report(holdings, "--csv covariance")
+    rows = shown.lines().map(line => line.split(',').map(cell => Text(cell)))
+    expect rows.size == 3 and rows[0] == ["name", "A", "B"] and rows[2][0] == "B"
+    expect (rows[2][2].to_float() else 0.0).is_near(0.0004 / 3.0, 1e-12)
+  })
+}
+
 fn refusal(message: Str) -> CommandResult {
   CommandResult { exit_code: 2, stderr: "balancer: {message}\n" }
 }

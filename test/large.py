@@ -1,0 +1,127 @@
+#!/usr/bin/env python3
+"""Runs the built program, $PROGRAM, on large made-up portfolios, and audits what it prints.
+
+The audit uses Python's exact decimals, and none of the program's own sums.
+To try another size, pass the numbers of holdings and of days.
+"""
+import csv
+import datetime
+import math
+import os
+import random
+import re
+import subprocess
+import sys
+import time
+from decimal import ROUND_HALF_UP, Decimal
+
+CASH, FEE, FEE_PERCENT = Decimal("250000.00"), Decimal("4.95"), Decimal("0.03")
+
+
+def write_inputs(size, days):
+    rng = random.Random(size + days)
+    holdings, kinds = [], []
+    for i in range(size):
+        price = Decimal(rng.randint(50_000, 4_000_000)) / 10_000
+        locked = i % 50 == 7
+        holdings.append({
+            "name": f"H{i}",
+            "quantity": int(rng.lognormvariate(12.5, 1) / float(price)),
+            "price": price,
+            "lot": rng.choice([1, 1, 10, 100]),
+            "target": "" if locked else rng.choice([1, 1, 2, 5]) * (i % 97 != 3),
+            "locked": "yes" if locked else "no",
+        })
+        start = rng.randrange(days - 3) if i % 10 == 9 else 0
+        beta = rng.gauss(-0.1, 0.2) if i % 6 == 0 else rng.gauss(1, 0.3)
+        kinds.append((start, rng.uniform(0.003, 0.012), beta, i % 12))
+
+    with open("holdings.csv", "w") as out:
+        writer = csv.DictWriter(out, holdings[0].keys())
+        writer.writeheader()
+        writer.writerows(holdings)
+
+    with open("returns.csv", "w") as out:
+        print("date", *(holding["name"] for holding in holdings), sep=",", file=out)
+        for day in range(days):
+            market, sectors = rng.gauss(0, 1), [rng.gauss(0, 0.7) for _ in range(12)]
+            cells = [
+                f"{scale * (beta * market + sectors[sector] + rng.gauss(0, 0.8)):.6f}"
+                if day >= start else ""
+                for start, scale, beta, sector in kinds
+            ]
+            date = datetime.date(2010, 1, 1) + datetime.timedelta(days=day * 365 // 252)
+            print(date, ",".join(cells), sep=",", file=out)
+
+    return holdings
+
+
+def run(*options):
+    terms = ["--cash", str(CASH), "--fee", str(FEE), "--fee-percent", str(FEE_PERCENT)]
+    command = [os.environ["PROGRAM"], "holdings.csv", "returns.csv", *terms, *options]
+    return subprocess.run(command, check=True, stdout=subprocess.PIPE, text=True).stdout
+
+
+def to_cents(amount):
+    return amount.quantize(Decimal("0.01"), ROUND_HALF_UP)
+
+
+def audit_trades(holdings, report):
+    """Checks each trade and the cash, and returns the holdings that the trades would leave."""
+    after = {holding["name"]: dict(holding) for holding in holdings}
+    cash = CASH
+    for trade in csv.DictReader(run("--csv", "trades").splitlines()):
+        holding, quantity = after[trade["name"]], int(trade["quantity"])
+        amount = to_cents(quantity * holding["price"])
+        fee = FEE + to_cents(abs(amount) * FEE_PERCENT / 100)
+        assert (Decimal(trade["amount"]), Decimal(trade["fee"])) == (amount, fee), trade
+        assert holding["locked"] == "no" and quantity % holding["lot"] == 0, trade
+        holding["quantity"] += quantity
+        assert holding["quantity"] >= 0, trade
+        cash -= amount + fee
+
+    assert cash >= 0 and re.search(f"= Cash after +{cash:,}\n", report), cash
+    return list(after.values())
+
+
+def audit_risk(holdings, covariance, section):
+    """Checks a table of contributions, and returns the distance from the targets, in points."""
+    values = [float(to_cents(holding["quantity"] * holding["price"])) for holding in holdings]
+    parts = [
+        value * math.fsum(cell * other for cell, other in zip(row, values))
+        for value, row in zip(values, covariance)
+    ]
+    variance = math.fsum(parts)
+    shown = dict(re.findall(r"^(H\d+|Total) .*% +\S+ +(\S+)%", section, re.MULTILINE)[::-1])
+    assert shown["Total"] == "100.00"
+    for holding, part in zip(holdings, parts):
+        assert abs(float(shown[holding["name"]]) - 100 * part / variance) < 0.00501, holding
+
+    pairs = [(part, h["target"]) for part, h in zip(parts, holdings) if h["target"] != ""]
+    shared, wanted = map(math.fsum, zip(*pairs))
+    distance = 100 * math.hypot(*(part / shared - target / wanted for part, target in pairs))
+    assert f"Distance from the targets: {distance:.2f} points" in section, distance
+    return distance
+
+
+def check(size, days):
+    holdings = write_inputs(size, days)
+    started = time.monotonic()
+    report = run()
+    seconds = time.monotonic() - started
+
+    sections = dict(part.split(" ==\n", 1) for part in report.split("== ")[1:])
+    rows = list(csv.reader(run("--csv", "covariance").splitlines()))
+    covariance = [[float(cell) for cell in row[1:]] for row in rows[1:]]
+    now = audit_risk(holdings, covariance, sections["Risk now"])
+    after = audit_risk(audit_trades(holdings, report), covariance, sections["Risk after the trades"])
+    assert after < now / 10, (now, after)
+    assert "Traded" in sections["Test on later data"]
+    print(f"{size} holdings, {days} days: {now:.2f} to {after:.2f} points in {seconds:.2f} s")
+
+
+if len(sys.argv) == 3:
+    check(int(sys.argv[1]), int(sys.argv[2]))
+else:
+    check(1000, 2520)
+    check(500, 60)
