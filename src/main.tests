@@ -106,6 +106,19 @@ test "the trades and the covariances can be printed as CSV" with scenarios {
   })
 }
 
+// A fuzzer found these, and they once sent the solver's search to a level of 0.
+const extreme_holdings: [u8] = embed "../test/data/extreme-holdings.csv"
+const extreme_returns: [u8] = embed "../test/data/extreme-returns.csv"
+
+test "volatilities that are fourteen powers of ten apart still get a report" with scenarios {
+  with_tool(() => {
+    write_file("holdings", extreme_holdings)
+    write_file("returns", extreme_returns)
+    ran = run_command("holdings returns --fee-percent 50")
+    expect ran.exit_code == 0 and ran.stdout.contains("No mix was found")
+  })
+}
+
 fn refusal(message: Str) -> CommandResult {
   CommandResult { exit_code: 2, stderr: "balancer: {message}\n" }
 }

@@ -48,8 +48,7 @@ pub fn solve(problem: Problem) -> Solution {
     is_exact = problem.has_wanted_shares(exposures)
     is_hopeless = excess > 1.0 and level < first_level * min_level_ratio
     if is_exact or is_hopeless or not converged { break }
-
-    search.advance(excess.ln())
+    if not search.advance(excess.ln()) { break }
   }
 
   values = List.filled_by(exposures.size, i => exposures[i] / problem.volatilities[i])
@@ -98,7 +97,8 @@ type LevelSearch {
 }
 
 // Chooses the next level, given the log of how far the cost at this one was over the budget.
-fn LevelSearch.advance(edit self, excess: F64) {
+// Returns false if the search has gone as far as floats allow.
+fn LevelSearch.advance(edit self, excess: F64) -> Bool {
   if excess > 0.0 { @too_high = @log_level } else { @too_low = @log_level }
 
   // With nothing fixed, the cost grows exactly as the square root of the level.
@@ -112,6 +112,7 @@ fn LevelSearch.advance(edit self, excess: F64) {
   // A flat stretch would send the next guess too far to start from this one's exposures.
   guess = @log_level - (excess / max(slope, 1e-9)).clamp(-4.0, 4.0)
   @log_level = if @too_low < guess < @too_high { guess } else { (@too_low + @too_high) / 2.0 }
+  @too_low < @log_level < @too_high
 }
 
 // Moves the exposures to the minimum for this level. Returns false if it couldn't get there.

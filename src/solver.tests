@@ -82,3 +82,9 @@ test "the solution uses the budget, and divides risk as asked" (seed: u16) {
 test "a budget that only just outweighs a hedge" {
   expect_solved(market_problem(7763, 12, 60, 300.0, 1.0))
 }
+
+test "a search that meets the budget exactly, but not the shares, stops" {
+  var search = LevelSearch { log_level: 6.0 }
+  expect search.advance(-0.5) and search.log_level == 7.0
+  expect not search.advance(-3e-17)
+}
