@@ -7,27 +7,52 @@ import ./risk { Targets }
 import ./solver { Problem }
 
 // A holding has no value here if it's to be left alone. If the goals aren't exact, no mix was found
-// that divides the other holdings' risk in proportion to their targets.
+// that divides the risk of all the free holdings in proportion to their targets.
 pub data Goals { values: List<F64?>, is_exact: Bool }
 
+// A hedge of what can't be sold may still lower the risk when all the free money is in it, so that
+// it can never carry its share. Such hedges are left as they are, and the rest are balanced.
 pub fn find(held: Portfolio, covariance: Covariance) -> Goals {
-  targets = Targets.of(held.holdings, covariance)
-  var values: List<F64?> = List.filled(held.holdings.size, none)
-  var kept = held.values(), budget = held.cash
-  var wanted = List<Size>(), shares = List<F64>()
+  var shares = Targets.of(held.holdings, covariance).shares
   for i, holding in held.holdings {
-    share = targets.shares[i] else continue
-    if holding.is_locked { continue }
+    if holding.is_locked { shares[i] = none }
+  }
+
+  var found = for_shares(held, covariance, shares)
+  is_exact = found.is_exact
+  while not found.is_exact {
+    hedges = found.hedges(held, covariance)
+    if hedges.is_empty() { break }
+
+    for i in hedges { shares[i] = none }
+    found = for_shares(held, covariance, shares)
+  }
+
+  Goals { values: found.values, is_exact }
+}
+
+// Returns the holdings that would contribute less than nothing at these goals.
+fn Goals.hedges(self, held: Portfolio, covariance: Covariance) -> List<Int> {
+  now = held.values()
+  measured = risk.measure(covariance, List.filled_by(now.size, i => @values[i] else now[i]))
+  List
+    .filled_by(now.size, i => i)
+    .filter(i => @values[i] is not none and measured.contributions[i] < 0.0)
+}
+
+// Only the holdings that have a share are traded.
+fn for_shares(held: Portfolio, covariance: Covariance, shares: [F64?]) -> Goals {
+  var values: List<F64?> = List.filled(held.holdings.size, none)
+  var kept = held.values(), budget = held.cash, wanted = List<Size>()
+  for i, holding in held.holdings {
+    share = shares[i] else continue
 
     // A holding that's to carry no risk is sold, apart from any odd lot.
     stays = if share > 0.0 { 0 } else { money.value(holding.quantity % holding.lot, holding.price) }
     budget += holding.value() - stays
     kept[i] = F64(stays)
     values[i] = 0.0
-    if share > 0.0 {
-      wanted.push(i)
-      shares.push(share)
-    }
+    if share > 0.0 { wanted.push(i) }
   }
 
   if wanted.is_empty() or budget == 0 { return Goals { values, is_exact: true } }
@@ -39,7 +64,7 @@ pub fn find(held: Portfolio, covariance: Covariance) -> Goals {
       (a, b) => covariance.correlations.at(wanted[a], wanted[b]),
     ),
     volatilities: wanted.map(i => covariance.volatilities[i]),
-    shares,
+    shares: wanted.filter_map(i => shares[i]),
     fixed: wanted.map(i => with_kept[i] / covariance.volatilities[i]),
     budget: F64(budget),
   })

@@ -52,6 +52,18 @@ test "balancing the others isn't proposed if it takes a locked holding further f
   expect outcome([locked(800, none)] + others, covariance) == [800, 91, 909]
 }
 
+test "when a hedge puts the targets out of reach, the rest are still balanced" {
+  var covariance = uniform([0.1, 0.1, 0.1, 0.1], 0.0)
+  covariance.correlations = matrix.Matrix.filled_by(4, (a, b) => {
+    if a == b { 1.0 } else if a + b == 1 { -0.5 } else { 0.0 }
+  })
+
+  holdings: List<Holding> = [locked(5000, none), free(0, 1.0), free(900, 10.0), free(100, 10.0)]
+  proposed = choose(Portfolio { holdings, cash: 0 }, covariance, Terms {})
+  expect not proposed.has_exact_goals
+  expect outcome(holdings, covariance) == [5000, 0, 500, 500]
+}
+
 // The distance from the targets, from its definition in the README.
 fn plain_distance(holdings: [Holding], covariance: Covariance) -> F64 {
   var parts = List<F64>(), targets = List<F64>()

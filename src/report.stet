@@ -117,8 +117,8 @@ pub fn proposed_trades(proposed: Proposal, held: Portfolio, terms: Terms) -> Tex
   }
 
   if not proposed.has_exact_goals {
-    body += "No mix was found that meets the targets, even without lots. "
-    body += "That happens when the free money is too little to outweigh a hedge of what's locked.\n"
+    body += "No mix was found that meets the targets, even without lots. Holdings that hedge what "
+    body += "can't be sold, too strongly to carry any risk, are left as they are.\n"
   }
 
   if held.holdings.any(holding => holding.is_locked and holding.target is not none) {
