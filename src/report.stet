@@ -13,8 +13,8 @@ import ./trades { TradeList }
 const max_bets_shown = 5
 
 pub fn estimate(portfolio: Portfolio, periods: [Period], covariance: Covariance) -> Text {
-  var body =
-    "{portfolio.holdings.size.with_noun("holding", "holdings")}, and {dates(Span.of(periods))}, "
+  holdings = portfolio.holdings.size.with_noun("holding", "holdings")
+  var body = "{holdings}, and {dates(Span.of(periods))}, "
   body += "about {whole(history.periods_per_year(periods))} a year.\n"
   body += "Correlations are shrunk {percent(covariance.shrinkage)} of the way toward "
   body += "{figures.fixed(covariance.common_correlation, 2)}, to allow for chance.\n"
@@ -23,7 +23,8 @@ pub fn estimate(portfolio: Portfolio, periods: [Period], covariance: Covariance)
     if covariance.volatilities[i] == 0.0 {
       body += "{holding.name} has returns that never vary, so it's left out of the balance.\n"
     } else if count < periods.size {
-      body += "{holding.name} has only the last {count.with_commas()} returns, so its estimates are rougher.\n"
+      body += "{holding.name} has only the last {count.with_commas()} returns, "
+      body += "so its estimates are rougher.\n"
     }
   }
 
@@ -53,8 +54,10 @@ pub fn largest_bets(portfolio: Portfolio, covariance: Covariance) -> Text {
     ])
   }
 
-  rule = "A bet is a holding, and those whose correlation with it is {concentration.min_correlation} or more."
-  section(title, "{grid(rows)}{rule}\n")
+  var body = grid(rows)
+  body += "A bet is a holding, and those whose correlation with it is "
+  body += "{concentration.min_correlation} or more.\n"
+  section(title, body)
 }
 
 // Lists the holdings, with the largest contribution first.
