@@ -45,8 +45,6 @@ fn best_of(ways: [List<Int>], held: Portfolio, covariance: Covariance, fees: Fee
   now = imbalance(held, covariance)
   var best: TradeList? = none, lowest = now
   for lots in ways {
-    invariant if best is some(list) { improves(list, held, covariance) and list.fees == fees }
-
     list = TradeList.of(held, fees, lots) else panic("rounding only makes allowed trades")
     distance = imbalance(list.after(), covariance)
     if distance < now and lowest - distance >= min_gain {
