@@ -37,8 +37,10 @@ others divide the rest.
 **Returns** is a CSV file with a row for each day, week or month, and a column for each holding.
 
     date,Family Software,Chip Maker
-    2026-11-30,0.0124,
-    2026-12-31,-0.031,0.0407
+    2026-09-30,0.0124,
+    2026-10-31,-0.031,-0.0407
+    2026-11-30,0.052,0.0113
+    2026-12-31,0.008,0.0671
 
 A return is a fraction, so 0.0124 is 1.24%. A column may be blank until its holding's history starts,
 and needs at least three returns.
