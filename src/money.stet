@@ -18,8 +18,21 @@ pub fn checked_value(quantity: Int, price: Price) -> Money? {
   Money.units(try price.units.mul_div(quantity, 10_000, :half_up))
 }
 
-pub fn value(quantity: Int, price: Price) -> Money {
+pub inline fn value(quantity: Int, price: Price) -> Money {
+  // Nearly every product fits in an Int, and dividing that is several times faster.
+  if price.units.checked_mul(quantity) is some(product) and 0 <= product < 1 << 62 {
+    return Money.units((product + 5_000) / 10_000)
+  }
+
   checked_value(quantity, price) else panic("quantities are limited by the portfolio's value")
+}
+
+// Returns the least quantity that's worth this much, before rounding.
+pub fn quantity_worth(amount: Money, price: Price) -> Int {
+  if amount.units.checked_mul(10_000) is some(product) { return product.ceil_div(price.units) }
+
+  amount.units.mul_div(10_000, price.units, :ceiling)
+    else panic("the limits on fees and prices keep this in range")
 }
 
 test value {
@@ -31,3 +44,14 @@ test value {
 }
 
 expect checked_value(Int.max_value(), 1) is none
+
+test "the short way to a value gives what the long way does" (quantity: u32, price: Price) {
+  expect checked_value(quantity, price) is none
+    or value(quantity, price) == checked_value(quantity, price)
+}
+
+test quantity_worth {
+  1.00, 0.25               => 4
+  1.01, 0.25               => 5
+  200_000_000_000_000, 3.0 => 66_666_666_666_667
+}

@@ -1,3 +1,5 @@
+import random
+import ./plain_rounding
 import ./samples { free, locked }
 import ./trades { TradeList }
 
@@ -80,6 +82,7 @@ test "every way can be traded, and the first spends all that it can" (
     if one.is_locked { none } else { budget * F64(Int(one.weight) + 1) / F64(weights) }
   })
 
+  expect toward(goals, held, terms) == plain_rounding.toward(goals, held, terms)
   for way, lots in toward(goals, held, terms) {
     list = TradeList.of(held, terms.fees, lots) else panic("it can't be traded")
     for i, trade in list.trades {
@@ -94,4 +97,19 @@ test "every way can be traded, and the first spends all that it can" (
       }
     }
   }
+}
+
+test "the search finds what a plain bisection does, with ties and with goals of 0" (seed: u16) {
+  var rng = random.new(seed)
+  kinds = List.filled_by(each(2, 30), _ => {
+    price = money.PerUnit.units(rng.between(1_000_000, 400_000_000))
+    (Holding { ..in_lots(rng.below(3000), Int(10).pow(rng.below(3))), price }, F64(rng.below(4)))
+  })
+
+  drawn = List.filled_by(30, _ => kinds[rng.below(kinds.size)])
+  held = Portfolio { holdings: drawn.map(one => one.0), cash: Money(rng.below(100_000)) }
+  weights = max(drawn.map(one => one.1).sum(), 1.0)
+  goals = drawn.map(one => some(F64(held.total_value()) * one.1 / weights))
+  terms = Terms { fees: Fees { fixed: 9.95, percent: 0.05 }, min_trade: each(0, 50_000) }
+  expect toward(goals, held, terms) == plain_rounding.toward(goals, held, terms)
 }

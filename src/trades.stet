@@ -25,17 +25,20 @@ pub spec fn is_priced(trade: Trade, price: Price, fees: Fees) -> Bool {
     and -500_000 <= percent_fee_cents * 1_000_000 - traded_cents * fees.percent.units <= 500_000
 }
 
-pub fn Trade.of(quantity: Int, price: Price, fees: Fees) -> Trade {
-  claim result.quantity == quantity and is_priced(result, price, fees)
+pub inline fn Trade.of(quantity: Int, price: Price, fees: Fees) -> Trade {
+  tested claim result.quantity == quantity and is_priced(result, price, fees)
 
   // A purchase never brings cash in, and a sale never costs more than its fee.
-  claim result.fee >= 0
-  claim if quantity > 0 { result.amount >= 0 } else { result.amount <= 0 }
+  tested claim result.fee >= 0
+  tested claim if quantity > 0 { result.amount >= 0 } else { result.amount <= 0 }
 
   if quantity == 0 { return Trade { quantity, amount: 0, fee: 0 } }
 
   value = money.value(quantity.abs(), price)
-  percent_fee = value.units.mul_div(fees.percent.units, 1_000_000, :half_up) else never
+
+  // The amount is split at a million cents, so that neither product can overflow.
+  (millions, rest) = (value.units / 1_000_000, value.units % 1_000_000)
+  percent_fee = millions * fees.percent.units + (rest * fees.percent.units + 500_000) / 1_000_000
   amount = if quantity > 0 { value } else { -value }
   Trade { quantity, amount, fee: fees.fixed + Money.units(percent_fee) }
 }
