@@ -29,7 +29,7 @@ test "the period that's dated at the start is tested on, and the one before it i
   expect found.later == Span { count: 10, first: day(30), last: day(39) }
 
   var changed = copy periods
-  changed[29].returns[0] = 0.5
+  samples.set_return(edit changed[29], 0, 0.5)
   expect tested(changed, day(30)).decision.trades?.trades != found.decision.trades?.trades
   expect tested(changed, day(30)).unchanged.outcome == found.unchanged.outcome
 }

@@ -1,10 +1,11 @@
 import random
 import ./cholesky
+import ./returns { Returns }
 import ./samples
 
 // The textbook formulas, a pair of holdings at a time.
 fn plain_covariance(periods: [Period]) -> List<List<F64>> {
-  rows = periods.map(period => period.returns.filter_map(cell => cell))
+  rows = periods.map(period => period.returns.list().filter_map(cell => cell))
   n = rows[0].size
   t = F64(periods.size)
   means = List.filled_by(n, i => rows.map(row => row[i]).sum() / t)
@@ -67,8 +68,11 @@ test "a shorter history is shrunk further" {
 
 test "a holding whose return never varies has no risk, and changes nothing else" {
   periods = samples.market(2, 4, 30)
-  with_deposit =
-    estimate(periods.map(period => Period { ..period, returns: period.returns + [some(0.0003)] }))
+  with_deposit = estimate(periods.map(period => Period {
+    ..period,
+    returns: Returns.of(period.returns.list() + [some(0.0003)]),
+  }))
+
   without = estimate(periods)
   for a in 0..4 {
     expect with_deposit.at(a, 4) == 0.0

@@ -1,7 +1,9 @@
 // The holdings' past returns.
 import csv
+import parallel
 import time { Date }
 import ./input { BadInput }
+import ./returns { Returns }
 
 // A return of -1 is a total loss. The upper limit keeps sums of squares far from overflow.
 const max_return = 1e6
@@ -11,7 +13,7 @@ pub const min_returns = 3
 
 // The returns of the period that ends on `date`, one for each holding, in the portfolio's order.
 // A holding has none until its history starts, and has one in every period from then on.
-pub data Period { date: Date, returns: List<F64?> }
+pub data Period { date: Date, returns: Returns }
 
 // Reads a table with a row for each date and a column for each holding, and returns its periods,
 // oldest first. Columns that aren't in `names` are ignored.
@@ -25,6 +27,11 @@ pub fn parse(text: Str, names: [Str]) -> List<Period> {
     fail input.at_line(e.line, "{e.kind.message()}")
   }
 
+  in_order(periods, names)
+}
+
+// Sorts and checks the periods that a table had, and drops those before any history has started.
+pub fn in_order(take periods: List<Period>, names: [Str]) -> List<Period> {
   periods.sort_by(period => period.date)
   for at in 1..periods.size {
     if periods[at - 1].date == periods[at].date {
@@ -33,31 +40,35 @@ pub fn parse(text: Str, names: [Str]) -> List<Period> {
   }
 
   check_histories(periods, names)
-  periods.retain(period => period.returns.any(cell => cell is not none))
+  periods.retain(period => not period.returns.is_all_blank())
   periods
 }
 
 fn check_histories(periods: [Period], names: [Str]) {
-  var counts = List.filled(names.size, 0)
-  for period in periods {
-    for i, cell in period.returns {
-      if cell is not none {
-        counts[i] += 1
-      } else if counts[i] > 0 {
-        hint = "write 0 if its price didn't move"
-        fail BadInput { message: "{names[i]} has no return on {period.date}: {hint}" }
-      }
-    }
+  gaps = parallel.filled_by(max(periods.size - 1, 0), at => {
+    periods[at + 1].returns.first_gap(periods[at].returns)
+  })
+
+  for at, gap in gaps {
+    i = gap else continue
+    hint = "write 0 if its price didn't move"
+    fail BadInput { message: "{names[i]} has no return on {periods[at + 1].date}: {hint}" }
   }
 
-  if counts.find_where(count => count < min_returns) is some(i) {
-    fail BadInput { message: "{names[i]} needs at least {min_returns} returns" }
+  for i, name in names {
+    if count_returns(periods.last_items(min_returns), i) < min_returns {
+      fail BadInput { message: "{name} needs at least {min_returns} returns" }
+    }
   }
 }
 
 // Returns how many of the periods have a return for this holding.
 pub fn count_returns(periods: [Period], holding: Size) -> Int {
-  periods.size - periods.partition_point(period => period.returns[holding] is none)
+  if periods.first() is some(first) and first.returns.at(holding) is not none {
+    return periods.size
+  }
+
+  periods.size - periods.partition_point(period => period.returns.at(holding) is none)
 }
 
 data Column { name: Text, position: Size }
@@ -84,15 +95,15 @@ fn find_columns(header: [Text], names: [Str]) -> List<Column> {
 fn parse_period(cells: [Text], line: Int, columns: [Column]) -> Period {
   date = Date.parse(cells[0].trim())
     else fail input.at_line(line, "the first cell must be a date such as 2026-03-31")
-  var returns = List<F64?>()
+  var numbers = List<F64?>()
   for column in columns {
     cell = cells[column.position].trim()
     number = parse_return(cell)
     if number is none and not cell.is_empty() { fail bad_return(line, column.name) }
-    returns.push(number)
+    numbers.push(number)
   }
 
-  Period { date, returns }
+  Period { date, returns: Returns.of(numbers) }
 }
 
 fn parse_return(cell: Str) -> F64? {

@@ -12,12 +12,12 @@ test "periods come oldest first, with returns in the portfolio's order" {
   )
 
   expect periods.map(period => "{period.date}") == ["2026-01-31", "2026-02-28", "2026-03-31"]
-  expect periods.map(period => period.returns) == [[2.0, 1.0], [4.0, 3.0], [6.0, 5.0]]
+  expect periods.map(period => period.returns.list()) == [[2.0, 1.0], [4.0, 3.0], [6.0, 5.0]]
 }
 
 test "a history may start late, and rows before any has started are dropped" {
   periods = parse("{valid}2025-12-31,0.5,\n2025-11-30,,\n", ["A", "B"])
-  expect periods.size == 4 and periods[0].returns == [0.5, none]
+  expect periods.size == 4 and periods[0].returns.list() == [0.5, none]
   expect (count_returns(periods, 0), count_returns(periods, 1)) == (4, 3)
 }
 

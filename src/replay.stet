@@ -17,16 +17,11 @@ pub fn hold(values: [F64], cash: F64, paid: F64, periods: [Period]) -> Outcome {
   worth = rescale(edit weights)
   if paid > 0.0 { path.grow(worth / paid) }
 
-  var sums = List.filled(values.size, 0.0), products = List.filled(values.size, 0.0)
+  zeros = List.filled(values.size, 0.0)
+  var sums = copy zeros, products = copy zeros, gains = copy zeros
   for period in periods {
-    gains = List.filled_by(values.size, i => weights[i] * (period.returns[i] else 0.0))
-    total = math.sum(gains)
-    for i, gain in gains {
-      sums[i] += gain
-      products[i] += gain * total
-      weights[i] += gain
-    }
-
+    period.returns.subtract(zeros, edit gains)
+    add_gains(edit gains, edit weights[..values.size], edit sums, edit products)
     if worth > 0.0 { path.grow(rescale(edit weights)) }
   }
 
@@ -40,8 +35,21 @@ pub fn hold(values: [F64], cash: F64, paid: F64, periods: [Period]) -> Outcome {
   }
 }
 
+// Turns a period's returns into gains, and adds them to the weights and to the running sums.
+simd fn add_gains(edit gains: [F64], edit weights: [F64], edit sums: [F64], edit products: [F64]) {
+  require weights.size == gains.size, sums.size == gains.size, products.size == gains.size
+
+  for i in 0..gains.size { gains[i] *= weights[i] }
+  total = math.sum(gains)
+  for i in 0..gains.size {
+    sums[i] += gains[i]
+    products[i] += gains[i] * total
+    weights[i] += gains[i]
+  }
+}
+
 // Scales the weights to add up to 1, unless they're all 0, and returns what they added up to.
-fn rescale(edit weights: [F64]) -> F64 {
+simd fn rescale(edit weights: [F64]) -> F64 {
   total = math.sum(weights)
   if total > 0.0 {
     for edit weight in weights { weight /= total }

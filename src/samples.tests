@@ -5,6 +5,7 @@ import ./covariance { Covariance }
 import ./history { Period }
 import ./matrix { Matrix }
 import ./portfolio { Holding, Target }
+import ./returns { Returns }
 
 pub fn day(number: Int) -> Date {
   Date.of(2020, 1, 1)?.plus_days(number) else panic("tests stay near 2020")
@@ -13,7 +14,7 @@ pub fn day(number: Int) -> Date {
 pub fn periods_of(rows: [List<F64>]) -> List<Period> {
   List.filled_by(rows.size, at => Period {
     date: day(at),
-    returns: rows[at].map(cell => some(cell)),
+    returns: Returns.of(rows[at].map(cell => some(cell))),
   })
 }
 
@@ -35,10 +36,16 @@ pub fn market(seed: Int, holdings: Size, length: Size) -> List<Period> {
 pub fn starting_at(periods: [Period], starts: [Int]) -> List<Period> {
   var cut = copy periods
   for holding, start in starts {
-    for at in 0..start { cut[at].returns[holding] = none }
+    for at in 0..start { set_return(edit cut[at], holding, none) }
   }
 
   cut
+}
+
+pub fn set_return(edit period: Period, holding: Size, cell: F64?) {
+  var cells = period.returns.list()
+  cells[holding] = cell
+  period.returns = Returns.of(cells)
 }
 
 // A covariance that's given exactly, with the same correlation for every pair.

@@ -17,7 +17,7 @@ pub data Series { start: Size, volatility: F64, moves: List<F64> }
 pub fn of_all(periods: [Period]) -> List<Series> {
   require periods.size > 0
 
-  var all = parallel.filled_by(periods[0].returns.size, holding => Series.of(periods, holding))
+  var all = parallel.filled_by(periods[0].returns.size(), holding => Series.of(periods, holding))
   starts = all.map(one => one.start)
   risky = List.filled_by(all.size, i => i).filter(i => all[i].volatility > 0.0)
 
@@ -46,7 +46,7 @@ fn Market.add(edit self, edit member: Series, older: Market) {
 }
 
 fn Series.of(periods: [Period], holding: Size) -> Series {
-  var known = periods.filter_map(period => period.returns[holding])
+  var known = periods.filter_map(period => period.returns.at(holding))
   start = periods.size - known.size
   var moves = List.filled(periods.size, 0.0)
   if known.size < min_returns { return Series { start, volatility: 0.0, moves } }
