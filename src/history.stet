@@ -17,7 +17,9 @@ pub data Period { date: Date, returns: Returns }
 
 // Reads a table with a row for each date and a column for each holding, and returns its periods,
 // oldest first. Columns that aren't in `names` are ignored.
-pub fn parse(text: Str, names: [Str]) -> List<Period> {
+pub fn parse(text: Str, names: [Str]) -> List<Period> { in_order(parse_rows(text, names), names) }
+
+pub fn parse_rows(text: Str, names: [Str]) -> List<Period> {
   var periods = List<Period>()
   {
     var reader = csv.named_reader(text, ',')
@@ -27,7 +29,7 @@ pub fn parse(text: Str, names: [Str]) -> List<Period> {
     fail input.at_line(e.line, "{e.kind.message()}")
   }
 
-  in_order(periods, names)
+  periods
 }
 
 // Sorts and checks the periods that a table had, and drops those before any history has started.
@@ -71,10 +73,10 @@ pub fn count_returns(periods: [Period], holding: Size) -> Int {
   periods.size - periods.partition_point(period => period.returns.at(holding) is none)
 }
 
-data Column { name: Text, position: Size }
+pub data Column { name: Text, position: Size }
 
 // The first column holds the date, whatever it's called.
-fn find_columns(header: [Text], names: [Str]) -> List<Column> {
+pub fn find_columns(header: [Text], names: [Str]) -> List<Column> {
   var positions = Map<Text, Size>(), repeated = Set<Text>()
   for position in 1..header.size {
     name = header[position].trim()
@@ -106,7 +108,7 @@ fn parse_period(cells: [Text], line: Int, columns: [Column]) -> Period {
   Period { date, returns: Returns.of(numbers) }
 }
 
-fn parse_return(cell: Str) -> F64? {
+pub fn parse_return(cell: Str) -> F64? {
   number = try cell.to_float()
   if -1.0 <= number <= max_return { number } else { none }
 }

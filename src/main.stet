@@ -7,6 +7,7 @@ import ./backtest { Backtest }
 import ./covariance { Covariance }
 import ./exports
 import ./history { Period, min_returns }
+import ./history_file
 import ./input { BadInput }
 import ./money { Amount }
 import ./portfolio { Portfolio }
@@ -50,8 +51,12 @@ fn read_portfolio(file: cli.File, cash: Amount) -> Portfolio {
 }
 
 fn read_history(file: cli.File, held: Portfolio) -> List<Period> {
-  text = io.read_text(file.path()) catch e { fail BadInput { message: "{e.unquoted()}" } }
   names = held.holdings.map(holding => holding.name[..])
+  if history_file.read(file.path(), names) is some(periods) {
+    return history.in_order(periods, names) catch e { fail in_file(file, e) }
+  }
+
+  text = io.read_text(file.path()) catch e { fail BadInput { message: "{e.unquoted()}" } }
   history.parse(text, names) catch e { fail in_file(file, e) }
 }
 
