@@ -1,0 +1,32 @@
+fn cell(a: Size, b: Size) -> F64 { F64((a * b + a + b) % 19 - 9) }
+
+fn filled(size: Size) -> Symmetric {
+  var matrix = Symmetric.zeros(size)
+  for a in 0..size {
+    for b in 0..=a { matrix.set(b, a, cell(a, b)) }
+  }
+
+  matrix
+}
+
+// The largest size is cut into runs.
+test "products and totals match the plain sums" {
+  size = each(0, 1, 7, 8, 9, 19, 267)
+  matrix = filled(size)
+  vector = List.filled_by(size, i => F64(i % 7 - 2))
+  var product = List.filled(size, 0.0), sum = 0.0, squares = 0.0
+  for a in 0..size {
+    for b in 0..size {
+      product[a] += cell(a, b) * vector[b]
+      sum += cell(a, b)
+      squares += cell(a, b) * cell(a, b)
+    }
+  }
+
+  expect matrix.times(vector) == product
+  expect matrix.sum_and_squares() == (sum, squares)
+}
+
+test "a tile is in the band that starts at or before it" (position: u16) {
+  expect band_start(band_of(position)) <= position < band_start(band_of(position) + 1)
+}
