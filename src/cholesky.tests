@@ -1,3 +1,4 @@
+import math
 import random
 
 fn expect_solved(size: Size, seed: u8) {
@@ -5,7 +6,7 @@ fn expect_solved(size: Size, seed: u8) {
 
   // With so few items in each series, the matrix is singular until the diagonal is added.
   series = List.filled_by(size, _ => List.filled_by(5, _ => rng.normal()))
-  products = matrix.cross_products(series, 5)
+  products = Matrix.filled_by(size, (a, b) => math.dot(series[a], series[b]))
   added = List.filled_by(size, _ => 0.1 + rng.float())
   answer = List.filled_by(size, _ => rng.normal())
   product = List.filled_by(size, row => {

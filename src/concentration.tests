@@ -1,4 +1,3 @@
-import ./matrix { Matrix }
 import ./samples { uniform }
 
 test "a hundred holdings are a hundred bets, or nearly one" {
@@ -11,7 +10,7 @@ test "a hundred holdings are a hundred bets, or nearly one" {
 
 test "small holdings that move together outrank a large one that doesn't" {
   var covariance = uniform([0.1, 0.1, 0.1, 0.1, 0.1, 0.0], 0.0)
-  covariance.correlations = Matrix.filled_by(6, (a, b) => {
+  covariance.correlations = samples.correlations_by(6, (a, b) => {
     if a == b { 1.0 } else if a < 3 and b < 3 { 0.9 } else { 0.0 }
   })
 

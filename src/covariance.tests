@@ -1,5 +1,6 @@
 import random
 import ./cholesky
+import ./plain_estimate
 import ./returns { Returns }
 import ./samples
 
@@ -46,8 +47,52 @@ test "the estimate matches the textbook formulas" (seed: u8) {
   }
 }
 
+fn expect_plain(found: Covariance, periods: [Period]) {
+  plain = plain_estimate.estimate(periods)
+  expect (found.correlations.shrinkage - plain.shrinkage).abs() < 1e-11
+  expect (found.correlations.common - plain.common_correlation).abs() < 1e-12
+  for a, volatility in plain.volatilities {
+    expect (found.volatilities[a] - volatility).abs() <= 1e-12 * volatility
+    for b in 0..=a {
+      expect (found.correlations.at(a, b) - plain.correlations.at(a, b)).abs() < 1e-11
+    }
+  }
+}
+
+// Some holdings start late, often together, and some stand still for a while or for ever.
+fn ragged_market(seed: u16, size: Size, length: Size) -> List<Period> {
+  var rng = random.new(seed)
+  late_in = 1 + rng.below(8)
+  starts =
+    List.filled_by(size, _ => if rng.below(late_in) == 0 { length * rng.below(11) / 10 } else { 0 })
+  still_until =
+    List.filled_by(size, _ => if rng.below(9) == 0 { length * rng.below(5) / 3 } else { 0 })
+  market = samples.market(seed, size, length)
+  List.filled_by(length, at => {
+    is_packed = rng.below(4) > 0
+    cells = List.filled_by(size, i => {
+      if at < starts[i] { return none }
+      if at < still_until[i] { return some(0.0003) }
+      market[at].returns.at(i).map(cell => if is_packed { cell.round_to(6) } else { cell })
+    })
+
+    Period { date: market[at].date, returns: Returns.of(cells) }
+  })
+}
+
+test "the estimate matches the plain one, however the histories start" (seed: u16) {
+  (size, length) = each((1, 5), (5, 40), (21, 30))
+  periods = ragged_market(seed, size, length)
+  expect_plain(estimate(periods), periods)
+}
+
+test "and when the work is cut into parts" {
+  periods = ragged_market(each(1, 2), 150, 290)
+  expect_plain(estimate(periods), periods)
+}
+
 fn is_positive_definite(covariance: Covariance) -> Bool {
-  cholesky.factor(covariance.correlations, covariance.volatilities.map(_ => -1e-6)) is not none
+  cholesky.factor(samples.dense(covariance), covariance.volatilities.map(_ => -1e-6)) is not none
 }
 
 test "no mix looks riskless, even with more holdings than periods" (seed: u8) {
@@ -62,8 +107,8 @@ test "nor with holdings that copy or mirror each other" {
 
 test "a shorter history is shrunk further" {
   periods = samples.market(1, 12, 400)
-  expect estimate(periods[..10]).shrinkage > 0.2
-  expect estimate(periods).shrinkage < 0.05
+  expect estimate(periods[..10]).correlations.shrinkage > 0.2
+  expect estimate(periods).correlations.shrinkage < 0.05
 }
 
 test "a holding whose return never varies has no risk, and changes nothing else" {

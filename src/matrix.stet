@@ -1,7 +1,5 @@
-// Square matrices, and their products.
+// Square matrices with every cell stored, for factoring.
 import math
-import parallel
-import ./tiles { lanes }
 
 // The cells are stored a row at a time.
 pub type Matrix { pub readonly size: Size, cells: List<F64> }
@@ -23,22 +21,4 @@ pub fn Matrix.times(self, vector: [F64]) -> List<F64> {
   require vector.size == @size
 
   List.filled_by(@size, row => math.dot(@row(row), vector))
-}
-
-// Returns the dot product of every series with every other. Each has `length` items.
-pub fn cross_products(series: [List<F64>], length: Size) -> Matrix {
-  size = series.size
-  panels = parallel.filled_by(size.ceil_div(lanes), panel => {
-    tiles.pack(series[panel * lanes..].first_items(lanes), length)
-  })
-
-  // The result is symmetric, so only the tiles on or below the diagonal are computed.
-  lower = parallel.filled_by(panels.size, row => {
-    List.filled_by(row + 1, column => tiles.multiply(panels[row], panels[column]))
-  })
-
-  Matrix.filled_by(size, (a, b) => {
-    (row, column) = (max(a, b), min(a, b))
-    lower[row / lanes][column / lanes][row % lanes][column % lanes]
-  })
 }

@@ -1,7 +1,6 @@
 import ./money { Amount, Money }
 import ./portfolio { Holding }
 import ./samples { free, locked, uniform }
-import ./matrix
 
 // Returns the quantities after the proposed trades.
 fn outcome(take holdings: List<Holding>, covariance: Covariance, cash: Amount = 0) -> List<Int>? {
@@ -37,7 +36,7 @@ test "a target of 0 sells the holding, and one with no risk is left alone" {
 
 test "the others lean away from what moves with a locked holding" {
   var covariance = uniform([0.1, 0.1, 0.1], 0.0)
-  covariance.correlations = matrix.Matrix.filled_by(3, (a, b) => {
+  covariance.correlations = samples.correlations_by(3, (a, b) => {
     if a == b { 1.0 } else if a + b == 1 { 0.5 } else { 0.0 }
   })
 
@@ -54,7 +53,7 @@ test "balancing the others isn't proposed if it takes a locked holding further f
 
 test "when a hedge puts the targets out of reach, the rest are still balanced" {
   var covariance = uniform([0.1, 0.1, 0.1, 0.1], 0.0)
-  covariance.correlations = matrix.Matrix.filled_by(4, (a, b) => {
+  covariance.correlations = samples.correlations_by(4, (a, b) => {
     if a == b { 1.0 } else if a + b == 1 { -0.5 } else { 0.0 }
   })
 

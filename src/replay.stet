@@ -20,7 +20,7 @@ pub fn hold(values: [F64], cash: F64, paid: F64, periods: [Period]) -> Outcome {
   zeros = List.filled(values.size, 0.0)
   var sums = copy zeros, products = copy zeros, gains = copy zeros
   for period in periods {
-    period.returns.subtract(zeros, edit gains)
+    period.returns.subtract(0, zeros, edit gains)
     add_gains(edit gains, edit weights[..values.size], edit sums, edit products)
     if worth > 0.0 { path.grow(rescale(edit weights)) }
   }

@@ -16,8 +16,8 @@ pub fn estimate(portfolio: Portfolio, periods: [Period], covariance: Covariance)
   holdings = portfolio.holdings.size.with_noun("holding", "holdings")
   var body = "{holdings}, and {dates(Span.of(periods))}, "
   body += "about {whole(history.periods_per_year(periods))} a year.\n"
-  body += "Correlations are shrunk {percent(covariance.shrinkage)} of the way toward "
-  body += "{figures.fixed(covariance.common_correlation, 2)}, to allow for chance.\n"
+  body += "Correlations are shrunk {percent(covariance.correlations.shrinkage)} of the way toward "
+  body += "{figures.fixed(covariance.correlations.common, 2)}, to allow for chance.\n"
   for i, holding in portfolio.holdings {
     count = history.count_returns(periods, i)
     if covariance.volatilities[i] == 0.0 {

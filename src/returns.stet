@@ -57,21 +57,21 @@ pub inline fn Returns.at(self, holding: Size) -> F64? {
 
 pub fn Returns.list(self) -> List<F64?> { List.filled_by(@size(), holding => @at(holding)) }
 
-// Writes each holding's return less its `base`, or 0 for a blank. It multiplies where `at` divides,
-// so the last bit may differ.
-pub simd fn Returns.subtract(self, base: [F64], edit out: [F64]) {
+// Writes the returns from holding `first` on, each less its `base`, or 0 for a blank. It multiplies
+// where `at` divides, so the last bit may differ.
+pub simd fn Returns.subtract(self, first: Size, base: [F64], edit out: [F64]) {
   require base.size == out.size
 
   match @cells.value {
     :packed(all) => {
-      cells = all[..out.size]
+      cells = all[first..][..out.size]
       for i in 0..out.size {
         change = F64(cells[i]) * (1.0 / units_per_one) - base[i]
         out[i] = if cells[i] == packed_blank { 0.0 } else { change }
       }
     }
     :floats(all) => {
-      cells = all[..out.size]
+      cells = all[first..][..out.size]
       for i in 0..out.size {
         out[i] = if cells[i].is_nan() { 0.0 } else { cells[i] - base[i] }
       }

@@ -10,7 +10,7 @@ test "a decimal with up to eight places is packed" (units: i32) {
 
 test "a blank is 0 whatever is subtracted, and a total loss is exact" {
   var out = [9.0; 3]
-  Returns.of([none, -1.0, each(0.5, 1.0 / 3.0)]).subtract([0.5, 0.0, 0.0], edit out)
+  Returns.of([none, -1.0, each(0.5, 1.0 / 3.0)]).subtract(0, [0.5, 0.0, 0.0], edit out)
   expect out[0] == 0.0 and out[1] == -1.0 and out[2] > 0.3
 }
 

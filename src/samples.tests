@@ -1,11 +1,13 @@
 // Made-up markets for the tests.
 import random
 import time { Date }
+import ./correlations { Correlations }
 import ./covariance { Covariance }
 import ./history { Period }
 import ./matrix { Matrix }
 import ./portfolio { Holding, Target }
 import ./returns { Returns }
+import ./symmetric { Symmetric }
 
 pub fn day(number: Int) -> Date {
   Date.of(2020, 1, 1)?.plus_days(number) else panic("tests stay near 2020")
@@ -52,14 +54,22 @@ pub fn set_return(edit period: Period, holding: Size, cell: F64?) {
 pub fn uniform(volatilities: [F64], correlation: F64) -> Covariance {
   Covariance {
     volatilities: copy volatilities,
-    correlations: Matrix.filled_by(volatilities.size, (a, b) => if a == b {
-      1.0
-    } else {
-      correlation
-    }),
-    shrinkage: 0.0,
-    common_correlation: 0.0,
+    correlations: correlations_by(volatilities.size, (_, _) => correlation),
   }
+}
+
+// Takes the correlation of each pair of different holdings.
+pub fn correlations_by(size: Size, cell: fn(Size, Size) -> F64) -> Correlations {
+  var sample = Symmetric.zeros(size)
+  for a in 0..size {
+    for b in 0..a { sample.set(a, b, cell(a, b)) }
+  }
+
+  Correlations.new(sample, List.filled_by(size, i => Size(i)), size, 0.0, 0.0)
+}
+
+pub fn dense(covariance: Covariance) -> Matrix {
+  Matrix.filled_by(covariance.volatilities.size, (a, b) => covariance.correlations.at(a, b))
 }
 
 // A holding that trades in single units worth 1 each.

@@ -4,7 +4,7 @@ import ./samples
 
 fn uniform_problem(volatilities: [F64], correlation: F64, shares: [F64], fixed: [F64]) -> Problem {
   Problem {
-    correlations: samples.uniform(volatilities, correlation).correlations,
+    correlations: samples.dense(samples.uniform(volatilities, correlation)),
     volatilities: copy volatilities,
     shares: copy shares,
     fixed: copy fixed,

@@ -1,4 +1,4 @@
-// The vector kernel that matrix products and factoring share.
+// The vector kernel that factoring uses.
 //
 // A panel holds eight rows of a matrix, interleaved so that each of its items is one column of all
 // eight. The kernel then reads memory in order, and keeps its sums in registers.
@@ -32,16 +32,4 @@ inline fn multiply_half(a: [Column], b: [Column], first_row: Int) -> [Column; 4]
   }
 
   sums
-}
-
-// Interleaves up to eight rows into a panel. Any rows that are left over are zeros.
-pub fn pack(rows: [List<F64>], length: Size) -> List<Column> {
-  require rows.size <= lanes
-
-  var panel = List.filled(length, [0.0; lanes])
-  for k, row in rows {
-    for at in 0..length { panel[at][k] = row[at] }
-  }
-
-  panel
 }
