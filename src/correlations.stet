@@ -46,3 +46,13 @@ pub fn Correlations.times(self, vector: [F64]) -> List<F64> {
 
   product
 }
+
+// Multiplies by the rows and columns of just these holdings.
+pub fn Correlations.times_among(self, holdings: [Size], vector: [F64]) -> List<F64> {
+  require vector.size == holdings.size
+
+  var whole = List.filled(@slots.size, 0.0)
+  for at, holding in holdings { whole[holding] = vector[at] }
+  product = @times(whole)
+  holdings.map(holding => product[holding])
+}

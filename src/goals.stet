@@ -1,6 +1,5 @@
 // What we'd hold if there were no lots or fees.
 import ./covariance { Covariance }
-import ./matrix { Matrix }
 import ./money
 import ./portfolio { Portfolio }
 import ./risk { Targets }
@@ -59,10 +58,8 @@ fn for_shares(held: Portfolio, covariance: Covariance, shares: [F64?]) -> Goals 
 
   with_kept = covariance.times(kept)
   solution = solver.solve(Problem {
-    correlations: Matrix.filled_by(
-      wanted.size,
-      (a, b) => covariance.correlations.at(wanted[a], wanted[b]),
-    ),
+    correlations: covariance.correlations,
+    holdings: wanted,
     volatilities: wanted.map(i => covariance.volatilities[i]),
     shares: wanted.filter_map(i => shares[i]),
     fixed: wanted.map(i => with_kept[i] / covariance.volatilities[i]),

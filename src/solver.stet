@@ -8,19 +8,27 @@
 //
 // Newton's method finds that minimum, and a search around it finds the level that uses the budget.
 import math
-import ./cholesky
+import ./correlations { Correlations }
 import ./matrix { Matrix }
+import ./newton
+import ./objective { Point }
+import ./subspace { Subspace }
 
-const max_newton_steps = 200
 const max_levels = 60
-const part_tolerance = 1e-10
 const share_tolerance = 1e-7
 
 // Where the level has fallen this far, the money is all going to hedge what's fixed.
 const min_level_ratio = 1e-10
 
+// Up to this many holdings, factoring the whole matrix takes no time to speak of.
+const small_size = 64
+
+// With more directions than this, a subspace is no quicker than the whole matrix.
+const max_directions = 150
+
 pub data Problem {
-  correlations: Matrix,
+  correlations: read Correlations,
+  holdings: List<Size>,     // Those that are solved for. The other lists have an item for each.
   volatilities: List<F64>,  // These, the shares and the budget are all above 0.
   shares: List<F64>,
   fixed: List<F64>,  // Σ correlation × exposure, over what can't be traded
@@ -32,32 +40,74 @@ pub data Problem {
 pub data Solution { values: List<F64>, is_exact: Bool }
 
 pub fn solve(problem: Problem) -> Solution {
+  size = problem.holdings.size
+  solve_within(problem, if size <= small_size { 0 } else { min(size / 2, max_directions) })
+}
+
+// Goes over to the whole matrix if it needs more directions than this.
+fn solve_within(problem: Problem, directions: Size) -> Solution {
   // This guess is right for holdings that are unrelated.
   var exposures = problem.shares.map(share => share.sqrt())
-  scale(edit exposures, problem.budget / problem.cost(exposures))
-  first_level = problem.typical_level(exposures)
+  factor = problem.budget / problem.cost(exposures)
+  for edit exposure in exposures { exposure *= factor }
 
+  image = problem.times(exposures)
+  var point = Point {
+    exposures,
+    marginals: List.filled_by(image.size, i => image[i] + problem.fixed[i]),
+  }
+
+  var method = Method.within(Subspace.new(directions, exposures, image))
+  if directions == 0 { method = :whole(problem.matrix()) }
+
+  first_level = problem.typical_level(point)
   var search = LevelSearch { log_level: first_level.ln() }, is_exact = false
   for _ in 0..max_levels {
     level = search.log_level.exp()
-    converged = problem.minimize(level, edit exposures)
-    excess = problem.cost(exposures) / problem.budget
+    converged = method.minimize(problem, level, edit point)
+    excess = problem.cost(point.exposures) / problem.budget
 
     // Beside a hedge, even a tiny rescaling moves the shares, so they're judged after it.
-    scale(edit exposures, 1.0 / excess)
-    is_exact = problem.has_wanted_shares(exposures)
+    method.scale(problem, 1.0 / excess, edit point)
+    is_exact = problem.has_wanted_shares(point)
     is_hopeless = excess > 1.0 and level < first_level * min_level_ratio
     if is_exact or is_hopeless or not converged { break }
     if not search.advance(excess.ln()) { break }
   }
 
-  values = List.filled_by(exposures.size, i => exposures[i] / problem.volatilities[i])
+  values = List.filled_by(image.size, i => point.exposures[i] / problem.volatilities[i])
   Solution { values, is_exact }
 }
 
-fn scale(edit vector: [F64], factor: F64) {
-  for edit item in vector { item *= factor }
+type Method = within(Subspace) | whole(Matrix)
+
+// Moves the point to the minimum for this level. Returns false if it couldn't get there.
+fn Method.minimize(edit self, problem: Problem, level: F64, edit point: Point) -> Bool {
+  parts = problem.shares.map(share => share * level)
+  if edit self is :within(space) {
+    if space.minimize(parts, edit point, vector => problem.times(vector)) { return true }
+  }
+
+  if self is :within(_) { self = :whole(problem.matrix()) }
+  :whole(matrix) = self else never
+  newton.minimize(matrix, problem.fixed, parts, edit point)
 }
+
+fn Method.scale(self, problem: Problem, factor: F64, edit point: Point) {
+  for edit exposure in point.exposures { exposure *= factor }
+  match self {
+    :within(_) => for i, pull in problem.fixed {
+      point.marginals[i] = (point.marginals[i] - pull) * factor + pull
+    }
+    :whole(matrix) => newton.measure(matrix, problem.fixed, edit point)
+  }
+}
+
+fn Problem.matrix(self) -> Matrix {
+  Matrix.filled_by(@holdings.size, (a, b) => @correlations.at(@holdings[a], @holdings[b]))
+}
+
+fn Problem.times(self, vector: [F64]) -> List<F64> { @correlations.times_among(@holdings, vector) }
 
 fn Problem.cost(self, exposures: [F64]) -> F64 {
   var cost = 0.0
@@ -65,27 +115,19 @@ fn Problem.cost(self, exposures: [F64]) -> F64 {
   cost
 }
 
-// Returns each holding's covariance with the whole portfolio, for each unit of exposure.
-fn Problem.marginals(self, exposures: [F64]) -> List<F64> {
-  var marginals = @correlations.times(exposures)
-  for i, pull in @fixed { marginals[i] += pull }
-  marginals
-}
-
-fn Problem.has_wanted_shares(self, exposures: [F64]) -> Bool {
-  marginals = @marginals(exposures)
-  (variance, wanted) = (math.dot(exposures, marginals), math.sum(@shares))
+fn Problem.has_wanted_shares(self, point: Point) -> Bool {
+  (variance, wanted) = (math.dot(point.exposures, point.marginals), math.sum(@shares))
   for i, share in @shares {
-    gap = exposures[i] * marginals[i] / variance - share / wanted
+    gap = point.exposures[i] * point.marginals[i] / variance - share / wanted
     if not (gap.abs() <= share_tolerance) { return false }
   }
 
   true
 }
 
-fn Problem.typical_level(self, exposures: [F64]) -> F64 {
-  marginals = @marginals(exposures)
-  max(math.dot(exposures, marginals), math.dot(exposures, exposures)) / math.sum(@shares)
+fn Problem.typical_level(self, point: Point) -> F64 {
+  exposures = point.exposures
+  max(math.dot(exposures, point.marginals), math.dot(exposures, exposures)) / math.sum(@shares)
 }
 
 // The secant method, on the logarithms of the level and of the cost.
@@ -113,65 +155,4 @@ fn LevelSearch.advance(edit self, excess: F64) -> Bool {
   guess = @log_level - (excess / max(slope, 1e-9)).clamp(-4.0, 4.0)
   @log_level = if @too_low < guess < @too_high { guess } else { (@too_low + @too_high) / 2.0 }
   @too_low < @log_level < @too_high
-}
-
-// Moves the exposures to the minimum for this level. Returns false if it couldn't get there.
-fn Problem.minimize(self, level: F64, edit exposures: [F64]) -> Bool {
-  parts = @shares.map(share => share * level)
-  for _ in 0..max_newton_steps {
-    @sweep(parts, edit exposures)
-    marginals = @marginals(exposures)
-    if is_balanced(parts, exposures, marginals) { return true }
-
-    curvature = List.filled_by(parts.size, i => parts[i] / (exposures[i] * exposures[i]))
-    hessian = cholesky.factor(@correlations, curvature) else panic("shrinkage keeps it definite")
-    step = hessian.solve(List.filled_by(parts.size, i => parts[i] / exposures[i] - marginals[i]))
-    length = @step_length(parts, exposures, marginals, step)
-    for i, change in step { exposures[i] += length * change }
-  }
-
-  false
-}
-
-// Gives each holding in turn its exact part, as if the others stood still. That's cheap, and it
-// keeps holdings with tiny shares from cutting every Newton step short.
-fn Problem.sweep(self, parts: [F64], edit exposures: [F64]) {
-  for i, part in parts {
-    exposures[i] = 0.0
-    others = math.dot(@correlations.row(i), exposures) + @fixed[i]
-
-    // The positive root of y² + others × y = part, in the form that doesn't cancel.
-    root = (others * others + 4.0 * part).sqrt()
-    exposures[i] = if others > 0.0 { 2.0 * part / (root + others) } else { (root - others) / 2.0 }
-  }
-}
-
-fn is_balanced(parts: [F64], exposures: [F64], marginals: [F64]) -> Bool {
-  // A marginal is a sum whose terms may cancel, so it can't be known more closely than this.
-  rounding = 1e-14 * math.sum(exposures)
-  for i, part in parts {
-    error = (exposures[i] * marginals[i] - part).abs()
-    if not (error <= part_tolerance * part + rounding * exposures[i]) { return false }
-  }
-
-  true
-}
-
-// Returns a fraction of `step` that keeps the exposures positive and lowers the function.
-fn Problem.step_length(self, parts: [F64], exposures: [F64], marginals: [F64], step: [F64]) -> F64 {
-  var length = 1.0
-  for i, change in step {
-    if change < 0.0 { length = min(length, -0.99 * exposures[i] / change) }
-  }
-
-  slope = math.dot(marginals, step)
-  bend = math.dot(@correlations.times(step), step)
-  while length > 1e-12 {
-    var rise = length * (slope + 0.5 * length * bend)
-    for i, part in parts { rise -= part * (length * step[i] / exposures[i]).log1p() }
-    if rise <= 0.0 { return length }
-    length /= 2.0
-  }
-
-  0.0
 }

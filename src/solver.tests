@@ -1,15 +1,19 @@
 import random
-import ./covariance
+import ./covariance { Covariance }
 import ./samples
 
-fn uniform_problem(volatilities: [F64], correlation: F64, shares: [F64], fixed: [F64]) -> Problem {
-  Problem {
-    correlations: samples.dense(samples.uniform(volatilities, correlation)),
+fn solve_uniform(volatilities: [F64], correlation: F64, shares: [F64], fixed: [F64]) -> Solution {
+  correlations = samples.uniform(volatilities, correlation).correlations
+  problem = Problem {
+    correlations,
+    holdings: List.filled_by(shares.size, i => Size(i)),
     volatilities: copy volatilities,
     shares: copy shares,
     fixed: copy fixed,
     budget: 700.0,
   }
+
+  solve_within(problem, each(0, 50))
 }
 
 fn expect_values(solution: Solution, expected: [F64]) {
@@ -18,28 +22,29 @@ fn expect_values(solution: Solution, expected: [F64]) {
 
 test "equal shares at one correlation go by the inverse of volatility" {
   correlation = each(0.0, 0.9, -0.45)
-  solution = solve(uniform_problem([0.1, 0.2, 0.4], correlation, [1.0; 3], [0.0; 3]))
+  solution = solve_uniform([0.1, 0.2, 0.4], correlation, [1.0; 3], [0.0; 3])
   expect solution.is_exact
   expect_values(solution, [400.0, 200.0, 100.0])
 }
 
 test "unrelated holdings go by the square roots of their shares" {
-  expect_values(solve(uniform_problem([0.1, 0.1], 0.0, [0.36, 0.64], [0.0; 2])), [300.0, 400.0])
+  expect_values(solve_uniform([0.1, 0.1], 0.0, [0.36, 0.64], [0.0; 2]), [300.0, 400.0])
 }
 
 test "a budget that's too small to outweigh a hedge all goes to the hedge" {
-  solution = solve(uniform_problem([0.1, 0.1], 0.0, [0.5, 0.5], [-500.0, 500.0]))
+  solution = solve_uniform([0.1, 0.1], 0.0, [0.5, 0.5], [-500.0, 500.0])
   expect not solution.is_exact
   expect_values(solution, [700.0, 0.0])
 }
 
 // The last holding of the market is fixed, and the shares span `decades` powers of ten.
-fn market_problem(seed: u16, size: Size, length: Size, fixed_value: F64, decades: F64) -> Problem {
+fn market_problem(market: Covariance, seed: u16, fixed_value: F64, decades: F64) -> Problem {
   var rng = random.new(seed)
-  market = covariance.estimate(samples.market(seed, size + 1, length))
+  size = market.volatilities.size - 1
   exposure = fixed_value * market.volatilities[size]
   Problem {
-    correlations: Matrix.filled_by(size, (a, b) => market.correlations.at(a, b)),
+    correlations: market.correlations,
+    holdings: List.filled_by(size, i => Size(i)),
     volatilities: market.volatilities[..size],
     shares: List.filled_by(size, _ => F64(10).pow(-decades * rng.float())),
     fixed: List.filled_by(size, i => market.correlations.at(i, size) * exposure),
@@ -59,7 +64,7 @@ fn variance_parts(problem: Problem, values: [F64]) -> List<F64> {
 }
 
 fn expect_solved(problem: Problem) {
-  solution = solve(problem)
+  solution = solve_within(problem, each(0, 50))
   expect solution.values.all(value => value > 0.0)
   expect (solution.values.sum() - 1000.0).abs() < 1e-9
 
@@ -76,11 +81,22 @@ fn expect_solved(problem: Problem) {
 
 test "the solution uses the budget, and divides risk as asked" (seed: u16) {
   (size, length) = each((1, 5), (3, 200), (12, 4), (12, 60))
-  expect_solved(market_problem(seed, size, length, each(0.0, 300.0, 1e5), each(1.0, 15.0)))
+  market = covariance.estimate(samples.market(seed, size + 1, length))
+  expect_solved(market_problem(market, seed, each(0.0, 300.0, 1e5), each(1.0, 15.0)))
 }
 
 test "a budget that only just outweighs a hedge" {
-  expect_solved(market_problem(7763, 12, 60, 300.0, 1.0))
+  market = covariance.estimate(samples.market(7763, 13, 60))
+  expect_solved(market_problem(market, 7763, 300.0, 1.0))
+}
+
+test "a subspace finds what the whole matrix does, or hands over to it" {
+  (seed, length) = each((u16(1), 20), (u16(2), 90))
+  market = covariance.estimate(samples.market(seed, 71, length))
+  problem = market_problem(market, seed, each(0.0, 300.0), each(0.5, 6.0))
+  (quick, plain) = (solve_within(problem, each(4, 70)), solve_within(problem, 0))
+  expect quick.is_exact == plain.is_exact
+  for i, value in plain.values { expect (quick.values[i] / value - 1.0).abs() < 1e-8 }
 }
 
 test "a search that meets the budget exactly, but not the shares, stops" {
