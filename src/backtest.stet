@@ -48,6 +48,14 @@ pub fn run(held: Portfolio, periods: [Period], start: Date, terms: Terms) -> Bac
   }
 }
 
+// Returns the estimate that `run` would make, without the rest of the test.
+pub fn earlier_estimate(periods: [Period], start: Date) -> Covariance? {
+  earlier = periods.filter(period => period.date < start)
+  if earlier.size < min_returns or periods.size - earlier.size < min_returns { return none }
+
+  covariance.estimate(earlier)
+}
+
 // Whatever happens from the start of the test on, and however much of it there is, the estimates
 // and the trades are the same.
 pub proof fn future_is_unseen(

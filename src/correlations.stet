@@ -26,6 +26,8 @@ pub fn Correlations.new(
   Correlations { sample, holdings, slots, shrinkage, common }
 }
 
+pub fn Correlations.into_sample(take self) -> Symmetric { take @sample }
+
 pub fn Correlations.at(self, a: Size, b: Size) -> F64 {
   if a == b { return 1.0 }
 

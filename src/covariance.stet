@@ -6,7 +6,7 @@
 // would explain (Schäfer and Strimmer's estimate).
 import ./correlations { Correlations }
 import ./history { Period, min_returns }
-import ./series { Series }
+import ./series { Founders, Series }
 import ./symmetric { Symmetric }
 
 // Shrinking toward a correlation of 1 would leave the matrix singular.
@@ -19,6 +19,7 @@ const min_spread = 1e-28
 pub data Covariance {
   volatilities: List<F64>,  // For one period. It's 0 for a holding whose returns never vary.
   correlations: Correlations,
+  founders: Founders = Founders {},
 }
 
 pub fn Covariance.at(self, a: Size, b: Size) -> F64 {
@@ -36,15 +37,28 @@ pub fn Covariance.times(self, values: [F64]) -> List<F64> {
 pub fn estimate(periods: [Period]) -> Covariance {
   require periods.size >= min_returns
 
-  all = Series.of(periods)
-  var sample = Symmetric.zeros(all.holdings.size)
-  all.add_products(periods, edit sample)
+  estimate_after(periods, Founders {}, Symmetric.zeros(0, periods[0].returns.size()))
+}
+
+// Returns the estimate on all these periods, given the one on the first of them. That's much less
+// work than starting over, and gives the same apart from rounding.
+pub fn Covariance.extend(take self, periods: [Period]) -> Covariance {
+  require periods.size >= min_returns, periods.size >= @founders.end
+
+  Covariance { correlations, founders, .. } = take self
+  estimate_after(periods, founders, correlations.into_sample())
+}
+
+fn estimate_after(periods: [Period], earlier: Founders, take sample: Symmetric) -> Covariance {
+  all = Series.of(periods, earlier)
+  all.multiply(periods, earlier, edit sample)
   for slot in 0..sample.size { sample.set(slot, slot, 0.0) }
 
   (shrinkage, common) = choose_shrinkage(sample, all.squared_products, F64(periods.size))
   Covariance {
     correlations: Correlations.new(sample, all.holdings, all.volatilities.size, shrinkage, common),
     volatilities: all.volatilities,
+    founders: all.founders,
   }
 }
 

@@ -84,11 +84,28 @@ test "the estimate matches the plain one, however the histories start" (seed: u1
   (size, length) = each((1, 5), (5, 40), (21, 30))
   periods = ragged_market(seed, size, length)
   expect_plain(estimate(periods), periods)
+  expect_plain(estimate(periods[..3 + seed % (length - 2)]).extend(periods), periods)
 }
 
 test "and when the work is cut into parts" {
   periods = ragged_market(each(1, 2), 150, 290)
-  expect_plain(estimate(periods), periods)
+  expect_plain(estimate(periods[..each(20, 260)]).extend(periods), periods)
+}
+
+test "an estimate is extended even if its founders aren't founders any more" {
+  market = samples.market(4, 10, 40)
+  var periods = samples.starting_at(market, [0] + [5; 9])
+  for at in 0..20 { samples.set_return(edit periods[at], 0, 0.0) }
+  expect_plain(estimate(periods[..20]).extend(periods), periods)
+
+  // This one's volatility falls below the least that counts.
+  periods = market
+  for at in 0..40 {
+    samples.set_return(edit periods[at], 0, if at == 0 { 4e-9 } else { 0.0 })
+  }
+
+  expect estimate(periods[..10]).volatilities[0] > 0.0
+  expect_plain(estimate(periods[..10]).extend(periods), periods)
 }
 
 fn is_positive_definite(covariance: Covariance) -> Bool {

@@ -64,10 +64,13 @@ fn in_file(file: cli.File, problem: BadInput) -> BadInput {
   BadInput { message: "{file.text()}: {problem.message}" }
 }
 
+fn Options.test_start(self, periods: [Period]) -> Date {
+  @test_from else backtest.default_start(periods)
+}
+
 // Returns none if the history is too short to test on. But a date that was asked for has to work.
 fn test_later(options: Options, held: Portfolio, periods: [Period]) -> Backtest? {
-  start = options.test_from else backtest.default_start(periods)
-  tested = backtest.run(held, periods, start, options.terms())
+  tested = backtest.run(held, periods, options.test_start(periods), options.terms())
   if tested is none and options.test_from is not none {
     fail BadInput {
       message: "--test-from needs {min_returns} periods before it, and {min_returns} from it on",
@@ -77,20 +80,37 @@ fn test_later(options: Options, held: Portfolio, periods: [Period]) -> Backtest?
   tested
 }
 
-fn run(options: Options) -> Text {
-  held = read_portfolio(options.holdings, options.cash)
-  periods = read_history(options.returns, held)
-  estimate = covariance.estimate(periods)
-  match options.csv {
-    some(:trades) => exports.trade_rows(proposal.choose(held, estimate, options.terms()).trades)
-    some(:covariance) => exports.covariance_rows(held, estimate)
-    none => full_report(options, held, periods, estimate)
+// Builds on the test's estimate, if there is one, and reuses its memory.
+fn estimate_all(periods: [Period], take earlier: Covariance?) -> Covariance {
+  match take earlier {
+    some(estimate) => estimate.extend(periods)
+    none => covariance.estimate(periods)
   }
 }
 
-fn full_report(options: Options, held: Portfolio, periods: [Period], estimate: Covariance) -> Text {
-  proposed = proposal.choose(held, estimate, options.terms())
+fn run(options: Options) -> Text {
+  held = read_portfolio(options.holdings, options.cash)
+  periods = read_history(options.returns, held)
+  export = options.csv else return full_report(options, held, periods)
+
+  // Going by way of the test's estimate makes this the report's, to the last bit.
+  estimate = estimate_all(periods, backtest.earlier_estimate(periods, options.test_start(periods)))
+  match export {
+    :trades => exports.trade_rows(proposal.choose(held, estimate, options.terms()).trades)
+    :covariance => exports.covariance_rows(held, estimate)
+  }
+}
+
+fn full_report(options: Options, held: Portfolio, periods: [Period]) -> Text {
   per_year = history.periods_per_year(periods)
+  tested = test_later(options, held, periods)
+  later_data = report.later_data(tested, per_year)
+  estimate = estimate_all(periods, match take tested {
+    some(found) => some(take found.decision.covariance)
+    none => none
+  })
+
+  proposed = proposal.choose(held, estimate, options.terms())
   var sections: List<Text> = [
     report.estimate(held, periods, estimate),
     report.largest_bets(held, estimate),
@@ -102,7 +122,7 @@ fn full_report(options: Options, held: Portfolio, periods: [Period], estimate: C
     sections.push(report.contributions("Risk after the trades", list.after(), estimate, per_year))
   }
 
-  sections.push(report.later_data(test_later(options, held, periods), per_year))
+  sections.push(later_data)
   sections.join("\n")
 }
 

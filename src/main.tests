@@ -115,7 +115,29 @@ test "volatilities that are fourteen powers of ten apart still get a report" wit
     write_file("holdings", extreme_holdings)
     write_file("returns", extreme_returns)
     ran = run_command("holdings returns --fee-percent 50")
-    expect ran.exit_code == 0 and ran.stdout.contains("No mix was found")
+
+    // Whether the mix counts as exact turns on the last bit of the returns, but the trades don't.
+    expect ran.exit_code == 0 and ran.stderr == ""
+    for trade in ["Sell H2 9,641 ", "Sell H3 9,643 ", "Buy H1 1,071,572,980 "] {
+      expect ran.stdout.words().list().join(" ").contains(trade)
+    }
+  })
+}
+
+// B mirrors A.
+const hedged_returns = """
+  date,A,B,C
+  2026-01-31,0.02,-0.02,0.01
+  2026-02-28,-0.02,0.02,0.01
+  2026-03-31,0.02,-0.02,-0.01
+  2026-04-30,-0.02,0.02,-0.01
+  """
+
+test "when a hedge can't carry its share, the report says so" with scenarios {
+  with_tool(() => {
+    write_file("small", hedged_returns)
+    holdings = "A,1000,10,1,,yes\nB,10,10,1,1,\nC,10,10,1,1,\n"
+    expect small_report(holdings).contains("No mix was found")
   })
 }
 

@@ -15,22 +15,32 @@ const panels_per_task = 16
 // A part of a loop has at least this many returns, so that it's worth handing to another core.
 const min_returns_per_part = 20_000
 
+// The holdings with any risk that start together, before all the others. Their moves are their
+// returns less their means, times their scales.
+pub data Founders {
+  start: Size = 0,
+  end: Size = 0,  // How many periods there were.
+  holdings: List<Size> = [],
+  means: List<F64> = [],
+  scales: List<F64> = [],
+}
+
 // A holding's moves have a mean of 0 and a length of 1, so the dot product of two is their
-// correlation. Each holding with any risk has a slot, and the oldest come first. Those that start
-// together at the very first are the founders, whose moves are worked out as they're needed.
+// correlation. Each holding with any risk has a slot: the founders, and then the rest by age.
 pub data Series {
-  // By holding. It's 0 for returns that never vary or are too few to tell.
-  volatilities: List<F64>,
-  means: List<F64>,        // By holding.
-  holdings: List<Size>,    // By slot.
-  scales: List<F64>,       // By slot, for the founders.
-  newer: List<List<F64>>,  // The moves of the slots after those.
+  volatilities: List<F64>,  // By holding. It's 0 if the returns never vary or are too few to tell.
+  means: List<F64>,         // By holding.
+  holdings: List<Size>,     // By slot.
+  founders: Founders,
+  newer: List<List<F64>>,  // The moves of the slots after the founders'.
+  kept_bands: Size,        // How many bands have the same slots as in the earlier estimate.
 
   // The sum of (a × b)², over every period and every ordered pair of different slots.
   squared_products: F64,
 }
 
-pub fn Series.of(periods: [Period]) -> Series {
+// `earlier` is from an estimate on the first of these periods, or is empty.
+pub fn Series.of(periods: [Period], earlier: Founders) -> Series {
   require periods.size > 0
 
   count = periods[0].returns.size()
@@ -42,41 +52,64 @@ pub fn Series.of(periods: [Period]) -> Series {
     if volatility < min_volatility { 0.0 } else { volatility }
   })
 
-  var holdings = List.filled_by(count, i => Size(i)).filter(i => volatilities[i] > 0.0)
-  holdings.sort_by_int(i => starts[i])
-  first_start = holdings.first().map(i => starts[i]) else 0
-  founders = holdings.count(i => starts[i] == first_start)
+  (holdings, kept) = choose_slots(starts, volatilities, earlier)
+  start = holdings.first().map(i => starts[i]) else 0
+  oldest = holdings[..holdings.partition_point(i => starts[i] == start)]
+  founders = Founders {
+    start,
+    end: periods.size,
+    holdings: oldest,
+    means: oldest.map(i => means[i]),
+    scales: oldest.map(i => 1.0 / lengths[i]),
+  }
 
   var weights = List.filled(count, 0.0)
-  for i in holdings[..founders] { weights[i] = 1.0 / lengths[i] }
+  for slot, i in oldest { weights[i] = founders.scales[slot] }
   totals = in_parts(periods, part => market.totals(part, means, weights)).flatten()
-  var older = Market.of(totals, founders, first_start)
+  var older = Market.of(totals, oldest.size, start)
 
-  var newer = parallel.map(holdings[founders..], i => {
-    var moves = List.filled(periods.size, 0.0)
-    scale = 1.0 / lengths[i]
-    for at in starts[i]..periods.size {
-      moves[at] = ((periods[at].returns.at(i) else panic("there are no gaps")) - means[i]) * scale
-    }
-
-    moves
-  })
-
+  late = holdings[oldest.size..]
+  var newer = parallel.map(late, i => own_moves(periods, i, starts[i], means[i], 1.0 / lengths[i]))
   var at = 0
-  for group in holdings[founders..].chunks_by(i => starts[i]) {
+  for group in late.chunks_by(i => starts[i]) {
     older.add(edit newer[at..at + group.size], starts[group[0]])
     at += group.size
   }
 
-  scales = holdings[..founders].map(i => weights[i])
+  squared_products = older.squared_products()
   Series {
     volatilities,
     means,
     holdings,
-    scales,
+    founders,
     newer,
-    squared_products: older.squared_products(),
+    kept_bands: kept / lanes,
+    squared_products,
   }
+}
+
+// Returns the holding for each slot, and how many of the earlier founders have kept theirs. They
+// all do if they're still founders.
+fn choose_slots(starts: [Size], volatilities: [F64], earlier: Founders) -> (List<Size>, Size) {
+  risky = List.filled_by(starts.size, i => Size(i)).filter(i => volatilities[i] > 0.0)
+  are_kept =
+    earlier.holdings.all(i => volatilities[i] > 0.0) and risky.all(i => starts[i] >= earlier.start)
+  kept = earlier.holdings[..if are_kept { earlier.holdings.size } else { 0 }]
+
+  var has_slot = List.filled(starts.size, false)
+  for i in kept { has_slot[i] = true }
+  var others = risky.filter(i => not has_slot[i])
+  others.sort_by_int(i => starts[i])
+  (kept + others, kept.size)
+}
+
+fn own_moves(periods: [Period], holding: Size, start: Size, mean: F64, scale: F64) -> List<F64> {
+  var moves = List.filled(periods.size, 0.0)
+  for at in start..periods.size {
+    moves[at] = ((periods[at].returns.at(holding) else panic("there are no gaps")) - mean) * scale
+  }
+
+  moves
 }
 
 // The parts don't depend on the number of cores, so nor do the sums.
@@ -119,25 +152,43 @@ simd fn sums_and_squares(periods: [Period], base: [F64]) -> (List<F64>, List<F64
   (sums, squares)
 }
 
-// Adds the dot product of every slot's moves with every other's.
-pub fn Series.add_products(self, periods: [Period], edit matrix: Symmetric) {
-  var panels = Panels.new(matrix.size, min(periods.size, periods_per_stretch))
-  for from in 0..periods.size by periods_per_stretch {
-    stretch = periods[from..].first_items(periods_per_stretch)
-    stride = panels.stride
-    panels.steps = stretch.size.ceil_div(periods_per_step)
-    panels.items[..matrix.band_count() * stride].parallel_chunks(
-      panels_per_task * stride,
-      (at, edit items) => {
-        @write_panels(stretch, from, at / stride * lanes, stride, edit items)
-      },
-    )
+// Gives the matrix the dot product of every slot's moves with every other's. It starts with those
+// of the earlier estimate, so the bands that are kept need only the periods since.
+pub fn Series.multiply(self, periods: [Period], earlier: Founders, edit matrix: Symmetric) {
+  // Products around the old means differ from those around the new by the product of the changes.
+  var scales = List.filled(@kept_bands, [0.0; lanes])
+  var shifts = List.filled(@kept_bands, [0.0; lanes])
+  root = F64(earlier.end - earlier.start).sqrt()
+  for slot in 0..@kept_bands * lanes {
+    scale = @founders.scales[slot]
+    scales[slot / lanes][slot % lanes] = scale / earlier.scales[slot]
+    shifts[slot / lanes][slot % lanes] =
+      scale * root * (earlier.means[slot] - @founders.means[slot])
+  }
 
-    products.add(edit matrix, panels, 0, matrix.band_count())
+  matrix.rebase(@holdings.size, scales, shifts)
+  var panels = Panels.new(matrix.size, min(periods.size, periods_per_stretch))
+  for (start, end, first_band) in [(0, earlier.end, @kept_bands), (earlier.end, periods.size, 0)] {
+    if first_band == matrix.band_count() { continue }
+
+    for from in start..end by periods_per_stretch {
+      @write_stretch(periods[from..end].first_items(periods_per_stretch), from, edit panels)
+      products.add(edit matrix, panels, first_band, matrix.band_count())
+    }
   }
 }
 
-// Writes the panels from `first_slot` on, for the stretch of periods that begins at `from`.
+// The stretch of periods begins at `from`.
+fn Series.write_stretch(self, stretch: [Period], from: Size, edit panels: Panels) {
+  stride = panels.stride
+  panels.steps = stretch.size.ceil_div(periods_per_step)
+  edit used = panels.items[..@holdings.size.ceil_div(lanes) * stride]
+  used.parallel_chunks(panels_per_task * stride, (at, edit items) => {
+    @write_panels(stretch, from, at / stride * lanes, stride, edit items)
+  })
+}
+
+// Writes the panels from `first_slot` on.
 fn Series.write_panels(
   self,
   stretch: [Period],
@@ -147,7 +198,8 @@ fn Series.write_panels(
   edit items: [Step],
 ) {
   slots = items.size / stride * lanes
-  founders = @holdings[min(first_slot, @scales.size)..min(first_slot + slots, @scales.size)]
+  count = @founders.holdings.size
+  founders = @holdings[min(first_slot, count)..min(first_slot + slots, count)]
   if not founders.is_empty() {
     write_founders(stretch, founders, @means, stride, edit items)
   }
@@ -157,11 +209,11 @@ fn Series.write_panels(
     var scales = [0.0; lanes]
     for k in 0..min(@holdings.size - first_slot - panel * lanes, lanes) {
       slot = first_slot + panel * lanes + k
-      if slot < @scales.size {
-        scales[k] = @scales[slot]
+      if slot < count {
+        scales[k] = @founders.scales[slot]
       } else {
         scales[k] = 1.0
-        write_lane(@newer[slot - @scales.size][from..][..stretch.size], k, edit steps[1..])
+        write_lane(@newer[slot - count][from..][..stretch.size], k, edit steps[1..])
       }
     }
 

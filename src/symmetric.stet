@@ -20,8 +20,10 @@ pub inline fn band_start(band: Size) -> Size { band * (band + 1) / 2 }
 // Returns the band that has the tile at this position.
 pub fn band_of(position: Size) -> Size { ((8 * position + 1).isqrt() - 1) / 2 }
 
-pub fn Symmetric.zeros(size: Size) -> Symmetric {
-  Symmetric { size, tiles: List.filled(band_start(size.ceil_div(lanes)), [[0.0; lanes]; lanes]) }
+// It can grow to the size `room` without moving.
+pub fn Symmetric.zeros(size: Size, room: Size = 0) -> Symmetric {
+  tiles = band_start(max(size, room).ceil_div(lanes))
+  Symmetric { size, tiles: List.filled(tiles, [[0.0; lanes]; lanes]) }
 }
 
 pub fn Symmetric.band_count(self) -> Size { @size.ceil_div(lanes) }
@@ -129,4 +131,37 @@ simd fn Symmetric.sum_bands(self, first: Size, end: Size) -> (F64, F64) {
   }
 
   (sum_lanes(sums), sum_lanes(squares))
+}
+
+// Keeps a band for each item of `scales`, and fills the rest of the new size with zeros. A cell
+// that's kept is multiplied by the scales of its row and column, and gets their shifts' product.
+pub fn Symmetric.rebase(edit self, size: Size, scales: [Vector], shifts: [Vector]) {
+  runs = @runs()
+  parallel.parts(edit @tiles, runs.map(band => Int(band_start(band))), (at, edit tiles) => {
+    rebase_bands(edit tiles, runs[at], runs[at + 1], scales, shifts)
+  })
+
+  @size = size
+  @tiles.grow_to(band_start(@band_count()), [[0.0; lanes]; lanes])
+}
+
+simd fn rebase_bands(edit all: [Tile], first: Size, end: Size, scales: [Vector], shifts: [Vector]) {
+  for band in first..end {
+    edit tiles = all[band_start(band) - band_start(first)..][..band + 1]
+    if band >= scales.size {
+      tiles.fill([[0.0; lanes]; lanes])
+      continue
+    }
+
+    (row_scales, row_shifts) = (scales[band], shifts[band])
+    for column, edit tile in tiles {
+      (scale, shift) = (scales[column], shifts[column])
+      for row in 0..lanes {
+        for k in 0..lanes {
+          tile[row][k] =
+            tile[row][k].mul_add(row_scales[row] * scale[k], row_shifts[row] * shift[k])
+        }
+      }
+    }
+  }
 }
