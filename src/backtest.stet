@@ -1,17 +1,17 @@
 // The test on later data. It asks what would have happened if we'd had today's portfolio on an
 // earlier date, made the trades that this program would have proposed then, and held on.
+import parallel
 import time { Date }
 import ./covariance { Covariance }
 import ./history { Period, Span, min_returns }
 import ./portfolio { Portfolio }
-import ./proposal
+import ./proposal { Proposal }
 import ./replay { Outcome }
-import ./risk { Targets }
+import ./risk { Risk, Targets }
 import ./rounding { Terms }
-import ./trades { TradeList }
 
 // All that's known or chosen before the later periods are looked at.
-pub data Decision { covariance: Covariance, trades: TradeList? }
+pub data Decision { covariance: Covariance, proposed: Proposal }
 
 pub data Backtest {
   decision: Decision,
@@ -39,13 +39,16 @@ pub fn run(held: Portfolio, periods: [Period], start: Date, terms: Terms) -> Bac
   if earlier.size < min_returns or later.size < min_returns { return none }
 
   decision = decide(held, earlier, terms)
-  Backtest {
-    earlier: Span.of(earlier),
-    later: Span.of(later),
-    unchanged: trial(held, held, decision.covariance, later),
-    traded: decision.trades.map(list => trial(held, list.after(), decision.covariance, later)),
-    decision,
-  }
+  estimate = decision.covariance
+  proposed = decision.proposed
+  (unchanged, traded) = parallel.both_complete(
+    () => trial(held, held, estimate, proposed.risk_before, later),
+    () => proposed.trades.map(
+      list => trial(held, list.after(), estimate, proposed.risk_after, later)
+    ),
+  )
+
+  Backtest { earlier: Span.of(earlier), later: Span.of(later), unchanged, traded, decision }
 }
 
 // Returns the estimate that `run` would make, without the rest of the test.
@@ -77,15 +80,20 @@ pub proof fn future_is_unseen(
 
 fn decide(held: Portfolio, earlier: [Period], terms: Terms) -> Decision {
   estimate = covariance.estimate(earlier)
-  Decision { trades: proposal.choose(held, estimate, terms).trades, covariance: estimate }
+  Decision { proposed: proposal.choose(held, estimate, terms), covariance: estimate }
 }
 
-fn trial(before: Portfolio, after: Portfolio, estimate: Covariance, later: [Period]) -> Trial {
+fn trial(
+  before: Portfolio,
+  after: Portfolio,
+  estimate: Covariance,
+  expected: Risk,
+  later: [Period],
+) -> Trial {
   worth = F64(after.total_value())
-  expected = risk.measure(estimate, after.values()).total
   outcome = replay.hold(after.values(), F64(after.cash), F64(before.total_value()), later)
   Trial {
-    forecast: if worth > 0.0 { expected / worth } else { 0.0 },
+    forecast: if worth > 0.0 { expected.total / worth } else { 0.0 },
     distance: Targets.of(after.holdings, estimate).distance(outcome.risk),
     outcome,
   }

@@ -15,7 +15,7 @@ test "another future changes the outcome, but not the trades" (seed: u8) {
   periods = samples.starting_at(samples.market(seed, 4, 40), [0, 10, each(0, 29, 35)])
   other = periods[..30] + samples.market(Int(seed) + 1000, 4, 50)[30..]
   (one, two) = (tested(periods, day(30)), tested(other, day(30)))
-  expect one.decision.trades?.trades == two.decision.trades?.trades
+  expect one.decision.proposed.trades?.trades == two.decision.proposed.trades?.trades
   expect one.unchanged.forecast == two.unchanged.forecast
   expect one.traded?.forecast == two.traded?.forecast
   expect one.unchanged.outcome.gain != two.unchanged.outcome.gain
@@ -30,7 +30,8 @@ test "the period that's dated at the start is tested on, and the one before it i
 
   var changed = copy periods
   samples.set_return(edit changed[29], 0, 0.5)
-  expect tested(changed, day(30)).decision.trades?.trades != found.decision.trades?.trades
+  expect tested(changed, day(30)).decision.proposed.trades?.trades
+    != found.decision.proposed.trades?.trades
   expect tested(changed, day(30)).unchanged.outcome == found.unchanged.outcome
 }
 

@@ -1,6 +1,7 @@
 // The matrix of correlations. It keeps the sample's, and shrinks them as they're used.
 import math
-import ./symmetric { Symmetric }
+import parallel
+import ./symmetric { Batch, Symmetric, batch_size, lanes }
 
 // This is positive definite. A holding with no risk has no slot, and is related to no other.
 pub type Correlations {
@@ -38,12 +39,44 @@ pub fn Correlations.at(self, a: Size, b: Size) -> F64 {
 pub fn Correlations.times(self, vector: [F64]) -> List<F64> {
   require vector.size == @slots.size
 
-  by_slot = @holdings.map(holding => vector[holding])
-  total = math.sum(by_slot)
+  from_sample = @sample.times(@holdings.map(holding => vector[holding]))
+  @shrink_product(vector, slot => from_sample[slot])
+}
+
+// Passes each vector's position and product to `finish`, on all cores, and returns its results.
+pub inline fn Correlations.times_each<T: Owned>(
+  self,
+  vectors: [List<F64>],
+  finish: pure fn(Size, List<F64>) -> T,
+) -> List<T> {
+  require vectors.size <= batch_size
+
+  from_sample = @sample.times_batch(@batch_of(vectors))
+  parallel.filled_by(vectors.size, at => finish(at, @shrink_product(vectors[at], slot => {
+    from_sample[slot / lanes][slot % lanes][at / lanes][at % lanes]
+  })))
+}
+
+fn Correlations.batch_of(self, vectors: [List<F64>]) -> List<Batch> {
+  var batch = List.filled(@holdings.size.round_up(lanes), [[0.0; lanes]; 3])
+  for slot, holding in @holdings {
+    for at, vector in vectors { batch[slot][at / lanes][at % lanes] = vector[holding] }
+  }
+
+  batch
+}
+
+// Takes the sample's product with the vector, by slot.
+inline fn Correlations.shrink_product(
+  self,
+  vector: [F64],
+  from_sample: fn(Size) -> F64,
+) -> List<F64> {
+  total = math.sum_of(@holdings, holding => vector[holding])
+  (kept, added) = (1.0 - @shrinkage, @shrinkage * @common)
   var product = copy vector
-  for slot, from_sample in @sample.times(by_slot) {
-    from_common = @common * (total - by_slot[slot])
-    product[@holdings[slot]] += (1.0 - @shrinkage) * from_sample + @shrinkage * from_common
+  for slot, holding in @holdings {
+    product[holding] += kept * from_sample(slot) + added * (total - vector[holding])
   }
 
   product

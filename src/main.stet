@@ -113,13 +113,16 @@ fn full_report(options: Options, held: Portfolio, periods: [Period]) -> Text {
   proposed = proposal.choose(held, estimate, options.terms())
   var sections: List<Text> = [
     report.estimate(held, periods, estimate),
-    report.largest_bets(held, estimate),
-    report.contributions("Risk now", held, estimate, per_year),
+    report.largest_bets(held, estimate, proposed.risk_before),
+    report.contributions("Risk now", held, estimate, proposed.risk_before, per_year),
     report.proposed_trades(proposed, held, options.terms()),
   ]
 
   if proposed.trades is some(list) {
-    sections.push(report.contributions("Risk after the trades", list.after(), estimate, per_year))
+    title = "Risk after the trades"
+    sections.push(
+      report.contributions(title, list.after(), estimate, proposed.risk_after, per_year)
+    )
   }
 
   sections.push(later_data)

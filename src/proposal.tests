@@ -104,7 +104,7 @@ test "whatever is proposed does no harm" (
 
   held = Portfolio { holdings, cash: Money.units(cash) }
   covariance = covariance.estimate(samples.market(seed, holdings.size, 20))
-  fees = Fees { fixed: Money(fee), percent: trades.Percent.units(Int(basis_points) * 100) }
+  fees = trades.Fees { fixed: Money(fee), percent: trades.Percent.units(Int(basis_points) * 100) }
   list = choose(held, covariance, Terms { fees }).trades else return
 
   after = list.after()

@@ -6,7 +6,7 @@ import ./figures { cents, grid, percent, points, ratio, section, whole }
 import ./history { Period, Span }
 import ./portfolio { Portfolio }
 import ./proposal { Proposal }
-import ./risk { Targets }
+import ./risk { Risk, Targets }
 import ./rounding { Terms }
 import ./trades { TradeList }
 
@@ -35,10 +35,9 @@ fn dates(span: Span) -> Text {
   "{span.count.with_commas()} periods from {span.first} to {span.last}"
 }
 
-pub fn largest_bets(portfolio: Portfolio, covariance: Covariance) -> Text {
+pub fn largest_bets(portfolio: Portfolio, covariance: Covariance, measured: Risk) -> Text {
   title = "Largest bets"
   values = portfolio.values()
-  measured = risk.measure(covariance, values)
   bets = concentration.bets(covariance, values, measured)
   if bets.is_empty() {
     return section(title, "None, since nothing that's held has any risk.\n")
@@ -65,11 +64,11 @@ pub fn contributions(
   title: Str,
   portfolio: Portfolio,
   covariance: Covariance,
+  measured: Risk,
   periods_per_year: F64,
 ) -> Text {
   values = portfolio.values()
   worth = F64(portfolio.total_value())
-  measured = risk.measure(covariance, values)
   targets = Targets.of(portfolio.holdings, covariance)
   to_yearly = periods_per_year.sqrt()
 

@@ -2,6 +2,7 @@
 import math
 import ./covariance { Covariance }
 import ./portfolio { Holding }
+import ./symmetric
 
 // Risk is the standard deviation of one period's gain, in money. The contributions add up to
 // `total`, and a hedge's is negative.
@@ -10,6 +11,23 @@ pub data Risk { total: F64, contributions: List<F64> }
 pub fn measure(covariance: Covariance, values: [F64]) -> Risk {
   with_portfolio = covariance.times(values)
   from_variances(List.filled_by(values.size, i => values[i] * with_portfolio[i]))
+}
+
+// Returns how far each of several portfolios is from the targets, reading the matrix for them all
+// at once.
+pub fn Targets.distances(self, covariance: Covariance, portfolios: [List<F64>]) -> List<F64> {
+  var distances = List<F64>()
+  for batch in portfolios.chunks(symmetric.batch_size) {
+    exposures =
+      batch.map(values => List.filled_by(values.size, i => values[i] * covariance.volatilities[i]))
+    distances.append(covariance.correlations.times_each(exposures, (at, marginals) => {
+      @distance(
+        from_variances(List.filled_by(marginals.size, i => exposures[at][i] * marginals[i]))
+      )
+    }))
+  }
+
+  distances
 }
 
 // Takes the covariance of each holding's gain with the whole portfolio's.

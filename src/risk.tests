@@ -40,3 +40,15 @@ test "the distance leaves out a holding with no target" {
   expect targets.distance(Risk { total: 10.0, contributions: [1.0, 1.0, 8.0] }) == 0.0
   expect targets.distance(Risk { total: 10.0, contributions: [2.0, 0.0, 8.0] }) == F64.sqrt(0.5)
 }
+
+test "distances that are measured together are those of each portfolio alone" (seed: u8) {
+  size = each(1, 8, 19)
+  periods = samples.starting_at(samples.market(seed, size + 2, 30), [30, 9])
+  covariance = covariance.estimate(periods)
+  targets = Targets.of(List.filled_by(size + 2, i => free(1, F64(i % 3))), covariance)
+  portfolios =
+    List.filled_by(each(1, 26), at => List.filled_by(size + 2, i => F64(1 + (at * i + seed) % 7)))
+  for at, distance in targets.distances(covariance, portfolios) {
+    expect distance.is_near(targets.distance(measure(covariance, portfolios[at])), 1e-9)
+  }
+}

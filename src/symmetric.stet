@@ -103,6 +103,57 @@ simd fn add_up(parts: [List<Vector>], size: Size) -> List<Vector> {
   sums
 }
 
+// One item of each vector in a batch.
+pub const batch_size = 3 * lanes
+pub type Batch = [Vector; 3]
+
+// Multiplies a whole batch of vectors, for little more than it takes to read the matrix. They have
+// an item for every row of every band, and so does the product.
+pub fn Symmetric.times_batch(self, vectors: [Batch]) -> List<[Batch; lanes]> {
+  require vectors.size == @band_count() * lanes
+
+  parallel.filled_by(@band_count(), band => @band_times_batch(band, vectors))
+}
+
+simd fn Symmetric.band_times_batch(self, band: Size, vectors: [Batch]) -> [Batch; lanes] {
+  var sums = [[0.0; lanes]; batch_size]
+  for column, tile in @tiles[band_start(band)..band_start(band + 1)] {
+    items = vectors[column * lanes..][..lanes]
+    for at in 0..lanes {
+      add_outer_product(edit sums, row => tile[row][at], items[at])
+    }
+  }
+
+  // The rest of the band is the mirror image of a column of tiles.
+  for below in band + 1..@band_count() {
+    tile = @tiles[band_start(below) + band]
+    items = vectors[below * lanes..][..lanes]
+    for at in 0..lanes {
+      add_outer_product(edit sums, row => tile[at][row], items[at])
+    }
+  }
+
+  var rows = [[[0.0; lanes]; 3]; lanes]
+  for row in 0..lanes {
+    for part in 0..3 {
+      for k in 0..lanes { rows[row][part][k] = sums[3 * row + part][k] }
+    }
+  }
+
+  rows
+}
+
+inline fn add_outer_product(edit sums: [Vector; batch_size], cell: fn(Int) -> F64, item: Batch) {
+  for row in 0..lanes {
+    factor = cell(row)
+    for part in 0..3 {
+      for k in 0..lanes {
+        sums[3 * row + part][k] = factor.mul_add(item[part][k], sums[3 * row + part][k])
+      }
+    }
+  }
+}
+
 pub inline fn sum_lanes(v: Vector) -> F64 {
   ((v[0] + v[4]) + (v[2] + v[6])) + ((v[1] + v[5]) + (v[3] + v[7]))
 }
