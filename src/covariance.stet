@@ -6,6 +6,7 @@
 // would explain (Schäfer and Strimmer's estimate).
 import ./correlations { Correlations }
 import ./history { Period, min_returns }
+import ./sample
 import ./series { Founders, Series }
 import ./symmetric { Symmetric }
 
@@ -49,26 +50,26 @@ pub fn Covariance.extend(take self, periods: [Period]) -> Covariance {
   estimate_after(periods, founders, correlations.into_sample())
 }
 
-fn estimate_after(periods: [Period], earlier: Founders, take sample: Symmetric) -> Covariance {
+fn estimate_after(periods: [Period], earlier: Founders, take matrix: Symmetric) -> Covariance {
   all = Series.of(periods, earlier)
-  all.multiply(periods, earlier, edit sample)
-  for slot in 0..sample.size { sample.set(slot, slot, 0.0) }
+  sample.multiply(all, periods, earlier, edit matrix)
+  for slot in 0..matrix.size { matrix.set(slot, slot, 0.0) }
 
-  (shrinkage, common) = choose_shrinkage(sample, all.squared_products, F64(periods.size))
+  (shrinkage, common) = choose_shrinkage(matrix, all.squared_products, F64(periods.size))
   Covariance {
-    correlations: Correlations.new(sample, all.holdings, all.volatilities.size, shrinkage, common),
+    correlations: Correlations.new(matrix, all.holdings, all.volatilities.size, shrinkage, common),
     volatilities: all.volatilities,
     founders: all.founders,
   }
 }
 
 // Returns how far to shrink the correlations, and toward what. The sample's diagonal is 0.
-fn choose_shrinkage(sample: Symmetric, squared_products: F64, length: F64) -> (F64, F64) {
-  if sample.size < 2 { return (0.0, 0.0) }
+fn choose_shrinkage(matrix: Symmetric, squared_products: F64, length: F64) -> (F64, F64) {
+  if matrix.size < 2 { return (0.0, 0.0) }
 
   // These are over every ordered pair of different holdings.
-  pairs = F64(sample.size * (sample.size - 1))
-  (sum, squares) = sample.sum_and_squares()
+  pairs = F64(matrix.size * (matrix.size - 1))
+  (sum, squares) = matrix.sum_and_squares()
   common = (sum / pairs).clamp(0.0, max_common_correlation)
   spread = squares - 2.0 * common * sum + pairs * common * common
   noise = (squared_products - squares / length) * length / (length - 1.0)

@@ -88,8 +88,8 @@ test "the estimate matches the plain one, however the histories start" (seed: u1
 }
 
 test "and when the work is cut into parts" {
-  periods = ragged_market(each(1, 2), 150, 290)
-  expect_plain(estimate(periods[..each(20, 260)]).extend(periods), periods)
+  periods = ragged_market(each(1, 2), 330, 160)
+  expect_plain(estimate(periods[..each(20, 150)]).extend(periods), periods)
 }
 
 test "an estimate is extended even if its founders aren't founders any more" {

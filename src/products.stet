@@ -4,115 +4,97 @@
 // showed: a₀b₀ + a₁b₁ = (a₀ + b₁)(a₁ + b₀) − a₀a₁ − b₀b₁. The last two terms are summed once for
 // each series. That gives work to the adders, which many processors have beside their multipliers.
 // It's as accurate as the plain sum when the series have the same length, as ours do.
-import parallel
-import ./symmetric { Symmetric, Vector, band_of, band_start, lanes }
+import ./symmetric { Block, Tile, Vector, lanes }
 
 pub const periods_per_step = 3
 
 // Three periods of eight series.
 pub type Step = [Vector; periods_per_step]
 
-// A stretch of time, with a panel of steps for each band of the matrix. The first item of a panel
-// isn't a step, but has the sums of a₀a₁. There's an even number of panels.
-pub data Panels { stride: Size, steps: Size = 0, items: List<Step> }
+// A group's series are multiplied a stretch of time at once.
+pub const max_steps = 48
+pub const max_periods = max_steps * periods_per_step
 
-pub fn Panels.new(series: Size, max_periods: Size) -> Panels {
-  stride = max_periods.ceil_div(periods_per_step) + 1
-  count = series.ceil_div(lanes).round_up(2)
-  Panels { stride, items: List.filled(count * stride, [[0.0; lanes]; periods_per_step]) }
-}
+// A stretch of eight series. `excess` has the sums of a₀a₁.
+pub data Panel { steps: [Step; max_steps], excess: Vector }
 
-inline fn Panels.panel(self, at: Size) -> [Step] { @items[at * @stride..][..@steps + 1] }
-
-// Finishes a panel whose first `periods` have been written, by scaling each of its series.
-pub simd fn seal(edit panel: [Step], periods: Size, scales: Vector) {
-  steps = periods.ceil_div(periods_per_step)
-  for at in periods..steps * periods_per_step { panel[steps][at % periods_per_step] = [0.0; lanes] }
-
-  var sums = [0.0; lanes]
-  for edit step in panel[1..=steps] {
-    for at in 0..periods_per_step {
-      for k in 0..lanes { step[at][k] *= scales[k] }
-    }
-
-    for k in 0..lanes { sums[k] = step[0][k].mul_add(step[1][k], sums[k]) }
-  }
-
-  panel[0][0] = sums
-}
-
-// Adds the panels' products to the bands from `first` up to `end`.
-pub fn add(edit matrix: Symmetric, panels: Panels, first: Size, end: Size) {
-  (start, total) = (band_start(first), band_start(end) - band_start(first))
-  count = (total / 64).clamp(1, 16 + 16 * Int(total > 16_000))
-  bounds = List.filled_by(count + 1, part => start + total * part / count)
-  parallel.parts(edit matrix.tiles, bounds, (part, edit tiles) => {
-    add_to_part(edit tiles, bounds[part], panels)
+pub fn empty_panels(count: Size) -> List<Panel> {
+  List.filled(count, Panel {
+    steps: [[[0.0; lanes]; periods_per_step]; max_steps],
+    excess: [0.0; lanes],
   })
 }
 
-// Each pair of columns goes through all the part's bands while it's in the nearest cache.
-fn add_to_part(edit tiles: [symmetric.Tile], offset: Size, panels: Panels) {
-  if tiles.is_empty() { return }
+pub inline fn Panel.period(self, at: Size) -> edit Vector {
+  @steps[at / periods_per_step][at % periods_per_step]
+}
 
-  (first, last) = (band_of(offset), band_of(offset + tiles.size - 1))
-  for column in 0..=last by 2 {
-    for band in max(first, column)..=last {
-      at = band_start(band) + column - offset
-      end = min(at + min(band + 1 - column, 2), tiles.size)
-      if end <= max(at, 0) { continue }
+// Finishes panels whose first `periods` have been written.
+pub simd fn seal(edit panels: [Panel], periods: Size) {
+  require periods <= max_periods
 
-      add_to_pair(
-        panels.panel(band),
-        panels.panel(column),
-        panels.panel(column + 1),
-        at >= 0,
-        edit tiles[max(at, 0)..end],
-      )
+  for edit panel in panels {
+    for at in periods..periods.round_up(periods_per_step) { panel.period(at) = [0.0; lanes] }
+
+    var sums = [0.0; lanes]
+    for step in panel.steps[..periods.ceil_div(periods_per_step)] {
+      for k in 0..lanes { sums[k] = step[0][k].mul_add(step[1][k], sums[k]) }
+    }
+
+    panel.excess = sums
+  }
+}
+
+// Adds a stretch's products to some bands of a block. There's an even number of columns. It calls
+// `meanwhile` after each pair of tiles, so that the next stretch can be fetched a little at a time.
+pub inline fn add(
+  edit tiles: [Tile],
+  block: Block,
+  bands: (Size, Size),
+  rows: [Panel],
+  columns: [Panel],
+  periods: Size,
+  meanwhile: fn(),
+) {
+  // Each pair of columns goes through all the bands while it's in the nearest cache.
+  steps = periods.ceil_div(periods_per_step)
+  for column in 0..columns.size by 2 {
+    first = if block.first_row == block.first_column { max(bands.0, column) } else { bands.0 }
+    for band in first..bands.1 {
+      at = block.band_start(band) + column
+      add_to_pair(rows[band], columns[column..column + 2], steps, edit tiles[at..at + 2])
+      meanwhile()
     }
   }
 }
 
-// Works out two tiles side by side. `tiles` has both of them or either, as `has_left` tells.
-simd fn add_to_pair(
-  rows: [Step],
-  left: [Step],
-  right: [Step],
-  has_left: Bool,
-  edit tiles: [symmetric.Tile],
-) {
-  require rows.size >= 1, left.size == rows.size, right.size == rows.size, tiles.size >= 1
+simd fn add_to_pair(rows: Panel, columns: [Panel], steps: Size, edit tiles: [Tile]) {
+  require steps <= max_steps, columns.size == 2, tiles.size == 2
 
-  var lefts = [[0.0; lanes]; lanes], rights = [[0.0; lanes]; lanes]
-  for at in 1..rows.size {
-    b = left[at]
-    c = right[at]
+  var sums = [[0.0; lanes]; 2 * lanes]
+  for at in 0..steps {
+    b = columns[0].steps[at]
+    c = columns[1].steps[at]
     for row in 0..lanes {
-      (a0, a1, a2) = (rows[at][0][row], rows[at][1][row], rows[at][2][row])
+      (a0, a1, a2) = (rows.steps[at][0][row], rows.steps[at][1][row], rows.steps[at][2][row])
+      for k in 0..lanes { sums[row][k] = add_step(sums[row][k], a0, a1, a2, b, k) }
       for k in 0..lanes {
-        lefts[row][k] = a2.mul_add(b[2][k], (a0 + b[1][k]).mul_add(a1 + b[0][k], lefts[row][k]))
-      }
-
-      for k in 0..lanes {
-        rights[row][k] = a2.mul_add(c[2][k], (a0 + c[1][k]).mul_add(a1 + c[0][k], rights[row][k]))
+        sums[lanes + row][k] = add_step(sums[lanes + row][k], a0, a1, a2, c, k)
       }
     }
   }
 
-  if has_left {
+  for side in 0..2 {
+    excess = columns[side].excess
     for row in 0..lanes {
+      own = rows.excess[row]
       for k in 0..lanes {
-        tiles[0][row][k] += lefts[row][k] - (rows[0][0][row] + left[0][0][k])
+        tiles[side][row][k] += sums[side * lanes + row][k] - (own + excess[k])
       }
     }
   }
+}
 
-  if not has_left or tiles.size > 1 {
-    edit tile = tiles[tiles.size - 1]
-    for row in 0..lanes {
-      for k in 0..lanes {
-        tile[row][k] += rights[row][k] - (rows[0][0][row] + right[0][0][k])
-      }
-    }
-  }
+inline fn add_step(sum: F64, a0: F64, a1: F64, a2: F64, b: Step, k: Size) -> F64 {
+  a2.mul_add(b[2][k], (a0 + b[1][k]).mul_add(a1 + b[0][k], sum))
 }

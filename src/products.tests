@@ -1,21 +1,35 @@
 import random
+import ./symmetric { Symmetric, group_bands }
 
 // Products of small whole numbers are exact, in whatever order they're added.
 fn expect_plain_sums(size: Size, length: Size, first_band: Size, seed: u8) {
   var rng = random.new(seed)
   series = List.filled_by(size, _ => List.filled_by(length, _ => F64(rng.between(-9, 9))))
-  var panels = Panels.new(size, length + 4), matrix = Symmetric.zeros(size)
-  panels.steps = length.ceil_div(periods_per_step)
+  var panels = empty_panels(size.ceil_div(lanes).round_up(2)), matrix = Symmetric.zeros(size)
   for i, one in series {
-    edit panel = panels.items.chunk(i / lanes, panels.stride)
-    for at, item in one + [7.0, 7.0] { panel[1 + at / 3][at % 3][i % lanes] = item / 2.0 }
+    for at, item in (one + [7.0, 7.0]).first_items(max_periods) {
+      panels[i / lanes].period(at)[i % lanes] = item
+    }
   }
 
-  for band in 0..matrix.band_count() {
-    seal(edit panels.items.chunk(band, panels.stride), length, [2.0; lanes])
+  seal(edit panels, length)
+  bands = matrix.band_count()
+  for _ in 0..2 {
+    matrix.each_block((block, edit tiles) => {
+      rows = panels[block.first_row..bands].first_items(group_bands)
+      columns = panels[block.first_column..].first_items(group_bands)
+      add(
+        edit tiles,
+        block,
+        (max(first_band - block.first_row, 0), rows.size),
+        rows,
+        columns,
+        length,
+        () => {},
+      )
+    })
   }
 
-  for _ in 0..2 { add(edit matrix, panels, first_band, matrix.band_count()) }
   for a in 0..size {
     for b in 0..=a {
       var sum = 0.0
@@ -27,9 +41,9 @@ fn expect_plain_sums(size: Size, length: Size, first_band: Size, seed: u8) {
 
 // These sizes fall short of a panel, fill it exactly and spill into the next.
 test "the products match the plain sums" (seed: u8) {
-  expect_plain_sums(each(0, 1, 7, 8, 9, 19), each(0, 1, 5, 6, 13), 0, seed)
+  expect_plain_sums(each(0, 1, 7, 8, 9, 19), each(0, 1, 5, 6, 13, max_periods), 0, seed)
 }
 
-test "a matrix that's cut into parts gets each product once" {
-  expect_plain_sums(each(130, 177, 200), 4, each(0, 3), 1)
+test "a matrix that's cut into blocks gets each product once" {
+  expect_plain_sums(each(256, 257, 530), 4, each(0, 3), 1)
 }

@@ -55,6 +55,24 @@ pub inline fn Returns.at(self, holding: Size) -> F64? {
   if number.is_nan() { none } else { number }
 }
 
+// The cells themselves, for loops that go through them all.
+pub type Row = packed([i32]) | floats([F64])
+
+pub inline fn Returns.row(self) -> Row {
+  match @cells.value {
+    :packed(cells) => :packed(cells)
+    :floats(cells) => :floats(cells)
+  }
+}
+
+// Starts to fetch some of the cells into the cache.
+pub inline fn Row.prefetch(self, first: Size, count: Size) {
+  match self {
+    :packed(cells) => for at in first..first + count + 15 by 16 { cells.prefetch(at) }
+    :floats(cells) => for at in first..first + count + 7 by 8 { cells.prefetch(at) }
+  }
+}
+
 pub fn Returns.list(self) -> List<F64?> { List.filled_by(@size(), holding => @at(holding)) }
 
 // Writes the returns from holding `first` on, each less its `base`, or 0 for a blank. It multiplies

@@ -2,15 +2,10 @@
 import parallel
 import ./history { Period, min_returns }
 import ./market { Market }
-import ./products { Panels, Step, periods_per_step }
-import ./symmetric { Symmetric, lanes }
+import ./symmetric { lanes }
 
 // Any variation below this is the rounding of a constant return.
 const min_volatility = 1e-9
-
-// The periods are multiplied this many at a time, and the cores write this many panels at a time.
-const periods_per_stretch = 240
-const panels_per_task = 16
 
 // A part of a loop has at least this many returns, so that it's worth handing to another core.
 const min_returns_per_part = 20_000
@@ -100,7 +95,28 @@ fn choose_slots(starts: [Size], volatilities: [F64], earlier: Founders) -> (List
   for i in kept { has_slot[i] = true }
   var others = risky.filter(i => not has_slot[i])
   others.sort_by_int(i => starts[i])
+  if kept.is_empty() and others.first() is some(first) {
+    founders = others.partition_point(i => starts[i] == starts[first])
+    put_in_own_slots(edit others[..founders])
+  }
+
   (kept + others, kept.size)
+}
+
+// Reorders rising positions so that each is at its own, if there's room, with the last in the gaps.
+// Most of a period's returns can then be copied to their slots as they are.
+fn put_in_own_slots(edit holdings: [Size]) {
+  sorted = copy holdings
+  var next = 0, spare = sorted.partition_point(i => i < sorted.size)
+  for slot, edit holding in holdings {
+    if sorted[next] == slot {
+      holding = slot
+      next += 1
+    } else {
+      holding = sorted[spare]
+      spare += 1
+    }
+  }
 }
 
 fn own_moves(periods: [Period], holding: Size, start: Size, mean: F64, scale: F64) -> List<F64> {
@@ -150,103 +166,4 @@ simd fn sums_and_squares(periods: [Period], base: [F64]) -> (List<F64>, List<F64
   }
 
   (sums, squares)
-}
-
-// Gives the matrix the dot product of every slot's moves with every other's. It starts with those
-// of the earlier estimate, so the bands that are kept need only the periods since.
-pub fn Series.multiply(self, periods: [Period], earlier: Founders, edit matrix: Symmetric) {
-  // Products around the old means differ from those around the new by the product of the changes.
-  var scales = List.filled(@kept_bands, [0.0; lanes])
-  var shifts = List.filled(@kept_bands, [0.0; lanes])
-  root = F64(earlier.end - earlier.start).sqrt()
-  for slot in 0..@kept_bands * lanes {
-    scale = @founders.scales[slot]
-    scales[slot / lanes][slot % lanes] = scale / earlier.scales[slot]
-    shifts[slot / lanes][slot % lanes] =
-      scale * root * (earlier.means[slot] - @founders.means[slot])
-  }
-
-  matrix.rebase(@holdings.size, scales, shifts)
-  var panels = Panels.new(matrix.size, min(periods.size, periods_per_stretch))
-  for (start, end, first_band) in [(0, earlier.end, @kept_bands), (earlier.end, periods.size, 0)] {
-    if first_band == matrix.band_count() { continue }
-
-    for from in start..end by periods_per_stretch {
-      @write_stretch(periods[from..end].first_items(periods_per_stretch), from, edit panels)
-      products.add(edit matrix, panels, first_band, matrix.band_count())
-    }
-  }
-}
-
-// The stretch of periods begins at `from`.
-fn Series.write_stretch(self, stretch: [Period], from: Size, edit panels: Panels) {
-  stride = panels.stride
-  panels.steps = stretch.size.ceil_div(periods_per_step)
-  edit used = panels.items[..@holdings.size.ceil_div(lanes) * stride]
-  used.parallel_chunks(panels_per_task * stride, (at, edit items) => {
-    @write_panels(stretch, from, at / stride * lanes, stride, edit items)
-  })
-}
-
-// Writes the panels from `first_slot` on.
-fn Series.write_panels(
-  self,
-  stretch: [Period],
-  from: Size,
-  first_slot: Size,
-  stride: Size,
-  edit items: [Step],
-) {
-  slots = items.size / stride * lanes
-  count = @founders.holdings.size
-  founders = @holdings[min(first_slot, count)..min(first_slot + slots, count)]
-  if not founders.is_empty() {
-    write_founders(stretch, founders, @means, stride, edit items)
-  }
-
-  for panel in 0..items.size / stride {
-    edit steps = items.chunk(panel, stride)
-    var scales = [0.0; lanes]
-    for k in 0..min(@holdings.size - first_slot - panel * lanes, lanes) {
-      slot = first_slot + panel * lanes + k
-      if slot < count {
-        scales[k] = @founders.scales[slot]
-      } else {
-        scales[k] = 1.0
-        write_lane(@newer[slot - count][from..][..stretch.size], k, edit steps[1..])
-      }
-    }
-
-    products.seal(edit steps, stretch.size, scales)
-  }
-}
-
-// Writes each founder's returns less its mean, in the lanes from the first on.
-fn write_founders(
-  stretch: [Period],
-  founders: [Size],
-  means: [F64],
-  stride: Size,
-  edit items: [Step],
-) {
-  (low, high) = (founders.min() else 0, founders.max() else 0)
-  var sources = List.filled(founders.size.ceil_div(lanes), [u32(0); lanes])
-  for at, holding in founders { sources[at / lanes][at % lanes] = u32(holding - low) }
-
-  var changes = List.filled(high + 1 - low, 0.0)
-  for at, period in stretch {
-    period.returns.subtract(low, means[low..=high], edit changes)
-    for panel, source in sources {
-      edit out = items[panel * stride + 1 + at / periods_per_step][at % periods_per_step]
-      for k in 0..lanes { out[k] = changes[source[k]] }
-    }
-  }
-}
-
-fn write_lane(moves: [F64], lane: Size, edit steps: [Step]) {
-  require lane < lanes
-
-  for at, move in moves {
-    steps[at / periods_per_step][at % periods_per_step][lane] = move
-  }
 }

@@ -8,43 +8,92 @@ pub type Vector = [F64; lanes]
 // Indexed by row, and then by column.
 pub type Tile = [Vector; lanes]
 
-// A part of a loop has at least this many tiles, so that it's worth handing to another core.
-const min_tiles_per_part = 256
+// Eight rows make a band, and this many bands make a group. The tiles where one group's rows meet
+// another's columns make a block, which fits in one core's cache.
+pub const group_bands = 32
 
-// Eight rows make a band, and band b has b + 1 tiles. Cells past `size` are 0.
-pub data Symmetric { size: Size, tiles: List<Tile> }
+// A run of bands has at least this many tiles, so that it's worth handing to another core.
+const min_tiles_per_run = 256
 
-// Returns the position of a band's first tile.
-pub inline fn band_start(band: Size) -> Size { band * (band + 1) / 2 }
+// The tiles are stored a block at a time, and within that a band at a time. They come in pairs, so
+// an even band ends with one that's past the diagonal and isn't used. Cells past `size` are 0.
+pub type Symmetric { pub size: Size, room: Size, tiles: List<Tile> } where size <= room * lanes
 
-// Returns the band that has the tile at this position.
-pub fn band_of(position: Size) -> Size { ((8 * position + 1).isqrt() - 1) / 2 }
+// Returns how many tiles the bands before this one have.
+inline fn tiles_before(band: Size) -> Size { (band + 1) * (band + 1) / 2 }
 
-// It can grow to the size `room` without moving.
+// It can grow to the size `room`.
 pub fn Symmetric.zeros(size: Size, room: Size = 0) -> Symmetric {
-  tiles = band_start(max(size, room).ceil_div(lanes))
-  Symmetric { size, tiles: List.filled(tiles, [[0.0; lanes]; lanes]) }
+  bands = max(size, room).ceil_div(lanes).round_up(2)
+  Symmetric { size, room: bands, tiles: List.filled(tiles_before(bands), [[0.0; lanes]; lanes]) }
 }
 
 pub fn Symmetric.band_count(self) -> Size { @size.ceil_div(lanes) }
 
+// Its rows and columns are the groups that start at these bands.
+pub data Block { first_row: Size, first_column: Size }
+
+// Returns where a band starts among the block's tiles, counting from the block's first band.
+pub inline fn Block.band_start(self, band: Size) -> Size {
+  if @first_row == @first_column { tiles_before(band) } else { band * group_bands }
+}
+
+inline fn Symmetric.block_start(self, block: Block) -> Size {
+  tiles_before(block.first_row) + block.first_column * min(@room - block.first_row, group_bands)
+}
+
+inline fn Symmetric.position(self, band: Size, column: Size) -> Size {
+  block = Block {
+    first_row: band - band % group_bands,
+    first_column: column - column % group_bands,
+  }
+
+  @block_start(block) + block.band_start(band % group_bands) + column % group_bands
+}
+
+// Returns the tiles of a band that are left of the diagonal, in the group that starts at `first`.
+inline fn Symmetric.tiles_left(self, band: Size, first: Size) -> [Tile] {
+  @tiles[@position(band, first)..][..min(band - first, group_bands)]
+}
+
+pub inline fn Symmetric.tile(self, band: Size, column: Size) -> edit Tile {
+  @tiles[@position(band, column)]
+}
+
 pub inline fn Symmetric.at(self, a: Size, b: Size) -> F64 {
   (row, column) = (max(a, b), min(a, b))
-  @tiles[band_start(row / lanes) + column / lanes][row % lanes][column % lanes]
+  @tile(row / lanes, column / lanes)[row % lanes][column % lanes]
 }
 
 pub fn Symmetric.set(edit self, a: Size, b: Size, cell: F64) {
   (row, column) = (max(a, b), min(a, b))
-  edit tile = @tiles[band_start(row / lanes) + column / lanes]
+  edit tile = @tile(row / lanes, column / lanes)
   tile[row % lanes][column % lanes] = cell
   if row / lanes == column / lanes { tile[column % lanes][row % lanes] = cell }
 }
 
+// Passes each block that's in use to `work`, on all cores.
+pub inline fn Symmetric.each_block(edit self, work: pure fn(Block, edit [Tile])) {
+  var blocks = List<Block>(), bounds = List<Int>(), end = 0
+  for first_row in 0..@band_count() by group_bands {
+    for first_column in 0..=first_row by group_bands {
+      blocks.push(Block { first_row, first_column })
+      bounds.push(@block_start(Block { first_row, first_column }))
+    }
+
+    end = tiles_before(min(first_row + group_bands, @room))
+  }
+
+  bounds.push(end)
+  parallel.parts(edit @tiles, bounds, (at, edit tiles) => work(blocks[at], edit tiles))
+}
+
 // Cuts the bands into runs with about as many tiles each, and returns where they start and end.
-pub fn Symmetric.runs(self) -> List<Size> {
-  total = band_start(@band_count())
-  count = (total / min_tiles_per_part).clamp(1, 16)
-  List.filled_by(count + 1, part => band_of(total * part / count))
+// Each run has a result to pass between cores, so there are only many for a large matrix.
+fn Symmetric.runs(self) -> List<Size> {
+  bands = @band_count()
+  count = (tiles_before(bands) / min_tiles_per_run).clamp(1, if bands < 256 { 4 } else { 16 })
+  List.filled_by(count + 1, run => Size((bands * bands * run / count).isqrt()))
 }
 
 pub fn Symmetric.times(self, vector: [F64]) -> List<F64> {
@@ -63,30 +112,33 @@ pub fn Symmetric.times(self, vector: [F64]) -> List<F64> {
 simd fn Symmetric.bands_times(self, first: Size, end: Size, vector: [Vector]) -> List<Vector> {
   var product = List.filled(end, [0.0; lanes])
   for band in first..end {
-    tiles = @tiles[band_start(band)..][..band + 1]
-    items = vector[..band + 1]
-    edit mirrored = product[..band + 1]
-    own = items[band]
+    own = vector[band]
     var sums = [[0.0; lanes]; lanes]
-    for column in 0..band {
-      item = items[column]
-      var sum = mirrored[column]
-      for row in 0..lanes {
-        cells = tiles[column][row]
-        for k in 0..lanes { sums[row][k] = cells[k].mul_add(item[k], sums[row][k]) }
-        for k in 0..lanes { sum[k] = cells[k].mul_add(own[row], sum[k]) }
-      }
+    for first_column in 0..band by group_bands {
+      tiles = @tiles_left(band, first_column)
+      items = vector[first_column..][..tiles.size]
+      edit mirrored = product[first_column..][..tiles.size]
+      for column in 0..tiles.size {
+        item = items[column]
+        var sum = mirrored[column]
+        for row in 0..lanes {
+          cells = tiles[column][row]
+          for k in 0..lanes { sums[row][k] = cells[k].mul_add(item[k], sums[row][k]) }
+          for k in 0..lanes { sum[k] = cells[k].mul_add(own[row], sum[k]) }
+        }
 
-      mirrored[column] = sum
+        mirrored[column] = sum
+      }
     }
 
+    diagonal = @tile(band, band)
     var total = [0.0; lanes]
     for row in 0..lanes { total[row] = sum_lanes(sums[row]) }
     for row in 0..lanes {
-      for k in 0..lanes { total[k] = tiles[band][row][k].mul_add(own[row], total[k]) }
+      for k in 0..lanes { total[k] = diagonal[row][k].mul_add(own[row], total[k]) }
     }
 
-    mirrored[band] = total
+    product[band] = total
   }
 
   product
@@ -117,7 +169,8 @@ pub fn Symmetric.times_batch(self, vectors: [Batch]) -> List<[Batch; lanes]> {
 
 simd fn Symmetric.band_times_batch(self, band: Size, vectors: [Batch]) -> [Batch; lanes] {
   var sums = [[0.0; lanes]; batch_size]
-  for column, tile in @tiles[band_start(band)..band_start(band + 1)] {
+  for column in 0..=band {
+    tile = @tile(band, column)
     items = vectors[column * lanes..][..lanes]
     for at in 0..lanes {
       add_outer_product(edit sums, row => tile[row][at], items[at])
@@ -126,7 +179,7 @@ simd fn Symmetric.band_times_batch(self, band: Size, vectors: [Batch]) -> [Batch
 
   // The rest of the band is the mirror image of a column of tiles.
   for below in band + 1..@band_count() {
-    tile = @tiles[band_start(below) + band]
+    tile = @tile(below, band)
     items = vectors[below * lanes..][..lanes]
     for at in 0..lanes {
       add_outer_product(edit sums, row => tile[at][row], items[at])
@@ -168,7 +221,8 @@ pub fn Symmetric.sum_and_squares(self) -> (F64, F64) {
 simd fn Symmetric.sum_bands(self, first: Size, end: Size) -> (F64, F64) {
   var sums = [0.0; lanes], squares = [0.0; lanes]
   for band in first..end {
-    for column, tile in @tiles[band_start(band)..band_start(band + 1)] {
+    for column in 0..=band {
+      tile = @tile(band, column)
       var sum = [0.0; lanes], square = [0.0; lanes]
       for row in 0..lanes {
         for k in 0..lanes { sum[k] += tile[row][k] }
@@ -182,37 +236,4 @@ simd fn Symmetric.sum_bands(self, first: Size, end: Size) -> (F64, F64) {
   }
 
   (sum_lanes(sums), sum_lanes(squares))
-}
-
-// Keeps a band for each item of `scales`, and fills the rest of the new size with zeros. A cell
-// that's kept is multiplied by the scales of its row and column, and gets their shifts' product.
-pub fn Symmetric.rebase(edit self, size: Size, scales: [Vector], shifts: [Vector]) {
-  runs = @runs()
-  parallel.parts(edit @tiles, runs.map(band => Int(band_start(band))), (at, edit tiles) => {
-    rebase_bands(edit tiles, runs[at], runs[at + 1], scales, shifts)
-  })
-
-  @size = size
-  @tiles.grow_to(band_start(@band_count()), [[0.0; lanes]; lanes])
-}
-
-simd fn rebase_bands(edit all: [Tile], first: Size, end: Size, scales: [Vector], shifts: [Vector]) {
-  for band in first..end {
-    edit tiles = all[band_start(band) - band_start(first)..][..band + 1]
-    if band >= scales.size {
-      tiles.fill([[0.0; lanes]; lanes])
-      continue
-    }
-
-    (row_scales, row_shifts) = (scales[band], shifts[band])
-    for column, edit tile in tiles {
-      (scale, shift) = (scales[column], shifts[column])
-      for row in 0..lanes {
-        for k in 0..lanes {
-          tile[row][k] =
-            tile[row][k].mul_add(row_scales[row] * scale[k], row_shifts[row] * shift[k])
-        }
-      }
-    }
-  }
 }

@@ -1,7 +1,7 @@
 fn cell(a: Size, b: Size) -> F64 { F64((a * b + a + b) % 19 - 9) }
 
 fn filled(size: Size) -> Symmetric {
-  var matrix = Symmetric.zeros(size)
+  var matrix = Symmetric.zeros(size, size + each(0, 30))
   for a in 0..size {
     for b in 0..=a { matrix.set(b, a, cell(a, b)) }
   }
@@ -9,7 +9,7 @@ fn filled(size: Size) -> Symmetric {
   matrix
 }
 
-// The largest size is cut into runs.
+// The largest size is cut into runs and blocks.
 test "products and totals match the plain sums" {
   size = each(0, 1, 7, 8, 9, 19, 267)
   matrix = filled(size)
@@ -25,8 +25,4 @@ test "products and totals match the plain sums" {
 
   expect matrix.times(vector) == product
   expect matrix.sum_and_squares() == (sum, squares)
-}
-
-test "a tile is in the band that starts at or before it" (position: u16) {
-  expect band_start(band_of(position)) <= position < band_start(band_of(position) + 1)
 }
