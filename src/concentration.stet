@@ -19,22 +19,23 @@ pub data Bet { leader: Size, size: Size = 0, value: F64 = 0.0, risk: F64 = 0.0 }
 // Puts each risky holding in one bet, and returns the bets, with the riskiest first. The largest
 // contributor that isn't in a bet yet leads the next one.
 pub fn bets(covariance: Covariance, values: [F64], measured: Risk) -> List<Bet> {
-  var left = measured.largest_first().filter(i => values[i] * covariance.volatilities[i] > 0.0)
-  var found = List<Bet>()
-  while left.first() is some(leader) {
-    var bet = Bet { leader }, others = List<Int>()
-    for i in left {
-      if covariance.correlations.at(leader, i) >= min_correlation {
-        bet.size += 1
-        bet.value += values[i]
-        bet.risk += measured.contributions[i]
-      } else {
-        others.push(i)
-      }
+  ranked = measured.largest_first().filter(i => values[i] * covariance.volatilities[i] > 0.0)
+  var ranks = List.filled(values.size, 0)
+  for rank, i in ranked { ranks[i] = rank }
+
+  var left = covariance.correlations.links(min_correlation, ranked), found = List<Bet>()
+  var members = List<Size>()
+  for leader in ranked {
+    if not left.take_linked(leader, edit members) { continue }
+
+    members.sort_by(i => ranks[i])
+    var bet = Bet { leader, size: members.size }
+    for i in members {
+      bet.value += values[i]
+      bet.risk += measured.contributions[i]
     }
 
     found.push(bet)
-    left = others
   }
 
   found.sorted_by(bet => -bet.risk)

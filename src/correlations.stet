@@ -1,7 +1,8 @@
 // The matrix of correlations. It keeps the sample's, and shrinks them as they're used.
+import masks
 import math
 import parallel
-import ./symmetric { Batch, Symmetric, batch_size, lanes }
+import ./symmetric { Batch, Symmetric, Tile, batch_size, lanes }
 
 // This is positive definite. A holding with no risk has no slot, and is related to no other.
 pub type Correlations {
@@ -90,4 +91,74 @@ pub fn Correlations.times_among(self, holdings: [Size], vector: [F64]) -> List<F
   for at, holding in holdings { whole[holding] = vector[at] }
   product = @times(whole)
   holdings.map(holding => product[holding])
+}
+
+// Which pairs of holdings are closely correlated, and which holdings haven't been taken yet.
+pub type Links {
+  correlations: read Correlations,
+  tiles: List<List<u64>>,  // By band and column, with a byte for each row and a bit for each cell.
+  left: List<u8>,          // By band, with a bit for each slot.
+}
+
+// Links the pairs whose correlation is at least `least`. All of `among` have to have slots.
+pub fn Correlations.links(self, least: F64, among: [Int]) -> Links {
+  var left = List.filled(@sample.band_count(), u8(0))
+  for holding in among {
+    slot = @slots[holding] else panic("a holding with any risk has a slot")
+    left[slot / lanes] |= u8(1) << (slot % lanes)
+  }
+
+  tiles = parallel.filled_by(left.size, band => @link_band(band, least))
+  Links { correlations: self, tiles, left }
+}
+
+simd fn Correlations.link_band(self, band: Size, least: F64) -> List<u64> {
+  (kept, added) = (1.0 - @shrinkage, @shrinkage * @common)
+  var links = List.filled(band + 1, u64(0))
+  for column, edit bits in links {
+    tile = @sample.tile(band, column)
+    for row in 0..lanes {
+      var found: u64 = 0
+      for k in 0..lanes {
+        found |= if kept * tile[row][k] + added >= least { u64(1) << k } else { 0 }
+      }
+
+      bits |= found << (lanes * row)
+    }
+  }
+
+  links
+}
+
+// Takes a holding and all that are linked to it, and makes them the `members`. Returns false if it
+// has been taken already.
+pub fn Links.take_linked(edit self, holding: Size, edit members: List<Size>) -> Bool {
+  slot = @correlations.slots[holding] else return false
+  (own_band, lane) = (slot / lanes, slot % lanes)
+  if @left[own_band] & (u8(1) << lane) == 0 { return false }
+
+  members.clear()
+  members.push(holding)
+  @left[own_band] ^= u8(1) << lane
+  for band, edit left in @left {
+    linked = if band <= own_band {
+      u8.wrap(@tiles[own_band][band] >> (lanes * lane))
+    } else {
+      column_of(@tiles[band][own_band], lane)
+    }
+
+    var taken = u64(linked & left)
+    left &= ~linked
+    while taken != 0 {
+      members.push(@correlations.holdings[band * lanes + masks.first_set_bit(taken)])
+      taken = masks.clear_first_set_bit(taken)
+    }
+  }
+
+  true
+}
+
+// Returns one bit of each byte. The multiplication moves them all to the top byte.
+inline fn column_of(bits: u64, lane: Size) -> u8 {
+  u8((((bits >> lane) & 0x0101_0101_0101_0101) *% 0x0102_0408_1020_4080) >> 56)
 }
