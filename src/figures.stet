@@ -1,5 +1,4 @@
-// How the report writes its numbers and tables.
-import unicode { Align }
+// How the report writes its numbers.
 import ./money { Money, Price }
 
 pub fn cents(amount: Money) -> Text { amount.text().with_commas() }
@@ -33,13 +32,6 @@ pub fn fixed(number: F64, places: Int) -> Text {
 
   text = number.to_fixed(places)
   if text.trim_chars(ascii_set("-0.")).is_empty() { text.trim_prefix("-") } else { text }
-}
-
-// The first `word_columns` columns are aligned left, and the numbers after them right.
-pub fn grid(rows: [List<Text>], word_columns: Size = 1) -> Text {
-  alignments =
-    List.filled_by(rows[0].size, at => if at < word_columns { Align.left } else { :right })
-  unicode.format_table(rows, alignments)
 }
 
 pub fn section(title: Str, body: Str) -> Text { "== {title} ==\n{body}" }

@@ -1,6 +1,7 @@
 // The command: reads its two files, and prints a report. It writes no files.
 import cli
 import io
+import parallel
 import system
 import time { Date }
 import ./backtest { Backtest }
@@ -101,6 +102,8 @@ fn run(options: Options) -> Text {
   }
 }
 
+type Section = estimate | bets | risk_now | trades | risk_after | later_data
+
 fn full_report(options: Options, held: Portfolio, periods: [Period]) -> Text {
   per_year = history.periods_per_year(periods)
   tested = test_later(options, held, periods)
@@ -111,22 +114,19 @@ fn full_report(options: Options, held: Portfolio, periods: [Period]) -> Text {
   })
 
   proposed = proposal.choose(held, estimate, options.terms())
-  var sections: List<Text> = [
-    report.estimate(held, periods, estimate),
-    report.largest_bets(held, estimate, proposed.risk_before),
-    report.contributions("Risk now", held, estimate, proposed.risk_before, per_year),
-    report.proposed_trades(proposed, held, options.terms()),
-  ]
-
-  if proposed.trades is some(list) {
-    title = "Risk after the trades"
-    sections.push(
+  sections = parallel.map(Section.all, section => match section {
+    :estimate => some(report.estimate(held, periods, estimate))
+    :bets => report.largest_bets(held, estimate, proposed.risk_before)
+    :risk_now => report.contributions("Risk now", held, estimate, proposed.risk_before, per_year)
+    :trades => report.proposed_trades(proposed, held, options.terms())
+    :risk_after => proposed.trades.map(list => {
+      title = "Risk after the trades"
       report.contributions(title, list.after(), estimate, proposed.risk_after, per_year)
-    )
-  }
+    })
+    :later_data => later_data
+  })
 
-  sections.push(later_data)
-  sections.join("\n")
+  sections.filter_map(section => section).join("\n")
 }
 
 fn main() -> u8 {

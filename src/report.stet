@@ -2,7 +2,8 @@
 import ./backtest { Backtest, Trial }
 import ./concentration
 import ./covariance { Covariance }
-import ./figures { cents, grid, percent, points, ratio, section, whole }
+import ./figures { cents, percent, points, ratio, section, whole }
+import ./grid { Grid }
 import ./history { Period, Span }
 import ./portfolio { Portfolio }
 import ./proposal { Proposal }
@@ -43,17 +44,18 @@ pub fn largest_bets(portfolio: Portfolio, covariance: Covariance, measured: Risk
     return section(title, "None, since nothing that's held has any risk.\n")
   }
 
-  var rows: List<List<Text>> = [["Led by", "Holdings", "Weight", "Share of risk"]]
+  var rows = Grid.new()
+  rows.add_words(["Led by", "Holdings", "Weight", "Share of risk"])
   for bet in bets.first_items(max_bets_shown) {
-    rows.push([
-      portfolio.holdings[bet.leader].name,
-      bet.size.with_commas(),
-      percent(ratio(bet.value, F64(portfolio.total_value()))),
-      percent(ratio(bet.risk, measured.total)),
+    rows.add([
+      :words(portfolio.holdings[bet.leader].name),
+      :count(bet.size),
+      :percent(ratio(bet.value, F64(portfolio.total_value()))),
+      :percent(ratio(bet.risk, measured.total)),
     ])
   }
 
-  var body = grid(rows)
+  var body = rows.text()
   body += "A bet is a holding, and those whose correlation with it is "
   body += "{concentration.min_correlation} or more.\n"
   section(title, body)
@@ -75,29 +77,31 @@ pub fn contributions(
   // The targets divide only the risk that holdings without one don't carry.
   shared = ratio(targets.shared_risk(measured), measured.total) else 1.0
 
-  var rows: List<List<Text>> = [["Holding", "Value", "Weight", "Risk a year", "Share", "Target"]]
+  var rows = Grid.new()
+  rows.add_words(["Holding", "Value", "Weight", "Risk a year", "Share", "Target"])
   for i in measured.largest_first() {
     holding = portfolio.holdings[i]
-    rows.push([
-      if holding.is_locked { "{holding.name} (locked)" } else { holding.name },
-      cents(holding.value()),
-      percent(ratio(values[i], worth)),
-      whole(measured.contributions[i] * to_yearly),
-      percent(measured.share(i)),
-      percent(targets.shares[i].map(share => share * shared)),
+    locked_name = if holding.is_locked { "{holding.name} (locked)" } else { "" }
+    rows.add([
+      :words(if holding.is_locked { locked_name[..] } else { holding.name[..] }),
+      :cents(holding.value()),
+      :percent(ratio(values[i], worth)),
+      :whole(measured.contributions[i] * to_yearly),
+      :percent(measured.share(i)),
+      :percent(targets.shares[i].map(share => share * shared)),
     ])
   }
 
-  rows.push(["Cash", cents(portfolio.cash), percent(ratio(F64(portfolio.cash), worth))])
-  rows.push([
-    "Total",
-    cents(portfolio.total_value()),
-    percent(ratio(worth, worth)),
-    whole(measured.total * to_yearly),
-    percent(ratio(measured.contributions.sum(), measured.total)),
+  rows.add([:words("Cash"), :cents(portfolio.cash), :percent(ratio(F64(portfolio.cash), worth))])
+  rows.add([
+    :words("Total"),
+    :cents(portfolio.total_value()),
+    :percent(ratio(worth, worth)),
+    :whole(measured.total * to_yearly),
+    :percent(ratio(measured.contributions.sum(), measured.total)),
   ])
 
-  var body = grid(rows)
+  var body = rows.text()
   body += "Volatility: {percent(ratio(measured.total * to_yearly, worth))} a year. "
   body += "Distance from the targets: {points(targets.distance(measured))}.\n"
   if concentration.independent_bets(covariance, values, measured) is some(count) {
@@ -133,35 +137,36 @@ pub fn proposed_trades(proposed: Proposal, held: Portfolio, terms: Terms) -> Tex
 
 // Sales come first, since they pay for the purchases.
 fn trade_grid(list: TradeList) -> Text {
-  var sales = List<List<Text>>(), purchases = List<List<Text>>()
-  for i, trade in list.trades {
-    if trade.quantity == 0 { continue }
+  var rows = Grid.new(word_columns: 2)
+  rows.add_words(["Trade", "Holding", "Lots", "Quantity", "Price", "Amount", "Fee"])
+  for (word, sign) in [("Sell", -1), ("Buy", 1)] {
+    for i, trade in list.trades {
+      if trade.quantity.sign() != sign { continue }
 
-    holding = list.before.holdings[i]
-    edit rows = if trade.quantity < 0 { sales } else { purchases }
-    rows.push([
-      if trade.quantity < 0 { "Sell" } else { "Buy" },
-      holding.name,
-      (trade.quantity.abs() / holding.lot).with_commas(),
-      trade.quantity.abs().with_commas(),
-      figures.price(holding.price),
-      cents(trade.amount.abs()),
-      cents(trade.fee),
-    ])
+      holding = list.before.holdings[i]
+      rows.add([
+        :words(word),
+        :words(holding.name),
+        :count(trade.quantity.abs() / holding.lot),
+        :count(trade.quantity.abs()),
+        :price(holding.price),
+        :cents(trade.amount.abs()),
+        :cents(trade.fee),
+      ])
+    }
   }
 
-  header: List<List<Text>> = [["Trade", "Holding", "Lots", "Quantity", "Price", "Amount", "Fee"]]
-  grid(header + sales + purchases, word_columns: 2)
+  rows.text()
 }
 
 fn cash_grid(list: TradeList) -> Text {
-  grid([
-    ["Cash before", cents(list.before.cash)],
-    ["+ Sales", cents(list.sales())],
-    ["- Purchases", cents(list.purchases())],
-    ["- Fees", cents(list.total_fees())],
-    ["= Cash after", cents(list.cash_after)],
-  ])
+  var rows = Grid.new()
+  rows.add([:words("Cash before"), :cents(list.before.cash)])
+  rows.add([:words("+ Sales"), :cents(list.sales())])
+  rows.add([:words("- Purchases"), :cents(list.purchases())])
+  rows.add([:words("- Fees"), :cents(list.total_fees())])
+  rows.add([:words("= Cash after"), :cents(list.cash_after)])
+  rows.text()
 }
 
 pub fn later_data(tested: Backtest?, periods_per_year: F64) -> Text {
@@ -181,7 +186,9 @@ pub fn later_data(tested: Backtest?, periods_per_year: F64) -> Text {
     body += "No trades would have been proposed.\n"
   }
 
-  body += grid(List.filled_by(columns[0].size, row => columns.map(column => column[row])))
+  var rows = Grid.new()
+  for row in 0..trial_labels.size { rows.add_words(columns.map(column => column[row][..])) }
+  body += rows.text()
 
   unknown = found.decision.covariance.volatilities.count(volatility => volatility == 0.0)
   if unknown > 0 {
