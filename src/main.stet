@@ -1,5 +1,6 @@
 // The command: reads its two files, and prints a report. It writes no files.
 import cli
+import cores
 import io
 import parallel
 import system
@@ -130,6 +131,7 @@ fn full_report(options: Options, held: Portfolio, periods: [Period]) -> Text {
 }
 
 fn main() -> u8 {
+  cores.use_huge_pages()
   options = cli.read<Options>("balancer") catch e { return cli.report(e) }
   output = run(options) catch e {
     return io.report(2, "balancer: {system.unquoted_line(e.message)}")
