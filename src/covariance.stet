@@ -38,7 +38,7 @@ pub fn Covariance.times(self, values: [F64]) -> List<F64> {
 pub fn estimate(periods: [Period]) -> Covariance {
   require periods.size >= min_returns
 
-  estimate_after(periods, Founders {}, Symmetric.zeros(0, periods[0].returns.size()))
+  estimate_after(periods, Founders {}, Symmetric.zeros(0))
 }
 
 // Returns the estimate on all these periods, given the one on the first of them. That's much less

@@ -48,8 +48,7 @@ pub simd fn seal(edit panels: [Panel], periods: Size) {
 // Adds a stretch's products to some bands of a block. There's an even number of columns. It calls
 // `meanwhile` after each pair of tiles, so that the next stretch can be fetched a little at a time.
 pub inline fn add(
-  edit tiles: [Tile],
-  block: Block,
+  edit block: Block,
   bands: (Size, Size),
   rows: [Panel],
   columns: [Panel],
@@ -59,10 +58,10 @@ pub inline fn add(
   // Each pair of columns goes through all the bands while it's in the nearest cache.
   steps = periods.ceil_div(periods_per_step)
   for column in 0..columns.size by 2 {
-    first = if block.first_row == block.first_column { max(bands.0, column) } else { bands.0 }
+    first = if block.is_diagonal() { max(bands.0, column) } else { bands.0 }
     for band in first..bands.1 {
       at = block.band_start(band) + column
-      add_to_pair(rows[band], columns[column..column + 2], steps, edit tiles[at..at + 2])
+      add_to_pair(rows[band], columns[column..column + 2], steps, edit block.tiles[at..at + 2])
       meanwhile()
     }
   }

@@ -15,19 +15,22 @@ fn expect_plain_sums(size: Size, length: Size, first_band: Size, seed: u8) {
   seal(edit panels, length)
   bands = matrix.band_count()
   for _ in 0..2 {
-    matrix.each_block((block, edit tiles) => {
-      rows = panels[block.first_row..bands].first_items(group_bands)
-      columns = panels[block.first_column..].first_items(group_bands)
-      add(
-        edit tiles,
-        block,
-        (max(first_band - block.first_row, 0), rows.size),
-        rows,
-        columns,
-        length,
-        () => {},
-      )
-    })
+    matrix.rework(
+      size,
+      block => block.first_row,
+      (edit block) => {
+        rows = panels[block.first_row..bands].first_items(group_bands)
+        columns = panels[block.first_column..].first_items(group_bands)
+        add(
+          edit block,
+          (max(first_band - block.first_row, 0), rows.size),
+          rows,
+          columns,
+          length,
+          () => {},
+        )
+      },
+    )
   }
 
   for a in 0..size {

@@ -6,7 +6,7 @@ import ./history { Period }
 import ./products { Panel, max_periods }
 import ./returns { Row, units_per_one }
 import ./series { Founders, Series }
-import ./symmetric { Block, Symmetric, Tile, Vector, group_bands, lanes }
+import ./symmetric { Block, Symmetric, Vector, group_bands, lanes }
 
 // How far ahead a row is fetched into the nearest cache.
 const rows_ahead = 4
@@ -14,18 +14,32 @@ const rows_ahead = 4
 // The matrix starts with the earlier estimate's products, so the bands that are kept need only the
 // periods since.
 pub fn multiply(all: Series, periods: [Period], earlier: Founders, edit matrix: Symmetric) {
-  matrix.size = all.holdings.size
   rows = periods.map(period => period.returns.row())
+  size = all.holdings.size
   groups = List.filled_by(
-    matrix.band_count().ceil_div(group_bands),
+    size.ceil_div(group_bands * lanes),
     at => Group.of(all, earlier, at * group_bands),
   )
-  matrix.each_block((block, edit tiles) => {
-    down = groups[block.first_row / group_bands]
-    across = groups[block.first_column / group_bands]
-    rebase(edit tiles, block, down, across)
-    multiply_block(edit tiles, block, down, across, rows)
-  })
+  matrix.rework(
+    size,
+    block => cost(block, groups[block.first_row / group_bands], rows.size),
+    (edit block) => {
+      down = groups[block.first_row / group_bands]
+      across = groups[block.first_column / group_bands]
+      rebase(edit block, down, across)
+      multiply_block(edit block, down, across, rows)
+    },
+  )
+}
+
+// Returns how many tiles a block has to multiply, over all the periods.
+fn cost(block: Block, down: Group, periods: Size) -> Int {
+  var total = 0
+  for at, band in down.bands {
+    total += (block.band_start(at + 1) - block.band_start(at)) * (periods - band.since)
+  }
+
+  total
 }
 
 // How one band's moves are made. A founder's is its return times its scale, plus its offset.
@@ -87,9 +101,10 @@ fn Group.of(all: Series, earlier: Founders, first_band: Size) -> Group {
 }
 
 // Brings the cells that are kept up to date, and clears the rest.
-simd fn rebase(edit tiles: [Tile], block: Block, down: Group, across: Group) {
+simd fn rebase(edit block: Block, down: Group, across: Group) {
   for at, band in down.bands {
-    edit row_of_tiles = tiles[block.band_start(at)..block.band_start(at + 1)]
+    (start, end) = (block.band_start(at), block.band_start(at + 1))
+    edit row_of_tiles = block.tiles[start..end]
     if not band.is_kept {
       row_of_tiles.fill([[0.0; lanes]; lanes])
       continue
@@ -107,8 +122,8 @@ simd fn rebase(edit tiles: [Tile], block: Block, down: Group, across: Group) {
   }
 }
 
-fn multiply_block(edit tiles: [Tile], block: Block, down: Group, across: Group, rows: [Row]) {
-  is_diagonal = block.first_row == block.first_column
+fn multiply_block(edit block: Block, down: Group, across: Group, rows: [Row]) {
+  is_diagonal = block.is_diagonal()
   var columns = products.empty_panels(across.bands.size.round_up(2))
   var own = products.empty_panels(if is_diagonal { 0 } else { down.bands.size })
   var from = down.bands.map(band => band.since).min() else 0
@@ -126,8 +141,7 @@ fn multiply_block(edit tiles: [Tile], block: Block, down: Group, across: Group, 
     upcoming = rows[end..].first_items(max_periods)
     var fetched = 0
     products.add(
-      edit tiles,
-      block,
+      edit block,
       (first, down.bands.size),
       if is_diagonal { columns } else { own },
       columns,

@@ -15,49 +15,71 @@ pub const group_bands = 32
 // A run of bands has at least this many tiles, so that it's worth handing to another core.
 const min_tiles_per_run = 256
 
-// The tiles are stored a block at a time, and within that a band at a time. They come in pairs, so
-// an even band ends with one that's past the diagonal and isn't used. Cells past `size` are 0.
-pub type Symmetric { pub size: Size, room: Size, tiles: List<Tile> } where size <= room * lanes
+// Its rows and columns are the groups that start at these bands. The tiles are stored a band at a
+// time. They come in pairs, so an even band may end with one that's past the diagonal and unused.
+pub data Block { first_row: Size, first_column: Size, tiles: List<Tile> = [] }
 
-// Returns how many tiles the bands before this one have.
+// Returns how many tiles the bands before this one have, if each ends at the diagonal.
 inline fn tiles_before(band: Size) -> Size { (band + 1) * (band + 1) / 2 }
 
-// It can grow to the size `room`.
-pub fn Symmetric.zeros(size: Size, room: Size = 0) -> Symmetric {
-  bands = max(size, room).ceil_div(lanes).round_up(2)
-  Symmetric { size, room: bands, tiles: List.filled(tiles_before(bands), [[0.0; lanes]; lanes]) }
+pub inline fn Block.is_diagonal(self) -> Bool { @first_row == @first_column }
+
+// Returns where a band starts among the tiles, counting from the block's first band.
+pub inline fn Block.band_start(self, band: Size) -> Size {
+  if @is_diagonal() { tiles_before(band) } else { band * group_bands }
+}
+
+// The blocks are in order of rows, and then of columns. Cells past `size` are 0.
+pub type Symmetric { pub readonly size: Size = 0, blocks: List<Block> = [] }
+
+pub fn Symmetric.zeros(size: Size) -> Symmetric {
+  var matrix = Symmetric {}
+  matrix.rework(size, _ => 0, (edit _block) => {})
+  matrix
+}
+
+// Changes the size, with zeros in any new tiles, and passes each block to `work`. The cores take
+// the costliest first, so that they finish together.
+pub inline fn Symmetric.rework(
+  edit self,
+  size: Size,
+  cost: fn(Block) -> Int,
+  work: pure fn(edit Block),
+) {
+  @size = size
+  bands = @band_count()
+  var blocks = @blocks.take()
+  blocks.retain(block => block.first_row < bands)
+  for first_row in (blocks.last().map(last => last.first_row + group_bands)
+      else 0)..bands by group_bands {
+    for first_column in 0..=first_row by group_bands {
+      blocks.push(Block { first_row, first_column })
+    }
+  }
+
+  blocks.sort_by(block => -cost(block))
+  blocks.threaded_each((_, edit block) => {
+    count = block.band_start(min(bands - block.first_row, group_bands))
+    block.tiles.reserve_exact(count - block.tiles.size)
+    block.tiles.grow_to(count, [[0.0; lanes]; lanes])
+    work(edit block)
+  })
+
+  @blocks = blocks.sorted_by(block => (block.first_row, block.first_column))
 }
 
 pub fn Symmetric.band_count(self) -> Size { @size.ceil_div(lanes) }
 
-// Its rows and columns are the groups that start at these bands.
-pub data Block { first_row: Size, first_column: Size }
-
-// Returns where a band starts among the block's tiles, counting from the block's first band.
-pub inline fn Block.band_start(self, band: Size) -> Size {
-  if @first_row == @first_column { tiles_before(band) } else { band * group_bands }
-}
-
-inline fn Symmetric.block_start(self, block: Block) -> Size {
-  tiles_before(block.first_row) + block.first_column * min(@room - block.first_row, group_bands)
-}
-
-inline fn Symmetric.position(self, band: Size, column: Size) -> Size {
-  block = Block {
-    first_row: band - band % group_bands,
-    first_column: column - column % group_bands,
-  }
-
-  @block_start(block) + block.band_start(band % group_bands) + column % group_bands
-}
-
-// Returns the tiles of a band that are left of the diagonal, in the group that starts at `first`.
-inline fn Symmetric.tiles_left(self, band: Size, first: Size) -> [Tile] {
-  @tiles[@position(band, first)..][..min(band - first, group_bands)]
+// Returns a band's tiles in the group that has this column.
+inline fn Symmetric.tiles_near(self, band: Size, column: Size) -> edit [Tile] {
+  group = band / group_bands
+  at = group * (group + 1) / 2 + column / group_bands
+  start = @blocks[at].band_start(band % group_bands)
+  @blocks[at].tiles[start..]
 }
 
 pub inline fn Symmetric.tile(self, band: Size, column: Size) -> edit Tile {
-  @tiles[@position(band, column)]
+  @tiles_near(band, column)[column % group_bands]
 }
 
 pub inline fn Symmetric.at(self, a: Size, b: Size) -> F64 {
@@ -70,22 +92,6 @@ pub fn Symmetric.set(edit self, a: Size, b: Size, cell: F64) {
   edit tile = @tile(row / lanes, column / lanes)
   tile[row % lanes][column % lanes] = cell
   if row / lanes == column / lanes { tile[column % lanes][row % lanes] = cell }
-}
-
-// Passes each block that's in use to `work`, on all cores.
-pub inline fn Symmetric.each_block(edit self, work: pure fn(Block, edit [Tile])) {
-  var blocks = List<Block>(), bounds = List<Int>(), end = 0
-  for first_row in 0..@band_count() by group_bands {
-    for first_column in 0..=first_row by group_bands {
-      blocks.push(Block { first_row, first_column })
-      bounds.push(@block_start(Block { first_row, first_column }))
-    }
-
-    end = tiles_before(min(first_row + group_bands, @room))
-  }
-
-  bounds.push(end)
-  parallel.parts(edit @tiles, bounds, (at, edit tiles) => work(blocks[at], edit tiles))
 }
 
 // Cuts the bands into runs with about as many tiles each, and returns where they start and end.
@@ -115,7 +121,7 @@ simd fn Symmetric.bands_times(self, first: Size, end: Size, vector: [Vector]) ->
     own = vector[band]
     var sums = [[0.0; lanes]; lanes]
     for first_column in 0..band by group_bands {
-      tiles = @tiles_left(band, first_column)
+      tiles = @tiles_near(band, first_column)[..min(band - first_column, group_bands)]
       items = vector[first_column..][..tiles.size]
       edit mirrored = product[first_column..][..tiles.size]
       for column in 0..tiles.size {

@@ -1,7 +1,7 @@
 fn cell(a: Size, b: Size) -> F64 { F64((a * b + a + b) % 19 - 9) }
 
 fn filled(size: Size) -> Symmetric {
-  var matrix = Symmetric.zeros(size, size + each(0, 30))
+  var matrix = Symmetric.zeros(size)
   for a in 0..size {
     for b in 0..=a { matrix.set(b, a, cell(a, b)) }
   }
