@@ -7,7 +7,7 @@
 import ./correlations { Correlations }
 import ./history { Period, min_returns }
 import ./sample
-import ./series { Founders, Series }
+import ./series { Basis, Series }
 import ./symmetric { Symmetric }
 
 // Shrinking toward a correlation of 1 would leave the matrix singular.
@@ -20,7 +20,7 @@ const min_spread = 1e-28
 pub data Covariance {
   volatilities: List<F64>,  // For one period. It's 0 for a holding whose returns never vary.
   correlations: Correlations,
-  founders: Founders = Founders {},
+  basis: Basis = Basis {},
 }
 
 pub fn Covariance.at(self, a: Size, b: Size) -> F64 {
@@ -38,19 +38,19 @@ pub fn Covariance.times(self, values: [F64]) -> List<F64> {
 pub fn estimate(periods: [Period]) -> Covariance {
   require periods.size >= min_returns
 
-  estimate_after(periods, Founders {}, Symmetric.zeros(0))
+  estimate_after(periods, Basis {}, Symmetric.zeros(0))
 }
 
 // Returns the estimate on all these periods, given the one on the first of them. That's much less
 // work than starting over, and gives the same apart from rounding.
 pub fn Covariance.extend(take self, periods: [Period]) -> Covariance {
-  require periods.size >= min_returns, periods.size >= @founders.end
+  require periods.size >= min_returns, periods.size >= @basis.end
 
-  Covariance { correlations, founders, .. } = take self
-  estimate_after(periods, founders, correlations.into_sample())
+  Covariance { correlations, basis, .. } = take self
+  estimate_after(periods, basis, correlations.into_sample())
 }
 
-fn estimate_after(periods: [Period], earlier: Founders, take matrix: Symmetric) -> Covariance {
+fn estimate_after(periods: [Period], earlier: Basis, take matrix: Symmetric) -> Covariance {
   all = Series.of(periods, earlier)
   sample.multiply(all, periods, earlier, edit matrix)
   for slot in 0..matrix.size { matrix.set(slot, slot, 0.0) }
@@ -59,7 +59,7 @@ fn estimate_after(periods: [Period], earlier: Founders, take matrix: Symmetric) 
   Covariance {
     correlations: Correlations.new(matrix, all.holdings, all.volatilities.size, shrinkage, common),
     volatilities: all.volatilities,
-    founders: all.founders,
+    basis: all.basis,
   }
 }
 

@@ -4,6 +4,7 @@ import parallel
 import time { Date }
 import ./input { BadInput }
 import ./returns { Returns }
+import ./symmetric { lanes }
 
 // A return of -1 is a total loss. The upper limit keeps sums of squares far from overflow.
 const max_return = 1e6
@@ -64,6 +65,18 @@ fn check_histories(periods: [Period], names: [Str]) {
   }
 }
 
+// Returns where each holding's history starts, which is `periods.size` if it hasn't yet.
+pub fn starts(periods: [Period]) -> List<Size> {
+  require periods.size > 0
+
+  var found = List.filled(periods[0].returns.size(), Size(0))
+  found.parallel_chunks(256, (first, edit part) => {
+    for i, edit start in part { start = periods.size - count_returns(periods, first + i) }
+  })
+
+  found
+}
+
 // Returns how many of the periods have a return for this holding.
 pub fn count_returns(periods: [Period], holding: Size) -> Int {
   if periods.first() is some(first) and first.returns.at(holding) is not none {
@@ -115,6 +128,17 @@ pub fn parse_return(cell: Str) -> F64? {
 
 fn bad_return(line: Int, name: Str) -> BadInput {
   input.at_line(line, "{name} needs a return from -1 to a million, such as 0.012 for 1.2%")
+}
+
+// Passes each period's returns, less `base`, to `visit`. A blank is 0.
+pub inline fn each_change(periods: [Period], base: [F64], visit: fn([F64])) {
+  // The cells are padded with zeros, so that they can be taken a vector at a time.
+  var changes = List.filled(base.size.round_up(2 * lanes), 0.0)
+  rows = periods.map(period => period.returns.row())
+  for at, row in rows {
+    row.subtract(base, edit changes[..base.size], rows[min(at + 2, rows.size - 1)])
+    visit(changes)
+  }
 }
 
 pub data Span { count: Size, first: Date, last: Date }

@@ -8,41 +8,59 @@ import ./symmetric { lanes }
 const prior_periods = 5.0
 
 // One period's moves, added up. `pairs` is the sum of (a × b)² over pairs of different holdings.
-pub data Totals { sum: F64, squares: F64, pairs: F64 }
+data Totals { sum: F64, squares: F64, pairs: F64 }
 
-// A holding's move is its return less its mean, times its weight.
-pub simd fn totals(periods: [Period], means: [F64], weights: [F64]) -> List<Totals> {
-  require weights.size == means.size
+// What one pass over some periods finds: the founders' totals, and each newer holding's returns
+// less its mean, one holding after another.
+pub type Survey { totals: List<Totals>, newer: List<F64> }
 
-  size = means.size.round_up(2 * lanes)
-  var changes = List.filled(size, 0.0), padded = copy weights, all = List<Totals>()
-  padded.grow_to(size, 0.0)
-  for period in periods {
-    period.returns.subtract(0, means, edit changes[..means.size])
+// A founder's move is its return less its mean, times its weight. The others have no weight.
+pub simd fn Survey.of(periods: [Period], means: [F64], weights: [F64], late: [Size]) -> Survey {
+  var padded = copy weights
+  var totals = List<Totals>()
+  var newer = List.filled(late.size * periods.size, 0.0)
+  padded.grow_to(weights.size.round_up(2 * lanes), 0.0)
+  history.each_change(periods, means, changes => {
+    for at, holding in late { newer[at * periods.size + totals.size] = changes[holding] }
+    totals.push(Totals.of(changes, padded))
+  })
 
-    // A running sum of squares gives the sum over pairs without visiting them.
-    var sums = [0.0; 2 * lanes], squares = [0.0; 2 * lanes], pairs = [0.0; 2 * lanes]
-    for at in 0..size by 2 * lanes {
-      (some_changes, some_weights) = (changes[at..at + 2 * lanes], padded[at..at + 2 * lanes])
-      for k in 0..2 * lanes {
-        move = some_changes[k] * some_weights[k]
-        sums[k] += move
-        pairs[k] = (move * move).mul_add(squares[k], pairs[k])
-        squares[k] += move * move
-      }
-    }
+  Survey { totals, newer }
+}
 
-    var total = Totals { sum: 0.0, squares: 0.0, pairs: 0.0 }
+inline fn Totals.of(changes: [F64], weights: [F64]) -> Totals {
+  // A running sum of squares gives the sum over pairs without visiting them.
+  var sums = [0.0; 2 * lanes], squares = [0.0; 2 * lanes], pairs = [0.0; 2 * lanes]
+  for at in 0..changes.size by 2 * lanes {
+    (some_changes, some_weights) = (changes[at..at + 2 * lanes], weights[at..at + 2 * lanes])
     for k in 0..2 * lanes {
-      total.sum += sums[k]
-      total.pairs += squares[k].mul_add(total.squares, pairs[k])
-      total.squares += squares[k]
+      move = some_changes[k] * some_weights[k]
+      sums[k] += move
+      pairs[k] = (move * move).mul_add(squares[k], pairs[k])
+      squares[k] += move * move
     }
-
-    all.push(total)
   }
 
-  all
+  var total = Totals { sum: 0.0, squares: 0.0, pairs: 0.0 }
+  for k in 0..2 * lanes {
+    total.sum += sums[k]
+    total.pairs += squares[k].mul_add(total.squares, pairs[k])
+    total.squares += squares[k]
+  }
+
+  total
+}
+
+// Returns the moves of the newer holding at this position, with zeros before its start.
+pub simd fn moves_of(surveys: [Survey], position: Size, start: Size, scale: F64) -> List<F64> {
+  var moves = List<F64>()
+  moves.reserve_exact(surveys.sum(survey => survey.totals.size))
+  for survey in surveys {
+    moves.extend(survey.newer.chunk(position, survey.totals.size))
+  }
+
+  for edit move in moves[start..] { move *= scale }
+  moves
 }
 
 // The sum of some holdings' moves, both as they were seen and with their histories extended.
@@ -57,7 +75,8 @@ pub type Market {
 }
 
 // The founders all start at the period `start`.
-pub fn Market.of(founders: [Totals], members: Int, start: Size) -> Market {
+pub fn Market.of(surveys: [Survey], members: Int, start: Size) -> Market {
+  founders = surveys.flat_map(survey => survey.totals)
   extended = founders.map(total => total.sum)
   factor = known_scale(start, founders.size)
   Market {

@@ -2,6 +2,7 @@
 import math
 import ./history { Period }
 import ./risk { Risk }
+import ./symmetric { Vector, lanes, sum_lanes }
 
 // These are all fractions of the portfolio's value, and the risk is for one period. The worst fall
 // is from a peak to a later low.
@@ -12,22 +13,29 @@ pub data Outcome { risk: Risk, gain: F64, worst_fall: F64 }
 pub fn hold(values: [F64], cash: F64, paid: F64, periods: [Period]) -> Outcome {
   require periods.size >= 2
 
-  // Rescaling the weights in each period keeps compounding from overflowing.
-  var weights = values + [cash], path = Growth {}
-  worth = rescale(edit weights)
+  // Dividing the weights by their total in each period keeps compounding from overflowing.
+  var accounts = List.filled(values.size.ceil_div(lanes), Accounts {})
+  var spare = cash
+  var path = Growth {}
+  for i, value in values { accounts[i / lanes].weights[i % lanes] = value }
+  worth = math.sum(values) + cash
   if paid > 0.0 { path.grow(worth / paid) }
 
-  zeros = List.filled(values.size, 0.0)
-  var sums = copy zeros, products = copy zeros, gains = copy zeros
-  for period in periods {
-    period.returns.subtract(0, zeros, edit gains)
-    add_gains(edit gains, edit weights[..values.size], edit sums, edit products)
-    if worth > 0.0 { path.grow(rescale(edit weights)) }
-  }
+  var total = worth
+  history.each_change(periods, List.filled(values.size, 0.0), changes => {
+    divisor = if total > 0.0 { total } else { 1.0 }
+    spare /= divisor
+    total = add_period(edit accounts, changes, divisor) + spare
+    if worth > 0.0 { path.grow(total) }
+  })
 
   count = F64(periods.size)
+  sums = List.filled_by(values.size, i => accounts[i / lanes].sums[i % lanes])
   mean = math.sum(sums) / count
-  parts = List.filled_by(values.size, i => (products[i] - sums[i] * mean) / (count - 1.0))
+  parts = List.filled_by(values.size, i => {
+    (accounts[i / lanes].products[i % lanes] - sums[i] * mean) / (count - 1.0)
+  })
+
   Outcome {
     risk: risk.from_variances(parts),
     gain: path.log_growth.expm1(),
@@ -35,27 +43,38 @@ pub fn hold(values: [F64], cash: F64, paid: F64, periods: [Period]) -> Outcome {
   }
 }
 
-// Turns a period's returns into gains, and adds them to the weights and to the running sums.
-simd fn add_gains(edit gains: [F64], edit weights: [F64], edit sums: [F64], edit products: [F64]) {
-  require weights.size == gains.size, sums.size == gains.size, products.size == gains.size
-
-  for i in 0..gains.size { gains[i] *= weights[i] }
-  total = math.sum(gains)
-  for i in 0..gains.size {
-    sums[i] += gains[i]
-    products[i] += gains[i] * total
-    weights[i] += gains[i]
-  }
+// For eight holdings: their latest gains, the sums of those, and of their products with the whole
+// portfolio's.
+data Accounts {
+  weights: Vector = [0.0; lanes],
+  gains: Vector = [0.0; lanes],
+  sums: Vector = [0.0; lanes],
+  products: Vector = [0.0; lanes],
 }
 
-// Scales the weights to add up to 1, unless they're all 0, and returns what they added up to.
-simd fn rescale(edit weights: [F64]) -> F64 {
-  total = math.sum(weights)
-  if total > 0.0 {
-    for edit weight in weights { weight /= total }
+// Divides the weights, grows them by a period's returns, and returns what they then add up to.
+simd fn add_period(edit all: [Accounts], changes: [F64], divisor: F64) -> F64 {
+  cells = changes[..all.size * lanes]
+  var gained = [0.0; lanes], held = [0.0; lanes]
+  for at, edit accounts in all {
+    var weights = accounts.weights, gains = [0.0; lanes]
+    for k in 0..lanes { weights[k] /= divisor }
+    for k in 0..lanes { gains[k] = weights[k] * cells[at * lanes + k] }
+    for k in 0..lanes { weights[k] += gains[k] }
+    for k in 0..lanes {
+      (gained[k], held[k]) = (gained[k] + gains[k], held[k] + weights[k])
+    }
+
+    (accounts.weights, accounts.gains) = (weights, gains)
   }
 
-  total
+  total = sum_lanes(gained)
+  for edit accounts in all {
+    for k in 0..lanes { accounts.sums[k] += accounts.gains[k] }
+    for k in 0..lanes { accounts.products[k] += accounts.gains[k] * total }
+  }
+
+  sum_lanes(held)
 }
 
 type Growth { log_growth: F64 = 0.0, of_peak: F64 = 1.0, worst_fall: F64 = 0.0 }

@@ -75,26 +75,38 @@ pub inline fn Row.prefetch(self, first: Size, count: Size) {
 
 pub fn Returns.list(self) -> List<F64?> { List.filled_by(@size(), holding => @at(holding)) }
 
-// Writes the returns from holding `first` on, each less its `base`, or 0 for a blank. It multiplies
-// where `at` divides, so the last bit may differ.
-pub simd fn Returns.subtract(self, first: Size, base: [F64], edit out: [F64]) {
+// Writes each holding's return less its `base`, or 0 for a blank. It multiplies where `at` divides,
+// so the last bit may differ. Meanwhile it fetches the row `ahead` into the cache.
+pub simd fn Row.subtract(self, base: [F64], edit out: [F64], ahead: Row) {
   require base.size == out.size
 
-  match @cells.value {
+  match self {
     :packed(all) => {
-      cells = all[first..][..out.size]
-      for i in 0..out.size {
-        change = F64(cells[i]) * (1.0 / units_per_one) - base[i]
-        out[i] = if cells[i] == packed_blank { 0.0 } else { change }
+      cells = all[..out.size]
+      later = if ahead is :packed(others) { others } else { all }
+      var at: Size = 0
+      while at + 16 <= out.size {
+        later.prefetch(at)
+        var changes = [0.0; 16]
+        for k in 0..16 { changes[k] = change(cells[at + k], base[at + k]) }
+        for k in 0..16 { out[at + k] = changes[k] }
+        at += 16
       }
+
+      for i in at..out.size { out[i] = change(cells[i], base[i]) }
     }
     :floats(all) => {
-      cells = all[first..][..out.size]
+      cells = all[..out.size]
       for i in 0..out.size {
         out[i] = if cells[i].is_nan() { 0.0 } else { cells[i] - base[i] }
       }
     }
   }
+}
+
+inline fn change(cell: i32, base: F64) -> F64 {
+  units = F64(cell)
+  if units == F64(packed_blank) { 0.0 } else { units * (1.0 / units_per_one) - base }
 }
 
 // Returns the first holding that's blank here, but wasn't in `before`.
@@ -103,7 +115,7 @@ pub simd fn Returns.first_gap(self, before: Returns) -> Int? {
     earlier = all[..cells.size]
     var gaps: u32 = 0
     for i in 0..cells.size {
-      gaps |= u32(cells[i] == packed_blank) & u32(earlier[i] != packed_blank)
+      gaps |= if cells[i] == packed_blank and earlier[i] != packed_blank { 1 } else { 0 }
     }
 
     if gaps == 0 { return none }

@@ -9,9 +9,15 @@ test "a decimal with up to eight places is packed" (units: i32) {
 }
 
 test "a blank is 0 whatever is subtracted, and a total loss is exact" {
-  var out = [9.0; 3]
-  Returns.of([none, -1.0, each(0.5, 1.0 / 3.0)]).subtract(0, [0.5, 0.0, 0.0], edit out)
-  expect out[0] == 0.0 and out[1] == -1.0 and out[2] > 0.3
+  cells: List<F64?> = [none, -1.0, each(0.5, 1.0 / 3.0)]
+  all = Returns.of(cells.repeat(7))
+  var out = [9.0; 21]
+  all.row().subtract([0.5, 0.0, 0.25].repeat(7), edit out, all.row())
+  for at in 0..21 by 3 {
+    expect out[at] == 0.0
+      and out[at + 1] == -1.0
+      and out[at + 2].is_near((cells[2] else 0.0) - 0.25, 1e-16)
+  }
 }
 
 test "a gap is a blank that follows a return" {

@@ -5,7 +5,7 @@
 import ./history { Period }
 import ./products { Panel, max_periods }
 import ./returns { Row, units_per_one }
-import ./series { Founders, Series }
+import ./series { Basis, Series }
 import ./symmetric { Block, Symmetric, Vector, group_bands, lanes }
 
 // How far ahead a row is fetched into the nearest cache.
@@ -13,7 +13,7 @@ const rows_ahead = 4
 
 // The matrix starts with the earlier estimate's products, so the bands that are kept need only the
 // periods since.
-pub fn multiply(all: Series, periods: [Period], earlier: Founders, edit matrix: Symmetric) {
+pub fn multiply(all: Series, periods: [Period], earlier: Basis, edit matrix: Symmetric) {
   rows = periods.map(period => period.returns.row())
   size = all.holdings.size
   groups = List.filled_by(
@@ -69,20 +69,20 @@ type Group {
   newer: [List<F64>],
 }
 
-fn Group.of(all: Series, earlier: Founders, first_band: Size) -> Group {
+fn Group.of(all: Series, earlier: Basis, first_band: Size) -> Group {
   first_slot = first_band * lanes
   size = min(all.holdings.size - first_slot, group_bands * lanes)
-  founders = (all.founders.holdings.size - first_slot).clamp(0, size)
+  founders = (all.basis.founders.size - first_slot).clamp(0, size)
   var bands = List.filled_by(size.ceil_div(lanes), band => {
     is_kept = first_band + band < all.kept_bands
-    Band { since: if is_kept { earlier.end } else { all.founders.start }, is_kept }
+    Band { since: if is_kept { earlier.end } else { all.basis.start }, is_kept }
   })
 
   var moved = List<Moved>()
   for at in 0..founders {
     slot = first_slot + at
-    (holding, scale, mean) =
-      (all.holdings[slot], all.founders.scales[slot], all.founders.means[slot])
+    holding = all.holdings[slot]
+    (scale, mean) = (1.0 / all.basis.lengths[holding], all.basis.means[holding])
     edit band = bands[at / lanes]
     (band.scales[at % lanes], band.offsets[at % lanes]) = (scale, -mean * scale)
     if holding != slot or at / lanes == founders / lanes {
@@ -90,13 +90,13 @@ fn Group.of(all: Series, earlier: Founders, first_band: Size) -> Group {
     }
 
     if band.is_kept {
-      band.ratios[at % lanes] = scale / earlier.scales[slot]
+      band.ratios[at % lanes] = scale * earlier.lengths[holding]
       band.shifts[at % lanes] =
-        scale * F64(earlier.end - earlier.start).sqrt() * (earlier.means[slot] - mean)
+        scale * F64(earlier.end - earlier.start).sqrt() * (earlier.means[holding] - mean)
     }
   }
 
-  newer = all.newer[max(first_slot - all.founders.holdings.size, 0)..][..size - founders]
+  newer = all.newer[max(first_slot - all.basis.founders.size, 0)..][..size - founders]
   Group { first_slot, bands, founders, whole_bands: founders / lanes, moved, newer }
 }
 
