@@ -92,6 +92,22 @@ test "and when the work is cut into parts" {
   expect_plain(estimate(periods[..each(20, 150)]).extend(periods), periods)
 }
 
+test "a newer holding is extended as well when the older ones all but cancel" {
+  gap = each(0.0, 1e-6, 1e-4, 1e-2)
+  var rng = random.new(5)
+  rows: List<List<F64>> = List.filled_by(40, _ => {
+    move = 0.01 * rng.normal()
+    [move, gap * rng.normal() - move] + List.filled_by(18, _ => 0.01 * rng.normal())
+  })
+
+  periods = samples.starting_at(samples.periods_of(rows), [0, 0] + List.filled_by(18, i => 5 + i))
+  found = estimate(periods[..30]).extend(periods)
+  expect is_positive_definite(found)
+
+  // With any less of a gap, what's left of the two is mostly rounding, in either estimate.
+  if gap >= 1e-4 { expect_plain(found, periods) }
+}
+
 test "an estimate is extended even if its founders aren't founders any more" {
   market = samples.market(4, 10, 40)
   var periods = samples.starting_at(market, [0] + [5; 9])

@@ -7,15 +7,20 @@ import ./symmetric { lanes }
 // counts as much as this many returns, so a few lucky ones can't pass it off as a perfect hedge.
 const prior_periods = 5.0
 
+// A holding's moves are written out in full if its pull would make them from terms larger than
+// this. Rounding errors grow as the square of that, as when the older holdings mirror each other.
+const max_terms = 100.0
+
 // One period's moves, added up. `pairs` is the sum of (a × b)² over pairs of different holdings.
 data Totals { sum: F64, squares: F64, pairs: F64 }
 
 // What one pass over some periods finds: the founders' totals, and each newer holding's returns
-// less its mean, one holding after another.
+// less its mean, one holding after another, if it has started by the end.
 pub type Survey { totals: List<Totals>, newer: List<F64> }
 
 // A founder's move is its return less its mean, times its weight. The others have no weight.
-pub simd fn Survey.of(periods: [Period], means: [F64], weights: [F64], late: [Size]) -> Survey {
+pub simd fn Survey.of(periods: [Period], means: [F64], weights: [F64], by_age: [Size]) -> Survey {
+  late = by_age[..by_age.partition_point(i => periods.last()?.returns.at(i) is not none)]
   var padded = copy weights
   var totals = List<Totals>()
   var newer = List.filled(late.size * periods.size, 0.0)
@@ -51,27 +56,40 @@ inline fn Totals.of(changes: [F64], weights: [F64]) -> Totals {
   total
 }
 
-// Returns the moves of the newer holding at this position, with zeros before its start.
-pub simd fn moves_of(surveys: [Survey], position: Size, start: Size, scale: F64) -> List<F64> {
-  var moves = List<F64>()
-  moves.reserve_exact(surveys.sum(survey => survey.totals.size))
+// A holding that starts late. Its moves are the sum of all the older holdings' moves, times `pull`,
+// plus its `own`, which are from the period `since` on. So the periods before that needn't be
+// multiplied.
+pub data Newer { start: Size, since: Size, pull: F64, own: List<F64> }
+
+// Returns the newer holding at this position, as it was seen.
+pub simd fn Newer.of(surveys: [Survey], position: Size, start: Size, scale: F64) -> Newer {
+  var own = List<F64>(), first = 0
+  own.reserve_exact(surveys.sum(survey => survey.totals.size) - start)
   for survey in surveys {
-    moves.extend(survey.newer.chunk(position, survey.totals.size))
+    size = survey.totals.size
+    if start < first + size {
+      own.extend(survey.newer.chunk(position, size)[max(start - first, 0)..])
+    }
+
+    first += size
   }
 
-  for edit move in moves[start..] { move *= scale }
-  moves
+  for edit move in own { move *= scale }
+  Newer { start, since: start, pull: 0.0, own }
 }
 
 // The sum of some holdings' moves, both as they were seen and with their histories extended.
 pub type Market {
   members: Int,
+  start: Size,
+  terms: F64,  // How large the terms of `extended` can be, before they cancel.
   observed: List<F64>,
   extended: List<F64>,
   squares: List<F64>,
   pairs: List<F64>,
-  whole: List<F64>,  // This and `recent` are scratch space.
+  whole: List<F64>,  // The rest are scratch space.
   recent: List<F64>,
+  moves: List<F64>,
 }
 
 // The founders all start at the period `start`.
@@ -81,11 +99,14 @@ pub fn Market.of(surveys: [Survey], members: Int, start: Size) -> Market {
   factor = known_scale(start, founders.size)
   Market {
     members,
+    start,
+    terms: F64(members),
     observed: extended.map(sum => factor * sum),
     squares: founders.map(total => total.squares),
     pairs: founders.map(total => total.pairs),
     whole: extended,
     recent: extended,
+    moves: extended,
     extended,
   }
 }
@@ -99,28 +120,48 @@ pub fn Market.squared_products(self) -> F64 { 2.0 * math.sum(@pairs) }
 //
 // Zeros before its start would make a newer holding look unrelated to the rest, and so safer than
 // it is. Instead, the part of it that follows the market follows it through the whole history.
-pub simd fn Market.add(edit self, edit group: [List<F64>], start: Size) {
+pub simd fn Market.add(edit self, edit group: [Newer]) {
+  start = group[0].start
   @whole.copy_from(@extended)
-  usual_correlation = normalize(edit @whole) / F64(@members)
+  whole_length = normalize(edit @whole)
+  usual_correlation = whole_length / F64(@members)
   edit recent = @recent[start..]
   recent.copy_from(@observed[start..])
   subtract_mean(edit recent)
   _ = normalize(edit recent)
 
-  count = F64(recent.size)
-  for edit moves in group {
-    add_scaled(edit @observed[start..], moves[start..], known_scale(start, moves.size))
-    seen = math.dot(moves[start..], recent)
+  (count, older_terms) = (F64(recent.size), @terms)
+  for edit one in group {
+    add_scaled(edit @observed[start..], one.own, known_scale(start, @moves.size))
+    seen = math.dot(one.own, recent)
     correlation = (count * seen + prior_periods * usual_correlation) / (count + prior_periods)
 
-    add_scaled(edit moves[start..], recent, -seen)
+    add_scaled(edit one.own, recent, -seen)
     own_part = max(1.0 - correlation * correlation, 0.0).sqrt()
-    _ = normalize(edit moves[start..], own_part)
-    add_scaled(edit moves, @whole, correlation)
-    _ = normalize(edit moves)
-    add_moves(moves, edit @extended, edit @squares, edit @pairs)
+    _ = normalize(edit one.own, own_part)
+    scale(@whole, correlation, edit @moves)
+    add_scaled(edit @moves[start..], one.own, 1.0)
+    length = normalize(edit @moves)
+    add_moves(@moves, edit @extended, edit @squares, edit @pairs)
     @members += 1
+
+    pull = correlation / (whole_length * length)
+    terms = pull.abs() * older_terms + own_part / length
+    if terms <= max_terms {
+      for edit move in one.own { move *= 1.0 / length }
+      one.pull = pull
+      @terms += terms
+    } else {
+      (one.since, one.own) = (@start, copy @moves[@start..])
+      @terms += 1.0
+    }
   }
+}
+
+inline fn scale(values: [F64], factor: F64, edit out: [F64]) {
+  require out.size == values.size
+
+  for at, value in values { out[at] = factor * value }
 }
 
 inline fn add_moves(moves: [F64], edit sums: [F64], edit squares: [F64], edit pairs: [F64]) {

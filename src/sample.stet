@@ -2,7 +2,9 @@
 //
 // Each core takes a block of the matrix through all of time, and writes out the moves that it needs
 // in its own cache. That repeats a little work, but passing them between cores would take longer.
+import math
 import ./history { Period }
+import ./market { Newer }
 import ./products { Panel, max_periods }
 import ./returns { Row, units_per_one }
 import ./series { Basis, Series }
@@ -30,6 +32,32 @@ pub fn multiply(all: Series, periods: [Period], earlier: Basis, edit matrix: Sym
       multiply_block(edit block, down, across, rows)
     },
   )
+
+  if not all.newer.is_empty() { add_pulls(all, edit matrix) }
+}
+
+// The matrix has the products of the newer holdings' own moves. This adds their pulls, oldest
+// first, by keeping the product of every slot with the sum of the older ones.
+fn add_pulls(all: Series, edit matrix: Symmetric) {
+  var slot = all.basis.founders.size
+  for founder in 0..slot { matrix.set(founder, founder, 1.0) }
+
+  var with_older = matrix.times(List.filled_by(matrix.size, i => if i < slot { 1.0 } else { 0.0 }))
+  with_older.grow_to(matrix.band_count() * lanes, 0.0)
+  for group in all.newer.chunks_by(one => one.start) {
+    older_squared = math.sum(with_older[..slot])
+    for at, one in group {
+      // Its row and its column both cross the diagonal, so each gets half of that cell's change.
+      with_older[slot + at] += 0.5 * one.pull * older_squared
+      matrix.add_to_row_and_column(slot + at, with_older, one.pull)
+      with_older[slot + at] += 0.5 * one.pull * older_squared
+    }
+
+    for _ in group {
+      matrix.add_row_to(slot, edit with_older)
+      slot += 1
+    }
+  }
 }
 
 // Returns how many tiles a block has to multiply, over all the periods.
@@ -66,7 +94,7 @@ type Group {
   founders: Size,
   whole_bands: Size,
   moved: List<Moved>,
-  newer: [List<F64>],
+  newer: [Newer],
 }
 
 fn Group.of(all: Series, earlier: Basis, first_band: Size) -> Group {
@@ -97,6 +125,14 @@ fn Group.of(all: Series, earlier: Basis, first_band: Size) -> Group {
   }
 
   newer = all.newer[max(first_slot - all.basis.founders.size, 0)..][..size - founders]
+
+  // The bands that a stretch needs have to be side by side.
+  var since = all.basis.end
+  for at, one in reverse newer {
+    since = min(since, one.since)
+    if (founders + at) % lanes == 0 { bands[(founders + at) / lanes].since = since }
+  }
+
   Group { first_slot, bands, founders, whole_bands: founders / lanes, moved, newer }
 }
 
@@ -128,21 +164,25 @@ fn multiply_block(edit block: Block, down: Group, across: Group, rows: [Row]) {
   var own = products.empty_panels(if is_diagonal { 0 } else { down.bands.size })
   var from = down.bands.map(band => band.since).min() else 0
   while from < rows.size {
-    // A stretch ends where more bands join in.
+    // The bands that are kept join in at exactly their period. A newer one is just zeros until
+    // then.
     var end = min(from + max_periods, rows.size)
-    for band in down.bands {
-      if from < band.since < end { end = band.since }
-    }
+    if down.bands[0].is_kept and from < down.bands[0].since { end = min(end, down.bands[0].since) }
 
-    first = down.bands.find_where(band => band.since <= from) else never
-    across.write(rows[from..end], from, 0, edit columns)
-    if not is_diagonal { down.write(rows[from..end], from, first, edit own) }
+    first = down.bands.find_where(band => band.since < end) else never
+    last = down.bands.find_last_where(band => band.since < end) else never
+    if is_diagonal {
+      down.write(rows[from..end], from, 0, edit columns[..=last])
+    } else {
+      across.write(rows[from..end], from, 0, edit columns)
+      down.write(rows[from..end], from, first, edit own[..=last])
+    }
 
     upcoming = rows[end..].first_items(max_periods)
     var fetched = 0
     products.add(
       edit block,
-      (first, down.bands.size),
+      (first, last + 1),
       if is_diagonal { columns } else { own },
       columns,
       end - from,
@@ -193,14 +233,18 @@ simd fn Group.write(self, stretch: [Row], from: Size, first_band: Size, edit pan
     }
   }
 
-  for i, moves in @newer {
+  for i, one in @newer.first_items(panels.size * lanes - @founders) {
     if @newer.get(i + 2) is some(later) {
-      for at in from..from + stretch.size by lanes { later.prefetch(at) }
+      for at in 0..stretch.size by lanes { later.own.prefetch(from + at - later.since) }
     }
 
     slot = @founders + i
     edit panel = panels[slot / lanes]
-    for at, move in moves[from..][..stretch.size] { panel.period(at)[slot % lanes] = move }
+    blanks = (one.since - from).clamp(0, stretch.size)
+    for at in 0..blanks { panel.period(at)[slot % lanes] = 0.0 }
+    for at, move in one.own[max(from - one.since, 0)..][..stretch.size - blanks] {
+      panel.period(blanks + at)[slot % lanes] = move
+    }
   }
 
   products.seal(edit panels[first_band..], stretch.size)

@@ -1,7 +1,7 @@
 // Each holding's returns, put on a common scale and a common span of time.
 import parallel
 import ./history { Period, min_returns }
-import ./market { Market, Survey }
+import ./market { Market, Newer, Survey }
 import ./symmetric { Vector, lanes }
 
 // Any variation below this is the rounding of a constant return.
@@ -26,9 +26,9 @@ pub data Basis {
 pub data Series {
   volatilities: List<F64>,  // It's 0 if the returns never vary or are too few to tell.
   basis: Basis,
-  holdings: List<Size>,    // By slot.
-  newer: List<List<F64>>,  // The moves of the slots after the founders'.
-  kept_bands: Size,        // How many bands have the same slots as in the earlier estimate.
+  holdings: List<Size>,  // By slot.
+  newer: List<Newer>,    // The slots after the founders'.
+  kept_bands: Size,      // How many bands have the same slots as in the earlier estimate.
 
   // The sum of (a × b)², over every period and every ordered pair of different slots.
   squared_products: F64,
@@ -55,14 +55,14 @@ pub fn Series.of(periods: [Period], earlier: Basis) -> Series {
   var weights = List.filled(count, 0.0)
   for i in founders { weights[i] = 1.0 / lengths[i] }
   surveys = in_parts(periods, count, part => Survey.of(part, means, weights, late))
-  var older = Market.of(surveys, founders.size, start), newer = List<List<F64>>()
-  for group in late.chunks_by(i => starts[i]) {
-    first = newer.size
-    for i in group {
-      newer.push(market.moves_of(surveys, newer.size, starts[i], 1.0 / lengths[i]))
-    }
+  var newer = parallel.filled_by(late.size, at => {
+    Newer.of(surveys, at, starts[late[at]], 1.0 / lengths[late[at]])
+  })
 
-    older.add(edit newer[first..], starts[group[0]])
+  var older = Market.of(surveys, founders.size, start), done = 0
+  for group in late.chunks_by(i => starts[i]) {
+    older.add(edit newer[done..done + group.size])
+    done += group.size
   }
 
   Series {

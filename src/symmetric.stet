@@ -94,6 +94,40 @@ pub fn Symmetric.set(edit self, a: Size, b: Size, cell: F64) {
   if row / lanes == column / lanes { tile[column % lanes][row % lanes] = cell }
 }
 
+// Adds a multiple of a vector to both a row and its column. The vector fills whole bands.
+pub simd fn Symmetric.add_to_row_and_column(edit self, at: Size, vector: [F64], factor: F64) {
+  (band, lane) = (at / lanes, at % lanes)
+  for first in 0..=band by group_bands {
+    edit tiles = @tiles_near(band, first)[..min(band + 1 - first, group_bands)]
+    items = vector[first * lanes..][..tiles.size * lanes]
+    for column, edit tile in tiles {
+      for k in 0..lanes { tile[lane][k] += factor * items[column * lanes + k] }
+    }
+  }
+
+  for below in band..@band_count() {
+    edit tile = @tile(below, band)
+    for row, item in vector[below * lanes..][..lanes] { tile[row][lane] += factor * item }
+  }
+}
+
+// Adds a row to sums that fill whole bands.
+pub simd fn Symmetric.add_row_to(self, at: Size, edit sums: [F64]) {
+  (band, lane) = (at / lanes, at % lanes)
+  for first in 0..=band by group_bands {
+    tiles = @tiles_near(band, first)[..min(band + 1 - first, group_bands)]
+    edit items = sums[first * lanes..][..tiles.size * lanes]
+    for column, tile in tiles {
+      for k in 0..lanes { items[column * lanes + k] += tile[lane][k] }
+    }
+  }
+
+  for below in band + 1..@band_count() {
+    tile = @tile(below, band)
+    for row, edit item in sums[below * lanes..][..lanes] { item += tile[row][lane] }
+  }
+}
+
 // Cuts the bands into runs with about as many tiles each, and returns where they start and end.
 // Each run has a result to pass between cores, so there are only many for a large matrix.
 fn Symmetric.runs(self) -> List<Size> {
