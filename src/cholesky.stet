@@ -8,8 +8,8 @@ const panels_per_task = 16
 // L, in panels of eight rows that end at the diagonal. The last is padded as the identity matrix.
 pub type Factor { size: Size, panels: List<List<Column>> }
 
-// Factors `matrix` with `added` added to its diagonal. Returns none if that isn't positive
-// definite.
+// Factors `matrix` with `added` added to its diagonal, reading only its lower half. Returns none if
+// that isn't positive definite.
 pub fn factor(matrix: Matrix, added: [F64]) -> Factor? {
   require added.size == matrix.size
 

@@ -12,7 +12,7 @@ import ./correlations { Correlations }
 import ./matrix { Matrix }
 import ./newton
 import ./objective { Point }
-import ./subspace { Subspace }
+import ./subspace { Among, Subspace }
 
 const max_levels = 60
 const share_tolerance = 1e-7
@@ -51,7 +51,7 @@ fn solve_within(problem: Problem, directions: Size) -> Solution {
   factor = problem.budget / problem.cost(exposures)
   for edit exposure in exposures { exposure *= factor }
 
-  image = problem.times(exposures)
+  image = problem.among().times(exposures)
   var point = Point {
     exposures,
     marginals: List.filled_by(image.size, i => image[i] + problem.fixed[i]),
@@ -85,7 +85,7 @@ type Method = within(Subspace) | whole(Matrix)
 fn Method.minimize(edit self, problem: Problem, level: F64, edit point: Point) -> Bool {
   parts = problem.shares.map(share => share * level)
   if edit self is :within(space) {
-    if space.minimize(parts, edit point, vector => problem.times(vector)) { return true }
+    if space.minimize(problem.among(), parts, edit point) { return true }
   }
 
   if self is :within(_) { self = :whole(problem.matrix()) }
@@ -103,11 +103,11 @@ fn Method.scale(self, problem: Problem, factor: F64, edit point: Point) {
   }
 }
 
-fn Problem.matrix(self) -> Matrix {
-  Matrix.filled_by(@holdings.size, (a, b) => @correlations.at(@holdings[a], @holdings[b]))
-}
+fn Problem.among(self) -> Among { Among { correlations: @correlations, holdings: @holdings } }
 
-fn Problem.times(self, vector: [F64]) -> List<F64> { @correlations.times_among(@holdings, vector) }
+fn Problem.matrix(self) -> Matrix {
+  Matrix.filled_by(@holdings.size, (a, b) => @among().at(a, b))
+}
 
 fn Problem.cost(self, exposures: [F64]) -> F64 {
   var cost = 0.0

@@ -4,7 +4,8 @@
 // can tell. Each costs one product with the correlations, and the Hessian that's factored has only
 // a row for each. They're kept from one level to the next.
 import math
-import ./cholesky
+import ./cholesky { Factor }
+import ./correlations { Correlations }
 import ./matrix { Matrix }
 import ./objective { Point }
 
@@ -15,11 +16,37 @@ const safe_change = 0.25
 const large_change = 0.1
 const max_steps_between_directions = 8
 
+// The Hessian is only worked out again once a curvature has moved by this fraction.
+const max_drift = 0.002
+
+// One holding in this many counts as loose, once there are enough directions to tell which.
+const holdings_per_loose = 25
+const directions_before_loose = 5
+
+// The correlations among the holdings that are solved for.
+pub data Among { correlations: read Correlations, holdings: [Size] }
+
+pub fn Among.at(self, a: Size, b: Size) -> F64 { @correlations.at(@holdings[a], @holdings[b]) }
+
+pub fn Among.times(self, vector: [F64]) -> List<F64> {
+  @correlations.times_among(@holdings, vector)
+}
+
 // `image` is the correlations times the vector, and `bends` has its dot products with the vectors
 // of the directions so far.
 data Direction { vector: List<F64>, image: List<F64>, bends: List<F64> }
 
-pub type Subspace { max_directions: Size, directions: List<Direction> = [] }
+// The holdings with the least curvature, which have little to do with the market. They move each
+// other the most, so their steps are found together, from their own part of the Hessian.
+data Loose { positions: List<Int>, hessian: Factor }
+
+pub type Subspace {
+  max_directions: Size,
+  directions: List<Direction> = [],
+  curvature: List<F64> = [],
+  hessian_rows: List<List<F64>> = [],  // The lower half, within the directions, at that curvature.
+  loose: Loose? = none,
+}
 
 // Starts with one direction, given its image.
 pub fn Subspace.new(
@@ -39,12 +66,7 @@ fn Subspace.add(edit self, take vector: List<F64>, take image: List<F64>) {
 }
 
 // Moves the point to the minimum for these parts. Returns false if it couldn't get there.
-pub fn Subspace.minimize(
-  edit self,
-  parts: [F64],
-  edit point: Point,
-  times: fn([F64]) -> List<F64>,
-) -> Bool {
+pub fn Subspace.minimize(edit self, among: Among, parts: [F64], edit point: Point) -> Bool {
   loop {
     for _ in 0..max_steps_between_directions {
       change = @step(parts, edit point) else return false
@@ -53,11 +75,36 @@ pub fn Subspace.minimize(
 
     if point.is_balanced(parts) { return true }
     if @directions.size >= @max_directions { return false }
+    if @loose is none and @directions.size >= directions_before_loose {
+      @loose = Loose.of(among, @curvature)
+    }
 
-    vector = toward_own_parts(parts, point)
-    image = times(vector)
+    var vector = toward_own_parts(parts, point)
+    if @loose is some(loose) { loose.find_steps(parts, point, edit vector) }
+    image = among.times(vector)
     @add(vector, image)
   }
+}
+
+fn Loose.of(among: Among, curvature: [F64]) -> Loose? {
+  // A float's bits rise as it does, if it's positive.
+  var positions = List.filled_by(curvature.size, i => i)
+  positions.sort_by_int(i => Int(curvature[i].bits() >> 48))
+  positions.truncate(curvature.size / holdings_per_loose)
+  positions.sort()
+
+  matrix = Matrix.filled_by(positions.size, (a, b) => if b <= a {
+    among.at(positions[a], positions[b])
+  } else {
+    0.0
+  })
+
+  Loose { hessian: try cholesky.factor(matrix, positions.map(i => curvature[i])), positions }
+}
+
+fn Loose.find_steps(self, parts: [F64], point: Point, edit steps: [F64]) {
+  downhill = @positions.map(i => parts[i] / point.exposures[i] - point.marginals[i])
+  for at, step in @hessian.solve(downhill) { steps[@positions[at]] = step }
 }
 
 // Returns how each exposure would have to change to have its part, if the others stood still.
@@ -73,9 +120,10 @@ simd fn toward_own_parts(parts: [F64], point: Point) -> List<F64> {
 
 // Takes one step, and returns the largest fraction by which it wanted to change an exposure.
 // Returns none if the directions are too alike to tell apart.
-fn Subspace.step(self, parts: [F64], edit point: Point) -> F64? {
+fn Subspace.step(edit self, parts: [F64], edit point: Point) -> F64? {
   (downhill, curvature) = point.downhill_and_curvature(parts)
-  rows = @hessian_rows(curvature)
+  @update_hessian(curvature)
+  rows = @hessian_rows
   hessian = Matrix.filled_by(rows.size, (a, b) => rows[max(a, b)][min(a, b)])
   factored = try cholesky.factor(hessian, List.filled(rows.size, 0.0))
   amounts = factored.solve(@directions.map(direction => dot(direction.vector, downhill)))
@@ -95,19 +143,33 @@ fn Subspace.step(self, parts: [F64], edit point: Point) -> F64? {
   change
 }
 
-// Returns the lower half of the Hessian, within the directions.
-simd fn Subspace.hessian_rows(self, curvature: [F64]) -> List<List<F64>> {
-  var rows = List<List<F64>>(), curved = List.filled(curvature.size, 0.0)
-  for direction in @directions {
-    vector = direction.vector[..curvature.size]
-    for i in 0..curvature.size { curved[i] = curvature[i] * vector[i] }
+simd fn Subspace.update_hessian(edit self, take curvature: List<F64>) {
+  if @curvature.is_empty() or has_drifted(@curvature, curvature) {
+    @curvature = curvature
+    @hessian_rows.clear()
+  }
+
+  size = @curvature.size
+  var curved = List.filled(size, 0.0)
+  for direction in @directions[@hessian_rows.size..] {
+    vector = direction.vector[..size]
+    for i in 0..size { curved[i] = @curvature[i] * vector[i] }
 
     var row = copy direction.bends
     for at, edit cell in row { cell += dot(@directions[at].vector, curved) }
-    rows.push(row)
+    @hessian_rows.push(row)
+  }
+}
+
+inline fn has_drifted(before: [F64], now: [F64]) -> Bool {
+  require now.size == before.size
+
+  var count = 0
+  for i in 0..now.size {
+    count += Int((now[i] - before[i]).abs() > max_drift * before[i])
   }
 
-  rows
+  count > 0
 }
 
 fn dot(a: [F64], b: [F64]) -> F64 { math.dot(a, b) }

@@ -14,7 +14,8 @@ test "a market with a few factors is solved in a few directions" {
   start = List.filled(size, 1.0)
   var point = Point { exposures: start, marginals: market.correlations.times(start) }
   var space = Subspace.new(15, start, point.marginals)
-  expect space.minimize(parts, edit point, vector => market.correlations.times(vector))
+  holdings = List.filled_by(size, i => Size(i))
+  expect space.minimize(Among { correlations: market.correlations, holdings }, parts, edit point)
   for i, marginal in market.correlations.times(point.exposures) {
     expect (point.exposures[i] * marginal / parts[i] - 1.0).abs() < 2e-10
   }

@@ -14,6 +14,10 @@ pub const group_bands = 32
 
 // A run of bands has at least this many tiles, so that it's worth handing to another core.
 const min_tiles_per_run = 256
+const max_runs = 4
+
+// How far ahead a tile is fetched into the cache.
+const tiles_ahead = 6
 
 // Its rows and columns are the groups that start at these bands. The tiles are stored a band at a
 // time. They come in pairs, so an even band may end with one that's past the diagonal and unused.
@@ -82,6 +86,10 @@ pub inline fn Symmetric.tile(self, band: Size, column: Size) -> edit Tile {
   @tiles_near(band, column)[column % group_bands]
 }
 
+inline fn Symmetric.prefetch(self, band: Size, column: Size) {
+  @tiles_near(band, column).prefetch(column % group_bands)
+}
+
 pub inline fn Symmetric.at(self, a: Size, b: Size) -> F64 {
   (row, column) = (max(a, b), min(a, b))
   @tile(row / lanes, column / lanes)[row % lanes][column % lanes]
@@ -129,10 +137,10 @@ pub simd fn Symmetric.add_row_to(self, at: Size, edit sums: [F64]) {
 }
 
 // Cuts the bands into runs with about as many tiles each, and returns where they start and end.
-// Each run has a result to pass between cores, so there are only many for a large matrix.
+// Having few keeps each in the same core's cache from one product to the next.
 fn Symmetric.runs(self) -> List<Size> {
   bands = @band_count()
-  count = (tiles_before(bands) / min_tiles_per_run).clamp(1, if bands < 256 { 4 } else { 16 })
+  count = (tiles_before(bands) / min_tiles_per_run).clamp(1, max_runs)
   List.filled_by(count + 1, run => Size((bands * bands * run / count).isqrt()))
 }
 
@@ -160,6 +168,7 @@ simd fn Symmetric.bands_times(self, first: Size, end: Size, vector: [Vector]) ->
       edit mirrored = product[first_column..][..tiles.size]
       for column in 0..tiles.size {
         item = items[column]
+        tiles.prefetch(column + tiles_ahead)
         var sum = mirrored[column]
         for row in 0..lanes {
           cells = tiles[column][row]
@@ -210,6 +219,7 @@ pub fn Symmetric.times_batch(self, vectors: [Batch]) -> List<[Batch; lanes]> {
 simd fn Symmetric.band_times_batch(self, band: Size, vectors: [Batch]) -> [Batch; lanes] {
   var sums = [[0.0; lanes]; batch_size]
   for column in 0..=band {
+    @prefetch(band, min(column + tiles_ahead, band))
     tile = @tile(band, column)
     items = vectors[column * lanes..][..lanes]
     for at in 0..lanes {
@@ -219,6 +229,7 @@ simd fn Symmetric.band_times_batch(self, band: Size, vectors: [Batch]) -> [Batch
 
   // The rest of the band is the mirror image of a column of tiles.
   for below in band + 1..@band_count() {
+    @prefetch(min(below + tiles_ahead, @band_count() - 1), band)
     tile = @tile(below, band)
     items = vectors[below * lanes..][..lanes]
     for at in 0..lanes {
