@@ -43,7 +43,7 @@ pub fn in_order(take periods: List<Period>, names: [Str]) -> List<Period> {
   }
 
   check_histories(periods, names)
-  periods.retain(period => not period.returns.is_all_blank())
+  periods.remove_range(0, periods.partition_point(period => period.returns.is_all_blank()))
   periods
 }
 
@@ -69,21 +69,14 @@ fn check_histories(periods: [Period], names: [Str]) {
 pub fn starts(periods: [Period]) -> List<Size> {
   require periods.size > 0
 
-  var found = List.filled(periods[0].returns.size(), Size(0))
-  found.parallel_chunks(256, (first, edit part) => {
-    for i, edit start in part { start = periods.size - count_returns(periods, first + i) }
-  })
-
-  found
+  List.filled_by(periods[0].returns.size(), i => Size(periods.size - count_returns(periods, i)))
 }
 
 // Returns how many of the periods have a return for this holding.
 pub fn count_returns(periods: [Period], holding: Size) -> Int {
-  if periods.first() is some(first) and first.returns.at(holding) is not none {
-    return periods.size
-  }
+  if periods.first() is some(first) and not first.returns.is_blank(holding) { return periods.size }
 
-  periods.size - periods.partition_point(period => period.returns.at(holding) is none)
+  periods.size - periods.partition_point(period => period.returns.is_blank(holding))
 }
 
 pub data Column { name: Text, position: Size }

@@ -123,7 +123,7 @@ simd fn find_commas(
 simd fn convert(commas: [u64], ends: [u64], starts: [u64], edit cells: [i32]) -> Bool {
   require commas.size == cells.size + 1, ends.size == cells.size, starts.size == cells.size
 
-  var irregulars: u64 = 0, at: Size = 0
+  var irregulars = [u64(0); 8], at: Size = 0
   while at + 8 <= cells.size {
     var packed = [u64(0); 8]
     for k in 0..8 {
@@ -131,6 +131,10 @@ simd fn convert(commas: [u64], ends: [u64], starts: [u64], edit cells: [i32]) ->
     }
 
     for k in 0..8 { cells[at + k] = i32.wrap(packed[k]) }
+    for k in 0..8 {
+      irregulars[k] = if packed[k] == u64.wrap(irregular) { packed[k] } else { irregulars[k] }
+    }
+
     at += 8
   }
 
@@ -138,8 +142,7 @@ simd fn convert(commas: [u64], ends: [u64], starts: [u64], edit cells: [i32]) ->
     cells[i] = i32.wrap(convert_cell(commas[i + 1] -% commas[i], ends[i], starts[i]))
   }
 
-  for cell in cells { irregulars |= u64(cell == irregular) }
-  irregulars == 0
+  irregulars == [u64(0); 8] and not cells[at..].has(irregular)
 }
 
 // Returns the packed cell in its low 32 bits. `width` counts a comma. The arithmetic works on all

@@ -1,4 +1,5 @@
 // One period's returns, kept small and cheap to share.
+import masks
 
 // A return is packed as a count of these, if that's exact and fits.
 pub const units_per_one = 1e8
@@ -9,8 +10,11 @@ pub const packed_blank: i32 = -0x8000_0000
 // Among floats, a blank is NaN.
 type Cells = packed(List<i32>) | floats(List<F64>)
 
+// `blanks` has a bit for each cell, so that checking a history needn't read the cells again.
+type Stored { cells: Cells, blanks: List<u64> }
+
 // Has a cell for each holding, which is blank until the holding's history starts.
-pub type Returns { cells: Frozen<Cells> }
+pub type Returns { stored: Frozen<Stored> }
 
 pub fn Returns.of(cells: [F64?]) -> Returns {
   packed = cells.filter_map(cell => pack(cell))
@@ -19,12 +23,28 @@ pub fn Returns.of(cells: [F64?]) -> Returns {
   Returns.of_floats(cells.map(cell => cell else F64.nan()))
 }
 
-pub fn Returns.of_packed(take cells: List<i32>) -> Returns {
-  Returns { cells: Frozen.of(Cells.packed(cells)) }
+pub simd fn Returns.of_packed(take cells: List<i32>) -> Returns {
+  blanks = find_blanks(cells, cell => cell == packed_blank)
+  Returns { stored: Frozen.of(Stored { cells: :packed(cells), blanks }) }
 }
 
-pub fn Returns.of_floats(take cells: List<F64>) -> Returns {
-  Returns { cells: Frozen.of(Cells.floats(cells)) }
+pub simd fn Returns.of_floats(take cells: List<F64>) -> Returns {
+  blanks = find_blanks(cells, cell => cell.is_nan())
+  Returns { stored: Frozen.of(Stored { cells: :floats(cells), blanks }) }
+}
+
+inline fn find_blanks<T: Plain>(cells: [T], is_blank: fn(T) -> Bool) -> List<u64> {
+  var blanks = List.filled(cells.size.ceil_div(64), u64(0))
+  for word in 0..cells.size / 64 {
+    some_cells = cells[64 * word..64 * word + 64]
+    blanks[word] = masks.bitmask_x64(k => is_blank(some_cells[k]))
+  }
+
+  for i in cells.size / 64 * 64..cells.size {
+    blanks[i / 64] |= u64(is_blank(cells[i])) << (i % 64)
+  }
+
+  blanks
 }
 
 // Returns none if packing would change the return.
@@ -40,14 +60,14 @@ pub inline fn unpack(units: i32) -> F64 {
 }
 
 pub fn Returns.size(self) -> Size {
-  match @cells.value {
+  match @stored.cells {
     :packed(cells) => cells.size
     :floats(cells) => cells.size
   }
 }
 
 pub inline fn Returns.at(self, holding: Size) -> F64? {
-  number = match @cells.value {
+  number = match @stored.cells {
     :packed(cells) => unpack(cells[holding])
     :floats(cells) => cells[holding]
   }
@@ -59,7 +79,7 @@ pub inline fn Returns.at(self, holding: Size) -> F64? {
 pub type Row = packed([i32]) | floats([F64])
 
 pub inline fn Returns.row(self) -> Row {
-  match @cells.value {
+  match @stored.cells {
     :packed(cells) => :packed(cells)
     :floats(cells) => :floats(cells)
   }
@@ -110,28 +130,19 @@ inline fn change(cell: i32, base: F64) -> F64 {
 }
 
 // Returns the first holding that's blank here, but wasn't in `before`.
-pub simd fn Returns.first_gap(self, before: Returns) -> Int? {
-  if @cells.value is :packed(cells) and before.cells.value is :packed(all) {
-    earlier = all[..cells.size]
-    var gaps: u32 = 0
-    for i in 0..cells.size {
-      gaps |= if cells[i] == packed_blank and earlier[i] != packed_blank { 1 } else { 0 }
-    }
-
-    if gaps == 0 { return none }
-  }
-
-  for i in 0..@size() {
-    if @at(i) is none and before.at(i) is not none { return i }
+pub fn Returns.first_gap(self, before: Returns) -> Int? {
+  for word, blanks in @stored.blanks {
+    gaps = blanks & ~before.stored.blanks[word]
+    if gaps != 0 { return 64 * word + masks.first_set_bit(gaps) }
   }
 
   none
 }
 
-pub fn Returns.is_all_blank(self) -> Bool {
-  for holding in 0..@size() {
-    if @at(holding) is not none { return false }
-  }
+pub fn Returns.is_blank(self, holding: Size) -> Bool {
+  (@stored.blanks[holding / 64] >> (holding % 64)) & 1 == 1
+}
 
-  true
+pub fn Returns.is_all_blank(self) -> Bool {
+  @stored.blanks.sum(blanks => Int(blanks.count_ones())) == @size()
 }

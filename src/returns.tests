@@ -21,7 +21,10 @@ test "a blank is 0 whatever is subtracted, and a total loss is exact" {
 }
 
 test "a gap is a blank that follows a return" {
-  before = Returns.of([none, 0.1, 0.1, each(0.5, 1.0 / 3.0)])
-  expect Returns.of([none, 0.1, none, none]).first_gap(before) == 2
-  expect Returns.of([0.1, 0.1, 0.1, 0.1]).first_gap(before) is none
+  (left, right) =
+    (List.filled(each(0, 61, 62, 130), some(0.2)), List.filled(each(0, 70), some(0.2)))
+  before = Returns.of(left + [none, 0.1, 0.1, each(0.5, 1.0 / 3.0)] + right)
+  expect Returns.of(left + [none, 0.1, none, none] + right).first_gap(before) == left.size + 2
+  expect Returns.of(left + [0.1, 0.1, 0.1, 0.1] + right).first_gap(before) is none
+  expect before.is_blank(left.size) and not before.is_blank(left.size + 1)
 }
