@@ -27,7 +27,7 @@ spec fn improves(list: TradeList, held: Portfolio, covariance: Covariance) -> Bo
 }
 
 pub fn choose(held: Portfolio, covariance: Covariance, terms: Terms) -> Proposal {
-  tested claim if result.trades is some(list) {
+  claim if result.trades is some(list) {
     improves(list, held, covariance) and list.fees == terms.fees
   }
 

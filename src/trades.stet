@@ -26,11 +26,11 @@ pub spec fn is_priced(trade: Trade, price: Price, fees: Fees) -> Bool {
 }
 
 pub inline fn Trade.of(quantity: Int, price: Price, fees: Fees) -> Trade {
-  tested claim result.quantity == quantity and is_priced(result, price, fees)
+  claim result.quantity == quantity and is_priced(result, price, fees)
 
   // A purchase never brings cash in, and a sale never costs more than its fee.
-  tested claim result.fee >= 0
-  tested claim if quantity > 0 { result.amount >= 0 } else { result.amount <= 0 }
+  claim result.fee >= 0
+  claim if quantity > 0 { result.amount >= 0 } else { result.amount <= 0 }
 
   if quantity == 0 { return Trade { quantity, amount: 0, fee: 0 } }
 
