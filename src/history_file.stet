@@ -28,7 +28,8 @@ fn read_shares(file: io.File, names: [Str], sizes: Sizes) -> List<Period>? {
   header_size = top.line_end(file)
   layout = try Layout.of(top.bytes[..min(header_size + 1, top.filled)], names)
 
-  body_size = max(file.size() - header_size, 0)
+  // A file that the system makes up as it's read has no size to share out.
+  body_size = try Size.of(file.size() - header_size)
   starts = List.filled_by(body_size.ceil_div(sizes.share), i => header_size + i * sizes.share)
   shares = cores.map(starts, start => read_share(file, layout, start, sizes))
 

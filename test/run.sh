@@ -7,6 +7,11 @@ example=$(dirname "$0")/../example
   --cash 25000 --fee 9.95 --fee-percent 0.05 > out
 diff "$example/report.txt" out
 
+# A pipe can only be read once, so it takes another route.
+cat "$example/returns.csv" | "$PROGRAM" "$example/holdings.csv" /dev/stdin \
+  --cash 25000 --fee 9.95 --fee-percent 0.05 > out
+diff "$example/report.txt" out
+
 code=0
 "$PROGRAM" missing "$example/returns.csv" 2> err || code=$?
 test "$code" = 2
