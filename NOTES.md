@@ -37,6 +37,8 @@
 - Yearly figures use the number of periods a year that the dates imply.
 - The test needs three periods on each side of its start. With fewer it's skipped, or refused if
   `--test-from` was given.
+- `--test-from` can change the last digits of `--csv covariance`, since the estimate is built on the
+  test's. For the same options, the CSV and the report come from exactly the same estimate.
 - In the test, cash earns nothing. A holding with fewer than three earlier returns isn't traded, adds
   nothing to the forecast, and earns nothing until its history starts.
 - To keep the arithmetic in range, these are refused: a portfolio, a lot or an amount above ten

@@ -9,7 +9,8 @@ risk that you want, and tests that advice on later data. It reads two files and 
 
 That prints [example/report.txt](example/report.txt), in which five of a made-up family's twelve
 holdings turn out to carry 93% of its risk. A thousand holdings with ten years of daily returns take
-about a quarter of a second on four cores, and four thousand take six seconds.
+about 20 ms on four cores with AVX-512, and four thousand take 0.2 s and 130 MB. slow/load.py times
+that. Returns that come through a pipe, or have commas inside quoted cells, are read more slowly.
 
 | Option | Meaning |
 |-|-|
@@ -52,12 +53,15 @@ and needs at least three returns.
 2. **Risk** is the standard deviation of the portfolio's gain. A holding's contribution is its
    covariance with the portfolio, divided by that. The *distance from the targets* is the root of the
    summed squares of the gaps between shares and targets, among the holdings that have a target.
-3. **Balanced weights** come from Newton's method, with a SIMD Cholesky factoring at each step.
+3. **Balanced weights** come from Newton's method, with a SIMD Cholesky factoring at each step. For
+   a large portfolio it works within a few dozen directions, which it adds as it needs them, and
+   factors the whole matrix only if those aren't enough.
 4. **Trades.** The weights, and nine steps on the way to them, are rounded to lots that the cash can
    pay for. The closest result is proposed, if it's closer than what you have. This is a search, so
    a better list of trades may exist.
 5. **The test** makes the trades that the earlier returns alone would suggest for today's holdings and
    prices, and holds the result through the later returns, beside the untraded portfolio.
+   It's made first, and the estimate on all the returns is built on its matrix.
 
 ## What you can rely on
 
@@ -69,8 +73,8 @@ and needs at least three returns.
 - The test on later data makes the same estimates and chooses the same trades, whatever the returns
   from its starting date on are.
 
-The rules against trading what's locked, overselling and overdrawing hold because every list is
-checked as it's made. That rounding always passes the check, and doesn't stop the program, is tested.
+The rules against trading what's locked, overselling and overdrawing hold because a list is checked
+before it's proposed. That rounding always passes the check, and doesn't stop the program, is tested.
 
 **Checked on every run:** trades are proposed only if the distance from the targets, worked out from
 the rounded holdings, is less than it was. It's proved that nothing is proposed without that check.
@@ -78,5 +82,6 @@ The distance itself is only tested, as is finding trades when there are good one
 
 **Only tested:** that contributions add up to the total risk (within one part in a billion); the
 matrix kernels, the covariance estimate and the solver, against plain formulas; the figures in the
-test on later data; reading the files; and printing the results. test/large.py audits the built
-program's output for a thousand holdings, with arithmetic of its own.
+test on later data; reading the files; and printing the results. The fast ways to read, estimate,
+solve, round, find bets and write tables are each compared with a plain way. test/large.py audits the
+built program's output for a thousand holdings, with arithmetic of its own.

@@ -1,8 +1,12 @@
 // The vector kernel that adds up the products of every series with every other.
 //
 // It takes three periods at a step, and does the first two with one multiplication, as Winograd
-// showed: a₀b₀ + a₁b₁ = (a₀ + b₁)(a₁ + b₀) − a₀a₁ − b₀b₁. The last two terms are summed once for
-// each series. That gives work to the adders, which many processors have beside their multipliers.
+// did:
+//
+//     a₀b₀ + a₁b₁ = (a₀ + b₁)(a₁ + b₀) − a₀a₁ − b₀b₁
+//
+// The last two terms are summed once for each series. That gives work to the adders, which many
+// processors have beside their multipliers. On one that hasn't, the plain sum would be faster.
 // It's as accurate as the plain sum when the series have the same length, as ours do.
 import ./symmetric { Block, Tile, Vector, lanes }
 

@@ -7,6 +7,7 @@
 //     ½ yᵀ R y + fixedᵀ y − level × Σ shares[i] ln y[i]
 //
 // Newton's method finds that minimum, and a search around it finds the level that uses the budget.
+// subspace.stet has the quick way to the minimum, and newton.stet the sure one.
 import math
 import ./correlations { Correlations }
 import ./matrix { Matrix }
