@@ -56,10 +56,10 @@ inline fn Totals.of(changes: [F64], weights: [F64]) -> Totals {
   total
 }
 
-// A holding that starts late. Its moves are the sum of all the older holdings' moves, times `pull`,
-// plus its `own`, which are from the period `since` on. So the periods before that needn't be
-// multiplied.
-pub data Newer { start: Size, since: Size, pull: F64, own: List<F64> }
+// A holding that starts late. Its moves are the sum of the first `members` slots' moves, times
+// `pull`, plus its `own`, which are from the period `since` on. So the periods before that needn't
+// be multiplied.
+pub data Newer { start: Size, since: Size, own: List<F64>, members: Size = 0, pull: F64 = 0.0 }
 
 // Returns the newer holding at this position, as it was seen.
 pub simd fn Newer.of(surveys: [Survey], position: Size, start: Size, scale: F64) -> Newer {
@@ -75,7 +75,7 @@ pub simd fn Newer.of(surveys: [Survey], position: Size, start: Size, scale: F64)
   }
 
   for edit move in own { move *= scale }
-  Newer { start, since: start, pull: 0.0, own }
+  Newer { start, since: start, own }
 }
 
 // The sum of some holdings' moves, both as they were seen and with their histories extended.
@@ -130,7 +130,7 @@ pub simd fn Market.add(edit self, edit group: [Newer]) {
   subtract_mean(edit recent)
   _ = normalize(edit recent)
 
-  (count, older_terms) = (F64(recent.size), @terms)
+  (count, older, older_terms) = (F64(recent.size), @members, @terms)
   for edit one in group {
     add_scaled(edit @observed[start..], one.own, known_scale(start, @moves.size))
     seen = math.dot(one.own, recent)
@@ -149,7 +149,7 @@ pub simd fn Market.add(edit self, edit group: [Newer]) {
     terms = pull.abs() * older_terms + own_part / length
     if terms <= max_terms {
       for edit move in one.own { move *= 1.0 / length }
-      one.pull = pull
+      (one.members, one.pull) = (older, pull)
       @terms += terms
     } else {
       (one.since, one.own) = (@start, copy @moves[@start..])

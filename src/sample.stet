@@ -2,7 +2,7 @@
 //
 // Each core takes a block of the matrix through all of time, and writes out the moves that it needs
 // in its own cache. That repeats a little work, but passing them between cores would take longer.
-import math
+import ./following
 import ./history { Period }
 import ./market { Newer }
 import ./products { Panel, max_periods }
@@ -33,31 +33,7 @@ pub fn multiply(all: Series, periods: [Period], earlier: Basis, edit matrix: Sym
     },
   )
 
-  if not all.newer.is_empty() { add_pulls(all, edit matrix) }
-}
-
-// The matrix has the products of the newer holdings' own moves. This adds their pulls, oldest
-// first, by keeping the product of every slot with the sum of the older ones.
-fn add_pulls(all: Series, edit matrix: Symmetric) {
-  var slot = all.basis.founders.size
-  for founder in 0..slot { matrix.set(founder, founder, 1.0) }
-
-  var with_older = matrix.times(List.filled_by(matrix.size, i => if i < slot { 1.0 } else { 0.0 }))
-  with_older.grow_to(matrix.band_count() * lanes, 0.0)
-  for group in all.newer.chunks_by(one => one.start) {
-    older_squared = math.sum(with_older[..slot])
-    for at, one in group {
-      // Its row and its column both cross the diagonal, so each gets half of that cell's change.
-      with_older[slot + at] += 0.5 * one.pull * older_squared
-      matrix.add_to_row_and_column(slot + at, with_older, one.pull)
-      with_older[slot + at] += 0.5 * one.pull * older_squared
-    }
-
-    for _ in group {
-      matrix.add_row_to(slot, edit with_older)
-      slot += 1
-    }
-  }
+  if not all.newer.is_empty() { following.finish(all.newer, edit matrix) }
 }
 
 // Returns how many tiles a block has to multiply, over all the periods.

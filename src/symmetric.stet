@@ -102,38 +102,26 @@ pub fn Symmetric.set(edit self, a: Size, b: Size, cell: F64) {
   if row / lanes == column / lanes { tile[column % lanes][row % lanes] = cell }
 }
 
-// Adds a multiple of a vector to both a row and its column. The vector fills whole bands.
-pub simd fn Symmetric.add_to_row_and_column(edit self, at: Size, vector: [F64], factor: F64) {
-  (band, lane) = (at / lanes, at % lanes)
-  for first in 0..=band by group_bands {
-    edit tiles = @tiles_near(band, first)[..min(band + 1 - first, group_bands)]
-    items = vector[first * lanes..][..tiles.size * lanes]
-    for column, edit tile in tiles {
-      for k in 0..lanes { tile[lane][k] += factor * items[column * lanes + k] }
-    }
+// Returns the tiles of one band's columns, from the top of the matrix to the bottom.
+pub simd fn Symmetric.strip(self, band: Size) -> List<Tile> {
+  var tiles = List<Tile>()
+  tiles.reserve_exact(@band_count())
+  for above in 0..band { tiles.push(transposed(@tile(band, above))) }
+  for below in band..@band_count() {
+    @prefetch(min(below + tiles_ahead, @band_count() - 1), band)
+    tiles.push(@tile(below, band))
   }
 
-  for below in band..@band_count() {
-    edit tile = @tile(below, band)
-    for row, item in vector[below * lanes..][..lanes] { tile[row][lane] += factor * item }
-  }
+  tiles
 }
 
-// Adds a row to sums that fill whole bands.
-pub simd fn Symmetric.add_row_to(self, at: Size, edit sums: [F64]) {
-  (band, lane) = (at / lanes, at % lanes)
-  for first in 0..=band by group_bands {
-    tiles = @tiles_near(band, first)[..min(band + 1 - first, group_bands)]
-    edit items = sums[first * lanes..][..tiles.size * lanes]
-    for column, tile in tiles {
-      for k in 0..lanes { items[column * lanes + k] += tile[lane][k] }
-    }
+pub inline fn transposed(tile: Tile) -> Tile {
+  var turned = [[0.0; lanes]; lanes]
+  for row in 0..lanes {
+    for k in 0..lanes { turned[row][k] = tile[k][row] }
   }
 
-  for below in band + 1..@band_count() {
-    tile = @tile(below, band)
-    for row, edit item in sums[below * lanes..][..lanes] { item += tile[row][lane] }
-  }
+  turned
 }
 
 // Cuts the bands into runs with about as many tiles each, and returns where they start and end.

@@ -26,3 +26,14 @@ test "products and totals match the plain sums" {
   expect matrix.times(vector) == product
   expect matrix.sum_and_squares() == (sum, squares)
 }
+
+test "a strip has its columns' cells, on both sides of the diagonal" {
+  size = each(1, 19, 267)
+  matrix = filled(size)
+  for column in 0..size by 5 {
+    strip = matrix.strip(column / lanes)
+    for row in 0..size {
+      expect strip[row / lanes][row % lanes][column % lanes] == cell(row, column)
+    }
+  }
+}

@@ -1,0 +1,80 @@
+// Finishes the newer holdings' correlations, from the products of their own moves.
+//
+// A newer holding's moves are its own plus those that it follows, so its row of the matrix is its
+// own row plus theirs. Doing that down every column, and then along every row, gives the products
+// of the whole moves without going through the periods again.
+import parallel
+import ./market { Newer }
+import ./symmetric { Block, Symmetric, Tile, Vector, lanes }
+
+// Moves whose squared length is below this aren't scaled all the way up to 1, since that would
+// scale up their rounding errors too. What's left over is related to nothing.
+const min_square = 1e-4
+
+// The newer holdings have the matrix's last slots.
+pub fn finish(newer: [Newer], edit matrix: Symmetric) {
+  founders = matrix.size - newer.size
+  for slot in 0..founders { matrix.set(slot, slot, 1.0) }
+
+  // A strip is eight columns of the matrix, from the top down.
+  (first_band, bands) = (founders / lanes, matrix.band_count())
+  halfway = parallel.filled_by(bands, band => {
+    var strip = matrix.strip(band)
+    follow(newer, founders, edit strip)
+    strip.split_off(first_band)
+  })
+
+  strips = parallel.filled_by(bands - first_band, at => {
+    var strip = List.filled_by(first_band + at + 1, band => symmetric.transposed(halfway[band][at]))
+    follow(newer, founders, edit strip)
+    strip
+  })
+
+  var scales = List.filled(bands, [1.0; lanes])
+  for slot in founders..matrix.size {
+    (band, lane) = (slot / lanes, slot % lanes)
+    square = strips[band - first_band][band][lane][lane]
+    scales[band][lane] = 1.0 / max(square, min_square).sqrt()
+  }
+
+  matrix.rework(matrix.size, _ => 0, (edit block) => write(edit block, strips, scales))
+}
+
+// Adds to each newer holding's row the rows that it follows, which are finished by then.
+simd fn follow(newer: [Newer], founders: Size, edit strip: [Tile]) {
+  var market = [0.0; lanes], members = 0
+  for at, one in newer.first_items(strip.size * lanes - founders) {
+    while members < one.members {
+      add_scaled(edit market, strip[members / lanes][members % lanes], 1.0)
+      members += 1
+    }
+
+    slot = founders + at
+    var row = strip[slot / lanes][slot % lanes]
+    add_scaled(edit row, market, one.pull)
+    strip[slot / lanes][slot % lanes] = row
+  }
+}
+
+inline fn add_scaled(edit sums: Vector, values: Vector, factor: F64) {
+  for k in 0..lanes { sums[k] = factor.mul_add(values[k], sums[k]) }
+}
+
+// There's a vector of scales for every band, and a strip for each of the last ones.
+simd fn write(edit block: Block, strips: [List<Tile>], scales: [Vector]) {
+  first_band = scales.size - strips.size
+  end = min(block.first_row + symmetric.group_bands, scales.size)
+  for band in max(block.first_row, first_band)..end {
+    start = block.band_start(band - block.first_row)
+    tiles = strips[band - first_band][block.first_column..].first_items(symmetric.group_bands)
+    for at, mirrored in tiles {
+      var tile = symmetric.transposed(mirrored)
+      across = scales[block.first_column + at]
+      for row in 0..lanes {
+        for k in 0..lanes { tile[row][k] *= scales[band][row] * across[k] }
+      }
+
+      block.tiles[start + at] = tile
+    }
+  }
+}
