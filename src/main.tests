@@ -141,6 +141,112 @@ test "when a hedge can't carry its share, the report says so" with scenarios {
   })
 }
 
+// Class B copies Class A, Short A mirrors it and Newcomer is unrelated. Those three start late.
+const newer_returns: [u8] = embed "../test/data/newer-returns.csv"
+
+fn expect_trades(holdings: [Str], trades: [Str], options: Str = "") {
+  write_file("mine", "{header}{holdings.join("\n")}\n")
+  write_file("returns", newer_returns)
+  expect run_command("mine returns --csv trades {options}")
+    == CommandResult { stdout: "name,quantity,price,amount,fee\n{trades.join("\n")}\n" }
+}
+
+test "two share classes are one bet, though one has only 100 returns" with scenarios {
+  with_tool(() => {
+    expect_trades(
+      [
+        "Class A,3000,100,1000,2,no",
+        "Bonds,6000,100,1000,1,no",
+        "Property,4000,100,1000,1,no",
+        "Gold,2000,100,1000,1,no",
+        "Class B,1000,100,1000,1,no",
+      ],
+      [
+        "Bonds,-1000,100,-100000.00,0.00",
+        "Property,-1000,100,-100000.00,0.00",
+        "Gold,2000,100,200000.00,0.00",
+      ],
+    )
+
+    bets = run_command("mine returns").stdout.words().list().join(" ")
+    expect bets.contains("Share of risk Class A 2 ")
+  })
+}
+
+test "a newer share class is sold when the older is locked" with scenarios {
+  with_tool(() => {
+    expect_trades(
+      [
+        "Class A,8000,100,1000,,yes",
+        "Bonds,6000,100,1000,1,no",
+        "Property,3000,100,1000,1,no",
+        "Gold,2000,100,1000,1,no",
+        "Class B,6000,100,1000,1,no",
+      ],
+      [
+        "Property,1000,100,100000.00,0.00",
+        "Gold,4000,100,400000.00,0.00",
+        "Class B,-5000,100,-500000.00,0.00",
+      ],
+    )
+  })
+}
+
+test "a newer holding that mirrors an older one is a hedge" with scenarios {
+  with_tool(() => {
+    expect_trades(
+      [
+        "Class A,1000,100,1000,1,no",
+        "Bonds,1000,100,1000,1,no",
+        "Property,1000,100,1000,1,no",
+        "Gold,1000,100,1000,1,no",
+        "Short A,3000,100,1000,1,no",
+      ],
+      ["Class A,1000,100,100000.00,0.00", "Short A,-1000,100,-100000.00,0.00"],
+    )
+  })
+}
+
+test "a newer holding that's unrelated stays so" with scenarios {
+  with_tool(() => {
+    expect_trades(
+      [
+        "Class A,5000,100,1000,2,no",
+        "Bonds,1000,100,1000,1,no",
+        "Property,1000,100,1000,2,no",
+        "Gold,2000,100,1000,1,no",
+        "Newcomer,1000,100,1000,2,no",
+      ],
+      [
+        "Class A,-3000,100,-300000.00,0.00",
+        "Bonds,1000,100,100000.00,0.00",
+        "Property,1000,100,100000.00,0.00",
+        "Newcomer,1000,100,100000.00,0.00",
+      ],
+    )
+  })
+}
+
+test "late columns that aren't held change nothing" with scenarios {
+  with_tool(() => {
+    expect_trades(
+      [
+        "Class A,9000,41.20,1,1,no",
+        "Bonds,2500,98.75,10,1,no",
+        "Property,4000,23.10,100,2,no",
+        "Gold,300,187.40,1,1,no",
+      ],
+      [
+        "Class A,-6062,41.2,-249754.40,9.95",
+        "Bonds,-50,98.75,-4937.50,9.95",
+        "Property,5900,23.1,136290.00,9.95",
+        "Gold,765,187.4,143361.00,9.95",
+      ],
+      "--cash 25000 --fee 9.95",
+    )
+  })
+}
+
 fn refusal(message: Str) -> CommandResult {
   CommandResult { exit_code: 2, stderr: "balancer: {message}\n" }
 }
@@ -154,5 +260,22 @@ test "a mistake names its file, and nothing is printed" with scenarios {
       == refusal("bad: line 2: the price must be from 0.0001 to a billion, with up to 6 places")
     expect run_command("holdings returns --cash -1").exit_code == 2
     expect run_command("holdings returns --cash 0.001").exit_code == 2
+  })
+}
+
+test "a newer holding with two returns is refused" with scenarios {
+  with_tool(() => {
+    write_file("mine", "{header}Class A,100,50,1,1,no\nClass B,100,50,1,1,no\n")
+    write_file(
+      "short",
+      """
+        date,Class A,Class B
+        2026-09-30,0.012,
+        2026-10-31,-0.031,
+        2026-11-30,0.052,0.051
+        2026-12-31,0.008,0.009
+        """,
+    )
+    expect run_command("mine short") == refusal("short: Class B needs at least 3 returns")
   })
 }
