@@ -36,12 +36,14 @@ pub fn market(seed: Int, holdings: Size, length: Size) -> List<Period> {
 
 // Blanks each holding's returns before its start.
 pub fn starting_at(periods: [Period], starts: [Int]) -> List<Period> {
-  var cut = copy periods
-  for holding, start in starts {
-    for at in 0..start { set_return(edit cut[at], holding, none) }
-  }
+  List.filled_by(periods.size, at => {
+    var cells = periods[at].returns.list()
+    for holding, start in starts {
+      if at < start { cells[holding] = none }
+    }
 
-  cut
+    Period { date: periods[at].date, returns: Returns.of(cells) }
+  })
 }
 
 pub fn set_return(edit period: Period, holding: Size, cell: F64?) {
