@@ -87,6 +87,12 @@ test "the estimate matches the plain one, however the histories start" (seed: u1
   expect_plain(estimate(periods[..3 + seed % (length - 2)]).extend(periods), periods)
 }
 
+test "and when they're long enough to have peers" (seed: u8) {
+  (size, length) = each((3, 130), (14, 330))
+  periods = ragged_market(seed, size, length)
+  expect_plain(estimate(periods[..length * 3 / 4]).extend(periods), periods)
+}
+
 test "and when the work is cut into parts" {
   periods = ragged_market(each(1, 2), 330, 160)
   expect_plain(estimate(periods[..each(20, 150)]).extend(periods), periods)
@@ -165,6 +171,39 @@ test "a holding whose return never varies has no risk, and changes nothing else"
 test "histories may start anywhere, and still no mix looks riskless" (seed: u8, starts: [u8; 9]) {
   cut = samples.starting_at(samples.market(seed, 9, 12), starts.map(start => Int(start) % 13))
   expect is_positive_definite(estimate(cut))
+}
+
+test "nor when they have peers, and outnumber their returns" {
+  var rng = random.new(each(0..3))
+  spread = each(1, 200)
+  starts = List.filled_by(130, i => if i < 2 { 0 } else { 300 - rng.below(spread) })
+  expect is_positive_definite(estimate(samples.starting_at(samples.market(1, 130, 400), starts)))
+}
+
+test "nor when older and newer ones copy, mirror or add up to each other" {
+  periods = samples.periods_of(samples.market(3, 3, 400).map(period => {
+    [a, b, c] = period.returns.list().filter_map(cell => cell) else panic("there are three")
+    [a, b, -a, a, -a, a + b, a - b, c, c, -c, a + c].map(r => r)
+  }))
+
+  var rng = random.new(each(0..20))
+  starts = List.filled_by(11, _ => [0, 1, 150, 300, 300, 397][rng.below(6)])
+  expect is_positive_definite(estimate(samples.starting_at(periods, starts)))
+}
+
+test "the order of the holdings doesn't change the estimate" {
+  periods = samples.starting_at(samples.market(2, 30, 400), List.filled_by(30, i => i % 3 * 140))
+  forward = estimate(periods).correlations
+  backward = estimate(periods.map(period => Period {
+    ..period,
+    returns: Returns.of(period.returns.list().reversed()),
+  })).correlations
+
+  for a in 0..30 {
+    for b in 0..a {
+      expect (forward.at(a, b) - backward.at(29 - a, 29 - b)).abs() < 1e-11
+    }
+  }
 }
 
 test "newer holdings don't look less related than they are" {

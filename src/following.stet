@@ -11,6 +11,11 @@ import ./symmetric { Block, Symmetric, Tile, Vector, lanes }
 // scale up their rounding errors too. What's left over is related to nothing.
 const min_square = 1e-4
 
+// The squared length is near 1 if the peers have always moved together as they do now. If they
+// haven't, it can grow at each link in a chain of them, until rounding or overflow ruins the
+// matrix.
+const max_square = 1e4
+
 // The newer holdings have the matrix's last slots.
 pub fn finish(newer: [Newer], edit matrix: Symmetric) {
   founders = matrix.size - newer.size
@@ -30,14 +35,33 @@ pub fn finish(newer: [Newer], edit matrix: Symmetric) {
     strip
   })
 
+  squares = List.filled_by(newer.size, at => {
+    (band, lane) = ((founders + at) / lanes, (founders + at) % lanes)
+    strips[band - first_band][band][lane][lane]
+  })
+
+  if without_runaways(newer, squares) is some(tamed) { return finish(tamed, edit matrix) }
+
   var scales = List.filled(bands, [1.0; lanes])
-  for slot in founders..matrix.size {
-    (band, lane) = (slot / lanes, slot % lanes)
-    square = strips[band - first_band][band][lane][lane]
-    scales[band][lane] = 1.0 / max(square, min_square).sqrt()
+  for at, square in squares {
+    slot = founders + at
+    scales[slot / lanes][slot % lanes] = 1.0 / max(square, min_square).sqrt()
   }
 
   matrix.rework(matrix.size, _ => 0, (edit block) => write(edit block, strips, scales))
+}
+
+// Takes the peers from the holdings whose moves grew too long. Returns none if there aren't any.
+fn without_runaways(newer: [Newer], squares: [F64]) -> List<Newer>? {
+  runaways = List.filled_by(newer.size, at => at).filter(at => {
+    not newer[at].peers.is_empty() and (squares[at] > max_square or squares[at].is_nan())
+  })
+
+  if runaways.is_empty() { return none }
+
+  var tamed = copy newer
+  for at in runaways { tamed[at].peers.clear() }
+  tamed
 }
 
 // Adds to each newer holding's row the rows that it follows, which are finished by then.
@@ -52,6 +76,10 @@ simd fn follow(newer: [Newer], founders: Size, edit strip: [Tile]) {
     slot = founders + at
     var row = strip[slot / lanes][slot % lanes]
     add_scaled(edit row, market, one.pull)
+    for peer in one.peers {
+      add_scaled(edit row, strip[peer.slot / lanes][peer.slot % lanes], peer.weight)
+    }
+
     strip[slot / lanes][slot % lanes] = row
   }
 }

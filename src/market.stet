@@ -56,10 +56,19 @@ inline fn Totals.of(changes: [F64], weights: [F64]) -> Totals {
   total
 }
 
+pub data Peer { slot: Size, weight: F64 }
+
 // A holding that starts late. Its moves are the sum of the first `members` slots' moves, times
-// `pull`, plus its `own`, which are from the period `since` on. So the periods before that needn't
-// be multiplied.
-pub data Newer { start: Size, since: Size, own: List<F64>, members: Size = 0, pull: F64 = 0.0 }
+// `pull`, plus its peers' moves, times their weights, plus its `own`, which are from the period
+// `since` on. So the periods before that needn't be multiplied.
+pub data Newer {
+  start: Size,
+  since: Size,
+  own: List<F64>,
+  members: Size = 0,
+  pull: F64 = 0.0,
+  peers: List<Peer> = [],
+}
 
 // Returns the newer holding at this position, as it was seen.
 pub simd fn Newer.of(surveys: [Survey], position: Size, start: Size, scale: F64) -> Newer {
@@ -113,6 +122,8 @@ pub fn Market.of(surveys: [Survey], members: Int, start: Size) -> Market {
 
 // Fewer moves have to be larger to reach a length of 1, and this undoes that.
 fn known_scale(start: Size, length: Size) -> F64 { (F64(length - start) / F64(length)).sqrt() }
+
+pub fn Market.sum(self) -> [F64] { @extended }
 
 pub fn Market.squared_products(self) -> F64 { 2.0 * math.sum(@pairs) }
 
@@ -174,19 +185,19 @@ inline fn add_moves(moves: [F64], edit sums: [F64], edit squares: [F64], edit pa
   }
 }
 
-inline fn add_scaled(edit sums: [F64], values: [F64], factor: F64) {
+pub inline fn add_scaled(edit sums: [F64], values: [F64], factor: F64) {
   require sums.size == values.size
 
   for at, value in values { sums[at] += factor * value }
 }
 
-inline fn subtract_mean(edit values: [F64]) {
+pub inline fn subtract_mean(edit values: [F64]) {
   mean = math.sum(values) / F64(values.size)
   for edit value in values { value -= mean }
 }
 
 // Scales a vector to the wanted length, unless it's all zeros, and returns the length that it had.
-inline fn normalize(edit vector: [F64], wanted: F64 = 1.0) -> F64 {
+pub inline fn normalize(edit vector: [F64], wanted: F64 = 1.0) -> F64 {
   length = math.dot(vector, vector).sqrt()
   if length > 0.0 {
     factor = wanted / length

@@ -1,5 +1,6 @@
 // The plain way to estimate covariances, with every holding's series written out in full.
 import math
+import ./cholesky
 import ./history { Period, min_returns }
 import ./matrix { Matrix }
 
@@ -19,11 +20,10 @@ pub fn estimate(periods: [Period]) -> Estimate {
 
   all_series = all_series_of(periods)
   volatilities = all_series.map(one => one.volatility)
-  var moves = List<List<F64>>()
-  for one in take all_series { moves.push(take one.moves) }
-
+  moves = all_series.map(one => scaled(one.whole, 1.0 / max(length_of(one.whole), 0.01)))
   sample = Matrix.filled_by(moves.size, (a, b) => math.dot(moves[a], moves[b]))
-  (shrinkage, common_correlation) = choose_shrinkage(sample, moves, volatilities)
+  (shrinkage, common_correlation) =
+    choose_shrinkage(sample, all_series.map(one => one.moves), volatilities)
   correlations = Matrix.filled_by(sample.size, (a, b) => {
     if a == b { return 1.0 }
     if volatilities[a] == 0.0 or volatilities[b] == 0.0 { return 0.0 }
@@ -74,9 +74,10 @@ fn squared_products(moves: [List<F64>]) -> F64 {
   2.0 * math.sum(sums)
 }
 
-// `moves` has a mean of 0 and a length of 1, so the dot product of two is their correlation. It's
-// all zeros if the volatility is 0, as it is for returns that never vary or are too few to tell.
-data Series { start: Size, volatility: F64, moves: List<F64> }
+// `seen` has a mean of 0 and a length of 1, and zeros before its start. It's all zeros if the
+// volatility is 0, as it is for returns that never vary or are too few to tell. `moves` is extended
+// back by the market alone, and `whole` by its peers too.
+data Series { start: Size, volatility: F64, seen: List<F64>, moves: List<F64>, whole: List<F64> }
 
 fn all_series_of(periods: [Period]) -> List<Series> {
   require periods.size > 0
@@ -84,28 +85,37 @@ fn all_series_of(periods: [Period]) -> List<Series> {
   var all = List.filled_by(periods[0].returns.size(), holding => Series.of(periods, holding))
   starts = all.map(one => one.start)
   risky = List.filled_by(all.size, i => i).filter(i => all[i].volatility > 0.0)
+  by_age = risky.sorted_by(i => (starts[i], all[i].volatility))
 
   // Each holding is compared with the market of those that have longer histories.
   zeros = List.filled(periods.size, 0.0)
-  var market = Market { observed: zeros, extended: zeros }
-  for group in risky.sorted_by(i => starts[i]).chunks_by(i => starts[i]) {
-    older = copy market
-    for i in group { market.add(edit all[i], older) }
+  var market = Market { observed: zeros, extended: zeros, whole: zeros }, older = List<Series>()
+  for group in by_age.chunks_by(i => starts[i]) {
+    before = copy market
+    for i in group {
+      edit one = all[i]
+      if before.members > 0 {
+        one.extend_back(before)
+        if periods.size - one.start >= 100 { one.follow_peers(older) }
+      }
+
+      market.add(one)
+      older.push(one)
+    }
   }
 
   all
 }
 
 // The sum of some holdings' moves, both as they were seen and with their histories extended.
-type Market { members: Int = 0, observed: List<F64>, extended: List<F64> }
+type Market { members: Int = 0, observed: List<F64>, extended: List<F64>, whole: List<F64> }
 
-fn Market.add(edit self, edit member: Series, older: Market) {
+fn Market.add(edit self, member: Series) {
   // Fewer moves have to be larger to reach a length of 1, and this undoes that.
-  known_fraction = F64(member.moves.size - member.start) / F64(member.moves.size)
-  add_scaled(edit @observed, member.moves, known_fraction.sqrt())
-
-  if older.members > 0 { member.extend_back(older) }
+  known_fraction = F64(member.seen.size - member.start) / F64(member.seen.size)
+  add_scaled(edit @observed, member.seen, known_fraction.sqrt())
   add_scaled(edit @extended, member.moves, 1.0)
+  add_scaled(edit @whole, member.whole, 1.0)
   @members += 1
 }
 
@@ -113,14 +123,18 @@ fn Series.of(periods: [Period], holding: Size) -> Series {
   var known = periods.filter_map(period => period.returns.at(holding))
   start = periods.size - known.size
   var moves = List.filled(periods.size, 0.0)
-  if known.size < min_returns { return Series { start, volatility: 0.0, moves } }
+  if known.size < min_returns { return Series.new(start, 0.0, moves) }
 
   subtract_mean(edit known)
   volatility = normalize(edit known) / F64(known.size - 1).sqrt()
-  if volatility < min_volatility { return Series { start, volatility: 0.0, moves } }
+  if volatility < min_volatility { return Series.new(start, 0.0, moves) }
 
   moves[start..].copy_from(known)
-  Series { start, volatility, moves }
+  Series.new(start, volatility, moves)
+}
+
+fn Series.new(start: Size, volatility: F64, seen: List<F64>) -> Series {
+  Series { start, volatility, seen, moves: seen, whole: seen }
 }
 
 // Zeros before its start would make a newer holding look unrelated to the rest, and so safer than
@@ -138,9 +152,67 @@ fn Series.extend_back(edit self, market: Market) {
   add_scaled(edit @moves[@start..], recent, -seen)
   _ = normalize(edit @moves)
   own_part = max(1.0 - correlation * correlation, 0.0).sqrt()
+  @whole = scaled(@moves, own_part)
   for at, move in whole { @moves[at] = correlation * move + own_part * @moves[at] }
-  _ = normalize(edit @moves)
+  length = normalize(edit @moves)
+
+  market_length = length_of(market.extended)
+  if market_length > 0.0 {
+    add_scaled(edit @whole, market.whole, correlation / market_length)
+  }
+
+  @whole = scaled(@whole, 1.0 / length)
 }
+
+// With enough returns, it follows the founders' market and the older holdings that explain it best.
+fn Series.follow_peers(edit self, older: [Series]) {
+  founders = older.filter(one => one.start == older[0].start)
+  var sum = List.filled(@seen.size, 0.0)
+  for one in founders { add_scaled(edit sum, one.seen, 1.0) }
+  if normalize(edit sum) < 1e-3 * F64(founders.size) { sum.fill(0.0) }
+
+  count = @seen.size - @start
+  (window, most) = if count >= 250 { (250, 10.0) } else { (100, 4.0) }
+  wanted = most * (1.0 - (F64(count) / F64(@seen.size - older[0].start)).sqrt())
+  var followed = [Series.new(0, 1.0, sum)].map(market => market)
+  var left = List.filled_by(older.size, i => i)
+  for _ in 0..2 {
+    (_, rest) = regress(@seen, followed, window)
+    missed = older.map(one => math.dot(rest, last_standardized(one.seen, window)).abs())
+    left.sort_by(i => -missed[i])
+    var taken = 0.0
+    while taken < wanted and left.first() is some(best) and missed[best] > 0.0 {
+      followed.push(older[left.remove(0)])
+      taken += 1.0
+    }
+  }
+
+  (weights, rest) = regress(@seen, followed, count)
+  @whole = List.filled(@start, 0.0) + rest
+  for k, one in followed { add_scaled(edit @whole, one.whole, weights[k]) }
+}
+
+// Returns the weights that best fit the last `count` moves, and what they leave.
+fn regress(moves: [F64], followed: [Series], count: Size) -> (List<F64>, List<F64>) {
+  var rest = last_standardized(moves, count)
+  others = followed.map(one => last_standardized(one.seen, count))
+  products = Matrix.filled_by(others.size, (a, b) => math.dot(others[a], others[b]))
+  factor = cholesky.factor(products, others.map(_ => 0.01)) else panic("it's definite")
+  weights = factor.solve(others.map(other => math.dot(other, rest)))
+  for k, other in others { add_scaled(edit rest, other, -weights[k]) }
+  (weights, rest)
+}
+
+fn last_standardized(moves: [F64], count: Size) -> List<F64> {
+  var last = copy moves[moves.size - count..]
+  subtract_mean(edit last)
+  if normalize(edit last) < 1e-9 { last.fill(0.0) }
+  last
+}
+
+fn length_of(vector: [F64]) -> F64 { math.dot(vector, vector).sqrt() }
+
+fn scaled(values: [F64], factor: F64) -> List<F64> { values.map(value => factor * value) }
 
 fn add_scaled(edit sums: [F64], values: [F64], factor: F64) {
   require sums.size == values.size

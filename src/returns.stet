@@ -67,11 +67,7 @@ pub fn Returns.size(self) -> Size {
 }
 
 pub inline fn Returns.at(self, holding: Size) -> F64? {
-  number = match @stored.cells {
-    :packed(cells) => unpack(cells[holding])
-    :floats(cells) => cells[holding]
-  }
-
+  number = @row().at(holding)
   if number.is_nan() { none } else { number }
 }
 
@@ -82,6 +78,14 @@ pub inline fn Returns.row(self) -> Row {
   match @stored.cells {
     :packed(cells) => :packed(cells)
     :floats(cells) => :floats(cells)
+  }
+}
+
+// Returns NaN for a blank.
+pub inline fn Row.at(self, holding: Size) -> F64 {
+  match self {
+    :packed(cells) => unpack(cells[holding])
+    :floats(cells) => cells[holding]
   }
 }
 

@@ -2,6 +2,7 @@
 import parallel
 import ./history { Period, min_returns }
 import ./market { Market, Newer, Survey }
+import ./peers
 import ./symmetric { Vector, lanes }
 
 // Any variation below this is the rounding of a constant return.
@@ -59,7 +60,13 @@ pub fn Series.of(periods: [Period], earlier: Basis) -> Series {
     Newer.of(surveys, at, starts[late[at]], 1.0 / lengths[late[at]])
   })
 
+  basis = Basis { start, end: periods.size, founders, means, lengths }
   var older = Market.of(surveys, founders.size, start), done = 0
+  settled = newer.partition_point(one => one.own.size >= peers.min_returns)
+  fitted = peers.fit(newer[..settled], periods, basis, older.sum())
+
+  // Every holding joins the market as if it had no peers. That's close enough to measure the market
+  // by, and saves writing out their whole moves.
   for group in late.chunks_by(i => starts[i]) {
     older.add(edit newer[done..done + group.size])
     done += group.size
@@ -67,9 +74,9 @@ pub fn Series.of(periods: [Period], earlier: Basis) -> Series {
 
   Series {
     volatilities,
-    basis: Basis { start, end: periods.size, founders, means, lengths },
+    basis,
     holdings,
-    newer,
+    newer: fitted + newer.split_off(settled),
     kept_bands: kept / lanes,
     squared_products: older.squared_products(),
   }
@@ -87,10 +94,17 @@ fn choose_slots(starts: [Size], volatilities: [F64], earlier: Basis) -> (List<Si
   for i in kept { has_slot[i] = true }
   var others = risky.filter(i => not has_slot[i])
   others.sort_by_int(i => starts[i])
-  if kept.is_empty() and others.first() is some(first) {
-    founders = others.partition_point(i => starts[i] == starts[first])
-    put_in_own_slots(edit others[..founders])
+  founders_start = if kept.is_empty() {
+    others.first().map(i => starts[i]) else 0
+  } else {
+    earlier.start
   }
+
+  founders = others.partition_point(i => starts[i] == founders_start)
+  if kept.is_empty() { put_in_own_slots(edit others[..founders]) }
+
+  // A holding's peers come before it, which mustn't depend on the order of the holdings' file.
+  others[founders..].sort_by(i => (starts[i], volatilities[i]))
 
   (kept + others, kept.size)
 }

@@ -1,0 +1,192 @@
+// Finds the older holdings that a newer one moves with, which it's taken to follow before it
+// starts.
+//
+// Its returns are fitted by least squares to the founders' market and to a few peers. A fit to
+// every older holding would need more returns than there are holdings. The peers are chosen in
+// rounds, as those that move most with what's still unexplained, so many copies of one holding
+// can't crowd out another.
+import math
+import parallel
+import ./cholesky
+import ./history { Period }
+import ./market { Newer, Peer }
+import ./matrix { Matrix }
+import ./series { Basis }
+import ./tiles { Column, lanes }
+
+// Peers are chosen on the last `periods`, by the first search that a holding has the returns for.
+// The short one only has to find close links, and more peers would mostly be luck.
+table Search | periods: Size | most_per_round: F64 {
+  long       | 250           | 10.0
+  short      | 100           | 4.0
+}
+
+pub const min_returns = Search.short.periods
+
+const rounds = 2
+
+// This is added to each peer's variance of 1, so that peers may copy each other.
+const ridge = 0.01
+
+// Moves that are shorter than this, of a whole length of 1, are the rounding of a constant return.
+const min_length = 1e-9
+
+// Where the founders' moves cancel to less than this each, their market is mostly rounding.
+const min_market_per_founder = 1e-3
+
+// The moves that were seen, by slot. The founders have only as many of their last as are needed.
+type Seen { founders: List<List<F64>>, newer: [Newer], market: List<F64> }
+
+// Takes the holdings that come next after the founders, as they were seen, and the sum of the
+// founders' moves. Returns the same holdings, following their peers.
+pub fn fit(newer: [Newer], periods: [Period], basis: Basis, founders_sum: [F64]) -> List<Newer> {
+  require newer.all(one => one.own.size >= min_returns)
+
+  longest = newer.first() else return []
+  count = basis.founders.size
+  length = math.dot(founders_sum, founders_sum).sqrt()
+  per_sum = if length < min_market_per_founder * F64(count) { 0.0 } else { 1.0 / length }
+
+  var needed: List<Size> = List.filled(count, min(longest.own.size, Search.long.periods))
+  var seen = Seen {
+    founders: last_moves(periods, basis, needed),
+    newer,
+    market: founders_sum[basis.start..].map(sum => sum * per_sum),
+  }
+
+  var chosen = List<List<Size>>()
+  for search in Search.all {
+    end = newer.partition_point(one => one.own.size >= search.periods)
+    chosen.append(seen.choose(search, count + chosen.size, count + end))
+  }
+
+  needed.fill(0)
+  for at, slots in chosen {
+    for slot in slots.filter(slot => slot < count) {
+      needed[slot] = max(needed[slot], newer[at].own.size)
+    }
+  }
+
+  seen.founders = last_moves(periods, basis, needed)
+  parallel.filled_by(newer.size, at => {
+    (one, slots) = (newer[at], chosen[at])
+    (weights, own) = seen.regress(count + at, slots, one.own.size)
+    peers = List.filled_by(slots.size, k => Peer { slot: slots[k], weight: weights[k] })
+    pull = weights[slots.size] * per_sum
+    Newer { start: one.start, since: one.since, own, members: count, pull, peers }
+  })
+}
+
+// Returns the last few moves of each founder, by slot.
+fn last_moves(periods: [Period], basis: Basis, counts: [Size]) -> List<List<F64>> {
+  rows = periods.map(period => period.returns.row())
+  parallel.filled_by(counts.size, slot => {
+    holding = basis.founders[slot]
+    (mean, scale) = (basis.means[holding], 1.0 / basis.lengths[holding])
+    rows.last_items(counts[slot]).map(row => (row.at(holding) - mean) * scale)
+  })
+}
+
+inline fn Seen.of_slot(self, slot: Size) -> [F64] {
+  if slot < @founders.size { @founders[slot] } else { @newer[slot - @founders.size].own }
+}
+
+// Returns the peers of each slot from `first` to `end`.
+fn Seen.choose(self, search: Search, first: Size, end: Size) -> List<List<Size>> {
+  if first == end { return [] }
+
+  panels = parallel.filled_by(end.ceil_div(lanes), band => {
+    panel_of(List.filled_by(min(end - band * lanes, lanes), k => {
+      standardized(@of_slot(band * lanes + k), search.periods)
+    }))
+  })
+
+  bands = parallel.filled_by((end - first).ceil_div(lanes), band => {
+    start = first + band * lanes
+    var chosen = List.filled(min(end - start, lanes), List<Size>())
+    for _ in 0..rounds { @add_round(search, panels, start, edit chosen) }
+    chosen
+  })
+
+  bands.flat_map(chosen => chosen)
+}
+
+fn panel_of(series: [List<F64>]) -> List<Column> {
+  var panel = List.filled(series[0].size, [0.0; lanes])
+  for k, moves in series {
+    for at, move in moves { panel[at][k] = move }
+  }
+
+  panel
+}
+
+// Adds to the peers of up to eight slots, from `first` on.
+fn Seen.add_round(
+  self,
+  search: Search,
+  panels: [List<Column>],
+  first: Size,
+  edit chosen: [List<Size>],
+) {
+  unexplained =
+    panel_of(List.filled_by(chosen.size, k => @regress(first + k, chosen[k], search.periods).1))
+  var lists = List.filled_by(chosen.size, k => Shortlist { room: @per_round(search, first + k) })
+  for band, panel in panels[..(first + chosen.size).ceil_div(lanes)] {
+    missed = tiles.multiply(unexplained, panel)
+    for k, edit list in lists {
+      for lane in 0..lanes {
+        (slot, score) = (band * lanes + lane, missed[k][lane].abs())
+        if score > list.bar and slot < first + k and not chosen[k].has(slot) {
+          list.add(slot, score)
+        }
+      }
+    }
+  }
+
+  for k, list in lists { chosen[k].append(list.best.map(one => one.slot)) }
+}
+
+// Of a correlation that the peers miss, a holding's own moves keep the root of the fraction of the
+// history that it has. So the longer that is, the fewer peers it needs.
+fn Seen.per_round(self, search: Search, slot: Size) -> Int {
+  lost = 1.0 - (F64(@of_slot(slot).size) / F64(@market.size)).sqrt()
+  (search.most_per_round * lost).ceil().to_int() else panic("it's from 1 to the most")
+}
+
+data Candidate { slot: Size, score: F64 }
+
+// The best so far, in order. A score has to be above the bar to join them.
+type Shortlist { room: Int, best: List<Candidate> = [], bar: F64 = 0.0 }
+
+fn Shortlist.add(edit self, slot: Size, score: F64) {
+  @best.insert(@best.partition_point(one => one.score >= score), Candidate { slot, score })
+  @best.truncate(@room)
+  if @best.size == @room { @bar = @best[@room - 1].score }
+}
+
+// Fits a slot's last `count` moves. Returns the weights of the peers and then of the market, and
+// what they leave unexplained. All are scaled to those periods alone, so it's correlations that
+// carry over to the earlier ones, however much calmer or wilder they were.
+simd fn Seen.regress(self, slot: Size, peers: [Size], count: Size) -> (List<F64>, List<F64>) {
+  var series = peers.map(peer => standardized(@of_slot(peer), count))
+  series.push(standardized(@market, count))
+  var own = standardized(@of_slot(slot), count)
+
+  products = Matrix.filled_by(series.size, (a, b) => {
+    if b <= a { math.dot(series[a], series[b]) } else { 0.0 }
+  })
+
+  factor = cholesky.factor(products, List.filled(series.size, ridge))
+    else panic("the ridge keeps it definite")
+  weights = factor.solve(series.map(moves => math.dot(moves, own)))
+  for at, moves in series { market.add_scaled(edit own, moves, -weights[at]) }
+  (weights, own)
+}
+
+// Returns the last `count` moves with a mean of 0 and a length of 1, or zeros if they don't vary.
+simd fn standardized(all: [F64], count: Size) -> List<F64> {
+  var moves = copy all[all.size - count..]
+  market.subtract_mean(edit moves)
+  if market.normalize(edit moves) < min_length { moves.fill(0.0) }
+  moves
+}
