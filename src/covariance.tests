@@ -236,3 +236,13 @@ test "three lucky returns don't make a hedge" {
   cut = samples.starting_at(samples.periods_of(rows), [0, 47])
   expect estimate(cut).correlations.at(0, 1) > 0.0
 }
+
+test "nor do three lucky returns of two newer holdings, among many older ones" {
+  var periods = samples.starting_at(samples.market(1, 40, 300), [297, 297])
+  for at, move in [0.01, 0.02, -0.03] {
+    samples.set_return(edit periods[297 + at], 0, move)
+    samples.set_return(edit periods[297 + at], 1, -move)
+  }
+
+  expect estimate(periods).correlations.at(0, 1) > -0.3
+}
