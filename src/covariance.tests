@@ -246,3 +246,21 @@ test "nor do three lucky returns of two newer holdings, among many older ones" {
 
   expect estimate(periods).correlations.at(0, 1) > -0.3
 }
+
+test "whatever three returns some holdings have, they don't hedge anything" (
+  seed: u8,
+  lucky: [[i8; 3]; 4],
+) {
+  (size, common) = each((1, 0.0), (40, 0.0), (40, 1.0))
+  var rng = random.new(seed)
+  rows = List.filled_by(300, at => {
+    (market, sectors) = (common * rng.normal(), [rng.normal(), rng.normal()])
+    lucky.map(returns => F64(returns[at % 3]) / 1000.0)
+      + List.filled_by(size, i => 0.01 * (market + sectors[i % 2] + rng.normal()))
+  })
+
+  found = estimate(samples.starting_at(samples.periods_of(rows), [297; 4])).correlations
+  for a in 0..4 {
+    for b in 0..size + 4 { expect found.at(a, b) > -0.5 }
+  }
+}
