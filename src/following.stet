@@ -44,8 +44,9 @@ pub fn finish(newer: [Newer], edit matrix: Symmetric) {
 
   var scales = List.filled(bands, [1.0; lanes])
   for at, square in squares {
-    slot = founders + at
-    scales[slot / lanes][slot % lanes] = 1.0 / max(square, min_square).sqrt()
+    // Without peers, what the moves lack is the part that isn't trusted.
+    (slot, least) = (founders + at, if newer[at].peers.is_empty() { 1.0 } else { min_square })
+    scales[slot / lanes][slot % lanes] = 1.0 / max(square, least).sqrt()
   }
 
   matrix.rework(matrix.size, _ => 0, (edit block) => write(edit block, strips, scales))

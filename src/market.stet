@@ -7,6 +7,11 @@ import ./symmetric { lanes }
 // counts as much as this many returns, so a few lucky ones can't pass it off as a perfect hedge.
 const prior_periods = 5.0
 
+// With fewer returns than this, two holdings' own moves can match by luck. So they count only in
+// proportion, and the rest of the holding's risk is taken to be related to nothing. In a short
+// history, half the founders' returns are enough, since shrinkage then allows for as much luck.
+const trusted_periods = 20.0
+
 // A holding's moves are written out in full if its pull would make them from terms larger than
 // this. Rounding errors grow as the square of that, as when the older holdings mirror each other.
 const max_terms = 100.0
@@ -142,6 +147,7 @@ pub simd fn Market.add(edit self, edit group: [Newer]) {
   _ = normalize(edit recent)
 
   (count, older, older_terms) = (F64(recent.size), @members, @terms)
+  trust = min(count / min(trusted_periods, F64(@moves.size - @start) / 2.0), 1.0).sqrt()
   for edit one in group {
     add_scaled(edit @observed[start..], one.own, known_scale(start, @moves.size))
     seen = math.dot(one.own, recent)
@@ -153,13 +159,17 @@ pub simd fn Market.add(edit self, edit group: [Newer]) {
     scale(@whole, correlation, edit @moves)
     add_scaled(edit @moves[start..], one.own, 1.0)
     length = normalize(edit @moves)
+    if trust < 1.0 and length > 0.0 {
+      add_scaled(edit @moves[start..], one.own, (trust - 1.0) / length)
+    }
+
     add_moves(@moves, edit @extended, edit @squares, edit @pairs)
     @members += 1
 
     pull = correlation / (whole_length * length)
     terms = pull.abs() * older_terms + own_part / length
     if terms <= max_terms {
-      for edit move in one.own { move *= 1.0 / length }
+      for edit move in one.own { move *= trust / length }
       (one.members, one.pull) = (older, pull)
       @terms += terms
     } else {

@@ -20,7 +20,7 @@ pub fn estimate(periods: [Period]) -> Estimate {
 
   all_series = all_series_of(periods)
   volatilities = all_series.map(one => one.volatility)
-  moves = all_series.map(one => scaled(one.whole, 1.0 / max(length_of(one.whole), 0.01)))
+  moves = all_series.map(one => scaled(one.whole, 1.0 / max(length_of(one.whole), one.least)))
   sample = Matrix.filled_by(moves.size, (a, b) => math.dot(moves[a], moves[b]))
   (shrinkage, common_correlation) =
     choose_shrinkage(sample, all_series.map(one => one.moves), volatilities)
@@ -76,8 +76,16 @@ fn squared_products(moves: [List<F64>]) -> F64 {
 
 // `seen` has a mean of 0 and a length of 1, and zeros before its start. It's all zeros if the
 // volatility is 0, as it is for returns that never vary or are too few to tell. `moves` is extended
-// back by the market alone, and `whole` by its peers too.
-data Series { start: Size, volatility: F64, seen: List<F64>, moves: List<F64>, whole: List<F64> }
+// back by the market alone, and `whole` by its peers too. If that's shorter than `least`, the rest
+// is related to nothing.
+data Series {
+  start: Size,
+  volatility: F64,
+  seen: List<F64>,
+  moves: List<F64>,
+  whole: List<F64>,
+  least: F64 = 1.0,
+}
 
 fn all_series_of(periods: [Period]) -> List<Series> {
   require periods.size > 0
@@ -95,7 +103,7 @@ fn all_series_of(periods: [Period]) -> List<Series> {
     for i in group {
       edit one = all[i]
       if before.members > 0 {
-        one.extend_back(before)
+        one.extend_back(before, periods.size - older[0].start)
         if periods.size - one.start >= 100 { one.follow_peers(older) }
       }
 
@@ -139,7 +147,7 @@ fn Series.new(start: Size, volatility: F64, seen: List<F64>) -> Series {
 
 // Zeros before its start would make a newer holding look unrelated to the rest, and so safer than
 // it is. Instead, the part of it that follows the market follows it through the whole history.
-fn Series.extend_back(edit self, market: Market) {
+fn Series.extend_back(edit self, market: Market, longest: Int) {
   var whole = copy market.extended, recent = copy market.observed[@start..]
   usual_correlation = normalize(edit whole) / F64(market.members)
   subtract_mean(edit recent)
@@ -152,16 +160,17 @@ fn Series.extend_back(edit self, market: Market) {
   add_scaled(edit @moves[@start..], recent, -seen)
   _ = normalize(edit @moves)
   own_part = max(1.0 - correlation * correlation, 0.0).sqrt()
-  @whole = scaled(@moves, own_part)
-  for at, move in whole { @moves[at] = correlation * move + own_part * @moves[at] }
-  length = normalize(edit @moves)
+  own = scaled(@moves, own_part)
+  length = length_of(List.filled_by(own.size, at => correlation * whole[at] + own[at]))
+  trust = min(count / min(20.0, F64(longest) / 2.0), 1.0).sqrt()
+  @moves = scaled(own, trust / length)
+  @whole = @moves
+  add_scaled(edit @moves, whole, correlation / length)
 
   market_length = length_of(market.extended)
   if market_length > 0.0 {
-    add_scaled(edit @whole, market.whole, correlation / market_length)
+    add_scaled(edit @whole, market.whole, correlation / (market_length * length))
   }
-
-  @whole = scaled(@whole, 1.0 / length)
 }
 
 // With enough returns, it follows the founders' market and the older holdings that explain it best.
@@ -186,6 +195,8 @@ fn Series.follow_peers(edit self, older: [Series]) {
       taken += 1.0
     }
   }
+
+  if followed.size > 1 { @least = 0.01 }
 
   (weights, rest) = regress(@seen, followed, count)
   @whole = List.filled(@start, 0.0) + rest
