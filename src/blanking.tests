@@ -158,3 +158,11 @@ test "250 returns keep a holding in its sector, and out of the others" {
   (sectors, market, sector) = each((2, 0.3, 0.6), (6, 0.6, 1.2), (20, 0.8, 0.7))
   expect_sectors_kept(Shape { size: 60, length: 1500, sectors, market, sector }, each(Late.all), 3)
 }
+
+test "a twin stays a twin when most of the other holdings are new too" {
+  var rng = random.new(1)
+  shape = Shape { size: 40, length: 2520, sectors: 4, market: 0.5, sector: 0.5, variety: 0.0 }
+  var columns = shape.draw(edit rng)
+  columns[1] = columns[0]
+  expect links_kept(columns, [0] + [2420; 39]) == 1
+}
