@@ -166,3 +166,21 @@ test "a twin stays a twin when most of the other holdings are new too" {
   columns[1] = columns[0]
   expect links_kept(columns, [0] + [2420; 39]) == 1
 }
+
+test "and in any market where little else stands out, however short the other histories are" {
+  var rng = random.new(each(0..2))
+  (size, sector) = each((12, 0.0), (40, 0.5), (90, 0.7))
+  shape = Shape { size, length: 2000, sectors: 4, market: 0.5, sector, variety: 0.05 }
+  var columns = shape.draw(edit rng)
+  columns[1] = mix(each(1.0, -1.0), columns[size - 1], 0.1, columns[1])
+  var starts = each(Late.most_together, :most_apart).starts(shape, each(3, 30, 100), edit rng)
+  starts[1] = 1900
+  expect links_kept(columns, starts) == 1
+}
+
+// Here much of the spread of the correlations is chance, so they're shrunk a long way.
+test "250 returns keep small sectors as they were, neither weaker nor stronger" {
+  (sectors, market) = each((50, 0.5), (25, 0.0))
+  shape = Shape { size: 100, length: 1500, sectors, market, sector: 0.7, variety: 0.0 }
+  expect_sectors_kept(shape, each(Late.some_together, :most_together, :most_apart), 2)
+}
