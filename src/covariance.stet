@@ -4,6 +4,9 @@
 // periods than holdings it even makes some mixes look riskless. So each correlation is shrunk
 // toward the average one, as Ledoit and Wolf propose, by the share of their spread that chance
 // would explain (Schäfer and Strimmer's estimate).
+//
+// All pairs share that one shrinkage, so it's chosen as if every history were whole. Otherwise a
+// few short, noisy histories would wash out the links that are known well.
 import ./correlations { Correlations }
 import ./history { Period, min_returns }
 import ./sample
@@ -55,7 +58,7 @@ fn estimate_after(periods: [Period], earlier: Basis, take matrix: Symmetric) -> 
   sample.multiply(all, periods, earlier, edit matrix)
   for slot in 0..matrix.size { matrix.set(slot, slot, 0.0) }
 
-  (shrinkage, common) = choose_shrinkage(matrix, all.squared_products, F64(periods.size))
+  (shrinkage, common) = choose_shrinkage(matrix, all, F64(periods.size))
   Covariance {
     correlations: Correlations.new(matrix, all.holdings, all.volatilities.size, shrinkage, common),
     volatilities: all.volatilities,
@@ -64,15 +67,15 @@ fn estimate_after(periods: [Period], earlier: Basis, take matrix: Symmetric) -> 
 }
 
 // Returns how far to shrink the correlations, and toward what. The sample's diagonal is 0.
-fn choose_shrinkage(matrix: Symmetric, squared_products: F64, length: F64) -> (F64, F64) {
+fn choose_shrinkage(matrix: Symmetric, all: Series, length: F64) -> (F64, F64) {
   if matrix.size < 2 { return (0.0, 0.0) }
 
   // These are over every ordered pair of different holdings.
   pairs = F64(matrix.size * (matrix.size - 1))
   (sum, squares) = matrix.sum_and_squares()
   common = (sum / pairs).clamp(0.0, max_common_correlation)
-  spread = squares - 2.0 * common * sum + pairs * common * common
-  noise = (squared_products - squares / length) * length / (length - 1.0)
+  spread = squares - 2.0 * common * sum + pairs * common * common - all.late_noise
+  noise = (all.squared_products - squares / length) * length / (length - 1.0)
   if noise >= spread or spread <= min_spread * pairs { return (1.0, common) }
 
   // Some shrinkage is always kept, since it's what makes the matrix positive definite.

@@ -16,6 +16,9 @@ const trusted_periods = 20.0
 // this. Rounding errors grow as the square of that, as when the older holdings mirror each other.
 const max_terms = 100.0
 
+// Below this, the older holdings stood still.
+const min_mean_square = 1e-18
+
 // One period's moves, added up. `pairs` is the sum of (a × b)² over pairs of different holdings.
 data Totals { sum: F64, squares: F64, pairs: F64 }
 
@@ -101,6 +104,9 @@ pub type Market {
   extended: List<F64>,
   squares: List<F64>,
   pairs: List<F64>,
+  seen_squares: List<F64>,  // Of the moves as they were seen, with a mean square of 1 each.
+  // What `squared_products` would be if every member had started with the founders.
+  pub readonly products_if_whole: F64,
   whole: List<F64>,  // The rest are scratch space.
   recent: List<F64>,
   moves: List<F64>,
@@ -110,6 +116,7 @@ pub type Market {
 pub fn Market.of(surveys: [Survey], members: Int, start: Size) -> Market {
   founders = surveys.flat_map(survey => survey.totals)
   extended = founders.map(total => total.sum)
+  pairs = founders.map(total => total.pairs)
   factor = known_scale(start, founders.size)
   Market {
     members,
@@ -117,7 +124,9 @@ pub fn Market.of(surveys: [Survey], members: Int, start: Size) -> Market {
     terms: F64(members),
     observed: extended.map(sum => factor * sum),
     squares: founders.map(total => total.squares),
-    pairs: founders.map(total => total.pairs),
+    seen_squares: founders.map(total => F64(founders.size - start) * total.squares),
+    products_if_whole: 2.0 * math.sum(pairs),
+    pairs,
     whole: extended,
     recent: extended,
     moves: extended,
@@ -132,11 +141,23 @@ pub fn Market.sum(self) -> [F64] { @extended }
 
 pub fn Market.squared_products(self) -> F64 { 2.0 * math.sum(@pairs) }
 
+// Adds holdings that are in order of age, and newer than all the members.
+pub fn Market.add_all(edit self, edit newer: [Newer]) {
+  var done = 0
+  while done < newer.size {
+    count = newer[done..].partition_point(one => one.start == newer[done].start)
+    @add(edit newer[done..done + count])
+    done += count
+  }
+}
+
 // Adds holdings that start together, later than all the members, and extends their moves back.
 //
 // Zeros before its start would make a newer holding look unrelated to the rest, and so safer than
 // it is. Instead, the part of it that follows the market follows it through the whole history.
-pub simd fn Market.add(edit self, edit group: [Newer]) {
+simd fn Market.add(edit self, edit group: [Newer]) {
+  for at, one in group { @add_seen_squares(one.own, @members + at) }
+
   start = group[0].start
   @whole.copy_from(@extended)
   whole_length = normalize(edit @whole)
@@ -177,6 +198,19 @@ pub simd fn Market.add(edit self, edit group: [Newer]) {
       @terms += 1.0
     }
   }
+}
+
+// A pair's squared products add up to 1 over the number of periods, and to more if their large
+// moves come together. How much more is measured on the periods that were seen.
+inline fn Market.add_seen_squares(edit self, moves: [F64], older: Int) {
+  count = F64(moves.size)
+  edit squares = @seen_squares[@seen_squares.size - moves.size..]
+  usual = math.sum(squares) / count
+  together = math.sum_of_pairs(moves, squares, (move, square) => move * move * square)
+  for at, move in moves { squares[at] += count * move * move }
+
+  factor = if usual > min_mean_square { together / usual } else { 1.0 }
+  @products_if_whole += 2.0 * factor * F64(older) / F64(@moves.size - @start)
 }
 
 inline fn scale(values: [F64], factor: F64, edit out: [F64]) {

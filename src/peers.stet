@@ -25,6 +25,9 @@ pub const min_returns = Search.short.periods
 
 const rounds = 2
 
+// A peer that stands out by fewer standard errors than this may have been chosen by luck.
+const lucky_errors = 3.0
+
 // This is added to each peer's variance of 1, so that peers may copy each other.
 const ridge = 0.01
 
@@ -37,12 +40,21 @@ const min_market_per_founder = 1e-3
 // The moves that were seen, by slot. The founders have only as many of their last as are needed.
 type Seen { founders: List<List<F64>>, newer: [Newer], market: List<F64> }
 
+// `luck` is what the peers that may have been chosen by luck add to the squared correlations.
+data Choice { slots: List<Size> = [], luck: F64 = 0.0 }
+
 // Takes the holdings that come next after the founders, as they were seen, and the sum of the
-// founders' moves. Returns the same holdings, following their peers.
-pub fn fit(newer: [Newer], periods: [Period], basis: Basis, founders_sum: [F64]) -> List<Newer> {
+// founders' moves. Returns the same holdings, following their peers, and how much the errors of
+// the fits add to the squared correlations of every ordered pair.
+pub fn fit(
+  newer: [Newer],
+  periods: [Period],
+  basis: Basis,
+  founders_sum: [F64],
+) -> (List<Newer>, F64) {
   require newer.all(one => one.own.size >= min_returns)
 
-  longest = newer.first() else return []
+  longest = newer.first() else return ([], 0.0)
   count = basis.founders.size
   length = math.dot(founders_sum, founders_sum).sqrt()
   per_sum = if length < min_market_per_founder * F64(count) { 0.0 } else { 1.0 / length }
@@ -54,27 +66,35 @@ pub fn fit(newer: [Newer], periods: [Period], basis: Basis, founders_sum: [F64])
     market: founders_sum[basis.start..].map(sum => sum * per_sum),
   }
 
-  var chosen = List<List<Size>>()
+  var chosen = List<Choice>()
   for search in Search.all {
     end = newer.partition_point(one => one.own.size >= search.periods)
     chosen.append(seen.choose(search, count + chosen.size, count + end))
   }
 
   needed.fill(0)
-  for at, slots in chosen {
-    for slot in slots.filter(slot => slot < count) {
+  for at, choice in chosen {
+    for slot in choice.slots.filter(slot => slot < count) {
       needed[slot] = max(needed[slot], newer[at].own.size)
     }
   }
 
   seen.founders = last_moves(periods, basis, needed)
-  parallel.filled_by(newer.size, at => {
-    (one, slots) = (newer[at], chosen[at])
+  fitted = parallel.filled_by(newer.size, at => {
+    (one, slots) = (newer[at], chosen[at].slots)
     (weights, own) = seen.regress(count + at, slots, one.own.size)
     peers = List.filled_by(slots.size, k => Peer { slot: slots[k], weight: weights[k] })
     pull = weights[slots.size] * per_sum
     Newer { start: one.start, since: one.since, own, members: count, pull, peers }
   })
+
+  // An error in the market's weight reaches every founder, as far as that follows the market.
+  errors = math.sum_of(fitted, one => {
+    math.dot(one.own, one.own) * (1.0 / F64(one.own.size) - 1.0 / F64(seen.market.size))
+  })
+
+  luck = math.sum_of(chosen, choice => choice.luck)
+  (fitted, 2.0 * (luck + errors * length * length / F64(count)))
 }
 
 // Returns the last few moves of each founder, by slot.
@@ -92,7 +112,7 @@ inline fn Seen.of_slot(self, slot: Size) -> [F64] {
 }
 
 // Returns the peers of each slot from `first` to `end`.
-fn Seen.choose(self, search: Search, first: Size, end: Size) -> List<List<Size>> {
+fn Seen.choose(self, search: Search, first: Size, end: Size) -> List<Choice> {
   if first == end { return [] }
 
   panels = parallel.filled_by(end.ceil_div(lanes), band => {
@@ -103,7 +123,7 @@ fn Seen.choose(self, search: Search, first: Size, end: Size) -> List<List<Size>>
 
   bands = parallel.filled_by((end - first).ceil_div(lanes), band => {
     start = first + band * lanes
-    var chosen = List.filled(min(end - start, lanes), List<Size>())
+    var chosen = List.filled(min(end - start, lanes), Choice {})
     for _ in 0..rounds { @add_round(search, panels, start, edit chosen) }
     chosen
   })
@@ -126,30 +146,49 @@ fn Seen.add_round(
   search: Search,
   panels: [List<Column>],
   first: Size,
-  edit chosen: [List<Size>],
+  edit chosen: [Choice],
 ) {
   unexplained =
-    panel_of(List.filled_by(chosen.size, k => @regress(first + k, chosen[k], search.periods).1))
+    List.filled_by(chosen.size, k => @regress(first + k, chosen[k].slots, search.periods).1)
+  own = panel_of(unexplained)
   var lists = List.filled_by(chosen.size, k => Shortlist { room: @per_round(search, first + k) })
   for band, panel in panels[..(first + chosen.size).ceil_div(lanes)] {
-    missed = tiles.multiply(unexplained, panel)
+    missed = tiles.multiply(own, panel)
     for k, edit list in lists {
       for lane in 0..lanes {
         (slot, score) = (band * lanes + lane, missed[k][lane].abs())
-        if score > list.bar and slot < first + k and not chosen[k].has(slot) {
+        if score > list.bar and slot < first + k and not chosen[k].slots.has(slot) {
           list.add(slot, score)
         }
       }
     }
   }
 
-  for k, list in lists { chosen[k].append(list.best.map(one => one.slot)) }
+  for k, list in lists {
+    error = (math.dot(unexplained[k], unexplained[k]) / F64(search.periods)).sqrt()
+    for peer in list.best {
+      chosen[k].slots.push(peer.slot)
+      if peer.score < lucky_errors * error { chosen[k].luck += @luck(search, first + k, peer) }
+    }
+  }
+}
+
+// The fit on all of a holding's returns dilutes a lucky score. And as far as the peer starts late
+// too, the chance in their product is counted already, with that of their own moves.
+fn Seen.luck(self, search: Search, slot: Size, peer: Candidate) -> F64 {
+  count = @count(slot)
+  (peer.score * F64(search.periods) / count).powi(2) * (1.0 - count / @count(peer.slot))
+}
+
+// Returns how many returns a slot has in all.
+fn Seen.count(self, slot: Size) -> F64 {
+  F64(if slot < @founders.size { @market.size } else { @of_slot(slot).size })
 }
 
 // Of a correlation that the peers miss, a holding's own moves keep the root of the fraction of the
 // history that it has. So the longer that is, the fewer peers it needs.
 fn Seen.per_round(self, search: Search, slot: Size) -> Int {
-  lost = 1.0 - (F64(@of_slot(slot).size) / F64(@market.size)).sqrt()
+  lost = 1.0 - (@count(slot) / F64(@market.size)).sqrt()
   (search.most_per_round * lost).ceil().to_int() else panic("it's from 1 to the most")
 }
 

@@ -22,8 +22,7 @@ pub fn estimate(periods: [Period]) -> Estimate {
   volatilities = all_series.map(one => one.volatility)
   moves = all_series.map(one => scaled(one.whole, 1.0 / max(length_of(one.whole), one.least)))
   sample = Matrix.filled_by(moves.size, (a, b) => math.dot(moves[a], moves[b]))
-  (shrinkage, common_correlation) =
-    choose_shrinkage(sample, all_series.map(one => one.moves), volatilities)
+  (shrinkage, common_correlation) = choose_shrinkage(sample, all_series)
   correlations = Matrix.filled_by(sample.size, (a, b) => {
     if a == b { return 1.0 }
     if volatilities[a] == 0.0 or volatilities[b] == 0.0 { return 0.0 }
@@ -34,8 +33,9 @@ pub fn estimate(periods: [Period]) -> Estimate {
 }
 
 // Returns how far to shrink the correlations, and toward what.
-fn choose_shrinkage(sample: Matrix, moves: [List<F64>], volatilities: [F64]) -> (F64, F64) {
-  risky = volatilities.count(volatility => volatility > 0.0)
+fn choose_shrinkage(sample: Matrix, all: [Series]) -> (F64, F64) {
+  by_age = all.filter(one => one.volatility > 0.0).sorted_by(one => (one.start, one.volatility))
+  risky = by_age.size
   if risky < 2 { return (0.0, 0.0) }
 
   // These are over every ordered pair of different holdings. One with no risk adds 0.
@@ -48,9 +48,17 @@ fn choose_shrinkage(sample: Matrix, moves: [List<F64>], volatilities: [F64]) -> 
   }
 
   common = (sum / pairs).clamp(0.0, max_common_correlation)
-  spread = squares - 2.0 * common * sum + pairs * common * common
-  length = F64(moves[0].size)
-  noise = (squared_products(moves) - squares / length) * length / (length - 1.0)
+  var spread = squares - 2.0 * common * sum + pairs * common * common
+  length = F64(by_age[0].seen.size)
+  var products = squared_products(by_age.map(one => one.moves))
+  settled = by_age.filter(one => one.count() >= 100.0)
+  if settled.any(one => one.start > by_age[0].start) {
+    spread -= squared_products(settled.map(one => one.moves)) - products_if_whole(settled)
+    spread -= 2.0 * settled.map(one => one.luck).sum()
+    products = products_if_whole(by_age)
+  }
+
+  noise = (products - squares / length) * length / (length - 1.0)
 
   // Some shrinkage is always kept, since it's what makes the matrix positive definite.
   shrinkage = if noise >= spread or spread <= 0.0 { 1.0 } else { max(noise / spread, 1.0 / length) }
@@ -74,6 +82,28 @@ fn squared_products(moves: [List<F64>]) -> F64 {
   2.0 * math.sum(sums)
 }
 
+// Estimates what the squared products would be if no history started later than the first.
+fn products_if_whole(by_age: [Series]) -> F64 {
+  founders = by_age.filter(one => one.start == by_age[0].start)
+  var total = squared_products(founders.map(one => one.seen))
+  for older in founders.size..by_age.size {
+    one = by_age[older]
+    var usual = 0.0, together = 0.0
+    for other in by_age[..older] {
+      for at in one.start..one.seen.size {
+        square = other.count() * other.seen[at].powi(2)
+        usual += square / one.count()
+        together += square * one.seen[at].powi(2)
+      }
+    }
+
+    factor = if usual > 1e-18 { together / usual } else { 1.0 }
+    total += 2.0 * factor * F64(older) / by_age[0].count()
+  }
+
+  total
+}
+
 // `seen` has a mean of 0 and a length of 1, and zeros before its start. It's all zeros if the
 // volatility is 0, as it is for returns that never vary or are too few to tell. `moves` is extended
 // back by the market alone, and `whole` by its peers too. If that's shorter than `least`, the rest
@@ -85,7 +115,10 @@ data Series {
   moves: List<F64>,
   whole: List<F64>,
   least: F64 = 1.0,
+  luck: F64 = 0.0,  // What the errors of its fit add to its squared correlations.
 }
+
+fn Series.count(self) -> F64 { F64(@seen.size - @start) }
 
 fn all_series_of(periods: [Period]) -> List<Series> {
   require periods.size > 0
@@ -178,7 +211,8 @@ fn Series.follow_peers(edit self, older: [Series]) {
   founders = older.filter(one => one.start == older[0].start)
   var sum = List.filled(@seen.size, 0.0)
   for one in founders { add_scaled(edit sum, one.seen, 1.0) }
-  if normalize(edit sum) < 1e-3 * F64(founders.size) { sum.fill(0.0) }
+  sum_length = normalize(edit sum)
+  if sum_length < 1e-3 * F64(founders.size) { sum.fill(0.0) }
 
   count = @seen.size - @start
   (window, most) = if count >= 250 { (250, 10.0) } else { (100, 4.0) }
@@ -191,6 +225,11 @@ fn Series.follow_peers(edit self, older: [Series]) {
     left.sort_by(i => -missed[i])
     var taken = 0.0
     while taken < wanted and left.first() is some(best) and missed[best] > 0.0 {
+      if missed[best] < 3.0 * length_of(rest) / F64(window).sqrt() {
+        @luck += (missed[best] * F64(window) / @count()).powi(2)
+          * (1.0 - @count() / older[best].count())
+      }
+
       followed.push(older[left.remove(0)])
       taken += 1.0
     }
@@ -199,6 +238,8 @@ fn Series.follow_peers(edit self, older: [Series]) {
   if followed.size > 1 { @least = 0.01 }
 
   (weights, rest) = regress(@seen, followed, count)
+  error = math.dot(rest, rest) * (1.0 / @count() - 1.0 / older[0].count())
+  @luck += error * sum_length * sum_length / F64(founders.size)
   @whole = List.filled(@start, 0.0) + rest
   for k, one in followed { add_scaled(edit @whole, one.whole, weights[k]) }
 }

@@ -31,8 +31,12 @@ pub data Series {
   newer: List<Newer>,    // The slots after the founders'.
   kept_bands: Size,      // How many bands have the same slots as in the earlier estimate.
 
-  // The sum of (a × b)², over every period and every ordered pair of different slots.
+  // The sum of (a × b)², over every period and every ordered pair of different slots. If any newer
+  // holding can have peers, it's what that would be if all had started with the founders.
   squared_products: F64,
+
+  // What chance adds to the squared correlations because those holdings start late.
+  late_noise: F64,
 }
 
 // `earlier` is from an estimate on the first of these periods, or is empty.
@@ -61,24 +65,27 @@ pub fn Series.of(periods: [Period], earlier: Basis) -> Series {
   })
 
   basis = Basis { start, end: periods.size, founders, means, lengths }
-  var older = Market.of(surveys, founders.size, start), done = 0
+  var older = Market.of(surveys, founders.size, start)
   settled = newer.partition_point(one => one.own.size >= peers.min_returns)
-  fitted = peers.fit(newer[..settled], periods, basis, older.sum())
+  (fitted, luck) = peers.fit(newer[..settled], periods, basis, older.sum())
 
   // Every holding joins the market as if it had no peers. That's close enough to measure the market
   // by, and saves writing out their whole moves.
-  for group in late.chunks_by(i => starts[i]) {
-    older.add(edit newer[done..done + group.size])
-    done += group.size
-  }
+  older.add_all(edit newer[..settled])
 
+  // The noise of shorter histories is too uncertain to take out, and too much would wash out every
+  // link. With only those, there's no newer holding's link to keep, so it counts as it is.
+  late_noise = older.squared_products() - older.products_if_whole + luck
+  older.add_all(edit newer[settled..])
+  squared_products = if settled > 0 { older.products_if_whole } else { older.squared_products() }
   Series {
     volatilities,
     basis,
     holdings,
     newer: fitted + newer.split_off(settled),
     kept_bands: kept / lanes,
-    squared_products: older.squared_products(),
+    squared_products,
+    late_noise,
   }
 }
 
