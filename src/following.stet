@@ -16,6 +16,8 @@ const min_square = 1e-4
 // matrix.
 const max_square = 1e4
 
+const zeros: Tile = [[0.0; lanes]; lanes]
+
 // The newer holdings have the matrix's last slots.
 pub fn finish(newer: [Newer], edit matrix: Symmetric) {
   founders = matrix.size - newer.size
@@ -23,21 +25,26 @@ pub fn finish(newer: [Newer], edit matrix: Symmetric) {
 
   // A strip is eight columns of the matrix, from the top down.
   (first_band, bands) = (founders / lanes, matrix.band_count())
-  halfway = parallel.filled_by(bands, band => {
-    var strip = matrix.strip(band)
+  late_bands = bands - first_band
+  var halfway = List.filled(bands * late_bands, zeros)
+  halfway.parallel_chunks(late_bands, (start, edit tiles) => {
+    var strip = matrix.strip(start / late_bands)
     follow(newer, founders, edit strip)
-    strip.split_off(first_band)
+    tiles.copy_from(strip[first_band..])
   })
 
-  strips = parallel.filled_by(bands - first_band, at => {
-    var strip = List.filled_by(first_band + at + 1, band => symmetric.transposed(halfway[band][at]))
+  // Each of these ends at the diagonal.
+  var starts = [0].map(start => start)
+  for band in first_band..bands { starts.push(starts[starts.size - 1] + band + 1) }
+  var strips = List.filled(starts[late_bands], zeros)
+  parallel.parts(edit strips, starts, (at, edit strip) => {
+    for band, edit tile in strip { tile = symmetric.transposed(halfway[band * late_bands + at]) }
     follow(newer, founders, edit strip)
-    strip
   })
 
   squares = List.filled_by(newer.size, at => {
     (band, lane) = ((founders + at) / lanes, (founders + at) % lanes)
-    strips[band - first_band][band][lane][lane]
+    strips[starts[band - first_band] + band][lane][lane]
   })
 
   if without_runaways(newer, squares) is some(tamed) { return finish(tamed, edit matrix) }
@@ -49,7 +56,8 @@ pub fn finish(newer: [Newer], edit matrix: Symmetric) {
     scales[slot / lanes][slot % lanes] = 1.0 / max(square, least).sqrt()
   }
 
-  matrix.rework(matrix.size, _ => 0, (edit block) => write(edit block, strips, scales))
+  finished = List.filled_by(late_bands, at => strips[starts[at]..starts[at + 1]])
+  matrix.rework(matrix.size, _ => 0, (edit block) => write(edit block, finished, scales))
 }
 
 // Takes the peers from the holdings whose moves grew too long. Returns none if there aren't any.
@@ -90,7 +98,7 @@ inline fn add_scaled(edit sums: Vector, values: Vector, factor: F64) {
 }
 
 // There's a vector of scales for every band, and a strip for each of the last ones.
-simd fn write(edit block: Block, strips: [List<Tile>], scales: [Vector]) {
+simd fn write(edit block: Block, strips: [[Tile]], scales: [Vector]) {
   first_band = scales.size - strips.size
   end = min(block.first_row + symmetric.group_bands, scales.size)
   for band in max(block.first_row, first_band)..end {

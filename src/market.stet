@@ -229,19 +229,19 @@ inline fn add_moves(moves: [F64], edit sums: [F64], edit squares: [F64], edit pa
   }
 }
 
-pub inline fn add_scaled(edit sums: [F64], values: [F64], factor: F64) {
+inline fn add_scaled(edit sums: [F64], values: [F64], factor: F64) {
   require sums.size == values.size
 
   for at, value in values { sums[at] += factor * value }
 }
 
-pub inline fn subtract_mean(edit values: [F64]) {
+inline fn subtract_mean(edit values: [F64]) {
   mean = math.sum(values) / F64(values.size)
   for edit value in values { value -= mean }
 }
 
 // Scales a vector to the wanted length, unless it's all zeros, and returns the length that it had.
-pub inline fn normalize(edit vector: [F64], wanted: F64 = 1.0) -> F64 {
+inline fn normalize(edit vector: [F64], wanted: F64 = 1.0) -> F64 {
   length = math.dot(vector, vector).sqrt()
   if length > 0.0 {
     factor = wanted / length

@@ -11,8 +11,9 @@ import ./cholesky
 import ./history { Period }
 import ./market { Newer, Peer }
 import ./matrix { Matrix }
+import ./products { Panel, max_periods, periods_per_step }
 import ./series { Basis }
-import ./tiles { Column, lanes }
+import ./symmetric { Tile, Vector, lanes }
 
 // Peers are chosen on the last `periods`, by the first search that a holding has the returns for.
 // The short one only has to find close links, and more peers would mostly be luck.
@@ -31,8 +32,14 @@ const lucky_errors = 3.0
 // This is added to each peer's variance of 1, so that peers may copy each other.
 const ridge = 0.01
 
-// Moves that are shorter than this, of a whole length of 1, are the rounding of a constant return.
-const min_length = 1e-9
+// Moves whose squares are nearly all their mean's are the rounding of a constant return.
+const min_variation = 1e-10
+
+// A score below this is rounding.
+const min_score = 1e-12
+
+// This many holdings choose together, so that the older ones are read only once for them all.
+const batch_size = 3 * lanes
 
 // Where the founders' moves cancel to less than this each, their market is mostly rounding.
 const min_market_per_founder = 1e-3
@@ -115,50 +122,69 @@ inline fn Seen.of_slot(self, slot: Size) -> [F64] {
 fn Seen.choose(self, search: Search, first: Size, end: Size) -> List<Choice> {
   if first == end { return [] }
 
-  panels = parallel.filled_by(end.ceil_div(lanes), band => {
-    panel_of(List.filled_by(min(end - band * lanes, lanes), k => {
-      standardized(@of_slot(band * lanes + k), search.periods)
+  older = parallel.filled_by(end.ceil_div(2 * lanes), pair => {
+    start = 2 * lanes * pair
+    stretches_of(List.filled_by(min(end - start, 2 * lanes), k => {
+      Window.of(@of_slot(start + k), search.periods)
     }))
   })
 
-  bands = parallel.filled_by((end - first).ceil_div(lanes), band => {
-    start = first + band * lanes
-    var chosen = List.filled(min(end - start, lanes), Choice {})
-    for _ in 0..rounds { @add_round(search, panels, start, edit chosen) }
+  batches = parallel.filled_by((end - first).ceil_div(batch_size), batch => {
+    start = first + batch * batch_size
+    var chosen = List.filled(min(end - start, batch_size), Choice {})
+    for _ in 0..rounds { @add_round(search, older, start, edit chosen) }
     chosen
   })
 
-  bands.flat_map(chosen => chosen)
+  batches.flat_map(chosen => chosen)
 }
 
-fn panel_of(series: [List<F64>]) -> List<Column> {
-  var panel = List.filled(series[0].size, [0.0; lanes])
-  for k, moves in series {
-    for at, move in moves { panel[at][k] = move }
-  }
+// Some periods of an even number of bands, as the kernel takes them.
+data Stretch { periods: Size, panels: List<Panel> }
 
-  panel
+simd fn stretches_of(windows: [Window]) -> List<Stretch> {
+  count = windows[0].moves.size
+  List.filled_by(count.ceil_div(max_periods), stretch => {
+    from = stretch * max_periods
+    periods = min(count - from, max_periods)
+    var panels = products.empty_panels(windows.size.ceil_div(lanes).round_up(2))
+    for k, window in windows {
+      edit panel = panels[k / lanes]
+      for at, move in window.moves[from..from + periods] {
+        panel.period(at)[k % lanes] = (move - window.mean) * window.scale
+      }
+    }
+
+    products.seal(edit panels, periods)
+    Stretch { periods, panels }
+  })
 }
 
-// Adds to the peers of up to eight slots, from `first` on.
+// Adds to the peers of a batch of slots, from `first` on. A candidate's score is how much of its
+// correlation with the holding the fit so far misses.
 fn Seen.add_round(
   self,
   search: Search,
-  panels: [List<Column>],
+  older: [List<Stretch>],
   first: Size,
   edit chosen: [Choice],
 ) {
   unexplained =
     List.filled_by(chosen.size, k => @regress(first + k, chosen[k].slots, search.periods).1)
-  own = panel_of(unexplained)
+  own = stretches_of(unexplained.map(moves => Window { moves, mean: 0.0, scale: 1.0 }))
   var lists = List.filled_by(chosen.size, k => Shortlist { room: @per_round(search, first + k) })
-  for band, panel in panels[..(first + chosen.size).ceil_div(lanes)] {
-    missed = tiles.multiply(own, panel)
-    for k, edit list in lists {
-      for lane in 0..lanes {
-        (slot, score) = (band * lanes + lane, missed[k][lane].abs())
-        if score > list.bar and slot < first + k and not chosen[k].slots.has(slot) {
-          list.add(slot, score)
+  for pair, others in older[..(first + chosen.size).ceil_div(2 * lanes)] {
+    for start in 0..chosen.size by lanes {
+      var missed: [Tile; 2] = [[[0.0; lanes]; lanes]; 2]
+      for at, stretch in others {
+        steps = stretch.periods.ceil_div(periods_per_step)
+        products.add_to_pair(own[at].panels[start / lanes], stretch.panels, steps, edit missed)
+      }
+
+      for k in start..min(start + lanes, chosen.size) {
+        for side in 0..2 {
+          from = (2 * pair + side) * lanes
+          lists[k].offer(missed[side][k - start], from, first + k, chosen[k].slots)
         }
       }
     }
@@ -195,7 +221,15 @@ fn Seen.per_round(self, search: Search, slot: Size) -> Int {
 data Candidate { slot: Size, score: F64 }
 
 // The best so far, in order. A score has to be above the bar to join them.
-type Shortlist { room: Int, best: List<Candidate> = [], bar: F64 = 0.0 }
+type Shortlist { room: Int, best: List<Candidate> = [], bar: F64 = min_score }
+
+// Takes the best of the slots from `first` on, if they're before `end` and aren't peers already.
+inline fn Shortlist.offer(edit self, missed: Vector, first: Size, end: Size, peers: [Size]) {
+  for lane in 0..lanes {
+    (slot, score) = (first + lane, missed[lane].abs())
+    if score > @bar and slot < end and not peers.has(slot) { @add(slot, score) }
+  }
+}
 
 fn Shortlist.add(edit self, slot: Size, score: F64) {
   @best.insert(@best.partition_point(one => one.score >= score), Candidate { slot, score })
@@ -207,25 +241,42 @@ fn Shortlist.add(edit self, slot: Size, score: F64) {
 // what they leave unexplained. All are scaled to those periods alone, so it's correlations that
 // carry over to the earlier ones, however much calmer or wilder they were.
 simd fn Seen.regress(self, slot: Size, peers: [Size], count: Size) -> (List<F64>, List<F64>) {
-  var series = peers.map(peer => standardized(@of_slot(peer), count))
-  series.push(standardized(@market, count))
-  var own = standardized(@of_slot(slot), count)
+  var windows = peers.map(peer => Window.of(@of_slot(peer), count))
+  windows.push(Window.of(@market, count))
+  window = Window.of(@of_slot(slot), count)
 
-  products = Matrix.filled_by(series.size, (a, b) => {
-    if b <= a { math.dot(series[a], series[b]) } else { 0.0 }
+  correlations = Matrix.filled_by(windows.size, (a, b) => {
+    if b <= a { windows[a].correlation(windows[b]) } else { 0.0 }
   })
 
-  factor = cholesky.factor(products, List.filled(series.size, ridge))
+  factor = cholesky.factor(correlations, List.filled(windows.size, ridge))
     else panic("the ridge keeps it definite")
-  weights = factor.solve(series.map(moves => math.dot(moves, own)))
-  for at, moves in series { market.add_scaled(edit own, moves, -weights[at]) }
+  weights = factor.solve(windows.map(other => other.correlation(window)))
+  var own = List.filled(count, 0.0)
+  window.add_to(edit own, 1.0)
+  for at, other in windows { other.add_to(edit own, -weights[at]) }
   (weights, own)
 }
 
-// Returns the last `count` moves with a mean of 0 and a length of 1, or zeros if they don't vary.
-simd fn standardized(all: [F64], count: Size) -> List<F64> {
-  var moves = copy all[all.size - count..]
-  market.subtract_mean(edit moves)
-  if market.normalize(edit moves) < min_length { moves.fill(0.0) }
-  moves
+// A holding's last moves. Less the mean and times the scale, they have a length of 1, or are all
+// zeros if they don't vary.
+data Window { moves: [F64], mean: F64, scale: F64 }
+
+inline fn Window.of(all: [F64], count: Size) -> Window {
+  moves = all[all.size - count..]
+  (mean, squares) = (math.sum(moves) / F64(count), math.dot(moves, moves))
+  variation = squares - F64(count) * mean * mean
+  varies = variation > min_variation * max(squares, min_variation)
+  Window { moves, mean, scale: if varies { 1.0 / variation.sqrt() } else { 0.0 } }
+}
+
+inline fn Window.correlation(self, other: Window) -> F64 {
+  (math.dot(@moves, other.moves) - F64(@moves.size) * @mean * other.mean) * @scale * other.scale
+}
+
+inline fn Window.add_to(self, edit sums: [F64], weight: F64) {
+  require sums.size == @moves.size
+
+  (mean, factor) = (@mean, weight * @scale)
+  for at, move in @moves { sums[at] += factor * (move - mean) }
 }

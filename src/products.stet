@@ -34,7 +34,7 @@ pub inline fn Panel.period(self, at: Size) -> edit Vector {
 }
 
 // Finishes panels whose first `periods` have been written.
-pub simd fn seal(edit panels: [Panel], periods: Size) {
+pub inline fn seal(edit panels: [Panel], periods: Size) {
   require periods <= max_periods
 
   for edit panel in panels {
@@ -71,7 +71,7 @@ pub inline fn add(
   }
 }
 
-simd fn add_to_pair(rows: Panel, columns: [Panel], steps: Size, edit tiles: [Tile]) {
+pub simd fn add_to_pair(rows: Panel, columns: [Panel], steps: Size, edit tiles: [Tile]) {
   require steps <= max_steps, columns.size == 2, tiles.size == 2
 
   var sums = [[0.0; lanes]; 2 * lanes]
