@@ -34,7 +34,7 @@ pub fn finish(newer: [Newer], edit matrix: Symmetric) {
   })
 
   // Each of these ends at the diagonal.
-  var starts = [0].map(start => start)
+  var starts: List<Int> = [0]
   for band in first_band..bands { starts.push(starts[starts.size - 1] + band + 1) }
   var strips = List.filled(starts[late_bands], zeros)
   parallel.parts(edit strips, starts, (at, edit strip) => {

@@ -217,7 +217,7 @@ fn Series.follow_peers(edit self, older: [Series]) {
   count = @seen.size - @start
   (window, most) = if count >= 250 { (250, 10.0) } else { (100, 4.0) }
   wanted = most * (1.0 - (F64(count) / F64(@seen.size - older[0].start)).sqrt())
-  var followed = [Series.new(0, 1.0, sum)].map(market => market)
+  var followed: List<Series> = [Series.new(0, 1.0, sum)]
   var left = List.filled_by(older.size, i => i)
   for _ in 0..2 {
     (_, rest) = regress(@seen, followed, window)
