@@ -106,6 +106,22 @@ test "and a fund's links to both its parts, though one has many copies" {
   expect links_kept(columns, [0, 0, 1900]) == 23 * 22 / 2 + 24
 }
 
+test "and the links among funds that all blend the same few things" {
+  set_time_limit(120s)
+  var rng = random.new(each(0..2))
+  shape = Shape {
+    size: 300,
+    length: 2520,
+    sectors: each(3, 6),
+    market: 10.0,
+    sector: 10.0,
+    variety: 1.0,
+  }
+
+  columns = shape.draw(edit rng).map(column => column.map(cell => cell / 10.0))
+  expect links_kept(columns, Late.some_together.starts(shape, 100, edit rng)) > 300
+}
+
 test "and when recent times are calmer or wilder, for some holdings or for all" {
   var rng = random.new(each(0..2))
   shape = Shape { size: 24, length: 1000, sectors: 4, market: 0.8, sector: 0.9 }
