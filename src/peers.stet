@@ -2,9 +2,9 @@
 // starts.
 //
 // Its returns are fitted by least squares to the founders' market and to a few peers. A fit to
-// every older holding would need more returns than there are holdings. The peers are chosen in
-// rounds, as those that move most with what's still unexplained, so many copies of one holding
-// can't crowd out another.
+// every older holding would need more returns than there are holdings. The peers are chosen in two
+// rounds. The first takes those that are closest to it. The second takes those that move most with
+// what's still unexplained, so many copies of one holding can't crowd out another.
 import math
 import parallel
 import ./cholesky
@@ -24,7 +24,7 @@ table Search | periods: Size | most_per_round: F64 {
 
 pub const min_returns = Search.short.periods
 
-const rounds = 2
+type Round = closest | unexplained
 
 // A peer that stands out by fewer standard errors than this may have been chosen by luck.
 const lucky_errors = 3.0
@@ -132,7 +132,7 @@ fn Seen.choose(self, search: Search, first: Size, end: Size) -> List<Choice> {
   batches = parallel.filled_by((end - first).ceil_div(batch_size), batch => {
     start = first + batch * batch_size
     var chosen = List.filled(min(end - start, batch_size), Choice {})
-    for _ in 0..rounds { @add_round(search, older, start, edit chosen) }
+    for round in Round.all { @add_round(search, round, older, start, edit chosen) }
     chosen
   })
 
@@ -160,50 +160,59 @@ simd fn stretches_of(windows: [Window]) -> List<Stretch> {
   })
 }
 
-// Adds to the peers of a batch of slots, from `first` on. A candidate's score is how much of its
-// correlation with the holding the fit so far misses.
+// Adds to the peers of a batch of slots, from `first` on.
 fn Seen.add_round(
   self,
   search: Search,
+  round: Round,
   older: [List<Stretch>],
   first: Size,
   edit chosen: [Choice],
 ) {
-  unexplained =
-    List.filled_by(chosen.size, k => @regress(first + k, chosen[k].slots, search.periods).1)
-  own = stretches_of(unexplained.map(moves => Window { moves, mean: 0.0, scale: 1.0 }))
+  rests = List.filled_by(chosen.size, k => @regress(first + k, chosen[k].slots, search.periods).1)
+  own = stretches_of(List.filled_by(chosen.size, k => match round {
+    :closest => Window.of(@of_slot(first + k), search.periods)
+    :unexplained => Window { moves: rests[k], mean: 0.0, scale: 1.0 }
+  }))
+
   var lists = List.filled_by(chosen.size, k => Shortlist { room: @per_round(search, first + k) })
   for pair, others in older[..(first + chosen.size).ceil_div(2 * lanes)] {
     for start in 0..chosen.size by lanes {
-      var missed: [Tile; 2] = [[[0.0; lanes]; lanes]; 2]
+      var scores: [Tile; 2] = [[[0.0; lanes]; lanes]; 2]
       for at, stretch in others {
         steps = stretch.periods.ceil_div(periods_per_step)
-        products.add_to_pair(own[at].panels[start / lanes], stretch.panels, steps, edit missed)
+        products.add_to_pair(own[at].panels[start / lanes], stretch.panels, steps, edit scores)
       }
 
       for k in start..min(start + lanes, chosen.size) {
         for side in 0..2 {
           from = (2 * pair + side) * lanes
-          lists[k].offer(missed[side][k - start], from, first + k, chosen[k].slots)
+          lists[k].offer(scores[side][k - start], from, first + k, chosen[k].slots)
         }
       }
     }
   }
 
   for k, list in lists {
-    error = (math.dot(unexplained[k], unexplained[k]) / F64(search.periods)).sqrt()
     for peer in list.best {
       chosen[k].slots.push(peer.slot)
-      if peer.score < lucky_errors * error { chosen[k].luck += @luck(search, first + k, peer) }
+      chosen[k].luck += @luck(search, first + k, rests[k], peer.slot)
     }
   }
 }
 
-// The fit on all of a holding's returns dilutes a lucky score. And as far as the peer starts late
-// too, the chance in their product is counted already, with that of their own moves.
-fn Seen.luck(self, search: Search, slot: Size, peer: Candidate) -> F64 {
+// Returns what a peer adds to the squared correlations, unless it clearly explains some of the
+// `rest` of the holding's moves.
+fn Seen.luck(self, search: Search, slot: Size, rest: [F64], peer: Size) -> F64 {
+  periods = F64(search.periods)
+  window = Window.of(@of_slot(peer), search.periods)
+  missed = math.dot(rest, window.moves) * window.scale
+  if missed.abs() >= lucky_errors * (math.dot(rest, rest) / periods).sqrt() { return 0.0 }
+
+  // The fit on all of a holding's returns dilutes it. And as far as the peer starts late too, the
+  // chance in their product is counted already, with that of their own moves.
   count = @count(slot)
-  (peer.score * F64(search.periods) / count).powi(2) * (1.0 - count / @count(peer.slot))
+  (missed * periods / count).powi(2) * (1.0 - count / @count(peer))
 }
 
 // Returns how many returns a slot has in all.
@@ -224,9 +233,9 @@ data Candidate { slot: Size, score: F64 }
 type Shortlist { room: Int, best: List<Candidate> = [], bar: F64 = min_score }
 
 // Takes the best of the slots from `first` on, if they're before `end` and aren't peers already.
-inline fn Shortlist.offer(edit self, missed: Vector, first: Size, end: Size, peers: [Size]) {
+inline fn Shortlist.offer(edit self, scores: Vector, first: Size, end: Size, peers: [Size]) {
   for lane in 0..lanes {
-    (slot, score) = (first + lane, missed[lane].abs())
+    (slot, score) = (first + lane, scores[lane].abs())
     if score > @bar and slot < end and not peers.has(slot) { @add(slot, score) }
   }
 }

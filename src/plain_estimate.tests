@@ -219,12 +219,15 @@ fn Series.follow_peers(edit self, older: [Series]) {
   wanted = most * (1.0 - (F64(count) / F64(@seen.size - older[0].start)).sqrt())
   var followed: List<Series> = [Series.new(0, 1.0, sum)]
   var left = List.filled_by(older.size, i => i)
-  for _ in 0..2 {
+  for round in 0..2 {
     (_, rest) = regress(@seen, followed, window)
     missed = older.map(one => math.dot(rest, last_standardized(one.seen, window)).abs())
-    left.sort_by(i => -missed[i])
+    own = last_standardized(@seen, window)
+    closeness = older.map(one => math.dot(own, last_standardized(one.seen, window)).abs())
+    scores = if round == 0 { closeness } else { missed }
+    left.sort_by(i => -scores[i])
     var taken = 0.0
-    while taken < wanted and left.first() is some(best) and missed[best] > 0.0 {
+    while taken < wanted and left.first() is some(best) and scores[best] > 1e-12 {
       if missed[best] < 3.0 * length_of(rest) / F64(window).sqrt() {
         @luck += (missed[best] * F64(window) / @count()).powi(2)
           * (1.0 - @count() / older[best].count())
