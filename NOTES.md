@@ -1,13 +1,11 @@
 # Notes
 
 ## Open questions about the spec
-- **Should a locked holding's share count toward the balance?** Balancing the rest usually lowers the
-  total risk, and so raises the locked holding's share of it. The user decides for each one. With a
-  target it counts, and may leave no trades that help. With a blank target it doesn't.
-- **How much improvement is worth its fees?** The spec only asks for some. We propose any that's at
-  least 0.01 points, and don't weigh it against the fees, or against taxes.
-- **Are there fractional units, short positions or several currencies?** We assume not. The first two
-  are refused, and all prices and returns are taken to be in one currency.
+- **Can the limit on close links be a promise for every file?** Not quite, since 100 returns can be
+  unlucky. We take it as a limit that only such luck breaks, and README.md says so.
+- **What if the start of every column that varies is blanked?** That's just a shorter file with no
+  late history, so it keeps its answers. It's shrunk further, which can move a close link by more
+  than 0.1. We take the limits to be for files in which one holding that varies stays whole.
 
 ## Rules that must always hold
 1. Every trade is a whole number of lots, and never sells more than we hold.
@@ -16,8 +14,16 @@
 4. The holdings' contributions to risk add up to the total risk.
 5. Trades are proposed only if, once rounded to lots, they bring us closer to our targets.
 6. The test on later data chooses its trades without seeing any of the returns that it's judged on.
+7. A holding with at least 100 returns keeps its close links to older holdings, within the limits in
+   README.md.
+8. However the histories start, no mix of holdings that vary looks riskless.
 
 ## Other rules
+- A locked holding's target counts toward the balance unless it's blank, and may then leave no trades
+  that help.
+- Any gain of at least 0.01 points is proposed. It isn't weighed against the fees, or against taxes.
+- Fractional units and short positions are refused, and all prices and returns are taken to be in one
+  currency.
 - Amounts and fees round to the nearest cent, with halves going up. Holdings are valued the same way,
   so with prices finer than a cent, the total value may move by a cent a holding beyond the fees.
 - An odd lot is never sold, even for a target of 0.
@@ -34,6 +40,10 @@
   repeated date, or a blank after a holding's first return, is refused.
 - A holding that starts late is taken to have followed the older ones before then, as closely as it
   has since. Its volatility comes from its own returns.
+- Its peers are chosen on its last 250 returns, or its last 100 if it has fewer, and fitted on all of
+  them. Of holdings that start together, the calmer counts as older, whatever the files' order.
+- With fewer than 20 returns, and fewer than half of the longest history's, what the market doesn't
+  explain of a holding counts toward its correlations only in proportion.
 - Yearly figures use the number of periods a year that the dates imply.
 - The test needs three periods on each side of its start. With fewer it's skipped, or refused if
   `--test-from` was given.

@@ -10,7 +10,9 @@ risk that you want, and tests that advice on later data. It reads two files and 
 That prints [example/report.txt](example/report.txt), in which five of a made-up family's twelve
 holdings turn out to carry 93% of its risk. A thousand holdings with ten years of daily returns take
 about 20 ms on four cores with AVX-512, and four thousand take 0.2 s and 130 MB. slow/load.py times
-that. Returns that come through a pipe, or have commas inside quoted cells, are read more slowly.
+that. Histories that start late add to both: about a fifth if a tenth of them do, and up to 80% more
+time and 150% more memory if nearly all do. Returns that come through a pipe, or have commas inside
+quoted cells, are read more slowly.
 
 | Option | Meaning |
 |-|-|
@@ -46,10 +48,29 @@ others divide the rest.
 A return is a fraction, so 0.0124 is 1.24%. A column may be blank until its holding's history starts,
 and needs at least three returns.
 
+## Holdings that start late
+
+Take a full file in which the way that holdings move together doesn't change over time, and blank
+the start of some columns.
+
+| Returns left | What's kept |
+|-|-|
+| 100 or more | A correlation that was 0.9 or more, or -0.9 or less, stays within 0.1 of what it was |
+| 250 or more | Also, those holdings' correlations with their own sector stay within 0.05 of what they were, on average over many such files. So do their correlations with the other holdings |
+| Fewer than 100 | The estimate is cautious, and may miss a close link. Three lucky returns don't make a hedge |
+
+The limits need one holding that varies to keep its whole history. They're tested on made-up markets,
+and can't be certain, since 100 returns can be unlucky: about once in 10,000 times, even their own
+correlation misses a true 0.9 by more than 0.1. The test on later data makes the same estimate from
+its earlier returns alone, so there it's the returns before its start that count.
+
 ## How it works
 
 1. **Covariance.** Correlations come from a SIMD matrix product. They're shrunk toward their average
    by as much as chance would explain, so a short history works even with fewer periods than holdings.
+   Before it starts, a late holding is taken to follow the market. With 100 returns or more, it also
+   follows up to 20 *peers*, the older holdings that best explain it, and the shrinkage is chosen as
+   if such histories were whole.
 2. **Risk** is the standard deviation of the portfolio's gain. A holding's contribution is its
    covariance with the portfolio, divided by that. The *distance from the targets* is the root of the
    summed squares of the gaps between shares and targets, among the holdings that have a target.
@@ -81,7 +102,8 @@ the rounded holdings, is less than it was. It's proved that nothing is proposed 
 The distance itself is only tested, as is finding trades when there are good ones.
 
 **Only tested:** that contributions add up to the total risk (within one part in a billion); the
-matrix kernels, the covariance estimate and the solver, against plain formulas; the figures in the
-test on later data; reading the files; and printing the results. The fast ways to read, estimate,
-solve, round, find bets and write tables are each compared with a plain way. test/large.py audits the
-built program's output for a thousand holdings, with arithmetic of its own.
+matrix kernels, the covariance estimate and the solver, against plain formulas; the limits for
+holdings that start late, on made-up markets; that no mix of holdings that vary looks riskless; the
+figures in the test on later data; reading the files; and printing the results. The fast ways to
+read, estimate, solve, round, find bets and write tables are each compared with a plain way.
+test/large.py audits the built program's output for a thousand holdings, with arithmetic of its own.
