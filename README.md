@@ -10,9 +10,9 @@ risk that you want, and tests that advice on later data. It reads two files and 
 That prints [example/report.txt](example/report.txt), in which five of a made-up family's twelve
 holdings turn out to carry 93% of its risk. A thousand holdings with ten years of daily returns take
 about 20 ms on four cores with AVX-512, and four thousand take 0.2 s and 130 MB. slow/load.py times
-that. Histories that start late add to both: about a fifth if a tenth of them do, and up to 80% more
-time and 150% more memory if nearly all do. Returns that come through a pipe, or have commas inside
-quoted cells, are read more slowly.
+that. Histories that start late add about a fifth to both if a tenth of them do. If nearly all do, it
+can take up to twice the time, and two and a half times the memory. Returns that come through a pipe,
+or have commas inside quoted cells, are read more slowly.
 
 | Option | Meaning |
 |-|-|
