@@ -13,12 +13,19 @@ pub type Cash = Money where it >= 0
 pub type PerUnit = Decimal(6)
 pub type Price = PerUnit where 0.0001 <= it <= 1_000_000_000
 
+// What a quantity is worth, to the nearest cent, with halves going up.
+pub spec fn value_cents(quantity: Int, price: Price) -> Int {
+  (quantity * price.units + 5_000) / 10_000
+}
+
 // Returns what a quantity is worth, to the nearest cent, or none if that overflows.
 pub fn checked_value(quantity: Int, price: Price) -> Money? {
   Money.units(try price.units.mul_div(quantity, 10_000, :half_up))
 }
 
 pub inline fn value(quantity: Int, price: Price) -> Money {
+  claim if quantity >= 0 { result.units == value_cents(quantity, price) }
+
   // Nearly every product fits in an Int, and dividing that is several times faster.
   if price.units.checked_mul(quantity) is some(product) and 0 <= product < 1 << 62 {
     return Money.units((product + 5_000) / 10_000)

@@ -24,7 +24,14 @@ pub data Portfolio { holdings: List<Holding>, cash: Cash }
 pub fn Holding.value(self) -> Money { money.value(@quantity, @price) }
 
 // Returns what each holding is worth, for the arithmetic of risk.
-pub fn Portfolio.values(self) -> List<F64> { @holdings.map(holding => F64(holding.value())) }
+pub fn Portfolio.values(self) -> List<F64> {
+  claim result.size == @holdings.size
+  claim every i, holding in @holdings {
+    identical(result[i], F64(money.value(holding.quantity, holding.price)))
+  }
+
+  @holdings.map(holding => F64(holding.value()))
+}
 
 pub fn Portfolio.total_value(self) -> Money { @holdings.sum(holding => holding.value()) + @cash }
 

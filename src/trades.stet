@@ -15,18 +15,29 @@ pub data Fees { fixed: Amount = 0, percent: FeePercent = 0 }
 pub data Trade { quantity: Int, amount: Money, fee: Money }
 
 // The amount is the quantity times the price, and the fee is the fixed one plus its percentage of
-// the amount. Each is within half a cent.
+// the amount. Each is within half a cent, and a half goes up.
 pub spec fn is_priced(trade: Trade, price: Price, fees: Fees) -> Bool {
   if trade.quantity == 0 { return trade.amount == 0 and trade.fee == 0 }
 
   traded_cents = max(trade.amount.units, -trade.amount.units)
   percent_fee_cents = trade.fee.units - fees.fixed.units
-  -5_000 <= trade.amount.units * 10_000 - trade.quantity * price.units <= 5_000
-    and -500_000 <= percent_fee_cents * 1_000_000 - traded_cents * fees.percent.units <= 500_000
+  -5_000 < traded_cents * 10_000 - trade.quantity.abs() * price.units <= 5_000
+    and trade.amount.units * trade.quantity >= 0
+    and -500_000 < percent_fee_cents * 1_000_000 - traded_cents * fees.percent.units <= 500_000
+}
+
+// What trading this quantity takes out of our cash.
+pub spec fn cost_cents(quantity: Int, price: Price, fees: Fees) -> Int {
+  if quantity == 0 { return 0 }
+
+  value = money.value_cents(max(quantity, -quantity), price)
+  fee = fees.fixed.units + (value * fees.percent.units + 500_000) / 1_000_000
+  if quantity > 0 { fee + value } else { fee - value }
 }
 
 pub inline fn Trade.of(quantity: Int, price: Price, fees: Fees) -> Trade {
   claim result.quantity == quantity and is_priced(result, price, fees)
+  claim result.amount.units + result.fee.units == cost_cents(quantity, price, fees)
 
   // A purchase never brings cash in, and a sale never costs more than its fee.
   claim result.fee >= 0
@@ -64,11 +75,28 @@ pub type TradeList {
   claim every i in 0..@trades.size { is_priced(@trades[i], @before.holdings[i].price, @fees) }
   claim @cash_after == @before.cash - @trades.sum(trade => trade.amount + trade.fee)
 
+// The cash that trading these lots of each holding would leave.
+pub spec fn cents_left(held: Portfolio, fees: Fees, lots: [Int]) -> Int {
+  held.cash.units - range_list(0, lots.size).sum(i => lots_cents(held, fees, i, lots[i]))
+}
+
+pub spec fn lots_cents(held: Portfolio, fees: Fees, at: Int, lots: Int) -> Int {
+  holding = held.holdings.get(at) else return 0
+  cost_cents(lots * holding.lot, holding.price, fees)
+}
+
+pub spec fn can_trade(held: Portfolio, fees: Fees, lots: [Int]) -> Bool {
+  lots.size == held.holdings.size
+    and (every i, holding in held.holdings { is_allowed(lots[i] * holding.lot, holding) })
+    and cents_left(held, fees, lots) >= 0
+}
+
 // Prices the given number of lots of each holding, which is negative for a sale. Returns none if
 // that would trade a locked holding, sell what we don't have or overdraw our cash.
 pub fn TradeList.of(before: Portfolio, fees: Fees, lots: [Int]) -> TradeList? {
   require lots.size == before.holdings.size
 
+  claim (result is not none) == can_trade(before, fees, lots)
   claim if result is some(list) {
     identical(list.before, before)
       and list.fees == fees
@@ -77,6 +105,9 @@ pub fn TradeList.of(before: Portfolio, fees: Fees, lots: [Int]) -> TradeList? {
 
   var trades = List<Trade>(), cash: Money = before.cash
   for i, holding in before.holdings {
+    invariant cash.units
+      == before.cash.units - range_list(0, i).sum(k => lots_cents(before, fees, k, lots[k]))
+
     quantity = lots[i] * holding.lot
     if quantity < -holding.quantity or (holding.is_locked and quantity != 0) { return none }
 
@@ -92,6 +123,11 @@ pub fn TradeList.after(self) -> Portfolio {
   claim result.cash == @cash_after and result.holdings.size == @before.holdings.size
   claim every i in 0..@trades.size {
     result.holdings[i].quantity == @before.holdings[i].quantity + @trades[i].quantity
+  }
+
+  // Prices and targets stay as they were, so a gain in balance can only come from the trades.
+  claim every i, holding in @before.holdings {
+    identical(Holding { ..result.holdings[i], quantity: holding.quantity }, holding)
   }
 
   // Whatever the trades were, we still have exactly what was locked.
