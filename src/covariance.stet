@@ -26,6 +26,10 @@ pub data Covariance {
   basis: Basis = Basis {},
 }
 
+pub spec fn Covariance.has_risk(self, holding: Int) -> Bool {
+  @volatilities.get(holding) is some(volatility) and volatility > 0.0
+}
+
 pub fn Covariance.at(self, a: Size, b: Size) -> F64 {
   @volatilities[a] * @volatilities[b] * @correlations.at(a, b)
 }

@@ -9,9 +9,18 @@ import ./solver { Problem }
 // that divides the risk of all the free holdings in proportion to their targets.
 pub data Goals { values: List<F64?>, is_exact: Bool }
 
+// There's an item for each holding, and none for one that's locked or has no risk.
+pub spec fn is_for_tradable(items: [F64?], held: Portfolio, covariance: Covariance) -> Bool {
+  items.size == held.holdings.size and every i, holding in held.holdings {
+    items[i] is none or (not holding.is_locked and covariance.has_risk(i))
+  }
+}
+
 // A hedge of what can't be sold may still lower the risk when all the free money is in it, so that
 // it can never carry its share. Such hedges are left as they are, and the rest are balanced.
 pub fn find(held: Portfolio, covariance: Covariance) -> Goals {
+  claim is_for_tradable(result.values, held, covariance)
+
   var shares = Targets.of(held.holdings, covariance).shares
   for i, holding in held.holdings {
     if holding.is_locked { shares[i] = none }
@@ -20,6 +29,9 @@ pub fn find(held: Portfolio, covariance: Covariance) -> Goals {
   var found = for_shares(held, covariance, shares)
   is_exact = found.is_exact
   while not found.is_exact {
+    invariant is_for_tradable(shares, held, covariance)
+    invariant is_for_tradable(found.values, held, covariance)
+
     hedges = found.hedges(held, covariance)
     if hedges.is_empty() { break }
 
@@ -41,6 +53,9 @@ fn Goals.hedges(self, held: Portfolio, covariance: Covariance) -> List<Int> {
 
 // Only the holdings that have a share are traded.
 fn for_shares(held: Portfolio, covariance: Covariance, shares: [F64?]) -> Goals {
+  claim result.values.size == held.holdings.size
+  claim every i, value in result.values { value is none or shares.get(i) is some(some(_)) }
+
   var values: List<F64?> = List.filled(held.holdings.size, none)
   var kept = held.values(), budget = held.cash, wanted = List<Size>()
   for i, holding in held.holdings {
@@ -73,6 +88,9 @@ fn for_shares(held: Portfolio, covariance: Covariance, shares: [F64?]) -> Goals 
 // Returns the values that are a fraction of the way to the goals. The cash is all invested, however
 // small the fraction.
 pub fn Goals.partway(self, held: Portfolio, fraction: F64) -> List<F64?> {
+  claim result.size == held.holdings.size
+  claim every i, value in result { value is none or @values.get(i) is some(some(_)) }
+
   budget = @values.map(goal => goal else 0.0).sum()
   from_cash = if budget > 0.0 { F64(held.cash) / budget } else { 0.0 }
   now = held.values()

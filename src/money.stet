@@ -36,6 +36,8 @@ pub inline fn value(quantity: Int, price: Price) -> Money {
 
 // Returns the least quantity that's worth this much, before rounding.
 pub fn quantity_worth(amount: Money, price: Price) -> Int {
+  claim result * price.units >= amount.units * 10_000
+
   if amount.units.checked_mul(10_000) is some(product) { return product.ceil_div(price.units) }
 
   amount.units.mul_div(10_000, price.units, :ceiling)

@@ -6,7 +6,7 @@ import ./money
 import ./portfolio { Portfolio }
 import ./risk { Risk, Targets }
 import ./rounding { Terms }
-import ./trades { TradeList }
+import ./trades { Fees, TradeList }
 
 // A hundredth of a point, which is the least that the report can show.
 const min_gain = 1e-4
@@ -26,16 +26,31 @@ spec fn improves(list: TradeList, held: Portfolio, covariance: Covariance) -> Bo
   identical(list.before, held) and imbalance(list.after(), covariance) < imbalance(held, covariance)
 }
 
+spec fn is_sound(lots: [Int], held: Portfolio, covariance: Covariance, terms: Terms) -> Bool {
+  trades.can_trade(held, terms.fees, lots) and every i, holding in held.holdings {
+    rounding.is_large_enough(lots[i] * holding.lot, holding.price, terms)
+      and (lots[i] == 0 or covariance.has_risk(i))
+  }
+}
+
 pub fn choose(held: Portfolio, covariance: Covariance, terms: Terms) -> Proposal {
   claim if result.trades is some(list) {
     improves(list, held, covariance) and list.fees == terms.fees
+  }
+
+  // No trade is too small, or is in a holding that has no risk to balance.
+  claim if result.trades is some(list) {
+    every i, trade in list.trades {
+      rounding.is_large_enough(trade.quantity, list.before.holdings[i].price, terms)
+        and (trade.quantity == 0 or covariance.has_risk(i))
+    }
   }
 
   ideal = goals.find(held, covariance)
   risk_before = risk.measure(covariance, held.values())
   now = Targets.of(held.holdings, covariance).distance(risk_before)
   if best_way(ideal, held, covariance, terms, now) is some(lots) {
-    list = TradeList.of(held, terms.fees, lots) else panic("rounding only makes allowed trades")
+    list = priced(held, terms.fees, lots)
     after = list.after()
     risk_after = risk.measure(covariance, after.values())
     if Targets.of(after.holdings, covariance).distance(risk_after) < now {
@@ -44,6 +59,13 @@ pub fn choose(held: Portfolio, covariance: Covariance, terms: Terms) -> Proposal
   }
 
   Proposal { trades: none, has_exact_goals: ideal.is_exact, risk_after: risk_before, risk_before }
+}
+
+fn priced(held: Portfolio, fees: Fees, lots: [Int]) -> TradeList {
+  // Every caller has to prove this, so the list is never refused.
+  proved require trades.can_trade(held, fees, lots)
+
+  TradeList.of(held, fees, lots) else never
 }
 
 // A way to trade, and the values that it would leave.
@@ -58,14 +80,21 @@ fn best_way(
   terms: Terms,
   now: F64,
 ) -> List<Int>? {
+  proved require goals.is_for_tradable(ideal.values, held, covariance)
+
+  claim if result is some(lots) { is_sound(lots, held, covariance, terms) }
+
   ways_by_step = parallel.filled_by(steps_to_goals, step => {
-    values = ideal.partway(held, F64(step + 1) / F64(steps_to_goals))
-    rounding.toward(values, held, terms).map(lots => Way { values: values_after(held, lots), lots })
+    ways_toward(ideal.partway(held, F64(step + 1) / F64(steps_to_goals)), held, covariance, terms)
   })
 
   var all_lots = List<List<Int>>(), portfolios = List<List<F64>>()
   for ways in take ways_by_step {
+    invariant every lots in all_lots { is_sound(lots, held, covariance, terms) }
+
     for way in take ways {
+      invariant every lots in all_lots { is_sound(lots, held, covariance, terms) }
+
       all_lots.push(take way.lots)
       portfolios.push(take way.values)
     }
@@ -77,6 +106,14 @@ fn best_way(
   }
 
   all_lots.swap_remove(try best)
+}
+
+fn ways_toward(values: [F64?], held: Portfolio, covariance: Covariance, terms: Terms) -> List<Way> {
+  proved require goals.is_for_tradable(values, held, covariance)
+
+  claim every way in result { is_sound(way.lots, held, covariance, terms) }
+
+  rounding.toward(values, held, terms).map(lots => Way { values: values_after(held, lots), lots })
 }
 
 fn values_after(held: Portfolio, lots: [Int]) -> List<F64> {

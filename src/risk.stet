@@ -57,6 +57,9 @@ pub data Targets { shares: List<F64?> }
 
 // A holding with no risk can't be given a share of it, so it's left out.
 pub fn Targets.of(holdings: [Holding], covariance: Covariance) -> Targets {
+  claim result.shares.size == holdings.size
+  claim every i, share in result.shares { share is none or covariance.has_risk(i) }
+
   var wanted = List<F64?>()
   for i, holding in holdings {
     wanted.push(if covariance.volatilities[i] > 0.0 { holding.target } else { none })

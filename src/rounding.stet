@@ -3,6 +3,8 @@
 // This is the way that seats are apportioned by Webster's method. Every goal is multiplied by one
 // scale and rounded to the nearest lot, and the scale is the largest that the cash allows. So fees
 // and rounding are spread over all the holdings, in proportion.
+part proofs/rounding
+
 import math
 import ./money { Amount, Money, Price }
 import ./portfolio { Holding, Portfolio }
@@ -20,26 +22,62 @@ pub fn Terms.smallest_trade(self) -> Money {
   max(max(@min_trade, @fees.fixed * min_fees_per_trade), 0.01)
 }
 
+// A trade is worth at least a cent, the least that was asked for, and 20 fixed fees.
+pub spec fn is_large_enough(quantity: Int, price: Price, terms: Terms) -> Bool {
+  cents = money.value_cents(max(quantity, -quantity), price)
+  quantity == 0
+    or (cents >= 1 and cents >= terms.min_trade.units and cents >= 20 * terms.fees.fixed.units)
+}
+
 // Returns ways to trade toward the goals, as the lots to buy or sell of each holding. A holding
 // with no goal isn't traded. The last way stops at the first lot that's too dear, and any before it
 // goes on to spend what's left on cheaper lots.
 pub fn toward(goals: [F64?], held: Portfolio, terms: Terms) -> List<List<Int>> {
-  var draft = Draft { lots: List.filled(goals.size, 0), cash: held.cash, fees: terms.fees }
+  proved require goals.size == held.holdings.size
+  proved require every i, holding in held.holdings { goals[i] is none or not holding.is_locked }
+
+  claim every lots in result { trades.can_trade(held, terms.fees, lots) }
+  claim every lots in result {
+    every i, holding in held.holdings {
+      is_large_enough(lots[i] * holding.lot, holding.price, terms)
+        and (lots[i] == 0 or goals[i] is not none)
+    }
+  }
+
+  var draft = Draft {
+    lots: List.filled(goals.size, 0),
+    cash: held.cash,
+    fees: terms.fees,
+    request: proof_only(Request { goals, held, terms }),
+  }
+
+  spec request = draft.request
   var orders = List<Order>()
   orders.reserve(goals.size)
   smallest = terms.smallest_trade()
   for at, goal in goals {
+    invariant identical(draft.request, request) and draft.cash >= 0 and draft.has_all(orders)
+    invariant every order in orders { order.at < at }
+    invariant every i in at..goals.size { draft.lots[i] == 0 }
+
     value = goal else continue
 
     // At a scale of 0, all that can be sold is sold, so that's always affordable.
     var order = Order.new(at, held.holdings[at], value, smallest)
-    draft.set(edit order, order.choice_at(0.0, terms.fees))
+    sale = order.choice_at(0.0, terms.fees)
+    prove order.is_for(request)
+    proof sale_covers_its_fee(order, request, sale.lots)
+    draft.set(edit order, sale)
     orders.push(order)
   }
 
   var scale = draft.grow(edit orders, 0.0)
   nearest = copy draft.lots
-  while scale < max_scale and not orders.is_empty() { scale = draft.grow(edit orders, scale) }
+  while scale < max_scale and not orders.is_empty() {
+    invariant identical(draft.request, request) and draft.cash >= 0 and draft.has_all(orders)
+
+    scale = draft.grow(edit orders, scale)
+  }
 
   if draft.lots == nearest { [nearest] } else { [draft.lots, nearest] }
 }
@@ -61,6 +99,11 @@ type Order {
 }
 
 fn Order.new(at: Size, holding: Holding, goal: F64, smallest_trade: Money) -> Order {
+  proved require smallest_trade > 0
+
+  claim result.has_sound_limits() and result.held_lots >= 0.0
+  claim result.min_lots * result.lot * holding.price.units >= smallest_trade.units * 10_000
+
   min_lots = money.quantity_worth(smallest_trade, holding.price).ceil_div(holding.lot)
   sellable = holding.quantity / holding.lot
   Order {
@@ -77,6 +120,9 @@ fn Order.new(at: Size, holding: Holding, goal: F64, smallest_trade: Money) -> Or
 
 // Returns the allowed trade that's nearest to the scaled goal.
 inline fn Order.lots_at(self, scale: F64) -> Int {
+  claim if @has_sound_limits() { @allows(result) }
+  claim if scale == 0.0 and @held_lots >= 0.0 and @max_sold >= 0 { result <= 0 }
+
   wanted = scale * @goal_lots - @held_lots
   rounded = wanted.abs().round().to_int() else panic("a goal is within the portfolio's value")
   lots = if wanted.abs() * 2.0 < F64(@min_lots) { 0 } else { max(rounded, @min_lots) }
@@ -84,6 +130,8 @@ inline fn Order.lots_at(self, scale: F64) -> Int {
 }
 
 inline fn Order.choice(self, lots: Int, fees: Fees) -> Choice {
+  claim result.lots == lots and result.cost.units == trades.cost_cents(lots * @lot, @price, fees)
+
   Choice { lots, cost: Trade.of(lots * @lot, @price, fees).cost() }
 }
 
@@ -91,14 +139,28 @@ inline fn Order.choice_at(self, scale: F64, fees: Fees) -> Choice { @choice(@lot
 
 // Returns the allowed trade that leaves us with the least more than the chosen one does.
 fn Order.next(self, fees: Fees) -> Choice {
+  claim if @offers(@chosen, fees) { @offers(result, fees) }
+
   lots = @chosen.lots
   @choice(if lots == 0 { @min_lots } else if lots == -@min_lots { 0 } else { lots + 1 }, fees)
 }
 
 // The lots that are chosen so far, and the cash that they'd leave.
-type Draft { lots: List<Int>, cash: Money, fees: Fees }
+type Draft { lots: List<Int>, cash: Money, fees: Fees, request: ProofOnly<Request> }
+  claim @fees == @request.terms.fees and @lots.size == @request.held.holdings.size
+  claim every at, lots in @lots { @request.allows(at, lots) }
+  claim @cash.units == trades.cents_left(@request.held, @fees, @lots)
 
 inline fn Draft.set(edit self, edit order: Order, choice: Choice) {
+  proved require @has(order) and order.offers(choice, @fees)
+
+  claim identical(@request, old @request)
+    and @lots == (old @lots).with_item_at(order.at, choice.lots)
+  claim @cash.units == old @cash.units - choice.cost.units + old order.chosen.cost.units
+  claim order.has_chosen(choice, old order) and @has(order)
+
+  proof limits_keep_the_rules(order, @request, choice.lots)
+  proof one_trade_changes(@request.held, @fees, @lots, order.at, choice.lots)
   @cash -= choice.cost - order.chosen.cost
   @lots[order.at] = choice.lots
   order.chosen = choice
@@ -111,19 +173,34 @@ fn Draft.can_step_up(self, order: Order) -> Bool {
 // Raises the scale as far as the cash allows, drops the orders that can grow no further, and
 // returns the new scale.
 fn Draft.grow(edit self, edit orders: List<Order>, from: F64) -> F64 {
+  proved require @cash >= 0 and @has_all(orders)
+
+  claim identical(@request, old @request) and @cash >= 0 and @has_all(orders)
+
   var search = ScaleSearch.new(orders, from, @cash, @fees)
   search.finish(orders)
-  for i, edit order in orders { @set(edit order, search.ranges[i].low) }
+  for i, edit order in orders {
+    invariant identical(@request, old @request) and @has_all(orders)
+    invariant @cash.units + (old orders)[i..].sum(one => one.chosen.cost.units)
+      == search.spare.units + search.ranges[i..].sum(range => range.low.cost.units)
+
+    @set(edit order, search.ranges[i].low)
+  }
 
   // Orders that tie all step up at the same scale, and the cash may cover only some of them.
   for i in search.open {
+    invariant identical(@request, old @request) and @cash >= 0 and @has_all(orders)
+
     edit order = orders[i]
     while order.chosen.lots < order.lots_at(search.high) and @can_step_up(order) {
+      invariant identical(@request, old @request) and @cash >= 0 and @has_all(orders)
+
       @set(edit order, order.next(@fees))
     }
   }
 
-  orders.retain(order => @can_step_up(order))
+  proof some_are_in_order(orders, order => @can_step_up(order))
+  orders = orders.filter(order => @can_step_up(order))
   search.high
 }
 
@@ -142,32 +219,44 @@ type ScaleSearch {
   tried: List<Choice>,  // Scratch space, with an item for each order that's open.
 }
 
+// The orders have chosen their lots for the scale `from` already.
 fn ScaleSearch.new(orders: [Order], from: F64, cash: Money, fees: Fees) -> ScaleSearch {
-  var spare = cash
-  ranges = orders.map(order => {
-    lots = order.lots_at(from)
-    low = if lots == order.chosen.lots { order.chosen } else { order.choice(lots, fees) }
-    spare -= low.cost - order.chosen.cost
-    Range { low }
-  })
+  proved require cash >= 0 and every order in orders { order.offers(order.chosen, fees) }
 
-  open: List<Size> = List.filled_by(orders.size, i => Size(i))
-  ScaleSearch { fees, low: from, spare, ranges, open, tried: ranges.map(range => range.low) }
+  claim result.fees == fees and result.is_for(orders)
+  claim result.budget() == cash.units + orders.sum(order => order.chosen.cost.units)
+
+  ScaleSearch {
+    fees,
+    low: from,
+    spare: cash,
+    ranges: orders.map(order => Range { low: order.chosen }),
+    open: List.filled_by(orders.size, i => Size(i)),
+    tried: orders.map(order => order.chosen),
+  }
 }
 
 // Narrows the search until there's no float between its ends.
 fn ScaleSearch.finish(edit self, orders: [Order]) {
+  proved require @is_for(orders)
+
+  claim @is_for(orders) and @budget() == (old self).budget()
+
   // The cost rises by about the sum of the goals for each unit of scale. So a guess from that comes
   // close, and a step past the next guess usually finds the other end.
   slope = math.sum_of(orders, order => order.goal)
   var scale = @low + max(F64(@spare), 0.01) / slope, reach = 2.0
   while @low < scale < @high {
+    invariant @is_for(orders) and @budget() == (old self).budget()
+
     left = F64(@try_scale(orders, scale))
     scale += reach * (left + 0.005) / slope
     reach *= 2.0
   }
 
   loop {
+    invariant @is_for(orders) and @budget() == (old self).budget()
+
     middle = (@low + @high) / 2.0
     if not (@low < middle < @high) { return }
 
@@ -177,17 +266,47 @@ fn ScaleSearch.finish(edit self, orders: [Order]) {
 
 // Moves one end to this scale, and returns the cash that it would leave.
 simd fn ScaleSearch.try_scale(edit self, orders: [Order], scale: F64) -> Money {
+  proved require @is_for(orders)
+
+  claim @is_for(orders) and @budget() == (old self).budget()
+
   var left = @spare
   for at, i in @open {
+    invariant at <= @tried.size and @tried.size == old @tried.size
+    invariant every k in 0..at {
+      @open[k] < orders.size and orders[@open[k]].offers(@tried[k], @fees)
+    }
+
+    invariant left.units == @spare.units - @extra_cents(at)
+
     choice = orders[i].choice_at(scale, @fees)
     left -= choice.cost - @ranges[i].low.cost
     @tried[at] = choice
   }
 
+  spec priced = self
   if left >= 0 { (@low, @spare) = (scale, left) } else { @high = scale }
 
   var kept = 0
   for at in 0..@open.size {
+    invariant kept <= at and @open.size == priced.open.size and @ranges.size == orders.size
+    invariant every k in at..@open.size {
+      @open[k] == priced.open[k] and @ranges[@open[k]].low == priced.ranges[@open[k]].low
+    }
+
+    invariant every b in 0..kept {
+      every a in 0..b { @open[a] < @open[b] }
+    }
+
+    invariant every a in 0..kept {
+      every b in at..@open.size { @open[a] < priced.open[b] }
+    }
+
+    invariant every k, order in orders { order.offers(@ranges[k].low, @fees) }
+    invariant @ranges.sum(range => range.low.cost.units)
+      == priced.ranges.sum(range => range.low.cost.units)
+        + if left >= 0 { priced.extra_cents(at) } else { 0 }
+
     i = @open[at]
     edit range = @ranges[i]
     if left >= 0 { range.low = @tried[at] } else { range.high_lots = @tried[at].lots }

@@ -46,6 +46,15 @@ test "a trade that's too small for its fee isn't made" {
   expect ways([free(520, 1.0), free(480, 1.0)], 0, [500.0, 500.0], terms) == [[0, 0]]
 }
 
+test "a trade of exactly the smallest size is made, and one a cent smaller isn't" {
+  terms = each(Terms { fees: Fees { fixed: 10 } }, Terms { min_trade: 200 })
+  holding = Holding { ..free(0, 1.0), price: 0.01 }
+  expect ways([holding], 200 + terms.fees.fixed, [200.0], terms) == [[20_000]]
+  expect ways([holding], 199.99 + terms.fees.fixed, [199.99], terms) == [[0]]
+  expect ways([Holding { ..holding, quantity: 20_000 }], 0, [0.0], terms) == [[-20_000]]
+  expect ways([Holding { ..holding, quantity: 19_999 }], 0, [0.0], terms) == [[0]]
+}
+
 test "all is spent even when there are more lots than a float can count" {
   dear = Holding { ..free(3231, 1.0), price: 722895536.284835 }
   cheap = Holding { ..free(0, 1.0), price: 0.0001 }
