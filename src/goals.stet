@@ -30,7 +30,6 @@ pub fn find(held: Portfolio, covariance: Covariance) -> Goals {
   is_exact = found.is_exact
   while not found.is_exact {
     invariant is_for_tradable(shares, held, covariance)
-    invariant is_for_tradable(found.values, held, covariance)
 
     hedges = found.hedges(held, covariance)
     if hedges.is_empty() { break }

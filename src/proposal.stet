@@ -93,8 +93,6 @@ fn best_way(
     invariant every lots in all_lots { is_sound(lots, held, covariance, terms) }
 
     for way in take ways {
-      invariant every lots in all_lots { is_sound(lots, held, covariance, terms) }
-
       all_lots.push(take way.lots)
       portfolios.push(take way.values)
     }

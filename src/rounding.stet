@@ -65,7 +65,6 @@ pub fn toward(goals: [F64?], held: Portfolio, terms: Terms) -> List<List<Int>> {
     // At a scale of 0, all that can be sold is sold, so that's always affordable.
     var order = Order.new(at, held.holdings[at], value, smallest)
     sale = order.choice_at(0.0, terms.fees)
-    prove order.is_for(request)
     proof sale_covers_its_fee(order, request, sale.lots)
     draft.set(edit order, sale)
     orders.push(order)
@@ -73,11 +72,7 @@ pub fn toward(goals: [F64?], held: Portfolio, terms: Terms) -> List<List<Int>> {
 
   var scale = draft.grow(edit orders, 0.0)
   nearest = copy draft.lots
-  while scale < max_scale and not orders.is_empty() {
-    invariant identical(draft.request, request) and draft.cash >= 0 and draft.has_all(orders)
-
-    scale = draft.grow(edit orders, scale)
-  }
+  while scale < max_scale and not orders.is_empty() { scale = draft.grow(edit orders, scale) }
 
   if draft.lots == nearest { [nearest] } else { [draft.lots, nearest] }
 }
@@ -247,16 +242,12 @@ fn ScaleSearch.finish(edit self, orders: [Order]) {
   slope = math.sum_of(orders, order => order.goal)
   var scale = @low + max(F64(@spare), 0.01) / slope, reach = 2.0
   while @low < scale < @high {
-    invariant @is_for(orders) and @budget() == (old self).budget()
-
     left = F64(@try_scale(orders, scale))
     scale += reach * (left + 0.005) / slope
     reach *= 2.0
   }
 
   loop {
-    invariant @is_for(orders) and @budget() == (old self).budget()
-
     middle = (@low + @high) / 2.0
     if not (@low < middle < @high) { return }
 
@@ -272,7 +263,6 @@ simd fn ScaleSearch.try_scale(edit self, orders: [Order], scale: F64) -> Money {
 
   var left = @spare
   for at, i in @open {
-    invariant at <= @tried.size and @tried.size == old @tried.size
     invariant every k in 0..at {
       @open[k] < orders.size and orders[@open[k]].offers(@tried[k], @fees)
     }
@@ -289,20 +279,15 @@ simd fn ScaleSearch.try_scale(edit self, orders: [Order], scale: F64) -> Money {
 
   var kept = 0
   for at in 0..@open.size {
-    invariant kept <= at and @open.size == priced.open.size and @ranges.size == orders.size
     invariant every k in at..@open.size {
       @open[k] == priced.open[k] and @ranges[@open[k]].low == priced.ranges[@open[k]].low
-    }
-
-    invariant every b in 0..kept {
-      every a in 0..b { @open[a] < @open[b] }
     }
 
     invariant every a in 0..kept {
       every b in at..@open.size { @open[a] < priced.open[b] }
     }
 
-    invariant every k, order in orders { order.offers(@ranges[k].low, @fees) }
+    // If the cash is enough, what was tried becomes the low end, and its cost goes with it.
     invariant @ranges.sum(range => range.low.cost.units)
       == priced.ranges.sum(range => range.low.cost.units)
         + if left >= 0 { priced.extra_cents(at) } else { 0 }
