@@ -22,8 +22,10 @@ spec fn imbalance(held: Portfolio, covariance: Covariance) -> F64 {
   Targets.of(held.holdings, covariance).distance(risk.measure(covariance, held.values()))
 }
 
+// The trades are from what we hold, and come closer by at least 0.01 points.
 spec fn improves(list: TradeList, held: Portfolio, covariance: Covariance) -> Bool {
-  identical(list.before, held) and imbalance(list.after(), covariance) < imbalance(held, covariance)
+  (before, after) = (imbalance(held, covariance), imbalance(list.after(), covariance))
+  identical(list.before, held) and after < before and before - after >= 0.0001
 }
 
 spec fn is_sound(lots: [Int], held: Portfolio, covariance: Covariance, terms: Terms) -> Bool {
@@ -36,6 +38,11 @@ spec fn is_sound(lots: [Int], held: Portfolio, covariance: Covariance, terms: Te
 pub fn choose(held: Portfolio, covariance: Covariance, terms: Terms) -> Proposal {
   claim if result.trades is some(list) {
     improves(list, held, covariance) and list.fees == terms.fees
+  }
+
+  // Selling everything never passes for a balance.
+  claim if result.trades is some(list) {
+    Targets.of(list.after().holdings, covariance).shared_risk(result.risk_after) != 0.0
   }
 
   // No trade is too small, or is in a holding that has no risk to balance.
@@ -53,12 +60,18 @@ pub fn choose(held: Portfolio, covariance: Covariance, terms: Terms) -> Proposal
     list = priced(held, terms.fees, lots)
     after = list.after()
     risk_after = risk.measure(covariance, after.values())
-    if Targets.of(after.holdings, covariance).distance(risk_after) < now {
+    if is_clearly_closer(Targets.of(after.holdings, covariance).distance(risk_after), now) {
       return Proposal { trades: list, has_exact_goals: ideal.is_exact, risk_before, risk_after }
     }
   }
 
   Proposal { trades: none, has_exact_goals: ideal.is_exact, risk_after: risk_before, risk_before }
+}
+
+fn is_clearly_closer(distance: F64, than: F64) -> Bool {
+  claim if result { distance < than }
+
+  than - distance >= min_gain
 }
 
 fn priced(held: Portfolio, fees: Fees, lots: [Int]) -> TradeList {
@@ -100,7 +113,7 @@ fn best_way(
 
   var best: Int? = none, lowest = now
   for at, distance in Targets.of(held.holdings, covariance).distances(covariance, portfolios) {
-    if lowest - distance >= min_gain { (best, lowest) = (at, distance) }
+    if is_clearly_closer(distance, lowest) { (best, lowest) = (at, distance) }
   }
 
   all_lots.swap_remove(try best)

@@ -29,6 +29,25 @@ test "nothing is proposed if a whole lot would overshoot" {
   expect outcome(holdings.map(one => Holding { ..one, lot: 121 }), covariance) is none
 }
 
+test "a gain of just over 0.01 points is proposed, and one of just under isn't" {
+  covariance = uniform([0.1, 0.1], 0.0)
+
+  // Each unit too many puts these 0.000283 points from their targets.
+  expect outcome([free(500_036, 1.0), free(499_964, 1.0)], covariance) == [500_000, 500_000]
+  expect outcome([free(500_035, 1.0), free(499_965, 1.0)], covariance) is none
+}
+
+test "of two lists within 0.01 points of each other, the one that goes less far wins" {
+  // Each tenth of the way gains 0.0037 points, so only every third is clearly better.
+  holdings = [free(500_130, 1.0), free(499_870, 1.0)]
+  expect outcome(holdings, uniform([0.1, 0.1], 0.0)) == [500_013, 499_987]
+}
+
+test "selling all that has a target isn't proposed" {
+  expect outcome([locked(0, 1.0), locked(500, none), free(100, 0.0)], uniform([0.1; 3], 0.2))
+    is none
+}
+
 test "a target of 0 sells the holding, and one with no risk is left alone" {
   holdings: List<Holding> = [free(100, 0.0), free(100, 1.0), free(100, 1.0)]
   expect outcome(holdings, uniform([0.1, 0.1, 0.0], 0.2)) == [0, 200, 100]
