@@ -90,6 +90,8 @@ fn trial(
   expected: Risk,
   later: [Period],
 ) -> Trial {
+  proved require expected.is_of(after, estimate)
+
   worth = F64(after.total_value())
   outcome = replay.hold(after.values(), F64(after.cash), F64(before.total_value()), later)
   Trial {

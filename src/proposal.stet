@@ -17,6 +17,14 @@ const steps_to_goals = 10
 // With no trades, the risk after is the risk before.
 pub data Proposal { trades: TradeList?, has_exact_goals: Bool, risk_before: Risk, risk_after: Risk }
 
+// The trades are from these holdings, and the risks are theirs before and after.
+pub spec fn Proposal.is_for(self, held: Portfolio, covariance: Covariance) -> Bool {
+  @risk_before.is_of(held, covariance) and match @trades {
+    some(list) => identical(list.before, held) and @risk_after.is_of(list.after(), covariance)
+    none => identical(@risk_after, @risk_before)
+  }
+}
+
 // Returns how far a portfolio is from its targets.
 spec fn imbalance(held: Portfolio, covariance: Covariance) -> F64 {
   Targets.of(held.holdings, covariance).distance(risk.measure(covariance, held.values()))
@@ -36,6 +44,7 @@ spec fn is_sound(lots: [Int], held: Portfolio, covariance: Covariance, terms: Te
 }
 
 pub fn choose(held: Portfolio, covariance: Covariance, terms: Terms) -> Proposal {
+  claim result.is_for(held, covariance)
   claim if result.trades is some(list) {
     improves(list, held, covariance) and list.fees == terms.fees
   }

@@ -37,6 +37,8 @@ fn dates(span: Span) -> Text {
 }
 
 pub fn largest_bets(portfolio: Portfolio, covariance: Covariance, measured: Risk) -> Text {
+  proved require measured.is_of(portfolio, covariance)
+
   title = "Largest bets"
   values = portfolio.values()
   bets = concentration.bets(covariance, values, measured)
@@ -69,6 +71,8 @@ pub fn contributions(
   measured: Risk,
   periods_per_year: F64,
 ) -> Text {
+  proved require measured.is_of(portfolio, covariance)
+
   values = portfolio.values()
   worth = F64(portfolio.total_value())
   targets = Targets.of(portfolio.holdings, covariance)

@@ -1,12 +1,16 @@
 // A portfolio's total risk, each holding's part in it, and how far that is from the targets.
 import math
 import ./covariance { Covariance }
-import ./portfolio { Holding }
+import ./portfolio { Holding, Portfolio }
 import ./symmetric
 
 // Risk is the standard deviation of one period's gain, in money. The contributions add up to
 // `total`, and a hedge's is negative.
 pub data Risk { total: F64, contributions: List<F64> }
+
+pub spec fn Risk.is_of(self, held: Portfolio, covariance: Covariance) -> Bool {
+  identical(self, measure(covariance, held.values()))
+}
 
 pub fn measure(covariance: Covariance, values: [F64]) -> Risk {
   with_portfolio = covariance.times(values)
