@@ -24,6 +24,22 @@ pub data Backtest {
 // The forecast is of volatility, for one period and as a fraction of the portfolio's value.
 pub data Trial { forecast: F64, outcome: Outcome, distance: F64 }
 
+// The trial forecasts the risk of `after` by the estimate, and holds it through the later periods.
+// Its gain is on what `before` was worth, so the fees count against it.
+spec fn Trial.is_of(
+  self,
+  before: Portfolio,
+  after: Portfolio,
+  estimate: Covariance,
+  later: [Period],
+) -> Bool {
+  (paid, worth) = (F64(before.total_value()), F64(after.total_value()))
+  expected = risk.measure(estimate, after.values())
+  identical(@forecast, if worth > 0.0 { expected.total / worth } else { 0.0 })
+    and identical(@outcome, replay.hold(after.values(), F64(after.cash), paid, later))
+    and identical(@distance, Targets.of(after.holdings, estimate).distance(@outcome.risk))
+}
+
 // By default, the test is on the last quarter of the periods.
 pub fn default_start(periods: [Period]) -> Date {
   require periods.size >= min_returns
@@ -31,9 +47,33 @@ pub fn default_start(periods: [Period]) -> Date {
   periods[periods.size - max(periods.size / 4, min_returns)].date
 }
 
+spec fn can_split(periods: [Period], start: Date) -> Bool {
+  periods.count(period => period.date < start) >= 3
+    and periods.count(period => period.date >= start) >= 3
+}
+
 // Tests on the periods that are dated `start` or later. Returns none if there are too few of those,
 // or too few before them.
 pub fn run(held: Portfolio, periods: [Period], start: Date, terms: Terms) -> Backtest? {
+  spec past = periods.filter(period => period.date < start)
+  spec future = periods.filter(period => period.date >= start)
+
+  claim (result is not none) == can_split(periods, start)
+
+  // The decision is the one that the program would make from the earlier periods alone.
+  claim if result?.decision is some(made) {
+    identical(made.covariance, covariance.estimate(past))
+      and identical(made.proposed, proposal.choose(held, made.covariance, terms))
+  }
+
+  // One trial holds what we have, and the other holds exactly what the decision's trades leave.
+  claim if result is some(Backtest { decision: made, unchanged: kept, traded: changed, .. }) {
+    kept.is_of(held, held, made.covariance, future) and match made.proposed.trades {
+      some(list) => changed is some(one) and one.is_of(held, list.after(), made.covariance, future)
+      none => changed is none
+    }
+  }
+
   earlier = periods.filter(period => period.date < start)
   later = periods.filter(period => period.date >= start)
   if earlier.size < min_returns or later.size < min_returns { return none }
@@ -53,14 +93,20 @@ pub fn run(held: Portfolio, periods: [Period], start: Date, terms: Terms) -> Bac
 
 // Returns the estimate that `run` would make, without the rest of the test.
 pub fn earlier_estimate(periods: [Period], start: Date) -> Covariance? {
+  claim (result is not none) == can_split(periods, start)
+  claim if result is some(estimate) {
+    identical(estimate, covariance.estimate(periods.filter(period => period.date < start)))
+  }
+
   earlier = periods.filter(period => period.date < start)
-  if earlier.size < min_returns or periods.size - earlier.size < min_returns { return none }
+  later_count = periods.count(period => period.date >= start)
+  if earlier.size < min_returns or later_count < min_returns { return none }
 
   covariance.estimate(earlier)
 }
 
-// Whatever happens from the start of the test on, and however much of it there is, the estimates
-// and the trades are the same.
+// Whatever happens from the start of the test on, and however much of it there is, the estimates,
+// the trades and the forecasts are the same.
 pub proof fn future_is_unseen(
   held: Portfolio,
   terms: Terms,
@@ -75,6 +121,8 @@ pub proof fn future_is_unseen(
 
   claim if run(held, one, start, terms) is some(a) and run(held, other, start, terms) is some(b) {
     identical(a.decision, b.decision)
+      and identical(a.unchanged.forecast, b.unchanged.forecast)
+      and identical(a.traded?.forecast, b.traded?.forecast)
   }
 }
 
@@ -91,6 +139,8 @@ fn trial(
   later: [Period],
 ) -> Trial {
   proved require expected.is_of(after, estimate)
+
+  claim result.is_of(before, after, estimate, later)
 
   worth = F64(after.total_value())
   outcome = replay.hold(after.values(), F64(after.cash), F64(before.total_value()), later)

@@ -1,4 +1,5 @@
 import ./samples { day, free, locked }
+import ./trades
 
 fn family() -> Portfolio {
   Portfolio {
@@ -33,6 +34,22 @@ test "the period that's dated at the start is tested on, and the one before it i
   expect tested(changed, day(30)).decision.proposed.trades?.trades
     != found.decision.proposed.trades?.trades
   expect tested(changed, day(30)).unchanged.outcome == found.unchanged.outcome
+}
+
+test "the traded trial holds what the trades leave, and pays their fees" {
+  periods = samples.market(2, 4, 40)
+  terms = Terms { fees: trades.Fees { fixed: 5, percent: 1 } }
+  found = run(family(), periods, day(30), terms) else panic("the history is long enough")
+  list = found.decision.proposed.trades else panic("the family is far from its targets")
+  for (trial, held) in [(some(found.unchanged), family()), (found.traded, list.after())] {
+    var values = held.values()
+    for period in periods[30..] {
+      for i, edit value in values { value *= 1.0 + (period.returns.at(i) else never) }
+    }
+
+    gain = (values.sum() + F64(held.cash)) / 10_750.0 - 1.0
+    expect trial is some(one) and one.outcome.gain.is_near(gain, 1e-12)
+  }
 }
 
 test "in a market that doesn't change, the forecast and the balance hold up" {

@@ -92,6 +92,32 @@ test "the test starts where it's asked to, or is skipped if the history is too s
   })
 }
 
+// Returns the example's returns, with these cells in every row from 2025 on.
+fn with_future(cell: Str) -> Text {
+  example_returns.utf8_lossy()
+    .lines()
+    .map(line => {
+      date = line.cut(',').0
+      if "2025" <= date < "3000" { "{date}{",{cell}".repeat(12)}\n" } else { "{line}\n" }
+    })
+    .join("")
+}
+
+fn test_line(label: Str) -> Text {
+  shown = run_command("holdings returns --cash 25000 --fee 9.95").stdout
+  line = shown.lines().first_where(line => line.starts_with(label)) else panic("it's in the test")
+  line.words().list().join(" ")
+}
+
+test "later returns don't reach the forecast, however they're written and read" with scenarios {
+  cell = each("0.01", "-1", "1e6", "0.0123456789012", `"0.25"`)
+  with_tool(() => {
+    (forecast, gain) = (test_line("Forecast"), test_line("Return,"))
+    write_file("returns", with_future(cell))
+    expect test_line("Forecast") == forecast and test_line("Return,") != gain
+  })
+}
+
 test "the trades and the covariances can be printed as CSV" with scenarios {
   with_tool(() => {
     holdings = "A,150,10,10,1,\nB,150,10,10,1,\n"
