@@ -36,8 +36,9 @@ pub fn hold(values: [F64], cash: F64, paid: F64, periods: [Period]) -> Outcome {
     (accounts[i / lanes].products[i % lanes] - sums[i] * mean) / (count - 1.0)
   })
 
+  // Real returns aren't shrunk, so a hedge can leave nothing but rounding.
   Outcome {
-    risk: risk.from_variances(parts),
+    risk: risk.from_variances(parts) else Risk.zero(parts.size),
     gain: path.log_growth.expm1(),
     worst_fall: path.worst_fall,
   }

@@ -19,3 +19,10 @@ test "holding nothing neither gains nor loses" {
   outcome = hold([0.0], 0.0, 0.0, periods_of([[0.1], [-0.2]]))
   expect outcome.gain == 0.0 and outcome.worst_fall == 0.0 and outcome.risk.total == 0.0
 }
+
+test "risk that's lost in the rounding of a hedge counts as none" {
+  // The gains of the first period cancel to twelve places, which leaves too few to add up.
+  rows: List<List<F64>> = [[0.1, 0.2, -0.300000000001], [0.0, 0.0, 0.0], [0.0, 0.0, 0.0]]
+  outcome = hold([100.0, 100.0, 100.0], 0.0, 300.0, periods_of(rows))
+  expect outcome.risk.total == 0.0 and outcome.risk.contributions == [0.0, 0.0, 0.0]
+}

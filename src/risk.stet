@@ -4,9 +4,18 @@ import ./covariance { Covariance }
 import ./portfolio { Holding, Portfolio }
 import ./symmetric
 
-// Risk is the standard deviation of one period's gain, in money. The contributions add up to
-// `total`, and a hedge's is negative.
-pub data Risk { total: F64, contributions: List<F64> }
+const sum_tolerance = 1e-9
+
+// Risk is the standard deviation of one period's gain, in money. A hedge's contribution is
+// negative.
+pub type Risk { pub readonly total: F64, pub readonly contributions: List<F64> }
+  // The contributions add up to the total, within one part in a billion.
+  claim @total == 0.0 and @contributions.all(one => one == 0.0)
+    or @total > 0.0 and (@contributions.sum() / @total - 1.0).abs() <= 0.000_000_001
+
+pub fn Risk.zero(holdings: Size) -> Risk {
+  Risk { total: 0.0, contributions: List.filled(holdings, 0.0) }
+}
 
 pub spec fn Risk.is_of(self, held: Portfolio, covariance: Covariance) -> Bool {
   identical(self, measure(covariance, held.values()))
@@ -15,6 +24,7 @@ pub spec fn Risk.is_of(self, held: Portfolio, covariance: Covariance) -> Bool {
 pub fn measure(covariance: Covariance, values: [F64]) -> Risk {
   with_portfolio = covariance.times(values)
   from_variances(List.filled_by(values.size, i => values[i] * with_portfolio[i]))
+    else panic("shrinkage keeps a hedge from canceling to rounding")
 }
 
 // Returns how far each of several portfolios is from the targets, reading the matrix for them all
@@ -25,8 +35,9 @@ pub fn Targets.distances(self, covariance: Covariance, portfolios: [List<F64>]) 
     exposures =
       batch.map(values => List.filled_by(values.size, i => values[i] * covariance.volatilities[i]))
     distances.append(covariance.correlations.times_each(exposures, (at, marginals) => {
+      parts = List.filled_by(marginals.size, i => exposures[at][i] * marginals[i])
       @distance(
-        from_variances(List.filled_by(marginals.size, i => exposures[at][i] * marginals[i]))
+        from_variances(parts) else panic("shrinkage keeps a hedge from canceling to rounding")
       )
     }))
   }
@@ -34,15 +45,16 @@ pub fn Targets.distances(self, covariance: Covariance, portfolios: [List<F64>]) 
   distances
 }
 
-// Takes the covariance of each holding's gain with the whole portfolio's.
-pub fn from_variances(parts: [F64]) -> Risk {
+// Takes the covariance of each holding's gain with the whole portfolio's. Returns none if they
+// cancel so nearly that the contributions wouldn't add up, or if they aren't numbers.
+pub fn from_variances(parts: [F64]) -> Risk? {
   variance = math.sum(parts)
-  if variance <= 0.0 {
-    return Risk { total: 0.0, contributions: List.filled(parts.size, 0.0) }
-  }
+  if variance <= 0.0 { return Risk.zero(parts.size) }
 
   total = variance.sqrt()
-  Risk { total, contributions: parts.map(part => part / total) }
+  contributions = parts.map(part => part / total)
+  adds_up = total > 0.0 and (contributions.sum() / total - 1.0).abs() <= sum_tolerance
+  if adds_up { Risk { total, contributions } } else { none }
 }
 
 // Returns a holding's share of the total risk, or none if there's no risk to share.

@@ -22,6 +22,11 @@ test "the contributions add up to the total risk" (seed: u8, amounts: List<u32>)
   expect (risk.contributions.sum() / variance.sqrt() - 1.0).abs() < 1e-9
 }
 
+test "parts that can't add up are refused" {
+  expect from_variances([0.1, 0.2, -0.299])?.total.is_near(F64.sqrt(0.001), 1e-12) == true
+  expect from_variances([0.1, 0.2, each(-0.299999999999, F64.nan(), F64.infinity())]) is none
+}
+
 test "holding nothing has no risk, and is never in balance" {
   covariance = uniform([0.1, 0.1], 0.5)
   risk = measure(covariance, [0.0, 0.0])
