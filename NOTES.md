@@ -31,7 +31,8 @@
   balance, it stays as cash.
 - Of two lists of trades within 0.01 points of each other, the one that goes less far is preferred.
 - Trades that would leave the holdings with targets carrying no risk at all are never proposed.
-- A holding whose returns never vary isn't traded, and its target is ignored.
+- A holding whose returns never vary isn't traded, and its target is ignored. A volatility below a
+  billionth counts as none, and so does one below a billionth of the holding's mean return.
 - A holding that hedges what can't be sold, so strongly that it can't carry its share of risk, is left
   as it is. The rest are balanced, and the report says so.
 - The report's Target column is a share of the total risk, so it shrinks by whatever the holdings
@@ -51,6 +52,8 @@
   test's. For the same options, the CSV and the report come from exactly the same estimate.
 - In the test, cash earns nothing. A holding with fewer than three earlier returns isn't traded, adds
   nothing to the forecast, and earns nothing until its history starts.
+- If a hedge cancels so nearly in the test that only rounding is left, the actual risk counts as 0,
+  and no actual distance is shown.
 - To keep the arithmetic in range, these are refused: a portfolio, a lot or an amount above ten
   trillion; a price outside 0.0001 to a billion, or with more than six places; a target other than 0
   outside a millionth to a billion; a return outside -1 to a million; and a fee above 50%.

@@ -166,9 +166,10 @@ fn Series.of(periods: [Period], holding: Size) -> Series {
   var moves = List.filled(periods.size, 0.0)
   if known.size < min_returns { return Series.new(start, 0.0, moves) }
 
+  mean = known.sum() / F64(known.size)
   subtract_mean(edit known)
   volatility = normalize(edit known) / F64(known.size - 1).sqrt()
-  if volatility < min_volatility { return Series.new(start, 0.0, moves) }
+  if volatility < min_volatility * max(mean, 1.0) { return Series.new(start, 0.0, moves) }
 
   moves[start..].copy_from(known)
   Series.new(start, volatility, moves)

@@ -46,7 +46,8 @@ fn cost(block: Block, down: Group, periods: Size) -> Int {
   total
 }
 
-// How one band's moves are made. A founder's is its return times its scale, plus its offset.
+// How one band's moves are made. A founder's is its return less its mean, times its scale. Folding
+// the mean into an offset would round it, and then it wouldn't match the `shifts`.
 // `since` is the first period that the band's products lack.
 //
 // Products around the earlier means differ from those around the new by the product of the changes.
@@ -55,13 +56,13 @@ data Band {
   since: Size,
   is_kept: Bool,
   scales: Vector = [0.0; lanes],
-  offsets: Vector = [0.0; lanes],
+  means: Vector = [0.0; lanes],
   ratios: Vector = [0.0; lanes],
   shifts: Vector = [0.0; lanes],
 }
 
 // A founder whose slot isn't its own position. `slot` counts from the start of the group.
-data Moved { slot: Size, holding: Size, scale: F64, offset: F64 }
+data Moved { slot: Size, holding: Size, scale: F64, mean: F64 }
 
 // The founders come first, and the first `whole_bands` are copied a vector at a time.
 type Group {
@@ -88,15 +89,15 @@ fn Group.of(all: Series, earlier: Basis, first_band: Size) -> Group {
     holding = all.holdings[slot]
     (scale, mean) = (1.0 / all.basis.lengths[holding], all.basis.means[holding])
     edit band = bands[at / lanes]
-    (band.scales[at % lanes], band.offsets[at % lanes]) = (scale, -mean * scale)
+    (band.scales[at % lanes], band.means[at % lanes]) = (scale, mean)
     if holding != slot or at / lanes == founders / lanes {
-      moved.push(Moved { slot: at, holding, scale, offset: -mean * scale })
+      moved.push(Moved { slot: at, holding, scale, mean })
     }
 
     if band.is_kept {
       band.ratios[at % lanes] = scale * earlier.lengths[holding]
-      band.shifts[at % lanes] =
-        scale * F64(earlier.end - earlier.start).sqrt() * (earlier.means[holding] - mean)
+      change = earlier.means[holding] - mean + earlier.remainders[holding]
+      band.shifts[at % lanes] = scale * F64(earlier.end - earlier.start).sqrt() * change
     }
   }
 
@@ -240,7 +241,7 @@ inline fn write_bands<T: Plain>(
   for i, band in bands {
     var moves = [0.0; lanes]
     for k in 0..lanes {
-      moves[k] = to_return(cells[i * lanes + k]).mul_add(band.scales[k], band.offsets[k])
+      moves[k] = (to_return(cells[i * lanes + k]) - band.means[k]) * band.scales[k]
     }
 
     panels[i].period(at) = moves
@@ -258,6 +259,6 @@ inline fn write_moved<T: Plain>(
 
   for one in moved {
     panels[one.slot / lanes].period(at)[one.slot % lanes] =
-      to_return(cells[one.holding]).mul_add(one.scale, one.offset)
+      (to_return(cells[one.holding]) - one.mean) * one.scale
   }
 }

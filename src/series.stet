@@ -5,7 +5,8 @@ import ./market { Market, Newer, Survey }
 import ./peers
 import ./symmetric { Vector, lanes }
 
-// Any variation below this is the rounding of a constant return.
+// Any variation below this is the rounding of a constant return. Above a return of 1, rounding
+// grows with the return, so this does too.
 const min_volatility = 1e-9
 
 // A part of a loop has at least this many returns, so that it's worth handing to another core.
@@ -19,6 +20,7 @@ pub data Basis {
   end: Size = 0,    // How many periods there were.
   founders: List<Size> = [],
   means: List<F64> = [],
+  remainders: List<F64> = [],  // What rounding took from each mean.
   lengths: List<F64> = [],
 }
 
@@ -45,11 +47,11 @@ pub fn Series.of(periods: [Period], earlier: Basis) -> Series {
 
   count = periods[0].returns.size()
   starts = history.starts(periods)
-  (means, lengths) = means_and_lengths(periods, starts, earlier)
+  (means, remainders, lengths) = means_and_lengths(periods, starts, earlier)
   volatilities = List.filled_by(count, i => {
     known = periods.size - starts[i]
     volatility = if known < min_returns { 0.0 } else { lengths[i] / F64(known - 1).sqrt() }
-    if volatility < min_volatility { 0.0 } else { volatility }
+    if volatility < min_volatility * max(means[i], 1.0) { 0.0 } else { volatility }
   })
 
   (holdings, kept) = choose_slots(starts, volatilities, earlier)
@@ -64,7 +66,7 @@ pub fn Series.of(periods: [Period], earlier: Basis) -> Series {
     Newer.of(surveys, at, starts[late[at]], 1.0 / lengths[late[at]])
   })
 
-  basis = Basis { start, end: periods.size, founders, means, lengths }
+  basis = Basis { start, end: periods.size, founders, means, remainders, lengths }
   var older = Market.of(surveys, founders.size, start)
   settled = newer.partition_point(one => one.own.size >= peers.min_returns)
   (fitted, luck) = peers.fit(newer[..settled], periods, basis, older.sum())
@@ -140,30 +142,40 @@ inline fn in_parts<T>(periods: [Period], holdings: Size, work: pure fn([Period])
   })
 }
 
-// Returns each holding's mean, and the length of its returns once that's taken from them.
-fn means_and_lengths(periods: [Period], starts: [Size], earlier: Basis) -> (List<F64>, List<F64>) {
+// Returns each holding's mean, its remainder, and the length of its returns less their mean.
+fn means_and_lengths(
+  periods: [Period],
+  starts: [Size],
+  earlier: Basis,
+) -> (List<F64>, List<F64>, List<F64>) {
   // Measuring from its earlier mean, or one of its own returns, keeps a holding's sums from
-  // canceling. Around that mean, the earlier returns add up to 0.
+  // canceling. Around that mean, the earlier returns add up to just their remainders.
   last = periods[periods.size - 1].returns
   var means = List.filled_by(starts.size, i => {
     if starts[i] < earlier.end { earlier.means[i] } else { last.at(i) else 0.0 }
   })
 
   parts = in_parts(periods[earlier.end..], starts.size, part => sums_and_squares(part, means))
-  var lengths = List.filled(starts.size, 0.0)
+  var remainders = List.filled(starts.size, 0.0), lengths = List.filled(starts.size, 0.0)
   for i, start in starts {
-    var sum = 0.0, square = if start < earlier.end { earlier.lengths[i].powi(2) } else { 0.0 }
+    var sum = 0.0, square = 0.0
+    if start < earlier.end {
+      sum = F64(earlier.end - start) * earlier.remainders[i]
+      square = earlier.lengths[i].powi(2) + sum * earlier.remainders[i]
+    }
+
     for part in parts {
       sum += part[i / lanes].sums[i % lanes]
       square += part[i / lanes].squares[i % lanes]
     }
 
     shift = sum / F64(max(periods.size - start, 1))
-    means[i] += shift
+    mean = means[i] + shift
+    (means[i], remainders[i]) = (mean, shift - (mean - means[i]))
     lengths[i] = max(square - shift * sum, 0.0).sqrt()
   }
 
-  (means, lengths)
+  (means, remainders, lengths)
 }
 
 data Moments { sums: Vector = [0.0; lanes], squares: Vector = [0.0; lanes] }

@@ -1,0 +1,97 @@
+// No mix of holdings that vary may look riskless. Shrinkage makes sure of that, as long as the
+// sample's own matrix gives no mix less than no variance. So these tests look at that matrix, where
+// shrinkage can't hide a fault, on histories that are made to strain it.
+import random
+import ./cholesky
+import ./covariance { Covariance }
+import ./matrix { Matrix }
+import ./samples
+
+// Shrinkage leaves at least 0.01 / periods, which is far more than this in any real history.
+const max_rounding = 1e-9
+
+fn expect_no_riskless_mix(take found: Covariance) {
+  size = found.volatilities.size
+  expect cholesky.factor(samples.dense(found), List.filled(size, -1e-6)) is not none
+
+  sample = (take found.correlations).into_sample()
+  cells = Matrix.filled_by(sample.size, (a, b) => if a == b { 1.0 } else { sample.at(a, b) })
+  expect cholesky.factor(cells, List.filled(sample.size, max_rounding)) is not none
+}
+
+// Tries the estimate that's made afresh, and the one that's built on an earlier one.
+fn expect_both_ways(columns: [List<F64>], starts: [Int]) {
+  rows = List.filled_by(columns[0].size, at => columns.map(column => column[at].clamp(-1.0, 1e6)))
+  periods = samples.starting_at(samples.periods_of(rows), starts)
+  expect_no_riskless_mix(covariance.estimate(periods))
+  earlier = covariance.estimate(periods[..max(periods.size * 3 / 4, 3)])
+  expect_no_riskless_mix(earlier.extend(periods))
+}
+
+fn noise(length: Size, edit rng: random.Rng) -> List<F64> {
+  List.filled_by(length, _ => 0.01 * rng.normal())
+}
+
+// How a column is made from the ones before it.
+type Recipe = fresh | twin | mirror | near_twin | total | gap | turncoat | wakes | sleeps | spike
+
+fn Recipe.make(self, before: [List<F64>], edit rng: random.Rng) -> List<F64> {
+  one = before[if rng.below(2) == 0 { before.size - 1 } else { rng.below(before.size) }]
+  other = before[rng.below(before.size)]
+  (own, turn) = (noise(one.size, edit rng), rng.below(one.size))
+  faint = (0.1).powi(rng.below(8))
+  List.filled_by(one.size, at => match self {
+    :fresh => own[at]
+    :twin => one[at]
+    :mirror => -one[at]
+    :near_twin => one[at] + faint * own[at]
+    :total => one[at] + other[at]
+    :gap => one[at] - other[at]
+    :turncoat => if at < turn { other[at] } else { one[at] }
+    :wakes => if at < turn { 0.001 } else { one[at] }
+    :sleeps => if at < turn { one[at] } else { 0.001 }
+    :spike => if at == turn { 100.0 } else { one[at] }
+  })
+}
+
+test "whatever the columns are made of, and wherever they start" (seed: u16) {
+  (size, length) = each((6, 12), (12, 130), (30, 300))
+  var rng = random.new(seed)
+  recipes = List.filled_by(1 + rng.below(6), _ => Recipe.all[rng.below(Recipe.all.size)])
+  var columns: List<List<F64>> = [noise(length, edit rng)]
+  while columns.size < size {
+    columns.push(recipes[rng.below(recipes.size)].make(columns, edit rng))
+  }
+
+  // Some barely vary, around a return that may be huge.
+  for edit column in columns {
+    if rng.below(4) > 0 { continue }
+
+    (mean, scale) = ([0.0, 0.5, 999_999.0][rng.below(3)], (0.1).powi(rng.below(8)))
+    for edit cell in column { cell = mean + scale * cell }
+  }
+
+  founders = 1 + rng.below(size)
+  counts = [3, 19, 99, 100, 101, 250, length - 1]
+  starts = List.filled_by(size, i => {
+    if i < founders { 0 } else { max(length - counts[rng.below(counts.size)], 0) }
+  })
+
+  expect_both_ways(columns, starts)
+}
+
+test "huge returns that differ only in their last bits don't vary" {
+  var rng = random.new(each(0..4))
+  moves = List.filled_by(40, _ => if rng.below(2) == 0 { 2e-9 } else { -2e-9 })
+  columns = List.filled_by(30, i => moves.map(move => 999_999.0 + move * F64(1 - i % 2 * 2)))
+  expect_both_ways(columns, [])
+}
+
+test "an earlier estimate is built on exactly, though its means are rounded" {
+  var rng = random.new(each(0..8))
+  moves = noise(12, edit rng)
+
+  // The first eight are kept from the earlier matrix, and the rest are multiplied afresh.
+  columns = List.filled_by(12, i => moves.map(move => 0.5 + 1e-7 * F64(2 + i) * move))
+  expect_both_ways(columns, [])
+}
