@@ -2,6 +2,8 @@
 import masks
 import math
 import parallel
+import ./cholesky
+import ./matrix { Matrix }
 import ./symmetric { Batch, Symmetric, Tile, batch_size, lanes }
 
 // This is positive definite. A holding with no risk has no slot, and is related to no other.
@@ -35,6 +37,19 @@ pub fn Correlations.at(self, a: Size, b: Size) -> F64 {
 
   (some(row), some(column)) = (@slots[a], @slots[b]) else return 0.0
   (1.0 - @shrinkage) * @sample.at(row, column) + @shrinkage * @common
+}
+
+// Shrinkage leaves every mix at least this fraction of the variance that it would have if its
+// holdings were unrelated. This returns half of that, to leave room for rounding.
+pub fn Correlations.floor(self) -> F64 {
+  if @holdings.size < 2 { 0.5 } else { 0.5 * @shrinkage * (1.0 - @common) }
+}
+
+// Checks the floor for every mix at once, by factoring the whole matrix.
+pub fn Correlations.keeps_floor(self) -> Bool {
+  size = @slots.size
+  cells = Matrix.filled_by(size, (a, b) => if b <= a { @at(a, b) } else { 0.0 })
+  cholesky.factor(cells, List.filled(size, -@floor())) is not none
 }
 
 pub fn Correlations.times(self, vector: [F64]) -> List<F64> {

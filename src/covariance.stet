@@ -7,6 +7,7 @@
 //
 // All pairs share that one shrinkage, so it's chosen as if every history were whole. Otherwise a
 // few short, noisy histories would wash out the links that are known well.
+import math
 import ./correlations { Correlations }
 import ./history { Period, min_returns }
 import ./sample
@@ -18,6 +19,9 @@ const max_common_correlation = 0.99
 
 // Correlations that differ by less than the root of this differ only by rounding.
 const min_spread = 1e-28
+
+// Up to this many holdings, checking the whole matrix takes no time to speak of.
+const max_checked = 200
 
 // The covariance of two holdings is their correlation times both their volatilities.
 pub data Covariance {
@@ -42,8 +46,21 @@ pub fn Covariance.times(self, values: [F64]) -> List<F64> {
   product
 }
 
+// Returns the least variance that these values can have, however well they hedge each other.
+pub fn Covariance.least_variance(self, values: [F64]) -> F64 {
+  alone = math.sum_of_pairs(values, @volatilities, (value, one) => (value * one).powi(2))
+  @correlations.floor() * alone
+}
+
+// A small matrix has been checked. In a large one, `risk.measure` checks each mix that's shown.
+spec fn Covariance.is_checked(self) -> Bool {
+  @volatilities.size > 200 or @correlations.keeps_floor()
+}
+
 pub fn estimate(periods: [Period]) -> Covariance {
   require periods.size >= min_returns
+
+  claim result.is_checked()
 
   estimate_after(periods, Basis {}, Symmetric.zeros(0))
 }
@@ -52,6 +69,8 @@ pub fn estimate(periods: [Period]) -> Covariance {
 // work than starting over, and gives the same apart from rounding.
 pub fn Covariance.extend(take self, periods: [Period]) -> Covariance {
   require periods.size >= min_returns, periods.size >= @basis.end
+
+  claim result.is_checked()
 
   Covariance { correlations, basis, .. } = take self
   estimate_after(periods, basis, correlations.into_sample())
@@ -63,15 +82,20 @@ fn estimate_after(periods: [Period], earlier: Basis, take matrix: Symmetric) -> 
   for slot in 0..matrix.size { matrix.set(slot, slot, 0.0) }
 
   (shrinkage, common) = choose_shrinkage(matrix, all, F64(periods.size))
-  Covariance {
-    correlations: Correlations.new(matrix, all.holdings, all.volatilities.size, shrinkage, common),
-    volatilities: all.volatilities,
-    basis: all.basis,
-  }
+  count = all.volatilities.size
+  correlations = Correlations.new(matrix, all.holdings, count, shrinkage, common)
+  if count <= max_checked and not correlations.keeps_floor() { panic("some mix looks riskless") }
+
+  Covariance { correlations, volatilities: all.volatilities, basis: all.basis }
 }
 
 // Returns how far to shrink the correlations, and toward what. The sample's diagonal is 0.
 fn choose_shrinkage(matrix: Symmetric, all: Series, length: F64) -> (F64, F64) {
+  require 3.0 <= length <= 1e18
+
+  // Whatever the sample is, some shrinkage is kept, and toward a matrix that's positive definite.
+  claim matrix.size < 2 or (1.0 / length <= result.0 <= 1.0 and 0.0 <= result.1 <= 0.99)
+
   if matrix.size < 2 { return (0.0, 0.0) }
 
   // These are over every ordered pair of different holdings.
@@ -80,8 +104,12 @@ fn choose_shrinkage(matrix: Symmetric, all: Series, length: F64) -> (F64, F64) {
   common = (sum / pairs).clamp(0.0, max_common_correlation)
   spread = squares - 2.0 * common * sum + pairs * common * common - all.late_noise
   noise = (all.squared_products - squares / length) * length / (length - 1.0)
+  if not (common.is_finite() and spread.is_finite() and noise.is_finite()) {
+    panic("moves have a length of 1, so their products can't overflow")
+  }
+
   if noise >= spread or spread <= min_spread * pairs { return (1.0, common) }
 
   // Some shrinkage is always kept, since it's what makes the matrix positive definite.
-  (max(noise / spread, 1.0 / length), common)
+  ((noise / spread).clamp(1.0 / length, 1.0), common)
 }

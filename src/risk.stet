@@ -22,9 +22,17 @@ pub spec fn Risk.is_of(self, held: Portfolio, covariance: Covariance) -> Bool {
 }
 
 pub fn measure(covariance: Covariance, values: [F64]) -> Risk {
+  // No mix looks safer than shrinkage allows.
+  claim result.total * result.total >= covariance.least_variance(values)
+
   with_portfolio = covariance.times(values)
-  from_variances(List.filled_by(values.size, i => values[i] * with_portfolio[i]))
+  measured = from_variances(List.filled_by(values.size, i => values[i] * with_portfolio[i]))
     else panic("shrinkage keeps a hedge from canceling to rounding")
+  if not (measured.total * measured.total >= covariance.least_variance(values)) {
+    panic("this mix looks riskless")
+  }
+
+  measured
 }
 
 // Returns how far each of several portfolios is from the targets, reading the matrix for them all

@@ -3,6 +3,7 @@
 // shrinkage can't hide a fault, on histories that are made to strain it.
 import random
 import ./cholesky
+import ./correlations { Correlations }
 import ./covariance { Covariance }
 import ./matrix { Matrix }
 import ./samples
@@ -94,4 +95,17 @@ test "an earlier estimate is built on exactly, though its means are rounded" {
   // The first eight are kept from the earlier matrix, and the rest are multiplied afresh.
   columns = List.filled_by(12, i => moves.map(move => 0.5 + 1e-7 * F64(2 + i) * move))
   expect_both_ways(columns, [])
+}
+
+test "the checks notice a matrix that shrinkage hasn't saved" {
+  (cell, is_sound) = each((-0.5, true), (-0.52, true), (-0.53, false), (F64.nan(), false))
+  var sample = samples.correlations_by(3, (_, _) => cell).into_sample()
+  correlations = Correlations.new(sample, [0, 1, 2], 3, 0.1, 0.0)
+  expect correlations.keeps_floor() == is_sound
+
+  // Equal amounts are the safest mix.
+  found = Covariance { volatilities: [0.1, 0.1, 0.1], correlations }
+  variance = found.times([10.0, 10.0, 10.0]).sum() * 10.0
+  expect found.least_variance([10.0, 10.0, 10.0]).is_near(0.15, 1e-15)
+  expect (variance >= 0.15) == is_sound
 }
