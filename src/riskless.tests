@@ -97,6 +97,42 @@ test "an earlier estimate is built on exactly, though its means are rounded" {
   expect_both_ways(columns, [])
 }
 
+test "newer holdings follow a market that all but cancels" {
+  var rng = random.new(1)
+  gap = (0.1).powi(each(1..=14))
+  (length, count) = each((40, 30), (150, 120))
+  first = noise(length, edit rng)
+  mirror = first.map(cell => gap * 0.01 * rng.normal() - cell)
+
+  // The newer ones are nearly twins, which leaves rounding no room.
+  common = noise(length, edit rng)
+  newer = List.filled_by(6, _ => common.map(cell => cell + 1e-7 * rng.normal()))
+  expect_both_ways([first, mirror] + newer, [0, 0] + List.filled_by(6, i => length - count + i / 3))
+}
+
+test "or one that has stood still since before they started" {
+  var rng = random.new(each(0..6))
+  is_at_mean = each(true, false)
+  older = List.filled_by(each(1, 5), _ => {
+    (move, rest) = (0.01 * rng.normal(), if is_at_mean { 0.0 } else { 0.01 * rng.normal() })
+    [move, -move] + List.filled(298, rest)
+  })
+
+  newer = List.filled_by(3, _ => noise(300, edit rng))
+  expect_both_ways(newer + older, [50, 150, 290])
+}
+
+test "and in a portfolio that's too large for its whole matrix to be checked on a run" {
+  set_time_limit(120s)
+  var rng = random.new(each(0..2))
+  var columns: List<List<F64>> = [noise(300, edit rng)]
+  while columns.size < 270 {
+    columns.push(Recipe.all[rng.below(Recipe.all.size)].make(columns, edit rng))
+  }
+
+  expect_both_ways(columns, List.filled_by(270, i => if i < 3 { 0 } else { rng.below(298) }))
+}
+
 test "the checks notice a matrix that shrinkage hasn't saved" {
   (cell, is_sound) = each((-0.5, true), (-0.52, true), (-0.53, false), (F64.nan(), false))
   var sample = samples.correlations_by(3, (_, _) => cell).into_sample()
