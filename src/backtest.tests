@@ -36,6 +36,14 @@ test "the period that's dated at the start is tested on, and the one before it i
   expect tested(changed, day(30)).unchanged.outcome == found.unchanged.outcome
 }
 
+test "six periods are enough for a test, and five aren't" {
+  for length in 3..=13 {
+    periods = samples.market(1, 4, length)
+    found = run(family(), periods, default_start(periods), Terms {})
+    expect found?.later.count == if length < 6 { none } else { some(3) }
+  }
+}
+
 test "the traded trial holds what the trades leave, and pays their fees" {
   periods = samples.market(2, 4, 40)
   terms = Terms { fees: trades.Fees { fixed: 5, percent: 1 } }

@@ -38,6 +38,11 @@ test "a bad row is refused" {
   expect problem("{valid}{row}\n").starts_with(start)
 }
 
+test "a return may be from -1 to a million" {
+  expect parse_return("-1") == -1.0 and parse_return("1000000") == 1e6
+  expect parse_return(each("-1.000001", "1000000.001")) is none
+}
+
 test problem {
   ""                           => "there's no column for A"
   "A,B\n"                      => "there's no column for A"

@@ -132,6 +132,17 @@ test "the trades and the covariances can be printed as CSV" with scenarios {
   })
 }
 
+test "the CSV has the report's estimate, to the last bit" with scenarios {
+  held = portfolio.parse(example_holdings.utf8_lossy(), 0)
+  periods = history.parse(example_returns.utf8_lossy(), held.holdings.map(one => one.name[..]))
+  (options, start) = each(("", 72), ("--test-from 2020-01-31", 12))
+  tested = backtest.run(held, periods, periods[start].date, Terms {}) else panic("it's long enough")
+  expected = exports.covariance_rows(held, estimate_all(periods, tested.decision.covariance))
+  with_tool(() => {
+    expect run_command("holdings returns --csv covariance {options}").stdout == expected
+  })
+}
+
 // A fuzzer found these, and they once sent the solver's search to a level of 0.
 const extreme_holdings: [u8] = embed "../test/data/extreme-holdings.csv"
 const extreme_returns: [u8] = embed "../test/data/extreme-returns.csv"
@@ -286,6 +297,15 @@ test "a mistake names its file, and nothing is printed" with scenarios {
       == refusal("bad: line 2: the price must be from 0.0001 to a billion, with up to 6 places")
     expect run_command("holdings returns --cash -1").exit_code == 2
     expect run_command("holdings returns --cash 0.001").exit_code == 2
+  })
+}
+
+test "an option can reach its limit, but not pass it" with scenarios {
+  (option, limit) =
+    each(("--fee-percent", "50"), ("--fee", "10000000000000"), ("--min-trade", "10000000000000"))
+  with_tool(() => {
+    expect run_command("holdings returns {option} {limit}").exit_code == 0
+    expect run_command("holdings returns {option} {limit}.01").exit_code == 2
   })
 }
 

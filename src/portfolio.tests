@@ -50,6 +50,25 @@ test "a bad cell is refused with its line" {
   expect problem("{header}A,1,1,1,1,\n{row}\n").starts_with("line 3: {start}")
 }
 
+test "each limit can be reached, but not passed" {
+  (last, first_past) = each(
+    ("1,0.0001,1,1", "1,0.000099,1,1"),
+    ("1,1000000000,1,1", "1,1000000000.000001,1,1"),
+    ("1,1,1,0.000001", "1,1,1,0.00000099"),
+    ("1,1,1,1000000000", "1,1,1,1000000001"),
+    ("1,1,10000000000000,1", "1,1,10000000000001,1"),
+    ("10000000000000,1,1,1", "10000000000001,1,1,1"),
+  )
+  expect problem("{header}A,{last},\n") == "no problem"
+  expect problem("{header}A,{first_past},\n").starts_with("line 2: ")
+}
+
+test "cash counts toward the limit on the portfolio" {
+  text = "{header}A,9999999999999,1,1,1,\n"
+  expect parse(text, 1).total_value() == max_money
+  expect parse(text, 1.01) fails BadInput { .. }
+}
+
 test "a file without a locked column is refused" {
   expect problem("name,quantity,price,lot,target,lock\nA,1,1,1,1,yes\n").contains("locked")
 }

@@ -53,6 +53,16 @@ test "a target of 0 sells the holding, and one with no risk is left alone" {
   expect outcome(holdings, uniform([0.1, 0.1, 0.0], 0.2)) == [0, 200, 100]
 }
 
+test "an odd lot stays even for a target of 0, and the others are balanced around it" {
+  var covariance = uniform([0.1, 0.1, 0.1], 0.0)
+  covariance.correlations = samples.correlations_by(3, (a, b) => if a + b == 1 { 0.5 } else { 0.0 })
+
+  holdings: List<Holding> = [Holding { ..free(1600, 0.0), lot: 1000 }, free(0, 1.0), free(0, 1.0)]
+
+  // 435 × (435 + 0.5 × 600) is the nearest to 565 × 565.
+  expect outcome(holdings, covariance) == [600, 435, 565]
+}
+
 test "the others lean away from what moves with a locked holding" {
   var covariance = uniform([0.1, 0.1, 0.1], 0.0)
   covariance.correlations = samples.correlations_by(3, (a, b) => {
@@ -136,4 +146,39 @@ test "whatever is proposed does no harm" (
     change = after.holdings[i].quantity - holding.quantity
     expect change % holding.lot == 0 and (change == 0 or not holding.is_locked)
   }
+}
+
+// Each is a power of ten, and together they span all that the input may hold.
+data Extreme { price: u8, value: u8, lot: u8, target: u8, volatility: u8, is_locked: Bool }
+type SomeExtreme = List<Extreme> where 1 <= it.size <= 8
+
+fn power(drawn: u8, highest: Int) -> Int { Int(10).pow(Int(drawn) % (highest + 1)) }
+
+// The proofs say nothing of a call that overflows, so this looks for one.
+test "no amount that's accepted stops the search" (drawn: SomeExtreme, amounts: [u8; 3], seed: u8) {
+  holdings = drawn.map(one => {
+    price = money.PerUnit.units(100 * power(one.price, 13))
+    Holding {
+      name: "X",
+      quantity: money.quantity_worth(Money(power(one.value, 12)), price),
+      price,
+      lot: money.quantity_worth(Money.units(power(one.lot, 15)), price),
+      target: if one.target % 4 == 3 { 0.0 } else { F64(power(one.target, 15)) / 1e6 },
+      is_locked: one.is_locked,
+    }
+  })
+
+  var covariance = covariance.estimate(samples.market(seed, holdings.size, 20))
+  covariance.volatilities = drawn.map(one => F64(power(one.volatility, 15)) / 1e9)
+  held = Portfolio { holdings, cash: Money.units(power(amounts[0], 14) - 1) }
+  terms = Terms {
+    fees: Fees { fixed: Money.units(power(amounts[1], 15) - 1), percent: each(0, 50) },
+    min_trade: Money.units(power(amounts[2], 15) - 1),
+  }
+
+  list = choose(held, covariance, terms).trades else return
+
+  // Rounding each value to the cent is all that can add to what we have.
+  expect list.after().total_value() + list.total_fees()
+    <= held.total_value() + Money.units(holdings.size)
 }
