@@ -25,6 +25,11 @@ pub fn Correlations.new(
 ) -> Correlations {
   require holdings.size == sample.size
 
+  // Any shrinkage will do that's too large to underflow.
+  claim if sample.size < 2 or (1e-19 <= shrinkage <= 1.0 and 0.0 <= common <= 0.99) {
+    result.floor() > 0.0
+  }
+
   var slots: List<Size?> = List.filled(count, none)
   for slot, holding in holdings { slots[holding] = slot }
   Correlations { sample, holdings, slots, shrinkage, common }

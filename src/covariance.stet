@@ -52,9 +52,10 @@ pub fn Covariance.least_variance(self, values: [F64]) -> F64 {
   @correlations.floor() * alone
 }
 
-// A small matrix has been checked. In a large one, `risk.measure` checks each mix that's shown.
+// There's a floor under every mix's variance. A small matrix has been checked against it, and in a
+// large one, `risk.measure` checks each mix that's shown.
 spec fn Covariance.is_checked(self) -> Bool {
-  @volatilities.size > 200 or @correlations.keeps_floor()
+  @correlations.floor() > 0.0 and (@volatilities.size > 200 or @correlations.keeps_floor())
 }
 
 pub fn estimate(periods: [Period]) -> Covariance {
@@ -94,7 +95,7 @@ fn choose_shrinkage(matrix: Symmetric, all: Series, length: F64) -> (F64, F64) {
   require 3.0 <= length <= 1e18
 
   // Whatever the sample is, some shrinkage is kept, and toward a matrix that's positive definite.
-  claim matrix.size < 2 or (1.0 / length <= result.0 <= 1.0 and 0.0 <= result.1 <= 0.99)
+  claim matrix.size < 2 or (1e-19 <= 1.0 / length <= result.0 <= 1.0 and 0.0 <= result.1 <= 0.99)
 
   if matrix.size < 2 { return (0.0, 0.0) }
 
