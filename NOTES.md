@@ -47,7 +47,7 @@
   explain of a holding counts toward its correlations only in proportion.
 - Yearly figures use the number of periods a year that the dates imply.
 - The test needs three periods on each side of its start. With fewer it's skipped, or refused if
-  `--test-from` was given.
+  `--test-from` was given for a report. `--csv` prints no test, so it takes any date.
 - `--test-from` can change the last digits of `--csv covariance`, since the estimate is built on the
   test's. For the same options, the CSV and the report come from exactly the same estimate.
 - In the test, cash earns nothing. A holding with fewer than three earlier returns isn't traded, adds

@@ -86,24 +86,49 @@ its earlier returns alone, so there it's the returns before its start that count
 
 ## What you can rely on
 
-**Proved,** for every list of trades that the program can make:
-- Each trade is a whole number of lots, sells no more than is held, and leaves locked holdings alone.
-  Each amount and fee is right to the nearest cent.
+**Proved,** for every list of trades that the program can propose:
+- Each trade is a whole number of lots, and sells no more than is held. Holdings that are locked, or
+  whose estimated volatility is 0, are left alone.
+- Each amount and fee is right to the nearest cent, with halves going up.
+- No trade is worth less than `--min-trade`, 20 fixed fees or a cent.
 - The cash before, plus sales, less purchases and fees, is exactly the cash after, which is never
   negative.
-- The test on later data makes the same estimates and chooses the same trades, whatever the returns
-  from its starting date on are.
+- Rounding only ever makes lists that keep these rules, so none has to be refused.
+- The risks that the report's tables are given are those of the holdings before the trades, and of
+  the holdings that the trades leave.
 
-The rules against trading what's locked, overselling and overdrawing hold because a list is checked
-before it's proposed. That rounding always passes the check, and doesn't stop the program, is tested.
+**Proved,** for the test on later data:
+- Its estimates, its trades and both its forecasts are the same, whatever the returns from its
+  starting date on are.
+- Its trades are the ones that the program would propose from the earlier periods alone. "Traded"
+  forecasts and holds exactly what they leave, and "Unchanged" what you have now.
 
-**Checked on every run:** trades are proposed only if the distance from the targets, worked out from
-the rounded holdings, is less than it was. It's proved that nothing is proposed without that check.
-The distance itself is only tested, as is finding trades when there are good ones.
+The proofs start from the holdings, returns and options as they were read, and end before anything
+is printed. They take the estimate and the formulas for risk, distance and growth as they're written.
+They're about runs that finish, so they don't rule out an overflow that stops one. And they'd hold if
+no trades were ever proposed.
 
-**Only tested:** that contributions add up to the total risk (within one part in a billion); the
-matrix kernels, the covariance estimate and the solver, against plain formulas; the limits for
-holdings that start late, on made-up markets; that no mix of holdings that vary looks riskless; the
-figures in the test on later data; reading the files; and printing the results. The fast ways to
-read, estimate, solve, round, find bets and write tables are each compared with a plain way.
-test/large.py audits the built program's output for a thousand holdings, with arithmetic of its own.
+**Checked on every run.** It's proved that these checks can't be skipped.
+- Trades are proposed only if the distance from the targets, worked out from the rounded holdings, is
+  at least 0.01 points less than it was, and the holdings with targets still carry some risk.
+- Contributions add up to their total risk, within one part in a billion.
+- No mix of holdings that vary looks riskless: it has at least half the variance that shrinkage
+  should leave it, and that fraction is proved to be above 0. Up to 200 holdings, this is checked for
+  every mix at once. Above that it would take too long, so it's checked for the holdings before and
+  after the trades, and other mixes in `--csv covariance` aren't checked.
+
+If either of the last two failed for an estimate, that would be a bug, and the program would stop with
+code 101 and print no report.
+
+**Only tested:**
+- That those two checks pass, and that no mix looks riskless above 200 holdings. The tests use twins,
+  mirror images, sums and holdings that stand still, with histories that start anywhere.
+- That good trades are found, and that no amount within the limits overflows.
+- The matrix kernels, the covariance estimate, the solver, and the formulas for risk, distance and
+  growth, against plain ones.
+- The limits for holdings that start late, on made-up markets.
+- Reading the files, and printing the results.
+
+The fast ways to read, estimate, solve, round, find bets and write tables are each compared with a
+plain way. test/large.py audits the built program's output for a thousand holdings, with arithmetic
+of its own.
