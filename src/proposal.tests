@@ -92,6 +92,19 @@ test "when a hedge puts the targets out of reach, the rest are still balanced" {
   expect outcome(holdings, covariance) == [5000, 0, 500, 500]
 }
 
+test "and so is a large holding that's only a slight hedge" {
+  var covariance = uniform([0.2, 0.02, 0.1, 0.1], 0.0)
+  covariance.correlations = samples.correlations_by(4, (a, b) => {
+    if b == 0 { [-0.4, -0.05, 0.0][a - 1] } else { 0.0 }
+  })
+
+  // After the locked holding come bonds, gold and shares. The gold has nearly all of their risk.
+  holdings: List<Holding> = [locked(1000, none), free(50, 1.0), free(900, 1.0), free(100, 1.0)]
+
+  // 526 × (526 − 0.05 × 2000) is the nearest to 474 × 474.
+  expect outcome(holdings, covariance) == [1000, 50, 526, 474]
+}
+
 // The distance from the targets, from its definition in the README.
 fn plain_distance(holdings: [Holding], covariance: Covariance) -> F64 {
   var parts = List<F64>(), targets = List<F64>()
