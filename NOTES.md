@@ -33,8 +33,8 @@
 - Trades that would leave the holdings with targets carrying no risk at all are never proposed.
 - A holding whose returns never vary isn't traded, and its target is ignored. A volatility below a
   billionth counts as none, and so does one below a billionth of the holding's mean return.
-- A holding that hedges what can't be sold, so strongly that it can't carry its share of risk, is left
-  as it is. The rest are balanced, and the report says so.
+- If hedges of what can't be sold put the targets out of reach, the strongest are left as they are,
+  and the report says so. Weaker ones are balanced with the rest, if that comes closer to the targets.
 - The report's Target column is a share of the total risk, so it shrinks by whatever the holdings
   without a target carry.
 - Rows of returns may come in any order, and columns for things that aren't held are ignored. A

@@ -128,7 +128,7 @@ pub fn proposed_trades(proposed: Proposal, held: Portfolio, terms: Terms) -> Tex
 
   if not proposed.has_exact_goals {
     body += "No mix was found that meets the targets, even without lots. Holdings that hedge what "
-    body += "can't be sold, too strongly to carry any risk, are left as they are.\n"
+    body += "can't be sold are left as they are, unless balancing them was found to help.\n"
   }
 
   if held.holdings.any(holding => holding.is_locked and holding.target is not none) {
