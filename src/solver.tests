@@ -99,6 +99,24 @@ test "a subspace finds what the whole matrix does, or hands over to it" {
   for i, value in plain.values { expect (quick.values[i] / value - 1.0).abs() < 1e-8 }
 }
 
+// Factoring the whole matrix takes a hundred times as long, in a large portfolio.
+test "a subspace reaches every level that a search can, however much is fixed" {
+  set_time_limit(120s)
+  (seed, length) = each((u16(1), 20), (u16(2), 90), (u16(3), 400))
+  market = covariance.estimate(samples.market(seed, 301, length))
+  problem = market_problem(market, seed, each(0.0, 1e3, 1e6), 0.5)
+  exposures = List.filled(300, 1.0)
+  image = problem.among().times(exposures)
+  var point = Point { exposures, marginals: List.filled_by(300, i => image[i] + problem.fixed[i]) }
+  var method = Method.within(Subspace.new(150, exposures, image))
+  var level = problem.typical_level(point)
+  lowest = level * min_level_ratio
+  while level > lowest {
+    expect method.minimize(problem, level, edit point) and method is :within(_)
+    level /= 50.0
+  }
+}
+
 test "a search that meets the budget exactly, but not the shares, stops" {
   var search = LevelSearch { log_level: 6.0 }
   expect search.advance(-0.5) and search.log_level == 7.0
