@@ -5,7 +5,8 @@ import ./portfolio { Portfolio }
 import ./risk { Targets }
 import ./solver { Problem }
 
-// Each try is a whole solution, so after this many hedges, more and more are added at once.
+// Each try is a whole solution, so after this many hedges, more and more are added at once, and
+// only for as long as that comes closer.
 const hedges_tried_singly = 5
 
 // A holding has no value here if it's to be left alone. If the goals aren't exact, no mix was found
@@ -53,7 +54,12 @@ pub fn find(held: Portfolio, covariance: Covariance) -> Goals {
     if not tried.is_exact { break }
 
     distance = tried.distance(held, covariance)
-    if distance < closest { (found, closest) = (tried, distance) }
+    if distance < closest {
+      (found, closest) = (tried, distance)
+    } else if count >= hedges_tried_singly {
+      break
+    }
+
     count += 1 + count / hedges_tried_singly
   }
 

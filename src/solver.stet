@@ -24,9 +24,6 @@ const min_level_ratio = 1e-10
 // Up to this many holdings, factoring the whole matrix takes no time to speak of.
 const small_size = 64
 
-// With more directions than this, a subspace is no quicker than the whole matrix.
-const max_directions = 150
-
 pub data Problem {
   correlations: read Correlations,
   holdings: List<Size>,     // Those that are solved for. The other lists have an item for each.
@@ -41,11 +38,12 @@ pub data Problem {
 pub data Solution { values: List<F64>, is_exact: Bool }
 
 pub fn solve(problem: Problem) -> Solution {
+  // With more directions than this, a subspace is no quicker than the whole matrix.
   size = problem.holdings.size
-  solve_within(problem, if size <= small_size { 0 } else { min(size / 2, max_directions) })
+  solve_within(problem, if size <= small_size { 0 } else { size / 2 })
 }
 
-// Goes over to the whole matrix if it needs more directions than this.
+// Goes over to the whole matrix if one level needs more new directions than this.
 fn solve_within(problem: Problem, directions: Size) -> Solution {
   // This guess is right for holdings that are unrelated.
   var exposures = problem.shares.map(share => share.sqrt())

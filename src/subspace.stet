@@ -2,7 +2,7 @@
 //
 // A market has few strong factors, so a few dozen directions hold the minimum as closely as floats
 // can tell. Each costs one product with the correlations, and the Hessian that's factored has only
-// a row for each. They're kept from one level to the next.
+// a row for each. They're kept from one level to the next, until there are too many.
 import math
 import ./cholesky { Factor }
 import ./correlations { Correlations }
@@ -15,6 +15,10 @@ const safe_change = 0.25
 // After a step that changes an exposure by more than this, another is tried before a new direction.
 const large_change = 0.1
 const max_steps_between_directions = 8
+
+// A step's work grows as the square of the directions, so at this many it's quicker to start over.
+// Beside a strong hedge, most of them were only of use at earlier levels.
+const max_kept = 32
 
 // The Hessian is only worked out again once a curvature has moved by this fraction.
 const max_drift = 0.002
@@ -41,7 +45,7 @@ data Direction { vector: List<F64>, image: List<F64>, bends: List<F64> }
 data Loose { positions: List<Int>, hessian: Factor }
 
 pub type Subspace {
-  max_directions: Size,
+  max_directions: Size,  // How many may be added on the way to one minimum.
   directions: List<Direction> = [],
   curvature: List<F64> = [],
   hessian_rows: List<List<F64>> = [],  // The lower half, within the directions, at that curvature.
@@ -67,14 +71,15 @@ fn Subspace.add(edit self, take vector: List<F64>, take image: List<F64>) {
 
 // Moves the point to the minimum for these parts. Returns false if it couldn't get there.
 pub fn Subspace.minimize(edit self, among: Among, parts: [F64], edit point: Point) -> Bool {
+  var added = 0
   loop {
-    for _ in 0..max_steps_between_directions {
-      change = @step(parts, edit point) else return false
-      if change <= large_change { break }
+    are_distinct = @settle(parts, edit point)
+    if point.is_balanced(parts) { return true }
+    if added >= @max_directions { return false }
+    if not are_distinct or @directions.size >= max_kept {
+      self = Subspace.new(@max_directions, point.exposures, among.times(point.exposures))
     }
 
-    if point.is_balanced(parts) { return true }
-    if @directions.size >= @max_directions { return false }
     if @loose is none and @directions.size >= directions_before_loose {
       @loose = Loose.of(among, @curvature)
     }
@@ -83,7 +88,18 @@ pub fn Subspace.minimize(edit self, among: Among, parts: [F64], edit point: Poin
     if @loose is some(loose) { loose.find_steps(parts, point, edit vector) }
     image = among.times(vector)
     @add(vector, image)
+    added += 1
   }
+}
+
+// Takes steps until they're small. Returns false if the directions are too alike to tell apart.
+fn Subspace.settle(edit self, parts: [F64], edit point: Point) -> Bool {
+  for _ in 0..max_steps_between_directions {
+    change = @step(parts, edit point) else return false
+    if change <= large_change { break }
+  }
+
+  true
 }
 
 fn Loose.of(among: Among, curvature: [F64]) -> Loose? {
