@@ -206,6 +206,20 @@ test "the order of the holdings doesn't change the estimate" {
   }
 }
 
+test "a newer holding that mirrors the only older one gets no links from rounding" {
+  count = each(3, 10, 30, 99)
+  var rng = random.new(each(0..4))
+  rows: List<List<F64>> = List.filled_by(400, _ => {
+    move = (0.01 * rng.normal()).round_to(6)
+    [move, -move, (0.01 * rng.normal()).round_to(6)]
+  })
+
+  periods = samples.starting_at(samples.periods_of(rows), [0, 400 - count, 400 - count])
+  afresh = estimate(periods).correlations
+  built_on = estimate(periods[..each(150, 300)]).extend(periods).correlations
+  for (a, b) in [(0, 1), (0, 2), (1, 2)] { expect built_on.at(a, b).is_near(afresh.at(a, b), 1e-9) }
+}
+
 test "newer holdings don't look less related than they are" {
   var rng = random.new(3)
   periods = samples.periods_of(List.filled_by(1000, _ => {
