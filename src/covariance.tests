@@ -2,6 +2,7 @@ import random
 import ./cholesky
 import ./plain_estimate
 import ./returns { Returns }
+import ./riskless
 import ./samples
 
 // The textbook formulas, a pair of holdings at a time.
@@ -218,6 +219,23 @@ test "a newer holding that mirrors the only older one gets no links from roundin
   afresh = estimate(periods).correlations
   built_on = estimate(periods[..each(150, 300)]).extend(periods).correlations
   for (a, b) in [(0, 1), (0, 2), (1, 2)] { expect built_on.at(a, b).is_near(afresh.at(a, b), 1e-9) }
+}
+
+// These are too short to have peers, where the last bits may choose between two that tie.
+test "whatever the columns are made of, their last bits don't move the estimate" (seed: u16) {
+  (size, length) = each((3, 12), (4, 90), (9, 40))
+  var rng = random.new(seed)
+  columns = riskless.related_columns(size, length, edit rng)
+  starts =
+    List.filled_by(size, i => if i == 0 or rng.below(3) == 0 { 0 } else { rng.below(length - 2) })
+  rows = List.filled_by(length, at => columns.map(column => column[at].clamp(-1.0, 1e6)))
+  nudged = rows.map(row => row.map(cell => cell * (1.0 + 2e-16 * rng.normal())))
+
+  one = estimate(samples.starting_at(samples.periods_of(rows), starts)).correlations
+  other = estimate(samples.starting_at(samples.periods_of(nudged), starts)).correlations
+  for a in 0..size {
+    for b in 0..a { expect one.at(a, b).is_near(other.at(a, b), 1e-5) }
+  }
 }
 
 test "newer holdings don't look less related than they are" {

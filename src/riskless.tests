@@ -55,14 +55,21 @@ fn Recipe.make(self, before: [List<F64>], edit rng: random.Rng) -> List<F64> {
   })
 }
 
-test "whatever the columns are made of, and wherever they start" (seed: u16) {
-  (size, length) = each((6, 12), (12, 130), (30, 300))
-  var rng = random.new(seed)
+// Returns columns that are made from each other, by a few of the recipes.
+pub fn related_columns(size: Size, length: Size, edit rng: random.Rng) -> List<List<F64>> {
   recipes = List.filled_by(1 + rng.below(6), _ => Recipe.all[rng.below(Recipe.all.size)])
   var columns: List<List<F64>> = [noise(length, edit rng)]
   while columns.size < size {
     columns.push(recipes[rng.below(recipes.size)].make(columns, edit rng))
   }
+
+  columns
+}
+
+test "whatever the columns are made of, and wherever they start" (seed: u16) {
+  (size, length) = each((6, 12), (12, 130), (30, 300))
+  var rng = random.new(seed)
+  var columns = related_columns(size, length, edit rng)
 
   // Some barely vary, around a return that may be huge.
   for edit column in columns {
