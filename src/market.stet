@@ -19,6 +19,9 @@ const max_terms = 100.0
 // Below this, the older holdings stood still.
 const min_mean_square = 1e-18
 
+// Moves start with a length of 1. If they cancel to less than this, what's left is mostly rounding.
+const min_length = 1e-7
+
 // One period's moves, added up. `pairs` is the sum of (a × b)² over pairs of different holdings.
 data Totals { sum: F64, squares: F64, pairs: F64 }
 
@@ -176,10 +179,12 @@ simd fn Market.add(edit self, edit group: [Newer]) {
 
     add_scaled(edit one.own, recent, -seen)
     own_part = max(1.0 - correlation * correlation, 0.0).sqrt()
-    _ = normalize(edit one.own, own_part)
+    has_own = normalize(edit one.own, own_part) > 0.0
     scale(@whole, correlation, edit @moves)
     add_scaled(edit @moves[start..], one.own, 1.0)
-    length = normalize(edit @moves)
+
+    // A copy of the market has no moves of its own, so the rest of its risk is related to nothing.
+    length = if has_own { normalize(edit @moves) } else { 1.0 }
     if trust < 1.0 and length > 0.0 {
       add_scaled(edit @moves[start..], one.own, (trust - 1.0) / length)
     }
@@ -240,13 +245,16 @@ inline fn subtract_mean(edit values: [F64]) {
   for edit value in values { value -= mean }
 }
 
-// Scales a vector to the wanted length, unless it's all zeros, and returns the length that it had.
-inline fn normalize(edit vector: [F64], wanted: F64 = 1.0) -> F64 {
-  length = math.dot(vector, vector).sqrt()
-  if length > 0.0 {
-    factor = wanted / length
-    for edit item in vector { item *= factor }
+// Scales moves to the wanted length, and returns the length that they had. If they're only
+// rounding, it clears them and returns 0.
+inline fn normalize(edit moves: [F64], wanted: F64 = 1.0) -> F64 {
+  length = math.dot(moves, moves).sqrt()
+  if length < min_length {
+    moves.fill(0.0)
+    return 0.0
   }
 
+  factor = wanted / length
+  for edit move in moves { move *= factor }
   length
 }

@@ -183,8 +183,11 @@ fn Series.new(start: Size, volatility: F64, seen: List<F64>) -> Series {
 // it is. Instead, the part of it that follows the market follows it through the whole history.
 fn Series.extend_back(edit self, market: Market, longest: Int) {
   var whole = copy market.extended, recent = copy market.observed[@start..]
-  usual_correlation = normalize(edit whole) / F64(market.members)
+  clear_rounding(edit whole)
+  market_length = normalize(edit whole)
+  usual_correlation = market_length / F64(market.members)
   subtract_mean(edit recent)
+  clear_rounding(edit recent)
   _ = normalize(edit recent)
 
   seen = math.dot(@moves[@start..], recent)
@@ -192,16 +195,17 @@ fn Series.extend_back(edit self, market: Market, longest: Int) {
   correlation = (count * seen + prior_periods * usual_correlation) / (count + prior_periods)
 
   add_scaled(edit @moves[@start..], recent, -seen)
-  _ = normalize(edit @moves)
+  clear_rounding(edit @moves)
+  is_market = normalize(edit @moves) == 0.0
   own_part = max(1.0 - correlation * correlation, 0.0).sqrt()
   own = scaled(@moves, own_part)
-  length = length_of(List.filled_by(own.size, at => correlation * whole[at] + own[at]))
+  both = List.filled_by(own.size, at => correlation * whole[at] + own[at])
+  length = if is_market { 1.0 } else { length_of(both) }
   trust = min(count / min(20.0, F64(longest) / 2.0), 1.0).sqrt()
   @moves = scaled(own, trust / length)
   @whole = @moves
   add_scaled(edit @moves, whole, correlation / length)
 
-  market_length = length_of(market.extended)
   if market_length > 0.0 {
     add_scaled(edit @whole, market.whole, correlation / (market_length * length))
   }
@@ -264,6 +268,10 @@ fn last_standardized(moves: [F64], count: Size) -> List<F64> {
   subtract_mean(edit last)
   if normalize(edit last) < 1e-9 { last.fill(0.0) }
   last
+}
+
+fn clear_rounding(edit moves: [F64]) {
+  if length_of(moves) < 1e-7 { moves.fill(0.0) }
 }
 
 fn length_of(vector: [F64]) -> F64 { math.dot(vector, vector).sqrt() }
