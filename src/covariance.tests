@@ -221,7 +221,7 @@ test "a newer holding that mirrors the only older one gets no links from roundin
   for (a, b) in [(0, 1), (0, 2), (1, 2)] { expect built_on.at(a, b).is_near(afresh.at(a, b), 1e-9) }
 }
 
-// These are too short to have peers, where the last bits may choose between two that tie.
+// These are too short to have peers, which the next test is about.
 test "whatever the columns are made of, their last bits don't move the estimate" (seed: u16) {
   (size, length) = each((3, 12), (4, 90), (9, 40))
   var rng = random.new(seed)
@@ -235,6 +235,24 @@ test "whatever the columns are made of, their last bits don't move the estimate"
   other = estimate(samples.starting_at(samples.periods_of(nudged), starts)).correlations
   for a in 0..size {
     for b in 0..a { expect one.at(a, b).is_near(other.at(a, b), 1e-5) }
+  }
+}
+
+test "nor do they choose between peers that tie" (seed: u8) {
+  var rng = random.new(seed)
+  factors = List.filled_by(5, _ => [1.0, -1.0, 2.0, -0.5][rng.below(4)])
+  rows: List<List<F64>> = List.filled_by(200, _ => {
+    (move, other) = (0.01 * rng.normal(), 0.01 * rng.normal())
+    [other, move + other + 0.01 * rng.normal()] + factors.map(factor => factor * move)
+  })
+
+  // The second holding has room for only some of the five, which all start at different times.
+  starts = [0, 100] + List.filled_by(5, i => 20 * i)
+  periods = samples.starting_at(samples.periods_of(rows), starts)
+  afresh = estimate(periods).correlations
+  built_on = estimate(periods[..3 + rng.below(197)]).extend(periods).correlations
+  for a in 0..7 {
+    for b in 0..a { expect built_on.at(a, b).is_near(afresh.at(a, b), 1e-9) }
   }
 }
 
