@@ -42,14 +42,19 @@
 - A holding that starts late is taken to have followed the older ones before then, as closely as it
   has since. Its volatility comes from its own returns.
 - Its peers are chosen on its last 250 returns, or its last 100 if it has fewer, and fitted on all of
-  them. Of holdings that start together, the calmer counts as older, whatever the files' order.
+  them. Of holdings that start together, the calmer counts as older, and of peers that tie, the older
+  is taken. The files' order matters only between holdings that start together and are exact twins or
+  mirror images, at least over those last returns.
 - With fewer than 20 returns, and fewer than half of the longest history's, what the market doesn't
   explain of a holding counts toward its correlations only in proportion.
+- With fewer than 100 returns, an exact copy or mirror image of the market is still estimated
+  cautiously, and the rest of its risk is related to nothing.
 - Yearly figures use the number of periods a year that the dates imply.
 - The test needs three periods on each side of its start. With fewer it's skipped, or refused if
   `--test-from` was given for a report. `--csv` prints no test, so it takes any date.
 - `--test-from` can change the last digits of `--csv covariance`, since the estimate is built on the
-  test's. For the same options, the CSV and the report come from exactly the same estimate.
+  test's. It can also change the order of such twins, and so which is followed. For the same options,
+  the CSV and the report come from exactly the same estimate.
 - In the test, cash earns nothing. A holding with fewer than three earlier returns isn't traded, adds
   nothing to the forecast, and earns nothing until its history starts.
 - If a hedge cancels so nearly in the test that only rounding is left, the actual risk counts as 0,

@@ -38,6 +38,9 @@ const min_variation = 1e-10
 // A score below this is rounding.
 const min_score = 1e-12
 
+// Each slot after the first loses this much more of its score, so that a tie goes to the older.
+const age_margin = 1e-13
+
 // This many holdings choose together, so that the older ones are read only once for them all.
 const batch_size = 3 * lanes
 
@@ -235,7 +238,7 @@ type Shortlist { room: Int, best: List<Candidate> = [], bar: F64 = min_score }
 // Takes the best of the slots from `first` on, if they're before `end` and aren't peers already.
 inline fn Shortlist.offer(edit self, scores: Vector, first: Size, end: Size, peers: [Size]) {
   for lane in 0..lanes {
-    (slot, score) = (first + lane, scores[lane].abs())
+    (slot, score) = (first + lane, scores[lane].abs() - age_margin * F64(first + lane))
     if score > @bar and slot < end and not peers.has(slot) { @add(slot, score) }
   }
 }
