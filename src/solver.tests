@@ -90,6 +90,12 @@ test "a budget that only just outweighs a hedge" {
   expect_solved(market_problem(market, 7763, 300.0, 1.0))
 }
 
+test "directions that grow too alike don't make a wrong mix pass for exact" {
+  (seed, size, length) = each((u16(528), 3, 200), (u16(14488), 12, 60))
+  market = covariance.estimate(samples.market(seed, size + 1, length))
+  expect_solved(market_problem(market, seed, 300.0, 1.0))
+}
+
 test "a subspace finds what the whole matrix does, or hands over to it" {
   (seed, length) = each((u16(1), 20), (u16(2), 90))
   market = covariance.estimate(samples.market(seed, 71, length))
