@@ -84,7 +84,7 @@ type Method = within(Subspace) | whole(Matrix)
 fn Method.minimize(edit self, problem: Problem, level: F64, edit point: Point) -> Bool {
   parts = problem.shares.map(share => share * level)
   if edit self is :within(space) {
-    if space.minimize(problem.among(), parts, edit point) { return true }
+    if space.minimize(problem.among(), problem.fixed, parts, edit point) { return true }
   }
 
   if self is :within(_) { self = :whole(problem.matrix()) }

@@ -70,16 +70,19 @@ fn Subspace.add(edit self, take vector: List<F64>, take image: List<F64>) {
 }
 
 // Moves the point to the minimum for these parts. Returns false if it couldn't get there.
-pub fn Subspace.minimize(edit self, among: Among, parts: [F64], edit point: Point) -> Bool {
+pub fn Subspace.minimize(
+  edit self,
+  among: Among,
+  fixed: [F64],
+  parts: [F64],
+  edit point: Point,
+) -> Bool {
   var added = 0
   loop {
     are_distinct = @settle(parts, edit point)
-    if point.is_balanced(parts) { return true }
+    if are_distinct and point.is_balanced(parts) { return true }
     if added >= @max_directions { return false }
-    if not are_distinct or @directions.size >= max_kept {
-      self = Subspace.new(@max_directions, point.exposures, among.times(point.exposures))
-    }
-
+    if not are_distinct or @directions.size >= max_kept { @start_over(among, fixed, edit point) }
     if @loose is none and @directions.size >= directions_before_loose {
       @loose = Loose.of(among, @curvature)
     }
@@ -90,6 +93,14 @@ pub fn Subspace.minimize(edit self, among: Among, parts: [F64], edit point: Poin
     @add(vector, image)
     added += 1
   }
+}
+
+// Steps along directions that were nearly alike leave errors in the marginals, so they're worked
+// out again too.
+fn Subspace.start_over(edit self, among: Among, fixed: [F64], edit point: Point) {
+  image = among.times(point.exposures)
+  point.marginals = List.filled_by(image.size, i => image[i] + fixed[i])
+  self = Subspace.new(@max_directions, point.exposures, image)
 }
 
 // Takes steps until they're small. Returns false if the directions are too alike to tell apart.

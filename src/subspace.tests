@@ -15,7 +15,8 @@ test "a market with a few factors is solved in a few directions" {
   var point = Point { exposures: start, marginals: market.correlations.times(start) }
   var space = Subspace.new(15, start, point.marginals)
   holdings = List.filled_by(size, i => Size(i))
-  expect space.minimize(Among { correlations: market.correlations, holdings }, parts, edit point)
+  among = Among { correlations: market.correlations, holdings }
+  expect space.minimize(among, List.filled(size, 0.0), parts, edit point)
   for i, marginal in market.correlations.times(point.exposures) {
     expect (point.exposures[i] * marginal / parts[i] - 1.0).abs() < 2e-10
   }
