@@ -6,6 +6,20 @@
 - **What if the start of every column that varies is blanked?** That's just a shorter file with no
   late history, so it keeps its answers. It's shrunk further, which can move a close link by more
   than 0.1. We take the limits to be for files in which one holding that varies stays whole.
+- **Should shrinkage spare a close link that a whole history shows?** All pairs are shrunk alike, so
+  among 200 holdings that share only a market, exact twins with ten years of days come out at 0.33,
+  and as separate bets. We leave it, since files with no late history were to keep their answers.
+- **Should a hedge that's left as it is count in the distance?** It does, as a locked holding's target
+  does. Balancing the others lowers their risk, which can make the hedge's share look worse, so a
+  large bet may get no trades. And if the holdings with targets together lower the risk, their shares
+  are of a negative total, and the Target column is negative. Locking the hedge with a blank target
+  takes it out of the distance, and the program could do that itself.
+- **Should the test start from the values that today's holdings had then?** It starts from today's,
+  which are larger for whatever rose during the test, so its returns look too good. The returns
+  could be run backward, but then they'd reach the trades that they judge.
+- **Should unevenly spaced dates be refused?** They aren't, and every row counts as one period of the
+  average length. So in a file that goes from months to days, the yearly figures are wrong, and the
+  later dates move the test's yearly forecasts.
 
 ## Rules that must always hold
 1. Every trade is a whole number of lots, and never sells more than we hold.

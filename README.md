@@ -12,7 +12,8 @@ holdings turn out to carry 93% of its risk. A thousand holdings with ten years o
 about 20 ms on four cores with AVX-512, and four thousand take 0.2 s and 130 MB. slow/load.py times
 that. Histories that start late add about a fifth to both if a tenth of them do. If nearly all do, it
 can take up to twice the time, and two and a half times the memory. Returns that come through a pipe,
-or have commas inside quoted cells, are read more slowly.
+or have commas inside quoted cells, are read more slowly. If hedges of a large locked holding put the
+targets out of reach, four thousand holdings take about two seconds.
 
 | Option | Meaning |
 |-|-|
@@ -22,7 +23,8 @@ or have commas inside quoted cells, are read more slowly.
 | `--test-from DATE` | Where the test on later data starts. By default it takes the last quarter of the periods |
 | `--csv trades`, `--csv covariance` | Print only the trades, or the covariance matrix, as CSV |
 
-The exit code is 0 for a report, even one with no trades, and 2 for a mistake in the input.
+The exit code is 0 for a report, even one with no trades, 2 for a mistake in the input, and 3 if the
+output couldn't be written.
 
 ## The files
 
@@ -68,6 +70,7 @@ its earlier returns alone, so there it's the returns before its start that count
 
 1. **Covariance.** Correlations come from a SIMD matrix product. They're shrunk toward their average
    by as much as chance would explain, so a short history works even with fewer periods than holdings.
+   All pairs are shrunk alike, so if little else stands out, even twins can look loosely related.
    Before it starts, a late holding is taken to follow the market. With 100 returns or more, it also
    follows up to 20 *peers*, the older holdings that best explain it, and the shrinkage is chosen as
    if such histories were whole.
@@ -99,7 +102,7 @@ its earlier returns alone, so there it's the returns before its start that count
 
 **Proved,** for the test on later data:
 - Its estimates, its trades and both its forecasts are the same, whatever the returns from its
-  starting date on are.
+  starting date on are. The report turns a forecast into a yearly figure by all the file's dates.
 - Its trades are the ones that the program would propose from the earlier periods alone. "Traded"
   forecasts and holds exactly what they leave, and "Unchanged" what you have now.
 
@@ -110,7 +113,8 @@ no trades were ever proposed.
 
 **Checked on every run.** It's proved that these checks can't be skipped.
 - Trades are proposed only if the distance from the targets, worked out from the rounded holdings, is
-  at least 0.01 points less than it was, and the holdings with targets still carry some risk.
+  at least 0.01 points less than it was, and the risk that the holdings with targets carry isn't 0.
+  It can be negative, if they hedge a locked holding.
 - Contributions add up to their total risk, within one part in a billion.
 - No mix of holdings that vary looks riskless: it has at least half the variance that shrinkage
   should leave it, and that fraction is proved to be above 0. Up to 200 holdings, this is checked for
@@ -123,7 +127,8 @@ code 101 and print no report.
 **Only tested:**
 - That those two checks pass, and that no mix looks riskless above 200 holdings. The tests use twins,
   mirror images, sums and holdings that stand still, with histories that start anywhere.
-- That good trades are found, and that no amount within the limits overflows.
+- That good trades are found, which hedges are left alone, and that no amount within the limits
+  overflows.
 - The matrix kernels, the covariance estimate, the solver, and the formulas for risk, distance and
   growth, against plain ones.
 - The limits for holdings that start late, on made-up markets.
