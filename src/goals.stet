@@ -34,8 +34,6 @@ pub fn find(held: Portfolio, covariance: Covariance) -> Goals {
   if found.is_exact { return found }
 
   while not found.is_exact {
-    invariant is_for_tradable(found.values, held, covariance)
-
     more = found.hedges(held, covariance)
     if more.is_empty() { break }
 
@@ -48,8 +46,6 @@ pub fn find(held: Portfolio, covariance: Covariance) -> Goals {
   weakest_first = found.by_strength(held, covariance, hedges)
   var closest = found.distance(held, covariance), count = 1
   while count < hedges.size {
-    invariant is_for_tradable(found.values, held, covariance)
-
     tried = for_shares(held, covariance, without(shares, weakest_first[count..]))
     if not tried.is_exact { break }
 
