@@ -15,7 +15,7 @@
   are of a negative total, and the Target column is negative. Locking the hedge with a blank target
   takes it out of the distance, and the program could do that itself.
 - **Should the test start from the values that today's holdings had then?** It starts from today's,
-  which are larger for whatever rose during the test, so its returns look too good. The returns
+  which are larger for whatever rose during the test, so its returns can look too good. They
   could be run backward, but then they'd reach the trades that they judge.
 - **Should unevenly spaced dates be refused?** They aren't, and every row counts as one period of the
   average length. So in a file that goes from months to days, the yearly figures are wrong, and the
