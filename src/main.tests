@@ -325,3 +325,30 @@ test "a newer holding with two returns is refused" with scenarios {
     expect run_command("mine short") == refusal("short: Class B needs at least 3 returns")
   })
 }
+
+// The first has five years of months and then a year of days. The second skips three weeks of days.
+const mixed_returns: [u8] = embed "../test/data/mixed-returns.csv"
+const suspended_returns: [u8] = embed "../test/data/suspended-returns.csv"
+
+const shares_and_bonds = "{header}Shares,3000,100,100,1,no\nBonds,1000,100,100,1,no\n"
+
+test "a file that goes from months to days is refused, even for CSV" with scenarios {
+  options = each("", "--csv trades", "--csv covariance")
+  with_tool(() => {
+    write_file("mine", shares_and_bonds)
+    write_file("mixed", mixed_returns)
+    expect run_command("mine mixed {options}") == refusal(
+      "mixed: the dates aren't evenly spaced: 10 periods take 306 days from 2021-02-28 to "
+        + "2021-12-31, but 14 days from 2025-12-31 to 2026-01-14"
+    )
+  })
+}
+
+test "but a few weeks without trading don't make days uneven" with scenarios {
+  with_tool(() => {
+    write_file("mine", shares_and_bonds)
+    write_file("returns", suspended_returns)
+    expect run_command("mine returns --csv trades").stdout.lines()[1..]
+      == ["Shares,-1700,100,-170000.00,0.00", "Bonds,1700,100,170000.00,0.00"]
+  })
+}
