@@ -33,8 +33,20 @@ pub fn parse_rows(text: Str, names: [Str]) -> List<Period> {
   periods
 }
 
+// No ten periods take more than 2.5 times as long as any other ten.
+spec fn is_evenly_spaced(periods: [Period]) -> Bool {
+  every a in 10..periods.size {
+    every b in 10..periods.size {
+      2 * time.days_between(periods[a - 10].date, periods[a].date)
+        <= 5 * time.days_between(periods[b - 10].date, periods[b].date)
+    }
+  }
+}
+
 // Sorts and checks the periods that a table had, and drops those before any history has started.
 pub fn in_order(take periods: List<Period>, names: [Str]) -> List<Period> {
+  claim if succeeds { is_evenly_spaced(result) }
+
   periods.sort_by(period => period.date)
   for at in 1..periods.size {
     if periods[at - 1].date == periods[at].date {

@@ -1,3 +1,6 @@
+import random
+import ./samples { day }
+
 const valid = "date,A,B\n2026-01-31,0.1,0.2\n2026-02-28,0,0\n2026-03-31,-1,1e-2\n"
 
 fn problem(text: Str) -> Text {
@@ -53,4 +56,41 @@ test problem {
 
 test "month ends come about twelve times a year" {
   expect (periods_per_year(parse(valid, ["A"])) - 12.0).abs() < 0.5
+}
+
+// The rows come newest first, and the oldest is long before any history starts.
+fn problem_with_days(days: [Int]) -> Text {
+  rows = days.reversed().map(number => "{day(number)},0,0\n")
+  problem("date,A,B\n{rows.join("")}{day(-900)},,\n")
+}
+
+test "dates are refused just if they're uneven, and the first worst stretches are named" (
+  seed: u16,
+) {
+  var rng = random.new(seed)
+  var days: List<Int> = [0]
+  for _ in 0..2 + rng.below(2) {
+    gap = [1, 2, 3, 7, 30][rng.below(5)]
+    for _ in 0..1 + rng.below(14) { days.push(days[days.size - 1] + gap + rng.below(4) / 3) }
+  }
+
+  counts = List.filled_by(max(days.size - 10, 0), at => days[at + 10] - days[at])
+  (most, least) = (counts.max() else 0, counts.min() else 0)
+  if F64(most) <= 2.5 * F64(least) {
+    expect problem_with_days(days) == "no problem"
+    return
+  }
+
+  [long, short] = [most, least].map(count => {
+    first = days[counts.find(count) else never]
+    "{count} days from {day(first)} to {day(first + count)}"
+  }) else never
+
+  expect problem_with_days(days)
+    == "the dates aren't evenly spaced: 10 periods take {long}, but {short}"
+}
+
+test "exactly 2.5 times as long passes, and so do any eleven rows" {
+  (count, last, passes) = each((11, 26, true), (11, 27, false), (10, 5000, true))
+  expect (problem_with_days(List.filled_by(count, at => at) + [last]) == "no problem") == passes
 }
