@@ -17,9 +17,6 @@
 - **Should the test start from the values that today's holdings had then?** It starts from today's,
   which are larger for whatever rose during the test, so its returns can look too good. They
   could be run backward, but then they'd reach the trades that they judge.
-- **Should unevenly spaced dates be refused?** They aren't, and every row counts as one period of the
-  average length. So in a file that goes from months to days, the yearly figures are wrong, and the
-  later dates move the test's yearly forecasts.
 
 ## Rules that must always hold
 1. Every trade is a whole number of lots, and never sells more than we hold.
@@ -64,6 +61,8 @@
 - With fewer than 100 returns, an exact copy or mirror image of the market is still estimated
   cautiously, and the rest of its risk is related to nothing.
 - Yearly figures use the number of periods a year that the dates imply.
+- Only the columns that are held decide where the first history starts. Uneven dates are refused with
+  the longest stretch and the shortest, the earliest of each on a tie.
 - The test needs three periods on each side of its start. With fewer it's skipped, or refused if
   `--test-from` was given for a report. `--csv` prints no test, so it takes any date.
 - `--test-from` can change the last digits of `--csv covariance`, since the estimate is built on the

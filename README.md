@@ -50,6 +50,10 @@ others divide the rest.
 A return is a fraction, so 0.0124 is 1.24%. A column may be blank until its holding's history starts,
 and needs at least three returns.
 
+The dates have to be evenly spaced, since the yearly figures count every row as one period. From the
+first history's start, the days are counted from each date to the tenth after it, and the file is
+refused if the longest count is more than 2.5 times the shortest. Fewer than twelve rows always pass.
+
 ## Holdings that start late
 
 Take a full file in which the way that holdings move together doesn't change over time, and blank
@@ -106,10 +110,13 @@ its earlier returns alone, so there it's the returns before its start that count
 - Its trades are the ones that the program would propose from the earlier periods alone. "Traded"
   forecasts and holds exactly what they leave, and "Unchanged" what you have now.
 
-The proofs start from the holdings, returns and options as they were read, and end before anything
-is printed. They take the estimate and the formulas for risk, distance and growth as they're written.
-They're about runs that finish, so they don't rule out an overflow that stops one. And they'd hold if
-no trades were ever proposed.
+**Proved,** for the dates: the check on their spacing refuses exactly the histories that break the
+rule above, and every history that's read has passed it. The message's dates are only tested.
+
+The other proofs start from the holdings, returns and options as they were read, and end before
+anything is printed. They take the estimate and the formulas for risk, distance and growth as they're
+written. They're about runs that finish, so they don't rule out an overflow that stops one. And they'd
+hold if no trades were ever proposed.
 
 **Checked on every run.** It's proved that these checks can't be skipped.
 - Trades are proposed only if the distance from the targets, worked out from the rounded holdings, is

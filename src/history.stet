@@ -12,6 +12,9 @@ const max_return = 1e6
 // Fewer returns than this say nothing about how two holdings move together.
 pub const min_returns = 3
 
+// The dates' spacing is judged over this many periods, so that weekends and holidays even out.
+const stretch = 10
+
 // The returns of the period that ends on `date`, one for each holding, in the portfolio's order.
 // A holding has none until its history starts, and has one in every period from then on.
 pub data Period { date: Date, returns: Returns }
@@ -56,7 +59,30 @@ pub fn in_order(take periods: List<Period>, names: [Str]) -> List<Period> {
 
   check_histories(periods, names)
   periods.remove_range(0, periods.partition_point(period => period.returns.is_all_blank()))
+  check_spacing(periods)
   periods
+}
+
+// Yearly figures take every period to be of the average length.
+fn check_spacing(periods: [Period]) {
+  claim succeeds == is_evenly_spaced(periods)
+
+  days = List.filled_by(max(periods.size - stretch, 0), at => {
+    time.days_between(periods[at].date, periods[at + stretch].date)
+  })
+
+  longest = days.find_max_by(count => count) else return
+  shortest = days.find_min_by(count => count) else return
+  if 2 * days[longest] <= 5 * days[shortest] { return }
+
+  var message = "the dates aren't evenly spaced: {stretch} periods take "
+  message += "{describe_stretch(periods[longest..])}, but {describe_stretch(periods[shortest..])}"
+  fail BadInput { message }
+}
+
+fn describe_stretch(periods: [Period]) -> Text {
+  (first, last) = (periods[0].date, periods[stretch].date)
+  "{time.days_between(first, last)} days from {first} to {last}"
 }
 
 fn check_histories(periods: [Period], names: [Str]) {
