@@ -352,3 +352,55 @@ test "but a few weeks without trading don't make days uneven" with scenarios {
       == ["Shares,-1700,100,-170000.00,0.00", "Bonds,1700,100,170000.00,0.00"]
   })
 }
+
+// Bonds hedge the Family Stake strongly, and Gold hedges it weakly.
+const stake_returns: [u8] = embed "../test/data/stake-returns.csv"
+const stake_report: [u8] = embed "../test/data/stake-report.txt"
+
+fn run_with_stake(holdings: [Str], options: Str = "") -> CommandResult {
+  write_file("mine", "{header}{holdings.join("\n")}\n")
+  write_file("returns", stake_returns)
+  run_command("mine returns {options}")
+}
+
+test "a hedge that's left as it is doesn't block the other trades" with scenarios {
+  holdings = [
+    "Family Stake,40000,100,100,,yes",
+    "Bonds,15000,100,500,1,no",
+    "Shares,500,100,500,1,no",
+    "Property,5500,100,500,1,no",
+  ]
+  with_tool(() => {
+    expect run_with_stake(holdings, "--csv trades").stdout.lines()[1..]
+      == ["Shares,1500,100,150000.00,0.00", "Property,-1500,100,-150000.00,0.00"]
+    expect run_with_stake(holdings) == CommandResult { stdout: stake_report.utf8_lossy() }
+  })
+}
+
+test "a weaker hedge that can carry its share is still balanced" with scenarios {
+  holdings = [
+    "Family Stake,10000,100,100,,yes",
+    "Bonds,2000,100,500,1,no",
+    "Shares,500,100,500,1,no",
+    "Gold,11500,100,500,1,no",
+  ]
+  with_tool(() => {
+    expect run_with_stake(holdings, "--csv trades").stdout.lines()[1..]
+      == ["Shares,3500,100,350000.00,0.00", "Gold,-3500,100,-350000.00,0.00"]
+  })
+}
+
+test "if the holdings with targets carry a negative risk, no target or distance is shown"
+    with scenarios {
+  holdings = [
+    "Family Stake,40000,100,100,,yes",
+    "Bonds,15000,100,500,1,yes",
+    "Shares,500,100,500,1,no",
+  ]
+  with_tool(() => {
+    shown = run_with_stake(holdings).stdout.words().list().join(" ")
+    expect shown.contains("% - Bonds (locked) ") and shown.contains("% - Cash ")
+    expect shown.contains(" Distance from the targets: -. ")
+    expect shown.contains(" Actual distance from the targets - Return")
+  })
+}
