@@ -49,9 +49,9 @@ pub fn choose(held: Portfolio, covariance: Covariance, terms: Terms) -> Proposal
     improves(list, held, covariance) and list.fees == terms.fees
   }
 
-  // Selling everything never passes for a balance.
+  // Neither selling everything nor holding only hedges passes for a balance.
   claim if result.trades is some(list) {
-    Targets.of(list.after().holdings, covariance).shared_risk(result.risk_after) != 0.0
+    Targets.of(list.after().holdings, covariance).shared_risk(result.risk_after) > 0.0
   }
 
   // No trade is too small, or is in a holding that has no risk to balance.

@@ -1,3 +1,4 @@
+import random
 import ./money { Amount, Money }
 import ./portfolio { Holding }
 import ./samples { free, locked, uniform }
@@ -103,6 +104,52 @@ test "and so is a large holding that's only a slight hedge" {
 
   // 526 × (526 − 0.05 × 2000) is the nearest to 474 × 474.
   expect outcome(holdings, covariance) == [1000, 50, 526, 474]
+}
+
+// A locked stake, and holdings that move with it or against it, and with each other.
+fn around_a_stake(seed: u16, size: Size) -> (Portfolio, Covariance) {
+  var rng = random.new(seed)
+  loadings = List.filled_by(size, i => {
+    if i == 0 { (1.0, 0.0) } else { (1.1 * rng.float() - 0.7, rng.float() - 0.3) }
+  })
+
+  var covariance = uniform(List.filled_by(size, _ => 0.02 + 0.2 * rng.float()), 0.0)
+  covariance.correlations = samples.correlations_by(size, (a, b) => {
+    loadings[a].0 * loadings[b].0 + loadings[a].1 * loadings[b].1
+  })
+
+  holdings = List.filled_by(size, i => {
+    if i == 0 { return locked(rng.below(500_000), none) }
+    free(1 + rng.below(1 + rng.below(100_000)), F64(1 + rng.below(3)))
+  })
+
+  (Portfolio { holdings, cash: Money(rng.below(2) * 1000) }, covariance)
+}
+
+// Locks the holdings whose bits are set, with blank targets.
+fn choose_with_locks(held: Portfolio, covariance: Covariance, bits: Int) -> Proposal {
+  holdings = List.filled_by(held.holdings.size, i => {
+    if (bits >> i) & 1 == 1 { locked(held.holdings[i].quantity, none) } else { held.holdings[i] }
+  })
+
+  choose(Portfolio { holdings, cash: held.cash }, covariance, Terms {})
+}
+
+test "the trades are those of locking enough hedges by hand, and none that could be spared" (
+  seed: u16,
+) {
+  size = each(3, 4, 6)
+  (held, covariance) = around_a_stake(seed, size)
+  by_locks = List.filled_by(1 << size, bits => choose_with_locks(held, covariance, bits))
+  expect List.filled_by(1 << size, bits => bits).any(bits => {
+    are_all_needed = List
+      .filled_by(size, i => 1 << i)
+      .all(bit => { bits & bit == 0 or not by_locks[bits ^ bit].has_exact_goals })
+
+    by_locks[bits].has_exact_goals
+      and are_all_needed
+      and by_locks[bits].trades?.trades == by_locks[0].trades?.trades
+  })
 }
 
 // The distance from the targets, from its definition in the README.
