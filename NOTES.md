@@ -9,11 +9,10 @@
 - **Should shrinkage spare a close link that a whole history shows?** All pairs are shrunk alike, so
   among 200 holdings that share only a market, exact twins with ten years of days come out at 0.33,
   and as separate bets. We leave it, since files with no late history were to keep their answers.
-- **Should a hedge that's left as it is count in the distance?** It does, as a locked holding's target
-  does. Balancing the others lowers their risk, which can make the hedge's share look worse, so a
-  large bet may get no trades. And if the holdings with targets together lower the risk, their shares
-  are of a negative total, and the Target column is negative. Locking the hedge with a blank target
-  takes it out of the distance, and the program could do that itself.
+- **Should a hedge be balanced if it can only just carry its share?** It then takes nearly all the free
+  money, and the balanced holdings carry so little risk that whole lots can't divide it, so there may
+  be no trades. With up to ten hedges we balance it, as the rule says, and that's rare. With more, it
+  would be usual in a large portfolio, so there we leave it if that gives closer trades.
 - **Should the test start from the values that today's holdings had then?** It starts from today's,
   which are larger for whatever rose during the test, so its returns can look too good. They
   could be run backward, but then they'd reach the trades that they judge.
@@ -28,6 +27,8 @@
 7. A holding with at least 100 returns keeps its close links to older holdings, within the limits in
    README.md.
 8. However the histories start, no mix of holdings that vary looks riskless.
+9. A hedge that's left alone gives the same trades as locking it with a blank target.
+10. Proposed trades always leave the holdings with targets carrying a risk above zero.
 
 ## Other rules
 - A locked holding's target counts toward the balance unless it's blank, and may then leave no trades
@@ -41,11 +42,15 @@
 - Cash is invested along with the trades, apart from what rounding leaves. If no trades improve the
   balance, it stays as cash.
 - Of two lists of trades within 0.01 points of each other, the one that goes less far is preferred.
-- Trades that would leave the holdings with targets carrying no risk at all are never proposed.
 - A holding whose returns never vary isn't traded, and its target is ignored. A volatility below a
   billionth counts as none, and so does one below a billionth of the holding's mean return.
-- If hedges of what can't be sold put the targets out of reach, the strongest are left as they are,
-  and the report says so. Weaker ones are balanced with the rest, if that comes closer to the targets.
+- Hedges that put the targets out of reach are tried again, the weakest first: by halves, then one at a
+  time, and in every combination once there are five or fewer. Above 64 holdings, that stops after four
+  tries that miss. Locking only some of the hedges by hand can, rarely, change which others are left.
+- While more than ten hedges are left, some are balanced only if the trades, in whole lots, then come
+  as close to the targets, theirs included, as the trades that leave every hedge do.
+- If every holding with a target is a hedge that can't carry its share, all are marked, and nothing is
+  traded.
 - The report's Target column is a share of the total risk, so it shrinks by whatever the holdings
   without a target carry.
 - Rows of returns may come in any order, and columns for things that aren't held are ignored. A

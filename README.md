@@ -54,6 +54,17 @@ The dates have to be evenly spaced, since the yearly figures count every row as 
 first history's start, the days are counted from each date to the tenth after it, and the file is
 refused if the longest count is more than 2.5 times the shortest. Fewer than twelve rows always pass.
 
+## Hedges that are left as they are
+
+A holding that hedges what can't be sold may lower the risk even with all the free money in it, so it
+can never carry its share. It's left as it is, and marked "(hedge)". The trades and the figures are
+those that locking it with a blank target would give. A weaker hedge that can carry its share is still
+balanced, though among many hedges a few more may be left than have to be (NOTES.md). The test on
+later data picks its own hedges, from its earlier returns.
+
+If the holdings with targets still carry a negative risk together, their targets and the distance
+read "-". Trades may start from there, but never end there.
+
 ## Holdings that start late
 
 Take a full file in which the way that holdings move together doesn't change over time, and blank
@@ -80,7 +91,8 @@ its earlier returns alone, so there it's the returns before its start that count
    if such histories were whole.
 2. **Risk** is the standard deviation of the portfolio's gain. A holding's contribution is its
    covariance with the portfolio, divided by that. The *distance from the targets* is the root of the
-   summed squares of the gaps between shares and targets, among the holdings that have a target.
+   summed squares of the gaps between shares and targets, among the holdings that have a target
+   and aren't marked as hedges.
 3. **Balanced weights** come from Newton's method, with a SIMD Cholesky factoring at each step. For
    a large portfolio it works within a few dozen directions, which it adds as it needs them, and
    factors the whole matrix only if those aren't enough.
@@ -103,6 +115,7 @@ its earlier returns alone, so there it's the returns before its start that count
 - Rounding only ever makes lists that keep these rules, so none has to be refused.
 - The risks that the report's tables are given are those of the holdings before the trades, and of
   the holdings that the trades leave.
+- Locking all the hedges that are left, with blank targets, gives the same trades and risks.
 
 **Proved,** for the test on later data:
 - Its estimates, its trades and both its forecasts are the same, whatever the returns from its
@@ -120,8 +133,8 @@ hold if no trades were ever proposed.
 
 **Checked on every run.** It's proved that these checks can't be skipped.
 - Trades are proposed only if the distance from the targets, worked out from the rounded holdings, is
-  at least 0.01 points less than it was, and the risk that the holdings with targets carry isn't 0.
-  It can be negative, if they hedge a locked holding.
+  at least 0.01 points less than it was, and the risk that the holdings with targets carry is above 0.
+  Both leave out the hedges that are marked.
 - Contributions add up to their total risk, within one part in a billion.
 - No mix of holdings that vary looks riskless: it has at least half the variance that shrinkage
   should leave it, and that fraction is proved to be above 0. Up to 200 holdings, this is checked for
@@ -134,8 +147,8 @@ code 101 and print no report.
 **Only tested:**
 - That those two checks pass, and that no mix looks riskless above 200 holdings. The tests use twins,
   mirror images, sums and holdings that stand still, with histories that start anywhere.
-- That good trades are found, which hedges are left alone, and that no amount within the limits
-  overflows.
+- That good trades are found, that only the hedges that have to be are left alone, and that no
+  amount within the limits overflows.
 - The matrix kernels, the covariance estimate, the solver, and the formulas for risk, distance and
   growth, against plain ones.
 - The limits for holdings that start late, on made-up markets.

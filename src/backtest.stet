@@ -68,7 +68,7 @@ pub fn run(held: Portfolio, periods: [Period], start: Date, terms: Terms) -> Bac
 
   // One trial holds what we have, and the other holds exactly what the decision's trades leave.
   claim if result is some(Backtest { decision: made, unchanged: kept, traded: changed, .. }) {
-    kept.is_of(held, held, made.covariance, future) and match made.proposed.trades {
+    kept.is_of(held, made.proposed.held, made.covariance, future) and match made.proposed.trades {
       some(list) => changed is some(one) and one.is_of(held, list.after(), made.covariance, future)
       none => changed is none
     }
@@ -82,7 +82,7 @@ pub fn run(held: Portfolio, periods: [Period], start: Date, terms: Terms) -> Bac
   estimate = decision.covariance
   proposed = decision.proposed
   (unchanged, traded) = parallel.both_complete(
-    () => trial(held, held, estimate, proposed.risk_before, later),
+    () => trial(held, proposed.held, estimate, proposed.risk_before, later),
     () => proposed.trades.map(
       list => trial(held, list.after(), estimate, proposed.risk_after, later)
     ),

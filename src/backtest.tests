@@ -1,3 +1,4 @@
+import random
 import ./samples { day, free, locked }
 import ./trades
 
@@ -58,6 +59,23 @@ test "the traded trial holds what the trades leave, and pays their fees" {
     gain = (values.sum() + F64(held.cash)) / 10_750.0 - 1.0
     expect trial is some(one) and one.outcome.gain.is_near(gain, 1e-12)
   }
+}
+
+test "the test picks its hedges from the earlier returns, whatever the later ones say" {
+  var rng = random.new(1)
+  periods = samples.periods_of(List.filled_by(400, at => {
+    (stake, sign) = (rng.normal(), if at < 100 { -1.0 } else { 1.0 })
+    [stake, sign * stake + rng.normal(), rng.normal(), rng.normal()].map(move => 0.01 * move)
+  }))
+
+  holdings = [locked(90_000, none), free(500, 1.0), free(9000, 1.0), free(500, 1.0)]
+  held = Portfolio { holdings, cash: 0 }
+  expect proposal.choose(held, covariance.estimate(periods), Terms {}).hedges.is_empty()
+
+  found = run(held, periods, day(100), Terms {}) else panic("the history is long enough")
+  by_hand = run(held.with_locked([1]), periods, day(100), Terms {}) else never
+  expect found.decision.proposed.hedges == [1] and found.traded is not none
+  expect (found.unchanged, found.traded) == (by_hand.unchanged, by_hand.traded)
 }
 
 test "in a market that doesn't change, the forecast and the balance hold up" {

@@ -5,10 +5,6 @@ import ./portfolio { Portfolio }
 import ./risk { Targets }
 import ./solver { Problem }
 
-// Each try is a whole solution, so after this many hedges, more and more are added at once, and
-// only for as long as that comes closer.
-const hedges_tried_singly = 5
-
 // A holding has no value here if it's to be left alone. If the goals aren't exact, no mix was found
 // that divides the risk of all the free holdings in proportion to their targets.
 pub data Goals { values: List<F64?>, is_exact: Bool }
@@ -20,8 +16,7 @@ pub spec fn is_for_tradable(items: [F64?], held: Portfolio, covariance: Covarian
   }
 }
 
-// A hedge of what can't be sold may still lower the risk when all the free money is in it, so that
-// it can never carry its share. Such hedges are left as they are, and the rest are balanced.
+// Only the holdings that are free, and have a target, are traded.
 pub fn find(held: Portfolio, covariance: Covariance) -> Goals {
   claim is_for_tradable(result.values, held, covariance)
 
@@ -30,45 +25,7 @@ pub fn find(held: Portfolio, covariance: Covariance) -> Goals {
     if holding.is_locked { shares[i] = none }
   }
 
-  var found = for_shares(held, covariance, shares), hedges = List<Int>()
-  if found.is_exact { return found }
-
-  while not found.is_exact {
-    more = found.hedges(held, covariance)
-    if more.is_empty() { break }
-
-    hedges.append(more)
-    found = for_shares(held, covariance, without(shares, hedges))
-  }
-
-  // A strong hedge takes all the money, so a weak one lowers the risk too, and is left with it. The
-  // weakest are balanced after all, as many of them as come closest to the targets.
-  weakest_first = found.by_strength(held, covariance, hedges)
-  var closest = found.distance(held, covariance), count = 1
-  while count < hedges.size {
-    tried = for_shares(held, covariance, without(shares, weakest_first[count..]))
-    if not tried.is_exact { break }
-
-    distance = tried.distance(held, covariance)
-    if distance < closest {
-      (found, closest) = (tried, distance)
-    } else if count >= hedges_tried_singly {
-      break
-    }
-
-    count += 1 + count / hedges_tried_singly
-  }
-
-  Goals { values: found.values, is_exact: false }
-}
-
-fn without(shares: [F64?], holdings: [Int]) -> List<F64?> {
-  claim result.size == shares.size
-  claim every i, share in result { share is none or shares[i] is not none }
-
-  var rest = copy shares
-  for i in holdings { rest[i] = none }
-  rest
+  for_shares(held, covariance, shares)
 }
 
 // Returns what every holding would be worth, including those that are left alone.
@@ -77,22 +34,12 @@ fn Goals.all_values(self, held: Portfolio) -> List<F64> {
   List.filled_by(now.size, i => @values[i] else now[i])
 }
 
-fn Goals.distance(self, held: Portfolio, covariance: Covariance) -> F64 {
-  Targets.of(held.holdings, covariance).distance(risk.measure(covariance, @all_values(held)))
-}
-
 // Returns the holdings that would contribute less than nothing at these goals.
-fn Goals.hedges(self, held: Portfolio, covariance: Covariance) -> List<Int> {
+pub fn Goals.hedges(self, held: Portfolio, covariance: Covariance) -> List<Int> {
   measured = risk.measure(covariance, @all_values(held))
   List
     .filled_by(@values.size, i => i)
     .filter(i => @values[i] is not none and measured.contributions[i] < 0.0)
-}
-
-// Sorts hedges by how much more of each it would take before it added to the risk at these goals.
-fn Goals.by_strength(self, held: Portfolio, covariance: Covariance, hedges: [Int]) -> List<Int> {
-  with_portfolio = covariance.times(@all_values(held))
-  hedges.sorted_by(i => -with_portfolio[i] / covariance.volatilities[i].powi(2))
 }
 
 // Only the holdings that have a share are traded.

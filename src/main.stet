@@ -117,12 +117,26 @@ fn full_report(options: Options, held: Portfolio, periods: [Period]) -> Text {
   proposed = proposal.choose(held, estimate, options.terms())
   sections = parallel.map(Section.all, section => match section {
     :estimate => some(report.estimate(held, periods, estimate))
-    :bets => report.largest_bets(held, estimate, proposed.risk_before)
-    :risk_now => report.contributions("Risk now", held, estimate, proposed.risk_before, per_year)
+    :bets => report.largest_bets(proposed.held, estimate, proposed.risk_before)
+    :risk_now => report.contributions(
+      "Risk now",
+      proposed.held,
+      proposed.hedges,
+      estimate,
+      proposed.risk_before,
+      per_year,
+    )
     :trades => report.proposed_trades(proposed, held, options.terms())
     :risk_after => proposed.trades.map(list => {
       title = "Risk after the trades"
-      report.contributions(title, list.after(), estimate, proposed.risk_after, per_year)
+      report.contributions(
+        title,
+        list.after(),
+        proposed.hedges,
+        estimate,
+        proposed.risk_after,
+        per_year,
+      )
     })
     :later_data => later_data
   })

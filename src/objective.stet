@@ -13,6 +13,9 @@ pub inline fn exact_exposure(part: F64, others: F64) -> F64 {
   if others > 0.0 { 2.0 * part / (root + others) } else { (root - others) / 2.0 }
 }
 
+// What these exposures add to the portfolio's variance, which is negative if they're a hedge.
+pub fn Point.variance(self) -> F64 { math.dot(@exposures, @marginals) }
+
 pub fn Point.is_balanced(self, parts: [F64]) -> Bool {
   // A marginal is a sum whose terms may cancel, so it can't be known more closely than this.
   rounding = 1e-14 * math.sum(@exposures)

@@ -35,6 +35,22 @@ pub fn Portfolio.values(self) -> List<F64> {
 
 pub fn Portfolio.total_value(self) -> Money { @holdings.sum(holding => holding.value()) + @cash }
 
+// Returns the portfolio as if its file locked these holdings, and left their targets blank.
+pub fn Portfolio.with_locked(self, positions: [Int]) -> Portfolio {
+  claim result.cash == @cash and result.holdings.size == @holdings.size
+  claim every i, holding in @holdings {
+    if positions.has(i) {
+      identical(result.holdings[i], Holding { ..holding, target: none, is_locked: true })
+    } else {
+      identical(result.holdings[i], holding)
+    }
+  }
+
+  var holdings = copy @holdings
+  for i in positions { (holdings[i].target, holdings[i].is_locked) = (none, true) }
+  Portfolio { holdings, cash: @cash }
+}
+
 // The cells are read as text, so that each mistake gets a message of its own. Every column is
 // required, since a misspelled "locked" would otherwise unlock everything.
 data Row { name: Text, quantity: Text, price: Text, lot: Text, target: Text, locked: Text }

@@ -2,6 +2,7 @@
 import parallel
 import ./covariance { Covariance }
 import ./goals { Goals }
+import ./hedges
 import ./money
 import ./portfolio { Portfolio }
 import ./risk { Risk, Targets }
@@ -15,14 +16,23 @@ const min_gain = 1e-4
 const steps_to_goals = 10
 
 // With no trades, the risk after is the risk before.
-pub data Proposal { trades: TradeList?, has_exact_goals: Bool, risk_before: Risk, risk_after: Risk }
+pub data Proposal {
+  hedges: List<Int> = [],  // Those that are left as they are.
+  held: Portfolio,         // What we hold, with those locked and their targets blank.
+  trades: TradeList?,
+  has_exact_goals: Bool,
+  risk_before: Risk,
+  risk_after: Risk,
+}
 
 // The trades are from these holdings, and the risks are theirs before and after.
 pub spec fn Proposal.is_for(self, held: Portfolio, covariance: Covariance) -> Bool {
-  @risk_before.is_of(held, covariance) and match @trades {
-    some(list) => identical(list.before, held) and @risk_after.is_of(list.after(), covariance)
-    none => identical(@risk_after, @risk_before)
-  }
+  identical(@held, held.with_locked(@hedges))
+    and @risk_before.is_of(@held, covariance)
+    and match @trades {
+      some(list) => identical(list.before, @held) and @risk_after.is_of(list.after(), covariance)
+      none => identical(@risk_after, @risk_before)
+    }
 }
 
 // Returns how far a portfolio is from its targets.
@@ -46,7 +56,7 @@ spec fn is_sound(lots: [Int], held: Portfolio, covariance: Covariance, terms: Te
 pub fn choose(held: Portfolio, covariance: Covariance, terms: Terms) -> Proposal {
   claim result.is_for(held, covariance)
   claim if result.trades is some(list) {
-    improves(list, held, covariance) and list.fees == terms.fees
+    improves(list, result.held, covariance) and list.fees == terms.fees
   }
 
   // Neither selling everything nor holding only hedges passes for a balance.
@@ -62,7 +72,32 @@ pub fn choose(held: Portfolio, covariance: Covariance, terms: Terms) -> Proposal
     }
   }
 
-  ideal = goals.find(held, covariance)
+  plan = hedges.plan(held, covariance, terms)
+  proposed = toward(plan.goals, plan.held, covariance, terms)
+  Proposal {
+    ..proposed,
+    hedges: plan.hedges,
+    has_exact_goals: plan.goals.is_exact and plan.hedges.is_empty(),
+  }
+}
+
+// Leaving the hedges gives what locking them by hand, with blank targets, would.
+pub proof fn hedges_are_as_if_locked(held: Portfolio, covariance: Covariance, terms: Terms) {
+  claim if choose(held, covariance, terms) returns left {
+    if choose(left.held, covariance, terms) returns by_hand {
+      identical(
+        Proposal { ..left, hedges: by_hand.hedges, has_exact_goals: by_hand.has_exact_goals },
+        by_hand,
+      )
+    }
+  }
+}
+
+// Trades toward these goals, and leaves no hedge alone that isn't locked already.
+pub fn toward(ideal: Goals, held: Portfolio, covariance: Covariance, terms: Terms) -> Proposal {
+  proved require goals.is_for_tradable(ideal.values, held, covariance)
+
+  has_exact_goals = ideal.is_exact
   risk_before = risk.measure(covariance, held.values())
   now = Targets.of(held.holdings, covariance).distance(risk_before)
   if best_way(ideal, held, covariance, terms, now) is some(lots) {
@@ -70,11 +105,11 @@ pub fn choose(held: Portfolio, covariance: Covariance, terms: Terms) -> Proposal
     after = list.after()
     risk_after = risk.measure(covariance, after.values())
     if is_clearly_closer(Targets.of(after.holdings, covariance).distance(risk_after), now) {
-      return Proposal { trades: list, has_exact_goals: ideal.is_exact, risk_before, risk_after }
+      return Proposal { held, trades: list, has_exact_goals, risk_before, risk_after }
     }
   }
 
-  Proposal { trades: none, has_exact_goals: ideal.is_exact, risk_after: risk_before, risk_before }
+  Proposal { held, trades: none, has_exact_goals, risk_after: risk_before, risk_before }
 }
 
 fn is_clearly_closer(distance: F64, than: F64) -> Bool {

@@ -49,6 +49,17 @@ test "selling all that has a target isn't proposed" {
     is none
 }
 
+test "trades may start from a negative risk, but never end at one" {
+  var covariance = uniform([0.1; 4], 0.0)
+  covariance.correlations =
+    samples.correlations_by(4, (a, b) => if a + b == 1 { -0.5 } else { 0.0 })
+
+  // The second's part of the variance is -400, and the last two's are their squares.
+  holdings: List<Holding> = [locked(100, none), locked(40, 1.0), free(10, 1.0), free(0, 1.0)]
+  expect outcome(holdings, covariance, 10) is none
+  expect outcome(holdings, covariance, 190) == [100, 40, 100, 100]
+}
+
 test "a target of 0 sells the holding, and one with no risk is left alone" {
   holdings: List<Holding> = [free(100, 0.0), free(100, 1.0), free(100, 1.0)]
   expect outcome(holdings, uniform([0.1, 0.1, 0.0], 0.2)) == [0, 200, 100]
@@ -135,27 +146,32 @@ fn choose_with_locks(held: Portfolio, covariance: Covariance, bits: Int) -> Prop
   choose(Portfolio { holdings, cash: held.cash }, covariance, Terms {})
 }
 
+fn expect_only_needed_hedges(seed: u16, size: Size) {
+  (held, covariance) = around_a_stake(seed, size)
+  by_locks = List.filled_by(1 << size, bits => choose_with_locks(held, covariance, bits))
+  proposed = by_locks[0]
+  hedge_bits = proposed.hedges.sum(i => 1 << i)
+  expect by_locks[hedge_bits].has_exact_goals
+  expect by_locks[hedge_bits].trades?.trades == proposed.trades?.trades
+  for bits in 0..hedge_bits {
+    if bits & hedge_bits == bits { expect not by_locks[bits].has_exact_goals }
+  }
+}
+
 test "the trades are those of locking enough hedges by hand, and none that could be spared" (
   seed: u16,
 ) {
-  size = each(3, 4, 6)
-  (held, covariance) = around_a_stake(seed, size)
-  by_locks = List.filled_by(1 << size, bits => choose_with_locks(held, covariance, bits))
-  expect List.filled_by(1 << size, bits => bits).any(bits => {
-    are_all_needed = List
-      .filled_by(size, i => 1 << i)
-      .all(bit => { bits & bit == 0 or not by_locks[bits ^ bit].has_exact_goals })
-
-    by_locks[bits].has_exact_goals
-      and are_all_needed
-      and by_locks[bits].trades?.trades == by_locks[0].trades?.trades
-  })
+  expect_only_needed_hedges(seed, each(3, 4, 6))
 }
 
+test "even if some can be spared only together" { expect_only_needed_hedges(3119, 6) }
+
 // The distance from the targets, from its definition in the README.
-fn plain_distance(holdings: [Holding], covariance: Covariance) -> F64 {
+fn plain_distance(holdings: [Holding], left: [Int], covariance: Covariance) -> F64 {
   var parts = List<F64>(), targets = List<F64>()
   for a, holding in holdings {
+    if left.has(a) { continue }
+
     target = holding.target else continue
     var part = 0.0
     for b, other in holdings {
@@ -166,7 +182,7 @@ fn plain_distance(holdings: [Holding], covariance: Covariance) -> F64 {
     targets.push(target)
   }
 
-  if parts.sum() == 0.0 { return F64.infinity() }
+  if parts.sum() <= 0.0 { return F64.infinity() }
   gaps = List.filled_by(parts.size, i => parts[i] / parts.sum() - targets[i] / targets.sum())
   gaps.map(gap => gap * gap).sum().sqrt()
 }
@@ -194,10 +210,13 @@ test "whatever is proposed does no harm" (
   held = Portfolio { holdings, cash: Money.units(cash) }
   covariance = covariance.estimate(samples.market(seed, holdings.size, 20))
   fees = trades.Fees { fixed: Money(fee), percent: trades.Percent.units(Int(basis_points) * 100) }
-  list = choose(held, covariance, Terms { fees }).trades else return
+  proposed = choose(held, covariance, Terms { fees })
+  list = proposed.trades else return
 
   after = list.after()
-  expect plain_distance(after.holdings, covariance) < plain_distance(holdings, covariance)
+  expect plain_distance(after.holdings, proposed.hedges, covariance)
+    < plain_distance(holdings, proposed.hedges, covariance)
+  expect proposed.hedges.all(i => list.trades[i].quantity == 0 and not holdings[i].is_locked)
   expect after.holdings.any(holding => holding.quantity > 0)
 
   // With prices in whole cents, the fees are all that we lose.

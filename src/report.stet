@@ -67,6 +67,7 @@ pub fn largest_bets(portfolio: Portfolio, covariance: Covariance, measured: Risk
 pub fn contributions(
   title: Str,
   portfolio: Portfolio,
+  hedges: [Int],
   covariance: Covariance,
   measured: Risk,
   periods_per_year: F64,
@@ -85,14 +86,15 @@ pub fn contributions(
   rows.add_words(["Holding", "Value", "Weight", "Risk a year", "Share", "Target"])
   for i in measured.largest_first() {
     holding = portfolio.holdings[i]
-    locked_name = if holding.is_locked { "{holding.name} (locked)" } else { "" }
+    mark = if holding.is_locked and hedges.has(i) { "hedge" } else { "locked" }
+    locked_name = if holding.is_locked { "{holding.name} ({mark})" } else { "" }
     rows.add([
       :words(if holding.is_locked { locked_name[..] } else { holding.name[..] }),
       :cents(holding.value()),
       :percent(ratio(values[i], worth)),
       :whole(measured.contributions[i] * to_yearly),
       :percent(measured.share(i)),
-      :percent(targets.shares[i].map(share => share * shared)),
+      :percent(if shared < 0.0 { none } else { targets.shares[i].map(share => share * shared) }),
     ])
   }
 

@@ -104,11 +104,11 @@ pub fn Targets.shared_risk(self, risk: Risk) -> F64 {
 }
 
 // Returns the root of the summed squares of the gaps between shares and targets, so one large gap
-// counts for more than many small ones. It's infinite if there's no risk to share, so that selling
-// everything never looks balanced.
+// counts for more than many small ones. It's infinite unless the risk to share is above 0, so that
+// selling everything, or holding only hedges, never looks balanced.
 pub fn Targets.distance(self, risk: Risk) -> F64 {
   shared = @shared_risk(risk)
-  if shared == 0.0 { return F64.infinity() }
+  if not (shared > 0.0) { return F64.infinity() }
 
   var squares = 0.0
   for i, share in @shares {

@@ -69,7 +69,12 @@ fn solve_within(problem: Problem, directions: Size) -> Solution {
     // Beside a hedge, even a tiny rescaling moves the shares, so they're judged after it.
     method.scale(problem, 1.0 / excess, edit point)
     is_exact = problem.has_wanted_shares(point)
-    is_hopeless = excess > 1.0 and level < first_level * min_level_ratio
+
+    // A small problem is quick to follow all the way down.
+    is_stuck = problem.holdings.size > small_size
+      and point.variance() < 0.0
+      and search.has_stalled(excess.ln())
+    is_hopeless = excess > 1.0 and (is_stuck or level < first_level * min_level_ratio)
     if is_exact or is_hopeless or not converged { break }
     if not search.advance(excess.ln()) { break }
   }
@@ -115,7 +120,11 @@ fn Problem.cost(self, exposures: [F64]) -> F64 {
 }
 
 fn Problem.has_wanted_shares(self, point: Point) -> Bool {
-  (variance, wanted) = (math.dot(point.exposures, point.marginals), math.sum(@shares))
+  (variance, wanted) = (point.variance(), math.sum(@shares))
+
+  // Hedges that only lower the risk carry no share of it, whatever their proportions.
+  if variance <= 0.0 { return false }
+
   for i, share in @shares {
     gap = point.exposures[i] * point.marginals[i] / variance - share / wanted
     if not (gap.abs() <= share_tolerance) { return false }
@@ -126,7 +135,7 @@ fn Problem.has_wanted_shares(self, point: Point) -> Bool {
 
 fn Problem.typical_level(self, point: Point) -> F64 {
   exposures = point.exposures
-  max(math.dot(exposures, point.marginals), math.dot(exposures, exposures)) / math.sum(@shares)
+  max(point.variance(), math.dot(exposures, exposures)) / math.sum(@shares)
 }
 
 // The secant method, on the logarithms of the level and of the cost.
@@ -135,6 +144,13 @@ type LevelSearch {
   previous: (F64, F64)? = none,
   too_low: F64 = -F64.infinity(),
   too_high: F64 = F64.infinity(),
+}
+
+// Whatever part of the cost can still go shrinks at least as the root of the level. So after a step
+// down of 2 or more, there's less of it left than that step took.
+fn LevelSearch.has_stalled(self, excess: F64) -> Bool {
+  (log_level, earlier) = @previous else return false
+  log_level - @log_level >= 2.0 and 0.0 <= earlier - excess < excess
 }
 
 // Chooses the next level, given the log of how far the cost at this one was over the budget.

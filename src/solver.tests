@@ -105,6 +105,21 @@ test "a subspace finds what the whole matrix does, or hands over to it" {
   for i, value in plain.values { expect (quick.values[i] / value - 1.0).abs() < 1e-8 }
 }
 
+test "a large problem isn't given up if its budget is just more than its hedges take" (seed: u8) {
+  market = covariance.estimate(samples.market(seed, 71, 40))
+  var problem = market_problem(market, seed, 1e4, 0.5)
+  exposures = List.filled(70, 1.0)
+  var point = Point { exposures, marginals: exposures }, method = Method.whole(problem.matrix())
+  method.scale(problem, 1.0, edit point)
+  first_level = problem.typical_level(point)
+  for power in 0..6 {
+    expect method.minimize(problem, first_level / (10.0).powi(power), edit point)
+  }
+
+  problem.budget = each(1.01, 1.2) * problem.cost(point.exposures)
+  expect solve(problem).is_exact
+}
+
 // Factoring the whole matrix takes a hundred times as long, in a large portfolio.
 test "a subspace reaches every level that a search can, however much is fixed" {
   set_time_limit(120s)
