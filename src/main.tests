@@ -404,3 +404,44 @@ test "if the holdings with targets carry a negative risk, no target or distance 
     expect shown.contains(" Actual distance from the targets - Return")
   })
 }
+
+// Class B copies Class A, among 28 others that share only a market, for 120 months or for 36.
+const twins_returns: [u8] = embed "../test/data/twins-returns.csv"
+const twins_short_returns: [u8] = embed "../test/data/twins-short-returns.csv"
+
+// Adds the shares from `first` on, of which none is held.
+fn write_with_shares(holdings: [Str], first: Int) {
+  shares = List.filled_by(28 - first, at => "Share {first + at},0,100,100,,yes\n")
+  write_file("mine", "{header}{holdings.join("\n")}\n{shares.join("")}")
+}
+
+test "twins are one bet, though nothing else stands out" with scenarios {
+  returns = each(twins_returns, twins_short_returns)
+  with_tool(() => {
+    write_file("returns", returns)
+    write_with_shares(
+      ["Class A,30000,100,100,,yes", "Class B,2000,100,1000,1,no", "Utility,2000,100,1000,1,no"],
+      1,
+    )
+    expect run_command("mine returns --csv trades").stdout.lines()[1..]
+      == ["Class B,-1000,100,-100000.00,0.00", "Utility,1000,100,100000.00,0.00"]
+
+    bets = run_command("mine returns").stdout.words().list().join(" ")
+    expect bets.contains("Share of risk Class A 2 ")
+  })
+}
+
+test "with only one of the twins, the trades are from the steadied estimate" with scenarios {
+  with_tool(() => {
+    write_file("returns", twins_returns)
+    write_with_shares(
+      ["Class A,4000,100,100,1,no", "Utility,1000,100,100,2,no", "Share 1,1000,100,100,1,no"],
+      2,
+    )
+    expect run_command("mine returns --csv trades").stdout.lines()[1..] == [
+      "Class A,-2300,100,-230000.00,0.00",
+      "Utility,1600,100,160000.00,0.00",
+      "Share 1,700,100,70000.00,0.00",
+    ]
+  })
+}
