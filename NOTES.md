@@ -6,9 +6,6 @@
 - **What if the start of every column that varies is blanked?** That's just a shorter file with no
   late history, so it keeps its answers. It's shrunk further, which can move a close link by more
   than 0.1. We take the limits to be for files in which one holding that varies stays whole.
-- **Should shrinkage spare a close link that a whole history shows?** All pairs are shrunk alike, so
-  among 200 holdings that share only a market, exact twins with ten years of days come out at 0.33,
-  and as separate bets. We leave it, since files with no late history were to keep their answers.
 - **Should a hedge be balanced if it can only just carry its share?** It then takes nearly all the free
   money, and the balanced holdings carry so little risk that whole lots can't divide it, so there may
   be no trades. With up to ten hedges we balance it, as the rule says, and that's rare. With more, it
@@ -24,8 +21,8 @@
 4. The holdings' contributions to risk add up to the total risk.
 5. Trades are proposed only if, once rounded to lots, they bring us closer to our targets.
 6. The test on later data chooses its trades without seeing any of the returns that it's judged on.
-7. A holding with at least 100 returns keeps its close links to older holdings, within the limits in
-   README.md.
+7. Holdings that move almost as one keep that link, within the limits in README.md. So does a holding
+   with at least 100 returns keep its close links to older holdings.
 8. However the histories start, no mix of holdings that vary looks riskless.
 9. A hedge that's left alone gives the same trades as locking it with a blank target.
 10. Proposed trades always leave the holdings with targets carrying a risk above zero.
@@ -55,6 +52,10 @@
   without a target carry.
 - Rows of returns may come in any order, and columns for things that aren't held are ignored. A
   repeated date, or a blank after a holding's first return, is refused.
+- A holding's closest link starts to count half a standard error above 0.7, and counts in full from
+  0.87. If the file is shrunk by 5% or less, nothing needs sparing. Otherwise the report says how many
+  holdings are shrunk less.
+- For close links, a history is whole if no holding that varies starts before it.
 - A holding that starts late is taken to have followed the older ones before then, as closely as it
   has since. Its volatility comes from its own returns.
 - Its peers are chosen on its last 250 returns, or its last 100 if it has fewer, and fitted on all of

@@ -65,10 +65,24 @@ later data picks its own hedges, from its earlier returns.
 If the holdings with targets still carry a negative risk together, their targets and the distance
 read "-". Trades may start from there, but never end there.
 
+## Close links
+
+A *link* is the correlation of two holdings' own returns, before any steadying.
+
+| Link | Estimate |
+|-|-|
+| 0.9 or more, or -0.9 or less, in two whole histories of 36 returns or more | Within 0.1 of the link |
+| On fewer than 36 returns, or fewer than 100 if either holding starts late | Steadied as usual, so it's cautious |
+| Neither holding has a link beyond 0.7, either way | Steadied as usual, whatever other links the file has |
+
+In between, a holding is steadied less the closer its closest link is. That goes for all its
+correlations, and not only that link. The test on later data makes the same estimate from its earlier
+returns alone. Keeping close links makes a run take half as long again at most, and usually far less.
+
 ## Holdings that start late
 
 Take a full file in which the way that holdings move together doesn't change over time, and blank
-the start of some columns.
+the start of some columns. These limits compare the estimate with the one on the full file.
 
 | Returns left | What's kept |
 |-|-|
@@ -85,7 +99,7 @@ its earlier returns alone, so there it's the returns before its start that count
 
 1. **Covariance.** Correlations come from a SIMD matrix product. They're shrunk toward their average
    by as much as chance would explain, so a short history works even with fewer periods than holdings.
-   All pairs are shrunk alike, so if little else stands out, even twins can look loosely related.
+   A holding with a close link is shrunk by as little as 5%, and keeps its own part in the market.
    Before it starts, a late holding is taken to follow the market. With 100 returns or more, it also
    follows up to 20 *peers*, the older holdings that best explain it, and the shrinkage is chosen as
    if such histories were whole.
@@ -137,9 +151,10 @@ hold if no trades were ever proposed.
   Both leave out the hedges that are marked.
 - Contributions add up to their total risk, within one part in a billion.
 - No mix of holdings that vary looks riskless: it has at least half the variance that shrinkage
-  should leave it, and that fraction is proved to be above 0. Up to 200 holdings, this is checked for
-  every mix at once. Above that it would take too long, so it's checked for the holdings before and
-  after the trades, and other mixes in `--csv covariance` aren't checked.
+  should leave it. That's a fraction of each holding's own, which is smaller for one with a close
+  link, and is proved to be above 0. Up to 200 holdings, this is checked for every mix at once. Above
+  that it would take too long, so it's checked for the holdings before and after the trades, and
+  other mixes in `--csv covariance` aren't checked.
 
 If either of the last two failed for an estimate, that would be a bug, and the program would stop with
 code 101 and print no report.
@@ -151,7 +166,7 @@ code 101 and print no report.
   amount within the limits overflows.
 - The matrix kernels, the covariance estimate, the solver, and the formulas for risk, distance and
   growth, against plain ones.
-- The limits for holdings that start late, on made-up markets.
+- The limits for close links and for holdings that start late, on made-up markets.
 - Reading the files, and printing the results.
 
 The fast ways to read, estimate, solve, round, find bets and write tables are each compared with a

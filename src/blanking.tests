@@ -200,3 +200,32 @@ test "250 returns keep small sectors as they were, neither weaker nor stronger" 
   shape = Shape { size: 100, length: 1500, sectors, market, sector: 0.7, variety: 0.0 }
   expect_sectors_kept(shape, each(Late.some_together, :most_together, :most_apart), 2)
 }
+
+// One pair stands out among many holdings, so without it they'd be shrunk nearly all the way.
+fn with_one_pair(link: F64, market: F64, edit rng: random.Rng) -> List<List<F64>> {
+  shape = Shape { size: 90, length: 1000, sectors: 1, market, sector: 0.0, variety: 0.0 }
+  var columns = shape.draw(edit rng)
+  own = noise(1000, edit rng)
+  columns[1] = mix(link, columns[0], ((1.0 - link * link) * (1.0 + market * market)).sqrt(), own)
+  columns
+}
+
+test "100 returns keep a close link that's spared from heavy shrinkage" {
+  var rng = random.new(each(0..3))
+  columns = with_one_pair(each(1.0, 0.96, -0.99), each(0.0, 0.6), edit rng)
+  expect links_kept(columns, [each(0, 500, 900), 900]) == 1
+}
+
+test "250 returns keep a link that's only partly spared, on average" {
+  set_time_limit(120s)
+  var rng = random.new(1)
+  (link, markets) = (each(0.7, 0.75, 0.8, 0.85), 40)
+  var change = 0.0
+  for _ in 0..markets {
+    columns = with_one_pair(link, 0.5, edit rng)
+    change += covariance.estimate(periods_of(columns, [0, 750])).correlations.at(0, 1)
+    change -= covariance.estimate(periods_of(columns, [])).correlations.at(0, 1)
+  }
+
+  expect (change / F64(markets)).abs() <= 0.05
+}

@@ -29,7 +29,7 @@ fn expect_limits_kept(found: covariance.Covariance, periods: [Period]) {
   }))
 
   are_loose = links.map(row => row.all(one => one.abs() <= 0.7))
-  steadied = plain_estimate.estimate(periods).correlations
+  steadied = plain_estimate.estimate(periods).steadied
   for a in 0..size {
     for b in 0..a {
       estimated = found.correlations.at(a, b)
@@ -82,6 +82,79 @@ test "close links are kept and the rest are steadied, wherever other histories s
   })
 
   expect_both_estimates(columns, starts)
+}
+
+test "a file with no link beyond 0.7 is shrunk evenly, to the last bit" (seed: u8) {
+  var rng = random.new(seed)
+  rows = List.filled_by(120, _ => {
+    market = rng.normal()
+    List.filled_by(12, _ => 0.01 * (0.6 * market + rng.normal()))
+  })
+
+  found = covariance.estimate(samples.periods_of(rows)).correlations
+  sample = (copy found).into_sample()
+  for a in 0..12 {
+    for b in 0..a {
+      expect found.at(a, b)
+        == (1.0 - found.shrinkage) * sample.at(a, b) + found.shrinkage * found.common
+    }
+  }
+}
+
+// Forty holdings that share a market. The second copies the first, and the third mirrors it.
+fn with_one_family(length: Size) -> List<Period> {
+  var rng = random.new(1)
+  samples.periods_of(List.filled_by(length, _ => {
+    market = rng.normal()
+    var row = List.filled_by(40, _ => 0.01 * (0.8 * market + rng.normal()))
+    (row[1], row[2]) = (row[0], -row[0])
+    row
+  }))
+}
+
+test "a link on too few returns stays cautious" {
+  (length, start, is_kept) = each((35, 0, false), (36, 0, true), (130, 31, false), (130, 30, true))
+  periods = samples.starting_at(with_one_family(length), [0, start, start])
+  (found, steadied) =
+    (covariance.estimate(periods).correlations, plain_estimate.estimate(periods).steadied)
+  for other in [1, 2] {
+    expect steadied.at(0, other).abs() < 0.9
+    expect if is_kept {
+      found.at(0, other).abs() >= 0.9
+    } else {
+      found.at(0, other).is_near(steadied.at(0, other), 1e-9)
+    }
+  }
+}
+
+test "twins still move with the market, and a mirror image against it" {
+  found = covariance.estimate(with_one_family(120)).correlations
+
+  // Any two of the others truly have a correlation of 0.39.
+  for (one, truth) in [(0, 0.39), (1, 0.39), (2, -0.39)] {
+    expect (List.filled_by(37, i => found.at(one, 3 + i)).sum() / 37.0).is_near(truth, 0.12)
+  }
+}
+
+test "products and bets go by the same correlations" (seed: u8) {
+  var rng = random.new(seed)
+  columns = with_twins(21, 40, edit rng)
+  rows = List.filled_by(40, at => [0.001] + columns.map(column => column[at]))
+  found = covariance.estimate(samples.starting_at(samples.periods_of(rows), [0, 0, 9]))
+  vector = List.filled_by(22, _ => rng.normal())
+  expected = samples.dense(found).times(vector)
+  batched = found.correlations.times_each([vector], (_, product) => product)
+  for product in [found.correlations.times(vector), batched[0]] {
+    for i, item in product { expect item.is_near(expected[i], 1e-12) }
+  }
+
+  risky = List.filled_by(21, i => i + 1)
+  for leader in risky {
+    var links = found.correlations.links(0.5, risky), members = List<Size>()
+    expect links.take_linked(leader, edit members)
+    expect members.sorted().map(i => Int(i))
+      == risky.filter(i => found.correlations.at(leader, i) >= 0.5)
+  }
 }
 
 test "whatever the columns are made of" (seed: u16) {

@@ -1,8 +1,9 @@
 // The matrix of correlations. It keeps the sample's, and shrinks them as they're used.
 import masks
-import math
 import parallel
+import ./blend { Blend }
 import ./cholesky
+import ./closeness { Closeness }
 import ./matrix { Matrix }
 import ./symmetric { Batch, Symmetric, Tile, batch_size, lanes }
 
@@ -11,8 +12,10 @@ pub type Correlations {
   sample: Symmetric,     // By slot, with 0 on the diagonal.
   holdings: List<Size>,  // The holding in each slot.
   slots: List<Size?>,
-  pub readonly shrinkage: F64,  // How far the correlations are moved, from 0 to 1.
-  pub readonly common: F64,     // What they're moved toward.
+  pub readonly shrinkage: F64,              // How far the correlations are moved, from 0 to 1.
+  pub readonly common: F64,                 // What they're moved toward.
+  pub readonly closeness: List<Closeness>,  // By slot. Those with any are moved less far.
+  blend: Blend,
 }
 
 // `count` is the number of holdings, with or without slots.
@@ -22,17 +25,19 @@ pub fn Correlations.new(
   count: Size,
   shrinkage: F64,
   common: F64,
+  take closeness: List<Closeness>,
 ) -> Correlations {
-  require holdings.size == sample.size
+  require holdings.size == sample.size, closeness.size == sample.size
 
   // Any shrinkage will do that's too large to underflow.
   claim if sample.size < 2 or (1e-19 <= shrinkage <= 1.0 and 0.0 <= common <= 0.99) {
-    result.floor() > 0.0
+    every holding in 0..count { result.floor(holding) > 0.0 }
   }
 
   var slots: List<Size?> = List.filled(count, none)
   for slot, holding in holdings { slots[holding] = slot }
-  Correlations { sample, holdings, slots, shrinkage, common }
+  mixed = Blend.new(sample, closeness, shrinkage, common)
+  Correlations { sample, holdings, slots, shrinkage, common, closeness, blend: mixed }
 }
 
 pub fn Correlations.into_sample(take self) -> Symmetric { take @sample }
@@ -41,26 +46,30 @@ pub fn Correlations.at(self, a: Size, b: Size) -> F64 {
   if a == b { return 1.0 }
 
   (some(row), some(column)) = (@slots[a], @slots[b]) else return 0.0
-  (1.0 - @shrinkage) * @sample.at(row, column) + @shrinkage * @common
+  @blend.cell(row, column, @sample.at(row, column))
 }
 
-// Shrinkage leaves every mix at least this fraction of the variance that it would have if its
-// holdings were unrelated. This returns half of that, to leave room for rounding.
-pub fn Correlations.floor(self) -> F64 {
-  if @holdings.size < 2 { 0.5 } else { 0.5 * @shrinkage * (1.0 - @common) }
+// Shrinkage leaves a fraction of each holding's variance related to nothing, so no mix can hedge it
+// away. This returns half of that, to leave room for rounding.
+pub fn Correlations.floor(self, holding: Size) -> F64 {
+  if @holdings.size < 2 { return 0.5 }
+
+  slot = @slots[holding] else return 0.5
+  0.5 * blend.own_shrinkage(@shrinkage, @closeness[slot]) * (1.0 - @common)
 }
 
 // Checks the floor for every mix at once, by factoring the whole matrix.
 pub fn Correlations.keeps_floor(self) -> Bool {
   size = @slots.size
   cells = Matrix.filled_by(size, (a, b) => if b <= a { @at(a, b) } else { 0.0 })
-  cholesky.factor(cells, List.filled(size, -@floor())) is not none
+  cholesky.factor(cells, List.filled_by(size, holding => -@floor(holding))) is not none
 }
 
 pub fn Correlations.times(self, vector: [F64]) -> List<F64> {
   require vector.size == @slots.size
 
-  from_sample = @sample.times(@holdings.map(holding => vector[holding]))
+  scaled = List.filled_by(@holdings.size, slot => @blend.scale(slot) * vector[@holdings[slot]])
+  from_sample = @sample.times(scaled)
   @shrink_product(vector, slot => from_sample[slot])
 }
 
@@ -81,25 +90,23 @@ pub inline fn Correlations.times_each<T: Owned>(
 fn Correlations.batch_of(self, vectors: [List<F64>]) -> List<Batch> {
   var batch = List.filled(@holdings.size.round_up(lanes), [[0.0; lanes]; 3])
   for slot, holding in @holdings {
-    for at, vector in vectors { batch[slot][at / lanes][at % lanes] = vector[holding] }
+    for at, vector in vectors {
+      batch[slot][at / lanes][at % lanes] = @blend.scale(slot) * vector[holding]
+    }
   }
 
   batch
 }
 
-// Takes the sample's product with the vector, by slot.
+// Takes the sample's product with the scaled vector, by slot.
 inline fn Correlations.shrink_product(
   self,
   vector: [F64],
   from_sample: fn(Size) -> F64,
 ) -> List<F64> {
-  total = math.sum_of(@holdings, holding => vector[holding])
-  (kept, added) = (1.0 - @shrinkage, @shrinkage * @common)
+  from_others = @blend.times(@holdings.map(holding => vector[holding]), from_sample)
   var product = copy vector
-  for slot, holding in @holdings {
-    product[holding] += kept * from_sample(slot) + added * (total - vector[holding])
-  }
-
+  for slot, holding in @holdings { product[holding] += from_others[slot] }
   product
 }
 
@@ -133,14 +140,14 @@ pub fn Correlations.links(self, least: F64, among: [Int]) -> Links {
 }
 
 simd fn Correlations.link_band(self, band: Size, least: F64) -> List<u64> {
-  (kept, added) = (1.0 - @shrinkage, @shrinkage * @common)
   var links = List.filled(band + 1, u64(0))
   for column, edit bits in links {
     tile = @sample.tile(band, column)
     for row in 0..lanes {
+      cells = @blend.cells(band * lanes + row, column, tile[row])
       var found: u64 = 0
       for k in 0..lanes {
-        found |= if kept * tile[row][k] + added >= least { u64(1) << k } else { 0 }
+        found |= if cells[k] >= least { u64(1) << k } else { 0 }
       }
 
       bits |= found << (lanes * row)

@@ -5,9 +5,12 @@
 // toward the average one, as Ledoit and Wolf propose, by the share of their spread that chance
 // would explain (Schäfer and Strimmer's estimate).
 //
-// All pairs share that one shrinkage, so it's chosen as if every history were whole. Otherwise a
-// few short, noisy histories would wash out the links that are known well.
+// Nearly all pairs share that one shrinkage, so it's chosen as if every history were whole.
+// Otherwise a few short, noisy histories would wash out the links that are known well. Only the
+// holdings with a link that's too close for chance are shrunk less.
 import math
+import ./blend
+import ./closeness { Closeness }
 import ./correlations { Correlations }
 import ./history { Period, min_returns }
 import ./sample
@@ -48,14 +51,19 @@ pub fn Covariance.times(self, values: [F64]) -> List<F64> {
 
 // Returns the least variance that these values can have, however well they hedge each other.
 pub fn Covariance.least_variance(self, values: [F64]) -> F64 {
-  alone = math.sum_of_pairs(values, @volatilities, (value, one) => (value * one).powi(2))
-  @correlations.floor() * alone
+  math.sum(
+    List.filled_by(
+      values.size,
+      i => @correlations.floor(i) * (values[i] * @volatilities[i]).powi(2),
+    )
+  )
 }
 
 // There's a floor under every mix's variance. A small matrix has been checked against it, and in a
 // large one, `risk.measure` checks each mix that's shown.
 spec fn Covariance.is_checked(self) -> Bool {
-  @correlations.floor() > 0.0 and (@volatilities.size > 200 or @correlations.keeps_floor())
+  (every holding in 0..@volatilities.size { @correlations.floor(holding) > 0.0 })
+    and (@volatilities.size > 200 or @correlations.keeps_floor())
 }
 
 pub fn estimate(periods: [Period]) -> Covariance {
@@ -84,7 +92,13 @@ fn estimate_after(periods: [Period], earlier: Basis, take matrix: Symmetric) -> 
 
   (shrinkage, common) = choose_shrinkage(matrix, all, F64(periods.size))
   count = all.volatilities.size
-  correlations = Correlations.new(matrix, all.holdings, count, shrinkage, common)
+  close: List<Closeness> = if shrinkage > blend.close_shrinkage {
+    closeness.by_slot(matrix, all, periods)
+  } else {
+    List.filled(matrix.size, 0.0)
+  }
+
+  correlations = Correlations.new(matrix, all.holdings, count, shrinkage, common, close)
   if count <= max_checked and not correlations.keeps_floor() { panic("some mix looks riskless") }
 
   Covariance { correlations, volatilities: all.volatilities, basis: all.basis }

@@ -38,14 +38,20 @@ fn plain_covariance(periods: [Period]) -> List<List<F64>> {
   }))
 }
 
-test "the estimate matches the textbook formulas" (seed: u8) {
+test "the estimate matches the textbook formulas, before close links are spared" (seed: u8) {
   (size, length) = each((2, 3), (3, 40), (11, 6), (11, 40))
   periods = samples.market(seed, size, length)
   covariance = estimate(periods)
   plain = plain_covariance(periods)
+  steadied = plain_estimate.estimate(periods).steadied
   for a in 0..size {
-    for b in 0..size { expect (covariance.at(a, b) - plain[a][b]).abs() < 1e-13 }
+    for b in 0..size {
+      both = covariance.volatilities[a] * covariance.volatilities[b]
+      expect (steadied.at(a, b) * both - plain[a][b]).abs() < 1e-13
+    }
   }
+
+  expect_plain(covariance, periods)
 }
 
 fn expect_plain(found: Covariance, periods: [Period]) {
@@ -92,6 +98,17 @@ test "and when they're long enough to have peers" (seed: u8) {
   (size, length) = each((3, 130), (14, 330))
   periods = ragged_market(seed, size, length)
   expect_plain(estimate(periods[..length * 3 / 4]).extend(periods), periods)
+}
+
+test "and when one newer holding is fairly close to several older ones" (seed: u8) {
+  var rng = random.new(seed)
+  rows = List.filled_by(160, _ => {
+    sector = rng.normal()
+    List.filled_by(30, i => 0.01 * (rng.normal() + if i < 5 { 2.0 * sector } else { 0.0 }))
+  })
+
+  periods = samples.starting_at(samples.periods_of(rows), [0, 0, 0, 60, each(0, 30)])
+  expect_plain(estimate(periods[..120]).extend(periods), periods)
 }
 
 test "and when the work is cut into parts" {

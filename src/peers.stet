@@ -272,9 +272,9 @@ simd fn Seen.regress(self, slot: Size, peers: [Size], count: Size) -> (List<F64>
 
 // A holding's last moves. Less the mean and times the scale, they have a length of 1, or are all
 // zeros if they don't vary.
-data Window { moves: [F64], mean: F64, scale: F64 }
+pub data Window { moves: [F64], mean: F64, scale: F64 }
 
-inline fn Window.of(all: [F64], count: Size) -> Window {
+pub inline fn Window.of(all: [F64], count: Size) -> Window {
   moves = all[all.size - count..]
   (mean, squares) = (math.sum(moves) / F64(count), math.dot(moves, moves))
   variation = squares - F64(count) * mean * mean
@@ -282,7 +282,7 @@ inline fn Window.of(all: [F64], count: Size) -> Window {
   Window { moves, mean, scale: if varies { 1.0 / variation.sqrt() } else { 0.0 } }
 }
 
-inline fn Window.correlation(self, other: Window) -> F64 {
+pub inline fn Window.correlation(self, other: Window) -> F64 {
   (math.dot(@moves, other.moves) - F64(@moves.size) * @mean * other.mean) * @scale * other.scale
 }
 

@@ -11,6 +11,7 @@ const prior_periods = 5.0
 pub data Estimate {
   volatilities: List<F64>,
   correlations: Matrix,
+  steadied: Matrix,  // What they'd be if no link were close.
   shrinkage: F64,
   common_correlation: F64,
 }
@@ -23,13 +24,62 @@ pub fn estimate(periods: [Period]) -> Estimate {
   moves = all_series.map(one => scaled(one.whole, 1.0 / max(length_of(one.whole), one.least)))
   sample = Matrix.filled_by(moves.size, (a, b) => math.dot(moves[a], moves[b]))
   (shrinkage, common_correlation) = choose_shrinkage(sample, all_series)
-  correlations = Matrix.filled_by(sample.size, (a, b) => {
+  steadied = Matrix.filled_by(sample.size, (a, b) => {
     if a == b { return 1.0 }
     if volatilities[a] == 0.0 or volatilities[b] == 0.0 { return 0.0 }
     (1.0 - shrinkage) * sample.at(a, b) + shrinkage * common_correlation
   })
 
-  Estimate { volatilities, correlations, shrinkage, common_correlation }
+  closeness = List.filled_by(sample.size, a => {
+    if shrinkage > 0.05 { closeness_of(a, sample, all_series) } else { 0.0 }
+  })
+
+  market = market_parts(sample, volatilities)
+  correlations = Matrix.filled_by(sample.size, (a, b) => {
+    if a == b or volatilities[a] == 0.0 or volatilities[b] == 0.0 { return steadied.at(a, b) }
+    if closeness[a] == 0.0 and closeness[b] == 0.0 { return steadied.at(a, b) }
+
+    var rest = sample.at(a, b) - market[a] * market[b], common = shrinkage - 0.05
+    for i in [a, b] {
+      rest *= (1.0 - shrinkage + closeness[i] * (shrinkage - 0.05)).sqrt()
+      common *= closeness[i] * market[i] + (1.0 - closeness[i]) * common_correlation.sqrt()
+    }
+
+    rest + (1.0 - shrinkage) * market[a] * market[b] + common + 0.05 * common_correlation
+  })
+
+  Estimate { volatilities, correlations, steadied, shrinkage, common_correlation }
+}
+
+// Returns how far each holding moves with the sum of them all.
+fn market_parts(sample: Matrix, volatilities: [F64]) -> List<F64> {
+  sums = List.filled_by(sample.size, a => {
+    if volatilities[a] == 0.0 { 0.0 } else { math.sum(sample.row(a)) - sample.at(a, a) + 1.0 }
+  })
+
+  scaled(sums, 1.0 / (math.sum(sums) + 1.0).sqrt())
+}
+
+// Returns how far a holding's link counts, with the founder or the newer one that looks closest.
+fn closeness_of(a: Size, sample: Matrix, all: [Series]) -> F64 {
+  first = all.filter(one => one.volatility > 0.0).map(one => one.start).min() else return 0.0
+  counted = List.filled_by(all.size, i => i).filter(i => {
+    all[i].volatility > 0.0 and all[i].count() >= if all[i].start == first { 36.0 } else { 100.0 }
+  })
+
+  var closeness = 0.0
+  for is_founder in [true, false] {
+    others = counted.filter(i => i != a and (all[i].start == first) == is_founder)
+    b = others.max_by(i => sample.at(a, i).abs()) else continue
+    if not counted.has(a) or sample.at(a, b).abs() <= 0.7 { continue }
+
+    count = all[a].seen.size - max(all[a].start, all[b].start)
+    link = math.dot(last_standardized(all[a].seen, count), last_standardized(all[b].seen, count))
+    (from, to) = ((0.7).atanh() + 0.5 / F64(count).sqrt(), (0.87).atanh())
+    closeness = max(closeness, (min(link.abs(), 0.87).atanh() - from) / (to - from))
+  }
+
+  closeness
 }
 
 // Returns how far to shrink the correlations, and toward what.

@@ -19,6 +19,11 @@ pub fn estimate(portfolio: Portfolio, periods: [Period], covariance: Covariance)
   body += "about {whole(history.periods_per_year(periods))} a year.\n"
   body += "Correlations are shrunk {percent(covariance.correlations.shrinkage)} of the way toward "
   body += "{figures.fixed(covariance.correlations.common, 2)}, to allow for chance.\n"
+  spared = covariance.correlations.closeness.count(closeness => closeness > 0.0)
+  if spared > 0 {
+    body += "They're shrunk less for {spared.with_noun("holding", "holdings")} with a close link.\n"
+  }
+
   for i, holding in portfolio.holdings {
     count = history.count_returns(periods, i)
     if covariance.volatilities[i] == 0.0 {

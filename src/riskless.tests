@@ -14,6 +14,7 @@ const max_rounding = 1e-9
 fn expect_no_riskless_mix(take found: Covariance) {
   size = found.volatilities.size
   expect cholesky.factor(samples.dense(found), List.filled(size, -1e-6)) is not none
+  expect found.correlations.keeps_floor()
 
   sample = (take found.correlations).into_sample()
   cells = Matrix.filled_by(sample.size, (a, b) => if a == b { 1.0 } else { sample.at(a, b) })
@@ -140,10 +141,24 @@ test "and in a portfolio that's too large for its whole matrix to be checked on 
   expect_both_ways(columns, List.filled_by(270, i => if i < 3 { 0 } else { rng.below(298) }))
 }
 
+test "and when it's shrunk a long way, but for twins, mirror images and chains of them" {
+  var rng = random.new(each(0..3))
+  market = noise(40, edit rng)
+  var columns = List.filled_by(240, _ => market.map(move => move + 0.01 * rng.normal()))
+  for i in 1..each(2, 40, 240) {
+    (sign, blur) = (if rng.below(9) == 0 { -1.0 } else { 1.0 }, 0.003 * F64(rng.below(4)))
+    if i % 8 > 0 {
+      columns[i] = columns[i - 1].map(cell => sign * cell + blur * rng.normal())
+    }
+  }
+
+  expect_both_ways(columns, [])
+}
+
 test "the checks notice a matrix that shrinkage hasn't saved" {
   (cell, is_sound) = each((-0.5, true), (-0.52, true), (-0.53, false), (F64.nan(), false))
   var sample = samples.correlations_by(3, (_, _) => cell).into_sample()
-  correlations = Correlations.new(sample, [0, 1, 2], 3, 0.1, 0.0)
+  correlations = Correlations.new(sample, [0, 1, 2], 3, 0.1, 0.0, [0.0, 0.0, 0.0])
   expect correlations.keeps_floor() == is_sound
 
   // Equal amounts are the safest mix.

@@ -67,7 +67,14 @@ pub fn correlations_by(size: Size, cell: fn(Size, Size) -> F64) -> Correlations 
     for b in 0..a { sample.set(a, b, cell(a, b)) }
   }
 
-  Correlations.new(sample, List.filled_by(size, i => Size(i)), size, 0.0, 0.0)
+  Correlations.new(
+    sample,
+    List.filled_by(size, i => Size(i)),
+    size,
+    0.0,
+    0.0,
+    List.filled(size, 0.0),
+  )
 }
 
 pub fn dense(covariance: Covariance) -> Matrix {
