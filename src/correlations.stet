@@ -5,6 +5,7 @@ import ./blend { Blend }
 import ./cholesky
 import ./closeness { Closeness }
 import ./matrix { Matrix }
+import ./shortcut { Shortcut }
 import ./symmetric { Batch, Symmetric, Tile, batch_size, lanes }
 
 // This is positive definite. A holding with no risk has no slot, and is related to no other.
@@ -16,6 +17,7 @@ pub type Correlations {
   pub readonly common: F64,                 // What they're moved toward.
   pub readonly closeness: List<Closeness>,  // By slot. Those with any are moved less far.
   blend: Blend,
+  shortcut: Shortcut,
 }
 
 // `count` is the number of holdings, with or without slots.
@@ -26,6 +28,7 @@ pub fn Correlations.new(
   shrinkage: F64,
   common: F64,
   take closeness: List<Closeness>,
+  take shortcut: Shortcut = Shortcut.unused(),
 ) -> Correlations {
   require holdings.size == sample.size, closeness.size == sample.size
 
@@ -37,7 +40,7 @@ pub fn Correlations.new(
   var slots: List<Size?> = List.filled(count, none)
   for slot, holding in holdings { slots[holding] = slot }
   mixed = Blend.new(sample, closeness, shrinkage, common)
-  Correlations { sample, holdings, slots, shrinkage, common, closeness, blend: mixed }
+  Correlations { sample, holdings, slots, shrinkage, common, closeness, blend: mixed, shortcut }
 }
 
 pub fn Correlations.into_sample(take self) -> Symmetric { take @sample }
@@ -69,7 +72,7 @@ pub fn Correlations.times(self, vector: [F64]) -> List<F64> {
   require vector.size == @slots.size
 
   scaled = List.filled_by(@holdings.size, slot => @blend.scale(slot) * vector[@holdings[slot]])
-  from_sample = @sample.times(scaled)
+  from_sample = @shortcut.times(@sample, scaled)
   @shrink_product(vector, slot => from_sample[slot])
 }
 

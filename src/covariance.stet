@@ -15,6 +15,7 @@ import ./correlations { Correlations }
 import ./history { Period, min_returns }
 import ./sample
 import ./series { Basis, Series }
+import ./shortcut { Shortcut }
 import ./symmetric { Symmetric }
 
 // Shrinking toward a correlation of 1 would leave the matrix singular.
@@ -98,7 +99,13 @@ fn estimate_after(periods: [Period], earlier: Basis, take matrix: Symmetric) -> 
     List.filled(matrix.size, 0.0)
   }
 
-  correlations = Correlations.new(matrix, all.holdings, count, shrinkage, common, close)
+  quick = if close.any(one => one > 0.0) {
+    Shortcut.of(periods, all.basis)
+  } else {
+    Shortcut.unused()
+  }
+
+  correlations = Correlations.new(matrix, all.holdings, count, shrinkage, common, close, quick)
   if count <= max_checked and not correlations.keeps_floor() { panic("some mix looks riskless") }
 
   Covariance { correlations, volatilities: all.volatilities, basis: all.basis }

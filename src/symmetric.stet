@@ -126,19 +126,21 @@ pub inline fn transposed(tile: Tile) -> Tile {
 
 // Cuts the bands into runs with about as many tiles each, and returns where they start and end.
 // Having few keeps each in the same core's cache from one product to the next.
-fn Symmetric.runs(self) -> List<Size> {
+fn Symmetric.runs(self, first: Size = 0) -> List<Size> {
   bands = @band_count()
-  count = (tiles_before(bands) / min_tiles_per_run).clamp(1, max_runs)
-  List.filled_by(count + 1, run => Size((bands * bands * run / count).isqrt()))
+  count = ((tiles_before(bands) - tiles_before(first)) / min_tiles_per_run).clamp(1, max_runs)
+  (skipped, rest) = (first * first, bands * bands - first * first)
+  List.filled_by(count + 1, run => Size((skipped + rest * run / count).isqrt()))
 }
 
-pub fn Symmetric.times(self, vector: [F64]) -> List<F64> {
-  require vector.size == @size
+// Leaves out the cells whose row and column are both before `first_band`.
+pub fn Symmetric.times(self, vector: [F64], first_band: Size = 0) -> List<F64> {
+  require vector.size == @size, first_band <= @band_count()
 
   var padded = List.filled(@band_count(), [0.0; lanes])
   for i, item in vector { padded[i / lanes][i % lanes] = item }
 
-  runs = @runs()
+  runs = @runs(first_band)
   parts = parallel.filled_by(runs.size - 1, at => @bands_times(runs[at], runs[at + 1], padded))
   sums = add_up(parts, padded.size)
   List.filled_by(@size, i => sums[i / lanes][i % lanes])

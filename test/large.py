@@ -125,3 +125,4 @@ if len(sys.argv) == 3:
 else:
     check(1000, 2520)
     check(500, 60)
+    check(1000, 48)  # So few periods that close links are multiplied by the shortcut.
