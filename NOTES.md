@@ -1,18 +1,10 @@
 # Notes
 
 ## Open questions about the spec
-- **Can the limit on close links be a promise for every file?** Not quite, since 100 returns can be
-  unlucky. We take it as a limit that only such luck breaks, and README.md says so.
-- **What if the start of every column that varies is blanked?** That's just a shorter file with no
-  late history, so it keeps its answers. It's shrunk further, which can move a close link by more
-  than 0.1. We take the limits to be for files in which one holding that varies stays whole.
 - **Should a hedge be balanced if it can only just carry its share?** It then takes nearly all the free
   money, and the balanced holdings carry so little risk that whole lots can't divide it, so there may
   be no trades. With up to ten hedges we balance it, as the rule says, and that's rare. With more, it
   would be usual in a large portfolio, so there we leave it if that gives closer trades.
-- **Should the test start from the values that today's holdings had then?** It starts from today's,
-  which are larger for whatever rose during the test, so its returns can look too good. They
-  could be run backward, but then they'd reach the trades that they judge.
 
 ## Rules that must always hold
 1. Every trade is a whole number of lots, and never sells more than we hold.

@@ -13,7 +13,7 @@ about 20 ms on four cores with AVX-512, and four thousand take 0.2 s and 130 MB.
 that. Histories that start late add about a fifth to both if a tenth of them do. If nearly all do, it
 can take up to twice the time, and two and a half times the memory. Returns that come through a pipe,
 or have commas inside quoted cells, are read more slowly. If hedges of a large locked holding put the
-targets out of reach, four thousand holdings take about two seconds.
+targets out of reach, four thousand holdings take up to about two seconds.
 
 | Option | Meaning |
 |-|-|
@@ -72,12 +72,12 @@ A *link* is the correlation of two holdings' own returns, before any steadying.
 | Link | Estimate |
 |-|-|
 | 0.9 or more, or -0.9 or less, in two whole histories of 36 returns or more | Within 0.1 of the link |
-| On fewer than 36 returns, or fewer than 100 if either holding starts late | Steadied as usual, so it's cautious |
-| Neither holding has a link beyond 0.7, either way | Steadied as usual, whatever other links the file has |
+| On fewer than 36 returns, or fewer than 100 if either holding starts late | Cautious, since such a link doesn't count as close |
+| Neither holding has a link beyond 0.7, either way | Within 0.02 of what shrinking all pairs alike gives, and exactly that if the file has no such link |
 
 In between, a holding is steadied less the closer its closest link is. That goes for all its
 correlations, and not only that link. The test on later data makes the same estimate from its earlier
-returns alone. Keeping close links makes a run take half as long again at most, and usually far less.
+returns alone. Keeping close links may make a run take half as long again, and usually adds far less.
 
 ## Holdings that start late
 
@@ -115,7 +115,8 @@ its earlier returns alone, so there it's the returns before its start that count
    a better list of trades may exist.
 5. **The test** makes the trades that the earlier returns alone would suggest for today's holdings and
    prices, and holds the result through the later returns, beside the untraded portfolio.
-   It's made first, and the estimate on all the returns is built on its matrix.
+   It starts from today's values, which are larger for whatever rose during the test, and that can
+   flatter its returns. It's made first, and the full estimate is built on its matrix.
 
 ## What you can rely on
 
