@@ -8,12 +8,17 @@ import ./plain_estimate
 import ./riskless
 import ./samples
 
-// Returns the correlation of two holdings' returns, over the periods that both have.
+// Returns the correlation of two holdings' returns, over the periods that both have. A volatility
+// below a billionth counts as none.
 fn link(one: [F64], other: [F64]) -> F64 {
   count = min(one.size, other.size)
   (a, b) = (centered(one.last_items(count)), centered(other.last_items(count)))
-  squares = math.dot(a, a) * math.dot(b, b)
-  if squares < 1e-30 { 0.0 } else { math.dot(a, b) / squares.sqrt() }
+  (first, second) = (math.dot(a, a), math.dot(b, b))
+  if min(first, second) < 1e-18 * F64(count - 1) {
+    0.0
+  } else {
+    math.dot(a, b) / (first * second).sqrt()
+  }
 }
 
 fn centered(returns: [F64]) -> List<F64> {
@@ -160,4 +165,9 @@ test "products and bets go by the same correlations" (seed: u8) {
 test "whatever the columns are made of" (seed: u16) {
   var rng = random.new(seed)
   expect_both_estimates(riskless.related_columns(each(3, 12), 48, edit rng), [])
+}
+
+test "even if twins barely vary" {
+  var rng = random.new(80)
+  expect_both_estimates(riskless.related_columns(12, 48, edit rng), [])
 }
