@@ -77,8 +77,7 @@ fn expect_both_estimates(columns: [List<F64>], starts: [Int]) {
   expect_limits_kept(earlier.extend(periods), periods)
 }
 
-test "close links are kept and the rest are steadied, wherever other histories start" (seed: u16) {
-  (size, length) = each((30, 36), (25, 48), (20, 180))
+fn expect_drawn_market(seed: u16, size: Size, length: Size) {
   var rng = random.new(seed)
   columns = with_twins(size, length, edit rng)
   late_in = [4, 1000][rng.below(2)]
@@ -88,6 +87,13 @@ test "close links are kept and the rest are steadied, wherever other histories s
 
   expect_both_estimates(columns, starts)
 }
+
+test "close links are kept and the rest are steadied, wherever other histories start" (seed: u16) {
+  (size, length) = each((30, 36), (25, 48), (20, 180))
+  expect_drawn_market(seed, size, length)
+}
+
+test "even if a newer twin ties with an older one as a peer" { expect_drawn_market(119, 20, 180) }
 
 test "a file with no link beyond 0.7 is shrunk evenly, to the last bit" (seed: u8) {
   var rng = random.new(seed)

@@ -280,7 +280,7 @@ fn Series.follow_peers(edit self, older: [Series]) {
     own = last_standardized(@seen, window)
     closeness = older.map(one => math.dot(own, last_standardized(one.seen, window)).abs())
     scores = if round == 0 { closeness } else { missed }
-    left.sort_by(i => -scores[i])
+    left.sort_by(i => 1e-13 * F64(i) - scores[i])  // A tie goes to the older.
     var taken = 0.0
     while taken < wanted and left.first() is some(best) and scores[best] > 1e-12 {
       if missed[best] < 3.0 * length_of(rest) / F64(window).sqrt() {
