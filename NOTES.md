@@ -1,10 +1,11 @@
 # Notes
 
 ## Open questions about the spec
-- **Should a hedge be balanced if it can only just carry its share?** It then takes nearly all the free
-  money, and the balanced holdings carry so little risk that whole lots can't divide it, so there may
-  be no trades. With up to ten hedges we balance it, as the rule says, and that's rare. With more, it
-  would be usual in a large portfolio, so there we leave it if that gives closer trades.
+- **How much cash is "rounding"?** We take it strictly. When limits change the trades, what's left
+  can't pay for one more lot, or the smallest trade, of any holding with a target above 0 that has
+  room for it. So what a coarse lot leaves over goes into finer ones, even if keeping it would be closer.
+- **Does a holding that's too small to sell count as sold down?** If all its whole lots are worth less
+  than the smallest trade, we treat it like an odd lot, so that the others are still sold down.
 
 ## Rules that must always hold
 1. Every trade is a whole number of lots, and never sells more than we hold.
@@ -18,6 +19,9 @@
 8. However the histories start, no mix of holdings that vary looks riskless.
 9. A hedge that's left alone gives the same trades as locking it with a blank target.
 10. Proposed trades always leave the holdings with targets carrying a risk above zero.
+11. No purchase leaves a holding above its maximum weight, with fees counted.
+12. Sales never add up to more than the limit.
+13. Limits that the trades would keep anyway don't change them.
 
 ## Other rules
 - A locked holding's target counts toward the balance unless it's blank, and may then leave no trades
@@ -38,8 +42,17 @@
   tries that miss. Locking only some of the hedges by hand can, rarely, change which others are left.
 - While more than ten hedges are left, some are balanced only if the trades, in whole lots, then come
   as close to the targets, theirs included, as the trades that leave every hedge do.
+- If no trades are found without limits, every free holding whose contribution today is negative is
+  tried as a hedge too. They're left if that gains at least a point, with their targets counted, but
+  not those of the hedges that were left already. Coming from a distance of "-" to any other is enough.
 - If every holding with a target is a hedge that can't carry its share, all are marked, and nothing is
   traded.
+- Limits don't change the targets, the distance or the choice of hedges.
+- Of the lists that come closer, one that sells every tradable holding down to its maximum is preferred,
+  however little it gains. Failing that, only the distance counts, and holdings may stay over.
+- Under limits, a holding with a target of 0 is never bought, but some may be kept if that's closer.
+- The report shows weights and limits to two places, but compares them unrounded. So a holding can be
+  "at 25.00%, above its maximum of 25.00%".
 - The report's Target column is a share of the total risk, so it shrinks by whatever the holdings
   without a target carry.
 - Rows of returns may come in any order, and columns for things that aren't held are ignored. A
