@@ -445,3 +445,23 @@ test "with only one of the twins, the trades are from the steadied estimate" wit
     ]
   })
 }
+
+// Bonds hedge the Family Stake, and can carry their share only with nearly all the free money.
+const thin_hedge_returns: [u8] = embed "../test/data/thin-hedge-returns.csv"
+
+test "a hedge that can only just carry its share is left, if there'd be no trades otherwise"
+    with scenarios {
+  holdings = [
+    "Family Stake,19000,100,100,,yes",
+    "Bonds,2000,100,500,1,no",
+    "Shares,1000,100,500,1,no",
+    "Property,7000,100,500,1,no",
+  ]
+  with_tool(() => {
+    write_file("mine", "{header}{holdings.join("\n")}\n")
+    write_file("returns", thin_hedge_returns)
+    expect run_command("mine returns --csv trades").stdout.lines()[1..]
+      == ["Shares,2500,100,250000.00,0.00", "Property,-2500,100,-250000.00,0.00"]
+    expect run_command("mine returns").stdout.count("\nBonds (hedge) ") == 2
+  })
+}

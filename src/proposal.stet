@@ -12,6 +12,9 @@ import ./trades { Fees, TradeList }
 // A hundredth of a point, which is the least that the report can show.
 const min_gain = 1e-4
 
+// What it takes to leave hedges that could carry their share: a whole point.
+const min_gain_from_leaving = 0.01
+
 // Going only part of the way to the goals can be better, once lots and locks have had their say.
 const steps_to_goals = 10
 
@@ -72,6 +75,36 @@ pub fn choose(held: Portfolio, covariance: Covariance, terms: Terms) -> Proposal
     }
   }
 
+  first = around_hedges(held, covariance, terms)
+  if first.trades is not none { return first }
+
+  second = around_negative_risks(first.held, first.risk_before, covariance, terms) else return first
+  Proposal { ..second, hedges: first.hedges + second.hedges }
+}
+
+// A hedge that can only just carry its share takes so much of the money that whole lots can't
+// divide the risk. So this leaves every free holding that lowers today's risk, if that's worth it.
+fn around_negative_risks(
+  held: Portfolio,
+  today: Risk,
+  covariance: Covariance,
+  terms: Terms,
+) -> Proposal? {
+  negative = List
+    .filled_by(held.holdings.size, i => i)
+    .filter(i => not held.holdings[i].is_locked and today.contributions[i] < 0.0)
+  if negative.is_empty() { return none }
+
+  tried = around_hedges(held.with_locked(negative), covariance, terms)
+  targets = Targets.of(held.holdings, covariance)
+  gain = targets.distance(today) - targets.distance(tried.risk_after)
+  if tried.trades is none or not (gain >= min_gain_from_leaving) { return none }
+
+  Proposal { ..tried, hedges: negative + tried.hedges, has_exact_goals: false }
+}
+
+// Leaves the hedges that put the targets out of reach, and balances the rest.
+fn around_hedges(held: Portfolio, covariance: Covariance, terms: Terms) -> Proposal {
   plan = hedges.plan(held, covariance, terms)
   proposed = toward(plan.goals, plan.held, covariance, terms)
   Proposal {

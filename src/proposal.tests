@@ -153,8 +153,11 @@ fn expect_only_needed_hedges(seed: u16, size: Size) {
   hedge_bits = proposed.hedges.sum(i => 1 << i)
   expect by_locks[hedge_bits].has_exact_goals
   expect by_locks[hedge_bits].trades?.trades == proposed.trades?.trades
-  for bits in 0..hedge_bits {
-    if bits & hedge_bits == bits { expect not by_locks[bits].has_exact_goals }
+
+  // With no trades, a second try may leave more than these.
+  needed_bits = around_hedges(held, covariance, Terms {}).hedges.sum(i => 1 << i)
+  for bits in 0..needed_bits {
+    if bits & needed_bits == bits { expect not by_locks[bits].has_exact_goals }
   }
 }
 
@@ -165,6 +168,7 @@ test "the trades are those of locking enough hedges by hand, and none that could
 }
 
 test "even if some can be spared only together" { expect_only_needed_hedges(3119, 6) }
+test "or there's a second try" { expect_only_needed_hedges(49788, 6) }
 
 // The distance from the targets, from its definition in the README.
 fn plain_distance(holdings: [Holding], left: [Int], covariance: Covariance) -> F64 {
@@ -185,6 +189,38 @@ fn plain_distance(holdings: [Holding], left: [Int], covariance: Covariance) -> F
   if parts.sum() <= 0.0 { return F64.infinity() }
   gaps = List.filled_by(parts.size, i => parts[i] / parts.sum() - targets[i] / targets.sum())
   gaps.map(gap => gap * gap).sum().sqrt()
+}
+
+// Checks the second try for hedges against locking them by hand, and returns what it gained.
+fn gain_from_second_try(seed: u16) -> F64? {
+  var (held, covariance) = around_a_stake(seed, 5)
+  for edit holding in held.holdings { holding.lot = 500 * (1 + Int(seed) % 20) }
+  (first, proposed) =
+    (around_hedges(held, covariance, Terms {}), choose(held, covariance, Terms {}))
+  negative = [1, 2, 3, 4].filter(i => first.risk_before.contributions[i] < 0.0)
+  by_hand = choose(first.held.with_locked(negative), covariance, Terms {})
+  if first.trades is not none or by_hand.trades is none {
+    expect proposed == first
+    return none
+  }
+
+  after = (by_hand.trades else never).after().holdings
+  counted = List.filled_by(5, i => Holding { ..held.holdings[i], quantity: after[i].quantity })
+  gain = plain_distance(held.holdings, first.hedges, covariance)
+    - plain_distance(counted, first.hedges, covariance)
+  if gain >= 0.01 {
+    expect proposed.trades == by_hand.trades and negative.all(i => proposed.hedges.has(i))
+  } else {
+    expect proposed == first
+  }
+
+  gain
+}
+
+test "with no trades, all that lowers today's risk is left, but only for a gain of a point" {
+  gains =
+    List.filled_by(4000, at => gain_from_second_try(u16(24_000 + at))).filter_map(gain => gain)
+  expect gains.any(gain => 0.0 < gain < 0.01) and gains.any(gain => 0.01 <= gain < 0.02)
 }
 
 type Kind = free | locked | locked_without_target
