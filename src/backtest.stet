@@ -4,6 +4,8 @@ import parallel
 import time { Date }
 import ./covariance { Covariance }
 import ./history { Period, Span, min_returns }
+import ./limited
+import ./limits { Limits }
 import ./portfolio { Portfolio }
 import ./proposal { Proposal }
 import ./replay { Outcome }
@@ -54,7 +56,13 @@ spec fn can_split(periods: [Period], start: Date) -> Bool {
 
 // Tests on the periods that are dated `start` or later. Returns none if there are too few of those,
 // or too few before them.
-pub fn run(held: Portfolio, periods: [Period], start: Date, terms: Terms) -> Backtest? {
+pub fn run(
+  held: Portfolio,
+  periods: [Period],
+  start: Date,
+  terms: Terms,
+  limits: Limits = Limits {},
+) -> Backtest? {
   spec past = periods.filter(period => period.date < start)
   spec future = periods.filter(period => period.date >= start)
 
@@ -63,7 +71,7 @@ pub fn run(held: Portfolio, periods: [Period], start: Date, terms: Terms) -> Bac
   // The decision is the one that the program would make from the earlier periods alone.
   claim if result?.decision is some(made) {
     identical(made.covariance, covariance.estimate(past))
-      and identical(made.proposed, proposal.choose(held, made.covariance, terms))
+      and identical(made.proposed, limited.choose(held, made.covariance, terms, limits))
   }
 
   // One trial holds what we have, and the other holds exactly what the decision's trades leave.
@@ -78,7 +86,7 @@ pub fn run(held: Portfolio, periods: [Period], start: Date, terms: Terms) -> Bac
   later = periods.filter(period => period.date >= start)
   if earlier.size < min_returns or later.size < min_returns { return none }
 
-  decision = decide(held, earlier, terms)
+  decision = decide(held, earlier, terms, limits)
   estimate = decision.covariance
   proposed = decision.proposed
   (unchanged, traded) = parallel.both_complete(
@@ -110,6 +118,7 @@ pub fn earlier_estimate(periods: [Period], start: Date) -> Covariance? {
 pub proof fn future_is_unseen(
   held: Portfolio,
   terms: Terms,
+  limits: Limits,
   start: Date,
   one: [Period],
   other: [Period],
@@ -119,16 +128,17 @@ pub proof fn future_is_unseen(
     other.filter(period => period.date < start),
   )
 
-  claim if run(held, one, start, terms) is some(a) and run(held, other, start, terms) is some(b) {
+  claim if run(held, one, start, terms, limits) is some(a)
+      and run(held, other, start, terms, limits) is some(b) {
     identical(a.decision, b.decision)
       and identical(a.unchanged.forecast, b.unchanged.forecast)
       and identical(a.traded?.forecast, b.traded?.forecast)
   }
 }
 
-fn decide(held: Portfolio, earlier: [Period], terms: Terms) -> Decision {
+fn decide(held: Portfolio, earlier: [Period], terms: Terms, limits: Limits) -> Decision {
   estimate = covariance.estimate(earlier)
-  Decision { proposed: proposal.choose(held, estimate, terms), covariance: estimate }
+  Decision { proposed: limited.choose(held, estimate, terms, limits), covariance: estimate }
 }
 
 fn trial(

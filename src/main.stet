@@ -11,21 +11,24 @@ import ./exports
 import ./history { Period, min_returns }
 import ./history_file
 import ./input { BadInput }
+import ./limited
+import ./limits { Limits }
 import ./money { Amount }
-import ./portfolio { Portfolio }
-import ./proposal
+import ./portfolio { HoldingsFile, Limit, Portfolio }
 import ./report
 import ./rounding { Terms }
 import ./trades { FeePercent, Fees }
 
 // Shows where a portfolio's risk comes from, and proposes trades toward your targets for it.
 data Options {
-  holdings: cli.File,  // a CSV file with the columns name, quantity, price, lot, target and locked
+  holdings: cli.File,  // a CSV file of name, quantity, price, lot, target, locked and perhaps max
   returns: cli.File,  // a CSV file with a column of dates, and one of returns for each holding
   cash: Amount = 0,  // cash that's free to invest
   fee: Amount = 0,  // the fixed fee for each trade
   fee_percent: FeePercent = 0,  // a further fee, as a percentage of each trade
   min_trade: Amount = 0,  // skip trades below this, as well as those below 20 fixed fees
+  max_weight: Limit?,  // the most that a holding may be of the portfolio, unless it has its own max
+  max_sales: Limit?,  // the most that may be sold, as a percentage of the portfolio
   test_from: Date?,  // where the test on later data starts (the last quarter by default)
   csv: Export?,  // print only this, as CSV
 }
@@ -39,6 +42,8 @@ Options is cli.Cli {
   fee as "--fee AMOUNT",
   fee_percent as "--fee-percent PERCENT",
   min_trade as "--min-trade AMOUNT",
+  max_weight as "--max-weight PERCENT",
+  max_sales as "--max-sales PERCENT",
   test_from as "--test-from DATE",
   csv as "--csv"
 }
@@ -47,9 +52,9 @@ fn Options.terms(self) -> Terms {
   Terms { fees: Fees { fixed: @fee, percent: @fee_percent }, min_trade: @min_trade }
 }
 
-fn read_portfolio(file: cli.File, cash: Amount) -> Portfolio {
+fn read_holdings(file: cli.File, cash: Amount, max_weight: Limit?) -> HoldingsFile {
   text = io.read_text(file.path()) catch e { fail BadInput { message: "{e.unquoted()}" } }
-  portfolio.parse(text, cash) catch e { fail in_file(file, e) }
+  portfolio.parse(text, cash, max_weight) catch e { fail in_file(file, e) }
 }
 
 fn read_history(file: cli.File, held: Portfolio) -> List<Period> {
@@ -71,8 +76,8 @@ fn Options.test_start(self, periods: [Period]) -> Date {
 }
 
 // Returns none if the history is too short to test on. But a date that was asked for has to work.
-fn test_later(options: Options, held: Portfolio, periods: [Period]) -> Backtest? {
-  tested = backtest.run(held, periods, options.test_start(periods), options.terms())
+fn test_later(options: Options, held: Portfolio, limits: Limits, periods: [Period]) -> Backtest? {
+  tested = backtest.run(held, periods, options.test_start(periods), options.terms(), limits)
   if tested is none and options.test_from is not none {
     fail BadInput {
       message: "--test-from needs {min_returns} periods before it, and {min_returns} from it on",
@@ -91,30 +96,32 @@ fn estimate_all(periods: [Period], take earlier: Covariance?) -> Covariance {
 }
 
 fn run(options: Options) -> Text {
-  held = read_portfolio(options.holdings, options.cash)
+  HoldingsFile { held, max_weights } =
+    read_holdings(options.holdings, options.cash, options.max_weight)
+  limits = Limits { max_weights, max_sales: options.max_sales }
   periods = read_history(options.returns, held)
-  export = options.csv else return full_report(options, held, periods)
+  export = options.csv else return full_report(options, held, limits, periods)
 
   // Going by way of the test's estimate makes this the report's, to the last bit.
   estimate = estimate_all(periods, backtest.earlier_estimate(periods, options.test_start(periods)))
   match export {
-    :trades => exports.trade_rows(proposal.choose(held, estimate, options.terms()).trades)
+    :trades => exports.trade_rows(limited.choose(held, estimate, options.terms(), limits).trades)
     :covariance => exports.covariance_rows(held, estimate)
   }
 }
 
 type Section = estimate | bets | risk_now | trades | risk_after | later_data
 
-fn full_report(options: Options, held: Portfolio, periods: [Period]) -> Text {
+fn full_report(options: Options, held: Portfolio, limits: Limits, periods: [Period]) -> Text {
   per_year = history.periods_per_year(periods)
-  tested = test_later(options, held, periods)
+  tested = test_later(options, held, limits, periods)
   later_data = report.later_data(tested, per_year)
   estimate = estimate_all(periods, match take tested {
     some(found) => some(take found.decision.covariance)
     none => none
   })
 
-  proposed = proposal.choose(held, estimate, options.terms())
+  proposed = limited.choose(held, estimate, options.terms(), limits)
   sections = parallel.map(Section.all, section => match section {
     :estimate => some(report.estimate(held, periods, estimate))
     :bets => report.largest_bets(proposed.held, estimate, proposed.risk_before)

@@ -133,7 +133,7 @@ test "the trades and the covariances can be printed as CSV" with scenarios {
 }
 
 test "the CSV has the report's estimate, to the last bit" with scenarios {
-  held = portfolio.parse(example_holdings.utf8_lossy(), 0)
+  held = portfolio.parse(example_holdings.utf8_lossy(), 0).held
   periods = history.parse(example_returns.utf8_lossy(), held.holdings.map(one => one.name[..]))
   (options, start) = each(("", 72), ("--test-from 2020-01-31", 12))
   tested = backtest.run(held, periods, periods[start].date, Terms {}) else panic("it's long enough")
@@ -301,8 +301,13 @@ test "a mistake names its file, and nothing is printed" with scenarios {
 }
 
 test "an option can reach its limit, but not pass it" with scenarios {
-  (option, limit) =
-    each(("--fee-percent", "50"), ("--fee", "10000000000000"), ("--min-trade", "10000000000000"))
+  (option, limit) = each(
+    ("--fee-percent", "50"),
+    ("--max-weight", "100"),
+    ("--max-sales", "100"),
+    ("--fee", "10000000000000"),
+    ("--min-trade", "10000000000000"),
+  )
   with_tool(() => {
     expect run_command("holdings returns {option} {limit}").exit_code == 0
     expect run_command("holdings returns {option} {limit}.01").exit_code == 2
@@ -463,5 +468,52 @@ test "a hedge that can only just carry its share is left, if there'd be no trade
     expect run_command("mine returns --csv trades").stdout.lines()[1..]
       == ["Shares,2500,100,250000.00,0.00", "Property,-2500,100,-250000.00,0.00"]
     expect run_command("mine returns").stdout.count("\nBonds (hedge) ") == 2
+  })
+}
+
+// Shares and Property are the most volatile, and Bonds the least.
+const limits_returns: [u8] = embed "../test/data/limits-returns.csv"
+
+// Takes the quantities and the maximums of Shares, Property, Bonds and Gold, in lots of 50,000.
+fn run_with_limits(quantities: [Int], maximums: [Str], options: Str) -> CommandResult {
+  var text = "{header.trim()},max\n"
+  for i, name in ["Shares", "Property", "Bonds", "Gold"] {
+    text += "{name},{quantities[i]},100,500,1,no,{maximums[i]}\n"
+  }
+
+  write_file("mine", text)
+  write_file("returns", limits_returns)
+  run_command("mine returns {options}")
+}
+
+const no_maximums: List<Str> = ["", "", "", ""]
+
+test "a limit that isn't a percentage is refused, with its line or its option" with scenarios {
+  (option, bad) = (each("--max-weight", "--max-sales"), each("100.5", "-1", "1.00001", "5%", "x"))
+  with_tool(() => {
+    expect run_with_limits([5000, 3000, 1000, 1000], ["", "", bad, ""], "")
+      == refusal("mine: line 4: the max must be blank, or from 0 to 100 with up to 4 places")
+
+    ran = run_command("holdings returns {option} {bad}")
+    expect ran.exit_code == 2 and ran.stdout == "" and ran.stderr.lines()[0].contains(option)
+  })
+}
+
+test "limits that the trades only just keep don't change them" with scenarios {
+  quantities = [5000, 3000, 1000, 1000]
+  with_tool(() => {
+    expected = run_with_limits(quantities, no_maximums, "--csv trades")
+    expect expected.stdout.contains("\nBonds,3500,")
+    expect run_with_limits(quantities, ["15", "20", "45", "20"], "--csv trades --max-sales 45")
+      == expected
+  })
+}
+
+test "the test on later data keeps the same limits" with scenarios {
+  option = each("--max-sales 0", "--max-weight 0")
+  with_tool(() => {
+    shown = run_with_limits([5000, 5000, 0, 0], no_maximums, option).stdout
+    expect shown.contains("== Trades ==\nNone.")
+    expect shown.contains("No trades would have been proposed.")
   })
 }

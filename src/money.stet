@@ -10,6 +10,8 @@ pub type Amount = Money where 0 <= it <= max_money, "must be from 0 to ten trill
 
 pub type Cash = Money where it >= 0
 
+pub type Percent = Decimal(4)
+
 pub type PerUnit = Decimal(6)
 pub type Price = PerUnit where 0.0001 <= it <= 1_000_000_000
 

@@ -1,7 +1,7 @@
 // What the family holds, and how it wants the risk to be shared.
 import csv
 import ./input { BadInput }
-import ./money { Amount, Cash, Money, PerUnit, Price, max_money }
+import ./money { Amount, Cash, Money, PerUnit, Percent, Price, max_money }
 
 // Targets are relative, so they can be percentages, fractions or plain ratios. The range keeps the
 // solver's arithmetic far from overflow.
@@ -9,6 +9,9 @@ pub type Target = F64 where it == 0.0 or 1e-6 <= it <= 1e9
 
 pub type Quantity = Int where it >= 0
 pub type Lot = Int where it >= 1
+
+// A maximum weight, or a limit on sales, as a percentage of the portfolio.
+pub type Limit = Percent where 0 <= it <= 100, "must be from 0 to 100"
 
 pub data Holding {
   name: Text,
@@ -51,13 +54,26 @@ pub fn Portfolio.with_locked(self, positions: [Int]) -> Portfolio {
   Portfolio { holdings, cash: @cash }
 }
 
-// The cells are read as text, so that each mistake gets a message of its own. Every column is
-// required, since a misspelled "locked" would otherwise unlock everything.
-data Row { name: Text, quantity: Text, price: Text, lot: Text, target: Text, locked: Text }
+// The cells are read as text, so that each mistake gets a message of its own. Every column but
+// "max" is required, since a misspelled "locked" would otherwise unlock everything.
+data Row {
+  name: Text,
+  quantity: Text,
+  price: Text,
+  lot: Text,
+  target: Text,
+  locked: Text,
+  max: Text = "",
+}
 
 Row is csv.Csv
 
-pub fn parse(text: Str, cash: Amount) -> Portfolio {
+// The maximum weights are by position, for the holdings that have one.
+pub data HoldingsFile { held: Portfolio, max_weights: Map<Int, Limit> }
+
+// `max_weight` applies wherever the file gives no maximum.
+pub fn parse(text: Str, cash: Amount, max_weight: Limit? = none) -> HoldingsFile {
+  var max_weights = Map<Int, Limit>()
   var holdings = List<Holding>(), names = Set<Text>(), room: Money = max_money - cash
   for (line, row) in read_rows(text) {
     holding = parse_holding(row, line)
@@ -70,6 +86,10 @@ pub fn parse(text: Str, cash: Amount) -> Portfolio {
       fail input.at_line(line, "the portfolio is worth more than ten trillion")
     }
 
+    if (parse_max(row.max, line) else max_weight) is some(limit) {
+      max_weights[holdings.size] = limit
+    }
+
     room -= holding.value()
     names.add(holding.name)
     holdings.push(holding)
@@ -79,7 +99,7 @@ pub fn parse(text: Str, cash: Amount) -> Portfolio {
     fail BadInput { message: "no holding has a target above 0" }
   }
 
-  Portfolio { holdings, cash }
+  HoldingsFile { held: Portfolio { holdings, cash }, max_weights }
 }
 
 fn is_worth_at_most(quantity: Int, price: Price, limit: Money) -> Bool {
@@ -92,9 +112,8 @@ fn read_rows(text: Str) -> List<(Int, Row)> {
   {
     var reader = csv.named_reader(text, ',')
     reader.rename_columns(name => name.trim().lower_ascii())
-    while reader.next() {
-      rows.push((reader.line, reader.decode<Row>(csv.RecordOptions { trim_cells: true })))
-    }
+    options = csv.RecordOptions { trim_cells: true, allow_missing: ["max"] }
+    while reader.next() { rows.push((reader.line, reader.decode<Row>(options))) }
   } catch e {
     fail BadInput { message: "{e}" }
   }
@@ -123,6 +142,16 @@ fn parse_holding(row: Row, line: Int) -> Holding {
   Holding { name: row.name, quantity, price, lot, target, is_locked }
 }
 
+// Returns none for a blank.
+fn parse_max(cell: Str, line: Int) -> Limit? {
+  if cell.is_empty() { return none }
+
+  limit = parse_limit(cell)
+    else fail input.at_line(line, "the max must be blank, or from 0 to 100 with up to 4 places")
+  limit
+}
+
+fn parse_limit(cell: Str) -> Limit? { Limit.of(try Percent.read(cell)) }
 fn parse_quantity(cell: Str) -> Quantity? { Quantity.of(try cell.to_int()) }
 fn parse_price(cell: Str) -> Price? { Price.of(try PerUnit.read(cell)) }
 fn parse_lot(cell: Str) -> Lot? { Lot.of(try cell.to_int()) }

@@ -13,7 +13,7 @@ test "reads holdings, with columns in any order" {
       YES,Firm,7,1000,1,,B
       """,
     5.25,
-  )
+  ).held
 
   expect portfolio.holdings == [
     Holding {
@@ -65,8 +65,23 @@ test "each limit can be reached, but not passed" {
 
 test "cash counts toward the limit on the portfolio" {
   text = "{header}A,9999999999999,1,1,1,\n"
-  expect parse(text, 1).total_value() == max_money
+  expect parse(text, 1).held.total_value() == max_money
   expect parse(text, 1.01) fails BadInput { .. }
+}
+
+const max_header = "name,quantity,price,lot,target,locked, Max\n"
+
+test "the option's maximum applies wherever the file's is blank or missing" {
+  text = "{max_header}A,1,1,1,1,,0\nB,1,1,1,1,, \nC,1,1,1,,yes,99.9999\nD,1,1,1,1,,100\n"
+  expect parse(text, 0).max_weights.keys() == [0, 2, 3]
+  expect parse(text, 0, 7).max_weights.values() == [0, 7, 99.9999, 100]
+  expect parse("{header}A,1,1,1,1,\n", 0).max_weights.is_empty()
+  expect parse("{header}A,1,1,1,,yes\nB,1,1,1,1,\n", 0, 7).max_weights.values() == [7, 7]
+}
+
+test "a maximum that isn't a percentage is refused with its line" {
+  cell = each("100.0001", "-0.0001", "1.00001", "5%", "1e-5", "-", "none")
+  expect problem("{max_header}A,1,1,1,1,,\nB,1,1,1,1,,{cell}\n").starts_with("line 3: the max")
 }
 
 test "a file without a locked column is refused" {

@@ -245,7 +245,7 @@ test "whatever is proposed does no harm" (
 
   held = Portfolio { holdings, cash: Money.units(cash) }
   covariance = covariance.estimate(samples.market(seed, holdings.size, 20))
-  fees = trades.Fees { fixed: Money(fee), percent: trades.Percent.units(Int(basis_points) * 100) }
+  fees = trades.Fees { fixed: Money(fee), percent: money.Percent.units(Int(basis_points) * 100) }
   proposed = choose(held, covariance, Terms { fees })
   list = proposed.trades else return
 

@@ -1,9 +1,7 @@
 // Lists of trades that can really be made. Nothing outside this module can make or change one, so
 // its claims hold for whatever is printed or tested.
-import ./money { Amount, Cash, Money, Price }
+import ./money { Amount, Cash, Money, Percent, Price }
 import ./portfolio { Holding, Portfolio }
-
-pub type Percent = Decimal(4)
 
 // With this limit, and the smallest trade that rounding allows, a sale always covers its own fee.
 pub type FeePercent = Percent where 0 <= it <= 50, "must be from 0 to 50"
