@@ -129,17 +129,19 @@ fn full_report(options: Options, held: Portfolio, limits: Limits, periods: [Peri
       "Risk now",
       proposed.held,
       proposed.hedges,
+      limits,
       estimate,
       proposed.risk_before,
       per_year,
     )
-    :trades => report.proposed_trades(proposed, held, options.terms())
+    :trades => report.proposed_trades(proposed, held, options.terms(), limits)
     :risk_after => proposed.trades.map(list => {
       title = "Risk after the trades"
       report.contributions(
         title,
         list.after(),
         proposed.hedges,
+        limits,
         estimate,
         proposed.risk_after,
         per_year,

@@ -517,3 +517,31 @@ test "the test on later data keeps the same limits" with scenarios {
     expect shown.contains("No trades would have been proposed.")
   })
 }
+
+test "the tables gain a column only if some holding has a maximum" with scenarios {
+  with_tool(() => {
+    holdings = "A,100,10,1,1,\nB,100,10,1,1,\n"
+    expect not small_report(holdings, "--max-sales 50").contains("Max")
+
+    shown = small_report(holdings, "--max-weight 99.125")
+    expect shown.count(" Share Target Max\n") == 2 and shown.count(" 50.00% 99.13%\n") == 4
+    expect not shown.contains("Sales are") and not shown.contains("above its maximum")
+  })
+}
+
+test "with no trades, the sales and all that's over are still listed last" with scenarios {
+  with_tool(() => {
+    holdings = "C,300,10,1,1,\nA,100,10,1,1,yes\nB,200,10,1,1,\n"
+    expect small_report(holdings, "--max-weight 16.6666 --max-sales 0").contains("""
+      around that holding.
+      Sales are 0.00% of the portfolio, and the limit is 0.00%.
+      C is at 50.00%, above its maximum of 16.67%.
+      A is at 16.67%, above its maximum of 16.67%.
+      B is at 33.33%, above its maximum of 16.67%.
+
+      == Test
+      """)
+    expect small_report("A,0,10,1,1,\n", "--max-weight 0 --max-sales 5")
+      .contains("targets.\nSales are 0.00% of the portfolio, and the limit is 5.00%.\n\n")
+  })
+}

@@ -28,6 +28,11 @@ pub data Proposal {
   risk_after: Risk,
 }
 
+// Returns what we'd hold in the end, with or without trades.
+pub fn Proposal.after(self) -> Portfolio {
+  if @trades is some(list) { list.after() } else { @held }
+}
+
 // The trades are from these holdings, and the risks are theirs before and after.
 pub spec fn Proposal.is_for(self, held: Portfolio, covariance: Covariance) -> Bool {
   identical(@held, held.with_locked(@hedges))

@@ -3,9 +3,10 @@ import ./backtest { Backtest, Trial }
 import ./concentration
 import ./covariance { Covariance }
 import ./figures { cents, percent, points, ratio, section, whole }
-import ./grid { Grid }
+import ./grid { Cell, Grid }
 import ./history { Period, Span }
-import ./portfolio { Portfolio }
+import ./limits { Limits }
+import ./portfolio { Limit, Portfolio }
 import ./proposal { Proposal }
 import ./risk { Risk, Targets }
 import ./rounding { Terms }
@@ -73,6 +74,7 @@ pub fn contributions(
   title: Str,
   portfolio: Portfolio,
   hedges: [Int],
+  limits: Limits,
   covariance: Covariance,
   measured: Risk,
   periods_per_year: F64,
@@ -88,19 +90,24 @@ pub fn contributions(
   shared = ratio(targets.shared_risk(measured), measured.total) else 1.0
 
   var rows = Grid.new()
-  rows.add_words(["Holding", "Value", "Weight", "Risk a year", "Share", "Target"])
+
+  // Without any maximum, the last column is left off.
+  columns = if limits.max_weights.is_empty() { 6 } else { 7 }
+  rows.add_words(["Holding", "Value", "Weight", "Risk a year", "Share", "Target", "Max"][..columns])
   for i in measured.largest_first() {
     holding = portfolio.holdings[i]
     mark = if holding.is_locked and hedges.has(i) { "hedge" } else { "locked" }
     locked_name = if holding.is_locked { "{holding.name} ({mark})" } else { "" }
-    rows.add([
+    cells: [Cell; 7] = [
       :words(if holding.is_locked { locked_name[..] } else { holding.name[..] }),
       :cents(holding.value()),
       :percent(ratio(values[i], worth)),
       :whole(measured.contributions[i] * to_yearly),
       :percent(measured.share(i)),
       :percent(if shared < 0.0 { none } else { targets.shares[i].map(share => share * shared) }),
-    ])
+      :percent(limits.max_weights.get(i).map(limit => fraction(limit))),
+    ]
+    rows.add(cells[..columns])
   }
 
   rows.add([:words("Cash"), :cents(portfolio.cash), :percent(ratio(F64(portfolio.cash), worth))])
@@ -122,7 +129,7 @@ pub fn contributions(
   section(title, body)
 }
 
-pub fn proposed_trades(proposed: Proposal, held: Portfolio, terms: Terms) -> Text {
+pub fn proposed_trades(proposed: Proposal, held: Portfolio, terms: Terms, limits: Limits) -> Text {
   var body = if proposed.trades is some(list) {
     "{trade_grid(list)}\n{cash_grid(list)}"
   } else {
@@ -143,8 +150,33 @@ pub fn proposed_trades(proposed: Proposal, held: Portfolio, terms: Terms) -> Tex
     body += "Leave it blank to balance the others around that holding.\n"
   }
 
-  section("Trades", body)
+  section("Trades", body + limit_lines(proposed, limits))
 }
+
+fn limit_lines(proposed: Proposal, limits: Limits) -> Text {
+  if limits.is_empty() { return "" }
+
+  var lines = ""
+  if limits.max_sales is some(limit) {
+    sales = proposed.trades.map(list => list.sales()) else 0
+    sold = ratio(F64(sales), F64(proposed.held.total_value())) else 0.0
+    lines += "Sales are {percent(sold)} of the portfolio, "
+    lines += "and the limit is {percent(fraction(limit))}.\n"
+  }
+
+  after = proposed.after()
+  worth = F64(after.total_value())
+  for i in limits.over(after) {
+    holding = after.holdings[i]
+    limit = limits.max_weights.get(i) else panic("only a holding with a maximum can be over it")
+    lines += "{holding.name} is at {percent(ratio(F64(holding.value()), worth))}, "
+    lines += "above its maximum of {percent(fraction(limit))}.\n"
+  }
+
+  lines
+}
+
+fn fraction(limit: Limit) -> F64 { F64(limit) / 100.0 }
 
 // Sales come first, since they pay for the purchases.
 fn trade_grid(list: TradeList) -> Text {
