@@ -18,6 +18,8 @@ pub data Range {
   highest: Int,
 }
 
+pub fn Range.is_wanted(self) -> Bool { (@holding.target else 0.0) > 0.0 }
+
 pub fn Range.lot_value(self) -> F64 { F64(@holding.price) * F64(@holding.lot) }
 
 pub fn Range.value_after(self, lots: Int) -> Money {
@@ -32,6 +34,12 @@ pub fn Range.sales(self, lots: Int) -> Money {
 // Returns the highest allowed trade of at most these lots, or the lowest if there's none.
 pub fn Range.at_most(self, lots: Int) -> Int {
   max(if lots.abs() >= @min_lots { lots } else if lots >= 0 { 0 } else { -@min_lots }, @lowest)
+}
+
+// Returns the highest allowed trade that leaves at most this value, or the lowest if there's none.
+pub fn Range.most_lots(self, value: Money) -> Int {
+  beyond = money.quantity_worth(value + 0.01, @holding.price) / @holding.lot + 1
+  @at_most(bisect.last_where(@lowest, beyond, lots => @value_after(lots) <= value))
 }
 
 // Returns the allowed trade that's nearest to this change in value, from `low` to `high`.
@@ -61,6 +69,12 @@ pub data Setting {
 // Returns the most that may be sold.
 pub fn Setting.allowance(self) -> Money { most_of(@held.total_value(), @limits.max_sales else 100) }
 
+// Returns what the trades would leave of the total if they paid just one fee, on a small trade.
+pub fn Setting.highest_total(self) -> Money {
+  least_fee = @terms.fees.fixed + Money.units(Int(@terms.fees.percent > 0))
+  max(@held.total_value() - least_fee, 0)
+}
+
 // Returns a range for each tradable holding, if the trades are to leave this total.
 pub fn Setting.ranges(self, total: Money) -> List<Range> {
   today = @held.total_value()
@@ -75,11 +89,10 @@ pub fn Setting.ranges(self, total: Money) -> List<Range> {
     range = Range { at, holding, max_weight, min_lots, lowest, full: lowest, highest: lowest }
 
     most = max_weight.map(limit => most_of(total, limit)) else today
-    beyond = money.quantity_worth(most + 0.01, holding.price) / holding.lot + 1
-    cap = range.at_most(bisect.last_where(lowest, beyond, lots => range.value_after(lots) <= most))
+    cap = range.most_lots(most)
     highest = if @excess is :sell_down { cap } else { max(cap, 0) }
     ranges.push(
-      if (holding.target else 0.0) > 0.0 {
+      if range.is_wanted() {
         Range { ..range, full: cap, highest }
       } else {
         Range { ..range, highest: min(highest, 0) }
