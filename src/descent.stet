@@ -1,0 +1,199 @@
+// Walks downhill on the distance from the targets, within the limits, as if there were no lots.
+//
+// The solver's balance is out of reach once a limit binds, so this works on the distance itself.
+// It's the projected gradient method, with Barzilai and Borwein's step lengths. The distance isn't
+// convex, so where it ends depends on where it starts.
+import math
+import ./aim { Aim }
+import ./bisect
+import ./covariance { Covariance }
+import ./risk { Targets }
+import ./room { Range, Setting }
+
+const max_steps = 500
+
+// It stops once this many steps together have gained less than a hundredth of what a report shows.
+const steps_compared = 10
+const least_progress = 1e-6
+
+// The changes in value that are allowed, with an item for each tradable holding.
+pub type Region {
+  covariance: read Covariance,
+  shares: List<F64?>,  // This and `today` have an item for every holding.
+  today: List<F64>,
+  holdings: List<Size>,
+  lows: List<F64>,
+  highs: List<F64>,
+  cash: F64,
+  allowance: F64,
+  may_keep_cash: Bool,
+}
+
+// Cash may be kept only if every holding is full, so that's a region of its own. Returns none if
+// there's no such list.
+pub fn Region.of(setting: Setting, ranges: [Range], may_keep_cash: Bool) -> Region? {
+  lows = ranges.map(
+    range => F64(if may_keep_cash { range.full } else { range.lowest }) * range.lot_value()
+  )
+  highs = ranges.map(range => F64(range.highest) * range.lot_value())
+  (cash, allowance) = (F64(setting.held.cash), F64(setting.allowance()))
+  sales = min(math.sum_of(lows, low => max(-low, 0.0)), allowance)
+  if may_keep_cash and math.sum_of(lows, low => max(low, 0.0)) > cash + sales { return none }
+
+  Region {
+    covariance: setting.covariance,
+    shares: Targets.of(setting.held.holdings, setting.covariance).shares,
+    today: setting.held.values(),
+    holdings: ranges.map(range => range.at),
+    lows,
+    highs,
+    cash,
+    allowance,
+    may_keep_cash,
+  }
+}
+
+// Returns the allowed changes that are nearest to an aim. One level keeps the sales within the
+// allowance, and another spends the cash.
+simd fn Region.nearest(self, aim: Aim) -> List<F64> {
+  size = @lows.size
+  var floors = copy @lows, changes = List.filled(size, 0.0)
+  if -math.sum_of(floors, low => min(low, 0.0)) > @allowance {
+    level = -bisect.highest_where(tried => {
+      @clamp_into(edit changes, aim, -tried, @lows)
+      -math.sum_of(changes, change => min(change, 0.0)) <= @allowance
+    })
+
+    @clamp_into(edit changes, aim, level, @lows)
+    for i, edit floor in floors { floor = max(floor, min(changes[i], 0.0)) }
+  }
+
+  level = bisect.highest_where(tried => {
+    @clamp_into(edit changes, aim, tried, floors)
+    math.sum(changes) <= @cash
+  })
+
+  @clamp_into(edit changes, aim, if @may_keep_cash { min(level, 0.0) } else { level }, floors)
+  changes
+}
+
+inline fn Region.clamp_into(self, edit changes: [F64], aim: Aim, level: F64, lows: [F64]) {
+  for i, edit change in changes {
+    change = min(max(aim.change_at(i, level), lows[i]), @highs[i])
+  }
+}
+
+// The marginals are each holding's covariance with the portfolio, for each unit of its value.
+data Point { values: List<F64>, marginals: List<F64>, shared: F64, distance: F64 }
+
+fn Region.point(self, take values: List<F64>, take marginals: List<F64>) -> Point {
+  var shared = 0.0, squares = 0.0
+  for i, share in @shares {
+    if share is not none { shared += values[i] * marginals[i] }
+  }
+
+  for i, share in @shares {
+    if share is some(wanted) {
+      squares += (values[i] * marginals[i] / shared - wanted).powi(2)
+    }
+  }
+
+  distance = if shared > 0.0 { squares.sqrt() } else { F64.infinity() }
+  Point { values, marginals, shared, distance }
+}
+
+fn Region.point_at(self, changes: [F64]) -> Point {
+  var values = copy @today
+  for at, i in @holdings { values[i] += changes[at] }
+  @point(values, @covariance.times(values))
+}
+
+// Returns the slopes of half the squared distance, and gives that roughly match how it curves. If
+// the risk to share isn't above 0, the slopes lead toward more of it.
+fn Region.aim_at(self, point: Point) -> Aim {
+  Point { values, marginals, shared, .. } = point
+  volatilities = @covariance.volatilities
+  var gaps = List.filled(values.size, 0.0), overlap = 0.0, exposure = 0.0, count = 0.0
+  for i, share in @shares {
+    wanted = share else continue
+    carried = values[i] * marginals[i] / shared
+    gaps[i] = carried - wanted
+    overlap += gaps[i] * carried
+    exposure += (values[i] * volatilities[i]).powi(2)
+    count += 1.0
+  }
+
+  // These are the slopes by each holding's part of the variance.
+  scale = if shared > 0.0 { shared } else { exposure + 1.0 }
+  pulls = List.filled_by(values.size, i => {
+    if @shares[i] is none {
+      0.0
+    } else if shared > 0.0 {
+      (gaps[i] - overlap) / scale
+    } else {
+      -1.0 / scale
+    }
+  })
+
+  through_others = @covariance.times(List.filled_by(values.size, i => pulls[i] * values[i]))
+  Aim {
+    changes: @holdings.map(i => values[i] - @today[i]),
+    slopes: @holdings.map(i => pulls[i] * marginals[i] + through_others[i]),
+    gives: @holdings.map(i => {
+      variance = volatilities[i].powi(2)
+      own = marginals[i].abs() + values[i] * variance
+      scale * scale / (own * own + variance * max(exposure, scale) / max(count, 1.0))
+    }),
+  }
+}
+
+// Starts from the allowed changes that are nearest to these. Returns the aim where it ends, and the
+// distance there.
+pub fn Region.descend(self, take start: List<F64>) -> (Aim, F64) {
+  var point = @point_at(@nearest(Aim.even(start))), length = 1.0
+  var aim = @aim_at(point), distances: List<F64> = [point.distance]
+  for step in 0..max_steps {
+    ahead = Aim { ..aim, gives: aim.gives.map(give => give * length) }
+    point = @step(point, @point_at(@nearest(ahead))) else break
+    next = @aim_at(point)
+    length = next_length(aim, next, length)
+    aim = next
+
+    distances.push(point.distance)
+    earlier = distances.get(step + 1 - steps_compared) else continue
+    if not (earlier - point.distance > least_progress) { break }
+  }
+
+  (aim, point.distance)
+}
+
+// Goes as much of the way as comes closer, halving it until some does.
+fn Region.step(self, from: Point, to: Point) -> Point? {
+  if not from.distance.is_finite() { return to }
+
+  var fraction = 1.0
+  while fraction > 1e-9 {
+    between =
+      @point(mix(from.values, to.values, fraction), mix(from.marginals, to.marginals, fraction))
+    if between.distance < from.distance { return between }
+    fraction /= 2.0
+  }
+
+  none
+}
+
+fn mix(from: [F64], to: [F64], fraction: F64) -> List<F64> {
+  List.filled_by(from.size, i => (1.0 - fraction) * from[i] + fraction * to[i])
+}
+
+// Compares how much the slopes rose over the last step with what the gives would have it.
+fn next_length(before: Aim, after: Aim, length: F64) -> F64 {
+  var expected = 0.0, rise = 0.0
+  for i, give in after.gives {
+    moved = after.changes[i] - before.changes[i]
+    expected += moved * moved / give
+    rise += moved * (after.slopes[i] - before.slopes[i])
+  }
+
+  min(if rise > 0.0 { expected / rise } else { 10.0 * length }, 1e6)
+}
