@@ -14,6 +14,10 @@ pub fn Aim.even(take changes: List<F64>) -> Aim {
   Aim { slopes: List.filled(changes.size, 0.0), gives: List.filled(changes.size, 1.0), changes }
 }
 
+pub fn Aim.with_more_give(self, factor: F64) -> Aim {
+  Aim { ..self, gives: @gives.map(give => give * factor) }
+}
+
 pub inline fn Aim.change_at(self, i: Size, level: F64) -> F64 {
   @changes[i] + (level - @slopes[i]) * @gives[i]
 }

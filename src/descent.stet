@@ -153,8 +153,7 @@ pub fn Region.descend(self, take start: List<F64>) -> (Aim, F64) {
   var point = @point_at(@nearest(Aim.even(start))), length = 1.0
   var aim = @aim_at(point), distances: List<F64> = [point.distance]
   for step in 0..max_steps {
-    ahead = Aim { ..aim, gives: aim.gives.map(give => give * length) }
-    point = @step(point, @point_at(@nearest(ahead))) else break
+    point = @step(point, @point_at(@nearest(aim.with_more_give(length)))) else break
     next = @aim_at(point)
     length = next_length(aim, next, length)
     aim = next

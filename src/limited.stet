@@ -1,9 +1,18 @@
 // Chooses the trades to propose within the office's limits.
 import ./covariance { Covariance }
+import ./goals
 import ./limits { Limits }
 import ./portfolio { Portfolio }
 import ./proposal { Proposal }
+import ./risk { Targets }
+import ./room { Excess, Setting }
 import ./rounding { Terms }
+import ./search
+import ./trades { TradeList }
+
+// If nothing can be sold down, trades that keep the limits anyway stand, unless they gain less than
+// this part of what the search does.
+const min_part_of_gain = 0.9
 
 pub fn choose(held: Portfolio, covariance: Covariance, terms: Terms, limits: Limits) -> Proposal {
   claim result.is_for(held, covariance)
@@ -14,9 +23,72 @@ pub fn choose(held: Portfolio, covariance: Covariance, terms: Terms, limits: Lim
   unlimited = proposal.choose(held, covariance, terms)
   if limits.is_empty() { return unlimited }
 
-  if unlimited.trades is some(list) and not limits.allows(list) {
-    return Proposal { ..unlimited, trades: none, risk_after: unlimited.risk_before }
+  within(unlimited, covariance, terms, limits)
+}
+
+fn within(unlimited: Proposal, covariance: Covariance, terms: Terms, limits: Limits) -> Proposal {
+  is_allowed = is_allowed_by(limits, unlimited)
+  if is_allowed and is_sold_down(unlimited, covariance, terms, limits) { return unlimited }
+
+  sold_down = searched(unlimited, covariance, terms, limits, :sell_down)
+  if sold_down.trades is not none or limits.max_weights.is_empty() { return sold_down }
+
+  found = searched(unlimited, covariance, terms, limits, :may_stay)
+  is_good_enough = gain(unlimited, covariance) >= min_part_of_gain * gain(found, covariance)
+  if is_allowed and is_good_enough { unlimited } else { found }
+}
+
+fn is_allowed_by(limits: Limits, proposed: Proposal) -> Bool {
+  if proposed.trades is some(list) { limits.allows(list) } else { true }
+}
+
+// Whatever ends over can't be traded, or has only an odd lot left, or is too small to sell.
+fn is_sold_down(proposed: Proposal, covariance: Covariance, terms: Terms, limits: Limits) -> Bool {
+  after = proposed.after()
+  limits.over(after).all(i => {
+    holding = proposed.held.holdings[i]
+    not room.is_tradable(proposed.held, covariance, i)
+      or after.holdings[i].quantity < holding.lot
+      or holding.quantity / holding.lot < room.min_lots(holding, terms)
+  })
+}
+
+fn gain(proposed: Proposal, covariance: Covariance) -> F64 {
+  if proposed.trades is none { return 0.0 }
+
+  targets = Targets.of(proposed.held.holdings, covariance)
+  targets.distance(proposed.risk_before) - targets.distance(proposed.risk_after)
+}
+
+// Keeps the hedges that were chosen without limits, and looks for other trades.
+fn searched(
+  unlimited: Proposal,
+  covariance: Covariance,
+  terms: Terms,
+  limits: Limits,
+  excess: Excess,
+) -> Proposal {
+  held = unlimited.held
+  untraded = Proposal { ..unlimited, trades: none, risk_after: unlimited.risk_before }
+  now = Targets.of(held.holdings, covariance).distance(unlimited.risk_before)
+  ideal = goals.find(held, covariance).all_values(held)
+  setting = Setting { held, covariance, terms, limits, excess }
+  lots = search.best_lots(setting, ideal, now) else return untraded
+  untraded.with_trades(checked(lots, setting), covariance)
+}
+
+// Nothing is proved of the search, so its list is checked against every rule.
+fn checked(lots: [Int], setting: Setting) -> TradeList {
+  Setting { held, covariance, terms, limits, .. } = setting
+  list = TradeList.of(held, terms.fees, lots) else panic("the search keeps to what can be traded")
+  for i, holding in held.holdings {
+    if lots[i] == 0 { continue }
+    if lots[i].abs() < room.min_lots(holding, terms) or not room.is_tradable(held, covariance, i) {
+      panic("the search makes no trade that's too small, or that has no risk to balance")
+    }
   }
 
-  unlimited
+  if not limits.allows(list) { panic("the search keeps the limits") }
+
+  list
 }

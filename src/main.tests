@@ -510,9 +510,10 @@ test "limits that the trades only just keep don't change them" with scenarios {
 }
 
 test "the test on later data keeps the same limits" with scenarios {
-  option = each("--max-sales 0", "--max-weight 0")
+  (maximums, option) =
+    each((no_maximums, "--max-sales 0"), (["50", "50", "", ""], "--max-weight 0"))
   with_tool(() => {
-    shown = run_with_limits([5000, 5000, 0, 0], no_maximums, option).stdout
+    shown = run_with_limits([5000, 5000, 0, 0], maximums, option).stdout
     expect shown.contains("== Trades ==\nNone.")
     expect shown.contains("No trades would have been proposed.")
   })
@@ -543,5 +544,68 @@ test "with no trades, the sales and all that's over are still listed last" with 
       """)
     expect small_report("A,0,10,1,1,\n", "--max-weight 0 --max-sales 5")
       .contains("targets.\nSales are 0.00% of the portfolio, and the limit is 5.00%.\n\n")
+  })
+}
+
+// Returns each trade's name and quantity.
+fn trades_with_limits(quantities: [Int], maximums: [Str], options: Str = "") -> Text {
+  ran = run_with_limits(quantities, maximums, "--csv trades {options}")
+  expect ran.exit_code == 0 and ran.stderr == ""
+  ran.stdout.lines()[1..].map(line => line.split(',').list()[..2].join(" ")).join(", ")
+}
+
+test "what one holding can't take goes to the others" with scenarios {
+  with_tool(() => {
+    expect trades_with_limits([5000, 3000, 1000, 1000], ["", "", "30", ""])
+      == "Shares -3000, Property -500, Bonds 2000, Gold 1500"
+  })
+}
+
+test "fees count toward the weights, and cash is left once all are full" with scenarios {
+  with_tool(() => {
+    expect trades_with_limits(
+      [7000, 1000, 1000, 1000],
+      ["", "", "32.5", ""],
+      "--max-weight 20 --fee 10",
+    ) == "Shares -5500, Property 500, Bonds 2000, Gold 500"
+  })
+}
+
+test "the allowance for sales goes where it helps most, and 0 only invests the cash"
+    with scenarios {
+  with_tool(() => {
+    expect trades_with_limits([4000, 4500, 1000, 500], no_maximums, "--max-sales 10")
+      == "Shares -500, Property -500, Gold 1000"
+    expect trades_with_limits([3000, 3500, 1500, 1000], no_maximums, "--max-sales 0 --cash 100000")
+      == "Gold 1000"
+  })
+}
+
+test "a holding stays over if selling it down comes no closer, and other trades go ahead"
+    with scenarios {
+  with_tool(() => {
+    expect trades_with_limits([1500, 2500, 4500, 1500], ["", "", "15", ""])
+      == "Property -500, Gold 500"
+  })
+}
+
+const limits_report: [u8] = embed "../test/data/limits-report.txt"
+
+test "the report shows both limits, and a locked holding that stays over" with scenarios {
+  with_tool(() => {
+    write_file(
+      "mine",
+      """
+        name,quantity,price,lot,target,locked,max
+        Family Stake,3000,100,100,,yes,25
+        Shares,2000,100,500,1,no,
+        Property,1500,100,500,1,no,
+        Bonds,3500,100,500,1,no,30
+        Gold,0,100,500,1,no,
+        """,
+    )
+    write_file("returns", limits_returns)
+    expect run_command("mine returns --max-sales 12.5")
+      == CommandResult { stdout: limits_report.utf8_lossy() }
   })
 }

@@ -138,19 +138,24 @@ pub fn toward(ideal: Goals, held: Portfolio, covariance: Covariance, terms: Term
   has_exact_goals = ideal.is_exact
   risk_before = risk.measure(covariance, held.values())
   now = Targets.of(held.holdings, covariance).distance(risk_before)
-  if best_way(ideal, held, covariance, terms, now) is some(lots) {
-    list = priced(held, terms.fees, lots)
-    after = list.after()
-    risk_after = risk.measure(covariance, after.values())
-    if is_clearly_closer(Targets.of(after.holdings, covariance).distance(risk_after), now) {
-      return Proposal { held, trades: list, has_exact_goals, risk_before, risk_after }
-    }
-  }
-
-  Proposal { held, trades: none, has_exact_goals, risk_after: risk_before, risk_before }
+  untraded = Proposal { held, trades: none, has_exact_goals, risk_after: risk_before, risk_before }
+  lots = best_way(ideal, held, covariance, terms, now) else return untraded
+  untraded.with_trades(priced(held, terms.fees, lots), covariance)
 }
 
-fn is_clearly_closer(distance: F64, than: F64) -> Bool {
+// Proposes these trades, if they come clearly closer.
+pub fn Proposal.with_trades(take self, take list: TradeList, covariance: Covariance) -> Proposal {
+  after = list.after()
+  risk_after = risk.measure(covariance, after.values())
+  now = Targets.of(@held.holdings, covariance).distance(@risk_before)
+  if is_clearly_closer(Targets.of(after.holdings, covariance).distance(risk_after), now) {
+    return Proposal { ..self, trades: list, risk_after }
+  }
+
+  self
+}
+
+pub fn is_clearly_closer(distance: F64, than: F64) -> Bool {
   claim if result { distance < than }
 
   than - distance >= min_gain
@@ -209,7 +214,7 @@ fn ways_toward(values: [F64?], held: Portfolio, covariance: Covariance, terms: T
   rounding.toward(values, held, terms).map(lots => Way { values: values_after(held, lots), lots })
 }
 
-fn values_after(held: Portfolio, lots: [Int]) -> List<F64> {
+pub fn values_after(held: Portfolio, lots: [Int]) -> List<F64> {
   List.filled_by(lots.size, i => {
     holding = held.holdings[i]
     F64(money.value(holding.quantity + lots[i] * holding.lot, holding.price))

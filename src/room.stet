@@ -6,13 +6,23 @@ import ./money { Money }
 import ./portfolio { Holding, Limit, Portfolio }
 import ./rounding { Terms }
 
+// Hedges that are left count as locked.
+pub fn is_tradable(held: Portfolio, covariance: Covariance, at: Int) -> Bool {
+  not held.holdings[at].is_locked and covariance.volatilities[at] > 0.0
+}
+
+// Returns the lots in a holding's smallest trade, either way.
+pub fn min_lots(holding: Holding, terms: Terms) -> Int {
+  money.quantity_worth(terms.smallest_trade(), holding.price).ceil_div(holding.lot)
+}
+
 // What one tradable holding may do. Lots count from what's held now, so they're negative for a
 // sale, and each of these bounds is itself an allowed trade.
 pub data Range {
   at: Size,
   holding: read Holding,
   max_weight: Limit?,
-  min_lots: Int,  // The smallest trade, either way.
+  min_lots: Int,
   lowest: Int,
   full: Int,  // Up to here, it takes money that would otherwise be left as cash.
   highest: Int,
@@ -80,13 +90,21 @@ pub fn Setting.ranges(self, total: Money) -> List<Range> {
   today = @held.total_value()
   var ranges = List<Range>()
   for at, holding in @held.holdings {
-    if holding.is_locked or @covariance.volatilities[at] == 0.0 { continue }
+    if not is_tradable(@held, @covariance, at) { continue }
 
-    min_lots = money.quantity_worth(@terms.smallest_trade(), holding.price).ceil_div(holding.lot)
+    least = min_lots(holding, @terms)
     sellable = holding.quantity / holding.lot
-    lowest = if sellable < min_lots { 0 } else { -sellable }
+    lowest = if sellable < least { 0 } else { -sellable }
     max_weight = @limits.max_weights.get(at)
-    range = Range { at, holding, max_weight, min_lots, lowest, full: lowest, highest: lowest }
+    range = Range {
+      at,
+      holding,
+      max_weight,
+      min_lots: least,
+      lowest,
+      full: lowest,
+      highest: lowest,
+    }
 
     most = max_weight.map(limit => most_of(total, limit)) else today
     cap = range.most_lots(most)
