@@ -166,19 +166,48 @@ pub fn Region.descend(self, take start: List<F64>) -> (Aim, F64) {
   (aim, point.distance)
 }
 
+// Takes some steps from these changes toward the least risk. The deepest dip is often a narrow one
+// among well-hedged mixes, which a descent from elsewhere steps over.
+pub fn Region.calmed(self, take start: List<F64>, steps: Int) -> List<F64> {
+  if steps == 0 { return start }
+
+  gives = @holdings.map(i => @covariance.volatilities[i].powi(-2))
+  var aim = Aim { changes: @nearest(Aim.even(start)), slopes: [], gives }
+  var from = @point_at(aim.changes)
+  for _ in 0..steps {
+    aim.slopes = @holdings.map(i => from.marginals[i])
+    ahead = @nearest(aim)
+    to = @point_at(ahead)
+
+    // On the way there, the variance is a parabola.
+    moved = List.filled_by(to.values.size, i => to.values[i] - from.values[i])
+    (fall, rise) = (-math.dot(moved, from.marginals), math.dot(moved, to.marginals))
+    if not (fall > 0.0) { break }
+
+    fraction = fall / (fall + max(rise, 0.0))
+    aim.changes = mix(aim.changes, ahead, fraction)
+    from = @between(from, to, fraction)
+  }
+
+  take aim.changes
+}
+
 // Goes as much of the way as comes closer, halving it until some does.
 fn Region.step(self, from: Point, to: Point) -> Point? {
   if not from.distance.is_finite() { return to }
 
   var fraction = 1.0
   while fraction > 1e-9 {
-    between =
-      @point(mix(from.values, to.values, fraction), mix(from.marginals, to.marginals, fraction))
+    between = @between(from, to, fraction)
     if between.distance < from.distance { return between }
     fraction /= 2.0
   }
 
   none
+}
+
+fn Region.between(self, from: Point, to: Point, fraction: F64) -> Point {
+  @point(mix(from.values, to.values, fraction), mix(from.marginals, to.marginals, fraction))
 }
 
 fn mix(from: [F64], to: [F64], fraction: F64) -> List<F64> {

@@ -1,7 +1,8 @@
 import random
 import ./money { Money }
 import ./plain_limits { Rules }
-import ./portfolio { Holding, Limit }
+import ./plain_search { Best }
+import ./portfolio { Holding }
 import ./samples { free, locked }
 import ./trades { Fees }
 
@@ -31,8 +32,8 @@ fn made_up(seed: Int, size: Size, worth: Int) -> (Rules, Covariance) {
   (Rules { held, terms: Terms {}, limits }, covariance.estimate(samples.market(seed, size, 120)))
 }
 
-fn Rules.choose(self, covariance: Covariance) -> Proposal {
-  choose(@held, covariance, @terms, @limits)
+fn proposed_for(rules: Rules, covariance: Covariance) -> Proposal {
+  choose(rules.held, covariance, rules.terms, rules.limits)
 }
 
 test "whatever is proposed keeps the rules, by plain arithmetic" (seed: u32) {
@@ -46,7 +47,7 @@ test "whatever is proposed keeps the rules, by plain arithmetic" (seed: u32) {
   fees = Fees { fixed: Money(rng.below(2) * 5), percent: each(0, 0.1, 50) }
   rules.terms = Terms { fees, min_trade: Money(rng.below(2) * rng.below(500)) }
   unlimited = proposal.choose(rules.held, covariance, rules.terms)
-  proposed = rules.choose(covariance)
+  proposed = proposed_for(rules, covariance)
   expect (proposed.hedges, proposed.risk_before) == (unlimited.hedges, unlimited.risk_before)
 
   rules.held = copy proposed.held
@@ -66,4 +67,44 @@ fn lots_of(proposed: Proposal) -> List<Int> {
   List.filled_by(after.holdings.size, i => {
     (after.holdings[i].quantity - proposed.held.holdings[i].quantity) / after.holdings[i].lot
   })
+}
+
+// Returns the part of the best gain that's proposed, or none if there's no search or nothing to
+// gain. If the best sells everything down and the proposal doesn't, that counts as nothing.
+fn part_of_best(rules: Rules, covariance: Covariance, find: fn(Rules) -> Best) -> F64? {
+  (unlimited, proposed) =
+    (proposal.choose(rules.held, covariance, rules.terms), proposed_for(rules, covariance))
+  around = Rules { ..rules, held: proposed.held }
+  if proposed == unlimited and around.still_over(proposed.after()).is_empty() { return none }
+
+  targets = Targets.of(proposed.held.holdings, covariance)
+  (now, reached) = (targets.distance(proposed.risk_before), targets.distance(proposed.risk_after))
+  best = find(around)
+  can_sell_down = now - best.sold_down >= 2e-4
+  has_sold_down = proposed.trades is not none and around.still_over(proposed.after()).is_empty()
+  if can_sell_down and not has_sold_down { return 0.0 }
+
+  lowest = if has_sold_down { best.sold_down } else { best.any_list }
+  if not (now - lowest >= 2e-4) { return none }
+  if not now.is_finite() {
+    return if reached.is_finite() { 1.0 } else { 0.0 }
+  }
+
+  // The search may give up 0.01 points for a list that trades less.
+  min((now - reached + 1e-4) / (now - lowest), 1.0)
+}
+
+fn with_fine_lots(seed: Int, size: Size, starts: Size) -> F64? {
+  (rules, covariance) = made_up(seed, size, 1_000_000)
+  part_of_best(rules, covariance, around => plain_search.wander(around, covariance, starts))
+}
+
+test "with fine lots and no fees, it gets four fifths of the best gain" {
+  (size, seed) = (each(3, 6, 12), each(0..12))
+  expect (with_fine_lots(seed, size, 3) else 1.0) >= 0.8
+}
+
+test "even if the best is far from today's mix and from the goals, or is a narrow dip" {
+  (size, seed) = each((3, 22), (3, 600), (5, 1496), (10, 128), (10, 294), (10, 1633))
+  expect with_fine_lots(seed, size, 12) is some(part) and part >= 0.8
 }

@@ -1,5 +1,6 @@
 // Looks for the lots that come closest to the targets within the limits.
 import parallel
+import random
 import ./aim { Aim }
 import ./descent { Region }
 import ./fitting
@@ -7,9 +8,13 @@ import ./proposal { is_clearly_closer }
 import ./risk { Targets }
 import ./room { Range, Setting }
 
-// A descent can end in a dip that isn't the deepest. So in a portfolio that's quick to search, it
-// also starts from all that it can have of each holding, and from the least.
-const max_searched_widely = 40
+// A descent can end in a dip that isn't the deepest, most of all among a few holdings that hedge
+// each other. So it's repeated from scattered starts, and from more of them if they're quick.
+const max_scattered = 400
+const max_scattered_holdings = 6000  // Over all the starts.
+
+// The starts take turns at how many steps they first take toward the least risk.
+const calming_steps: List<Int> = [0, 0, 30, 3, 0, 10]
 
 // Only this many of the deepest dips are rounded to lots.
 const max_dips = 4
@@ -34,24 +39,13 @@ pub fn best_lots(setting: Setting, goals: [F64], now: F64) -> List<Int>? {
 }
 
 fn deepest_dips(setting: Setting, ranges: [Range], goals: [F64]) -> List<Aim> {
-  today = setting.held.values()
-  var starts: List<List<F64>> = [
-    ranges.map(range => goals[range.at] - today[range.at]),
-    ranges.map(_ => 0.0),
-  ]
-  if ranges.size <= max_searched_widely {
-    far = 2.0 * F64(setting.held.total_value())
-    for pushed in ranges {
-      for change in [far, -far] {
-        starts.push(ranges.map(range => if range.at == pushed.at { change } else { 0.0 }))
-      }
-    }
-  }
-
+  starts = starts_for(setting, ranges, goals)
   var ends = List<(Aim, F64)>()
   for may_keep_cash in [false, true] {
     region = Region.of(setting, ranges, may_keep_cash) else continue
-    ends.append(parallel.map(starts, start => region.descend(start)))
+    ends.append(parallel.filled_by(starts.size, at => {
+      region.descend(region.calmed(starts[at], calming_steps[at % calming_steps.size]))
+    }))
   }
 
   // Of the ends that are as deep as each other, this keeps the first.
@@ -61,6 +55,32 @@ fn deepest_dips(setting: Setting, ranges: [Range], goals: [F64]) -> List<Aim> {
   }
 
   dips.sorted_by(dip => dip.1).first_items(max_dips).map(dip => dip.0)
+}
+
+// Returns changes to start from: to the goals, none at all, and the scattered ones.
+fn starts_for(setting: Setting, ranges: [Range], goals: [F64]) -> List<List<F64>> {
+  today = ranges.map(range => F64(range.holding.value()))
+  budget = today.sum() + F64(setting.held.cash)
+  var starts: List<List<F64>> = [
+    List.filled_by(ranges.size, i => goals[ranges[i].at] - today[i]),
+    List.filled(ranges.size, 0.0),
+  ]
+
+  // The seed is fixed, so the same files always get the same trades.
+  var rng = random.new(1)
+  for _ in 0..min(max_scattered, max_scattered_holdings / ranges.size) {
+    // The mixes range from even to lopsided, and some favor the calm holdings.
+    (spread, calm) = (3.0 * rng.float(), 2.0 * rng.float())
+    weights = ranges.map(range => {
+      (spread * rng.normal()).exp() / setting.covariance.volatilities[range.at].pow(calm)
+    })
+
+    scale = budget / weights.sum()
+    reach = min(2.0 * rng.float(), 1.0)
+    starts.push(List.filled_by(ranges.size, i => reach * (scale * weights[i] - today[i])))
+  }
+
+  starts
 }
 
 // Lots for every holding, the value that they trade, and the distance that they'd leave.
