@@ -108,3 +108,17 @@ test "even if the best is far from today's mix and from the goals, or is a narro
   (size, seed) = each((3, 22), (3, 600), (5, 1496), (10, 128), (10, 294), (10, 1633))
   expect with_fine_lots(seed, size, 12) is some(part) and part >= 0.8
 }
+
+// Few enough lots that every list can be tried.
+fn with_coarse_lots(seed: Int, size: Size, fee: money.Amount) -> F64? {
+  var (rules, covariance) = made_up(seed, size, 14)
+  rules.terms.fees.fixed = fee
+  part_of_best(rules, covariance, around => plain_search.try_all(around, covariance))
+}
+
+test "with a few coarse lots, it usually finds the very best list" {
+  set_time_limit(120s)
+  fee: money.Amount = each(0, 0.01)
+  parts = List.filled_by(80, seed => with_coarse_lots(seed, 3 + seed % 2, fee))
+  expect parts.count(part => part is not none) >= 20 and parts.all(part => (part else 1.0) == 1.0)
+}

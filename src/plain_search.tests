@@ -7,6 +7,36 @@ import ./risk { Targets }
 // The closest that any list comes, and the closest among those that sell everything down.
 pub data Best { any_list: F64 = F64.infinity(), sold_down: F64 = F64.infinity() }
 
+// Tries every list. Each holding trades in single units that are worth 1.
+pub fn try_all(rules: Rules, covariance: Covariance) -> Best {
+  holdings = rules.held.holdings
+  targets = Targets.of(holdings, covariance)
+  var lists: List<(List<Int>, Int)> = [([], rules.held.total_value().to_int(:floor))]
+  for holding in holdings {
+    lists = lists.flat_map(((lots, left)) => {
+      quantities = if holding.is_locked {
+        [Int(holding.quantity)]
+      } else {
+        List.filled_by(max(left + 1, 0), n => n)
+      }
+
+      quantities.map(n => (lots + [n - holding.quantity], left - n))
+    })
+  }
+
+  var best = Best {}
+  for (lots, _) in lists {
+    after = (rules.list(lots) else continue).after()
+    if after.cash > 0 and rules.leaves_spare_cash(lots) { continue }
+
+    distance = targets.distance(risk.measure(covariance, after.values()))
+    best.any_list = min(best.any_list, distance)
+    if rules.still_over(after).is_empty() { best.sold_down = min(best.sold_down, distance) }
+  }
+
+  best
+}
+
 // For fine lots and no fees. From each of many random lists, this moves money between two holdings
 // whenever that comes closer, in smaller and smaller amounts.
 pub fn wander(rules: Rules, covariance: Covariance, starts: Size) -> Best {

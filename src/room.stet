@@ -46,6 +46,11 @@ pub fn Range.at_most(self, lots: Int) -> Int {
   max(if lots.abs() >= @min_lots { lots } else if lots >= 0 { 0 } else { -@min_lots }, @lowest)
 }
 
+// Returns the allowed trade that leaves us with the least more than these lots do.
+pub fn Range.next_after(self, lots: Int) -> Int {
+  if lots == 0 { @min_lots } else if lots == -@min_lots { 0 } else { lots + 1 }
+}
+
 // Returns the highest allowed trade that leaves at most this value, or the lowest if there's none.
 pub fn Range.most_lots(self, value: Money) -> Int {
   beyond = money.quantity_worth(value + 0.01, @holding.price) / @holding.lot + 1

@@ -19,6 +19,10 @@ const calming_steps: List<Int> = [0, 0, 30, 3, 0, 10]
 // Only this many of the deepest dips are rounded to lots.
 const max_dips = 4
 
+// Among up to this many holdings, one lot can matter, and it's quick to try every pair.
+const max_swapped = 16
+const max_swaps = 20
+
 // Returns the lots to trade, if any come clearly closer than `now`. `goals` has what each holding
 // would be worth with no limits.
 pub fn best_lots(setting: Setting, goals: [F64], now: F64) -> List<Int>? {
@@ -26,7 +30,10 @@ pub fn best_lots(setting: Setting, goals: [F64], now: F64) -> List<Int>? {
   if ranges.is_empty() or not setting.can_sell_enough(ranges) { return none }
 
   ways = parallel
-    .map(deepest_dips(setting, ranges, goals), aim => Way.toward(aim, setting))
+    .map(
+      deepest_dips(setting, ranges, goals),
+      aim => Way.toward(aim, setting)?.after_swaps(ranges, setting),
+    )
     .filter_map(way => way)
 
   // The ways that trade less come first, and a later one has to be clearly better to win.
@@ -95,4 +102,41 @@ fn Way.toward(aim: Aim, setting: Setting) -> Way? {
     distance: Targets.of(held.holdings, covariance).distance(risk.measure(covariance, after)),
     lots,
   }
+}
+
+// The nearest lots needn't be the closest. So this moves money from one holding to another, a lot
+// at a time, for as long as that comes clearly closer.
+fn Way.after_swaps(self, ranges: [Range], setting: Setting) -> Way {
+  if ranges.size > max_swapped { return self }
+
+  var best = copy self
+  for _ in 0..max_swaps {
+    swaps = List.filled_by(ranges.size * ranges.size, pair => {
+      Way.toward(try best.swap(ranges, pair / ranges.size, pair % ranges.size), setting)
+    })
+
+    closest = swaps.filter_map(way => way).min_by(way => way.distance) else break
+    if not is_clearly_closer(closest.distance, best.distance) { break }
+
+    best = closest
+  }
+
+  best
+}
+
+// Aims to move the least money that both holdings can trade. Returns none if they have no room.
+fn Way.swap(self, ranges: [Range], from: Size, to: Size) -> Aim? {
+  (giver, taker) = (ranges[from], ranges[to])
+  (given, taken) = (@lots[giver.at], @lots[taker.at])
+  if from == to or given <= giver.lowest or taken >= taker.highest { return none }
+
+  amount = max(
+    F64(given - giver.at_most(given - 1)) * giver.lot_value(),
+    F64(taker.next_after(taken) - taken) * taker.lot_value(),
+  )
+
+  var changes = ranges.map(range => F64(@lots[range.at]) * range.lot_value())
+  changes[from] -= amount
+  changes[to] += amount
+  Aim.even(changes)
 }
