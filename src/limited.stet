@@ -23,6 +23,17 @@ pub fn choose(held: Portfolio, covariance: Covariance, terms: Terms, limits: Lim
   unlimited = proposal.choose(held, covariance, terms)
   if limits.is_empty() { return unlimited }
 
+  // Each kind of limit is tried alone first, so that the other changes nothing if it's kept anyway.
+  if limits.max_sales is not none and not limits.max_weights.is_empty() {
+    by_weights = within(unlimited, covariance, terms, Limits { ..limits, max_sales: none })
+    if is_allowed_by(limits, by_weights) { return by_weights }
+
+    by_sales = within(unlimited, covariance, terms, Limits { max_sales: limits.max_sales })
+    if is_allowed_by(limits, by_sales) and is_sold_down(by_sales, covariance, terms, limits) {
+      return by_sales
+    }
+  }
+
   within(unlimited, covariance, terms, limits)
 }
 

@@ -2,7 +2,7 @@ import random
 import ./money { Money }
 import ./plain_limits { Rules }
 import ./plain_search { Best }
-import ./portfolio { Holding }
+import ./portfolio { Limit }
 import ./samples { free, locked }
 import ./trades { Fees }
 
@@ -60,6 +60,28 @@ test "whatever is proposed keeps the rules, by plain arithmetic" (seed: u32) {
 
   expect rules.list(lots_of(proposed)) is not none and gain(proposed, covariance) >= 1e-4
   expect not rules.leaves_spare_cash(lots_of(proposed))
+}
+
+// Returns the least percentage of the total that covers this part.
+fn just_enough(part: Money, total: Money) -> Limit {
+  money.Percent.units((part.units * 1_000_000).ceil_div(total.units))
+}
+
+test "a second kind of limit that the trades only just keep doesn't change them" {
+  var (rules, covariance) = made_up(each(0..16), 5, 1_000_000)
+  if rules.limits.max_sales is not none { rules.limits.max_weights.clear() }
+  proposed = proposed_for(rules, covariance)
+  list = proposed.trades else return
+  total = rules.held.total_value()
+  if rules.limits.max_sales is none {
+    rules.limits.max_sales = just_enough(list.sales(), total)
+  } else {
+    for i, holding in list.after().holdings {
+      rules.limits.max_weights[i] = just_enough(holding.value(), total)
+    }
+  }
+
+  expect proposed_for(rules, covariance) == proposed
 }
 
 fn lots_of(proposed: Proposal) -> List<Int> {
