@@ -4,8 +4,7 @@
 // It's the projected gradient method, with Barzilai and Borwein's step lengths. The distance isn't
 // convex, so where it ends depends on where it starts.
 import math
-import ./aim { Aim }
-import ./bisect
+import ./aim { Aim, mix }
 import ./covariance { Covariance }
 import ./risk { Targets }
 import ./room { Range, Setting }
@@ -55,32 +54,16 @@ pub fn Region.of(setting: Setting, ranges: [Range], may_keep_cash: Bool) -> Regi
 
 // Returns the allowed changes that are nearest to an aim. One level keeps the sales within the
 // allowance, and another spends the cash.
-simd fn Region.nearest(self, aim: Aim) -> List<F64> {
-  size = @lows.size
-  var floors = copy @lows, changes = List.filled(size, 0.0)
-  if -math.sum_of(floors, low => min(low, 0.0)) > @allowance {
-    level = -bisect.highest_where(tried => {
-      @clamp_into(edit changes, aim, -tried, @lows)
-      -math.sum_of(changes, change => min(change, 0.0)) <= @allowance
-    })
-
-    @clamp_into(edit changes, aim, level, @lows)
-    for i, edit floor in floors { floor = max(floor, min(changes[i], 0.0)) }
+fn Region.nearest(self, aim: Aim) -> List<F64> {
+  (most_sold, least_sold) = (@lows.map(low => min(low, 0.0)), @highs.map(high => min(high, 0.0)))
+  sales = aim.adding_up_to(-@allowance, most_sold, least_sold)
+  floors = List.filled_by(sales.size, i => if @lows[i] > 0.0 { @lows[i] } else { sales[i] })
+  if @may_keep_cash {
+    unspent = aim.changes_at(0.0, floors, @highs)
+    if math.sum(unspent) <= @cash { return unspent }
   }
 
-  level = bisect.highest_where(tried => {
-    @clamp_into(edit changes, aim, tried, floors)
-    math.sum(changes) <= @cash
-  })
-
-  @clamp_into(edit changes, aim, if @may_keep_cash { min(level, 0.0) } else { level }, floors)
-  changes
-}
-
-inline fn Region.clamp_into(self, edit changes: [F64], aim: Aim, level: F64, lows: [F64]) {
-  for i, edit change in changes {
-    change = min(max(aim.change_at(i, level), lows[i]), @highs[i])
-  }
+  aim.adding_up_to(@cash, floors, @highs)
 }
 
 // The marginals are each holding's covariance with the portfolio, for each unit of its value.
@@ -208,10 +191,6 @@ fn Region.step(self, from: Point, to: Point) -> Point? {
 
 fn Region.between(self, from: Point, to: Point, fraction: F64) -> Point {
   @point(mix(from.values, to.values, fraction), mix(from.marginals, to.marginals, fraction))
-}
-
-fn mix(from: [F64], to: [F64], fraction: F64) -> List<F64> {
-  List.filled_by(from.size, i => (1.0 - fraction) * from[i] + fraction * to[i])
 }
 
 // Compares how much the slopes rose over the last step with what the gives would have it.

@@ -19,8 +19,10 @@ const calming_steps: List<Int> = [0, 0, 30, 3, 0, 10]
 // Only this many of the deepest dips are rounded to lots.
 const max_dips = 4
 
-// Among up to this many holdings, one lot can matter, and it's quick to try every pair.
-const max_swapped = 16
+// Among up to this many holdings it's quick to try every pair, which pays if the smallest trade of
+// one is at least this part of the portfolio.
+const max_swapped = 12
+const min_coarse_part = 0.001
 const max_swaps = 20
 
 // Returns the lots to trade, if any come clearly closer than `now`. `goals` has what each holding
@@ -29,12 +31,12 @@ pub fn best_lots(setting: Setting, goals: [F64], now: F64) -> List<Int>? {
   ranges = setting.ranges(setting.highest_total())
   if ranges.is_empty() or not setting.can_sell_enough(ranges) { return none }
 
-  ways = parallel
-    .map(
-      deepest_dips(setting, ranges, goals),
-      aim => Way.toward(aim, setting)?.after_swaps(ranges, setting),
-    )
-    .filter_map(way => way)
+  coarse = min_coarse_part * F64(setting.held.total_value())
+  has_swaps = ranges.size <= max_swapped
+    and ranges.any(range => F64(range.min_lots) * range.lot_value() >= coarse)
+  ways = deepest_dips(setting, ranges, goals)
+    .filter_map(aim => Way.toward(aim, setting))
+    .map(way => if has_swaps { way.after_swaps(ranges, setting) } else { way })
 
   // The ways that trade less come first, and a later one has to be clearly better to win.
   var best: List<Int>? = none, lowest = now
@@ -107,11 +109,9 @@ fn Way.toward(aim: Aim, setting: Setting) -> Way? {
 // The nearest lots needn't be the closest. So this moves money from one holding to another, a lot
 // at a time, for as long as that comes clearly closer.
 fn Way.after_swaps(self, ranges: [Range], setting: Setting) -> Way {
-  if ranges.size > max_swapped { return self }
-
   var best = copy self
   for _ in 0..max_swaps {
-    swaps = List.filled_by(ranges.size * ranges.size, pair => {
+    swaps = parallel.filled_by(ranges.size * ranges.size, pair => {
       Way.toward(try best.swap(ranges, pair / ranges.size, pair % ranges.size), setting)
     })
 
