@@ -9,7 +9,7 @@ import ./covariance { Covariance }
 import ./risk { Targets }
 import ./room { Range, Setting }
 
-const max_steps = 500
+const max_steps = 300
 
 // It stops once this many steps together have gained less than a hundredth of what a report shows.
 const steps_compared = 10

@@ -29,7 +29,7 @@ pub fn find(held: Portfolio, covariance: Covariance) -> Goals {
 }
 
 // Returns what every holding would be worth, including those that are left alone.
-pub fn Goals.all_values(self, held: Portfolio) -> List<F64> {
+fn Goals.all_values(self, held: Portfolio) -> List<F64> {
   now = held.values()
   List.filled_by(now.size, i => @values[i] else now[i])
 }

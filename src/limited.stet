@@ -1,6 +1,5 @@
 // Chooses the trades to propose within the office's limits.
 import ./covariance { Covariance }
-import ./goals
 import ./limits { Limits }
 import ./portfolio { Portfolio }
 import ./proposal { Proposal }
@@ -82,9 +81,8 @@ fn searched(
   held = unlimited.held
   untraded = Proposal { ..unlimited, trades: none, risk_after: unlimited.risk_before }
   now = Targets.of(held.holdings, covariance).distance(unlimited.risk_before)
-  ideal = goals.find(held, covariance).all_values(held)
   setting = Setting { held, covariance, terms, limits, excess }
-  lots = search.best_lots(setting, ideal, now) else return untraded
+  lots = search.best_lots(setting, unlimited.after().values(), now) else return untraded
   untraded.with_trades(checked(lots, setting), covariance)
 }
 
