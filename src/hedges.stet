@@ -24,7 +24,7 @@ const max_misses = 4
 pub data Plan { hedges: List<Int>, held: Portfolio, goals: Goals }
 
 pub spec fn Plan.is_for(self, held: Portfolio, covariance: Covariance) -> Bool {
-  identical(@held, held.with_locked(@hedges))
+  @held.is_with_locked(held, @hedges)
     and identical(@goals, goals.find(@held, covariance))
     and goals.is_for_tradable(@goals.values, @held, covariance)
 }

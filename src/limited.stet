@@ -13,10 +13,35 @@ import ./trades { TradeList }
 // this part of what the search does.
 const min_part_of_gain = 0.9
 
+// No purchase leaves a holding above its maximum, and the sales are within their limit.
+spec fn keeps(proposed: Proposal, limits: Limits) -> Bool {
+  list = proposed.trades else return true
+  limits.allows_purchases(list) and limits.allows_sales(list)
+}
+
+// Whatever ends above its maximum is locked, has no risk or has only an odd lot left.
+spec fn leaves_nothing_over(proposed: Proposal, covariance: Covariance, limits: Limits) -> Bool {
+  after = proposed.after()
+  every i, holding in after.holdings {
+    not limits.is_over(after, i)
+      or holding.is_locked
+      or not covariance.has_risk(i)
+      or holding.quantity < holding.lot
+  }
+}
+
 pub fn choose(held: Portfolio, covariance: Covariance, terms: Terms, limits: Limits) -> Proposal {
-  claim result.is_for(held, covariance)
-  claim if result.trades is some(list) {
-    limits.allows_purchases(list) and limits.allows_sales(list)
+  spec free = proposal.choose(held, covariance, terms)
+
+  claim result.is_for(held, covariance) and result.keeps_the_rules(covariance, terms)
+  claim keeps(result, limits)
+
+  // The hedges, and so the targets and the distance, are as without limits.
+  claim is_instead_of(result, free)
+
+  // Limits that the trades would keep anyway don't change them.
+  claim if keeps(free, limits) and leaves_nothing_over(free, covariance, limits) {
+    identical(result, free)
   }
 
   unlimited = proposal.choose(held, covariance, terms)
@@ -36,7 +61,45 @@ pub fn choose(held: Portfolio, covariance: Covariance, terms: Terms, limits: Lim
   within(unlimited, covariance, terms, limits)
 }
 
+// Adding a limit on sales to maximum weights doesn't change trades that keep it anyway.
+pub proof fn kept_sales_change_nothing(
+  held: Portfolio,
+  covariance: Covariance,
+  terms: Terms,
+  limits: Limits,
+) {
+  require limits.max_sales is not none and not limits.max_weights.is_empty()
+
+  claim if choose(held, covariance, terms, Limits {
+    ..limits,
+    max_sales: none,
+  }) returns by_weights {
+    if choose(held, covariance, terms, limits) returns by_both {
+      if keeps(by_weights, limits) { identical(by_both, by_weights) }
+    }
+  } by {
+    unfold choose(held, covariance, terms, limits) 1
+    unfold choose(held, covariance, terms, Limits { ..limits, max_sales: none }) 1
+  }
+}
+
+spec fn is_instead_of(one: Proposal, other: Proposal) -> Bool {
+  one.hedges == other.hedges and identical(one.held, other.held)
+}
+
+spec fn is_sound(proposed: Proposal, covariance: Covariance, terms: Terms) -> Bool {
+  proposed.has_its_risks(covariance) and proposed.keeps_the_rules(covariance, terms)
+}
+
 fn within(unlimited: Proposal, covariance: Covariance, terms: Terms, limits: Limits) -> Proposal {
+  proved require is_sound(unlimited, covariance, terms)
+
+  claim is_instead_of(result, unlimited) and is_sound(result, covariance, terms)
+  claim keeps(result, limits)
+  claim if keeps(unlimited, limits) and leaves_nothing_over(unlimited, covariance, limits) {
+    identical(result, unlimited)
+  }
+
   is_allowed = is_allowed_by(limits, unlimited)
   if is_allowed and is_sold_down(unlimited, covariance, terms, limits) { return unlimited }
 
@@ -49,17 +112,21 @@ fn within(unlimited: Proposal, covariance: Covariance, terms: Terms, limits: Lim
 }
 
 fn is_allowed_by(limits: Limits, proposed: Proposal) -> Bool {
+  claim result == keeps(proposed, limits)
+
   if proposed.trades is some(list) { limits.allows(list) } else { true }
 }
 
 // Whatever ends over can't be traded, or has only an odd lot left, or is too small to sell.
 fn is_sold_down(proposed: Proposal, covariance: Covariance, terms: Terms, limits: Limits) -> Bool {
+  claim if leaves_nothing_over(proposed, covariance, limits) { result }
+
   after = proposed.after()
   limits.over(after).all(i => {
-    holding = proposed.held.holdings[i]
-    not room.is_tradable(proposed.held, covariance, i)
-      or after.holdings[i].quantity < holding.lot
-      or holding.quantity / holding.lot < room.min_lots(holding, terms)
+    (before, left) = (proposed.held.holdings[i], after.holdings[i])
+    not room.is_tradable(after, covariance, i)
+      or left.quantity < left.lot
+      or before.quantity / before.lot < room.min_lots(before, terms)
   })
 }
 
@@ -78,6 +145,11 @@ fn searched(
   limits: Limits,
   excess: Excess,
 ) -> Proposal {
+  proved require is_sound(unlimited, covariance, terms)
+
+  claim is_instead_of(result, unlimited) and is_sound(result, covariance, terms)
+  claim keeps(result, limits)
+
   held = unlimited.held
   untraded = Proposal { ..unlimited, trades: none, risk_after: unlimited.risk_before }
   now = Targets.of(held.holdings, covariance).distance(unlimited.risk_before)
@@ -88,6 +160,10 @@ fn searched(
 
 // Nothing is proved of the search, so its list is checked against every rule.
 fn checked(lots: [Int], setting: Setting) -> TradeList {
+  claim identical(result.before, setting.held) and result.fees == setting.terms.fees
+  claim proposal.has_sound_sizes(result, setting.covariance, setting.terms)
+  claim setting.limits.allows_purchases(result) and setting.limits.allows_sales(result)
+
   Setting { held, covariance, terms, limits, .. } = setting
   list = TradeList.of(held, terms.fees, lots) else panic("the search keeps to what can be traded")
   for i, holding in held.holdings {

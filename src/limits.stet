@@ -23,14 +23,14 @@ pub fn most_of(total: Money, limit: Limit) -> Money {
   Money.units(total.units.mul_div(limit.units, 1_000_000, :floor) else panic("it's at most 100%"))
 }
 
+pub spec fn Limits.is_over(self, held: Portfolio, at: Int) -> Bool {
+  (some(limit), some(holding)) = (@max_weights.get(at), held.holdings.get(at)) else return false
+  not is_within(holding.value(), limit, held.total_value())
+}
+
 // No purchase leaves a holding above its maximum, as a part of all that's left after the fees.
 pub spec fn Limits.allows_purchases(self, list: TradeList) -> Bool {
-  after = list.after()
-  every i, trade in list.trades {
-    if trade.quantity > 0 and @max_weights.get(i) is some(limit) {
-      is_within(after.holdings[i].value(), limit, after.total_value())
-    }
-  }
+  every i, trade in list.trades { trade.quantity <= 0 or not @is_over(list.after(), i) }
 }
 
 pub spec fn Limits.allows_sales(self, list: TradeList) -> Bool {
@@ -39,15 +39,13 @@ pub spec fn Limits.allows_sales(self, list: TradeList) -> Bool {
 
 // Returns the holdings that are above their maximums, in the file's order.
 pub fn Limits.over(self, held: Portfolio) -> List<Int> {
-  claim every i, holding in held.holdings {
-    result.has(i)
-      == (@max_weights.get(i) is some(limit)
-        and not is_within(holding.value(), limit, held.total_value()))
-  }
+  claim every at: Int { result.has(at) == @is_over(held, at) }
 
   total = held.total_value()
   var over = List<Int>()
   for i, holding in held.holdings {
+    invariant every at: Int { over.has(at) == (at < i and @is_over(held, at)) }
+
     if @max_weights.get(i) is some(limit) and holding.value() > most_of(total, limit) {
       over.push(i)
     }

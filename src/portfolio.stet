@@ -38,16 +38,21 @@ pub fn Portfolio.values(self) -> List<F64> {
 
 pub fn Portfolio.total_value(self) -> Money { @holdings.sum(holding => holding.value()) + @cash }
 
-// Returns the portfolio as if its file locked these holdings, and left their targets blank.
-pub fn Portfolio.with_locked(self, positions: [Int]) -> Portfolio {
-  claim result.cash == @cash and result.holdings.size == @holdings.size
-  claim every i, holding in @holdings {
-    if positions.has(i) {
-      identical(result.holdings[i], Holding { ..holding, target: none, is_locked: true })
-    } else {
-      identical(result.holdings[i], holding)
+// It's the other portfolio, as if its file locked these holdings, and left their targets blank.
+pub spec fn Portfolio.is_with_locked(self, other: Portfolio, positions: [Int]) -> Bool {
+  @cash == other.cash
+    and @holdings.size == other.holdings.size
+    and every i, holding in other.holdings {
+      if positions.has(i) {
+        identical(@holdings[i], Holding { ..holding, target: none, is_locked: true })
+      } else {
+        identical(@holdings[i], holding)
+      }
     }
-  }
+}
+
+pub fn Portfolio.with_locked(self, positions: [Int]) -> Portfolio {
+  claim result.is_with_locked(self, positions)
 
   var holdings = copy @holdings
   for i in positions { (holdings[i].target, holdings[i].is_locked) = (none, true) }

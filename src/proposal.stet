@@ -35,12 +35,14 @@ pub fn Proposal.after(self) -> Portfolio {
 
 // The trades are from these holdings, and the risks are theirs before and after.
 pub spec fn Proposal.is_for(self, held: Portfolio, covariance: Covariance) -> Bool {
-  identical(@held, held.with_locked(@hedges))
-    and @risk_before.is_of(@held, covariance)
-    and match @trades {
-      some(list) => identical(list.before, @held) and @risk_after.is_of(list.after(), covariance)
-      none => identical(@risk_after, @risk_before)
-    }
+  @held.is_with_locked(held, @hedges) and @has_its_risks(covariance)
+}
+
+pub spec fn Proposal.has_its_risks(self, covariance: Covariance) -> Bool {
+  @risk_before.is_of(@held, covariance) and match @trades {
+    some(list) => identical(list.before, @held) and @risk_after.is_of(list.after(), covariance)
+    none => identical(@risk_after, @risk_before)
+  }
 }
 
 // Returns how far a portfolio is from its targets.
@@ -61,24 +63,26 @@ spec fn is_sound(lots: [Int], held: Portfolio, covariance: Covariance, terms: Te
   }
 }
 
+pub spec fn Proposal.keeps_the_rules(self, covariance: Covariance, terms: Terms) -> Bool {
+  list = @trades else return true
+  improves(list, @held, covariance)
+    and list.fees == terms.fees
+    // Neither selling everything nor holding only hedges passes for a balance.
+    and Targets.of(list.after().holdings, covariance).shared_risk(@risk_after) > 0.0
+    and has_sound_sizes(list, covariance, terms)
+}
+
+// No trade is too small, or is in a holding that has no risk to balance.
+pub spec fn has_sound_sizes(list: TradeList, covariance: Covariance, terms: Terms) -> Bool {
+  every i, trade in list.trades {
+    rounding.is_large_enough(trade.quantity, list.before.holdings[i].price, terms)
+      and (trade.quantity == 0 or covariance.has_risk(i))
+  }
+}
+
 pub fn choose(held: Portfolio, covariance: Covariance, terms: Terms) -> Proposal {
   claim result.is_for(held, covariance)
-  claim if result.trades is some(list) {
-    improves(list, result.held, covariance) and list.fees == terms.fees
-  }
-
-  // Neither selling everything nor holding only hedges passes for a balance.
-  claim if result.trades is some(list) {
-    Targets.of(list.after().holdings, covariance).shared_risk(result.risk_after) > 0.0
-  }
-
-  // No trade is too small, or is in a holding that has no risk to balance.
-  claim if result.trades is some(list) {
-    every i, trade in list.trades {
-      rounding.is_large_enough(trade.quantity, list.before.holdings[i].price, terms)
-        and (trade.quantity == 0 or covariance.has_risk(i))
-    }
-  }
+  claim result.keeps_the_rules(covariance, terms)
 
   first = around_hedges(held, covariance, terms)
   if first.trades is not none { return first }
@@ -95,6 +99,10 @@ fn around_negative_risks(
   covariance: Covariance,
   terms: Terms,
 ) -> Proposal? {
+  claim if result is some(tried) {
+    tried.is_for(held, covariance) and tried.keeps_the_rules(covariance, terms)
+  }
+
   negative = List
     .filled_by(held.holdings.size, i => i)
     .filter(i => not held.holdings[i].is_locked and today.contributions[i] < 0.0)
@@ -110,6 +118,8 @@ fn around_negative_risks(
 
 // Leaves the hedges that put the targets out of reach, and balances the rest.
 fn around_hedges(held: Portfolio, covariance: Covariance, terms: Terms) -> Proposal {
+  claim result.is_for(held, covariance) and result.keeps_the_rules(covariance, terms)
+
   plan = hedges.plan(held, covariance, terms)
   proposed = toward(plan.goals, plan.held, covariance, terms)
   Proposal {
@@ -134,6 +144,9 @@ pub proof fn hedges_are_as_if_locked(held: Portfolio, covariance: Covariance, te
 // Trades toward these goals, and leaves no hedge alone that isn't locked already.
 pub fn toward(ideal: Goals, held: Portfolio, covariance: Covariance, terms: Terms) -> Proposal {
   proved require goals.is_for_tradable(ideal.values, held, covariance)
+
+  claim identical(result.held, held) and result.has_its_risks(covariance)
+  claim result.keeps_the_rules(covariance, terms)
 
   has_exact_goals = ideal.is_exact
   risk_before = risk.measure(covariance, held.values())

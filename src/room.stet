@@ -13,6 +13,12 @@ pub fn is_tradable(held: Portfolio, covariance: Covariance, at: Int) -> Bool {
 
 // Returns the lots in a holding's smallest trade, either way.
 pub fn min_lots(holding: Holding, terms: Terms) -> Int {
+  claim every lots: Int {
+    if lots >= result or -lots >= result {
+      rounding.is_large_enough(lots * holding.lot, holding.price, terms)
+    }
+  }
+
   money.quantity_worth(terms.smallest_trade(), holding.price).ceil_div(holding.lot)
 }
 
