@@ -1,6 +1,6 @@
 #!/usr/bin/env python3
 """Times the built program, $PROGRAM, on a large family office: twenty reports on 1,000 holdings
-and one on 4,000, each with ten years of daily returns.
+and one on 4,000, each with ten years of daily returns. Then it times one within limits.
 
 The files are made in the working folder, and kept for the next run.
 """
@@ -54,7 +54,7 @@ def write_returns(path, size, rng):
             print(date, ",".join(cells), sep=",", file=out)
 
 
-def time_reports(size, runs):
+def time_reports(size, runs, *limits):
     files = [f"holdings-{size}.csv", f"returns-{size}.csv"]
     if not all(map(os.path.exists, files)):
         rng = random.Random(size)
@@ -64,15 +64,16 @@ def time_reports(size, runs):
     started, peak = time.monotonic(), 0
     for _ in range(runs):
         with open(f"report-{size}.txt", "w") as out:
-            child = subprocess.Popen([os.environ["PROGRAM"], *files, *OPTIONS], stdout=out)
+            child = subprocess.Popen([os.environ["PROGRAM"], *files, *OPTIONS, *limits], stdout=out)
             _, status, usage = os.wait4(child.pid, 0)
         assert status == 0
         peak = max(peak, usage.ru_maxrss)
 
     seconds = time.monotonic() - started
-    print(f"{size} holdings: {1000 * seconds / runs:.1f} ms each, {peak / 1024:.0f} MB")
+    print(f"{size} holdings: {1000 * seconds / runs:.1f} ms each, {peak / 1024:.0f} MB", *limits)
     return seconds
 
 
 if __name__ == "__main__":
     print(f"in all: {time_reports(1000, 20) + time_reports(4000, 1):.3f} s")
+    assert time_reports(1000, 1, "--max-weight", "0.3", "--max-sales", "5") < 2

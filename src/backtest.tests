@@ -61,6 +61,16 @@ test "the traded trial holds what the trades leave, and pays their fees" {
   }
 }
 
+test "the test trades within the limits" {
+  periods = samples.market(5, 4, 40)
+  limits = Limits { max_weights: Map.of_pairs([(1, portfolio.Limit(6))]), max_sales: 10 }
+  expect tested(periods, day(30)).decision.proposed.trades is some(list) and not limits.allows(list)
+
+  found = run(family(), periods, day(30), Terms {}, limits) else panic("the history is long enough")
+  list = found.decision.proposed.trades else panic("the family is far from its targets")
+  expect list.sales() <= 1075 and list.after().holdings[1].quantity <= 645
+}
+
 test "the test picks its hedges from the earlier returns, whatever the later ones say" {
   var rng = random.new(1)
   periods = samples.periods_of(List.filled_by(400, at => {

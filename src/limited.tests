@@ -50,7 +50,12 @@ test "whatever is proposed keeps the rules, by plain arithmetic" (seed: u32) {
   proposed = proposed_for(rules, covariance)
   expect (proposed.hedges, proposed.risk_before) == (unlimited.hedges, unlimited.risk_before)
 
+  // From here on the hedges are locked by hand, which changes nothing.
   rules.held = copy proposed.held
+  if not proposed.hedges.is_empty() {
+    expect proposed_for(rules, covariance).trades == proposed.trades
+  }
+
   if (unlimited.trades is none or rules.list(lots_of(unlimited)) is not none)
       and rules.still_over(unlimited.after()).is_empty() {
     expect proposed == unlimited
@@ -82,6 +87,20 @@ test "a second kind of limit that the trades only just keep doesn't change them"
   }
 
   expect proposed_for(rules, covariance) == proposed
+}
+
+test "a holding that never varies isn't sold down, and doesn't keep the others from it" {
+  held = Portfolio { holdings: [free(500, 1.0), free(50, 1.0), free(450, 1.0)], cash: 0 }
+  limits = Limits { max_weights: Map.of_pairs([(0, Limit(10)), (2, 20)]) }
+  proposed = choose(held, samples.uniform([0.0, 0.1, 0.1], 0.0), Terms {}, limits)
+  expect lots_of(proposed) == [0, 250, -250]
+}
+
+test "selling down is preferred for any gain at all, and otherwise the other trades go ahead" {
+  held = Portfolio { holdings: [free(600, 1.0), free(400, 1.0)], cash: 0 }
+  (limit, lots): (Limit, List<Int>) = each((40.1, [-199, 199]), (40, [-100, 100]))
+  limits = Limits { max_weights: Map.of_pairs([(0, limit)]) }
+  expect lots_of(choose(held, samples.uniform([0.1, 0.1], 0.0), Terms {}, limits)) == lots
 }
 
 fn lots_of(proposed: Proposal) -> List<Int> {
@@ -124,6 +143,11 @@ fn with_fine_lots(seed: Int, size: Size, starts: Size) -> F64? {
 test "with fine lots and no fees, it gets four fifths of the best gain" {
   (size, seed) = (each(3, 6, 12), each(0..12))
   expect (with_fine_lots(seed, size, 3) else 1.0) >= 0.8
+}
+
+test "and so it does among more holdings" {
+  set_time_limit(120s)
+  expect with_fine_lots(each(1, 3), 50, 1) is some(part) and part >= 0.8
 }
 
 test "even if the best is far from today's mix and from the goals, or is a narrow dip" {

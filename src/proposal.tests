@@ -1,6 +1,8 @@
 import random
+import ./limited
+import ./limits { Limits }
 import ./money { Amount, Money }
-import ./portfolio { Holding }
+import ./portfolio { Holding, Limit }
 import ./samples { free, locked, uniform }
 
 // Returns the quantities after the proposed trades.
@@ -264,13 +266,27 @@ test "whatever is proposed does no harm" (
 }
 
 // Each is a power of ten, and together they span all that the input may hold.
-data Extreme { price: u8, value: u8, lot: u8, target: u8, volatility: u8, is_locked: Bool }
+data Extreme {
+  price: u8,
+  value: u8,
+  lot: u8,
+  target: u8,
+  volatility: u8,
+  is_locked: Bool,
+  max: Limit?,
+}
+
 type SomeExtreme = List<Extreme> where 1 <= it.size <= 8
 
 fn power(drawn: u8, highest: Int) -> Int { Int(10).pow(Int(drawn) % (highest + 1)) }
 
 // The proofs say nothing of a call that overflows, so this looks for one.
-test "no amount that's accepted stops the search" (drawn: SomeExtreme, amounts: [u8; 3], seed: u8) {
+test "no amount that's accepted stops the search" (
+  drawn: SomeExtreme,
+  amounts: [u8; 3],
+  max_sales: Limit?,
+  seed: u8,
+) {
   holdings = drawn.map(one => {
     price = money.PerUnit.units(100 * power(one.price, 13))
     Holding {
@@ -291,7 +307,12 @@ test "no amount that's accepted stops the search" (drawn: SomeExtreme, amounts: 
     min_trade: Money.units(power(amounts[2], 15) - 1),
   }
 
-  list = choose(held, covariance, terms).trades else return
+  var limits = Limits { max_sales }
+  for i, one in drawn {
+    if one.max is some(limit) { limits.max_weights[i] = limit }
+  }
+
+  list = limited.choose(held, covariance, terms, each(Limits {}, limits)).trades else return
 
   // Rounding each value to the cent is all that can add to what we have.
   expect list.after().total_value() + list.total_fees()

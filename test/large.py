@@ -66,11 +66,11 @@ def to_cents(amount):
     return amount.quantize(Decimal("0.01"), ROUND_HALF_UP)
 
 
-def audit_trades(holdings, report):
+def audit_trades(holdings, report, *limits):
     """Checks each trade and the cash, and returns the holdings that the trades would leave."""
     after = {holding["name"]: dict(holding) for holding in holdings}
     cash = CASH
-    for trade in csv.DictReader(run("--csv", "trades").splitlines()):
+    for trade in csv.DictReader(run("--csv", "trades", *limits).splitlines()):
         holding, quantity = after[trade["name"]], int(trade["quantity"])
         amount = to_cents(quantity * holding["price"])
         fee = FEE + to_cents(abs(amount) * FEE_PERCENT / 100)
@@ -104,13 +104,44 @@ def audit_risk(holdings, covariance, section):
     return distance
 
 
+def sections_of(report):
+    return dict(part.split(" ==\n", 1) for part in report.split("== ")[1:])
+
+
+def audit_limits(holdings, covariance, max_weight, max_sales):
+    """Checks a run with both limits, and returns the distance, the holdings over and the time."""
+    limits = ["--max-weight", str(max_weight), "--max-sales", str(max_sales)]
+    started = time.monotonic()
+    report = run(*limits)
+    seconds = time.monotonic() - started
+
+    after = audit_trades(holdings, report, *limits)
+    cash = Decimal(re.search(r"= Cash after +(\S+)", report)[1].replace(",", ""))
+    today = CASH + sum(to_cents(h["quantity"] * h["price"]) for h in holdings)
+    total = cash + sum(to_cents(h["quantity"] * h["price"]) for h in after)
+    sales, over = 0, []
+    for old, new in zip(holdings, after):
+        sales += to_cents(max(old["quantity"] - new["quantity"], 0) * old["price"])
+        if 100 * to_cents(new["quantity"] * new["price"]) > max_weight * total:
+            assert new["quantity"] <= old["quantity"], new
+            over.append(new)
+
+    assert 100 * sales <= max_sales * today and cash < 1000, (sales, cash)
+    assert f"Sales are {100 * sales / today:.2f}% of the portfolio" in report
+    assert re.findall(r"^(H\d+) is at ", report, re.MULTILINE) == [h["name"] for h in over]
+
+    # Without its last column, the table is as it is with no limits.
+    table = re.sub(r"(?m)^(H\d+ .*?) +\S+%$", r"\1", sections_of(report)["Risk after the trades"])
+    return audit_risk(after, covariance, table), [h for h in over if h["locked"] == "no"], seconds
+
+
 def check(size, days):
     holdings = write_inputs(size, days)
     started = time.monotonic()
     report = run()
     seconds = time.monotonic() - started
 
-    sections = dict(part.split(" ==\n", 1) for part in report.split("== ")[1:])
+    sections = sections_of(report)
     rows = list(csv.reader(run("--csv", "covariance").splitlines()))
     covariance = [[float(cell) for cell in row[1:]] for row in rows[1:]]
     now = audit_risk(holdings, covariance, sections["Risk now"])
@@ -118,6 +149,13 @@ def check(size, days):
     assert after < now / 10, (now, after)
     assert "Traded" in sections["Test on later data"]
     print(f"{size} holdings, {days} days: {now:.2f} to {after:.2f} points in {seconds:.2f} s")
+
+    # Selling down to four times an equal weight takes more than the first allowance.
+    for max_sales, can_sell_down in (2, False), (25, True):
+        max_weight = round(Decimal(400) / size, 4)
+        limited, over, seconds = audit_limits(holdings, covariance, max_weight, max_sales)
+        assert limited < now and can_sell_down == (not over), (limited, over)
+        print(f"  selling at most {max_sales}%: {limited:.2f} points in {seconds:.2f} s")
 
 
 if len(sys.argv) == 3:
