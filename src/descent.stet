@@ -10,6 +10,7 @@ import ./risk { Targets }
 import ./room { Range, Setting }
 
 const max_steps = 300
+const max_stiffenings = 10
 
 // It stops once this many steps together have gained less than a hundredth of what a report shows.
 const steps_compared = 10
@@ -144,6 +145,14 @@ pub fn Region.descend(self, take start: List<F64>) -> (Aim, F64) {
     distances.push(point.distance)
     earlier = distances.get(step + 1 - steps_compared) else continue
     if not (earlier - point.distance > least_progress) { break }
+  }
+
+  // Unless it has reached the bottom, the slopes still pull, and rounding mustn't follow them
+  // uphill.
+  for _ in 0..max_stiffenings {
+    if not (@point_at(@nearest(aim)).distance > point.distance + least_progress) { break }
+
+    for edit give in aim.gives { give *= 0.1 }
   }
 
   (aim, point.distance)

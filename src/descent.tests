@@ -1,3 +1,4 @@
+import random
 import ./limits { Limits }
 import ./portfolio { Holding, Portfolio }
 import ./rounding { Terms }
@@ -49,6 +50,17 @@ test "it finds its way out of a negative risk" {
     samples.correlations_by(3, (a, b) => if b == 0 { [-0.5, 0.5][a - 1] } else { 0.0 })
   holdings = [locked(10_000, none), free(900, 0.0), free(100, 1.0)]
   expect ends_at(holdings, covariance, Limits { max_sales: 5 }) == [-550.0, 550.0]
+}
+
+test "rounding starts from where a descent ends, even if that isn't the bottom" {
+  var rng = random.new(each(0..4))
+  holdings = List.filled_by(100, _ => free(rng.below(1_000_000), F64(1 + rng.below(3))))
+  (held, limits) = (Portfolio { holdings, cash: 0 }, Limits { max_sales: 25 })
+  covariance = covariance.estimate(samples.market(rng.below(100), 100, 120))
+  setting = Setting { held, covariance, terms: Terms {}, limits, excess: :sell_down }
+  region = Region.of(setting, setting.ranges(held.total_value()), false) else never
+  (aim, distance) = region.descend(region.calmed(holdings.map(_ => 0.0), 30))
+  expect region.point_at(region.nearest(aim)).distance <= distance + 1e-4
 }
 
 test "the slopes are those of the distance" (seed: u8) {

@@ -16,8 +16,9 @@ const max_scattered_holdings = 6000  // Over all the starts.
 // The starts take turns at how many steps they first take toward the least risk.
 const calming_steps: List<Int> = [0, 0, 30, 3, 0, 10]
 
-// Only this many of the deepest dips are rounded to lots.
-const max_dips = 4
+// Only this many of the deepest dips are rounded to lots. They may all be too narrow for that, so
+// the one that the goals lead to is rounded too.
+const max_dips = 3
 
 // Among up to this many holdings it's quick to try every pair, which pays if the smallest trade of
 // one is at least this part of the portfolio.
@@ -63,7 +64,8 @@ fn deepest_dips(setting: Setting, ranges: [Range], goals: [F64]) -> List<Aim> {
     if not dips.any(dip => (dip.1 - end.1).abs() < 1e-5) { dips.push(end) }
   }
 
-  dips.sorted_by(dip => dip.1).first_items(max_dips).map(dip => dip.0)
+  dips[1..].sort_by(dip => dip.1)
+  dips.first_items(1 + max_dips).map(dip => dip.0)
 }
 
 // Returns changes to start from: to the goals, none at all, and the scattered ones.
