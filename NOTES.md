@@ -6,6 +6,8 @@
   room for it. So what a coarse lot leaves over goes into finer ones, even if keeping it would be closer.
 - **Does a holding that's too small to sell count as sold down?** If all its whole lots are worth less
   than the smallest trade, we treat it like an odd lot, so that the others are still sold down.
+- **Should the report explain a hedge that's left at the second try?** It's marked like any other, so
+  it gets the line "No mix was found that meets the targets, even without lots", though one may exist.
 
 ## Rules that must always hold
 1. Every trade is a whole number of lots, and never sells more than we hold.
@@ -50,6 +52,11 @@
 - Limits don't change the targets, the distance or the choice of hedges.
 - Of the lists that come closer, one that sells every tradable holding down to its maximum is preferred,
   however little it gains. Failing that, only the distance counts, and holdings may stay over.
+- If no list sells everything down, and the list for no limits keeps the limits, that list stands
+  unless it gains less than nine tenths of what the search does.
+- With both kinds of limit, the list for the maximums alone is proposed if it keeps the limit on sales.
+  Next comes the list for the limit on sales alone, if it keeps the maximums and leaves nothing tradable
+  over. A maximum that doesn't bind, beside others that do, may still change where the search ends.
 - Under limits, a holding with a target of 0 is never bought, but some may be kept if that's closer.
 - The report shows weights and limits to two places, but compares them unrounded. So a holding can be
   "at 25.00%, above its maximum of 25.00%".

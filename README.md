@@ -20,6 +20,8 @@ targets out of reach, four thousand holdings take up to about two seconds.
 | `--cash AMOUNT` | Cash that's free to invest |
 | `--fee AMOUNT`, `--fee-percent PERCENT` | The fees for each trade, which pays both |
 | `--min-trade AMOUNT` | Skip smaller trades. Those below 20 fixed fees are always skipped |
+| `--max-weight PERCENT` | The maximum weight of each holding that has no `max` of its own |
+| `--max-sales PERCENT` | The most that may be sold, before fees, as a part of today's total with its cash |
 | `--test-from DATE` | Where the test on later data starts. By default it takes the last quarter of the periods |
 | `--csv trades`, `--csv covariance` | Print only the trades, or the covariance matrix, as CSV |
 
@@ -28,7 +30,7 @@ output couldn't be written.
 
 ## The files
 
-**Holdings** is a CSV file with these six columns, in any order.
+**Holdings** is a CSV file with these six columns, in any order, and perhaps a column `max`.
 
     name,quantity,price,lot,target,locked
     Family Software,20000,41.20,1,,yes
@@ -37,7 +39,7 @@ output couldn't be written.
 `lot` is the number of units that trade together. `target` is the share of risk that you want.
 Targets are relative, so a 1 for each asks for equal risk, and a 0 asks for the holding to be sold.
 A locked holding is never traded. If you leave its target blank, it carries what it carries, and the
-others divide the rest.
+others divide the rest. `max` is the holding's maximum weight as a percentage, or blank.
 
 **Returns** is a CSV file with a row for each day, week or month, and a column for each holding.
 
@@ -54,6 +56,39 @@ The dates have to be evenly spaced, since the yearly figures count every row as 
 first history's start, the days are counted from each date to the tenth after it, and the file is
 refused if the longest count is more than 2.5 times the shortest. Fewer than twelve rows always pass.
 
+## Limits on weights and sales
+
+Each limit is a percentage from 0 to 100, with up to four places. A *weight* is a holding's value over
+the total after the trades and their fees, cash included.
+
+- No purchase leaves a holding above its maximum, and sales stay within their limit. So
+  `--max-sales 0` only invests the cash.
+- If the list for no limits keeps them, and leaves nothing tradable over, it's proposed as it is,
+  even if it's empty.
+- Otherwise there's a search. It prefers a list that sells every tradable holding down to its maximum,
+  as far as odd lots allow, so long as that comes closer to the targets. Failing that, holdings may
+  stay over. Locked holdings, marked hedges and holdings that never vary are never traded.
+- What one holding can't take goes to the others. Apart from rounding, cash is left only when every
+  tradable holding with a target above 0 is full.
+
+The targets, the distance and the hedges are as without limits, and the test on later data and
+`--csv trades` keep the same ones. The risk tables show each maximum, and the Trades section ends with
+the sales and with each holding that stays over.
+
+This is how much of the best gain the search got on made-up markets, with hedges, locks, cash and
+either or both limits, and no fees. It counts the portfolios that needed a search and had something to
+gain, and lets the search fall 0.01 points short. With fine lots, "the best" is what a far slower
+search found from random starts (src/plain_search.tests), so a better list may exist.
+
+| Lots | Holdings | Portfolios | On average | The worst |
+|-|-|-:|-:|-:|
+| Fine | 3 to 20 | 5,029 | 100.0% | 99% |
+| Fine | 50 to 200 | 329 | 99.9% | 90% |
+| Fine | 1,000 | 3 | 100.0% | 100% |
+| Few enough to try every list | 3 to 5 | 1,576 | 99.9% | 56% |
+
+With limits, a thousand holdings took 0.1 to 1.3 seconds, the longest with hedges of a large stake.
+
 ## Hedges that are left as they are
 
 A holding that hedges what can't be sold may lower the risk even with all the free money in it, so it
@@ -61,6 +96,10 @@ can never carry its share. It's left as it is, and marked "(hedge)". The trades 
 those that locking it with a blank target would give. A weaker hedge that can carry its share is still
 balanced, though among many hedges a few more may be left than have to be (NOTES.md). The test on
 later data picks its own hedges, from its earlier returns.
+
+A hedge that can only just carry its share can leave no trades that help. So if none are found without
+limits, every free holding whose contribution today is negative is left and marked too, provided that
+the trades then gain at least a point with those holdings' targets counted.
 
 If the holdings with targets still carry a negative risk together, their targets and the distance
 read "-". Trades may start from there, but never end there.
@@ -112,7 +151,8 @@ its earlier returns alone, so there it's the returns before its start that count
    factors the whole matrix only if those aren't enough.
 4. **Trades.** The weights, and nine steps on the way to them, are rounded to lots that the cash can
    pay for. The closest result is proposed, if it's closer than what you have. This is a search, so
-   a better list of trades may exist.
+   a better list of trades may exist. If limits rule that list out, a gradient method works on the
+   distance itself, within the limits and from many starts, and its best ends are rounded to lots.
 5. **The test** makes the trades that the earlier returns alone would suggest for today's holdings and
    prices, and holds the result through the later returns, beside the untraded portfolio.
    It starts from today's values, which are larger for whatever rose during the test, and that can
@@ -127,16 +167,25 @@ its earlier returns alone, so there it's the returns before its start that count
 - No trade is worth less than `--min-trade`, 20 fixed fees or a cent.
 - The cash before, plus sales, less purchases and fees, is exactly the cash after, which is never
   negative.
-- Rounding only ever makes lists that keep these rules, so none has to be refused.
+- Without limits, rounding only ever makes lists that keep these rules, so none has to be refused.
+  A list that the search within limits finds is checked against them (see below).
 - The risks that the report's tables are given are those of the holdings before the trades, and of
   the holdings that the trades leave.
-- Locking all the hedges that are left, with blank targets, gives the same trades and risks.
+- Without limits, locking all the hedges that are left, with blank targets, gives the same trades
+  and risks. With limits, that's only tested.
+
+**Proved,** for the limits:
+- They don't change which hedges are left, or the targets.
+- If the list for no limits keeps them, and leaves nothing over but odd lots and what can't be traded,
+  it's the one that's proposed.
+- Adding `--max-sales` to maximum weights doesn't change trades that keep it anyway.
 
 **Proved,** for the test on later data:
 - Its estimates, its trades and both its forecasts are the same, whatever the returns from its
   starting date on are. The report turns a forecast into a yearly figure by all the file's dates.
-- Its trades are the ones that the program would propose from the earlier periods alone. "Traded"
-  forecasts and holds exactly what they leave, and "Unchanged" what you have now.
+- Its trades are the ones that the program would propose from the earlier periods alone, within the
+  same limits. "Traded" forecasts and holds exactly what they leave, and "Unchanged" what you have
+  now.
 
 **Proved,** for the dates: the check on their spacing refuses exactly the histories that break the
 rule above, and every history that's read has passed it. The message's dates are only tested.
@@ -150,6 +199,9 @@ hold if no trades were ever proposed.
 - Trades are proposed only if the distance from the targets, worked out from the rounded holdings, is
   at least 0.01 points less than it was, and the risk that the holdings with targets carry is above 0.
   Both leave out the hedges that are marked.
+- No purchase leaves a holding above its maximum weight, with fees counted, and sales add up to no
+  more than their limit. Both are compared exactly. A list that the search within limits finds is also
+  checked for its lots, its locks, its cash and the size of its trades.
 - Contributions add up to their total risk, within one part in a billion.
 - No mix of holdings that vary looks riskless: it has at least half the variance that shrinkage
   should leave it. That's a fraction of each holding's own, which is smaller for one with a close
@@ -157,19 +209,22 @@ hold if no trades were ever proposed.
   that it would take too long, so it's checked for the holdings before and after the trades, and
   other mixes in `--csv covariance` aren't checked.
 
-If either of the last two failed for an estimate, that would be a bug, and the program would stop with
-code 101 and print no report.
+If a searched list or an estimate failed one of the last three, that would be a bug, and the program
+would stop with code 101 and print no report.
 
 **Only tested:**
-- That those two checks pass, and that no mix looks riskless above 200 holdings. The tests use twins,
+- That those checks pass, and that no mix looks riskless above 200 holdings. The tests use twins,
   mirror images, sums and holdings that stand still, with histories that start anywhere.
 - That good trades are found, that only the hedges that have to be are left alone, and that no
   amount within the limits overflows.
+- Within limits: that holdings are sold down when they can be, that no spare cash is left, and how
+  much of the best gain is found.
+- When a hedge that can only just carry its share is left.
 - The matrix kernels, the covariance estimate, the solver, and the formulas for risk, distance and
   growth, against plain ones.
 - The limits for close links and for holdings that start late, on made-up markets.
 - Reading the files, and printing the results.
 
 The fast ways to read, estimate, solve, round, find bets and write tables are each compared with a
-plain way. test/large.py audits the built program's output for a thousand holdings, with arithmetic
-of its own.
+plain way. test/large.py audits the built program's output for a thousand holdings, with and
+without limits, by arithmetic of its own.
