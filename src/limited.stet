@@ -77,9 +77,6 @@ pub proof fn kept_sales_change_nothing(
     if choose(held, covariance, terms, limits) returns by_both {
       if keeps(by_weights, limits) { identical(by_both, by_weights) }
     }
-  } by {
-    unfold choose(held, covariance, terms, limits) 1
-    unfold choose(held, covariance, terms, Limits { ..limits, max_sales: none }) 1
   }
 }
 
