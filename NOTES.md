@@ -1,13 +1,11 @@
 # Notes
 
 ## Open questions about the spec
-- **How much cash is "rounding"?** We take it strictly. When limits change the trades, what's left
-  can't pay for one more lot, or the smallest trade, of any holding with a target above 0 that has
-  room for it. So what a coarse lot leaves over goes into finer ones, even if keeping it would be closer.
-- **Does a holding that's too small to sell count as sold down?** If all its whole lots are worth less
-  than the smallest trade, we treat it like an odd lot, so that the others are still sold down.
-- **Should the report explain a hedge that's left at the second try?** It's marked like any other, so
-  it gets the line "No mix was found that meets the targets, even without lots", though one may exist.
+- **Which average fills a gap before the test on later data starts?** The average of all a holding's
+  returns would show the test the returns that it's judged on, against rule 6. So the test chooses its
+  trades with the average of the earlier returns alone. Everything else uses the average of them all.
+- **Should the test trade a holding whose gaps crowd into the earlier periods?** It does. The limit of
+  a tenth is only applied to the whole history, so there such a holding can look much too calm.
 
 ## Rules that must always hold
 1. Every trade is a whole number of lots, and never sells more than we hold.
@@ -23,7 +21,11 @@
 10. Proposed trades always leave the holdings with targets carrying a risk above zero.
 11. No purchase leaves a holding above its maximum weight, with fees counted.
 12. Sales never add up to more than the limit.
-13. Limits that the trades would keep anyway don't change them.
+13. Limits that the trades would keep anyway don't change them, except that a maximum that doesn't
+    bind, beside others that do, may still change where the search ends.
+14. Filling gaps never changes a return that's in the file.
+15. A file without gaps gives the same output with `--fill-gaps` as without.
+16. A holding whose returns never vary still doesn't once it's filled.
 
 ## Other rules
 - A locked holding's target counts toward the balance unless it's blank, and may then leave no trades
@@ -47,6 +49,8 @@
 - If no trades are found without limits, every free holding whose contribution today is negative is
   tried as a hedge too. They're left if that gains at least a point, with their targets counted, but
   not those of the hedges that were left already. Coming from a distance of "-" to any other is enough.
+  They're marked like any other hedge, with the line "No mix was found that meets the targets, even
+  without lots", though one may exist.
 - If every holding with a target is a hedge that can't carry its share, all are marked, and nothing is
   traded.
 - Limits don't change the targets, the distance or the choice of hedges.
@@ -56,14 +60,26 @@
   unless it gains less than nine tenths of what the search does.
 - With both kinds of limit, the list for the maximums alone is proposed if it keeps the limit on sales.
   Next comes the list for the limit on sales alone, if it keeps the maximums and leaves nothing tradable
-  over. A maximum that doesn't bind, beside others that do, may still change where the search ends.
+  over.
+- When limits change the trades, the cash that's left can't pay for one more lot, or the smallest trade,
+  of any holding with a target above 0 that has room for it. So what a coarse lot leaves over goes into
+  finer ones, even if keeping it would be closer.
+- If all a holding's whole lots are worth less than the smallest trade, it counts like an odd lot, so
+  that the others are still sold down.
 - Under limits, a holding with a target of 0 is never bought, but some may be kept if that's closer.
 - The report shows weights and limits to two places, but compares them unrounded. So a holding can be
   "at 25.00%, above its maximum of 25.00%".
 - The report's Target column is a share of the total risk, so it shrinks by whatever the holdings
   without a target carry.
 - Rows of returns may come in any order, and columns for things that aren't held are ignored. A
-  repeated date, or a blank after a holding's first return, is refused.
+  repeated date is refused.
+- A gap is a blank after a holding's first return, even on the last date. Without `--fill-gaps`, the
+  earliest is refused. With it, each counts as the plain mean of the holding's returns, and the first
+  holding in the holdings file with gaps in more than a tenth of its rows is refused.
+- A filled gap counts wherever returns are counted, as in "has only the last 20 returns" and the three
+  that the test needs to trade a holding. A row stays even if every holding has a gap in it.
+- If any gap was filled, the Estimate section ends with how many, and with the holding that had the
+  most, the first in the holdings file on a tie. The counts have commas, like the report's others.
 - A holding's closest link starts to count half a standard error above 0.7, and counts in full from
   0.87. If the file is shrunk by 5% or less, nothing needs sparing. Otherwise the report says how many
   holdings are shrunk less.
