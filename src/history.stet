@@ -15,13 +15,19 @@ pub const min_returns = 3
 // The dates' spacing is judged over this many periods, so that weekends and holidays even out.
 const stretch = 10
 
+// Where gaps are allowed, a history needs this many rows for each.
+const rows_per_gap = 10
+
 // The returns of the period that ends on `date`, one for each holding, in the portfolio's order.
-// A holding has none until its history starts, and has one in every period from then on.
+// A holding has none until its history starts. A blank after that is a gap, and has to be filled
+// before anything is worked out from the periods.
 pub data Period { date: Date, returns: Returns }
 
 // Reads a table with a row for each date and a column for each holding, and returns its periods,
 // oldest first. Columns that aren't in `names` are ignored.
-pub fn parse(text: Str, names: [Str]) -> List<Period> { in_order(parse_rows(text, names), names) }
+pub fn parse(text: Str, names: [Str], allows_gaps: Bool = false) -> List<Period> {
+  in_order(parse_rows(text, names), names, allows_gaps)
+}
 
 pub fn parse_rows(text: Str, names: [Str]) -> List<Period> {
   var periods = List<Period>()
@@ -47,7 +53,7 @@ spec fn is_evenly_spaced(periods: [Period]) -> Bool {
 }
 
 // Sorts and checks the periods that a table had, and drops those before any history has started.
-pub fn in_order(take periods: List<Period>, names: [Str]) -> List<Period> {
+pub fn in_order(take periods: List<Period>, names: [Str], allows_gaps: Bool) -> List<Period> {
   claim if succeeds { is_evenly_spaced(result) }
 
   periods.sort_by(period => period.date)
@@ -57,8 +63,10 @@ pub fn in_order(take periods: List<Period>, names: [Str]) -> List<Period> {
     }
   }
 
-  check_histories(periods, names)
-  periods.remove_range(0, periods.partition_point(period => period.returns.is_all_blank()))
+  check_gaps(periods, names, allows_gaps)
+  check_lengths(periods, names)
+  first = periods.find_where(period => not period.returns.is_all_blank()) else periods.size
+  periods.remove_range(0, first)
   check_spacing(periods)
   periods
 }
@@ -85,22 +93,60 @@ fn describe_stretch(periods: [Period]) -> Text {
   "{time.days_between(first, last)} days from {first} to {last}"
 }
 
-fn check_histories(periods: [Period], names: [Str]) {
+fn check_gaps(periods: [Period], names: [Str], allows_gaps: Bool) {
+  gap = earliest_gap(periods) else return
+  if not allows_gaps {
+    hint = "write 0 if its price didn't move"
+    fail BadInput { message: "{names[gap.holding]} has no return on {gap.date}: {hint}" }
+  }
+
+  for i, extent in extents(periods) {
+    rows = periods.size - extent.start
+    if extent.gaps * rows_per_gap > rows {
+      var message = "{names[i]} has gaps in {extent.gaps.with_commas()} of its "
+      message += "{rows.with_commas()} rows, and at most a tenth can be filled"
+      fail BadInput { message }
+    }
+  }
+}
+
+// A history is long enough if it starts before the last two periods.
+fn check_lengths(periods: [Period], names: [Str]) {
+  early = periods[..max(periods.size - min_returns + 1, 0)]
+  for i, name in names {
+    if early.last_where(period => not period.returns.is_blank(i)) is none {
+      fail BadInput { message: "{name} needs at least {min_returns} returns" }
+    }
+  }
+}
+
+pub data Gap { date: Date, holding: Int }
+
+// This is quick, since it looks at 64 holdings at a time.
+pub fn earliest_gap(periods: [Period]) -> Gap? {
   gaps = parallel.filled_by(max(periods.size - 1, 0), at => {
     periods[at + 1].returns.first_gap(periods[at].returns)
   })
 
   for at, gap in gaps {
-    i = gap else continue
-    hint = "write 0 if its price didn't move"
-    fail BadInput { message: "{names[i]} has no return on {periods[at + 1].date}: {hint}" }
+    if gap is some(holding) { return Gap { date: periods[at + 1].date, holding } }
   }
 
-  for i, name in names {
-    if count_returns(periods.last_items(min_returns), i) < min_returns {
-      fail BadInput { message: "{name} needs at least {min_returns} returns" }
-    }
-  }
+  none
+}
+
+// Where a holding's history starts, which is `periods.size` if it hasn't yet, and how many gaps it
+// has.
+pub data Extent { start: Size, gaps: Size }
+
+// Unlike `starts`, this takes periods with gaps, so it has to look at every cell.
+pub fn extents(periods: [Period]) -> List<Extent> {
+  require periods.size > 0
+
+  parallel.filled_by(periods[0].returns.size(), i => {
+    start = periods.find_where(period => not period.returns.is_blank(i)) else periods.size
+    Extent { start, gaps: periods[start..].count(period => period.returns.is_blank(i)) }
+  })
 }
 
 // Returns where each holding's history starts, which is `periods.size` if it hasn't yet.

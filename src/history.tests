@@ -3,8 +3,8 @@ import ./samples { day }
 
 const valid = "date,A,B\n2026-01-31,0.1,0.2\n2026-02-28,0,0\n2026-03-31,-1,1e-2\n"
 
-fn problem(text: Str) -> Text {
-  _ = parse(text, ["A", "B"]) catch e { return e.message }
+fn problem(text: Str, allows_gaps: Bool = false) -> Text {
+  _ = parse(text, ["A", "B"], allows_gaps) catch e { return e.message }
   "no problem"
 }
 
@@ -93,4 +93,42 @@ test "dates are refused just if they're uneven, and the first worst stretches ar
 test "exactly 2.5 times as long passes, and so do any eleven rows" {
   (count, last, passes) = each((11, 26, true), (11, 27, false), (10, 5000, true))
   expect (problem_with_days(List.filled_by(count, at => at) + [last]) == "no problem") == passes
+}
+
+// Each letter is a day's cell, with x for a return and . for a blank. The file has the newest row
+// first, and B's column before A's. Its last column isn't held, and is nearly all gaps.
+fn with_cells(a: Str, b: Str) -> Text {
+  rows = List.filled_by(a.size, at => {
+    cells = [b[at], a[at]].map(letter => if letter == 'x' { "0.1" } else { "" })
+    "{day(at)},{cells.join(",")},{if at == 0 { "0.1" } else { "" }}\n"
+  })
+
+  "date,B,A,Other\n{rows.reversed().join("")}"
+}
+
+fn too_many(name: Str, gaps: Int, rows: Int) -> Text {
+  "{name} has gaps in {gaps} of its {rows} rows, and at most a tenth can be filled"
+}
+
+test "gaps may be a tenth of the rows from a holding's first return on" {
+  (a, b, expected) = each(
+    ("xxxxxxxxxxxxxxxxxxxx", "x.xxxxxxxxxxxxxxxxx.", "no problem"),
+    ("xxxxxxxxxxxxxxxxxxxx", ".x.xxxxxxxxxxxxxxxx.", too_many("B", 2, 19)),
+    ("xxxxxxxxxxxxxxxxxx..", "xxxxxxxxxxxxxxxxxx..", "no problem"),
+    ("xxxxxxxxxxxxxxxxx...", "x.....xxxxxxxxxxxxxx", too_many("A", 3, 20)),
+    ("xxxxxxxxxxxxxxxxx.xx", "..........xxxxxxxx.x", "no problem"),
+    ("xxxxxxxxxxxxxxxxx.xx", "...........xxxxxxx.x", too_many("B", 1, 9)),
+    ("xxxxxxxxxxxxxxxxx.xx", ".................xxx", "no problem"),
+    ("xxxxxxxxxxxxxxxxx.xx", "..................xx", "B needs at least 3 returns"),
+    ("xxxxxxxxxxxxxxxxx.xx", "....................", "B needs at least 3 returns"),
+  )
+  expect problem(with_cells(a, b), allows_gaps: true) == expected
+}
+
+test "a row of gaps stays, wherever it is, and rows before any history still go" {
+  at = each(1..10)
+  cells = "..{"x".repeat(at)}.{"x".repeat(9 - at)}"
+  periods = parse(with_cells(cells, cells), ["A", "B"], allows_gaps: true)
+  expect Span.of(periods) == Span { count: 10, first: day(2), last: day(11) }
+  expect extents(periods) == [Extent { start: 0, gaps: 1 }, Extent { start: 0, gaps: 1 }]
 }

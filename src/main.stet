@@ -60,7 +60,7 @@ fn read_holdings(file: cli.File, cash: Amount, max_weight: Limit?) -> HoldingsFi
 fn read_history(file: cli.File, held: Portfolio) -> List<Period> {
   names = held.holdings.map(holding => holding.name[..])
   if history_file.read(file.path(), names) is some(periods) {
-    return history.in_order(periods, names) catch e { fail in_file(file, e) }
+    return history.in_order(periods, names, allows_gaps: false) catch e { fail in_file(file, e) }
   }
 
   text = io.read_text(file.path()) catch e { fail BadInput { message: "{e.unquoted()}" } }
