@@ -3,6 +3,7 @@
 import parallel
 import time { Date }
 import ./covariance { Covariance }
+import ./gaps { Filled }
 import ./history { Period, Span, min_returns }
 import ./limited
 import ./limits { Limits }
@@ -58,19 +59,19 @@ spec fn can_split(periods: [Period], start: Date) -> Bool {
 // or too few before them.
 pub fn run(
   held: Portfolio,
-  periods: [Period],
+  filled: Filled,
   start: Date,
   terms: Terms,
   limits: Limits = Limits {},
 ) -> Backtest? {
-  spec past = periods.filter(period => period.date < start)
-  spec future = periods.filter(period => period.date >= start)
+  spec past = filled.given.filter(period => period.date < start)
+  spec future = filled.periods.filter(period => period.date >= start)
 
-  claim (result is not none) == can_split(periods, start)
+  claim (result is not none) == can_split(filled.given, start)
 
   // The decision is the one that the program would make from the earlier periods alone.
   claim if result?.decision is some(made) {
-    identical(made.covariance, covariance.estimate(past))
+    identical(made.covariance, covariance.estimate(gaps.fill(past).periods))
       and identical(made.proposed, limited.choose(held, made.covariance, terms, limits))
   }
 
@@ -82,8 +83,9 @@ pub fn run(
     }
   }
 
-  earlier = periods.filter(period => period.date < start)
-  later = periods.filter(period => period.date >= start)
+  // The earlier gaps are filled afresh, since the averages in `filled` have seen the later returns.
+  earlier = gaps.fill(filled.given.filter(period => period.date < start)).periods
+  later = filled.periods.filter(period => period.date >= start)
   if earlier.size < min_returns or later.size < min_returns { return none }
 
   decision = decide(held, earlier, terms, limits)
@@ -99,7 +101,8 @@ pub fn run(
   Backtest { earlier: Span.of(earlier), later: Span.of(later), unchanged, traded, decision }
 }
 
-// Returns the estimate that `run` would make, without the rest of the test.
+// Returns the estimate that `run` would make if the file had these periods and no gaps, without the
+// rest of the test.
 pub fn earlier_estimate(periods: [Period], start: Date) -> Covariance? {
   claim (result is not none) == can_split(periods, start)
   claim if result is some(estimate) {
@@ -120,12 +123,12 @@ pub proof fn future_is_unseen(
   terms: Terms,
   limits: Limits,
   start: Date,
-  one: [Period],
-  other: [Period],
+  one: Filled,
+  other: Filled,
 ) {
   require identical(
-    one.filter(period => period.date < start),
-    other.filter(period => period.date < start),
+    one.given.filter(period => period.date < start),
+    other.given.filter(period => period.date < start),
   )
 
   claim if run(held, one, start, terms, limits) is some(a)

@@ -10,7 +10,7 @@ fn family() -> Portfolio {
 }
 
 fn tested(periods: [Period], start: Date) -> Backtest {
-  run(family(), periods, start, Terms {}) else panic("the history is long enough")
+  run(family(), gaps.fill(periods), start, Terms {}) else panic("the history is long enough")
 }
 
 test "another future changes the outcome, but not the trades" (seed: u8) {
@@ -21,6 +21,39 @@ test "another future changes the outcome, but not the trades" (seed: u8) {
   expect one.unchanged.forecast == two.unchanged.forecast
   expect one.traded?.forecast == two.traded?.forecast
   expect one.unchanged.outcome.gain != two.unchanged.outcome.gain
+}
+
+// The third holding has a gap just before the test, and all have one on its first day.
+fn with_gaps(take periods: List<Period>) -> List<Period> {
+  for (at, holding) in [(5, 0), (12, 1), (29, 2), (30, 0), (30, 1), (30, 2), (30, 3)] {
+    samples.set_return(edit periods[at], holding, none)
+  }
+
+  periods
+}
+
+test "nor does it reach them through the averages that fill the gaps" (seed: u8) {
+  periods = with_gaps(samples.starting_at(samples.market(seed, 4, 40), [0, 10, each(0, 27, 28)]))
+  other = periods[..30] + samples.market(Int(seed) + 1000, 4, 50)[30..]
+  (one, two) = (tested(periods, day(30)), tested(other, day(30)))
+  expect one.decision.covariance.volatilities == two.decision.covariance.volatilities
+  expect one.decision.proposed.trades?.trades == two.decision.proposed.trades?.trades
+  expect one.unchanged.forecast == two.unchanged.forecast
+  expect one.traded?.forecast == two.traded?.forecast
+}
+
+test "a gap in the test earns the average of all its holding's returns" {
+  periods = with_gaps(samples.market(2, 4, 40))
+  var values = family().values()
+  for i, edit value in values {
+    known = periods.filter_map(period => period.returns.at(i))
+    for period in periods[30..] {
+      value *= 1.0 + (period.returns.at(i) else known.sum() / F64(known.size))
+    }
+  }
+
+  gain = (values.sum() + 50.0) / 10_750.0 - 1.0
+  expect tested(periods, day(30)).unchanged.outcome.gain.is_near(gain, 1e-12)
 }
 
 test "the period that's dated at the start is tested on, and the one before it is learned from" {
@@ -40,7 +73,7 @@ test "the period that's dated at the start is tested on, and the one before it i
 test "six periods are enough for a test, and five aren't" {
   for length in 3..=13 {
     periods = samples.market(1, 4, length)
-    found = run(family(), periods, default_start(periods), Terms {})
+    found = run(family(), gaps.fill(periods), default_start(periods), Terms {})
     expect found?.later.count == if length < 6 { none } else { some(3) }
   }
 }
@@ -48,7 +81,7 @@ test "six periods are enough for a test, and five aren't" {
 test "the traded trial holds what the trades leave, and pays their fees" {
   periods = samples.market(2, 4, 40)
   terms = Terms { fees: trades.Fees { fixed: 5, percent: 1 } }
-  found = run(family(), periods, day(30), terms) else panic("the history is long enough")
+  found = run(family(), gaps.fill(periods), day(30), terms) else panic("the history is long enough")
   list = found.decision.proposed.trades else panic("the family is far from its targets")
   for (trial, held) in [(some(found.unchanged), family()), (found.traded, list.after())] {
     var values = held.values()
@@ -66,7 +99,8 @@ test "the test trades within the limits" {
   limits = Limits { max_weights: Map.of_pairs([(1, portfolio.Limit(6))]), max_sales: 10 }
   expect tested(periods, day(30)).decision.proposed.trades is some(list) and not limits.allows(list)
 
-  found = run(family(), periods, day(30), Terms {}, limits) else panic("the history is long enough")
+  found = run(family(), gaps.fill(periods), day(30), Terms {}, limits)
+    else panic("the history is long enough")
   list = found.decision.proposed.trades else panic("the family is far from its targets")
   expect list.sales() <= 1075 and list.after().holdings[1].quantity <= 645
 }
@@ -82,8 +116,8 @@ test "the test picks its hedges from the earlier returns, whatever the later one
   held = Portfolio { holdings, cash: 0 }
   expect proposal.choose(held, covariance.estimate(periods), Terms {}).hedges.is_empty()
 
-  found = run(held, periods, day(100), Terms {}) else panic("the history is long enough")
-  by_hand = run(held.with_locked([1]), periods, day(100), Terms {}) else never
+  found = run(held, gaps.fill(periods), day(100), Terms {}) else panic("the history is long enough")
+  by_hand = run(held.with_locked([1]), gaps.fill(periods), day(100), Terms {}) else never
   expect found.decision.proposed.hedges == [1] and found.traded is not none
   expect (found.unchanged, found.traded) == (by_hand.unchanged, by_hand.traded)
 }

@@ -8,6 +8,7 @@ import time { Date }
 import ./backtest { Backtest }
 import ./covariance { Covariance }
 import ./exports
+import ./gaps { Filled }
 import ./history { Period, min_returns }
 import ./history_file
 import ./input { BadInput }
@@ -76,8 +77,8 @@ fn Options.test_start(self, periods: [Period]) -> Date {
 }
 
 // Returns none if the history is too short to test on. But a date that was asked for has to work.
-fn test_later(options: Options, held: Portfolio, limits: Limits, periods: [Period]) -> Backtest? {
-  tested = backtest.run(held, periods, options.test_start(periods), options.terms(), limits)
+fn test_later(options: Options, held: Portfolio, limits: Limits, filled: Filled) -> Backtest? {
+  tested = backtest.run(held, filled, options.test_start(filled.periods), options.terms(), limits)
   if tested is none and options.test_from is not none {
     fail BadInput {
       message: "--test-from needs {min_returns} periods before it, and {min_returns} from it on",
@@ -95,15 +96,19 @@ fn estimate_all(periods: [Period], take earlier: Covariance?) -> Covariance {
   }
 }
 
+// Going by way of the earlier periods makes this the report's estimate, to the last bit.
+fn estimate_afresh(options: Options, periods: [Period]) -> Covariance {
+  estimate_all(periods, backtest.earlier_estimate(periods, options.test_start(periods)))
+}
+
 fn run(options: Options) -> Text {
   HoldingsFile { held, max_weights } =
     read_holdings(options.holdings, options.cash, options.max_weight)
   limits = Limits { max_weights, max_sales: options.max_sales }
-  periods = read_history(options.returns, held)
-  export = options.csv else return full_report(options, held, limits, periods)
+  filled = gaps.fill(read_history(options.returns, held))
+  export = options.csv else return full_report(options, held, limits, filled)
 
-  // Going by way of the test's estimate makes this the report's, to the last bit.
-  estimate = estimate_all(periods, backtest.earlier_estimate(periods, options.test_start(periods)))
+  estimate = estimate_afresh(options, filled.periods)
   match export {
     :trades => exports.trade_rows(limited.choose(held, estimate, options.terms(), limits).trades)
     :covariance => exports.covariance_rows(held, estimate)
@@ -112,14 +117,22 @@ fn run(options: Options) -> Text {
 
 type Section = estimate | bets | risk_now | trades | risk_after | later_data
 
-fn full_report(options: Options, held: Portfolio, limits: Limits, periods: [Period]) -> Text {
+fn full_report(options: Options, held: Portfolio, limits: Limits, filled: Filled) -> Text {
+  periods = filled.periods
   per_year = history.periods_per_year(periods)
-  tested = test_later(options, held, limits, periods)
+  tested = test_later(options, held, limits, filled)
   later_data = report.later_data(tested, per_year)
-  estimate = estimate_all(periods, match take tested {
+  earlier = match take tested {
     some(found) => some(take found.decision.covariance)
     none => none
-  })
+  }
+
+  // The test fills gaps with other averages, so with any, its estimate can't be built on.
+  estimate = if filled.counts.is_empty() {
+    estimate_all(periods, earlier)
+  } else {
+    estimate_afresh(options, periods)
+  }
 
   proposed = limited.choose(held, estimate, options.terms(), limits)
   sections = parallel.map(Section.all, section => match section {

@@ -136,7 +136,8 @@ test "the CSV has the report's estimate, to the last bit" with scenarios {
   held = portfolio.parse(example_holdings.utf8_lossy(), 0).held
   periods = history.parse(example_returns.utf8_lossy(), held.holdings.map(one => one.name[..]))
   (options, start) = each(("", 72), ("--test-from 2020-01-31", 12))
-  tested = backtest.run(held, periods, periods[start].date, Terms {}) else panic("it's long enough")
+  tested = backtest.run(held, gaps.fill(periods), periods[start].date, Terms {})
+    else panic("it's long enough")
   expected = exports.covariance_rows(held, estimate_all(periods, tested.decision.covariance))
   with_tool(() => {
     expect run_command("holdings returns --csv covariance {options}").stdout == expected
