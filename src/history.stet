@@ -96,7 +96,7 @@ fn describe_stretch(periods: [Period]) -> Text {
 fn check_gaps(periods: [Period], names: [Str], allows_gaps: Bool) {
   gap = earliest_gap(periods) else return
   if not allows_gaps {
-    hint = "write 0 if its price didn't move"
+    hint = "use --fill-gaps to count it as the holding's average return"
     fail BadInput { message: "{names[gap.holding]} has no return on {gap.date}: {hint}" }
   }
 

@@ -30,6 +30,7 @@ data Options {
   min_trade: Amount = 0,  // skip trades below this, as well as those below 20 fixed fees
   max_weight: Limit?,  // the most that a holding may be of the portfolio, unless it has its own max
   max_sales: Limit?,  // the most that may be sold, as a percentage of the portfolio
+  fill_gaps: Bool,  // count a blank after a holding's first return as its average return
   test_from: Date?,  // where the test on later data starts (the last quarter by default)
   csv: Export?,  // print only this, as CSV
 }
@@ -45,6 +46,7 @@ Options is cli.Cli {
   min_trade as "--min-trade AMOUNT",
   max_weight as "--max-weight PERCENT",
   max_sales as "--max-sales PERCENT",
+  fill_gaps as "--fill-gaps",
   test_from as "--test-from DATE",
   csv as "--csv"
 }
@@ -58,14 +60,14 @@ fn read_holdings(file: cli.File, cash: Amount, max_weight: Limit?) -> HoldingsFi
   portfolio.parse(text, cash, max_weight) catch e { fail in_file(file, e) }
 }
 
-fn read_history(file: cli.File, held: Portfolio) -> List<Period> {
+fn read_history(file: cli.File, held: Portfolio, allows_gaps: Bool) -> List<Period> {
   names = held.holdings.map(holding => holding.name[..])
   if history_file.read(file.path(), names) is some(periods) {
-    return history.in_order(periods, names, allows_gaps: false) catch e { fail in_file(file, e) }
+    return history.in_order(periods, names, allows_gaps) catch e { fail in_file(file, e) }
   }
 
   text = io.read_text(file.path()) catch e { fail BadInput { message: "{e.unquoted()}" } }
-  history.parse(text, names) catch e { fail in_file(file, e) }
+  history.parse(text, names, allows_gaps) catch e { fail in_file(file, e) }
 }
 
 fn in_file(file: cli.File, problem: BadInput) -> BadInput {
@@ -105,7 +107,7 @@ fn run(options: Options) -> Text {
   HoldingsFile { held, max_weights } =
     read_holdings(options.holdings, options.cash, options.max_weight)
   limits = Limits { max_weights, max_sales: options.max_sales }
-  filled = gaps.fill(read_history(options.returns, held))
+  filled = gaps.fill(read_history(options.returns, held, options.fill_gaps))
   export = options.csv else return full_report(options, held, limits, filled)
 
   estimate = estimate_afresh(options, filled.periods)
