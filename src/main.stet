@@ -138,7 +138,7 @@ fn full_report(options: Options, held: Portfolio, limits: Limits, filled: Filled
 
   proposed = limited.choose(held, estimate, options.terms(), limits)
   sections = parallel.map(Section.all, section => match section {
-    :estimate => some(report.estimate(held, periods, estimate))
+    :estimate => some(report.estimate(held, filled, estimate))
     :bets => report.largest_bets(proposed.held, estimate, proposed.risk_before)
     :risk_now => report.contributions(
       "Risk now",

@@ -719,6 +719,37 @@ test "apart from the test, a filled file gives what typing in its averages would
     ran = run_on(three_holdings, returns, "--fill-gaps {options}")
     typed = run_on(three_holdings, typed_in(returns), options)
     expect ran.exit_code == 0
-    expect ran.stdout.cut_text("== Test").0 == typed.stdout.cut_text("== Test").0
+
+    counted = "\nGaps filled with average returns: 6, the most in Bonds (4).\n\n== Largest"
+    expected = typed.stdout.replace("\n\n== Largest", counted)
+    expect ran.stdout.cut_text("== Test").0 == expected.cut_text("== Test").0
+  })
+}
+
+// Deposit has one gap and Savings two, and neither varies.
+const deposits_returns: [u8] = embed "../test/data/deposits-returns.csv"
+const deposits_report: [u8] = embed "../test/data/deposits-report.txt"
+
+test "steady deposits stay out of the balance, and the report counts their gaps" with scenarios {
+  holdings = [
+    "Shares,6000,100,500,1,no",
+    "Bonds,2000,100,500,1,no",
+    "Deposit,1000,100,500,1,no",
+    "Savings,1000,100,500,1,no",
+  ]
+  with_tool(() => {
+    expect run_on(holdings, deposits_returns, "--fill-gaps")
+      == CommandResult { stdout: deposits_report.utf8_lossy() }
+  })
+}
+
+test "of holdings with as many gaps, the report names the first in the holdings file"
+    with scenarios {
+  (first, second) = each(("Deposit", "Savings"), ("Savings", "Deposit"))
+  holdings = ["Shares", first, second].map(name => "{name},10,100,1,1,no")
+  returns = deposits_returns.utf8_lossy().replace("0.0223,0.0030", "0.0223,")
+  with_tool(() => {
+    expect run_on(holdings.map(line => line[..]), returns, "--fill-gaps").stdout
+      .contains("\nGaps filled with average returns: 4, the most in {first} (2).\n\n== Largest")
   })
 }

@@ -3,8 +3,9 @@ import ./backtest { Backtest, Trial }
 import ./concentration
 import ./covariance { Covariance }
 import ./figures { cents, percent, points, ratio, section, whole }
+import ./gaps { Filled }
 import ./grid { Cell, Grid }
-import ./history { Period, Span }
+import ./history { Span }
 import ./limits { Limits }
 import ./portfolio { Limit, Portfolio }
 import ./proposal { Proposal }
@@ -14,7 +15,8 @@ import ./trades { TradeList }
 
 const max_bets_shown = 5
 
-pub fn estimate(portfolio: Portfolio, periods: [Period], covariance: Covariance) -> Text {
+pub fn estimate(portfolio: Portfolio, filled: Filled, covariance: Covariance) -> Text {
+  periods = filled.periods
   holdings = portfolio.holdings.size.with_noun("holding", "holdings")
   var body = "{holdings}, and {dates(Span.of(periods))}, "
   body += "about {whole(history.periods_per_year(periods))} a year.\n"
@@ -33,6 +35,11 @@ pub fn estimate(portfolio: Portfolio, periods: [Period], covariance: Covariance)
       body += "{holding.name} has only the last {count.with_commas()} returns, "
       body += "so its estimates are rougher.\n"
     }
+  }
+
+  if filled.counts.find_max_by(count => count) is some(most) {
+    body += "Gaps filled with average returns: {filled.counts.sum(count => Int(count)).with_commas()}, "
+    body += "the most in {portfolio.holdings[most].name} ({filled.counts[most].with_commas()}).\n"
   }
 
   section("Estimate", body)
