@@ -55,6 +55,16 @@ spec fn can_split(periods: [Period], start: Date) -> Bool {
     and periods.count(period => period.date >= start) >= 3
 }
 
+proof fn same_dates_split_alike(one: [Period], other: [Period], start: Date) {
+  require one.size == other.size, every at in 0..one.size { one[at].date == other[at].date }
+
+  claim one.count(period => period.date >= start) == other.count(period => period.date >= start)
+
+  if one.size > 0 {
+    same_dates_split_alike(one[..one.size - 1], other[..other.size - 1], start)
+  }
+}
+
 // Tests on the periods that are dated `start` or later. Returns none if there are too few of those,
 // or too few before them.
 pub fn run(
@@ -86,6 +96,7 @@ pub fn run(
   // The earlier gaps are filled afresh, since the averages in `filled` have seen the later returns.
   earlier = gaps.fill(filled.given.filter(period => period.date < start)).periods
   later = filled.periods.filter(period => period.date >= start)
+  proof same_dates_split_alike(filled.periods, filled.given, start)
   if earlier.size < min_returns or later.size < min_returns { return none }
 
   decision = decide(held, earlier, terms, limits)

@@ -11,9 +11,36 @@ pub type Filled {
   pub readonly periods: List<Period>,
   pub readonly counts: List<Size>,
 }
+  // Every row stays, with its date.
+  claim @periods.size == @given.size
+    and every at in 0..@given.size { @periods[at].date == @given[at].date }
+
+// Every return that the holding has is this one.
+spec fn is_steady(periods: [Period], holding: Size, steady: F64) -> Bool {
+  every period in periods {
+    if holding < period.returns.size() and period.returns.at(holding) is some(one) { one == steady }
+  }
+}
 
 // The averages are of these periods alone.
 pub fn fill(take given: List<Period>) -> Filled {
+  claim identical(result.given, old given)
+
+  // No return that was given is changed. Every row has a cell for each holding that the first has.
+  claim every at, period in result.given {
+    every i in 0..min(period.returns.size(), result.given[0].returns.size()) {
+      i < result.periods[at].returns.size()
+        and if period.returns.at(i) is some(one) { result.periods[at].returns.at(i) == one }
+    }
+  }
+
+  // A holding that never varies still doesn't.
+  claim every holding: Size {
+    every steady: F64 {
+      if is_steady(result.given, holding, steady) { is_steady(result.periods, holding, steady) }
+    }
+  }
+
   if history.earliest_gap(given) is none { return Filled { periods: given, given, counts: [] } }
 
   extents = history.extents(given)
@@ -34,6 +61,10 @@ pub fn fill(take given: List<Period>) -> Filled {
 
 // Returns the plain mean of the returns that the holding has.
 fn average(periods: [Period], holding: Size) -> F64? {
+  claim every steady: F64 {
+    if is_steady(periods, holding, steady) and result is some(mean) { mean == steady }
+  }
+
   known = periods.filter_map(period => period.returns.at(holding))
   first = try known.first()
 

@@ -57,18 +57,21 @@ pub fn in_order(take periods: List<Period>, names: [Str], allows_gaps: Bool) -> 
   claim if succeeds { is_evenly_spaced(result) }
 
   periods.sort_by(period => period.date)
-  for at in 1..periods.size {
-    if periods[at - 1].date == periods[at].date {
-      fail BadInput { message: "{periods[at].date} is listed twice" }
-    }
-  }
-
+  check_dates(periods)
   check_gaps(periods, names, allows_gaps)
   check_lengths(periods, names)
   first = periods.find_where(period => not period.returns.is_all_blank()) else periods.size
   periods.remove_range(0, first)
   check_spacing(periods)
   periods
+}
+
+// Allowing gaps only decides whether a table is accepted, and not what's read from it.
+pub proof fn allowing_gaps_reads_the_same(periods: List<Period>, names: [Str]) {
+  claim if in_order(periods, names, allows_gaps: false) returns strict
+      and in_order(periods, names, allows_gaps: true) returns lenient {
+    identical(strict, lenient)
+  }
 }
 
 // Yearly figures take every period to be of the average length.
@@ -93,7 +96,17 @@ fn describe_stretch(periods: [Period]) -> Text {
   "{time.days_between(first, last)} days from {first} to {last}"
 }
 
+fn check_dates(periods: [Period]) {
+  for at in 1..periods.size {
+    if periods[at - 1].date == periods[at].date {
+      fail BadInput { message: "{periods[at].date} is listed twice" }
+    }
+  }
+}
+
 fn check_gaps(periods: [Period], names: [Str], allows_gaps: Bool) {
+  claim if earliest_gap(periods) is none { succeeds } else { allows_gaps or fails }
+
   gap = earliest_gap(periods) else return
   if not allows_gaps {
     hint = "use --fill-gaps to count it as the holding's average return"

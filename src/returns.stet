@@ -17,6 +17,11 @@ type Stored { cells: Cells, blanks: List<u64> }
 pub type Returns { stored: Frozen<Stored> }
 
 pub fn Returns.of(cells: [F64?]) -> Returns {
+  claim result.size() == cells.size
+  claim every i, cell in cells {
+    result.at(i) == if cell is some(number) and not number.is_nan() { cell } else { none }
+  }
+
   packed = cells.filter_map(cell => pack(cell))
   if packed.size == cells.size { return Returns.of_packed(packed) }
 
