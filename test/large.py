@@ -66,11 +66,11 @@ def to_cents(amount):
     return amount.quantize(Decimal("0.01"), ROUND_HALF_UP)
 
 
-def audit_trades(holdings, report, *limits):
+def audit_trades(holdings, report, *options):
     """Checks each trade and the cash, and returns the holdings that the trades would leave."""
     after = {holding["name"]: dict(holding) for holding in holdings}
     cash = CASH
-    for trade in csv.DictReader(run("--csv", "trades", *limits).splitlines()):
+    for trade in csv.DictReader(run("--csv", "trades", *options).splitlines()):
         holding, quantity = after[trade["name"]], int(trade["quantity"])
         amount = to_cents(quantity * holding["price"])
         fee = FEE + to_cents(abs(amount) * FEE_PERCENT / 100)
@@ -158,9 +158,60 @@ def check(size, days):
         print(f"  selling at most {max_sales}%: {limited:.2f} points in {seconds:.2f} s")
 
 
+def make_gaps(holdings):
+    """Blanks up to a tenth of each history, scattered or at its end.
+
+    Returns each holding's count of gaps, and the variance that it should have once they're filled.
+    """
+    rng = random.Random(len(holdings))
+    with open("returns.csv") as file:
+        rows = list(csv.reader(file))
+
+    counts, variances = [], []
+    for column in range(1, len(holdings) + 1):
+        history = [row for row in rows[1:] if row[column]]
+        count = rng.choice([len(history) // 10, rng.randint(0, len(history) // 10)])
+        for row in rng.sample(history[1:], count) if column % 7 else history[len(history) - count:]:
+            row[column] = ""
+
+        known = [float(row[column]) for row in history if row[column]]
+        mean = math.fsum(known) / len(known)
+        counts.append(count)
+        variances.append(math.fsum((one - mean) ** 2 for one in known) / (len(history) - 1))
+
+    with open("returns.csv", "w") as out:
+        csv.writer(out).writerows(rows)
+
+    return counts, variances
+
+
+def check_gaps(size, days):
+    holdings = write_inputs(size, days)
+    counts, variances = make_gaps(holdings)
+    started = time.monotonic()
+    report = run("--fill-gaps")
+    seconds = time.monotonic() - started
+
+    sections, most = sections_of(report), max(counts)
+    line = f"{sum(counts):,}, the most in H{counts.index(most)} ({most:,})"
+    assert sections["Estimate"].endswith(f"\nGaps filled with average returns: {line}.\n\n")
+    rows = list(csv.reader(run("--fill-gaps", "--csv", "covariance").splitlines()))
+    covariance = [[float(cell) for cell in row[1:]] for row in rows[1:]]
+    for i, variance in enumerate(variances):
+        assert math.isclose(covariance[i][i], variance, rel_tol=1e-9), holdings[i]
+
+    now = audit_risk(holdings, covariance, sections["Risk now"])
+    traded = audit_trades(holdings, report, "--fill-gaps")
+    after = audit_risk(traded, covariance, sections["Risk after the trades"])
+    assert after < now / 10, (now, after)
+    print(f"  with {sum(counts):,} gaps: {now:.2f} to {after:.2f} points in {seconds:.2f} s")
+
+
 if len(sys.argv) == 3:
     check(int(sys.argv[1]), int(sys.argv[2]))
+    check_gaps(int(sys.argv[1]), int(sys.argv[2]))
 else:
     check(1000, 2520)
+    check_gaps(1000, 2520)
     check(500, 60)
     check(1000, 48)  # So few periods that close links are multiplied by the shortcut.
