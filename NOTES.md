@@ -78,6 +78,7 @@
   holding in the holdings file with gaps in more than a tenth of its rows is refused.
 - A filled gap counts wherever returns are counted, as in "has only the last 20 returns" and the three
   that the test needs to trade a holding. A row stays even if every holding has a gap in it.
+- The links of rule 7 are those of the returns once they're filled.
 - If any gap was filled, the Estimate section ends with how many, and with the holding that had the
   most, the first in the holdings file on a tie. The counts have commas, like the report's others.
 - A holding's closest link starts to count half a standard error above 0.7, and counts in full from

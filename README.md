@@ -22,6 +22,7 @@ targets out of reach, four thousand holdings take up to about two seconds.
 | `--min-trade AMOUNT` | Skip smaller trades. Those below 20 fixed fees are always skipped |
 | `--max-weight PERCENT` | The maximum weight of each holding that has no `max` of its own |
 | `--max-sales PERCENT` | The most that may be sold, before fees, as a part of today's total with its cash |
+| `--fill-gaps` | Count a blank after a holding's first return as its average return |
 | `--test-from DATE` | Where the test on later data starts. By default it takes the last quarter of the periods |
 | `--csv trades`, `--csv covariance` | Print only the trades, or the covariance matrix, as CSV |
 
@@ -50,11 +51,28 @@ others divide the rest. `max` is the holding's maximum weight as a percentage, o
     2026-12-31,0.008,0.0671
 
 A return is a fraction, so 0.0124 is 1.24%. A column may be blank until its holding's history starts,
-and needs at least three returns.
+and needs at least three returns. A later blank is a *gap*, and is refused without `--fill-gaps`.
 
 The dates have to be evenly spaced, since the yearly figures count every row as one period. From the
 first history's start, the days are counted from each date to the tenth after it, and the file is
 refused if the longest count is more than 2.5 times the shortest. Fewer than twelve rows always pass.
+
+## Gaps in the returns
+
+With `--fill-gaps`, each gap counts as the plain mean of the returns that its holding does have, and
+its row stays. Gaps may be at most a tenth of a holding's rows, from its first return to the last date,
+so 2 in 20 pass and 2 in 19 don't. The Estimate section ends with how many were filled.
+
+**Filling makes a holding's volatility and links look a little smaller.** With a tenth of its rows
+filled, its volatility is about 5% too low. If two twins each have that many gaps, on different dates,
+their link reads about 0.89. A gap that hides a large move costs more. The limits for close links and
+late starts, below, are about the returns once they're filled.
+
+The test on later data mustn't see the returns that it's judged on. So to choose its trades, it fills
+the earlier gaps with the mean of the earlier returns alone. Its figures can therefore differ from those
+for a file with the averages typed in.
+
+A large file with gaps in most of its rows takes two or three times as long, and twice the memory.
 
 ## Limits on weights and sales
 
@@ -156,7 +174,8 @@ its earlier returns alone, so there it's the returns before its start that count
 5. **The test** makes the trades that the earlier returns alone would suggest for today's holdings and
    prices, and holds the result through the later returns, beside the untraded portfolio.
    It starts from today's values, which are larger for whatever rose during the test, and that can
-   flatter its returns. It's made first, and the full estimate is built on its matrix.
+   flatter its returns. It's made first, and unless gaps were filled, the full estimate is built on its
+   matrix.
 
 ## What you can rely on
 
@@ -182,10 +201,16 @@ its earlier returns alone, so there it's the returns before its start that count
 
 **Proved,** for the test on later data:
 - Its estimates, its trades and both its forecasts are the same, whatever the returns from its
-  starting date on are. The report turns a forecast into a yearly figure by all the file's dates.
+  starting date on are, even if gaps are filled. The report turns a forecast into a yearly figure by
+  all the file's dates.
 - Its trades are the ones that the program would propose from the earlier periods alone, within the
   same limits. "Traded" forecasts and holds exactly what they leave, and "Unchanged" what you have
   now.
+
+**Proved,** for gaps:
+- Filling keeps every row and its date, and never changes a return that's in the file.
+- If a holding's returns are all the same, so are the ones that are filled in.
+- A file that's accepted both with `--fill-gaps` and without is read as the same periods.
 
 **Proved,** for the dates: the check on their spacing refuses exactly the histories that break the
 rule above, and every history that's read has passed it. The message's dates are only tested.
@@ -223,8 +248,11 @@ would stop with code 101 and print no report.
 - The matrix kernels, the covariance estimate, the solver, and the formulas for risk, distance and
   growth, against plain ones.
 - The limits for close links and for holdings that start late, on made-up markets.
+- Finding and counting gaps, their limit of a tenth, and that each is filled with the mean. Also that a
+  file without gaps prints the same with `--fill-gaps`, and that a holding that varies too little to
+  count still does once it's filled.
 - Reading the files, and printing the results.
 
 The fast ways to read, estimate, solve, round, find bets and write tables are each compared with a
 plain way. test/large.py audits the built program's output for a thousand holdings, with and
-without limits, by arithmetic of its own.
+without limits and gaps, by arithmetic of its own.
