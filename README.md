@@ -179,6 +179,12 @@ its earlier returns alone, so there it's the returns before its start that count
 
 ## What you can rely on
 
+The proofs start from the holdings, returns and options as they were read, and end before anything is
+printed. They take the estimate and the formulas for risk, distance and growth as they're written.
+They're about runs that finish, so they don't rule out an overflow that stops one. And they don't say
+that the trades are good: they'd hold if none were proposed, or if a list sold nearly everything to gain
+0.01 points. So compare the distance before and after with what's sold.
+
 **Proved,** for every list of trades that the program can propose:
 - Each trade is a whole number of lots, and sells no more than is held. Holdings that are locked, or
   whose estimated volatility is 0, are left alone.
@@ -186,12 +192,13 @@ its earlier returns alone, so there it's the returns before its start that count
 - No trade is worth less than `--min-trade`, 20 fixed fees or a cent.
 - The cash before, plus sales, less purchases and fees, is exactly the cash after, which is never
   negative.
-- Without limits, rounding only ever makes lists that keep these rules, so none has to be refused.
-  A list that the search within limits finds is checked against them (see below).
-- The risks that the report's tables are given are those of the holdings before the trades, and of
-  the holdings that the trades leave.
+- "Risk now" is worked out from what you hold, and "Risk after the trades" from exactly what the
+  trades leave.
 - Without limits, locking all the hedges that are left, with blank targets, gives the same trades
   and risks. With limits, that's only tested.
+
+When limits call for a search, the rules on lots, holdings left alone, the smallest trade and not
+overspending hold because the list is checked on every run. The search itself isn't proved.
 
 **Proved,** for the limits:
 - They don't change which hedges are left, or the targets.
@@ -200,48 +207,41 @@ its earlier returns alone, so there it's the returns before its start that count
 - Adding `--max-sales` to maximum weights doesn't change trades that keep it anyway.
 
 **Proved,** for the test on later data:
-- Its estimates, its trades and both its forecasts are the same, whatever the returns from its
-  starting date on are, even if gaps are filled. The report turns a forecast into a yearly figure by
-  all the file's dates.
-- Its trades are the ones that the program would propose from the earlier periods alone, within the
-  same limits. "Traded" forecasts and holds exactly what they leave, and "Unchanged" what you have
-  now.
+- No return from its starting date on can change its estimates, its trades or its forecasts, even if
+  gaps are filled. It does use today's holdings and prices, and all the file's dates to turn a forecast
+  into a yearly figure.
+- Its trades are chosen in the same way as the real ones, and within the same limits, from the earlier
+  periods alone. Those may have too many gaps to be accepted as a file of their own.
+- "Traded" forecasts and holds exactly what those trades leave, and "Unchanged" what you have now.
 
 **Proved,** for gaps:
 - Filling keeps every row and its date, and never changes a return that's in the file.
-- If a holding's returns are all the same, so are the ones that are filled in.
-- A file that's accepted both with `--fill-gaps` and without is read as the same periods.
+- If a holding's returns are all the same, nothing but that same return is filled in.
+- If a file is accepted both with `--fill-gaps` and without, the same dates and returns are read.
 
 **Proved,** for the dates: the check on their spacing refuses exactly the histories that break the
 rule above, and every history that's read has passed it. The message's dates are only tested.
-
-The other proofs start from the holdings, returns and options as they were read, and end before
-anything is printed. They take the estimate and the formulas for risk, distance and growth as they're
-written. They're about runs that finish, so they don't rule out an overflow that stops one. And they'd
-hold if no trades were ever proposed.
 
 **Checked on every run.** It's proved that these checks can't be skipped.
 - Trades are proposed only if the distance from the targets, worked out from the rounded holdings, is
   at least 0.01 points less than it was, and the risk that the holdings with targets carry is above 0.
   Both leave out the hedges that are marked.
 - No purchase leaves a holding above its maximum weight, with fees counted, and sales add up to no
-  more than their limit. Both are compared exactly. A list that the search within limits finds is also
-  checked for its lots, its locks, its cash and the size of its trades.
+  more than their limit. Both are compared exactly.
 - Contributions add up to their total risk, within one part in a billion.
-- No mix of holdings that vary looks riskless: it has at least half the variance that shrinkage
-  should leave it. That's a fraction of each holding's own, which is smaller for one with a close
-  link, and is proved to be above 0. Up to 200 holdings, this is checked for every mix at once. Above
-  that it would take too long, so it's checked for the holdings before and after the trades, and
-  other mixes in `--csv covariance` aren't checked.
+- No mix of holdings that vary looks riskless. Shrinkage should leave a part of each holding's variance
+  that nothing can hedge, and a mix has to keep at least half of that. The part is proved to be above 0,
+  but may be tiny. Up to 200 holdings, every mix is checked. Above that, the holdings before and after
+  the trades are, but other mixes in `--csv covariance` aren't.
 
-If a searched list or an estimate failed one of the last three, that would be a bug, and the program
-would stop with code 101 and print no report.
+A list that comes no closer just isn't proposed. If the search within limits or an estimate failed any
+other check, that would be a bug, and the program would stop with code 101 and print no report.
 
 **Only tested:**
 - That those checks pass, and that no mix looks riskless above 200 holdings. The tests use twins,
   mirror images, sums and holdings that stand still, with histories that start anywhere.
-- That good trades are found, that only the hedges that have to be are left alone, and that no
-  amount within the limits overflows.
+- That good trades are found. Beside a holding that barely varies, they may not be (REVIEWS.md).
+- That only the hedges that have to be are left alone, and that no amount within the limits overflows.
 - Within limits: that holdings are sold down when they can be, that no spare cash is left, and how
   much of the best gain is found.
 - When a hedge that can only just carry its share is left.
@@ -249,8 +249,8 @@ would stop with code 101 and print no report.
   growth, against plain ones.
 - The limits for close links and for holdings that start late, on made-up markets.
 - Finding and counting gaps, their limit of a tenth, and that each is filled with the mean. Also that a
-  file without gaps prints the same with `--fill-gaps`, and that a holding that varies too little to
-  count still does once it's filled.
+  file without gaps prints the same with `--fill-gaps`.
+- That a holding that never varies, or too little to count, gets a volatility of 0, with or without gaps.
 - Reading the files, and printing the results.
 
 The fast ways to read, estimate, solve, round, find bets and write tables are each compared with a
