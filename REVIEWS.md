@@ -59,3 +59,95 @@ Each of these is allowed by README.md or NOTES.md, or isn't ruled out, but could
    the report does warn of.
 7. **Fourteen missing months pass as evenly spaced.** Delete lines 30 to 43 of the example's returns.
    It reads "about 10 a year", so every yearly risk is about 7% too low.
+
+## 2027-01-09, a second review, at 3b717e8
+
+The code hasn't changed, so the bug and the questions above stand. This review looked mostly at whether
+the trades are good.
+
+**Tried,** on the built program:
+- 3,000 portfolios with the holdings in another order, and run again once their trades were made. The
+  order never moved the distance by more than 0.05 points. Only one second run sold over a tenth, after a
+  hedge lost its mark.
+- 5,000 small portfolios with fees, smallest trades and limits, against a search through their lists.
+  None broke a limit, or left cash to spare after a search. One missed a list that sells a holding down
+  to its maximum, and 18 got no trades though a list of coarse lots gains over 5 points.
+- 3,100 portfolios under rising limits on sales, and 2,400 with a large locked stake.
+- 600 files of up to 270 holdings, with twins and late starts, against arithmetic of my own. The largest
+  bets were right, and no mix looked riskless. The test's "Traded" column matched trading on the earlier
+  rows alone, to 0.05 points with limits and 0.01 without. On 60 of them, one core printed what four did.
+- 384 markets for late starts, with fat tails, wild spells, staggered starts, or a deposit as the only
+  whole history. README.md's limits held.
+- Odd names, repeated columns, short rows, all cash, a total loss and odd values for the options.
+
+### Bug 1: beside a large locked stake, the list can sell nearly everything for no gain, or be empty
+
+Change only the locked holding's quantity in the example.
+
+    sed 's/20000,41/1129000,41/' example/holdings.csv > tmp/h.csv
+    tmp/main tmp/h.csv example/returns.csv
+
+**What it did.** It sells 3,852,444.95 of the 4,181,473.00 that's free, and puts it in Utilities and
+Energy Fund. The distance goes from 50.65 points to 50.42. No hedge is marked, and there's no warning.
+
+**The right answer** is a list that comes far closer. With `--max-weight 5`, the program sells
+2,776,259.81 and ends at 13.09, and that list is just as allowed without the limit. With a stake of
+1,128,000 or 1,130,000, it marks those two as hedges and ends below 1.5, or near 17 with their targets
+counted. The eight stakes that I tried from 1,100,000 to 1,127,000 all ended above 28.
+
+The example needs a huge stake, but larger portfolios don't. My made-up ones had a stake of 17% to 50%
+of the total, no fees, and 5% to 30% of the holdings moving against the market. Of 1,189 with 100 to 300
+holdings, **61 got no trades at all,** though 12 points or more from their targets. So did 8 of 1,211 with
+10 to 40 holdings. For all 69, some `--max-weight` gave a list that at least halved the distance.
+
+The ticket on limits says that such a hedge "mustn't leave us stuck". It also says which hedges to try
+leaving, and that other output is unchanged, so a cure may need the owner's word. The harm is like the
+deposit's above, but no holding here is unusually calm.
+
+### Bug 2: with one holding that can't be split, a higher limit on sales gives a worse list
+
+Add a building that can only be sold whole.
+
+    (cat example/holdings.csv; echo Building,1,4000000,1,10,no) > tmp/h.csv
+    awk -F, '{print $0 "," (NR == 1 ? "Building" : $13)}' example/returns.csv > tmp/r.csv
+    tmp/main tmp/h.csv tmp/r.csv --max-sales 15
+    tmp/main tmp/h.csv tmp/r.csv --max-sales 40
+
+**What it did.** From 59.63 points, a limit of 15% ends at 51.85. A limit of 40% sells about as much,
+and ends at 56.16.
+
+**The right answer** at 40% is at least as close as 51.85, since that list keeps the higher limit too.
+The ticket says to spend the allowance where it helps most. Its four fifths is only promised for fine
+lots, but README.md measures coarse ones only among 3 to 5 holdings, and so doesn't show this.
+
+I tried limits from 2% to 20%, with one such holding worth 15% to 50% of the portfolio before it. In 36
+of 383 portfolios with 13 to 200 holdings, a higher limit got less than half of a lower one's gain. In 5
+it got no trades. That happened in none of 217 with 8 or 12 holdings.
+
+### Bug 3, a small one: a repeated column that isn't held gets the file refused
+
+    awk '{print $0 "," (NR == 1 ? "Old,Old" : "0.01,0.02")}' example/returns.csv > tmp/r.csv
+    tmp/main example/holdings.csv tmp/r.csv
+
+**What it did.** It exits with 2 and "line 1: two columns have the same name", without saying which.
+
+**The right answer** is the example's report. NOTES.md and the ticket on gaps both say that columns that
+aren't held are ignored. With `Old, Old` as the headings, they are.
+
+### For the owner to decide
+
+These follow on from the seven above.
+
+8. **A target of 0 may sell only part of a calm holding.** Make the example's trades, with no options.
+   Then add 1,000,000 of a money fund with a target of 0, whose returns alternate between 0.0032 and
+   0.0030. The list sells 500,364 of it, and doesn't say why. README.md says that a 0 "asks for the
+   holding to be sold", and NOTES.md says only of limits that some may be kept.
+9. **A new maximum does nothing for a balanced portfolio.** Make the example's trades, and then run
+   with `--max-weight 12`. Three tradable holdings are over, at up to 16.50%, and nothing is proposed.
+   That's the rule, and the report names them. Should a maximum be worth a worse balance?
+10. **Prices pass as returns.** Put Gold's prices, starting from 100, in its column of the example. It
+    exits with 0 and sells 98% of the gold. `--csv trades` shows none of the absurd figures that give it
+    away in the report. Should a column whose returns are all far above 0 be refused?
+11. **The count of independent bets can flatter.** Two holdings that mirror each other "diversify as
+    well as 95.5 independent bets would". Ten holdings got 4.0 while one carried 94% of the risk. The
+    formula is a standard one, but README.md doesn't explain it.
