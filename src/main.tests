@@ -612,6 +612,22 @@ test "the report shows both limits, and a locked holding that stays over" with s
   })
 }
 
+// Returns the file with these headings after its own, and these cells after each row's.
+fn with_columns(file: [u8], headings: Str, cells: Str) -> Text {
+  lines = file.utf8_lossy().lines().map(line => Text(line))
+  "{lines[0]},{headings}\n{lines[1..].map(line => "{line},{cells}\n").join("")}"
+}
+
+test "a misspelled maximum is refused, with its heading as it's written" with scenarios {
+  (heading, options) =
+    (each("maximum", "max %", "max_weight", "Weight Max"), each("", "--csv trades --max-weight 50"))
+  with_tool(() => {
+    write_file("mine", with_columns(example_holdings, heading, "10"))
+    expect run_command("mine returns {options}")
+      == refusal("mine: the column \"{heading}\" should be called max, if it has maximum weights")
+  })
+}
+
 // Credit Fund has 2 gaps in 20 rows.
 const gaps_returns: [u8] = embed "../test/data/gaps-returns.csv"
 
