@@ -84,6 +84,23 @@ test "a maximum that isn't a percentage is refused with its line" {
   expect problem("{max_header}A,1,1,1,1,,\nB,1,1,1,1,,{cell}\n").starts_with("line 3: the max")
 }
 
+fn quoted(cell: Str) -> Text { "\"{cell.replace("\"", "\"\"")}\"" }
+
+test "a column that looks like maximums is kept to or refused, unless there's a real one" (
+  before: Text,
+  after: Text,
+) {
+  heading = "{before}{each("m", "M")}{each("a", "A")}{each("x", "X")}{after}"
+  text = "{quoted(heading)},{header}10,A,1,1,1,1,\n"
+  if before.is_blank() and after.is_blank() {
+    expect parse(text, 0).max_weights.values() == [10]
+    return
+  }
+
+  expect problem(text).contains("\"{heading}\" should be called max")
+  expect parse("{quoted(heading)},{max_header}10,A,1,1,1,1,,7\n", 0).max_weights.values() == [7]
+}
+
 test "a file without a locked column is refused" {
   expect problem("name,quantity,price,lot,target,lock\nA,1,1,1,1,yes\n").contains("locked")
 }
