@@ -42,6 +42,9 @@ Targets are relative, so a 1 for each asks for equal risk, and a 0 asks for the 
 A locked holding is never traded. If you leave its target blank, it carries what it carries, and the
 others divide the rest. `max` is the holding's maximum weight as a percentage, or blank.
 
+Other columns are ignored. But if there's no column `max`, a heading with "max" in it, in any letter
+case, is taken for a misspelling and refused. To keep one such as `max drawdown`, add a blank `max`.
+
 **Returns** is a CSV file with a row for each day, week or month, and a column for each holding.
 
     date,Family Software,Chip Maker

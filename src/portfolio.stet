@@ -116,14 +116,28 @@ fn read_rows(text: Str) -> List<(Int, Row)> {
   var rows = List<(Int, Row)>()
   {
     var reader = csv.named_reader(text, ',')
-    reader.rename_columns(name => name.trim().lower_ascii())
+    check_max(reader.names)
+    reader.rename_columns(column_name)
     options = csv.RecordOptions { trim_cells: true, allow_missing: ["max"] }
     while reader.next() { rows.push((reader.line, reader.decode<Row>(options))) }
   } catch e {
-    fail BadInput { message: "{e}" }
+    fail match e {
+      BadInput(problem) => problem
+      else => BadInput { message: "{e}" }
+    }
   }
 
   rows
+}
+
+fn column_name(heading: Str) -> Text { heading.trim().lower_ascii() }
+
+// "max" may be missing, so a misspelled one would otherwise lift every maximum.
+fn check_max(headings: [Text]) {
+  if headings.any(heading => column_name(heading) == "max") { return }
+
+  near = headings.first_where(heading => column_name(heading).contains("max")) else return
+  fail BadInput { message: "the column \"{near}\" should be called max, if it has maximum weights" }
 }
 
 fn parse_holding(row: Row, line: Int) -> Holding {
