@@ -628,6 +628,44 @@ test "a misspelled maximum is refused, with its heading as it's written" with sc
   })
 }
 
+test "a repeated column that isn't held doesn't change the report" with scenarios {
+  with_tool(() => {
+    write_file("returns", with_columns(example_returns, "Old,Old", "0.01,0.02"))
+    expect run_command("holdings returns --cash 25000 --fee 9.95 --fee-percent 0.05")
+      == CommandResult { stdout: example_report.utf8_lossy() }
+  })
+}
+
+test "in either file, a repeated column is refused only if it's used, and then by name"
+    with scenarios {
+  holdings = """
+    name,quantity,price,lot,target,locked,max
+    Shares,5000,100,500,1,no,
+    Property,3000,100,500,1,no,
+    Bonds,1000,100,500,1,no,30
+    Gold,1000,100,500,1,no,
+    """
+  with_tool(() => {
+    write_file("mine", with_columns(holdings, "max drawdown,note,note", "1,a,b"))
+    write_file("returns", with_columns(limits_returns, "Old,Old", "0.01,0.02"))
+    expect run_command("mine returns --csv trades") == trade_list([
+      "Shares,-3000,100,-300000.00,0.00",
+      "Property,-500,100,-50000.00,0.00",
+      "Bonds,2000,100,200000.00,0.00",
+      "Gold,1500,100,150000.00,0.00",
+    ])
+
+    write_file("mine", holdings)
+    write_file("returns", with_columns(limits_returns, "Old,Old,Bonds", "0.01,0.02,0.03"))
+    expect run_command("mine returns --csv trades")
+      == refusal("returns: there are two columns for Bonds")
+
+    write_file("mine", with_columns(holdings, "Price", "99"))
+    expect run_command("mine returns --csv trades")
+      == refusal("mine: there are two columns for price: \"price\" and \"Price\"")
+  })
+}
+
 // Credit Fund has 2 gaps in 20 rows.
 const gaps_returns: [u8] = embed "../test/data/gaps-returns.csv"
 
