@@ -1,5 +1,6 @@
 // These tests run the real main on a simulated machine.
 import math
+import random
 import server/scenarios { CommandResult, run_command, write_file }
 
 const example_holdings: [u8] = embed "../example/holdings.csv"
@@ -663,6 +664,38 @@ test "in either file, a repeated column is refused only if it's used, and then b
     write_file("mine", with_columns(holdings, "Price", "99"))
     expect run_command("mine returns --csv trades")
       == refusal("mine: there are two columns for price: \"price\" and \"Price\"")
+  })
+}
+
+// Neither file uses these. A comma or a line break in quotes takes the plain reader.
+const unused_headings: List<Str> = ["Old", "old", " Old", "", "date", "\"a,b\"", "\"two\nlines\""]
+const unused_cells: List<Str> = ["", "0.01", "-7", "0.123456789012", "n/a", "\"a,b\""]
+
+// Adds a few columns, anywhere after the first.
+fn with_unused_columns(file: [u8], edit rng: random.Rng) -> Text {
+  text = file.utf8_lossy()
+  var rows = text.lines().map(line => line.split(',').list())
+  for _ in 0..rng.below(6) {
+    (at, kinds) = (1 + rng.below(rows[0].size), 1 + rng.below(unused_cells.size))
+    rows[0].insert(at, unused_headings[rng.below(unused_headings.size)])
+    for edit row in rows[1..] { row.insert(at, unused_cells[rng.below(kinds)]) }
+  }
+
+  rows.map(row => "{row.join(",")}\n").join("")
+}
+
+test "columns that aren't used never change the output" (seed: u16) with scenarios {
+  var rng = random.new(seed)
+  (holdings, returns) = (
+    with_unused_columns(example_holdings, edit rng),
+    with_unused_columns(example_returns, edit rng),
+  )
+  options = each("", "--csv covariance")
+  with_tool(() => {
+    expected = run_command("holdings returns {options}")
+    write_file("holdings", holdings)
+    write_file("returns", returns)
+    expect run_command("holdings returns {options}") == expected
   })
 }
 

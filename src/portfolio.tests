@@ -101,6 +101,18 @@ test "a column that looks like maximums is kept to or refused, unless there's a 
   expect parse("{quoted(heading)},{max_header}10,A,1,1,1,1,,7\n", 0).max_weights.values() == [7]
 }
 
+test "any column that's used is named if it's repeated" {
+  name = each("name", "quantity", "price", "lot", "target", "locked", "max")
+  again = each(Text(name), " {name.upper_ascii()}")
+  expect problem("{again},{max_header}1,A,1,1,1,1,,\n")
+    .starts_with("there are two columns for {name}: \"{again}\" and ")
+}
+
+test "columns that aren't used don't move the line of a mistake" {
+  expect problem("\u{feff}\n\"a\nb\",\"a\nb\",{header},,A,1,0,1,1,\n")
+    .starts_with("line 5: the price")
+}
+
 test "a file without a locked column is refused" {
   expect problem("name,quantity,price,lot,target,lock\nA,1,1,1,1,yes\n").contains("locked")
 }
