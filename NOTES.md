@@ -26,6 +26,7 @@
 14. Filling gaps never changes a return that's in the file.
 15. A file without gaps gives the same output with `--fill-gaps` as without.
 16. A holding whose returns never vary still doesn't once it's filled.
+17. A column of returns that isn't held never changes the output, so long as the file is valid CSV.
 
 ## Other rules
 - A locked holding's target counts toward the balance unless it's blank, and may then leave no trades
@@ -71,8 +72,8 @@
   "at 25.00%, above its maximum of 25.00%".
 - The report's Target column is a share of the total risk, so it shrinks by whatever the holdings
   without a target carry.
-- Rows of returns may come in any order, and columns for things that aren't held are ignored. A
-  repeated date is refused.
+- Rows of returns may come in any order. A repeated date is refused. The dates are in the first column,
+  whatever it's called, so a later one with the same heading doesn't count as a repeat.
 - A gap is a blank after a holding's first return, even on the last date. Without `--fill-gaps`, the
   earliest is refused. With it, each counts as the plain mean of the holding's returns, and the first
   holding in the holdings file with gaps in more than a tenth of its rows is refused.

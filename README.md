@@ -42,8 +42,9 @@ Targets are relative, so a 1 for each asks for equal risk, and a 0 asks for the 
 A locked holding is never traded. If you leave its target blank, it carries what it carries, and the
 others divide the rest. `max` is the holding's maximum weight as a percentage, or blank.
 
-Other columns are ignored. But if there's no column `max`, a heading with "max" in it, in any letter
-case, is taken for a misspelling and refused. To keep one such as `max drawdown`, add a blank `max`.
+Other columns are ignored, even if they repeat. But if there's no column `max`, a heading with "max" in
+it, in any letter case, is taken for a misspelling and refused. To keep one such as `max drawdown`, add
+a blank `max`.
 
 **Returns** is a CSV file with a row for each day, week or month, and a column for each holding.
 
@@ -55,6 +56,7 @@ case, is taken for a misspelling and refused. To keep one such as `max drawdown`
 
 A return is a fraction, so 0.0124 is 1.24%. A column may be blank until its holding's history starts,
 and needs at least three returns. A later blank is a *gap*, and is refused without `--fill-gaps`.
+Columns for things that aren't held are ignored too. In either file, a column that's used can't repeat.
 
 The dates have to be evenly spaced, since the yearly figures count every row as one period. From the
 first history's start, the days are counted from each date to the tenth after it, and the file is

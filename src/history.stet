@@ -32,9 +32,16 @@ pub fn parse(text: Str, names: [Str], allows_gaps: Bool = false) -> List<Period>
 pub fn parse_rows(text: Str, names: [Str]) -> List<Period> {
   var periods = List<Period>()
   {
-    var reader = csv.named_reader(text, ',')
-    columns = find_columns(reader.names, names)
-    while reader.next() { periods.push(parse_period(reader.row, reader.line, columns)) }
+    var reader = csv.reader(text, ',')
+    headings = input.read_headings(edit reader)
+    columns = find_columns(headings, names)
+    while reader.next() {
+      if reader.row.size != headings.size {
+        fail csv.ParseError { line: reader.line, kind: :wrong_cell_count }
+      }
+
+      periods.push(parse_period(reader.row, reader.line, columns))
+    }
   } catch csv.ParseError(e) {
     fail input.at_line(e.line, "{e.kind.message()}")
   }

@@ -6,6 +6,7 @@ import csv
 import masks
 import time { Date }
 import ./history { Period }
+import ./input
 import ./returns { Returns, packed_blank }
 
 // Blocks are read whole, so a buffer needs this many spare bytes after its last line.
@@ -21,9 +22,10 @@ pub type Layout { cell_count: Size, wanted: List<Size>, is_all_in_order: Bool }
 
 // Returns none if the header is anything but one valid line.
 pub fn Layout.of(header: [u8], names: [Str]) -> Layout? {
-  reader = csv.named_reader(try header.utf8(), ',') catch _ { return none }
-  columns = history.find_columns(reader.names, names) catch _ { return none }
-  cell_count = try Size.of(reader.names.size - 1)
+  var reader = csv.reader(try header.utf8(), ',')
+  headings = input.read_headings(edit reader) catch _ { return none }
+  columns = history.find_columns(headings, names) catch _ { return none }
+  cell_count = try Size.of(headings.size - 1)
   wanted: List<Size> = columns.map(column => Size(column.position - 1))
   Layout { cell_count, is_all_in_order: wanted.size == cell_count and wanted.is_sorted(), wanted }
 }

@@ -115,8 +115,8 @@ fn is_worth_at_most(quantity: Int, price: Price, limit: Money) -> Bool {
 fn read_rows(text: Str) -> List<(Int, Row)> {
   var rows = List<(Int, Row)>()
   {
-    var reader = csv.named_reader(text, ',')
-    check_max(reader.names)
+    distinct = with_distinct_headings(text)
+    var reader = csv.named_reader(distinct, ',')
     reader.rename_columns(column_name)
     options = csv.RecordOptions { trim_cells: true, allow_missing: ["max"] }
     while reader.next() { rows.push((reader.line, reader.decode<Row>(options))) }
@@ -131,6 +131,30 @@ fn read_rows(text: Str) -> List<(Int, Row)> {
 }
 
 fn column_name(heading: Str) -> Text { heading.trim().lower_ascii() }
+
+// Checks the headings. Rows can only be decoded if those all differ, so if any that aren't used are
+// repeated, this numbers every unused one.
+fn with_distinct_headings(text: Str) -> Text {
+  var reader = csv.reader(text, ',')
+  headings = input.read_headings(edit reader)
+  used = csv.column_names<Row>()
+  for name in used {
+    if headings.filter(heading => column_name(heading) == name) is [first, second, ..] {
+      fail BadInput { message: "there are two columns for {name}: \"{first}\" and \"{second}\"" }
+    }
+  }
+
+  check_max(headings)
+  names = headings.map(column_name)
+  if Set.of(names).size == names.size { return Text(text) }
+
+  var changes = List<csv.Change>()
+  for at, heading in headings {
+    if not used.has(names[at]) { changes.push(:set(reader.row_number, at, "{at}: {heading}")) }
+  }
+
+  csv.with_changes(text, csv.Writer.for_programs(','), changes)
+}
 
 // "max" may be missing, so a misspelled one would otherwise lift every maximum.
 fn check_max(headings: [Text]) {
