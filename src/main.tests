@@ -840,3 +840,44 @@ test "of holdings with as many gaps, the report names the first in the holdings 
       .contains("\nGaps filled with average returns: 4, the most in {first} (2).\n\n== Largest")
   })
 }
+
+// Returns the distances in a report, before and after any trades.
+fn distances(options: Str) -> List<F64> {
+  run_command(options).stdout
+    .lines()
+    .filter_map(line => (try line.cut_text("Distance from the targets: ").1).cut(' ').0.to_float())
+}
+
+// Writes the example with one more holding. `cell` takes a row's number and its last return.
+fn write_example_with(holding: Str, cell: fn(Int, Str) -> Text) {
+  text = example_returns.utf8_lossy()
+  var returns = ""
+  for at, line in text.lines() {
+    last = line.cut_last(',').1 else never
+    returns += "{line},{if at == 0 { Text(holding.cut(',').0) } else { cell(at, last) }}\n"
+  }
+
+  write_file("holdings", "{example_holdings.utf8_lossy()}{holding}\n")
+  write_file("returns", returns)
+}
+
+test "an allowance that's too small to sell a building still goes where it helps most"
+    with scenarios {
+  with_tool(() => {
+    write_example_with("Building,1,4000000,1,10,no", (_, energy) => Text(energy))
+    [now, after] = distances("holdings returns --max-sales {each(15, 40)}") else never
+    expect now == 59.63 and after < 52.0
+  })
+}
+
+const building_returns: [u8] = embed "../test/data/building-returns.csv"
+
+test "and so it does if the others' lots are coarse too" with scenarios {
+  unheld = "Bonds Gold Utilities Health Energy Banks Retail Metals Media Transport Telecom"
+  holdings = "Building,1,500000,1,1,no\nShares,1500,100,500,1,no\nProperty,500,100,500,1,no"
+  others = unheld.words().map(name => "{name},0,100,500,1,no").join("\n")
+  with_tool(() => {
+    expect run_on([holdings, others], building_returns, "--csv trades --max-sales 20")
+      == trade_list(["Shares,-1000,100,-100000.00,0.00", "Property,1000,100,100000.00,0.00"])
+  })
+}
