@@ -1,6 +1,6 @@
 import random
 import ./money { Money }
-import ./plain_limits { Rules }
+import ./plain_limits { Rules, lots_of }
 import ./plain_search { Best }
 import ./portfolio { Limit }
 import ./samples { free, locked }
@@ -101,13 +101,6 @@ test "selling down is preferred for any gain at all, and otherwise the other tra
   (limit, lots): (Limit, List<Int>) = each((40.1, [-199, 199]), (40, [-100, 100]))
   limits = Limits { max_weights: Map.of_pairs([(0, limit)]) }
   expect lots_of(choose(held, samples.uniform([0.1, 0.1], 0.0), Terms {}, limits)) == lots
-}
-
-fn lots_of(proposed: Proposal) -> List<Int> {
-  after = proposed.after()
-  List.filled_by(after.holdings.size, i => {
-    (after.holdings[i].quantity - proposed.held.holdings[i].quantity) / after.holdings[i].lot
-  })
 }
 
 // Returns the part of the best gain that's proposed, or none if there's no search or nothing to

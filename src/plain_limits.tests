@@ -2,8 +2,16 @@
 import ./limits { Limits }
 import ./money
 import ./portfolio { Portfolio }
+import ./proposal { Proposal }
 import ./rounding { Terms }
 import ./trades { TradeList }
+
+pub fn lots_of(proposed: Proposal) -> List<Int> {
+  after = proposed.after()
+  List.filled_by(after.holdings.size, i => {
+    (after.holdings[i].quantity - proposed.held.holdings[i].quantity) / after.holdings[i].lot
+  })
+}
 
 // Every holding here is taken to vary.
 pub data Rules { held: Portfolio, terms: Terms, limits: Limits }
