@@ -16,6 +16,8 @@ const max_stiffenings = 10
 const steps_compared = 10
 const least_progress = 1e-6
 
+const half_a_cent = 0.005
+
 // The changes in value that are allowed, with an item for each tradable holding.
 pub type Region {
   covariance: read Covariance,
@@ -51,6 +53,23 @@ pub fn Region.of(setting: Setting, ranges: [Range], may_keep_cash: Bool) -> Regi
     allowance,
     may_keep_cash,
   }
+}
+
+// Returns whether the allowance covers the sales that have to be made, and the money the purchases.
+fn Region.is_possible(self) -> Bool {
+  sales = min(math.sum_of(@lows, low => max(-low, 0.0)), @allowance)
+  math.sum_of(@highs, high => max(-high, 0.0)) <= @allowance + half_a_cent
+    and math.sum_of(@lows, low => max(low, 0.0)) <= @cash + sales + half_a_cent
+}
+
+// Allows a holding only this change. Returns false, and does nothing, if that would leave no list.
+pub fn Region.pin(edit self, i: Size, change: F64) -> Bool {
+  before = (@lows[i], @highs[i])
+  (@lows[i], @highs[i]) = (change, change)
+  if @is_possible() { return true }
+
+  (@lows[i], @highs[i]) = before
+  false
 }
 
 // Returns the allowed changes that are nearest to an aim. One level keeps the sales within the
@@ -131,12 +150,22 @@ fn Region.aim_at(self, point: Point) -> Aim {
   }
 }
 
+// Returns an aim that has these changes' gives, but no slopes to pull it away from them.
+pub fn Region.aim_to_stay(self, changes: [F64]) -> Aim {
+  Aim { ..@aim_at(@point_at(changes)), slopes: List.filled(changes.size, 0.0) }
+}
+
 // Starts from the allowed changes that are nearest to these. Returns the aim where it ends, and the
 // distance there.
 pub fn Region.descend(self, take start: List<F64>) -> (Aim, F64) {
-  var point = @point_at(@nearest(Aim.even(start))), length = 1.0
+  @descend_from(Aim.even(start), max_steps)
+}
+
+// Starts from the allowed changes that are nearest to an aim, and takes at most this many steps.
+pub fn Region.descend_from(self, start: Aim, steps: Int) -> (Aim, F64) {
+  var point = @point_at(@nearest(start)), length = 1.0
   var aim = @aim_at(point), distances: List<F64> = [point.distance]
-  for step in 0..max_steps {
+  for step in 0..steps {
     point = @step(point, @point_at(@nearest(aim.with_more_give(length)))) else break
     next = @aim_at(point)
     length = next_length(aim, next, length)

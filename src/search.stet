@@ -4,6 +4,7 @@ import random
 import ./aim { Aim }
 import ./descent { Region }
 import ./fitting
+import ./pinning
 import ./proposal { is_clearly_closer }
 import ./risk { Targets }
 import ./room { Range, Setting }
@@ -26,6 +27,16 @@ const max_swapped = 12
 const min_coarse_part = 0.001
 const max_swaps = 20
 
+// There's a second look if whole lots end more than a fifth of a point above the deepest dip.
+const max_rounding_loss = 0.002
+
+// Returns whether trades that go from `now` to `reached` end within a point of the closest
+// distance, or gain nine tenths as much. With no risk to share today, there are no gains to
+// compare.
+fn is_near_enough(now: F64, reached: F64, closest: F64) -> Bool {
+  reached <= closest + 0.01 or (now.is_finite() and now - reached >= 0.9 * (now - closest))
+}
+
 // Returns the lots to trade, if any come clearly closer than `now`. `goals` has what each holding
 // would be worth with no limits.
 pub fn best_lots(setting: Setting, goals: [F64], now: F64) -> List<Int>? {
@@ -35,9 +46,18 @@ pub fn best_lots(setting: Setting, goals: [F64], now: F64) -> List<Int>? {
   coarse = min_coarse_part * F64(setting.held.total_value())
   has_swaps = ranges.size <= max_swapped
     and ranges.any(range => F64(range.min_lots) * range.lot_value() >= coarse)
-  ways = deepest_dips(setting, ranges, goals)
-    .filter_map(aim => Way.toward(aim, setting))
+  regions = [false, true].filter_map(may_keep_cash => Region.of(setting, ranges, may_keep_cash))
+  starts = starts_for(setting, ranges, goals)
+  dips = deepest_dips(regions, starts)
+  var ways = dips
+    .filter_map(dip => Way.toward(dip.aim, setting))
     .map(way => if has_swaps { way.after_swaps(ranges, setting) } else { way })
+
+  reached = min(ways.map(way => way.distance).min() else now, now)
+  if dips.any(dip => reached > dip.distance + max_rounding_loss)
+      and not is_near_enough(now, reached, 0.0) {
+    ways.append(settled(dips, ranges, setting))
+  }
 
   // The ways that trade less come first, and a later one has to be clearly better to win.
   var best: List<Int>? = none, lowest = now
@@ -48,24 +68,34 @@ pub fn best_lots(setting: Setting, goals: [F64], now: F64) -> List<Int>? {
   best
 }
 
-fn deepest_dips(setting: Setting, ranges: [Range], goals: [F64]) -> List<Aim> {
-  starts = starts_for(setting, ranges, goals)
-  var ends = List<(Aim, F64)>()
-  for may_keep_cash in [false, true] {
-    region = Region.of(setting, ranges, may_keep_cash) else continue
-    ends.append(parallel.filled_by(starts.size, at => {
+// Where a descent ends, and the region that it kept to.
+data Dip { region: Region, aim: Aim, distance: F64 }
+
+fn deepest_dips(regions: [Region], starts: [List<F64>]) -> List<Dip> {
+  var dips = List<Dip>()
+  for region in regions {
+    ends = parallel.filled_by(starts.size, at => {
       region.descend(region.calmed(starts[at], calming_steps[at % calming_steps.size]))
-    }))
+    })
+
+    // Of the ends that are as deep as each other, this keeps the first.
+    for (aim, distance) in take ends {
+      if not dips.any(dip => (dip.distance - distance).abs() < 1e-5) {
+        dips.push(Dip { region, aim, distance })
+      }
+    }
   }
 
-  // Of the ends that are as deep as each other, this keeps the first.
-  var dips = List<(Aim, F64)>()
-  for end in take ends {
-    if not dips.any(dip => (dip.1 - end.1).abs() < 1e-5) { dips.push(end) }
-  }
+  dips[1..].sort_by(dip => dip.distance)
+  dips.truncate(1 + max_dips)
+  dips
+}
 
-  dips[1..].sort_by(dip => dip.1)
-  dips.first_items(1 + max_dips).map(dip => dip.0)
+// Rounds each dip with its coarsest lots first.
+fn settled(dips: [Dip], ranges: [Range], setting: Setting) -> List<Way> {
+  parallel
+    .map(dips, dip => Way.toward(pinning.settle(dip.region, ranges, dip.aim.changes), setting))
+    .filter_map(way => way)
 }
 
 // Returns changes to start from: to the goals, none at all, and the scattered ones.
