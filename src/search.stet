@@ -30,6 +30,11 @@ const max_swaps = 20
 // There's a second look if whole lots end more than a fifth of a point above the deepest dip.
 const max_rounding_loss = 0.002
 
+// It tries every pair among more holdings, and from several lists if the holdings are few.
+const max_swapped_again = 24
+const min_swapped_lists = 4
+const max_swapped_pairs = 600  // Over all the lists.
+
 // Returns whether trades that go from `now` to `reached` end within a point of the closest
 // distance, or gain nine tenths as much. With no risk to share today, there are no gains to
 // compare.
@@ -56,7 +61,7 @@ pub fn best_lots(setting: Setting, goals: [F64], now: F64) -> List<Int>? {
   reached = min(ways.map(way => way.distance).min() else now, now)
   if dips.any(dip => reached > dip.distance + max_rounding_loss)
       and not is_near_enough(now, reached, 0.0) {
-    ways.append(settled(dips, ranges, setting))
+    ways.append(second_look(dips, starts, ranges, setting))
   }
 
   // The ways that trade less come first, and a later one has to be clearly better to win.
@@ -91,11 +96,22 @@ fn deepest_dips(regions: [Region], starts: [List<F64>]) -> List<Dip> {
   dips
 }
 
-// Rounds each dip with its coarsest lots first.
-fn settled(dips: [Dip], ranges: [Range], setting: Setting) -> List<Way> {
-  parallel
+// Rounds each dip with its coarsest lots first, and then tries swaps from the closest results.
+fn second_look(dips: [Dip], starts: [List<F64>], ranges: [Range], setting: Setting) -> List<Way> {
+  var ways = parallel
     .map(dips, dip => Way.toward(pinning.settle(dip.region, ranges, dip.aim.changes), setting))
     .filter_map(way => way)
+  if ranges.size > max_swapped_again { return ways }
+
+  // With only a few lots, the best list needn't be near any dip, so the starts make up the number.
+  count = max(max_swapped_pairs / (ranges.size * ranges.size), min_swapped_lists)
+  ways.sort_by(way => way.distance)
+  ways.dedup_by(way => way.distance.bits())
+  for start in starts.first_items(max(count - ways.size, 0)) {
+    if Way.toward(Aim.even(start), setting) is some(way) { ways.push(way) }
+  }
+
+  ways + ways.first_items(count).map(way => way.after_swaps(ranges, setting))
 }
 
 // Returns changes to start from: to the goals, none at all, and the scattered ones.
