@@ -881,3 +881,86 @@ test "and so it does if the others' lots are coarse too" with scenarios {
       == trade_list(["Shares,-1000,100,-100000.00,0.00", "Property,1000,100,100000.00,0.00"])
   })
 }
+
+test "beside a large locked stake, the list doesn't sell nearly everything for no gain"
+    with scenarios {
+  with_tool(() => {
+    write_file("holdings", example_holdings.utf8_lossy().replace(",20000,", ",1129000,"))
+    [now, after] = distances("holdings returns") else never
+    expect now == 50.65 and after < 14.0
+    expect not run_command("holdings returns").stdout.contains("(hedge)")
+  })
+}
+
+const large_stake_returns: [u8] = embed "../test/data/large-stake-returns.csv"
+const stuck_stake_returns: [u8] = embed "../test/data/stuck-stake-returns.csv"
+
+test "and it's the closest list, where the balanced weights give a poor one or none"
+    with scenarios {
+  with_tool(() => {
+    var holdings: List<Str> = [
+      "Family Stake,20000,100,1,,yes",
+      "Shares,3500,100,500,1,no",
+      "Property,2000,100,500,1,no",
+      "Bonds,1500,100,500,1,no",
+      "Gold,500,100,500,1,no",
+    ]
+    expect run_on(holdings, large_stake_returns, "--csv trades") == trade_list([
+      "Shares,-3000,100,-300000.00,0.00",
+      "Property,-1000,100,-100000.00,0.00",
+      "Bonds,4500,100,450000.00,0.00",
+      "Gold,-500,100,-50000.00,0.00",
+    ])
+
+    holdings = [
+      "Family Stake,10000,100,1,,yes",
+      "Shares,2000,100,500,1,no",
+      "Property,2000,100,500,1,no",
+      "Bonds,500,100,500,1,no",
+      "Gold,1000,100,500,1,no",
+    ]
+    expect run_on(holdings, stuck_stake_returns, "--csv trades") == trade_list([
+      "Shares,-1500,100,-150000.00,0.00",
+      "Property,-1500,100,-150000.00,0.00",
+      "Bonds,4000,100,400000.00,0.00",
+      "Gold,-1000,100,-100000.00,0.00",
+    ])
+  })
+}
+
+test "nor does it for a deposit whose rate changed once, even in the test on later data"
+    with scenarios {
+  with_tool(() => {
+    write_example_with("Deposit,100000,1,1,4,no", (row, _) => {
+      if row <= 48 { "0.0030" } else { "0.0031" }
+    })
+
+    [now, after] = distances("holdings returns") else never
+    expect now == 46.97 and after < 5.0
+
+    shown = run_command("holdings returns").stdout
+    actual = shown.lines().first_where(line => line.starts_with("Actual distance")) else never
+    [unchanged, traded] = actual.words().filter_map(word => word.to_float()) else never
+    expect traded < unchanged / 2.0
+  })
+}
+
+const changed_rate_returns: [u8] = embed "../test/data/changed-rate-returns.csv"
+
+test "and a limit that the closer list keeps doesn't bring the poor one back" with scenarios {
+  holdings = [
+    "Family Stake,2000,100,1,,yes",
+    "Shares,3000,100,500,1,no",
+    "Property,0,100,500,3,no",
+    "Bonds,1000,100,500,3,no",
+    "Deposit,0,100,500,1,no",
+  ]
+  with_tool(() => {
+    expect run_on(holdings, changed_rate_returns, "--csv trades {each("", "--max-sales 60")}")
+      == trade_list([
+        "Shares,-2500,100,-250000.00,0.00",
+        "Property,1500,100,150000.00,0.00",
+        "Bonds,1000,100,100000.00,0.00",
+      ])
+  })
+}
