@@ -161,3 +161,22 @@ test "with a few coarse lots, it usually finds the very best list" {
   parts = List.filled_by(80, seed => with_coarse_lots(seed, 3 + seed % 2, fee))
   expect parts.count(part => part is not none) >= 20 and parts.all(part => (part else 1.0) == 1.0)
 }
+
+test "with no limits, the balanced list stands only if it's nearly the best of all lists" {
+  set_time_limit(120s)
+  seed = each(0..80)
+  var (rules, covariance) = made_up(seed, 3 + seed % 2, 14)
+  rules.limits = Limits {}
+  (balanced, proposed) =
+    (proposal.choose(rules.held, covariance, rules.terms), proposed_for(rules, covariance))
+  expect (proposed.hedges, proposed.has_exact_goals) == (balanced.hedges, balanced.has_exact_goals)
+
+  targets = Targets.of(balanced.held.holdings, covariance)
+  (now, reached) = (targets.distance(balanced.risk_before), targets.distance(balanced.risk_after))
+  best = plain_search.try_all(Rules { ..rules, held: balanced.held }, covariance).any_list
+  if reached <= best + 0.01 or (now.is_finite() and now - reached >= 0.9 * (now - best)) {
+    expect proposed == balanced
+  } else {
+    expect targets.distance(proposed.risk_after) <= best + 1e-4
+  }
+}

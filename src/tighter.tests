@@ -6,9 +6,10 @@ import ./limits { Limits }
 import ./money
 import ./plain_limits { Rules, lots_of }
 import ./portfolio { Holding, Limit, Portfolio }
+import ./proposal { Proposal }
 import ./risk { Targets }
 import ./rounding { Terms }
-import ./samples { free }
+import ./samples { free, locked }
 
 // How far a holding moves with the market, with its sector and by itself.
 data Moves { market: F64, sector: F64, own: F64 }
@@ -19,8 +20,10 @@ fn whole(number: F64) -> Int {
   number.round().to_int() else panic("made-up amounts are small")
 }
 
-// Ordinary holdings of about 200,000 each, some of which hedge the market, and then a building.
-fn made_up(seed: Int, size: Size) -> (Portfolio, Covariance) {
+type Kind = stake | deposit | building
+
+// Ordinary holdings of about 200,000 each, some of which hedge the market, and then one of a kind.
+fn made_up(kind: Kind, seed: Int, size: Size) -> (Portfolio, Covariance) {
   var rng = random.new(u64(seed)), holdings = List<Holding>(), moves = List<Moves>()
   (hedging, lots) = (uniform(edit rng, 0.0, 0.3), rng.below(4))
   for _ in 0..size {
@@ -42,37 +45,70 @@ fn made_up(seed: Int, size: Size) -> (Portfolio, Covariance) {
 
   worth = holdings.map(holding => F64(holding.value())).sum()
   target = [1.0, 2.0, 4.0, 10.0][rng.below(4)]
-  price = money.PerUnit(whole(worth * uniform(edit rng, 0.15, 0.9)))
-  holdings.push(Holding { ..free(1, target), price })
-  moves.push(Moves { market: uniform(edit rng, 0.01, 0.05), sector: 0.01, own: 0.03 })
+  match kind {
+    :stake => {
+      holdings.push(locked(whole(worth * uniform(edit rng, -1.6, 2.0).exp()), none))
+      moves.push(Moves { market: 0.06, sector: 0.02, own: 0.04 })
+    }
+    :deposit => holdings.push(free(whole(worth * uniform(edit rng, 0.0, 0.1)), target))
+    :building => {
+      price = money.PerUnit(whole(worth * uniform(edit rng, 0.15, 0.9)))
+      holdings.push(Holding { ..free(1, target), price })
+      moves.push(Moves { market: uniform(edit rng, 0.01, 0.05), sector: 0.01, own: 0.03 })
+    }
+  }
 
-  rows = List.filled_by(rng.between(36, 120), _ => {
+  months = rng.between(36, 120)
+  rows = List.filled_by(months, month => {
     (market, sectors) = (rng.normal(), List.filled_by(6, _ => rng.normal()))
-    List.filled_by(moves.size, i => {
+    var row = List.filled_by(moves.size, i => {
       moves[i].market * market + moves[i].sector * sectors[i % 6] + moves[i].own * rng.normal()
     })
+
+    if kind is :deposit {
+      row.push(if month < months / 2 { 0.003 } else { 0.0031 })
+    }
+
+    row
   })
 
   (Portfolio { holdings, cash: 0 }, covariance.estimate(samples.periods_of(rows)))
 }
 
-const sales_limits: List<Limit> = [5, 10, 15, 20, 30, 40]
+// No limits, then limits on sales, and then maximums of a few times an equal weight.
+fn limits_to_compare(count: Size) -> List<Limits> {
+  by_sales = [5, 10, 15, 20, 30, 40, 60].map(limit => Limits { max_sales: money.Percent(limit) })
+  by_weights = [2, 4, 8].filter(times => times < count).map(times => {
+    limit = Limit.of(money.Percent.units(times * 1_000_000 / count)) else never
+    Limits { max_weights: Map.of_pairs(List.filled_by(count, i => (i, limit))) }
+  })
+
+  [Limits {}] + by_sales + by_weights
+}
+
+// A list that sells everything down to its maximum is preferred, however close another comes.
+fn could_replace(other: Proposal, proposed: Proposal, limits: Limits) -> Bool {
+  rules = Rules { held: proposed.held, terms: Terms {}, limits }
+  rules.list(lots_of(other)) is not none
+    and not rules.leaves_spare_cash(lots_of(other))
+    and (rules.still_over(other.after()).is_empty()
+      or not rules.still_over(proposed.after()).is_empty())
+}
 
 // Returns the least part that any list gets of the gain of another that would be allowed in its
 // place. A list that ends within a point of the other counts as getting all of it.
-fn worst_part(held: Portfolio, covariance: Covariance) -> F64 {
-  all_limits = sales_limits.map(limit => Limits { max_sales: limit })
+fn worst_part(kind: Kind, seed: Int, size: Size) -> F64 {
+  (held, covariance) = made_up(kind, seed, size)
+  all_limits = limits_to_compare(held.holdings.size)
   proposals = all_limits.map(limits => limited.choose(held, covariance, Terms {}, limits))
   targets = Targets.of(proposals[0].held.holdings, covariance)
   now = targets.distance(proposals[0].risk_before)
   var worst = 1.0
   for at, proposed in proposals {
-    rules = Rules { held: proposed.held, terms: Terms {}, limits: all_limits[at] }
+    reached = targets.distance(proposed.risk_after)
     for other in proposals {
-      (reached, closer) =
-        (targets.distance(proposed.risk_after), targets.distance(other.risk_after))
-      if reached <= closer + 0.01 { continue }
-      if rules.list(lots_of(other)) is none or rules.leaves_spare_cash(lots_of(other)) { continue }
+      closer = targets.distance(other.risk_after)
+      if reached <= closer + 0.01 or not could_replace(other, proposed, all_limits[at]) { continue }
 
       worst = min(worst, if now.is_finite() { (now - reached) / (now - closer) } else { 0.0 })
     }
@@ -81,8 +117,20 @@ fn worst_part(held: Portfolio, covariance: Covariance) -> F64 {
   worst
 }
 
-test "a tighter limit never gives a much closer list" {
+test "beside a building, a tighter limit never gives a much closer list" {
   set_time_limit(120s)
-  (held, covariance) = made_up(each(0..6), each(13, 30, 80))
-  expect worst_part(held, covariance) >= 0.8
+  expect worst_part(:building, each(0..6), each(13, 30, 80)) >= 0.8
+}
+
+test "nor does it beside a large stake" {
+  set_time_limit(120s)
+
+  // The balanced weights are good beside most stakes, so most of these are where they aren't.
+  (seed, size) = each((0, 13), (24, 13), (63, 13), (0, 30), (12, 30), (51, 30), (62, 30), (0, 80))
+  expect worst_part(:stake, seed, size) >= 0.8
+}
+
+test "or a deposit whose rate changed once" {
+  set_time_limit(120s)
+  expect worst_part(:deposit, each(0..3), each(13, 30, 80)) >= 0.8
 }
