@@ -1,11 +1,10 @@
 # Notes
 
 ## Open questions about the spec
-- **Which average fills a gap before the test on later data starts?** The average of all a holding's
-  returns would show the test the returns that it's judged on, against rule 6. So the test chooses its
-  trades with the average of the earlier returns alone. Everything else uses the average of them all.
-- **Should the test trade a holding whose gaps crowd into the earlier periods?** It does. The limit of
-  a tenth is only applied to the whole history, so there such a holding can look much too calm.
+- **Does the balanced list stand when today's distance is "-"?** There's no gain to take nine tenths of
+  then, so it stands only if it ends within a point of the closest list that's found.
+- **Should it stand under limits that it keeps, if the closer list breaks them?** It doesn't. The closer
+  one is the list for no limits, so there's a search within the limits, as for any list that breaks them.
 
 ## Rules that must always hold
 1. Every trade is a whole number of lots, and never sells more than we hold.
@@ -27,6 +26,8 @@
 15. A file without gaps gives the same output with `--fill-gaps` as without.
 16. A holding whose returns never vary still doesn't once it's filled.
 17. A column of returns that isn't held never changes the output, so long as the file is valid CSV.
+18. Without limits, no list ends further from the targets than the balanced list (README.md) does, and
+    the same hedges are marked.
 
 ## Other rules
 - A locked holding's target counts toward the balance unless it's blank, and may then leave no trades
@@ -47,11 +48,11 @@
   tries that miss. Locking only some of the hedges by hand can, rarely, change which others are left.
 - While more than ten hedges are left, some are balanced only if the trades, in whole lots, then come
   as close to the targets, theirs included, as the trades that leave every hedge do.
-- If no trades are found without limits, every free holding whose contribution today is negative is
-  tried as a hedge too. They're left if that gains at least a point, with their targets counted, but
-  not those of the hedges that were left already. Coming from a distance of "-" to any other is enough.
-  They're marked like any other hedge, with the line "No mix was found that meets the targets, even
-  without lots", though one may exist.
+- If the balanced weights give no trades, every free holding whose contribution today is negative is
+  tried as a hedge too, before any search. They're left if that gains at least a point, with their
+  targets counted, but not those of the hedges that were left already. Coming from a distance of "-" to
+  any other is enough. They're marked like any other hedge, with the line "No mix was found that meets
+  the targets, even without lots", though one may exist.
 - If every holding with a target is a hedge that can't carry its share, all are marked, and nothing is
   traded.
 - Limits don't change the targets, the distance or the choice of hedges.
@@ -62,12 +63,12 @@
 - With both kinds of limit, the list for the maximums alone is proposed if it keeps the limit on sales.
   Next comes the list for the limit on sales alone, if it keeps the maximums and leaves nothing tradable
   over.
-- When limits change the trades, the cash that's left can't pay for one more lot, or the smallest trade,
-  of any holding with a target above 0 that has room for it. So what a coarse lot leaves over goes into
-  finer ones, even if keeping it would be closer.
+- When a search finds the trades, with limits or without, the cash that's left can't pay for one more
+  lot, or the smallest trade, of any holding with a target above 0 that has room for it. So what a
+  coarse lot leaves over goes into finer ones, even if keeping it would be closer.
 - If all a holding's whole lots are worth less than the smallest trade, it counts like an odd lot, so
   that the others are still sold down.
-- Under limits, a holding with a target of 0 is never bought, but some may be kept if that's closer.
+- In a search, a holding with a target of 0 is never bought, but some may be kept if that's closer.
 - The report shows weights and limits to two places, but compares them unrounded. So a holding can be
   "at 25.00%, above its maximum of 25.00%".
 - The report's Target column is a share of the total risk, so it shrinks by whatever the holdings
@@ -79,6 +80,8 @@
   holding in the holdings file with gaps in more than a tenth of its rows is refused.
 - A filled gap counts wherever returns are counted, as in "has only the last 20 returns" and the three
   that the test needs to trade a holding. A row stays even if every holding has a gap in it.
+- The limit of a tenth is only applied to the whole history. So the test may trade a holding whose gaps
+  crowd into its earlier periods, where it can look much too calm.
 - The links of rule 7 are those of the returns once they're filled.
 - If any gap was filled, the Estimate section ends with how many, and with the holding that had the
   most, the first in the holdings file on a tie. The counts have commas, like the report's others.

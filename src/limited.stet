@@ -1,4 +1,4 @@
-// Chooses the trades to propose within the office's limits.
+// Chooses the trades to propose, within the office's limits if it has any.
 import ./covariance { Covariance }
 import ./limits { Limits }
 import ./portfolio { Portfolio }
@@ -31,7 +31,7 @@ spec fn leaves_nothing_over(proposed: Proposal, covariance: Covariance, limits: 
 }
 
 pub fn choose(held: Portfolio, covariance: Covariance, terms: Terms, limits: Limits) -> Proposal {
-  spec free = proposal.choose(held, covariance, terms)
+  spec free = without_limits(held, covariance, terms)
 
   claim result.is_for(held, covariance) and result.keeps_the_rules(covariance, terms)
   claim keeps(result, limits)
@@ -44,7 +44,7 @@ pub fn choose(held: Portfolio, covariance: Covariance, terms: Terms, limits: Lim
     identical(result, free)
   }
 
-  unlimited = proposal.choose(held, covariance, terms)
+  unlimited = without_limits(held, covariance, terms)
   if limits.is_empty() { return unlimited }
 
   // Each kind of limit is tried alone first, so that the other changes nothing if it's kept anyway.
@@ -78,6 +78,53 @@ pub proof fn kept_sales_change_nothing(
       if keeps(by_weights, limits) { identical(by_both, by_weights) }
     }
   }
+}
+
+// Goes toward the balanced weights, unless a search comes much closer. It can if those weights
+// leave too little risk for whole lots to divide, or are out of reach.
+fn without_limits(held: Portfolio, covariance: Covariance, terms: Terms) -> Proposal {
+  spec first = proposal.choose(held, covariance, terms)
+
+  claim result.is_for(held, covariance) and result.keeps_the_rules(covariance, terms)
+
+  // The search marks the same hedges, and never leaves us further from the targets.
+  claim is_instead_of(result, first)
+  claim identical(result, first)
+    or distance_after(result, covariance) < distance_after(first, covariance)
+
+  // A list that ends within a point of the targets stands.
+  claim if distance_after(first, covariance) <= 0.01 { identical(result, first) }
+
+  balanced = proposal.choose(held, covariance, terms)
+  now = Targets.of(balanced.held.holdings, covariance).distance(balanced.risk_before)
+  reached = distance_after(balanced, covariance)
+  if search.is_near_enough(now, reached, 0.0) { return balanced }
+
+  found = searched(balanced, covariance, terms, Limits {}, :sell_down)
+  closest = distance_after(found, covariance)
+  if closest < reached and not search.is_near_enough(now, reached, closest) {
+    found
+  } else {
+    balanced
+  }
+}
+
+// Without limits, leaving the hedges gives what locking them by hand, with blank targets, would.
+pub proof fn hedges_are_as_if_locked(held: Portfolio, covariance: Covariance, terms: Terms) {
+  claim if without_limits(held, covariance, terms) returns left {
+    if without_limits(left.held, covariance, terms) returns by_hand {
+      identical(
+        Proposal { ..left, hedges: by_hand.hedges, has_exact_goals: by_hand.has_exact_goals },
+        by_hand,
+      )
+    }
+  }
+
+  proposal.hedges_are_as_if_locked(held, covariance, terms)
+}
+
+fn distance_after(proposed: Proposal, covariance: Covariance) -> F64 {
+  Targets.of(proposed.held.holdings, covariance).distance(proposed.risk_after)
 }
 
 spec fn is_instead_of(one: Proposal, other: Proposal) -> Bool {

@@ -2,6 +2,7 @@
 import math
 import random
 import server/scenarios { CommandResult, run_command, write_file }
+import ./proposal
 
 const example_holdings: [u8] = embed "../example/holdings.csv"
 const example_returns: [u8] = embed "../example/returns.csv"
@@ -158,10 +159,18 @@ test "volatilities that are fourteen powers of ten apart still get a report" wit
 
     // Whether the mix counts as exact turns on the last bit of the returns, but the trades don't.
     expect ran.exit_code == 0 and ran.stderr == ""
-    for trade in ["Sell H2 9,641 ", "Sell H3 9,643 ", "Buy H1 1,071,572,980 "] {
+    for trade in ["Sell H2 9,909 ", "Buy H1 132,120 "] {
       expect ran.stdout.words().list().join(" ").contains(trade)
     }
   })
+
+  // Those are the search's, since the solver's own gain far less.
+  held = portfolio.parse(extreme_holdings.utf8_lossy(), 0).held
+  periods = history.parse(extreme_returns.utf8_lossy(), held.holdings.map(one => one.name[..]))
+  estimate =
+    estimate_all(periods, backtest.earlier_estimate(periods, backtest.default_start(periods)))
+  list = proposal.choose(held, estimate, Terms { fees: Fees { percent: 50 } }).trades else never
+  expect list.trades[1..4].map(trade => trade.quantity) == [107_157_298_000, -964_100, -964_300]
 }
 
 // B mirrors A.

@@ -1,4 +1,4 @@
-// Chooses the trades to propose, if any are worth making.
+// Chooses the trades toward the balanced weights, if any are worth making.
 import parallel
 import ./covariance { Covariance }
 import ./goals { Goals }

@@ -1,4 +1,4 @@
-// Looks for the lots that come closest to the targets within the limits.
+// Looks for the lots that come closest to the targets, within any limits.
 import parallel
 import random
 import ./aim { Aim }
@@ -38,7 +38,7 @@ const max_swapped_pairs = 600  // Over all the lists.
 // Returns whether trades that go from `now` to `reached` end within a point of the closest
 // distance, or gain nine tenths as much. With no risk to share today, there are no gains to
 // compare.
-fn is_near_enough(now: F64, reached: F64, closest: F64) -> Bool {
+pub fn is_near_enough(now: F64, reached: F64, closest: F64) -> Bool {
   reached <= closest + 0.01 or (now.is_finite() and now - reached >= 0.9 * (now - closest))
 }
 
@@ -58,9 +58,11 @@ pub fn best_lots(setting: Setting, goals: [F64], now: F64) -> List<Int>? {
     .filter_map(dip => Way.toward(dip.aim, setting))
     .map(way => if has_swaps { way.after_swaps(ranges, setting) } else { way })
 
+  // Within limits, a list that's near its targets isn't worth more time. Without any, it's only a
+  // poor list that calls for a search, and what's found has to be the closest to judge that by.
   reached = min(ways.map(way => way.distance).min() else now, now)
-  if dips.any(dip => reached > dip.distance + max_rounding_loss)
-      and not is_near_enough(now, reached, 0.0) {
+  is_done = not setting.limits.is_empty() and is_near_enough(now, reached, 0.0)
+  if not is_done and dips.any(dip => reached > dip.distance + max_rounding_loss) {
     ways.append(second_look(dips, starts, ranges, setting))
   }
 
