@@ -18,6 +18,10 @@ const least_progress = 1e-6
 
 const half_a_cent = 0.005
 
+// Tighter limits to try, as parts of what's free to trade.
+const tighter_sales: List<F64> = [0.05, 0.1, 0.2, 0.3, 0.45, 0.6, 0.75, 0.88]
+const tighter_weights: List<F64> = [0.03, 0.06, 0.12, 0.25, 0.5, 0.75, 0.9]
+
 // The changes in value that are allowed, with an item for each tradable holding.
 pub type Region {
   covariance: read Covariance,
@@ -70,6 +74,20 @@ pub fn Region.pin(edit self, i: Size, change: F64) -> Bool {
 
   (@lows[i], @highs[i]) = before
   false
+}
+
+// Returns parts of this region, as tighter limits on sales or on purchases would leave them.
+pub fn Region.tighter(self) -> List<Region> {
+  values = @holdings.map(i => @today[i])
+  by_sales = tighter_sales.map(part => Region { ..self, allowance: part * values.sum() })
+  by_weights = tighter_weights.map(part => {
+    most = part * (values.sum() + @cash)
+    highs = List.filled_by(values.size, i => min(@highs[i], max(most - values[i], 0.0)))
+    Region { ..self, highs }
+  })
+
+  by_sales.filter(region => region.allowance < @allowance and region.is_possible())
+    + by_weights.filter(region => region.highs != @highs and math.sum(region.highs) >= @cash)
 }
 
 // Returns the allowed changes that are nearest to an aim. One level keeps the sales within the

@@ -30,14 +30,17 @@ const max_swaps = 20
 // There's a second look if whole lots end more than a fifth of a point above the deepest dip.
 const max_rounding_loss = 0.002
 
+// It also descends within tighter limits, each from this many times fewer starts.
+const fewer_starts = 16
+const max_tighter_dips = 1
+
 // It tries every pair among more holdings, and from several lists if the holdings are few.
 const max_swapped_again = 24
 const min_swapped_lists = 4
 const max_swapped_pairs = 600  // Over all the lists.
 
-// Returns whether trades that go from `now` to `reached` end within a point of the closest
-// distance, or gain nine tenths as much. With no risk to share today, there are no gains to
-// compare.
+// Returns whether trades from `now` to `reached` end within a point of the closest distance, or
+// gain nine tenths as much. With no risk to share today, there are no gains to compare.
 pub fn is_near_enough(now: F64, reached: F64, closest: F64) -> Bool {
   reached <= closest + 0.01 or (now.is_finite() and now - reached >= 0.9 * (now - closest))
 }
@@ -53,7 +56,7 @@ pub fn best_lots(setting: Setting, goals: [F64], now: F64) -> List<Int>? {
     and ranges.any(range => F64(range.min_lots) * range.lot_value() >= coarse)
   regions = [false, true].filter_map(may_keep_cash => Region.of(setting, ranges, may_keep_cash))
   starts = starts_for(setting, ranges, goals)
-  dips = deepest_dips(regions, starts)
+  dips = deepest_dips(regions, starts, max_dips)
   var ways = dips
     .filter_map(dip => Way.toward(dip.aim, setting))
     .map(way => if has_swaps { way.after_swaps(ranges, setting) } else { way })
@@ -63,7 +66,8 @@ pub fn best_lots(setting: Setting, goals: [F64], now: F64) -> List<Int>? {
   reached = min(ways.map(way => way.distance).min() else now, now)
   is_done = not setting.limits.is_empty() and is_near_enough(now, reached, 0.0)
   if not is_done and dips.any(dip => reached > dip.distance + max_rounding_loss) {
-    ways.append(second_look(dips, starts, ranges, setting))
+    tighter = regions[0].tighter()
+    ways.append(second_look(dips + wider_dips(tighter, starts), starts, ranges, setting))
   }
 
   // The ways that trade less come first, and a later one has to be clearly better to win.
@@ -78,7 +82,8 @@ pub fn best_lots(setting: Setting, goals: [F64], now: F64) -> List<Int>? {
 // Where a descent ends, and the region that it kept to.
 data Dip { region: Region, aim: Aim, distance: F64 }
 
-fn deepest_dips(regions: [Region], starts: [List<F64>]) -> List<Dip> {
+// Returns the dip that the first start leads to, and this many of the deepest others.
+fn deepest_dips(regions: [Region], starts: [List<F64>], count: Size) -> List<Dip> {
   var dips = List<Dip>()
   for region in regions {
     ends = parallel.filled_by(starts.size, at => {
@@ -94,8 +99,17 @@ fn deepest_dips(regions: [Region], starts: [List<F64>]) -> List<Dip> {
   }
 
   dips[1..].sort_by(dip => dip.distance)
-  dips.truncate(1 + max_dips)
+  dips.truncate(1 + count)
   dips
+}
+
+// The deepest dips may put nearly all the money in a deposit or a hedge, and leave too little of
+// the rest for whole lots. Tighter limits stop a descent short of that.
+fn wider_dips(tighter: [Region], starts: [List<F64>]) -> List<Dip> {
+  few = starts[1..].first_items(starts.size.ceil_div(fewer_starts))
+  parallel
+    .filled_by(tighter.size, at => deepest_dips(tighter[at..=at], few, max_tighter_dips))
+    .flat_map(dips => dips)
 }
 
 // Rounds each dip with its coarsest lots first, and then tries swaps from the closest results.
