@@ -4,6 +4,7 @@ import random
 import ./aim { Aim }
 import ./descent { Region }
 import ./fitting
+import ./goals as balance
 import ./pinning
 import ./proposal { is_clearly_closer }
 import ./risk { Targets }
@@ -26,6 +27,9 @@ const max_dips = 3
 const max_swapped = 12
 const min_coarse_part = 0.001
 const max_swaps = 20
+
+// A holding is calm if its volatility is below this part of the tradable holdings' average.
+const max_calm_part = 0.05
 
 // There's a second look if whole lots end more than a fifth of a point above the deepest dip.
 const max_rounding_loss = 0.002
@@ -56,7 +60,7 @@ pub fn best_lots(setting: Setting, goals: [F64], now: F64) -> List<Int>? {
     and ranges.any(range => F64(range.min_lots) * range.lot_value() >= coarse)
   regions = [false, true].filter_map(may_keep_cash => Region.of(setting, ranges, may_keep_cash))
   starts = starts_for(setting, ranges, goals)
-  dips = deepest_dips(regions, starts, max_dips)
+  var dips = deepest_dips(regions, starts, max_dips)
   var ways = dips
     .filter_map(dip => Way.toward(dip.aim, setting))
     .map(way => if has_swaps { way.after_swaps(ranges, setting) } else { way })
@@ -64,10 +68,17 @@ pub fn best_lots(setting: Setting, goals: [F64], now: F64) -> List<Int>? {
   // Within limits, a list that's near its targets isn't worth more time. Without any, it's only a
   // poor list that calls for a search, and what's found has to be the closest to judge that by.
   reached = min(ways.map(way => way.distance).min() else now, now)
-  is_done = not setting.limits.is_empty() and is_near_enough(now, reached, 0.0)
-  if not is_done and dips.any(dip => reached > dip.distance + max_rounding_loss) {
-    tighter = regions[0].tighter()
-    ways.append(second_look(dips + wider_dips(tighter, starts), starts, ranges, setting))
+  if setting.limits.is_empty() or not is_near_enough(now, reached, 0.0) {
+    var few = copy starts[1..].first_items(starts.size.ceil_div(fewer_starts))
+    if start_without_calm(setting, ranges) is some(start) {
+      dips.append(deepest_dips(regions, [start], 0))
+      few.insert(0, start)
+    }
+
+    if dips.any(dip => reached > dip.distance + max_rounding_loss) {
+      tighter = regions[0].tighter()
+      ways.append(second_look(dips + wider_dips(tighter, few), starts, ranges, setting))
+    }
   }
 
   // The ways that trade less come first, and a later one has to be clearly better to win.
@@ -106,9 +117,8 @@ fn deepest_dips(regions: [Region], starts: [List<F64>], count: Size) -> List<Dip
 // The deepest dips may put nearly all the money in a deposit or a hedge, and leave too little of
 // the rest for whole lots. Tighter limits stop a descent short of that.
 fn wider_dips(tighter: [Region], starts: [List<F64>]) -> List<Dip> {
-  few = starts[1..].first_items(starts.size.ceil_div(fewer_starts))
   parallel
-    .filled_by(tighter.size, at => deepest_dips(tighter[at..=at], few, max_tighter_dips))
+    .filled_by(tighter.size, at => deepest_dips(tighter[at..=at], starts, max_tighter_dips))
     .flat_map(dips => dips)
 }
 
@@ -154,6 +164,19 @@ fn starts_for(setting: Setting, ranges: [Range], goals: [F64]) -> List<List<F64>
   }
 
   starts
+}
+
+// Returns the changes that balance the others if the calm holdings are left alone, if there are
+// any. Descents from elsewhere can miss that mix, since a deposit is an easier way to lower the
+// risk.
+fn start_without_calm(setting: Setting, ranges: [Range]) -> List<F64>? {
+  volatilities = setting.covariance.volatilities
+  least = max_calm_part * ranges.map(range => volatilities[range.at]).sum() / F64(ranges.size)
+  calm = ranges.map(range => Int(range.at)).filter(i => volatilities[i] < least)
+  if calm.is_empty() { return none }
+
+  balanced = balance.find(setting.held.with_locked(calm), setting.covariance).values
+  ranges.map(range => balanced[range.at].map(value => value - F64(range.holding.value())) else 0.0)
 }
 
 // Lots for every holding, the value that they trade, and the distance that they'd leave.

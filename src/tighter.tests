@@ -134,3 +134,9 @@ test "or a deposit whose rate changed once" {
   set_time_limit(120s)
   expect worst_part(:deposit, each(0..3), each(13, 30, 80)) >= 0.8
 }
+
+test "even if the best is a narrow dip among hedges, which the deposit draws descents away from" {
+  set_time_limit(120s)
+  (seed, size) = each((13_065, 42), (13_112, 21), (13_257, 18), (101_033, 122))
+  expect worst_part(:deposit, seed, size) >= 0.8
+}
