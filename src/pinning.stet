@@ -13,7 +13,9 @@ const min_coarse_effect = 0.001
 // The first few are each tried on both sides. After that, a third of the rest are pinned at a time.
 const max_tried_both_ways = 3
 const max_rounds = 24
-const steps_per_round = 30
+
+// Each round's descent takes up to this many steps, and fewer among over 300 holdings.
+fn steps_per_round(holdings: Size) -> Int { (9000 / holdings).clamp(8, 30) }
 
 // When the lots are fitted to the cash, a holding that's on a whole lot gives this much as readily.
 const pinned_give = 1e-6
@@ -84,6 +86,6 @@ fn Draft.pin(edit self, holdings: [Size], side: Side) {
     }
   }
 
-  (end, distance) = @region.descend_from(@aim, steps_per_round)
+  (end, distance) = @region.descend_from(@aim, steps_per_round(@ranges.size))
   (@aim, @distance) = (@region.aim_to_stay(end.changes), distance)
 }

@@ -38,6 +38,9 @@ const max_rounding_loss = 0.002
 const fewer_starts = 16
 const max_tighter_dips = 1
 
+// Among more holdings than this, there's only time for every other limit, from one start.
+const max_searched_widely = 300
+
 // It tries every pair among more holdings, and from several lists if the holdings are few.
 const max_swapped_again = 24
 const min_swapped_lists = 4
@@ -60,7 +63,7 @@ pub fn best_lots(setting: Setting, goals: [F64], now: F64) -> List<Int>? {
     and ranges.any(range => F64(range.min_lots) * range.lot_value() >= coarse)
   regions = [false, true].filter_map(may_keep_cash => Region.of(setting, ranges, may_keep_cash))
   starts = starts_for(setting, ranges, goals)
-  var dips = deepest_dips(regions, starts, max_dips)
+  dips = deepest_dips(regions, starts, max_dips)
   var ways = dips
     .filter_map(dip => Way.toward(dip.aim, setting))
     .map(way => if has_swaps { way.after_swaps(ranges, setting) } else { way })
@@ -69,16 +72,7 @@ pub fn best_lots(setting: Setting, goals: [F64], now: F64) -> List<Int>? {
   // poor list that calls for a search, and what's found has to be the closest to judge that by.
   reached = min(ways.map(way => way.distance).min() else now, now)
   if setting.limits.is_empty() or not is_near_enough(now, reached, 0.0) {
-    var few = copy starts[1..].first_items(starts.size.ceil_div(fewer_starts))
-    if start_without_calm(setting, ranges) is some(start) {
-      dips.append(deepest_dips(regions, [start], 0))
-      few.insert(0, start)
-    }
-
-    if dips.any(dip => reached > dip.distance + max_rounding_loss) {
-      tighter = regions[0].tighter()
-      ways.append(second_look(dips + wider_dips(tighter, few), starts, ranges, setting))
-    }
+    ways.append(second_look(dips, reached, regions, starts, ranges, setting))
   }
 
   // The ways that trade less come first, and a later one has to be clearly better to win.
@@ -114,16 +108,43 @@ fn deepest_dips(regions: [Region], starts: [List<F64>], count: Size) -> List<Dip
   dips
 }
 
-// The deepest dips may put nearly all the money in a deposit or a hedge, and leave too little of
-// the rest for whole lots. Tighter limits stop a descent short of that.
-fn wider_dips(tighter: [Region], starts: [List<F64>]) -> List<Dip> {
-  parallel
-    .filled_by(tighter.size, at => deepest_dips(tighter[at..=at], starts, max_tighter_dips))
-    .flat_map(dips => dips)
+// Returns more ways, if there's a dip that's much deeper than whole lots have `reached`.
+fn second_look(
+  first_dips: [Dip],
+  reached: F64,
+  regions: [Region],
+  starts: [List<F64>],
+  ranges: [Range],
+  setting: Setting,
+) -> List<Way> {
+  var dips = copy first_dips, few = copy starts[1..].first_items(starts.size.ceil_div(fewer_starts))
+  if start_without_calm(setting, ranges) is some(start) {
+    dips.append(deepest_dips(regions, [start], 0))
+    few.insert(0, start)
+  }
+
+  if not dips.any(dip => reached > dip.distance + max_rounding_loss) { return [] }
+
+  // The deepest dips may put nearly all the money in a deposit or a hedge, and leave too little of
+  // the rest for whole lots. Tighter limits stop a descent short of that.
+  var tighter = regions[0].tighter()
+  if ranges.size > max_searched_widely {
+    tighter = List.filled_by(tighter.size.ceil_div(2), at => tighter[tighter.size - 1 - 2 * at])
+    few.truncate(1)
+  }
+
+  wider =
+    parallel.filled_by(tighter.size, at => deepest_dips(tighter[at..=at], few, max_tighter_dips))
+  rounded_with_care(dips + wider.flat_map(found => found), starts, ranges, setting)
 }
 
 // Rounds each dip with its coarsest lots first, and then tries swaps from the closest results.
-fn second_look(dips: [Dip], starts: [List<F64>], ranges: [Range], setting: Setting) -> List<Way> {
+fn rounded_with_care(
+  dips: [Dip],
+  starts: [List<F64>],
+  ranges: [Range],
+  setting: Setting,
+) -> List<Way> {
   var ways = parallel
     .map(dips, dip => Way.toward(pinning.settle(dip.region, ranges, dip.aim.changes), setting))
     .filter_map(way => way)
@@ -166,9 +187,8 @@ fn starts_for(setting: Setting, ranges: [Range], goals: [F64]) -> List<List<F64>
   starts
 }
 
-// Returns the changes that balance the others if the calm holdings are left alone, if there are
-// any. Descents from elsewhere can miss that mix, since a deposit is an easier way to lower the
-// risk.
+// If there are calm holdings, returns the changes that leave them alone and balance the others.
+// Descents from elsewhere can miss that mix, since a deposit is an easier way to lower the risk.
 fn start_without_calm(setting: Setting, ranges: [Range]) -> List<F64>? {
   volatilities = setting.covariance.volatilities
   least = max_calm_part * ranges.map(range => volatilities[range.at]).sum() / F64(ranges.size)
