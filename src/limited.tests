@@ -50,6 +50,12 @@ test "whatever is proposed keeps the rules, by plain arithmetic" (seed: u32) {
   proposed = proposed_for(rules, covariance)
   expect (proposed.hedges, proposed.risk_before) == (unlimited.hedges, unlimited.risk_before)
 
+  // A search without limits doesn't sell into cash either.
+  if unlimited != proposal.choose(rules.held, covariance, rules.terms) {
+    no_limits = Rules { held: unlimited.held, terms: rules.terms, limits: Limits {} }
+    expect not no_limits.leaves_spare_cash(lots_of(unlimited))
+  }
+
   // From here on the hedges are locked by hand, which changes nothing.
   rules.held = copy proposed.held
   if not proposed.hedges.is_empty() {
