@@ -13,7 +13,8 @@ about 20 ms on four cores with AVX-512, and four thousand take 0.2 s and 130 MB.
 that. Histories that start late add about a fifth to both if a tenth of them do. If nearly all do, it
 can take up to twice the time, and two and a half times the memory. Returns that come through a pipe,
 or have commas inside quoted cells, are read more slowly. If hedges of a large locked holding put the
-targets out of reach, four thousand holdings take up to about two seconds.
+targets out of reach, four thousand holdings take up to about two seconds. A list that calls for a
+search takes longer, as "How close the trades come" says.
 
 | Option | Meaning |
 |-|-|
@@ -79,6 +80,39 @@ for a file with the averages typed in.
 
 A large file with gaps in most of its rows takes two or three times as long, and twice the memory.
 
+## How close the trades come
+
+The *balanced list* goes toward the weights that would meet the targets if there were no lots. It can be
+poor beside a large locked stake, a deposit that barely varies or a holding that's only sold whole.
+
+- If it ends within a point of the targets, or removes nine tenths of the distance, it's proposed.
+- Otherwise there's a search. The balanced list still stands if it ends within a point of the closest
+  list that's found, or gains nine tenths as much. If not, the closer one is proposed.
+- The search leaves the same hedges alone, and doesn't sell into cash, apart from rounding. The test on
+  later data chooses in the same way.
+
+It's still a search, so a better list may exist. This table is for made-up portfolios with no fees, and
+with lots of 1 to 500 units (src/tighter.tests). Each was run with no limits, with seven limits on sales
+and with up to three maximum weights, and each list was compared with every other that would have been
+allowed in its place. The last column is the least part of another's gain that any list got, among those
+that ended over a point further. None got under four fifths.
+
+| Beside | Other holdings | Portfolios | Every list within a point | The worst |
+|-|-|-:|-:|-:|
+| A stake of 17% to 88% | 4 to 12 | 200 | 199 | 96% |
+| | 13 to 100 | 400 | 392 | 90% |
+| | 101 to 300 | 100 | 98 | 88% |
+| A deposit whose rate changed once | 4 to 12 | 100 | 100 | - |
+| | 13 to 100 | 200 | 198 | 84% |
+| | 101 to 300 | 100 | 99 | 92% |
+| A building of 13% to 47% | 4 to 12 | 200 | 187 | 92% |
+| | 13 to 100 | 400 | 347 | 85% |
+| | 101 to 300 | 100 | 86 | 92% |
+
+With a search, a thousand holdings took up to about a second on four cores, and up to twice that on a
+busy machine. test/searching.py times it. A run also takes that long if only the test on later data
+needs a search, or if it has limits and the list for no limits does.
+
 ## Limits on weights and sales
 
 Each limit is a percentage from 0 to 100, with up to four places. A *weight* is a holding's value over
@@ -105,10 +139,10 @@ search found from random starts (src/plain_search.tests), so a better list may e
 
 | Lots | Holdings | Portfolios | On average | The worst |
 |-|-|-:|-:|-:|
-| Fine | 3 to 20 | 5,029 | 100.0% | 99% |
-| Fine | 50 to 200 | 329 | 99.9% | 90% |
+| Fine | 3 to 20 | 1,315 | 100.0% | 93% |
+| Fine | 50 to 200 | 60 | 100.0% | 99% |
 | Fine | 1,000 | 3 | 100.0% | 100% |
-| Few enough to try every list | 3 to 5 | 1,576 | 99.9% | 56% |
+| Few enough to try every list | 3 to 5 | 1,269 | 100.0% | 92% |
 
 With limits, a thousand holdings took 0.1 to 1.3 seconds, the longest with hedges of a large stake.
 
@@ -120,9 +154,9 @@ those that locking it with a blank target would give. A weaker hedge that can ca
 balanced, though among many hedges a few more may be left than have to be (NOTES.md). The test on
 later data picks its own hedges, from its earlier returns.
 
-A hedge that can only just carry its share can leave no trades that help. So if none are found without
-limits, every free holding whose contribution today is negative is left and marked too, provided that
-the trades then gain at least a point with those holdings' targets counted.
+A hedge that can only just carry its share can leave no trades that help. So if the balanced list is
+empty, every free holding whose contribution today is negative is left and marked too, provided that
+the trades then gain at least a point with those holdings' targets counted. That comes before any search.
 
 If the holdings with targets still carry a negative risk together, their targets and the distance
 read "-". Trades may start from there, but never end there.
@@ -173,9 +207,10 @@ its earlier returns alone, so there it's the returns before its start that count
    a large portfolio it works within a few dozen directions, which it adds as it needs them, and
    factors the whole matrix only if those aren't enough.
 4. **Trades.** The weights, and nine steps on the way to them, are rounded to lots that the cash can
-   pay for. The closest result is proposed, if it's closer than what you have. This is a search, so
-   a better list of trades may exist. If limits rule that list out, a gradient method works on the
-   distance itself, within the limits and from many starts, and its best ends are rounded to lots.
+   pay for. The closest result is the balanced list, if it's closer than what you have. If that's poor,
+   or limits rule it out, a gradient method works on the distance itself, within any limits and from
+   many starts, and its best ends are rounded to lots. If rounding loses much, it looks again within
+   tighter limits too, and settles the coarsest lots first, so that the finer ones can make up for them.
 5. **The test** makes the trades that the earlier returns alone would suggest for today's holdings and
    prices, and holds the result through the later returns, beside the untraded portfolio.
    It starts from today's values, which are larger for whatever rose during the test, and that can
@@ -202,7 +237,11 @@ that the trades are good: they'd hold if none were proposed, or if a list sold n
 - Without limits, locking all the hedges that are left, with blank targets, gives the same trades
   and risks. With limits, that's only tested.
 
-When limits call for a search, the rules on lots, holdings left alone, the smallest trade and not
+**Proved,** without limits:
+- No list ends further from the targets than the balanced list, and the same hedges are left.
+- A balanced list that ends within a point of the targets is the one that's proposed.
+
+When there's a search, the rules on lots, holdings left alone, the smallest trade and not
 overspending hold because the list is checked on every run. The search itself isn't proved.
 
 **Proved,** for the limits:
@@ -239,16 +278,16 @@ rule above, and every history that's read has passed it. The message's dates are
   but may be tiny. Up to 200 holdings, every mix is checked. Above that, the holdings before and after
   the trades are, but other mixes in `--csv covariance` aren't.
 
-A list that comes no closer just isn't proposed. If the search within limits or an estimate failed any
+A list that comes no closer just isn't proposed. If the search or an estimate failed any
 other check, that would be a bug, and the program would stop with code 101 and print no report.
 
 **Only tested:**
 - That those checks pass, and that no mix looks riskless above 200 holdings. The tests use twins,
   mirror images, sums and holdings that stand still, with histories that start anywhere.
-- That good trades are found. Beside a holding that barely varies, they may not be (REVIEWS.md).
+- That good trades are found, and when else the balanced list stands.
 - That only the hedges that have to be are left alone, and that no amount within the limits overflows.
-- Within limits: that holdings are sold down when they can be, that no spare cash is left, and how
-  much of the best gain is found.
+- In a search: that holdings are sold down when they can be, that no spare cash is left, and how much
+  of the best gain is found.
 - When a hedge that can only just carry its share is left.
 - The matrix kernels, the covariance estimate, the solver, and the formulas for risk, distance and
   growth, against plain ones.
@@ -256,7 +295,7 @@ other check, that would be a bug, and the program would stop with code 101 and p
 - Finding and counting gaps, their limit of a tenth, and that each is filled with the mean. Also that a
   file without gaps prints the same with `--fill-gaps`.
 - That a holding that never varies, or too little to count, gets a volatility of 0, with or without gaps.
-- Reading the files, and printing the results.
+- Reading the files, and printing the results. Also that columns that aren't used change nothing.
 
 The fast ways to read, estimate, solve, round, find bets and write tables are each compared with a
 plain way. test/large.py audits the built program's output for a thousand holdings, with and
