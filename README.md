@@ -14,7 +14,8 @@ that. Histories that start late add about a fifth to both if a tenth of them do.
 can take up to twice the time, and two and a half times the memory. Returns that come through a pipe,
 or have commas inside quoted cells, are read more slowly. If hedges of a large locked holding put the
 targets out of reach, four thousand holdings take up to about two seconds. A list that calls for a
-search takes longer, as "How close the trades come" says.
+search takes longer, as "How close the trades come" says. slow/load.py's four thousand end just over a
+point from their targets, so they do, and take two or three times as long as the figure above.
 
 | Option | Meaning |
 |-|-|
