@@ -973,3 +973,128 @@ test "and a limit that the closer list keeps doesn't bring the poor one back" wi
       ])
   })
 }
+
+// The rows come newest first, and one name needs quotes.
+const quoted_name_returns: [u8] = embed "../test/data/quoted-name-returns.csv"
+
+test "the CSV of trades quotes a name with a comma, and keeps a price's five places"
+    with scenarios {
+  holdings = """
+    Locked,Target,Name,Lot,Price,Quantity
+    no,0,Old Fund,500,99.12345,2120
+    no,1,"Smith, Jones & Co",500,100.00501,2500
+    no,2,Bonds,500,98.5,1000
+    no,1,Gold,500,99.75,0
+    """
+  with_tool(() => {
+    write_file("mine", holdings)
+    write_file("returns", quoted_name_returns)
+    expect run_command("mine returns --csv trades --cash 1500 --fee 9.95 --fee-percent 0.05")
+      == trade_list([
+        "Old Fund,-2000,99.12345,-198246.90,109.07",
+        "\"Smith, Jones & Co\",-1500,100.00501,-150007.52,84.95",
+        "Bonds,2500,98.5,246250.00,133.08",
+        "Gold,1000,99.75,99750.00,59.83",
+      ])
+  })
+}
+
+const smallest_trade_returns: [u8] = embed "../test/data/smallest-trade-returns.csv"
+
+test "a search within a limit on sales makes no trade below the smallest" with scenarios {
+  holdings = [
+    "Shares,4000,100,500,1,no",
+    "Property,4000,100,500,1,no",
+    "Bonds,1500,100,500,1,no",
+    "Gold,500,100,500,1,no",
+  ]
+  options = "--csv trades --max-sales 20 --min-trade 100000"
+  with_tool(() => {
+    expect run_on(holdings, smallest_trade_returns, options)
+      == trade_list(["Shares,-2000,100,-200000.00,0.00", "Gold,2000,100,200000.00,0.00"])
+  })
+}
+
+const both_limits_returns: [u8] = embed "../test/data/both-limits-returns.csv"
+
+test "a holding stays over its maximum if the allowance can't sell it down" with scenarios {
+  holdings = [
+    "Shares,5500,100,500,1,no",
+    "Property,2000,100,500,1,no",
+    "Bonds,500,100,500,1,no",
+    "Gold,2000,100,500,1,no",
+  ]
+  with_tool(() => {
+    expect run_on(holdings, both_limits_returns, "--csv trades --max-weight 30 --max-sales 20")
+      == trade_list([
+        "Shares,-2000,100,-200000.00,0.00",
+        "Property,1000,100,100000.00,0.00",
+        "Gold,1000,100,100000.00,0.00",
+      ])
+  })
+}
+
+test "a search without limits pays its fees from the cash" with scenarios {
+  holdings = [
+    "Family Stake,20000,100,1,,yes",
+    "Shares,3500,100,500,1,no",
+    "Property,2000,100,500,1,no",
+    "Bonds,1500,100,500,1,no",
+    "Gold,500,100,500,1,no",
+  ]
+  options = "--csv trades --cash 1000 --fee 25 --fee-percent 0.1"
+  with_tool(() => {
+    expect run_on(holdings, large_stake_returns, options) == trade_list([
+      "Shares,-3000,100,-300000.00,325.00",
+      "Property,-1000,100,-100000.00,125.00",
+      "Bonds,4500,100,450000.00,475.00",
+      "Gold,-500,100,-50000.00,75.00",
+    ])
+  })
+}
+
+const locked_target_returns: [u8] = embed "../test/data/locked-target-returns.csv"
+const locked_target_report: [u8] = embed "../test/data/locked-target-report.txt"
+
+test "a report with a locked target is tested from the date given, if that leaves three periods"
+    with scenarios {
+  holdings = [
+    "Family Stake,1500,100,1,1,yes",
+    "Shares,5000,100,500,1,no",
+    "Bonds,1500,100,500,1,no",
+    "Gold,500,100,500,1,no",
+  ]
+  with_tool(() => {
+    expect run_on(holdings, locked_target_returns, "--test-from 2026-01-01 --cash 200 --fee 20")
+      == CommandResult { stdout: locked_target_report.utf8_lossy() }
+    expect run_on(holdings, locked_target_returns, "--test-from 2026-11-01")
+      == refusal("--test-from needs 3 periods before it, and 3 from it on")
+  })
+}
+
+const four_months = """
+  date,Shares,Bonds
+  2026-09-30,0.0200,0.0100
+  2026-10-31,-0.0200,0.0100
+  2026-11-30,0.0200,-0.0100
+  2026-12-31,-0.0200,-0.0100
+  """
+const balanced_report: [u8] = embed "../test/data/balanced-report.txt"
+
+test "a balanced portfolio keeps its cash, and four months are too few for a test" with scenarios {
+  holdings = ["Shares,1000,100,500,1,no", "Bonds,2000,100,500,1,no"]
+  with_tool(() => {
+    expect run_on(holdings, four_months, "--cash 60000")
+      == CommandResult { stdout: balanced_report.utf8_lossy() }
+  })
+}
+
+test "a column that's used can't repeat, even with the same cells" with scenarios {
+  holdings = "{header}Shares,1000,100,500,1,no\nBonds,2000,100,500,1,no\n"
+  with_tool(() => {
+    write_file("mine", with_columns(holdings, "Price", "100"))
+    write_file("returns", four_months)
+    expect run_command("mine returns --csv trades")
+      == refusal("mine: there are two columns for price: \"price\" and \"Price\"")
+  })
+}
