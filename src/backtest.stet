@@ -2,10 +2,10 @@
 // earlier date, made the trades that this program would have proposed then, and held on.
 import parallel
 import time { Date }
+import ./choosing
 import ./covariance { Covariance }
 import ./gaps { Filled }
 import ./history { Period, Span, min_returns }
-import ./limited
 import ./limits { Limits }
 import ./portfolio { Portfolio }
 import ./proposal { Proposal }
@@ -82,7 +82,7 @@ pub fn run(
   // The decision is the one that the program would make from the earlier periods alone.
   claim if result?.decision is some(made) {
     identical(made.covariance, covariance.estimate(gaps.fill(past).periods))
-      and identical(made.proposed, limited.choose(held, made.covariance, terms, limits))
+      and identical(made.proposed, choosing.choose(held, made.covariance, terms, limits))
   }
 
   // One trial holds what we have, and the other holds exactly what the decision's trades leave.
@@ -152,7 +152,7 @@ pub proof fn future_is_unseen(
 
 fn decide(held: Portfolio, earlier: [Period], terms: Terms, limits: Limits) -> Decision {
   estimate = covariance.estimate(earlier)
-  Decision { proposed: limited.choose(held, estimate, terms, limits), covariance: estimate }
+  Decision { proposed: choosing.choose(held, estimate, terms, limits), covariance: estimate }
 }
 
 fn trial(

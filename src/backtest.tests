@@ -1,4 +1,5 @@
 import random
+import ./balancing
 import ./samples { day, free, locked }
 import ./trades
 
@@ -114,7 +115,7 @@ test "the test picks its hedges from the earlier returns, whatever the later one
 
   holdings = [locked(90_000, none), free(500, 1.0), free(9000, 1.0), free(500, 1.0)]
   held = Portfolio { holdings, cash: 0 }
-  expect proposal.choose(held, covariance.estimate(periods), Terms {}).hedges.is_empty()
+  expect balancing.balanced_list(held, covariance.estimate(periods), Terms {}).hedges.is_empty()
 
   found = run(held, gaps.fill(periods), day(100), Terms {}) else panic("the history is long enough")
   by_hand = run(held.with_locked([1]), gaps.fill(periods), day(100), Terms {}) else never

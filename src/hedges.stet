@@ -2,10 +2,10 @@
 //
 // A hedge of what can't be sold may still lower the risk when all the free money is in it, so that
 // it can never carry its share. It's then treated as if it were locked, with a blank target.
+import ./balancing
 import ./covariance { Covariance }
 import ./goals { Goals }
 import ./portfolio { Portfolio }
-import ./proposal
 import ./risk { Risk, Targets }
 import ./rounding { Terms }
 
@@ -116,7 +116,7 @@ fn weakest_first(hedges: [Int], held: Portfolio, covariance: Covariance) -> List
 fn Plan.risk_after(self, covariance: Covariance, terms: Terms) -> Risk {
   proved require goals.is_for_tradable(@goals.values, @held, covariance)
 
-  proposal.toward(@goals, @held, covariance, terms).risk_after
+  balancing.toward(@goals, @held, covariance, terms).risk_after
 }
 
 // Returns whether the plan's trades come as close to its own targets as this other outcome does.

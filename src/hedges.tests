@@ -1,5 +1,4 @@
 import ./portfolio { Holding }
-import ./risk
 import ./samples { free, locked, uniform }
 
 fn Plan.distance_at_goals(self, covariance: Covariance) -> F64 {
@@ -59,7 +58,7 @@ test "many weak hedges are all balanced, beside a few strong ones" {
 test "among many hedges, those that can only just carry their share don't block the trades" {
   count = each(30, 100)
   (held, covariance) = with_bonds(List.filled_by(count, i => -0.08 * F64(i) / F64(count)), 200)
-  proposed = proposal.choose(held, covariance, Terms {})
+  proposed = balancing.balanced_list(held, covariance, Terms {})
   targets = Targets.of(proposed.held.holdings, covariance)
   expect 0 < proposed.hedges.size < count - 1
   expect targets.distance(proposed.risk_after) < targets.distance(proposed.risk_before) / 2.0

@@ -6,13 +6,13 @@ import parallel
 import system
 import time { Date }
 import ./backtest { Backtest }
+import ./choosing
 import ./covariance { Covariance }
 import ./exports
 import ./gaps { Filled }
 import ./history { Period, min_returns }
 import ./history_file
 import ./input { BadInput }
-import ./limited
 import ./limits { Limits }
 import ./money { Amount }
 import ./portfolio { HoldingsFile, Limit, Portfolio }
@@ -112,7 +112,7 @@ fn run(options: Options) -> Text {
 
   estimate = estimate_afresh(options, filled.periods)
   match export {
-    :trades => exports.trade_rows(limited.choose(held, estimate, options.terms(), limits).trades)
+    :trades => exports.trade_rows(choosing.choose(held, estimate, options.terms(), limits).trades)
     :covariance => exports.covariance_rows(held, estimate)
   }
 }
@@ -136,7 +136,7 @@ fn full_report(options: Options, held: Portfolio, limits: Limits, filled: Filled
     estimate_afresh(options, periods)
   }
 
-  proposed = limited.choose(held, estimate, options.terms(), limits)
+  proposed = choosing.choose(held, estimate, options.terms(), limits)
   sections = parallel.map(Section.all, section => match section {
     :estimate => some(report.estimate(held, filled, estimate))
     :bets => report.largest_bets(proposed.held, estimate, proposed.risk_before)

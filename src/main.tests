@@ -2,7 +2,8 @@
 import math
 import random
 import server/scenarios { CommandResult, run_command, write_file }
-import ./proposal
+import ./balancing
+import ./portfolio { Lot, Quantity, Target }
 
 const example_holdings: [u8] = embed "../example/holdings.csv"
 const example_returns: [u8] = embed "../example/returns.csv"
@@ -169,7 +170,8 @@ test "volatilities that are fourteen powers of ten apart still get a report" wit
   periods = history.parse(extreme_returns.utf8_lossy(), held.holdings.map(one => one.name[..]))
   estimate =
     estimate_all(periods, backtest.earlier_estimate(periods, backtest.default_start(periods)))
-  list = proposal.choose(held, estimate, Terms { fees: Fees { percent: 50 } }).trades else never
+  list =
+    balancing.balanced_list(held, estimate, Terms { fees: Fees { percent: 50 } }).trades else never
   expect list.trades[1..4].map(trade => trade.quantity) == [107_157_298_000, -964_100, -964_300]
 }
 

@@ -1,7 +1,7 @@
 // Compares each list with those that tighter limits give, on made-up portfolios with no fees.
 import random
+import ./choosing
 import ./covariance { Covariance }
-import ./limited
 import ./limits { Limits }
 import ./money
 import ./plain_limits { Rules, lots_of }
@@ -100,7 +100,7 @@ fn could_replace(other: Proposal, proposed: Proposal, limits: Limits) -> Bool {
 fn worst_part(kind: Kind, seed: Int, size: Size) -> F64 {
   (held, covariance) = made_up(kind, seed, size)
   all_limits = limits_to_compare(held.holdings.size)
-  proposals = all_limits.map(limits => limited.choose(held, covariance, Terms {}, limits))
+  proposals = all_limits.map(limits => choosing.choose(held, covariance, Terms {}, limits))
   targets = Targets.of(proposals[0].held.holdings, covariance)
   now = targets.distance(proposals[0].risk_before)
   var worst = 1.0

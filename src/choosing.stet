@@ -1,4 +1,10 @@
-// Chooses the trades to propose, within the office's limits if it has any.
+// Chooses the trades to propose. Every run goes through these stages, and stops at the first whose
+// list is good enough:
+//
+// 1. The balanced list (balancing.stet), which also settles the hedges for the later stages.
+// 2. If that's poor, a search without limits (`without_limits`).
+// 3. If the office's limits rule out the list so far, a search within them (`within`).
+import ./balancing
 import ./covariance { Covariance }
 import ./limits { Limits }
 import ./portfolio { Portfolio }
@@ -83,7 +89,7 @@ pub proof fn kept_sales_change_nothing(
 // Goes toward the balanced weights, unless a search comes much closer. It can if those weights
 // leave too little risk for whole lots to divide, or are out of reach.
 fn without_limits(held: Portfolio, covariance: Covariance, terms: Terms) -> Proposal {
-  spec first = proposal.choose(held, covariance, terms)
+  spec first = balancing.balanced_list(held, covariance, terms)
 
   claim result.is_for(held, covariance) and result.keeps_the_rules(covariance, terms)
 
@@ -95,7 +101,7 @@ fn without_limits(held: Portfolio, covariance: Covariance, terms: Terms) -> Prop
   // A list that ends within a point of the targets stands.
   claim if distance_after(first, covariance) <= 0.01 { identical(result, first) }
 
-  balanced = proposal.choose(held, covariance, terms)
+  balanced = balancing.balanced_list(held, covariance, terms)
   now = Targets.of(balanced.held.holdings, covariance).distance(balanced.risk_before)
   reached = distance_after(balanced, covariance)
   if search.is_near_enough(now, reached, 0.0) { return balanced }
@@ -120,7 +126,7 @@ pub proof fn hedges_are_as_if_locked(held: Portfolio, covariance: Covariance, te
     }
   }
 
-  proposal.hedges_are_as_if_locked(held, covariance, terms)
+  balancing.hedges_are_as_if_locked(held, covariance, terms)
 }
 
 fn distance_after(proposed: Proposal, covariance: Covariance) -> F64 {

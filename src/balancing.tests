@@ -1,13 +1,11 @@
 import random
-import ./limited
-import ./limits { Limits }
 import ./money { Amount, Money }
-import ./portfolio { Holding, Limit }
+import ./portfolio { Holding }
 import ./samples { free, locked, uniform }
 
 // Returns the quantities after the proposed trades.
 fn outcome(take holdings: List<Holding>, covariance: Covariance, cash: Amount = 0) -> List<Int>? {
-  list = try choose(Portfolio { holdings, cash }, covariance, Terms {}).trades
+  list = try balanced_list(Portfolio { holdings, cash }, covariance, Terms {}).trades
   list.after().holdings.map(holding => Int(holding.quantity))
 }
 
@@ -101,7 +99,7 @@ test "when a hedge puts the targets out of reach, the rest are still balanced" {
   })
 
   holdings: List<Holding> = [locked(5000, none), free(0, 1.0), free(900, 10.0), free(100, 10.0)]
-  proposed = choose(Portfolio { holdings, cash: 0 }, covariance, Terms {})
+  proposed = balanced_list(Portfolio { holdings, cash: 0 }, covariance, Terms {})
   expect not proposed.has_exact_goals
   expect outcome(holdings, covariance) == [5000, 0, 500, 500]
 }
@@ -145,7 +143,7 @@ fn choose_with_locks(held: Portfolio, covariance: Covariance, bits: Int) -> Prop
     if (bits >> i) & 1 == 1 { locked(held.holdings[i].quantity, none) } else { held.holdings[i] }
   })
 
-  choose(Portfolio { holdings, cash: held.cash }, covariance, Terms {})
+  balanced_list(Portfolio { holdings, cash: held.cash }, covariance, Terms {})
 }
 
 fn expect_only_needed_hedges(seed: u16, size: Size) {
@@ -198,9 +196,9 @@ fn gain_from_second_try(seed: u16) -> F64? {
   var (held, covariance) = around_a_stake(seed, 5)
   for edit holding in held.holdings { holding.lot = 500 * (1 + Int(seed) % 20) }
   (first, proposed) =
-    (around_hedges(held, covariance, Terms {}), choose(held, covariance, Terms {}))
+    (around_hedges(held, covariance, Terms {}), balanced_list(held, covariance, Terms {}))
   negative = [1, 2, 3, 4].filter(i => first.risk_before.contributions[i] < 0.0)
-  by_hand = choose(first.held.with_locked(negative), covariance, Terms {})
+  by_hand = balanced_list(first.held.with_locked(negative), covariance, Terms {})
   if first.trades is not none or by_hand.trades is none {
     expect proposed == first
     return none
@@ -248,7 +246,7 @@ test "whatever is proposed does no harm" (
   held = Portfolio { holdings, cash: Money.units(cash) }
   covariance = covariance.estimate(samples.market(seed, holdings.size, 20))
   fees = trades.Fees { fixed: Money(fee), percent: money.Percent.units(Int(basis_points) * 100) }
-  proposed = choose(held, covariance, Terms { fees })
+  proposed = balanced_list(held, covariance, Terms { fees })
   list = proposed.trades else return
 
   after = list.after()
@@ -263,58 +261,4 @@ test "whatever is proposed does no harm" (
     change = after.holdings[i].quantity - holding.quantity
     expect change % holding.lot == 0 and (change == 0 or not holding.is_locked)
   }
-}
-
-// Each is a power of ten, and together they span all that the input may hold.
-data Extreme {
-  price: u8,
-  value: u8,
-  lot: u8,
-  target: u8,
-  volatility: u8,
-  is_locked: Bool,
-  max: Limit?,
-}
-
-type SomeExtreme = List<Extreme> where 1 <= it.size <= 8
-
-fn power(drawn: u8, highest: Int) -> Int { Int(10).pow(Int(drawn) % (highest + 1)) }
-
-// The proofs say nothing of a call that overflows, so this looks for one.
-test "no amount that's accepted stops the search" (
-  drawn: SomeExtreme,
-  amounts: [u8; 3],
-  max_sales: Limit?,
-  seed: u8,
-) {
-  holdings = drawn.map(one => {
-    price = money.PerUnit.units(100 * power(one.price, 13))
-    Holding {
-      name: "X",
-      quantity: money.quantity_worth(Money(power(one.value, 12)), price),
-      price,
-      lot: money.quantity_worth(Money.units(power(one.lot, 15)), price),
-      target: if one.target % 4 == 3 { 0.0 } else { F64(power(one.target, 15)) / 1e6 },
-      is_locked: one.is_locked,
-    }
-  })
-
-  var covariance = covariance.estimate(samples.market(seed, holdings.size, 20))
-  covariance.volatilities = drawn.map(one => F64(power(one.volatility, 15)) / 1e9)
-  held = Portfolio { holdings, cash: Money.units(power(amounts[0], 14) - 1) }
-  terms = Terms {
-    fees: Fees { fixed: Money.units(power(amounts[1], 15) - 1), percent: each(0, 50) },
-    min_trade: Money.units(power(amounts[2], 15) - 1),
-  }
-
-  var limits = Limits { max_sales }
-  for i, one in drawn {
-    if one.max is some(limit) { limits.max_weights[i] = limit }
-  }
-
-  list = limited.choose(held, covariance, terms, each(Limits {}, limits)).trades else return
-
-  // Rounding each value to the cent is all that can add to what we have.
-  expect list.after().total_value() + list.total_fees()
-    <= held.total_value() + Money.units(holdings.size)
 }

@@ -2,7 +2,7 @@ import random
 import ./money { Money }
 import ./plain_limits { Rules, lots_of }
 import ./plain_search { Best }
-import ./portfolio { Limit }
+import ./portfolio { Holding, Limit }
 import ./samples { free, locked }
 import ./trades { Fees }
 
@@ -51,7 +51,7 @@ test "whatever is proposed keeps the rules, by plain arithmetic" (seed: u32) {
   expect (proposed.hedges, proposed.risk_before) == (unlimited.hedges, unlimited.risk_before)
 
   // A search without limits doesn't sell into cash either.
-  if unlimited != proposal.choose(rules.held, covariance, rules.terms) {
+  if unlimited != balancing.balanced_list(rules.held, covariance, rules.terms) {
     no_limits = Rules { held: unlimited.held, terms: rules.terms, limits: Limits {} }
     expect not no_limits.leaves_spare_cash(lots_of(unlimited))
   }
@@ -174,7 +174,7 @@ test "with no limits, the balanced list stands only if it's nearly the best of a
   var (rules, covariance) = made_up(seed, 3 + seed % 2, 14)
   rules.limits = Limits {}
   (balanced, proposed) =
-    (proposal.choose(rules.held, covariance, rules.terms), proposed_for(rules, covariance))
+    (balancing.balanced_list(rules.held, covariance, rules.terms), proposed_for(rules, covariance))
   expect (proposed.hedges, proposed.has_exact_goals) == (balanced.hedges, balanced.has_exact_goals)
 
   targets = Targets.of(balanced.held.holdings, covariance)
@@ -186,4 +186,58 @@ test "with no limits, the balanced list stands only if it's nearly the best of a
     // It's a search, so it may stop in a dip that's nearly as deep.
     expect targets.distance(proposed.risk_after) <= best + 0.001
   }
+}
+
+// Each is a power of ten, and together they span all that the input may hold.
+data Extreme {
+  price: u8,
+  value: u8,
+  lot: u8,
+  target: u8,
+  volatility: u8,
+  is_locked: Bool,
+  max: Limit?,
+}
+
+type SomeExtreme = List<Extreme> where 1 <= it.size <= 8
+
+fn power(drawn: u8, highest: Int) -> Int { Int(10).pow(Int(drawn) % (highest + 1)) }
+
+// The proofs say nothing of a call that overflows, so this looks for one.
+test "no amount that's accepted stops the search" (
+  drawn: SomeExtreme,
+  amounts: [u8; 3],
+  max_sales: Limit?,
+  seed: u8,
+) {
+  holdings = drawn.map(one => {
+    price = money.PerUnit.units(100 * power(one.price, 13))
+    Holding {
+      name: "X",
+      quantity: money.quantity_worth(Money(power(one.value, 12)), price),
+      price,
+      lot: money.quantity_worth(Money.units(power(one.lot, 15)), price),
+      target: if one.target % 4 == 3 { 0.0 } else { F64(power(one.target, 15)) / 1e6 },
+      is_locked: one.is_locked,
+    }
+  })
+
+  var covariance = covariance.estimate(samples.market(seed, holdings.size, 20))
+  covariance.volatilities = drawn.map(one => F64(power(one.volatility, 15)) / 1e9)
+  held = Portfolio { holdings, cash: Money.units(power(amounts[0], 14) - 1) }
+  terms = Terms {
+    fees: Fees { fixed: Money.units(power(amounts[1], 15) - 1), percent: each(0, 50) },
+    min_trade: Money.units(power(amounts[2], 15) - 1),
+  }
+
+  var limits = Limits { max_sales }
+  for i, one in drawn {
+    if one.max is some(limit) { limits.max_weights[i] = limit }
+  }
+
+  list = choose(held, covariance, terms, each(Limits {}, limits)).trades else return
+
+  // Rounding each value to the cent is all that can add to what we have.
+  expect list.after().total_value() + list.total_fees()
+    <= held.total_value() + Money.units(holdings.size)
 }
