@@ -4,6 +4,7 @@ import parallel
 import ./covariance { Covariance }
 import ./goals { Goals }
 import ./hedges
+import ./margins
 import ./portfolio { Portfolio }
 import ./proposal { Proposal }
 import ./risk { Risk, Targets }
@@ -91,12 +92,8 @@ pub fn toward(ideal: Goals, held: Portfolio, covariance: Covariance, terms: Term
   claim identical(result.held, held) and result.has_its_risks(covariance)
   claim result.keeps_the_rules(covariance, terms)
 
-  has_exact_goals = ideal.is_exact
-  risk_before = risk.measure(covariance, held.values())
-  now = Targets.of(held.holdings, covariance).distance(risk_before)
-  untraded = Proposal { held, trades: none, has_exact_goals, risk_after: risk_before, risk_before }
-
-  lots = best_way(ideal, held, covariance, terms, now) else return untraded
+  untraded = Proposal.untraded(held, covariance, ideal.is_exact)
+  lots = best_way(ideal, held, covariance, terms, untraded.distance_before) else return untraded
   untraded.with_trades(priced(held, terms.fees, lots), covariance)
 }
 
@@ -139,7 +136,7 @@ fn best_way(
 
   var best: Int? = none, lowest = now
   for at, distance in Targets.of(held.holdings, covariance).distances(covariance, portfolios) {
-    if proposal.is_clearly_closer(distance, lowest) { (best, lowest) = (at, distance) }
+    if margins.is_clearly_closer(distance, lowest) { (best, lowest) = (at, distance) }
   }
 
   all_lots.swap_remove(try best)
@@ -150,6 +147,5 @@ fn ways_toward(values: [F64?], held: Portfolio, covariance: Covariance, terms: T
 
   claim every way in result { is_sound(way.lots, held, covariance, terms) }
 
-  rounding.toward(values, held, terms)
-    .map(lots => Way { values: proposal.values_after(held, lots), lots })
+  rounding.toward(values, held, terms).map(lots => Way { values: held.values_after(lots), lots })
 }

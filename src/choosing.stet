@@ -7,17 +7,13 @@
 import ./balancing
 import ./covariance { Covariance }
 import ./limits { Limits }
+import ./margins
 import ./portfolio { Portfolio }
 import ./proposal { Proposal }
-import ./risk { Targets }
 import ./room { Excess, Setting }
 import ./rounding { Terms }
 import ./search
 import ./trades { TradeList }
-
-// If nothing can be sold down, trades that keep the limits anyway stand, unless they gain less than
-// this part of what the search does.
-const min_part_of_gain = 0.9
 
 // No purchase leaves a holding above its maximum, and the sales are within their limit.
 spec fn keeps(proposed: Proposal, limits: Limits) -> Bool {
@@ -95,24 +91,19 @@ fn without_limits(held: Portfolio, covariance: Covariance, terms: Terms) -> Prop
 
   // The search marks the same hedges, and never leaves us further from the targets.
   claim is_instead_of(result, first)
-  claim identical(result, first)
-    or distance_after(result, covariance) < distance_after(first, covariance)
+  claim identical(result, first) or result.distance_after < first.distance_after
 
   // A list that ends within a point of the targets stands.
-  claim if distance_after(first, covariance) <= 0.01 { identical(result, first) }
+  claim if first.distance_after <= 0.01 { identical(result, first) }
 
   balanced = balancing.balanced_list(held, covariance, terms)
-  now = Targets.of(balanced.held.holdings, covariance).distance(balanced.risk_before)
-  reached = distance_after(balanced, covariance)
-  if search.is_near_enough(now, reached, 0.0) { return balanced }
+  (now, reached) = (balanced.distance_before, balanced.distance_after)
+  if margins.is_near_targets(now, reached) { return balanced }
 
   found = searched(balanced, covariance, terms, Limits {}, :sell_down)
-  closest = distance_after(found, covariance)
-  if closest < reached and not search.is_near_enough(now, reached, closest) {
-    found
-  } else {
-    balanced
-  }
+  closest = found.distance_after
+  is_much_closer = closest < reached and not margins.is_near_enough(now, reached, closest)
+  if is_much_closer { found } else { balanced }
 }
 
 // Without limits, leaving the hedges gives what locking them by hand, with blank targets, would.
@@ -127,10 +118,6 @@ pub proof fn hedges_are_as_if_locked(held: Portfolio, covariance: Covariance, te
   }
 
   balancing.hedges_are_as_if_locked(held, covariance, terms)
-}
-
-fn distance_after(proposed: Proposal, covariance: Covariance) -> F64 {
-  Targets.of(proposed.held.holdings, covariance).distance(proposed.risk_after)
 }
 
 spec fn is_instead_of(one: Proposal, other: Proposal) -> Bool {
@@ -156,9 +143,11 @@ fn within(unlimited: Proposal, covariance: Covariance, terms: Terms, limits: Lim
   sold_down = searched(unlimited, covariance, terms, limits, :sell_down)
   if sold_down.trades is not none or limits.max_weights.is_empty() { return sold_down }
 
+  // Nothing can be sold down, so trades that keep the limits anyway may stand. Here only the gains
+  // are compared, and it isn't enough to end within a point.
   found = searched(unlimited, covariance, terms, limits, :may_stay)
-  is_good_enough = gain(unlimited, covariance) >= min_part_of_gain * gain(found, covariance)
-  if is_allowed and is_good_enough { unlimited } else { found }
+  stands = is_allowed and margins.gains_nearly_as_much(unlimited.gain(), found.gain())
+  if stands { unlimited } else { found }
 }
 
 fn is_allowed_by(limits: Limits, proposed: Proposal) -> Bool {
@@ -180,13 +169,6 @@ fn is_sold_down(proposed: Proposal, covariance: Covariance, terms: Terms, limits
   })
 }
 
-fn gain(proposed: Proposal, covariance: Covariance) -> F64 {
-  if proposed.trades is none { return 0.0 }
-
-  targets = Targets.of(proposed.held.holdings, covariance)
-  targets.distance(proposed.risk_before) - targets.distance(proposed.risk_after)
-}
-
 // Keeps the hedges that were chosen without limits, and looks for other trades.
 fn searched(
   unlimited: Proposal,
@@ -200,11 +182,10 @@ fn searched(
   claim is_instead_of(result, unlimited) and is_sound(result, covariance, terms)
   claim keeps(result, limits)
 
-  held = unlimited.held
-  untraded = Proposal { ..unlimited, trades: none, risk_after: unlimited.risk_before }
-  now = Targets.of(held.holdings, covariance).distance(unlimited.risk_before)
-  setting = Setting { held, covariance, terms, limits, excess }
-  lots = search.best_lots(setting, unlimited.after().values(), now) else return untraded
+  untraded = unlimited.without_trades()
+  setting = Setting { held: unlimited.held, covariance, terms, limits, excess }
+  lots = search.best_lots(setting, unlimited.after().values(), unlimited.distance_before)
+    else return untraded
   untraded.with_trades(checked(lots, setting), covariance)
 }
 

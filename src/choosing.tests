@@ -3,6 +3,7 @@ import ./money { Money }
 import ./plain_limits { Rules, lots_of }
 import ./plain_search { Best }
 import ./portfolio { Holding, Limit }
+import ./risk { Targets }
 import ./samples { free, locked }
 import ./trades { Fees }
 
@@ -69,7 +70,7 @@ test "whatever is proposed keeps the rules, by plain arithmetic" (seed: u32) {
 
   if proposed.trades is none or proposed == unlimited { return }
 
-  expect rules.list(lots_of(proposed)) is not none and gain(proposed, covariance) >= 1e-4
+  expect rules.list(lots_of(proposed)) is not none and proposed.gain() >= 1e-4
   expect not rules.leaves_spare_cash(lots_of(proposed))
 }
 

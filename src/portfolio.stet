@@ -36,6 +36,14 @@ pub fn Portfolio.values(self) -> List<F64> {
   @holdings.map(holding => F64(holding.value()))
 }
 
+// Returns what each holding would be worth after trading these lots of it.
+pub fn Portfolio.values_after(self, lots: [Int]) -> List<F64> {
+  List.filled_by(lots.size, i => {
+    holding = @holdings[i]
+    F64(money.value(holding.quantity + lots[i] * holding.lot, holding.price))
+  })
+}
+
 pub fn Portfolio.total_value(self) -> Money { @holdings.sum(holding => holding.value()) + @cash }
 
 // It's the other portfolio, as if its file locked these holdings, and left their targets blank.

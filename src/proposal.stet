@@ -1,15 +1,12 @@
 // A list of trades to propose, or none, and the risks before and after it.
 import ./covariance { Covariance }
-import ./money
+import ./margins
 import ./portfolio { Portfolio }
 import ./risk { Risk, Targets }
 import ./rounding { Terms }
 import ./trades { TradeList }
 
-// A hundredth of a point, which is the least that the report can show.
-const min_gain = 1e-4
-
-// With no trades, the risk after is the risk before.
+// With no trades, the risk and the distance after are those before.
 pub data Proposal {
   hedges: List<Int> = [],  // Those that are left as they are.
   held: Portfolio,         // What we hold, with those locked and their targets blank.
@@ -17,6 +14,45 @@ pub data Proposal {
   has_exact_goals: Bool,
   risk_before: Risk,
   risk_after: Risk,
+  distance_before: F64,  // From the targets, as `Targets.distance` measures it.
+  distance_after: F64,
+}
+
+pub fn Proposal.untraded(
+  take held: Portfolio,
+  covariance: Covariance,
+  has_exact_goals: Bool,
+) -> Proposal {
+  measured = risk.measure(covariance, held.values())
+  distance = Targets.of(held.holdings, covariance).distance(measured)
+  Proposal {
+    held,
+    trades: none,
+    has_exact_goals,
+    risk_before: measured,
+    risk_after: measured,
+    distance_before: distance,
+    distance_after: distance,
+  }
+}
+
+pub fn Proposal.without_trades(self) -> Proposal {
+  Proposal { ..self, trades: none, risk_after: @risk_before, distance_after: @distance_before }
+}
+
+// Proposes these trades, if they come clearly closer.
+pub fn Proposal.with_trades(take self, take list: TradeList, covariance: Covariance) -> Proposal {
+  after = list.after()
+  risk_after = risk.measure(covariance, after.values())
+  distance_after = Targets.of(after.holdings, covariance).distance(risk_after)
+  if not margins.is_clearly_closer(distance_after, @distance_before) { return self }
+
+  Proposal { ..self, trades: list, risk_after, distance_after }
+}
+
+// Returns how much closer the trades come. That's infinite if there's no risk to share today.
+pub fn Proposal.gain(self) -> F64 {
+  if @trades is none { 0.0 } else { @distance_before - @distance_after }
 }
 
 // Returns what we'd hold in the end, with or without trades.
@@ -24,16 +60,20 @@ pub fn Proposal.after(self) -> Portfolio {
   if @trades is some(list) { list.after() } else { @held }
 }
 
-// The trades are from these holdings, and the risks are theirs before and after.
+// The trades are from these holdings, and the risks and distances are theirs before and after.
 pub spec fn Proposal.is_for(self, held: Portfolio, covariance: Covariance) -> Bool {
   @held.is_with_locked(held, @hedges) and @has_its_risks(covariance)
 }
 
 pub spec fn Proposal.has_its_risks(self, covariance: Covariance) -> Bool {
-  @risk_before.is_of(@held, covariance) and match @trades {
-    some(list) => identical(list.before, @held) and @risk_after.is_of(list.after(), covariance)
-    none => identical(@risk_after, @risk_before)
-  }
+  @risk_before.is_of(@held, covariance)
+    and identical(@distance_before, imbalance(@held, covariance))
+    and match @trades {
+      some(list) => identical(list.before, @held)
+        and @risk_after.is_of(list.after(), covariance)
+        and identical(@distance_after, imbalance(list.after(), covariance))
+      none => identical(@risk_after, @risk_before) and identical(@distance_after, @distance_before)
+    }
 }
 
 // Returns how far a portfolio is from its targets.
@@ -62,29 +102,4 @@ pub spec fn has_sound_sizes(list: TradeList, covariance: Covariance, terms: Term
     rounding.is_large_enough(trade.quantity, list.before.holdings[i].price, terms)
       and (trade.quantity == 0 or covariance.has_risk(i))
   }
-}
-
-// Proposes these trades, if they come clearly closer.
-pub fn Proposal.with_trades(take self, take list: TradeList, covariance: Covariance) -> Proposal {
-  after = list.after()
-  risk_after = risk.measure(covariance, after.values())
-  now = Targets.of(@held.holdings, covariance).distance(@risk_before)
-  if is_clearly_closer(Targets.of(after.holdings, covariance).distance(risk_after), now) {
-    return Proposal { ..self, trades: list, risk_after }
-  }
-
-  self
-}
-
-pub fn is_clearly_closer(distance: F64, than: F64) -> Bool {
-  claim if result { distance < than }
-
-  than - distance >= min_gain
-}
-
-pub fn values_after(held: Portfolio, lots: [Int]) -> List<F64> {
-  List.filled_by(lots.size, i => {
-    holding = held.holdings[i]
-    F64(money.value(holding.quantity + lots[i] * holding.lot, holding.price))
-  })
 }

@@ -4,11 +4,11 @@ import random
 import ./aim { Aim }
 import ./descent { Region }
 import ./fitting
-import ./goals as balance
+import ./margins
 import ./pinning
-import ./proposal { is_clearly_closer }
 import ./risk { Targets }
 import ./room { Range, Setting }
+import ./goals as balance
 
 // A descent can end in a dip that isn't the deepest, most of all among a few holdings that hedge
 // each other. So it's repeated from scattered starts, and from more of them if they're quick.
@@ -46,12 +46,6 @@ const max_swapped_again = 24
 const min_swapped_lists = 4
 const max_swapped_pairs = 600  // Over all the lists.
 
-// Returns whether trades from `now` to `reached` end within a point of the closest distance, or
-// gain nine tenths as much. With no risk to share today, there are no gains to compare.
-pub fn is_near_enough(now: F64, reached: F64, closest: F64) -> Bool {
-  reached <= closest + 0.01 or (now.is_finite() and now - reached >= 0.9 * (now - closest))
-}
-
 // Returns the lots to trade, if any come clearly closer than `now`. `goals` has what each holding
 // would be worth with no limits.
 pub fn best_lots(setting: Setting, goals: [F64], now: F64) -> List<Int>? {
@@ -71,14 +65,14 @@ pub fn best_lots(setting: Setting, goals: [F64], now: F64) -> List<Int>? {
   // Within limits, a list that's near its targets isn't worth more time. Without any, it's only a
   // poor list that calls for a search, and what's found has to be the closest to judge that by.
   reached = min(ways.map(way => way.distance).min() else now, now)
-  if setting.limits.is_empty() or not is_near_enough(now, reached, 0.0) {
+  if setting.limits.is_empty() or not margins.is_near_targets(now, reached) {
     ways.append(second_look(dips, reached, regions, starts, ranges, setting))
   }
 
   // The ways that trade less come first, and a later one has to be clearly better to win.
   var best: List<Int>? = none, lowest = now
   for way in ways.sorted_by(way => way.traded) {
-    if is_clearly_closer(way.distance, lowest) { (best, lowest) = (way.lots, way.distance) }
+    if margins.is_clearly_closer(way.distance, lowest) { (best, lowest) = (way.lots, way.distance) }
   }
 
   best
@@ -205,7 +199,7 @@ data Way { lots: List<Int>, traded: F64, distance: F64 }
 fn Way.toward(aim: Aim, setting: Setting) -> Way? {
   Setting { held, covariance, .. } = setting
   lots = try fitting.fit(aim, setting)
-  (before, after) = (held.values(), proposal.values_after(held, lots))
+  (before, after) = (held.values(), held.values_after(lots))
   Way {
     traded: List.filled_by(lots.size, i => (after[i] - before[i]).abs()).sum(),
     distance: Targets.of(held.holdings, covariance).distance(risk.measure(covariance, after)),
@@ -223,7 +217,7 @@ fn Way.after_swaps(self, ranges: [Range], setting: Setting) -> Way {
     })
 
     closest = swaps.filter_map(way => way).min_by(way => way.distance) else break
-    if not is_clearly_closer(closest.distance, best.distance) { break }
+    if not margins.is_clearly_closer(closest.distance, best.distance) { break }
 
     best = closest
   }

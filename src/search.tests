@@ -6,7 +6,7 @@ import ./rounding { Terms }
 import ./samples { free }
 
 fn distance_after(held: Portfolio, covariance: Covariance, lots: [Int]) -> F64 {
-  values = proposal.values_after(held, lots)
+  values = held.values_after(lots)
   Targets.of(held.holdings, covariance).distance(risk.measure(covariance, values))
 }
 
