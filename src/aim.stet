@@ -1,4 +1,4 @@
-// Where a search within the limits would like to go, and how firmly.
+// Where a search would like to go, and how firmly.
 import math
 
 // There's an item for each tradable holding. To make the money add up, they all move away from

@@ -32,6 +32,14 @@ spec fn leaves_nothing_over(proposed: Proposal, covariance: Covariance, limits: 
   }
 }
 
+spec fn is_instead_of(one: Proposal, other: Proposal) -> Bool {
+  one.hedges == other.hedges and identical(one.held, other.held)
+}
+
+spec fn is_sound(proposed: Proposal, covariance: Covariance, terms: Terms) -> Bool {
+  proposed.has_its_risks(covariance) and proposed.keeps_the_rules(covariance, terms)
+}
+
 pub fn choose(held: Portfolio, covariance: Covariance, terms: Terms, limits: Limits) -> Proposal {
   spec free = without_limits(held, covariance, terms)
 
@@ -82,7 +90,7 @@ pub proof fn kept_sales_change_nothing(
   }
 }
 
-// Goes toward the balanced weights, unless a search comes much closer. It can if those weights
+// Returns the balanced list, unless a search comes much closer. It can if the balanced weights
 // leave too little risk for whole lots to divide, or are out of reach.
 fn without_limits(held: Portfolio, covariance: Covariance, terms: Terms) -> Proposal {
   spec first = balancing.balanced_list(held, covariance, terms)
@@ -100,7 +108,7 @@ fn without_limits(held: Portfolio, covariance: Covariance, terms: Terms) -> Prop
   (now, reached) = (balanced.distance_before, balanced.distance_after)
   if margins.is_near_targets(now, reached) { return balanced }
 
-  found = searched(balanced, covariance, terms, Limits {}, :sell_down)
+  found = searched(balanced, covariance, terms)
   closest = found.distance_after
   is_much_closer = closest < reached and not margins.is_near_enough(now, reached, closest)
   if is_much_closer { found } else { balanced }
@@ -120,14 +128,7 @@ pub proof fn hedges_are_as_if_locked(held: Portfolio, covariance: Covariance, te
   balancing.hedges_are_as_if_locked(held, covariance, terms)
 }
 
-spec fn is_instead_of(one: Proposal, other: Proposal) -> Bool {
-  one.hedges == other.hedges and identical(one.held, other.held)
-}
-
-spec fn is_sound(proposed: Proposal, covariance: Covariance, terms: Terms) -> Bool {
-  proposed.has_its_risks(covariance) and proposed.keeps_the_rules(covariance, terms)
-}
-
+// Returns the list for no limits if that will do, and otherwise what a search within them finds.
 fn within(unlimited: Proposal, covariance: Covariance, terms: Terms, limits: Limits) -> Proposal {
   proved require is_sound(unlimited, covariance, terms)
 
@@ -140,8 +141,10 @@ fn within(unlimited: Proposal, covariance: Covariance, terms: Terms, limits: Lim
   is_allowed = is_allowed_by(limits, unlimited)
   if is_allowed and is_sold_down(unlimited, covariance, terms, limits) { return unlimited }
 
+  if limits.max_weights.is_empty() { return searched(unlimited, covariance, terms, limits) }
+
   sold_down = searched(unlimited, covariance, terms, limits, :sell_down)
-  if sold_down.trades is not none or limits.max_weights.is_empty() { return sold_down }
+  if sold_down.trades is not none { return sold_down }
 
   // Nothing can be sold down, so trades that keep the limits anyway may stand. Here only the gains
   // are compared, and it isn't enough to end within a point.
@@ -169,22 +172,22 @@ fn is_sold_down(proposed: Proposal, covariance: Covariance, terms: Terms, limits
   })
 }
 
-// Keeps the hedges that were chosen without limits, and looks for other trades.
+// Looks for trades to propose in place of an earlier stage's, around the same hedges.
 fn searched(
-  unlimited: Proposal,
+  earlier: Proposal,
   covariance: Covariance,
   terms: Terms,
-  limits: Limits,
-  excess: Excess,
+  limits: Limits = Limits {},
+  excess: Excess = :may_stay,
 ) -> Proposal {
-  proved require is_sound(unlimited, covariance, terms)
+  proved require is_sound(earlier, covariance, terms)
 
-  claim is_instead_of(result, unlimited) and is_sound(result, covariance, terms)
+  claim is_instead_of(result, earlier) and is_sound(result, covariance, terms)
   claim keeps(result, limits)
 
-  untraded = unlimited.without_trades()
-  setting = Setting { held: unlimited.held, covariance, terms, limits, excess }
-  lots = search.best_lots(setting, unlimited.after().values(), unlimited.distance_before)
+  untraded = earlier.without_trades()
+  setting = Setting { held: earlier.held, covariance, terms, limits, excess }
+  lots = search.best_lots(setting, earlier.after().values(), earlier.distance_before)
     else return untraded
   untraded.with_trades(checked(lots, setting), covariance)
 }

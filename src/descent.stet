@@ -1,8 +1,8 @@
-// Walks downhill on the distance from the targets, within the limits, as if there were no lots.
+// Walks downhill on the distance from the targets, within any limits, as if there were no lots.
 //
-// The solver's balance is out of reach once a limit binds, so this works on the distance itself.
-// It's the projected gradient method, with Barzilai and Borwein's step lengths. The distance isn't
-// convex, so where it ends depends on where it starts.
+// The solver's balance may be out of reach, or round badly, or break a limit, so this works on the
+// distance itself. It's the projected gradient method, with Barzilai and Borwein's step lengths.
+// The distance isn't convex, so where it ends depends on where it starts.
 import math
 import ./aim { Aim, mix }
 import ./covariance { Covariance }

@@ -57,7 +57,7 @@ test "rounding starts from where a descent ends, even if that isn't the bottom" 
   holdings = List.filled_by(100, _ => free(rng.below(1_000_000), F64(1 + rng.below(3))))
   (held, limits) = (Portfolio { holdings, cash: 0 }, Limits { max_sales: 25 })
   covariance = covariance.estimate(samples.market(rng.below(100), 100, 120))
-  setting = Setting { held, covariance, terms: Terms {}, limits, excess: :sell_down }
+  setting = Setting { held, covariance, terms: Terms {}, limits }
   region = Region.of(setting, setting.ranges(held.total_value()), false) else never
   (aim, distance) = region.descend(region.calmed(holdings.map(_ => 0.0), 30))
   expect region.point_at(region.nearest(aim)).distance <= distance + 1e-4
@@ -67,7 +67,7 @@ test "the slopes are those of the distance" (seed: u8) {
   covariance = covariance.estimate(samples.market(seed, 4, 30))
   holdings = [free(900, 1.0), free(500, 3.0), locked(300, 1.0), locked(10, none)]
   held = Portfolio { holdings, cash: 0 }
-  setting = Setting { held, covariance, terms: Terms {}, limits: Limits {}, excess: :sell_down }
+  setting = Setting { held, covariance, terms: Terms {}, limits: Limits {} }
   region = Region.of(setting, setting.ranges(1710), false) else never
   point = region.point_at([0.0, 0.0])
   expected = Targets.of(holdings, covariance).distance(risk.measure(covariance, held.values()))

@@ -1,4 +1,4 @@
-// Turns an aim into whole lots that keep the limits, and that leave no cash that could be invested.
+// Turns an aim into whole lots that keep any limits, and that leave no cash that could be invested.
 import ./aim { Aim }
 import ./bisect
 import ./limits { most_of }

@@ -9,7 +9,7 @@ fn settled(max_sales: Limit, changes: [F64]) -> List<F64> {
   holdings = [Holding { ..free(600, 1.0), lot: 600 }, free(300, 1.0), free(100, 1.0)]
   (held, limits) = (Portfolio { holdings, cash: 0 }, Limits { max_sales })
   covariance = uniform([0.1; 3], 0.0)
-  setting = Setting { held, covariance, terms: Terms {}, limits, excess: :sell_down }
+  setting = Setting { held, covariance, terms: Terms {}, limits }
   ranges = setting.ranges(1000)
   region = Region.of(setting, ranges, false) else never
   settle(region, ranges, changes).changes.map(change => change.round())

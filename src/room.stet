@@ -1,4 +1,4 @@
-// The room that the limits leave for trading, in whole lots.
+// The room that a search has for trading, in whole lots, with or without limits.
 import ./bisect
 import ./covariance { Covariance }
 import ./limits { Limits, most_of }
@@ -78,13 +78,13 @@ pub fn Range.nearest(self, change: F64, low: Int, high: Int) -> Int {
 // What to do about a holding that's above its maximum.
 pub type Excess = sell_down | may_stay
 
-// All that a search within the limits goes by.
+// All that a search goes by.
 pub data Setting {
   held: read Portfolio,
   covariance: read Covariance,
   terms: Terms,
   limits: read Limits,
-  excess: Excess,
+  excess: Excess = :may_stay,  // This only matters if some holding has a maximum.
 }
 
 // Returns the most that may be sold.

@@ -32,7 +32,7 @@ fn part_of_best(seed: Int) -> F64 {
   }
 
   limits = Limits { max_sales: 15 }
-  setting = Setting { held, covariance, terms: Terms {}, limits, excess: :sell_down }
+  setting = Setting { held, covariance, terms: Terms {}, limits }
   lots = best_lots(setting, held.values(), now) else List.filled(size + 2, 0)
   reached = distance_after(held, covariance, lots)
   if reached <= closest + max_rounding_loss { 1.0 } else { (now - reached) / (now - closest) }
