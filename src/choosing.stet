@@ -1,5 +1,4 @@
-// Chooses the trades to propose. Every run goes through these stages, and stops at the first whose
-// list is good enough:
+// Chooses the trades to propose. Every run goes through these stages, with limits or without:
 //
 // 1. The balanced list (balancing.stet), which also settles the hedges for the later stages.
 // 2. If that's poor, a search without limits (`without_limits`).

@@ -38,6 +38,8 @@ pub type Region {
 // Cash may be kept only if every holding is full, so that's a region of its own. Returns none if
 // there's no such list.
 pub fn Region.of(setting: Setting, ranges: [Range], may_keep_cash: Bool) -> Region? {
+  from setting
+
   lows = ranges.map(
     range => F64(if may_keep_cash { range.full } else { range.lowest }) * range.lot_value()
   )
