@@ -2,6 +2,7 @@ import random
 import ./covariance { Covariance }
 import ./limits { Limits }
 import ./portfolio { Holding, Portfolio }
+import ./risk { Targets }
 import ./rounding { Terms }
 import ./samples { free }
 
@@ -35,7 +36,11 @@ fn part_of_best(seed: Int) -> F64 {
   setting = Setting { held, covariance, terms: Terms {}, limits }
   lots = best_lots(setting, held.values(), now) else List.filled(size + 2, 0)
   reached = distance_after(held, covariance, lots)
-  if reached <= closest + max_rounding_loss { 1.0 } else { (now - reached) / (now - closest) }
+  if reached <= closest + second_look.max_rounding_loss {
+    1.0
+  } else {
+    (now - reached) / (now - closest)
+  }
 }
 
 test "among more than twelve coarse holdings, it usually finds the very best list" {
