@@ -21,23 +21,23 @@ pub fn fit(aim: Aim, setting: Setting) -> List<Int>? {
     ranges = setting.ranges(total)
     if not setting.can_sell_enough(ranges) { return none }
 
-    var draft = Draft.toward(aim, ranges, setting)
-    left = draft.total(today)
+    var so_far = Fit.toward(aim, ranges, setting)
+    left = so_far.total(today)
     is_good_guess = left == total or (left > total and guesses > max_free_guesses)
     if not is_good_guess and not setting.limits.max_weights.is_empty() {
       (total, guesses) = (left, guesses + 1)
       continue
     }
 
-    while draft.top_up(today) {}
+    while so_far.top_up(today) {}
     var lots = List.filled(setting.held.holdings.size, 0)
-    for i, range in ranges { lots[range.at] = draft.lots[i] }
+    for i, range in ranges { lots[range.at] = so_far.lots[i] }
     return lots
   }
 }
 
-// There are lots for each range.
-type Draft { ranges: [Range], fees: Fees, lots: List<Int>, cash: Money }
+// The lots so far, with an item for each range, and the cash that they'd leave.
+type Fit { ranges: [Range], fees: Fees, lots: List<Int>, cash: Money }
 
 // Selling shares out the allowance, and buying the cash. Selling less counts as buying.
 table Side | sign: Int {
@@ -46,22 +46,22 @@ table Side | sign: Int {
 }
 
 // First sells all that the allowance covers, and then buys, or takes sales back, with all the cash.
-fn Draft.toward(aim: Aim, ranges: [Range], setting: Setting) -> Draft {
+fn Fit.toward(aim: Aim, ranges: [Range], setting: Setting) -> Fit {
   lots = ranges.map(range => min(range.highest, 0))
-  var draft = Draft { ranges, fees: setting.terms.fees, lots, cash: 0 }
-  allowance = setting.allowance() - draft.total_cost(:selling)
-  _ = draft.share_out(:selling, allowance, aim, ranges.map(range => range.lowest))
+  var so_far = Fit { ranges, fees: setting.terms.fees, lots, cash: 0 }
+  allowance = setting.allowance() - so_far.total_cost(:selling)
+  _ = so_far.share_out(:selling, allowance, aim, ranges.map(range => range.lowest))
 
   // Beyond full, a holding keeps no more than its aim, however much cash is left.
   ends = List.filled_by(ranges.size, i => {
-    max(ranges[i].nearest(aim.changes[i], ranges[i].full, ranges[i].highest), draft.lots[i])
+    max(ranges[i].nearest(aim.changes[i], ranges[i].full, ranges[i].highest), so_far.lots[i])
   })
 
-  draft.cash = draft.share_out(:buying, setting.held.cash - draft.total_cost(:buying), aim, ends)
-  draft
+  so_far.cash = so_far.share_out(:buying, setting.held.cash - so_far.total_cost(:buying), aim, ends)
+  so_far
 }
 
-inline fn Draft.cost(self, side: Side, i: Size, lots: Int) -> Money {
+inline fn Fit.cost(self, side: Side, i: Size, lots: Int) -> Money {
   range = @ranges[i]
   match side {
     :selling => range.sales(lots)
@@ -69,16 +69,16 @@ inline fn Draft.cost(self, side: Side, i: Size, lots: Int) -> Money {
   }
 }
 
-inline fn Draft.extra_cost(self, side: Side, i: Size, lots: Int) -> Money {
+inline fn Fit.extra_cost(self, side: Side, i: Size, lots: Int) -> Money {
   @cost(side, i, lots) - @cost(side, i, @lots[i])
 }
 
-fn Draft.total_cost(self, side: Side) -> Money {
+fn Fit.total_cost(self, side: Side) -> Money {
   List.filled_by(@lots.size, i => @cost(side, i, @lots[i])).sum()
 }
 
 // Returns the trade that's at most this many lots further on.
-fn Draft.moved(self, side: Side, i: Size, count: Int) -> Int {
+fn Fit.moved(self, side: Side, i: Size, count: Int) -> Int {
   lots = @lots[i] + side.sign * count
   match side {
     :selling => if -lots < @ranges[i].min_lots { 0 } else { lots }
@@ -87,13 +87,13 @@ fn Draft.moved(self, side: Side, i: Size, count: Int) -> Int {
 }
 
 // Returns the trade that's furthest on the way to `end` and passes the test, or the chosen one.
-inline fn Draft.furthest(self, side: Side, i: Size, end: Int, passes: fn(Int) -> Bool) -> Int {
+inline fn Fit.furthest(self, side: Side, i: Size, end: Int, passes: fn(Int) -> Bool) -> Int {
   @moved(side, i, bisect.last_where(0, (end - @lots[i]).abs(), n => passes(@moved(side, i, n))))
 }
 
 // Moves the holdings toward their ends, as far as the budget allows, and returns what's left of it.
 // They move together until one can't afford its next lot, and then the others go on without it.
-fn Draft.share_out(edit self, side: Side, budget: Money, aim: Aim, ends: [Int]) -> Money {
+fn Fit.share_out(edit self, side: Side, budget: Money, aim: Aim, ends: [Int]) -> Money {
   var spare = budget, open = List.filled_by(ends.size, i => Size(i))
   loop {
     open.retain(i => {
@@ -124,23 +124,23 @@ fn Draft.share_out(edit self, side: Side, budget: Money, aim: Aim, ends: [Int]) 
   }
 }
 
-inline fn Draft.lots_at(self, side: Side, i: Size, aim: Aim, level: F64, end: Int) -> Int {
+inline fn Fit.lots_at(self, side: Side, i: Size, aim: Aim, level: F64, end: Int) -> Int {
   change = aim.change_at(i, F64(side.sign) * level)
   @ranges[i].nearest(change, min(@lots[i], end), max(@lots[i], end))
 }
 
 // Returns what a trade takes from the total: its fee, and any cent that rounding values makes.
-fn Draft.loss(self, i: Size, lots: Int) -> Money {
+fn Fit.loss(self, i: Size, lots: Int) -> Money {
   @cost(:buying, i, lots) + @ranges[i].value_after(0) - @ranges[i].value_after(lots)
 }
 
-fn Draft.total(self, today: Money) -> Money {
+fn Fit.total(self, today: Money) -> Money {
   today - List.filled_by(@lots.size, i => @loss(i, @lots[i])).sum()
 }
 
 // If the guess was too low, some holdings may have room for more. This fills them one at a time, so
 // long as their fees put no other over. Returns whether any took more.
-fn Draft.top_up(edit self, today: Money) -> Bool {
+fn Fit.top_up(edit self, today: Money) -> Bool {
   var total = @total(today), has_grown = false
   var least = List.filled_by(@lots.size, i => @least_total(i, total)).max() else 0
   for i, range in @ranges {
@@ -167,7 +167,7 @@ fn Draft.top_up(edit self, today: Money) -> Bool {
 }
 
 // Returns how far the total can fall before a holding goes over, or 0 if it's over already.
-fn Draft.least_total(self, i: Size, total: Money) -> Money {
+fn Fit.least_total(self, i: Size, total: Money) -> Money {
   (limit, value) = (@ranges[i].max_weight else 100, @ranges[i].value_after(@lots[i]))
   if value == 0 or value > most_of(total, limit) { return 0 }
 

@@ -22,36 +22,37 @@ const pinned_give = 1e-6
 
 // Returns an aim near these changes that has the coarse holdings on whole lots.
 pub fn settle(region: Region, ranges: [Range], changes: [F64]) -> Aim {
-  var draft = Draft { ranges, region, aim: region.aim_to_stay(changes), distance: F64.infinity() }
+  var pins = Pins { ranges, region, aim: region.aim_to_stay(changes), distance: F64.infinity() }
   for round in 0..max_rounds {
-    coarse = draft.coarsest_first()
+    coarse = pins.coarsest_first()
     if coarse.is_empty() { break }
 
     if round < max_tried_both_ways {
-      var other = copy draft
-      draft.pin(coarse[..1], :near)
-      other.pin(coarse[..1], :far)
-      if other.distance < draft.distance { draft = other }
+      var other = copy pins
+      pins.pin(coarse[..1], :nearer)
+      other.pin(coarse[..1], :farther)
+      if other.distance < pins.distance { pins = other }
     } else {
-      draft.pin(coarse[..coarse.size.ceil_div(3)], :near)
+      pins.pin(coarse[..coarse.size.ceil_div(3)], :nearer)
     }
   }
 
-  var aim = copy draft.aim
+  var aim = copy pins.aim
   for i, edit give in aim.gives {
-    if draft.is_whole(i) { give *= pinned_give }
+    if pins.is_whole(i) { give *= pinned_give }
   }
 
   aim
 }
 
 // Where a descent has ended, in a region that's narrowed by the pins so far.
-data Draft { ranges: [Range], region: Region, aim: Aim, distance: F64 }
+data Pins { ranges: [Range], region: Region, aim: Aim, distance: F64 }
 
-type Side = near | far
+// One of the two allowed trades that a holding's aim is between.
+type Neighbor = nearer | farther
 
 // Returns the changes of the allowed trades on either side of a holding's aim, the nearer first.
-fn Draft.choices(self, i: Size) -> List<F64> {
+fn Pins.choices(self, i: Size) -> List<F64> {
   (range, change) = (@ranges[i], @aim.changes[i])
   lots = (change / range.lot_value()).floor().to_int_clamped(range.lowest, range.highest)
   below = range.at_most(lots)
@@ -60,12 +61,12 @@ fn Draft.choices(self, i: Size) -> List<F64> {
     .sorted_by(choice => (choice - change).abs())
 }
 
-fn Draft.is_whole(self, i: Size) -> Bool {
+fn Pins.is_whole(self, i: Size) -> Bool {
   (@choices(i)[0] - @aim.changes[i]).abs() <= 1e-6 * @ranges[i].lot_value()
 }
 
 // Returns the coarse holdings that are between two lots.
-fn Draft.coarsest_first(self) -> List<Size> {
+fn Pins.coarsest_first(self) -> List<Size> {
   effects = List.filled_by(@ranges.size, i => {
     F64(@ranges[i].min_lots) * @ranges[i].lot_value() / @aim.gives[i].sqrt()
   })
@@ -76,11 +77,11 @@ fn Draft.coarsest_first(self) -> List<Size> {
     .sorted_by(i => -effects[i])
 }
 
-// A holding goes to its other side if the allowance or the cash doesn't cover this one.
-fn Draft.pin(edit self, holdings: [Size], side: Side) {
+// A holding goes to its other neighbor if the allowance or the cash doesn't cover this one.
+fn Pins.pin(edit self, holdings: [Size], neighbor: Neighbor) {
   for i in holdings {
     var choices = @choices(i)
-    if side is :far { choices.reverse() }
+    if neighbor is :farther { choices.reverse() }
     for change in choices {
       if @region.pin(i, change) { break }
     }

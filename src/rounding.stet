@@ -177,9 +177,9 @@ fn Draft.grow(edit self, edit orders: List<Order>, from: F64) -> F64 {
   for i, edit order in orders {
     invariant identical(@request, old @request) and @has_all(orders)
     invariant @cash.units + (old orders)[i..].sum(one => one.chosen.cost.units)
-      == search.spare.units + search.ranges[i..].sum(range => range.low.cost.units)
+      == search.spare.units + search.brackets[i..].sum(bracket => bracket.low.cost.units)
 
-    @set(edit order, search.ranges[i].low)
+    @set(edit order, search.brackets[i].low)
   }
 
   // Orders that tie all step up at the same scale, and the cash may cover only some of them.
@@ -200,7 +200,7 @@ fn Draft.grow(edit self, edit orders: List<Order>, from: F64) -> F64 {
 }
 
 // An order's choice at the low end of a search, and its lots at the high end.
-data Range { low: Choice, high_lots: Int = Int.max_value() }
+data Bracket { low: Choice, high_lots: Int = Int.max_value() }
 
 // Looks for the largest scale that the cash allows. The cost never falls as the scale rises, so an
 // order that has the same lots at both ends is settled, and only the open ones are priced again.
@@ -209,7 +209,7 @@ type ScaleSearch {
   low: F64,
   high: F64 = max_scale,
   spare: Money,  // The cash that's left at the low end.
-  ranges: List<Range>,
+  brackets: List<Bracket>,
   open: List<Size>,
   tried: List<Choice>,  // Scratch space, with an item for each order that's open.
 }
@@ -225,7 +225,7 @@ fn ScaleSearch.new(orders: [Order], from: F64, cash: Money, fees: Fees) -> Scale
     fees,
     low: from,
     spare: cash,
-    ranges: orders.map(order => Range { low: order.chosen }),
+    brackets: orders.map(order => Bracket { low: order.chosen }),
     open: List.filled_by(orders.size, i => Size(i)),
     tried: orders.map(order => order.chosen),
   }
@@ -270,7 +270,7 @@ simd fn ScaleSearch.try_scale(edit self, orders: [Order], scale: F64) -> Money {
     invariant left.units == @spare.units - @extra_cents(at)
 
     choice = orders[i].choice_at(scale, @fees)
-    left -= choice.cost - @ranges[i].low.cost
+    left -= choice.cost - @brackets[i].low.cost
     @tried[at] = choice
   }
 
@@ -280,7 +280,7 @@ simd fn ScaleSearch.try_scale(edit self, orders: [Order], scale: F64) -> Money {
   var kept = 0
   for at in 0..@open.size {
     invariant every k in at..@open.size {
-      @open[k] == priced.open[k] and @ranges[@open[k]].low == priced.ranges[@open[k]].low
+      @open[k] == priced.open[k] and @brackets[@open[k]].low == priced.brackets[@open[k]].low
     }
 
     invariant every a in 0..kept {
@@ -288,15 +288,15 @@ simd fn ScaleSearch.try_scale(edit self, orders: [Order], scale: F64) -> Money {
     }
 
     // If the cash is enough, what was tried becomes the low end, and its cost goes with it.
-    invariant @ranges.sum(range => range.low.cost.units)
-      == priced.ranges.sum(range => range.low.cost.units)
+    invariant @brackets.sum(bracket => bracket.low.cost.units)
+      == priced.brackets.sum(bracket => bracket.low.cost.units)
         + if left >= 0 { priced.extra_cents(at) } else { 0 }
 
     i = @open[at]
-    edit range = @ranges[i]
-    if left >= 0 { range.low = @tried[at] } else { range.high_lots = @tried[at].lots }
+    edit bracket = @brackets[i]
+    if left >= 0 { bracket.low = @tried[at] } else { bracket.high_lots = @tried[at].lots }
     @open[kept] = i
-    kept += Int(range.low.lots != range.high_lots)
+    kept += Int(bracket.low.lots != bracket.high_lots)
   }
 
   @open.truncate(kept)

@@ -63,24 +63,24 @@ spec fn Draft.has_all(self, orders: [Order]) -> Bool {
 
 // The cash that the search has to share out.
 spec fn ScaleSearch.budget(self) -> Int {
-  @spare.units + @ranges.sum(range => range.low.cost.units)
+  @spare.units + @brackets.sum(bracket => bracket.low.cost.units)
 }
 
 // What the first `count` choices that were tried cost, beyond those at the low end.
 spec fn ScaleSearch.extra_cents(self, count: Int) -> Int {
-  range_list(0, count).sum(at => extra_at(@ranges, @open, @tried, at))
+  range_list(0, count).sum(at => extra_at(@brackets, @open, @tried, at))
 }
 
-spec fn extra_at(ranges: [Range], open: [Size], tried: [Choice], at: Int) -> Int {
+spec fn extra_at(brackets: [Bracket], open: [Size], tried: [Choice], at: Int) -> Int {
   (some(i), some(choice)) = (open.get(at), tried.get(at)) else return 0
-  range = ranges.get(i) else return 0
-  choice.cost.units - range.low.cost.units
+  bracket = brackets.get(i) else return 0
+  choice.cost.units - bracket.low.cost.units
 }
 
 spec fn ScaleSearch.is_for(self, orders: [Order]) -> Bool {
   @spare >= 0
-    and @ranges.size == orders.size
-    and (every i, order in orders { order.offers(@ranges[i].low, @fees) })
+    and @brackets.size == orders.size
+    and (every i, order in orders { order.offers(@brackets[i].low, @fees) })
     and every at in 0..@open.size {
       every k in 0..at { @open[k] < @open[at] }
     }
