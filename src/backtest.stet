@@ -11,7 +11,7 @@ import ./portfolio { Portfolio }
 import ./proposal { Proposal }
 import ./replay { Outcome }
 import ./risk { Risk, Targets }
-import ./rounding { Terms }
+import ./trades { Terms }
 
 // All that's known or chosen before the later periods are looked at.
 pub data Decision { covariance: Covariance, proposed: Proposal }

@@ -1,7 +1,6 @@
 import random
 import ./balancing
 import ./samples { day, free, locked }
-import ./trades
 
 fn family() -> Portfolio {
   Portfolio {

@@ -8,8 +8,8 @@ import ./margins
 import ./portfolio { Portfolio }
 import ./proposal { Proposal }
 import ./risk { Risk, Targets }
-import ./rounding { Terms }
-import ./trades { Fees, TradeList }
+import ./rounding
+import ./trades { Fees, Terms, TradeList }
 
 // What it takes to leave hedges that could carry their share: a whole point.
 const min_gain_from_leaving = 0.01
@@ -19,7 +19,7 @@ const steps_to_goals = 10
 
 spec fn is_sound(lots: [Int], held: Portfolio, covariance: Covariance, terms: Terms) -> Bool {
   trades.can_trade(held, terms.fees, lots) and every i, holding in held.holdings {
-    rounding.is_large_enough(lots[i] * holding.lot, holding.price, terms)
+    trades.is_large_enough(lots[i] * holding.lot, holding.price, terms)
       and (lots[i] == 0 or covariance.has_risk(i))
   }
 }

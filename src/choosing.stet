@@ -3,6 +3,7 @@
 // 1. The balanced list (balancing.stet), which also settles the hedges for the later stages.
 // 2. If that's poor, a search without limits (`without_limits`).
 // 3. If the office's limits rule out the list so far, a search within them (`within`).
+import ./allowed_lots { AllowedLots }
 import ./balancing
 import ./covariance { Covariance }
 import ./limits { Limits }
@@ -10,9 +11,8 @@ import ./margins
 import ./portfolio { Portfolio }
 import ./proposal { Proposal }
 import ./room { Excess, Setting }
-import ./rounding { Terms }
 import ./search
-import ./trades { TradeList }
+import ./trades { Terms, TradeList }
 
 // No purchase leaves a holding above its maximum, and the sales are within their limit.
 spec fn keeps(proposed: Proposal, limits: Limits) -> Bool {
@@ -167,7 +167,7 @@ fn is_sold_down(proposed: Proposal, covariance: Covariance, terms: Terms, limits
     (before, left) = (proposed.held.holdings[i], after.holdings[i])
     not room.is_tradable(after, covariance, i)
       or left.quantity < left.lot
-      or before.quantity / before.lot < room.min_lots(before, terms)
+      or not AllowedLots.of(before, terms).can_sell()
   })
 }
 
@@ -201,9 +201,13 @@ fn checked(lots: [Int], setting: Setting) -> TradeList {
   list = TradeList.of(held, terms.fees, lots) else panic("the search keeps to what can be traded")
   for i, holding in held.holdings {
     if lots[i] == 0 { continue }
-    if lots[i].abs() < room.min_lots(holding, terms) or not room.is_tradable(held, covariance, i) {
+
+    is_too_small = lots[i].abs() < AllowedLots.of(holding, terms).least
+    if is_too_small or not room.is_tradable(held, covariance, i) {
       panic("the search makes no trade that's too small, or that has no risk to balance")
     }
+
+    prove trades.is_large_enough(lots[i] * holding.lot, holding.price, terms)
   }
 
   if not limits.allows(list) { panic("the search keeps the limits") }

@@ -41,7 +41,7 @@ pub fn Region.of(setting: Setting, ranges: [Range], may_keep_cash: Bool) -> Regi
   from setting
 
   lows = ranges.map(
-    range => F64(if may_keep_cash { range.full } else { range.lowest }) * range.lot_value()
+    range => F64(if may_keep_cash { range.full } else { range.allowed.lowest }) * range.lot_value()
   )
   highs = ranges.map(range => F64(range.highest) * range.lot_value())
   (cash, allowance) = (F64(setting.held.cash), F64(setting.allowance()))

@@ -1,8 +1,8 @@
 import random
 import ./limits { Limits }
 import ./portfolio { Holding, Portfolio }
-import ./rounding { Terms }
 import ./samples { free, locked, uniform }
+import ./trades { Terms }
 
 // Returns the changes where a descent from today ends, in whole units.
 fn ends_at(

@@ -50,7 +50,7 @@ fn Fit.toward(aim: Aim, ranges: [Range], setting: Setting) -> Fit {
   lots = ranges.map(range => min(range.highest, 0))
   var so_far = Fit { ranges, fees: setting.terms.fees, lots, cash: 0 }
   allowance = setting.allowance() - so_far.total_cost(:selling)
-  _ = so_far.share_out(:selling, allowance, aim, ranges.map(range => range.lowest))
+  _ = so_far.share_out(:selling, allowance, aim, ranges.map(range => range.allowed.lowest))
 
   // Beyond full, a holding keeps no more than its aim, however much cash is left.
   ends = List.filled_by(ranges.size, i => {
@@ -81,8 +81,8 @@ fn Fit.total_cost(self, side: Side) -> Money {
 fn Fit.moved(self, side: Side, i: Size, count: Int) -> Int {
   lots = @lots[i] + side.sign * count
   match side {
-    :selling => if -lots < @ranges[i].min_lots { 0 } else { lots }
-    :buying => @ranges[i].at_most(lots)
+    :selling => if -lots < @ranges[i].allowed.least { 0 } else { lots }
+    :buying => @ranges[i].allowed.at_most(lots)
   }
 }
 

@@ -1,11 +1,10 @@
 import random
 import ./limits { Limits }
-import ./money
 import ./plain_limits { Rules }
 import ./portfolio { Holding, Limit, Portfolio }
 import ./room { Excess }
-import ./rounding { Terms }
 import ./samples { free, uniform }
+import ./trades { Terms }
 
 fn fitted(rules: Rules, changes: List<F64>, excess: Excess = :sell_down) -> List<Int>? {
   covariance = uniform(rules.held.holdings.map(_ => 0.1), 0.0)

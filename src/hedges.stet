@@ -7,7 +7,7 @@ import ./covariance { Covariance }
 import ./goals { Goals }
 import ./portfolio { Portfolio }
 import ./risk { Risk, Targets }
-import ./rounding { Terms }
+import ./trades { Terms }
 
 // Up to this many hedges are tried in every combination.
 const max_combined = 5

@@ -17,8 +17,7 @@ import ./limits { Limits }
 import ./money { Amount }
 import ./portfolio { HoldingsFile, Limit, Portfolio }
 import ./report
-import ./rounding { Terms }
-import ./trades { FeePercent, Fees }
+import ./trades { FeePercent, Fees, Terms }
 
 // Shows where a portfolio's risk comes from, and proposes trades toward your targets for it.
 data Options {

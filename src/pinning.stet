@@ -54,9 +54,9 @@ type Neighbor = nearer | farther
 // Returns the changes of the allowed trades on either side of a holding's aim, the nearer first.
 fn Pins.choices(self, i: Size) -> List<F64> {
   (range, change) = (@ranges[i], @aim.changes[i])
-  lots = (change / range.lot_value()).floor().to_int_clamped(range.lowest, range.highest)
-  below = range.at_most(lots)
-  [below, min(range.next_after(below), range.highest)]
+  lots = (change / range.lot_value()).floor().to_int_clamped(range.allowed.lowest, range.highest)
+  below = range.allowed.at_most(lots)
+  [below, min(range.allowed.next_after(below), range.highest)]
     .map(choice => F64(choice) * range.lot_value())
     .sorted_by(choice => (choice - change).abs())
 }
@@ -68,7 +68,7 @@ fn Pins.is_whole(self, i: Size) -> Bool {
 // Returns the coarse holdings that are between two lots.
 fn Pins.coarsest_first(self) -> List<Size> {
   effects = List.filled_by(@ranges.size, i => {
-    F64(@ranges[i].min_lots) * @ranges[i].lot_value() / @aim.gives[i].sqrt()
+    F64(@ranges[i].allowed.least) * @ranges[i].lot_value() / @aim.gives[i].sqrt()
   })
 
   List

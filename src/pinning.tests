@@ -1,8 +1,8 @@
 import ./limits { Limits }
 import ./portfolio { Holding, Limit, Portfolio }
 import ./room { Setting }
-import ./rounding { Terms }
 import ./samples { free, uniform }
+import ./trades { Terms }
 
 // Returns the settled changes, in whole units, for a building of 600 and two fine holdings.
 fn settled(max_sales: Limit, changes: [F64]) -> List<F64> {

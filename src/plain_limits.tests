@@ -3,8 +3,7 @@ import ./limits { Limits }
 import ./money
 import ./portfolio { Portfolio }
 import ./proposal { Proposal }
-import ./rounding { Terms }
-import ./trades { TradeList }
+import ./trades { Terms, TradeList }
 
 pub fn lots_of(proposed: Proposal) -> List<Int> {
   after = proposed.after()

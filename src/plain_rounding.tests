@@ -1,8 +1,7 @@
 // The plain way to round goals to lots, which prices every order at each step of a bisection.
 import ./money { Money }
 import ./portfolio { Holding, Portfolio }
-import ./rounding { Terms }
-import ./trades { Fees, Trade }
+import ./trades { Fees, Terms, Trade }
 
 const max_scale = 4.0
 

@@ -3,8 +3,7 @@ import ./covariance { Covariance }
 import ./margins
 import ./portfolio { Portfolio }
 import ./risk { Risk, Targets }
-import ./rounding { Terms }
-import ./trades { TradeList }
+import ./trades { Terms, TradeList }
 
 // With no trades, the risk and the distance after are those before.
 pub data Proposal {
@@ -99,7 +98,7 @@ pub spec fn Proposal.keeps_the_rules(self, covariance: Covariance, terms: Terms)
 // No trade is too small, or is in a holding that has no risk to balance.
 pub spec fn has_sound_sizes(list: TradeList, covariance: Covariance, terms: Terms) -> Bool {
   every i, trade in list.trades {
-    rounding.is_large_enough(trade.quantity, list.before.holdings[i].price, terms)
+    trades.is_large_enough(trade.quantity, list.before.holdings[i].price, terms)
       and (trade.quantity == 0 or covariance.has_risk(i))
   }
 }

@@ -10,8 +10,7 @@ import ./limits { Limits }
 import ./portfolio { Limit, Portfolio }
 import ./proposal { Proposal }
 import ./risk { Risk, Targets }
-import ./rounding { Terms }
-import ./trades { TradeList }
+import ./trades { Terms, TradeList }
 
 const max_bets_shown = 5
 

@@ -1,35 +1,23 @@
 // The room that a search has for trading, in whole lots, with or without limits.
+import ./allowed_lots { AllowedLots }
 import ./bisect
 import ./covariance { Covariance }
 import ./limits { Limits, most_of }
 import ./money { Money }
 import ./portfolio { Holding, Limit, Portfolio }
-import ./rounding { Terms }
+import ./trades { Terms }
 
 // Hedges that are left count as locked.
 pub fn is_tradable(held: Portfolio, covariance: Covariance, at: Int) -> Bool {
   not held.holdings[at].is_locked and covariance.volatilities[at] > 0.0
 }
 
-// Returns the lots in a holding's smallest trade, either way.
-pub fn min_lots(holding: Holding, terms: Terms) -> Int {
-  claim every lots: Int {
-    if lots >= result or -lots >= result {
-      rounding.is_large_enough(lots * holding.lot, holding.price, terms)
-    }
-  }
-
-  money.quantity_worth(terms.smallest_trade(), holding.price).ceil_div(holding.lot)
-}
-
-// What one tradable holding may do. Lots count from what's held now, so they're negative for a
-// sale, and each of these bounds is itself an allowed trade.
+// What one tradable holding may do within the limits. `full` and `highest` are allowed trades.
 pub data Range {
   at: Size,
   holding: read Holding,
   max_weight: Limit?,
-  min_lots: Int,
-  lowest: Int,
+  allowed: AllowedLots,
   full: Int,  // Up to here, it takes money that would otherwise be left as cash.
   highest: Int,
 }
@@ -47,32 +35,15 @@ pub fn Range.sales(self, lots: Int) -> Money {
   money.value(max(-lots, 0) * @holding.lot, @holding.price)
 }
 
-// Returns the highest allowed trade of at most these lots, or the lowest if there's none.
-pub fn Range.at_most(self, lots: Int) -> Int {
-  max(if lots.abs() >= @min_lots { lots } else if lots >= 0 { 0 } else { -@min_lots }, @lowest)
-}
-
-// Returns the allowed trade that leaves us with the least more than these lots do.
-pub fn Range.next_after(self, lots: Int) -> Int {
-  if lots == 0 { @min_lots } else if lots == -@min_lots { 0 } else { lots + 1 }
-}
-
 // Returns the highest allowed trade that leaves at most this value, or the lowest if there's none.
 pub fn Range.most_lots(self, value: Money) -> Int {
   beyond = money.quantity_worth(value + 0.01, @holding.price) / @holding.lot + 1
-  @at_most(bisect.last_where(@lowest, beyond, lots => @value_after(lots) <= value))
+  @allowed.at_most(bisect.last_where(@allowed.lowest, beyond, lots => @value_after(lots) <= value))
 }
 
 // Returns the allowed trade that's nearest to this change in value, from `low` to `high`.
 pub fn Range.nearest(self, change: F64, low: Int, high: Int) -> Int {
-  wanted = change / @lot_value()
-  size = if wanted.abs() * 2.0 < F64(@min_lots) {
-    0
-  } else {
-    wanted.abs().round().to_int_clamped(@min_lots)
-  }
-
-  (if wanted < 0.0 { -size } else { size }).clamp(low, high)
+  @allowed.nearest(change / @lot_value()).clamp(low, high)
 }
 
 // What to do about a holding that's above its maximum.
@@ -103,18 +74,15 @@ pub fn Setting.ranges(self, total: Money) -> List<Range> {
   for at, holding in @held.holdings {
     if not is_tradable(@held, @covariance, at) { continue }
 
-    least = min_lots(holding, @terms)
-    sellable = holding.quantity / holding.lot
-    lowest = if sellable < least { 0 } else { -sellable }
+    allowed = AllowedLots.of(holding, @terms)
     max_weight = @limits.max_weights.get(at)
     range = Range {
       at,
       holding,
       max_weight,
-      min_lots: least,
-      lowest,
-      full: lowest,
-      highest: lowest,
+      allowed,
+      full: allowed.lowest,
+      highest: allowed.lowest,
     }
 
     most = max_weight.map(limit => most_of(total, limit)) else today

@@ -8,7 +8,7 @@ fn bounds(holding: Holding, limit: Limit, excess: Excess, terms: Terms = Terms {
   limits = Limits { max_weights: Map.of_pairs([(0, limit)]) }
   [range] = Setting { held, covariance, terms, limits, excess }.ranges(1000)
     else panic("the others are locked, or never vary")
-  [range.lowest, range.full, range.highest]
+  [range.allowed.lowest, range.full, range.highest]
 }
 
 fn in_tens(quantity: Int, target: F64 = 1.0) -> Holding {

@@ -6,28 +6,13 @@
 part proofs/rounding
 
 import math
-import ./money { Amount, Money, Price }
+import ./allowed_lots { AllowedLots }
+import ./money { Money, Price }
 import ./portfolio { Holding, Portfolio }
-import ./trades { Fees, Trade }
-
-// A trade is worth at least this many fixed fees, so that they never take more than 5% of it.
-const min_fees_per_trade = 20
+import ./trades { Fees, Terms, Trade }
 
 // Spare cash is kept once the holdings that could take it are at this multiple of their goals.
 const max_scale = 4.0
-
-pub data Terms { fees: Fees = Fees {}, min_trade: Amount = 0 }
-
-pub fn Terms.smallest_trade(self) -> Money {
-  max(max(@min_trade, @fees.fixed * min_fees_per_trade), 0.01)
-}
-
-// A trade is worth at least a cent, the least that was asked for, and 20 fixed fees.
-pub spec fn is_large_enough(quantity: Int, price: Price, terms: Terms) -> Bool {
-  cents = money.value_cents(max(quantity, -quantity), price)
-  quantity == 0
-    or (cents >= 1 and cents >= terms.min_trade.units and cents >= 20 * terms.fees.fixed.units)
-}
 
 // Returns ways to trade toward the goals, as the lots to buy or sell of each holding. A holding
 // with no goal isn't traded. The last way stops at the first lot that's too dear, and any before it
@@ -39,7 +24,7 @@ pub fn toward(goals: [F64?], held: Portfolio, terms: Terms) -> List<List<Int>> {
   claim every lots in result { trades.can_trade(held, terms.fees, lots) }
   claim every lots in result {
     every i, holding in held.holdings {
-      is_large_enough(lots[i] * holding.lot, holding.price, terms)
+      trades.is_large_enough(lots[i] * holding.lot, holding.price, terms)
         and (lots[i] == 0 or goals[i] is not none)
     }
   }
@@ -54,7 +39,6 @@ pub fn toward(goals: [F64?], held: Portfolio, terms: Terms) -> List<List<Int>> {
   spec request = draft.request
   var orders = List<Order>()
   orders.reserve(goals.size)
-  smallest = terms.smallest_trade()
   for at, goal in goals {
     invariant identical(draft.request, request) and draft.cash >= 0 and draft.has_all(orders)
     invariant every order in orders { order.at < at }
@@ -63,7 +47,7 @@ pub fn toward(goals: [F64?], held: Portfolio, terms: Terms) -> List<List<Int>> {
     value = goal else continue
 
     // At a scale of 0, all that can be sold is sold, so that's always affordable.
-    var order = Order.new(at, held.holdings[at], value, smallest)
+    var order = Order.new(at, held.holdings[at], value, terms)
     sale = order.choice_at(0.0, terms.fees)
     proof sale_covers_its_fee(order, request, sale.lots)
     draft.set(edit order, sale)
@@ -88,19 +72,13 @@ type Order {
   goal: F64,
   goal_lots: F64,
   held_lots: F64,
-  min_lots: Int,  // The smallest trade, either way.
-  max_sold: Int,
+  allowed: AllowedLots,
   chosen: Choice = Choice { lots: 0, cost: 0 },
 }
 
-fn Order.new(at: Size, holding: Holding, goal: F64, smallest_trade: Money) -> Order {
-  proved require smallest_trade > 0
+fn Order.new(at: Size, holding: Holding, goal: F64, terms: Terms) -> Order {
+  claim result.allowed.is_for(holding, terms) and result.held_lots >= 0.0
 
-  claim result.has_sound_limits() and result.held_lots >= 0.0
-  claim result.min_lots * result.lot * holding.price.units >= smallest_trade.units * 10_000
-
-  min_lots = money.quantity_worth(smallest_trade, holding.price).ceil_div(holding.lot)
-  sellable = holding.quantity / holding.lot
   Order {
     at,
     price: holding.price,
@@ -108,20 +86,19 @@ fn Order.new(at: Size, holding: Holding, goal: F64, smallest_trade: Money) -> Or
     goal,
     goal_lots: goal / (F64(holding.price) * F64(holding.lot)),
     held_lots: F64(holding.quantity) / F64(holding.lot),
-    min_lots,
-    max_sold: if sellable < min_lots { 0 } else { sellable },
+    allowed: AllowedLots.of(holding, terms),
   }
 }
 
 // Returns the allowed trade that's nearest to the scaled goal.
 inline fn Order.lots_at(self, scale: F64) -> Int {
-  claim if @has_sound_limits() { @allows(result) }
-  claim if scale == 0.0 and @held_lots >= 0.0 and @max_sold >= 0 { result <= 0 }
+  claim @allowed.has(result)
+  claim if scale == 0.0 and @held_lots >= 0.0 { result <= 0 }
 
   wanted = scale * @goal_lots - @held_lots
-  rounded = wanted.abs().round().to_int() else panic("a goal is within the portfolio's value")
-  lots = if wanted.abs() * 2.0 < F64(@min_lots) { 0 } else { max(rounded, @min_lots) }
-  max(lots * (2 * Int(wanted > 0.0) - 1), -@max_sold)
+  if wanted.to_int() is none { panic("a goal is within the portfolio's value") }
+
+  @allowed.nearest(wanted)
 }
 
 inline fn Order.choice(self, lots: Int, fees: Fees) -> Choice {
@@ -136,8 +113,7 @@ inline fn Order.choice_at(self, scale: F64, fees: Fees) -> Choice { @choice(@lot
 fn Order.next(self, fees: Fees) -> Choice {
   claim if @offers(@chosen, fees) { @offers(result, fees) }
 
-  lots = @chosen.lots
-  @choice(if lots == 0 { @min_lots } else if lots == -@min_lots { 0 } else { lots + 1 }, fees)
+  @choice(@allowed.next_after(@chosen.lots), fees)
 }
 
 // The lots that are chosen so far, and the cash that they'd leave.

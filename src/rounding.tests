@@ -1,4 +1,5 @@
 import random
+import ./money { Amount }
 import ./plain_rounding
 import ./samples { free, locked }
 import ./trades { TradeList }

@@ -3,8 +3,8 @@ import ./covariance { Covariance }
 import ./limits { Limits }
 import ./portfolio { Holding, Portfolio }
 import ./risk { Targets }
-import ./rounding { Terms }
 import ./samples { free }
+import ./trades { Terms }
 
 fn distance_after(held: Portfolio, covariance: Covariance, lots: [Int]) -> F64 {
   values = held.values_after(lots)

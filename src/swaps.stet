@@ -33,7 +33,7 @@ pub fn try_on(take attempts: List<Attempt>, look: Look, space: Space) -> List<At
 fn Look.tries_swaps(self, space: Space) -> Bool {
   coarse = @min_coarse_part * F64(space.setting.held.total_value())
   space.ranges.size <= @max_holdings
-    and space.ranges.any(range => F64(range.min_lots) * range.lot_value() >= coarse)
+    and space.ranges.any(range => F64(range.allowed.least) * range.lot_value() >= coarse)
 }
 
 fn with_closest_improved(take attempts: List<Attempt>, space: Space) -> List<Attempt> {
@@ -73,11 +73,11 @@ fn improved(attempt: Attempt, space: Space) -> Attempt {
 fn swapped(lots: [Int], ranges: [Range], from: Size, to: Size) -> Aim? {
   (giver, taker) = (ranges[from], ranges[to])
   (given, taken) = (lots[giver.at], lots[taker.at])
-  if from == to or given <= giver.lowest or taken >= taker.highest { return none }
+  if from == to or given <= giver.allowed.lowest or taken >= taker.highest { return none }
 
   amount = max(
-    F64(given - giver.at_most(given - 1)) * giver.lot_value(),
-    F64(taker.next_after(taken) - taken) * taker.lot_value(),
+    F64(given - giver.allowed.at_most(given - 1)) * giver.lot_value(),
+    F64(taker.allowed.next_after(taken) - taken) * taker.lot_value(),
   )
 
   var changes = ranges.map(range => F64(lots[range.at]) * range.lot_value())

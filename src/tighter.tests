@@ -8,8 +8,8 @@ import ./plain_limits { Rules, lots_of }
 import ./portfolio { Holding, Limit, Portfolio }
 import ./proposal { Proposal }
 import ./risk { Targets }
-import ./rounding { Terms }
 import ./samples { free, locked }
+import ./trades { Terms }
 
 // How far a holding moves with the market, with its sector and by itself.
 data Moves { market: F64, sector: F64, own: F64 }

@@ -3,11 +3,27 @@
 import ./money { Amount, Cash, Money, Percent, Price }
 import ./portfolio { Holding, Portfolio }
 
-// With this limit, and the smallest trade that rounding allows, a sale always covers its own fee.
+// With this limit, and the smallest trade that the terms allow, a sale always covers its own fee.
 pub type FeePercent = Percent where 0 <= it <= 50, "must be from 0 to 50"
 
 // Each trade pays both.
 pub data Fees { fixed: Amount = 0, percent: FeePercent = 0 }
+
+// A trade is worth at least this many fixed fees, so that they never take more than 5% of it.
+const min_fees_per_trade = 20
+
+pub data Terms { fees: Fees = Fees {}, min_trade: Amount = 0 }
+
+pub fn Terms.smallest_trade(self) -> Money {
+  max(max(@min_trade, @fees.fixed * min_fees_per_trade), 0.01)
+}
+
+// A trade is worth at least a cent, the least that was asked for, and 20 fixed fees.
+pub spec fn is_large_enough(quantity: Int, price: Price, terms: Terms) -> Bool {
+  cents = money.value_cents(max(quantity, -quantity), price)
+  quantity == 0
+    or (cents >= 1 and cents >= terms.min_trade.units and cents >= 20 * terms.fees.fixed.units)
+}
 
 // `quantity` and `amount` are negative for a sale. A holding that's left alone has a quantity of 0.
 pub data Trade { quantity: Int, amount: Money, fee: Money }

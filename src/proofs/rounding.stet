@@ -8,12 +8,8 @@ spec data Request { goals: List<F64?>, held: Portfolio, terms: Terms }
 spec fn Request.allows(self, at: Int, lots: Int) -> Bool {
   holding = @held.holdings.get(at) else return false
   trades.is_allowed(lots * holding.lot, holding)
-    and is_large_enough(lots * holding.lot, holding.price, @terms)
+    and trades.is_large_enough(lots * holding.lot, holding.price, @terms)
     and (lots == 0 or @goals.get(at) is some(some(_)))
-}
-
-spec fn Order.has_sound_limits(self) -> Bool {
-  @min_lots >= 1 and (@max_sold == 0 or @max_sold >= @min_lots)
 }
 
 // The order is for a holding that may be traded, and its limits are within the rules.
@@ -21,27 +17,20 @@ spec fn Order.is_for(self, request: Request) -> Bool {
   holding = request.held.holdings.get(@at) else return false
   request.goals.get(@at) is some(some(_))
     and not holding.is_locked
-    and @has_sound_limits()
     and @price == holding.price
     and @lot == holding.lot
-    and @max_sold * @lot <= holding.quantity
-    and is_large_enough(@min_lots * @lot, @price, request.terms)
-}
-
-spec fn Order.allows(self, lots: Int) -> Bool {
-  lots == 0 or lots >= @min_lots or -@max_sold <= lots <= -@min_lots
+    and @allowed.is_for(holding, request.terms)
 }
 
 spec fn Order.offers(self, choice: Choice, fees: Fees) -> Bool {
-  @has_sound_limits()
-    and @allows(choice.lots)
+  @allowed.has(choice.lots)
     and choice.cost.units == trades.cost_cents(choice.lots * @lot, @price, fees)
 }
 
 spec fn Order.has_chosen(self, choice: Choice, before: Order) -> Bool {
   @chosen == choice
     and (@at, @price, @lot) == (before.at, before.price, before.lot)
-    and (@min_lots, @max_sold) == (before.min_lots, before.max_sold)
+    and @allowed == before.allowed
 }
 
 spec fn Draft.has(self, order: Order) -> Bool {
@@ -87,14 +76,14 @@ spec fn ScaleSearch.is_for(self, orders: [Order]) -> Bool {
 }
 
 proof fn limits_keep_the_rules(order: Order, request: Request, lots: Int) {
-  require order.is_for(request), order.allows(lots)
+  require order.is_for(request), order.allowed.has(lots)
 
   claim request.allows(order.at, lots)
 }
 
 // A fee takes at most 5% of a trade, and then at most half.
 proof fn sale_covers_its_fee(order: Order, request: Request, lots: Int) {
-  require order.is_for(request), order.allows(lots), lots <= 0
+  require order.is_for(request), order.allowed.has(lots), lots <= 0
 
   claim trades.cost_cents(lots * order.lot, order.price, request.terms.fees) <= 0
 }
