@@ -12,10 +12,11 @@ import ./exports
 import ./gaps { Filled }
 import ./history { Period, min_returns }
 import ./history_file
+import ./holdings_file { HoldingsFile }
 import ./input { BadInput }
 import ./limits { Limits }
 import ./money { Amount }
-import ./portfolio { HoldingsFile, Limit, Portfolio }
+import ./portfolio { Limit, Portfolio }
 import ./report
 import ./trades { FeePercent, Fees, Terms }
 
@@ -56,7 +57,7 @@ fn Options.terms(self) -> Terms {
 
 fn read_holdings(file: cli.File, cash: Amount, max_weight: Limit?) -> HoldingsFile {
   text = io.read_text(file.path()) catch e { fail BadInput { message: "{e.unquoted()}" } }
-  portfolio.parse(text, cash, max_weight) catch e { fail in_file(file, e) }
+  holdings_file.parse(text, cash, max_weight) catch e { fail in_file(file, e) }
 }
 
 fn read_history(file: cli.File, held: Portfolio, allows_gaps: Bool) -> List<Period> {

@@ -3,7 +3,6 @@ import math
 import random
 import server/scenarios { CommandResult, run_command, write_file }
 import ./balancing
-import ./portfolio { Lot, Quantity, Target }
 
 const example_holdings: [u8] = embed "../example/holdings.csv"
 const example_returns: [u8] = embed "../example/returns.csv"
@@ -137,7 +136,7 @@ test "the trades and the covariances can be printed as CSV" with scenarios {
 }
 
 test "the CSV has the report's estimate, to the last bit" with scenarios {
-  held = portfolio.parse(example_holdings.utf8_lossy(), 0).held
+  held = holdings_file.parse(example_holdings.utf8_lossy(), 0).held
   periods = history.parse(example_returns.utf8_lossy(), held.holdings.map(one => one.name[..]))
   (options, start) = each(("", 72), ("--test-from 2020-01-31", 12))
   tested = backtest.run(held, gaps.fill(periods), periods[start].date, Terms {})
@@ -166,7 +165,7 @@ test "volatilities that are fourteen powers of ten apart still get a report" wit
   })
 
   // Those are the search's, since the solver's own gain far less.
-  held = portfolio.parse(extreme_holdings.utf8_lossy(), 0).held
+  held = holdings_file.parse(extreme_holdings.utf8_lossy(), 0).held
   periods = history.parse(extreme_returns.utf8_lossy(), held.holdings.map(one => one.name[..]))
   estimate =
     estimate_all(periods, backtest.earlier_estimate(periods, backtest.default_start(periods)))
