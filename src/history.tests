@@ -1,15 +1,17 @@
+// These tests go through the plain reader and the checks together, from a file's text.
 import random
-import ./samples { day }
+import ./history_csv
+import ./samples { day, parse_history }
 
 const valid = "date,A,B\n2026-01-31,0.1,0.2\n2026-02-28,0,0\n2026-03-31,-1,1e-2\n"
 
 fn problem(text: Str, allows_gaps: Bool = false) -> Text {
-  _ = parse(text, ["A", "B"], allows_gaps) catch e { return e.message }
+  _ = parse_history(text, ["A", "B"], allows_gaps) catch e { return e.message }
   "no problem"
 }
 
 test "periods come oldest first, with returns in the portfolio's order" {
-  periods = parse(
+  periods = parse_history(
     "\u{feff}Day, B ,Other,\"A, Inc\"\r\n2026-03-31,5,x,6\r\n\r\n2026-01-31, 1 ,,2\r\n2026-02-28,3,,\"4\"",
     ["A, Inc", "B"],
   )
@@ -19,7 +21,7 @@ test "periods come oldest first, with returns in the portfolio's order" {
 }
 
 test "a history may start late, and rows before any has started are dropped" {
-  periods = parse("{valid}2025-12-31,0.5,\n2025-11-30,,\n", ["A", "B"])
+  periods = parse_history("{valid}2025-12-31,0.5,\n2025-11-30,,\n", ["A", "B"])
   expect periods.size == 4 and periods[0].returns.list() == [0.5, none]
   expect (count_returns(periods, 0), count_returns(periods, 1)) == (4, 3)
 }
@@ -42,8 +44,8 @@ test "a bad row is refused" {
 }
 
 test "a return may be from -1 to a million" {
-  expect parse_return("-1") == -1.0 and parse_return("1000000") == 1e6
-  expect parse_return(each("-1.000001", "1000000.001")) is none
+  expect history_csv.parse_return("-1") == -1.0 and history_csv.parse_return("1000000") == 1e6
+  expect history_csv.parse_return(each("-1.000001", "1000000.001")) is none
 }
 
 test problem {
@@ -55,7 +57,7 @@ test problem {
 }
 
 test "month ends come about twelve times a year" {
-  expect (periods_per_year(parse(valid, ["A"])) - 12.0).abs() < 0.5
+  expect (periods_per_year(parse_history(valid, ["A"])) - 12.0).abs() < 0.5
 }
 
 // The rows come newest first, and the oldest is long before any history starts.
@@ -128,7 +130,7 @@ test "gaps may be a tenth of the rows from a holding's first return on" {
 test "a row of gaps stays, wherever it is, and rows before any history still go" {
   at = each(1..10)
   cells = "..{"x".repeat(at)}.{"x".repeat(9 - at)}"
-  periods = parse(with_cells(cells, cells), ["A", "B"], allows_gaps: true)
+  periods = parse_history(with_cells(cells, cells), ["A", "B"], allows_gaps: true)
   expect Span.of(periods) == Span { count: 10, first: day(2), last: day(11) }
   expect extents(periods) == [Extent { start: 0, gaps: 1 }, Extent { start: 0, gaps: 1 }]
 }

@@ -10,8 +10,8 @@ const min_read = 8 * 1024
 // cache.
 pub data Sizes { share: Int where it > 0 = 768 * 1024, piece: Int where it > 0 = 96 * 1024 }
 
-// Returns the periods in the file's order, or none if `history.parse` has to read it. That's so for
-// any mistake or failure, for unusual quoting, and for a pipe, which can only be read once.
+// Returns the periods in the file's order, or none if history_csv.stet has to read it. That's so
+// for any mistake or failure, for unusual quoting, and for a pipe, which can only be read once.
 pub fn read(path: Path, names: [Str], sizes: Sizes = Sizes {}) -> List<Period>? {
   {
     if io.stat(path)?.kind != :file { return none }

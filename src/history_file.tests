@@ -1,5 +1,6 @@
 import random
 import system { FakeDisk }
+import ./history_csv
 import ./samples
 
 with Fs, Disk, FileInfo, FileControl = FakeDisk.new()
@@ -12,7 +13,7 @@ fn cells_of(periods: [Period]) -> List<(Text, List<F64?>)> {
 fn is_read(text: [u8], names: [Str], sizes: Sizes = Sizes {}) -> Bool {
   Fs.files["returns"] = copy text
   periods = read("returns", names, sizes) else return false
-  plain = history.parse_rows(text.utf8() else panic("it isn't UTF-8"), names) catch e {
+  plain = history_csv.parse_rows(text.utf8() else panic("it isn't UTF-8"), names) catch e {
     panic("it isn't valid: {e.message}")
   }
 

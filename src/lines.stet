@@ -1,11 +1,12 @@
 // Reads the lines of a returns file, a vector of cells at a time.
 //
 // It only takes lines that are valid, and whose quotes are around whole, simple cells. For anything
-// else it gives up, and `history.parse` reads the file and words the problem.
+// else it gives up, and history_csv.stet reads the file and words the problem.
 import csv
 import masks
 import time { Date }
 import ./history { Period }
+import ./history_csv
 import ./input
 import ./returns { Returns, packed_blank }
 
@@ -24,7 +25,7 @@ pub type Layout { cell_count: Size, wanted: List<Size>, is_all_in_order: Bool }
 pub fn Layout.of(header: [u8], names: [Str]) -> Layout? {
   var reader = csv.reader(try header.utf8(), ',')
   headings = input.read_headings(edit reader) catch _ { return none }
-  columns = history.find_columns(headings, names) catch _ { return none }
+  columns = history_csv.find_columns(headings, names) catch _ { return none }
   cell_count = try Size.of(headings.size - 1)
   wanted: List<Size> = columns.map(column => Size(column.position - 1))
   Layout { cell_count, is_all_in_order: wanted.size == cell_count and wanted.is_sorted(), wanted }
@@ -178,7 +179,7 @@ fn Scanner.mend(self, text: [u8], cells: [i32]) -> Returns? {
     var cell: i32? = cells[at], number = 0.0
     if cell == irregular {
       trimmed = (try @cell_text(text, at)).trim()
-      parsed: F64? = if trimmed.is_empty() { none } else { try history.parse_return(trimmed) }
+      parsed: F64? = if trimmed.is_empty() { none } else { try history_csv.parse_return(trimmed) }
       (cell, number) = (returns.pack(parsed), parsed else F64.nan())
     }
 

@@ -11,6 +11,8 @@ import ./covariance { Covariance }
 import ./exports
 import ./gaps { Filled }
 import ./history { Period, min_returns }
+import ./history_checks
+import ./history_csv
 import ./history_file
 import ./holdings_file { HoldingsFile }
 import ./input { BadInput }
@@ -56,18 +58,23 @@ fn Options.terms(self) -> Terms {
 }
 
 fn read_holdings(file: cli.File, cash: Amount, max_weight: Limit?) -> HoldingsFile {
-  text = io.read_text(file.path()) catch e { fail BadInput { message: "{e.unquoted()}" } }
+  text = read_text(file)
   holdings_file.parse(text, cash, max_weight) catch e { fail in_file(file, e) }
 }
 
 fn read_history(file: cli.File, held: Portfolio, allows_gaps: Bool) -> List<Period> {
   names = held.holdings.map(holding => holding.name[..])
-  if history_file.read(file.path(), names) is some(periods) {
-    return history.in_order(periods, names, allows_gaps) catch e { fail in_file(file, e) }
-  }
+  rows = history_file.read(file.path(), names) else read_plainly(file, names)
+  history_checks.in_order(rows, names, allows_gaps) catch e { fail in_file(file, e) }
+}
 
-  text = io.read_text(file.path()) catch e { fail BadInput { message: "{e.unquoted()}" } }
-  history.parse(text, names, allows_gaps) catch e { fail in_file(file, e) }
+fn read_plainly(file: cli.File, names: [Str]) -> List<Period> {
+  text = read_text(file)
+  history_csv.parse_rows(text, names) catch e { fail in_file(file, e) }
+}
+
+fn read_text(file: cli.File) -> Text {
+  io.read_text(file.path()) catch e { fail BadInput { message: "{e.unquoted()}" } }
 }
 
 fn in_file(file: cli.File, problem: BadInput) -> BadInput {

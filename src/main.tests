@@ -3,6 +3,7 @@ import math
 import random
 import server/scenarios { CommandResult, run_command, write_file }
 import ./balancing
+import ./samples
 
 const example_holdings: [u8] = embed "../example/holdings.csv"
 const example_returns: [u8] = embed "../example/returns.csv"
@@ -137,7 +138,8 @@ test "the trades and the covariances can be printed as CSV" with scenarios {
 
 test "the CSV has the report's estimate, to the last bit" with scenarios {
   held = holdings_file.parse(example_holdings.utf8_lossy(), 0).held
-  periods = history.parse(example_returns.utf8_lossy(), held.holdings.map(one => one.name[..]))
+  periods =
+    samples.parse_history(example_returns.utf8_lossy(), held.holdings.map(one => one.name[..]))
   (options, start) = each(("", 72), ("--test-from 2020-01-31", 12))
   tested = backtest.run(held, gaps.fill(periods), periods[start].date, Terms {})
     else panic("it's long enough")
@@ -166,7 +168,8 @@ test "volatilities that are fourteen powers of ten apart still get a report" wit
 
   // Those are the search's, since the solver's own gain far less.
   held = holdings_file.parse(extreme_holdings.utf8_lossy(), 0).held
-  periods = history.parse(extreme_returns.utf8_lossy(), held.holdings.map(one => one.name[..]))
+  periods =
+    samples.parse_history(extreme_returns.utf8_lossy(), held.holdings.map(one => one.name[..]))
   estimate =
     estimate_all(periods, backtest.earlier_estimate(periods, backtest.default_start(periods)))
   list =

@@ -1,6 +1,7 @@
 // The market that older holdings make, which a newer one is taken to follow before it starts.
 import math
 import ./history { Period }
+import ./sweep
 import ./symmetric { lanes }
 
 // A newer holding is taken to follow the market as others do, until it shows otherwise. That guess
@@ -36,7 +37,7 @@ pub simd fn Survey.of(periods: [Period], means: [F64], weights: [F64], by_age: [
   var totals = List<Totals>()
   var newer = List.filled(late.size * periods.size, 0.0)
   padded.grow_to(weights.size.round_up(2 * lanes), 0.0)
-  history.each_change(periods, means, changes => {
+  sweep.each_change(periods, means, changes => {
     for at, holding in late { newer[at * periods.size + totals.size] = changes[holding] }
     totals.push(Totals.of(changes, padded))
   })

@@ -2,6 +2,7 @@
 import math
 import ./history { Period }
 import ./risk { Risk }
+import ./sweep
 import ./symmetric { Vector, lanes, sum_lanes }
 
 // These are all fractions of the portfolio's value, and the risk is for one period. The worst fall
@@ -22,7 +23,7 @@ pub fn hold(values: [F64], cash: F64, paid: F64, periods: [Period]) -> Outcome {
   if paid > 0.0 { path.grow(worth / paid) }
 
   var total = worth
-  history.each_change(periods, List.filled(values.size, 0.0), changes => {
+  sweep.each_change(periods, List.filled(values.size, 0.0), changes => {
     divisor = if total > 0.0 { total } else { 1.0 }
     spare /= divisor
     total = add_period(edit accounts, changes, divisor) + spare

@@ -4,6 +4,8 @@ import time { Date }
 import ./correlations { Correlations }
 import ./covariance { Covariance }
 import ./history { Period }
+import ./history_checks
+import ./history_csv
 import ./matrix { Matrix }
 import ./portfolio { Holding, Target }
 import ./returns { Returns }
@@ -11,6 +13,11 @@ import ./symmetric { Symmetric }
 
 pub fn day(number: Int) -> Date {
   Date.of(2020, 1, 1)?.plus_days(number) else panic("tests stay near 2020")
+}
+
+// Reads and checks a returns file, as the command does with its plain reader.
+pub fn parse_history(text: Str, names: [Str], allows_gaps: Bool = false) -> List<Period> {
+  history_checks.in_order(history_csv.parse_rows(text, names), names, allows_gaps)
 }
 
 pub fn periods_of(rows: [List<F64>]) -> List<Period> {

@@ -3,6 +3,7 @@ import parallel
 import ./history { Period, min_returns }
 import ./market { Market, Newer, Survey }
 import ./peers
+import ./sweep
 import ./symmetric { Vector, lanes }
 
 // Any variation below this is the rounding of a constant return. Above a return of 1, rounding
@@ -182,7 +183,7 @@ data Moments { sums: Vector = [0.0; lanes], squares: Vector = [0.0; lanes] }
 
 simd fn sums_and_squares(periods: [Period], base: [F64]) -> List<Moments> {
   var all = List.filled(base.size.ceil_div(lanes), Moments {})
-  history.each_change(periods, base, padded => {
+  sweep.each_change(periods, base, padded => {
     changes = padded[..all.size * lanes]
     for at, edit moments in all {
       var some_changes = [0.0; lanes]
