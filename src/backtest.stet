@@ -16,12 +16,15 @@ import ./trades { Terms }
 // All that's known or chosen before the later periods are looked at.
 pub data Decision { covariance: Covariance, proposed: Proposal }
 
-pub data Backtest {
-  decision: Decision,
+// The decision is apart from the results, so that its estimate can go on to be built on.
+pub data Backtest { decision: Decision, results: Results }
+
+pub data Results {
   earlier: Span,
   later: Span,
   unchanged: Trial,
-  traded: Trial?,  // This is none if no trades would have been proposed.
+  traded: Trial?,    // This is none if no trades would have been proposed.
+  unmeasured: Size,  // How many holdings had no risk to measure in the earlier periods.
 }
 
 // The forecast is of volatility, for one period and as a fraction of the portfolio's value.
@@ -55,6 +58,13 @@ spec fn can_split(periods: [Period], start: Date) -> Bool {
     and periods.count(period => period.date >= start) >= 3
 }
 
+pub fn can_run(periods: [Period], start: Date) -> Bool {
+  claim result == can_split(periods, start)
+
+  periods.count(period => period.date < start) >= min_returns
+    and periods.count(period => period.date >= start) >= min_returns
+}
+
 proof fn same_dates_split_alike(one: [Period], other: [Period], start: Date) {
   require one.size == other.size, every at in 0..one.size { one[at].date == other[at].date }
 
@@ -86,7 +96,10 @@ pub fn run(
   }
 
   // One trial holds what we have, and the other holds exactly what the decision's trades leave.
-  claim if result is some(Backtest { decision: made, unchanged: kept, traded: changed, .. }) {
+  claim if result is some(Backtest {
+    decision: made,
+    results: Results { unchanged: kept, traded: changed, .. },
+  }) {
     kept.is_of(held, made.proposed.held, made.covariance, future) and match made.proposed.trades {
       some(list) => changed is some(one) and one.is_of(held, list.after(), made.covariance, future)
       none => changed is none
@@ -109,7 +122,16 @@ pub fn run(
     ),
   )
 
-  Backtest { earlier: Span.of(earlier), later: Span.of(later), unchanged, traded, decision }
+  unmeasured = estimate.volatilities.count(volatility => volatility == 0.0)
+  results = Results {
+    earlier: Span.of(earlier),
+    later: Span.of(later),
+    unchanged,
+    traded,
+    unmeasured,
+  }
+
+  Backtest { decision, results }
 }
 
 // Returns the estimate that `run` would make if the file had these periods and no gaps, without the
@@ -120,11 +142,9 @@ pub fn earlier_estimate(periods: [Period], start: Date) -> Covariance? {
     identical(estimate, covariance.estimate(periods.filter(period => period.date < start)))
   }
 
-  earlier = periods.filter(period => period.date < start)
-  later_count = periods.count(period => period.date >= start)
-  if earlier.size < min_returns or later_count < min_returns { return none }
+  if not can_run(periods, start) { return none }
 
-  covariance.estimate(earlier)
+  covariance.estimate(periods.filter(period => period.date < start))
 }
 
 // Whatever happens from the start of the test on, and however much of it there is, the estimates,
@@ -145,8 +165,8 @@ pub proof fn future_is_unseen(
   claim if run(held, one, start, terms, limits) is some(a)
       and run(held, other, start, terms, limits) is some(b) {
     identical(a.decision, b.decision)
-      and identical(a.unchanged.forecast, b.unchanged.forecast)
-      and identical(a.traded?.forecast, b.traded?.forecast)
+      and identical(a.results.unchanged.forecast, b.results.unchanged.forecast)
+      and identical(a.results.traded?.forecast, b.results.traded?.forecast)
   }
 }
 

@@ -18,9 +18,9 @@ test "another future changes the outcome, but not the trades" (seed: u8) {
   other = periods[..30] + samples.market(Int(seed) + 1000, 4, 50)[30..]
   (one, two) = (tested(periods, day(30)), tested(other, day(30)))
   expect one.decision.proposed.trades?.trades == two.decision.proposed.trades?.trades
-  expect one.unchanged.forecast == two.unchanged.forecast
-  expect one.traded?.forecast == two.traded?.forecast
-  expect one.unchanged.outcome.gain != two.unchanged.outcome.gain
+  expect one.results.unchanged.forecast == two.results.unchanged.forecast
+  expect one.results.traded?.forecast == two.results.traded?.forecast
+  expect one.results.unchanged.outcome.gain != two.results.unchanged.outcome.gain
 }
 
 // The third holding has a gap just before the test, and all have one on its first day.
@@ -38,8 +38,8 @@ test "nor does it reach them through the averages that fill the gaps" (seed: u8)
   (one, two) = (tested(periods, day(30)), tested(other, day(30)))
   expect one.decision.covariance.volatilities == two.decision.covariance.volatilities
   expect one.decision.proposed.trades?.trades == two.decision.proposed.trades?.trades
-  expect one.unchanged.forecast == two.unchanged.forecast
-  expect one.traded?.forecast == two.traded?.forecast
+  expect one.results.unchanged.forecast == two.results.unchanged.forecast
+  expect one.results.traded?.forecast == two.results.traded?.forecast
 }
 
 test "a gap in the test earns the average of all its holding's returns" {
@@ -53,28 +53,28 @@ test "a gap in the test earns the average of all its holding's returns" {
   }
 
   gain = (values.sum() + 50.0) / 10_750.0 - 1.0
-  expect tested(periods, day(30)).unchanged.outcome.gain.is_near(gain, 1e-12)
+  expect tested(periods, day(30)).results.unchanged.outcome.gain.is_near(gain, 1e-12)
 }
 
 test "the period that's dated at the start is tested on, and the one before it is learned from" {
   periods = samples.market(1, 4, 40)
   expect default_start(periods) == day(30)
   found = tested(periods, day(30))
-  expect found.earlier == Span { count: 30, first: day(0), last: day(29) }
-  expect found.later == Span { count: 10, first: day(30), last: day(39) }
+  expect found.results.earlier == Span { count: 30, first: day(0), last: day(29) }
+  expect found.results.later == Span { count: 10, first: day(30), last: day(39) }
 
   var changed = copy periods
   samples.set_return(edit changed[29], 0, 0.5)
   expect tested(changed, day(30)).decision.proposed.trades?.trades
     != found.decision.proposed.trades?.trades
-  expect tested(changed, day(30)).unchanged.outcome == found.unchanged.outcome
+  expect tested(changed, day(30)).results.unchanged.outcome == found.results.unchanged.outcome
 }
 
 test "six periods are enough for a test, and five aren't" {
   for length in 3..=13 {
     periods = samples.market(1, 4, length)
     found = run(family(), gaps.fill(periods), default_start(periods), Terms {})
-    expect found?.later.count == if length < 6 { none } else { some(3) }
+    expect found?.results.later.count == if length < 6 { none } else { some(3) }
   }
 }
 
@@ -83,7 +83,10 @@ test "the traded trial holds what the trades leave, and pays their fees" {
   terms = Terms { fees: trades.Fees { fixed: 5, percent: 1 } }
   found = run(family(), gaps.fill(periods), day(30), terms) else panic("the history is long enough")
   list = found.decision.proposed.trades else panic("the family is far from its targets")
-  for (trial, held) in [(some(found.unchanged), family()), (found.traded, list.after())] {
+  for (trial, held) in [
+    (some(found.results.unchanged), family()),
+    (found.results.traded, list.after()),
+  ] {
     var values = held.values()
     for period in periods[30..] {
       for i, edit value in values { value *= 1.0 + (period.returns.at(i) else never) }
@@ -118,13 +121,14 @@ test "the test picks its hedges from the earlier returns, whatever the later one
 
   found = run(held, gaps.fill(periods), day(100), Terms {}) else panic("the history is long enough")
   by_hand = run(held.with_locked([1]), gaps.fill(periods), day(100), Terms {}) else never
-  expect found.decision.proposed.hedges == [1] and found.traded is not none
-  expect (found.unchanged, found.traded) == (by_hand.unchanged, by_hand.traded)
+  expect found.decision.proposed.hedges == [1] and found.results.traded is not none
+  expect (found.results.unchanged, found.results.traded)
+    == (by_hand.results.unchanged, by_hand.results.traded)
 }
 
 test "in a market that doesn't change, the forecast and the balance hold up" {
   found = tested(samples.market(5, 4, 4000), day(2000))
-  traded = found.traded else panic("the family is far from its targets")
+  traded = found.results.traded else panic("the family is far from its targets")
   expect (traded.outcome.risk.total / traded.forecast).is_near(1.0, 0.2)
-  expect traded.distance < found.unchanged.distance / 2.0
+  expect traded.distance < found.results.unchanged.distance / 2.0
 }

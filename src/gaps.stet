@@ -15,6 +15,8 @@ pub type Filled {
   claim @periods.size == @given.size
     and every at in 0..@given.size { @periods[at].date == @given[at].date }
 
+pub fn Filled.has_gaps(self) -> Bool { not @counts.is_empty() }
+
 // Every return that the holding has is this one.
 spec fn is_steady(periods: [Period], holding: Size, steady: F64) -> Bool {
   every period in periods {

@@ -2,14 +2,12 @@
 import cli
 import cores
 import io
-import parallel
 import system
 import time { Date }
-import ./backtest { Backtest }
-import ./choosing
-import ./covariance { Covariance }
+import ./analysis { Inputs }
+import ./backtest
 import ./exports
-import ./gaps { Filled }
+import ./gaps
 import ./history { Period, min_returns }
 import ./history_checks
 import ./history_csv
@@ -53,8 +51,20 @@ Options is cli.Cli {
   csv as "--csv"
 }
 
-fn Options.terms(self) -> Terms {
-  Terms { fees: Fees { fixed: @fee, percent: @fee_percent }, min_trade: @min_trade }
+fn read_inputs(options: Options) -> Inputs {
+  HoldingsFile { held, max_weights } =
+    read_holdings(options.holdings, options.cash, options.max_weight)
+  filled = gaps.fill(read_history(options.returns, held, options.fill_gaps))
+  Inputs {
+    held,
+    limits: Limits { max_weights, max_sales: options.max_sales },
+    terms: Terms {
+      fees: Fees { fixed: options.fee, percent: options.fee_percent },
+      min_trade: options.min_trade,
+    },
+    test_start: options.test_from else backtest.default_start(filled.periods),
+    filled,
+  }
 }
 
 fn read_holdings(file: cli.File, cash: Amount, max_weight: Limit?) -> HoldingsFile {
@@ -81,98 +91,25 @@ fn in_file(file: cli.File, problem: BadInput) -> BadInput {
   BadInput { message: "{file.text()}: {problem.message}" }
 }
 
-fn Options.test_start(self, periods: [Period]) -> Date {
-  @test_from else backtest.default_start(periods)
-}
-
-// Returns none if the history is too short to test on. But a date that was asked for has to work.
-fn test_later(options: Options, held: Portfolio, limits: Limits, filled: Filled) -> Backtest? {
-  tested = backtest.run(held, filled, options.test_start(filled.periods), options.terms(), limits)
-  if tested is none and options.test_from is not none {
+// A history that's too short just isn't tested on. But a date that was asked for has to work.
+fn check_test_from(test_from: Date?, periods: [Period]) {
+  if test_from is some(start) and not backtest.can_run(periods, start) {
     fail BadInput {
       message: "--test-from needs {min_returns} periods before it, and {min_returns} from it on",
     }
   }
-
-  tested
-}
-
-// Builds on the test's estimate, if there is one, and reuses its memory.
-fn estimate_all(periods: [Period], take earlier: Covariance?) -> Covariance {
-  match take earlier {
-    some(estimate) => estimate.extend(periods)
-    none => covariance.estimate(periods)
-  }
-}
-
-// Going by way of the earlier periods makes this the report's estimate, to the last bit.
-fn estimate_afresh(options: Options, periods: [Period]) -> Covariance {
-  estimate_all(periods, backtest.earlier_estimate(periods, options.test_start(periods)))
 }
 
 fn run(options: Options) -> Text {
-  HoldingsFile { held, max_weights } =
-    read_holdings(options.holdings, options.cash, options.max_weight)
-  limits = Limits { max_weights, max_sales: options.max_sales }
-  filled = gaps.fill(read_history(options.returns, held, options.fill_gaps))
-  export = options.csv else return full_report(options, held, limits, filled)
-
-  estimate = estimate_afresh(options, filled.periods)
-  match export {
-    :trades => exports.trade_rows(choosing.choose(held, estimate, options.terms(), limits).trades)
-    :covariance => exports.covariance_rows(held, estimate)
+  inputs = read_inputs(options)
+  match options.csv {
+    some(:trades) => exports.trade_rows(inputs.choose(inputs.estimate()).trades)
+    some(:covariance) => exports.covariance_rows(inputs.held, inputs.estimate())
+    none => {
+      check_test_from(options.test_from, inputs.filled.periods)
+      report.full(inputs, inputs.analyze())
+    }
   }
-}
-
-type Section = estimate | bets | risk_now | trades | risk_after | later_data
-
-fn full_report(options: Options, held: Portfolio, limits: Limits, filled: Filled) -> Text {
-  periods = filled.periods
-  per_year = history.periods_per_year(periods)
-  tested = test_later(options, held, limits, filled)
-  later_data = report.later_data(tested, per_year)
-  earlier = match take tested {
-    some(found) => some(take found.decision.covariance)
-    none => none
-  }
-
-  // The test fills gaps with other averages, so with any, its estimate can't be built on.
-  estimate = if filled.counts.is_empty() {
-    estimate_all(periods, earlier)
-  } else {
-    estimate_afresh(options, periods)
-  }
-
-  proposed = choosing.choose(held, estimate, options.terms(), limits)
-  sections = parallel.map(Section.all, section => match section {
-    :estimate => some(report.estimate(held, filled, estimate))
-    :bets => report.largest_bets(proposed.held, estimate, proposed.risk_before)
-    :risk_now => report.contributions(
-      "Risk now",
-      proposed.held,
-      proposed.hedges,
-      limits,
-      estimate,
-      proposed.risk_before,
-      per_year,
-    )
-    :trades => report.proposed_trades(proposed, held, options.terms(), limits)
-    :risk_after => proposed.trades.map(list => {
-      title = "Risk after the trades"
-      report.contributions(
-        title,
-        list.after(),
-        proposed.hedges,
-        limits,
-        estimate,
-        proposed.risk_after,
-        per_year,
-      )
-    })
-    :later_data => later_data
-  })
-
-  sections.filter_map(section => section).join("\n")
 }
 
 fn main() -> u8 {

@@ -143,7 +143,7 @@ test "the CSV has the report's estimate, to the last bit" with scenarios {
   (options, start) = each(("", 72), ("--test-from 2020-01-31", 12))
   tested = backtest.run(held, gaps.fill(periods), periods[start].date, Terms {})
     else panic("it's long enough")
-  expected = exports.covariance_rows(held, estimate_all(periods, tested.decision.covariance))
+  expected = exports.covariance_rows(held, tested.decision.covariance.extend(periods))
   with_tool(() => {
     expect run_command("holdings returns --csv covariance {options}").stdout == expected
   })
@@ -170,8 +170,8 @@ test "volatilities that are fourteen powers of ten apart still get a report" wit
   held = holdings_file.parse(extreme_holdings.utf8_lossy(), 0).held
   periods =
     samples.parse_history(extreme_returns.utf8_lossy(), held.holdings.map(one => one.name[..]))
-  estimate =
-    estimate_all(periods, backtest.earlier_estimate(periods, backtest.default_start(periods)))
+  earlier = backtest.earlier_estimate(periods, backtest.default_start(periods)) else never
+  estimate = earlier.extend(periods)
   list =
     balancing.balanced_list(held, estimate, Terms { fees: Fees { percent: 50 } }).trades else never
   expect list.trades[1..4].map(trade => trade.quantity) == [107_157_298_000, -964_100, -964_300]

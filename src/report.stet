@@ -1,5 +1,7 @@
 // Words the results for a person to read.
-import ./backtest { Backtest, Trial }
+import parallel
+import ./analysis { Analysis, Inputs }
+import ./backtest { Results, Trial }
 import ./concentration
 import ./covariance { Covariance }
 import ./figures { cents, percent, points, ratio, section, whole }
@@ -14,7 +16,36 @@ import ./trades { Terms, TradeList }
 
 const max_bets_shown = 5
 
-pub fn estimate(portfolio: Portfolio, filled: Filled, covariance: Covariance) -> Text {
+type Section = estimate | bets | risk_now | trades | risk_after | later_data
+
+pub fn full(inputs: Inputs, analysis: Analysis) -> Text {
+  proved require analysis.proposed.is_for(inputs.held, analysis.estimate)
+
+  Inputs { held, limits, terms, filled, .. } = inputs
+  Analysis { estimate: covariance, proposed, tested } = analysis
+  hedges = proposed.hedges
+  per_year = history.periods_per_year(filled.periods)
+  sections = parallel.map(Section.all, one => match one {
+    :estimate => some(estimate(held, filled, covariance))
+    :bets => largest_bets(proposed.held, covariance, proposed.risk_before)
+    :risk_now => {
+      title = "Risk now"
+      contributions(
+        title, proposed.held, hedges, limits, covariance, proposed.risk_before, per_year,
+      )
+    }
+    :trades => proposed_trades(proposed, held, terms, limits)
+    :risk_after => proposed.trades.map(list => {
+      title = "Risk after the trades"
+      contributions(title, list.after(), hedges, limits, covariance, proposed.risk_after, per_year)
+    })
+    :later_data => later_data(tested, per_year)
+  })
+
+  sections.filter_map(text => text).join("\n")
+}
+
+fn estimate(portfolio: Portfolio, filled: Filled, covariance: Covariance) -> Text {
   periods = filled.periods
   holdings = portfolio.holdings.size.with_noun("holding", "holdings")
   var body = "{holdings}, and {dates(Span.of(periods))}, "
@@ -48,7 +79,7 @@ fn dates(span: Span) -> Text {
   "{span.count.with_commas()} periods from {span.first} to {span.last}"
 }
 
-pub fn largest_bets(portfolio: Portfolio, covariance: Covariance, measured: Risk) -> Text {
+fn largest_bets(portfolio: Portfolio, covariance: Covariance, measured: Risk) -> Text {
   proved require measured.is_of(portfolio, covariance)
 
   title = "Largest bets"
@@ -76,7 +107,7 @@ pub fn largest_bets(portfolio: Portfolio, covariance: Covariance, measured: Risk
 }
 
 // Lists the holdings, with the largest contribution first.
-pub fn contributions(
+fn contributions(
   title: Str,
   portfolio: Portfolio,
   hedges: [Int],
@@ -135,7 +166,7 @@ pub fn contributions(
   section(title, body)
 }
 
-pub fn proposed_trades(proposed: Proposal, held: Portfolio, terms: Terms, limits: Limits) -> Text {
+fn proposed_trades(proposed: Proposal, held: Portfolio, terms: Terms, limits: Limits) -> Text {
   var body = if proposed.trades is some(list) {
     "{trade_grid(list)}\n{cash_grid(list)}"
   } else {
@@ -218,7 +249,7 @@ fn cash_grid(list: TradeList) -> Text {
   rows.text()
 }
 
-pub fn later_data(tested: Backtest?, periods_per_year: F64) -> Text {
+fn later_data(tested: Results?, periods_per_year: F64) -> Text {
   title = "Test on later data"
   found = tested else return section(title, "Skipped, since the history is too short to split.\n")
 
@@ -239,10 +270,9 @@ pub fn later_data(tested: Backtest?, periods_per_year: F64) -> Text {
   for row in 0..trial_labels.size { rows.add_words(columns.map(column => column[row][..])) }
   body += rows.text()
 
-  unknown = found.decision.covariance.volatilities.count(volatility => volatility == 0.0)
-  if unknown > 0 {
+  if found.unmeasured > 0 {
     body += "Not traded, for lack of any risk to measure before the test: "
-    body += "{unknown.with_noun("holding", "holdings")}.\n"
+    body += "{found.unmeasured.with_noun("holding", "holdings")}.\n"
   }
 
   section(title, body)
