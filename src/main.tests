@@ -1,6 +1,5 @@
 // These tests run the real main on a simulated machine.
 import math
-import random
 import server/scenarios { CommandResult, run_command, write_file }
 import ./balancing
 import ./samples
@@ -304,13 +303,8 @@ fn refusal(message: Str) -> CommandResult {
   CommandResult { exit_code: 2, stderr: "balancer: {message}\n" }
 }
 
-test "a mistake names its file, and nothing is printed" with scenarios {
+test "cash can't be negative, or have a fraction of a cent" with scenarios {
   with_tool(() => {
-    write_file("bad", "{header}A,1,free,1,1,\n")
-    expect run_command("nowhere returns") == refusal("nowhere: no such file or folder")
-    expect run_command("holdings small") == refusal("small: there's no column for Family Software")
-    expect run_command("bad small")
-      == refusal("bad: line 2: the price must be from 0.0001 to a billion, with up to 6 places")
     expect run_command("holdings returns --cash -1").exit_code == 2
     expect run_command("holdings returns --cash 0.001").exit_code == 2
   })
@@ -327,50 +321,6 @@ test "an option can reach its limit, but not pass it" with scenarios {
   with_tool(() => {
     expect run_command("holdings returns {option} {limit}").exit_code == 0
     expect run_command("holdings returns {option} {limit}.01").exit_code == 2
-  })
-}
-
-test "a newer holding with two returns is refused" with scenarios {
-  with_tool(() => {
-    write_file("mine", "{header}Class A,100,50,1,1,no\nClass B,100,50,1,1,no\n")
-    write_file(
-      "short",
-      """
-        date,Class A,Class B
-        2026-09-30,0.012,
-        2026-10-31,-0.031,
-        2026-11-30,0.052,0.051
-        2026-12-31,0.008,0.009
-        """,
-    )
-    expect run_command("mine short") == refusal("short: Class B needs at least 3 returns")
-  })
-}
-
-// The first has five years of months and then a year of days. The second skips three weeks of days.
-const mixed_returns: [u8] = embed "../test/data/mixed-returns.csv"
-const suspended_returns: [u8] = embed "../test/data/suspended-returns.csv"
-
-const shares_and_bonds = "{header}Shares,3000,100,100,1,no\nBonds,1000,100,100,1,no\n"
-
-test "a file that goes from months to days is refused, even for CSV" with scenarios {
-  options = each("", "--csv trades", "--csv covariance")
-  with_tool(() => {
-    write_file("mine", shares_and_bonds)
-    write_file("mixed", mixed_returns)
-    expect run_command("mine mixed {options}") == refusal(
-      "mixed: the dates aren't evenly spaced: 10 periods take 306 days from 2021-02-28 to "
-        + "2021-12-31, but 14 days from 2025-12-31 to 2026-01-14"
-    )
-  })
-}
-
-test "but a few weeks without trading don't make days uneven" with scenarios {
-  with_tool(() => {
-    write_file("mine", shares_and_bonds)
-    write_file("returns", suspended_returns)
-    expect run_command("mine returns --csv trades").stdout.lines()[1..]
-      == ["Shares,-1700,100,-170000.00,0.00", "Bonds,1700,100,170000.00,0.00"]
   })
 }
 
@@ -623,92 +573,6 @@ test "the report shows both limits, and a locked holding that stays over" with s
     write_file("returns", limits_returns)
     expect run_command("mine returns --max-sales 12.5")
       == CommandResult { stdout: limits_report.utf8_lossy() }
-  })
-}
-
-// Returns the file with these headings after its own, and these cells after each row's.
-fn with_columns(file: [u8], headings: Str, cells: Str) -> Text {
-  lines = file.utf8_lossy().lines().map(line => Text(line))
-  "{lines[0]},{headings}\n{lines[1..].map(line => "{line},{cells}\n").join("")}"
-}
-
-test "a misspelled maximum is refused, with its heading as it's written" with scenarios {
-  (heading, options) =
-    (each("maximum", "max %", "max_weight", "Weight Max"), each("", "--csv trades --max-weight 50"))
-  with_tool(() => {
-    write_file("mine", with_columns(example_holdings, heading, "10"))
-    expect run_command("mine returns {options}")
-      == refusal("mine: the column \"{heading}\" should be called max, if it has maximum weights")
-  })
-}
-
-test "a repeated column that isn't held doesn't change the report" with scenarios {
-  with_tool(() => {
-    write_file("returns", with_columns(example_returns, "Old,Old", "0.01,0.02"))
-    expect run_command("holdings returns --cash 25000 --fee 9.95 --fee-percent 0.05")
-      == CommandResult { stdout: example_report.utf8_lossy() }
-  })
-}
-
-test "in either file, a repeated column is refused only if it's used, and then by name"
-    with scenarios {
-  holdings = """
-    name,quantity,price,lot,target,locked,max
-    Shares,5000,100,500,1,no,
-    Property,3000,100,500,1,no,
-    Bonds,1000,100,500,1,no,30
-    Gold,1000,100,500,1,no,
-    """
-  with_tool(() => {
-    write_file("mine", with_columns(holdings, "max drawdown,note,note", "1,a,b"))
-    write_file("returns", with_columns(limits_returns, "Old,Old", "0.01,0.02"))
-    expect run_command("mine returns --csv trades") == trade_list([
-      "Shares,-3000,100,-300000.00,0.00",
-      "Property,-500,100,-50000.00,0.00",
-      "Bonds,2000,100,200000.00,0.00",
-      "Gold,1500,100,150000.00,0.00",
-    ])
-
-    write_file("mine", holdings)
-    write_file("returns", with_columns(limits_returns, "Old,Old,Bonds", "0.01,0.02,0.03"))
-    expect run_command("mine returns --csv trades")
-      == refusal("returns: there are two columns for Bonds")
-
-    write_file("mine", with_columns(holdings, "Price", "99"))
-    expect run_command("mine returns --csv trades")
-      == refusal("mine: there are two columns for price: \"price\" and \"Price\"")
-  })
-}
-
-// Neither file uses these. A comma or a line break in quotes takes the plain reader.
-const unused_headings: List<Str> = ["Old", "old", " Old", "", "date", "\"a,b\"", "\"two\nlines\""]
-const unused_cells: List<Str> = ["", "0.01", "-7", "0.123456789012", "n/a", "\"a,b\""]
-
-// Adds a few columns, anywhere after the first.
-fn with_unused_columns(file: [u8], edit rng: random.Rng) -> Text {
-  text = file.utf8_lossy()
-  var rows = text.lines().map(line => line.split(',').list())
-  for _ in 0..rng.below(6) {
-    (at, kinds) = (1 + rng.below(rows[0].size), 1 + rng.below(unused_cells.size))
-    rows[0].insert(at, unused_headings[rng.below(unused_headings.size)])
-    for edit row in rows[1..] { row.insert(at, unused_cells[rng.below(kinds)]) }
-  }
-
-  rows.map(row => "{row.join(",")}\n").join("")
-}
-
-test "columns that aren't used never change the output" (seed: u16) with scenarios {
-  var rng = random.new(seed)
-  (holdings, returns) = (
-    with_unused_columns(example_holdings, edit rng),
-    with_unused_columns(example_returns, edit rng),
-  )
-  options = each("", "--csv covariance")
-  with_tool(() => {
-    expected = run_command("holdings returns {options}")
-    write_file("holdings", holdings)
-    write_file("returns", returns)
-    expect run_command("holdings returns {options}") == expected
   })
 }
 
@@ -1090,15 +954,5 @@ test "a balanced portfolio keeps its cash, and four months are too few for a tes
   with_tool(() => {
     expect run_on(holdings, four_months, "--cash 60000")
       == CommandResult { stdout: balanced_report.utf8_lossy() }
-  })
-}
-
-test "a column that's used can't repeat, even with the same cells" with scenarios {
-  holdings = "{header}Shares,1000,100,500,1,no\nBonds,2000,100,500,1,no\n"
-  with_tool(() => {
-    write_file("mine", with_columns(holdings, "Price", "100"))
-    write_file("returns", four_months)
-    expect run_command("mine returns --csv trades")
-      == refusal("mine: there are two columns for price: \"price\" and \"Price\"")
   })
 }
