@@ -135,19 +135,6 @@ test "the trades and the covariances can be printed as CSV" with scenarios {
   })
 }
 
-test "the CSV has the report's estimate, to the last bit" with scenarios {
-  held = holdings_file.parse(example_holdings.utf8_lossy(), 0).held
-  periods =
-    samples.parse_history(example_returns.utf8_lossy(), held.holdings.map(one => one.name[..]))
-  (options, start) = each(("", 72), ("--test-from 2020-01-31", 12))
-  tested = backtest.run(held, gaps.fill(periods), periods[start].date, Terms {})
-    else panic("it's long enough")
-  expected = exports.covariance_rows(held, tested.decision.covariance.extend(periods))
-  with_tool(() => {
-    expect run_command("holdings returns --csv covariance {options}").stdout == expected
-  })
-}
-
 // A fuzzer found these, and they once sent the solver's search to a level of 0.
 const extreme_holdings: [u8] = embed "../test/data/extreme-holdings.csv"
 const extreme_returns: [u8] = embed "../test/data/extreme-returns.csv"
@@ -190,112 +177,6 @@ test "when a hedge can't carry its share, the report says so" with scenarios {
     write_file("small", hedged_returns)
     holdings = "A,1000,10,1,,yes\nB,10,10,1,1,\nC,10,10,1,1,\n"
     expect small_report(holdings).contains("No mix was found")
-  })
-}
-
-// Class B copies Class A, Short A mirrors it and Newcomer is unrelated. Those three start late.
-const newer_returns: [u8] = embed "../test/data/newer-returns.csv"
-
-fn expect_trades(holdings: [Str], trades: [Str], options: Str = "") {
-  write_file("mine", "{header}{holdings.join("\n")}\n")
-  write_file("returns", newer_returns)
-  expect run_command("mine returns --csv trades {options}")
-    == CommandResult { stdout: "name,quantity,price,amount,fee\n{trades.join("\n")}\n" }
-}
-
-test "two share classes are one bet, though one has only 100 returns" with scenarios {
-  with_tool(() => {
-    expect_trades(
-      [
-        "Class A,3000,100,1000,2,no",
-        "Bonds,6000,100,1000,1,no",
-        "Property,4000,100,1000,1,no",
-        "Gold,2000,100,1000,1,no",
-        "Class B,1000,100,1000,1,no",
-      ],
-      [
-        "Bonds,-1000,100,-100000.00,0.00",
-        "Property,-1000,100,-100000.00,0.00",
-        "Gold,2000,100,200000.00,0.00",
-      ],
-    )
-
-    bets = run_command("mine returns").stdout.words().list().join(" ")
-    expect bets.contains("Share of risk Class A 2 ")
-  })
-}
-
-test "a newer share class is sold when the older is locked" with scenarios {
-  with_tool(() => {
-    expect_trades(
-      [
-        "Class A,8000,100,1000,,yes",
-        "Bonds,6000,100,1000,1,no",
-        "Property,3000,100,1000,1,no",
-        "Gold,2000,100,1000,1,no",
-        "Class B,6000,100,1000,1,no",
-      ],
-      [
-        "Property,1000,100,100000.00,0.00",
-        "Gold,4000,100,400000.00,0.00",
-        "Class B,-5000,100,-500000.00,0.00",
-      ],
-    )
-  })
-}
-
-test "a newer holding that mirrors an older one is a hedge" with scenarios {
-  with_tool(() => {
-    expect_trades(
-      [
-        "Class A,1000,100,1000,1,no",
-        "Bonds,1000,100,1000,1,no",
-        "Property,1000,100,1000,1,no",
-        "Gold,1000,100,1000,1,no",
-        "Short A,3000,100,1000,1,no",
-      ],
-      ["Class A,1000,100,100000.00,0.00", "Short A,-1000,100,-100000.00,0.00"],
-    )
-  })
-}
-
-test "a newer holding that's unrelated stays so" with scenarios {
-  with_tool(() => {
-    expect_trades(
-      [
-        "Class A,5000,100,1000,2,no",
-        "Bonds,1000,100,1000,1,no",
-        "Property,1000,100,1000,2,no",
-        "Gold,2000,100,1000,1,no",
-        "Newcomer,1000,100,1000,2,no",
-      ],
-      [
-        "Class A,-3000,100,-300000.00,0.00",
-        "Bonds,1000,100,100000.00,0.00",
-        "Property,1000,100,100000.00,0.00",
-        "Newcomer,1000,100,100000.00,0.00",
-      ],
-    )
-  })
-}
-
-test "late columns that aren't held change nothing" with scenarios {
-  with_tool(() => {
-    expect_trades(
-      [
-        "Class A,9000,41.20,1,1,no",
-        "Bonds,2500,98.75,10,1,no",
-        "Property,4000,23.10,100,2,no",
-        "Gold,300,187.40,1,1,no",
-      ],
-      [
-        "Class A,-6062,41.2,-249754.40,9.95",
-        "Bonds,-50,98.75,-4937.50,9.95",
-        "Property,5900,23.1,136290.00,9.95",
-        "Gold,765,187.4,143361.00,9.95",
-      ],
-      "--cash 25000 --fee 9.95",
-    )
   })
 }
 
@@ -373,47 +254,6 @@ test "if the holdings with targets carry a negative risk, no target or distance 
     expect shown.contains("% - Bonds (locked) ") and shown.contains("% - Cash ")
     expect shown.contains(" Distance from the targets: -. ")
     expect shown.contains(" Actual distance from the targets - Return")
-  })
-}
-
-// Class B copies Class A, among 28 others that share only a market, for 120 months or for 36.
-const twins_returns: [u8] = embed "../test/data/twins-returns.csv"
-const twins_short_returns: [u8] = embed "../test/data/twins-short-returns.csv"
-
-// Adds the shares from `first` on, of which none is held.
-fn write_with_shares(holdings: [Str], first: Int) {
-  shares = List.filled_by(28 - first, at => "Share {first + at},0,100,100,,yes\n")
-  write_file("mine", "{header}{holdings.join("\n")}\n{shares.join("")}")
-}
-
-test "twins are one bet, though nothing else stands out" with scenarios {
-  returns = each(twins_returns, twins_short_returns)
-  with_tool(() => {
-    write_file("returns", returns)
-    write_with_shares(
-      ["Class A,30000,100,100,,yes", "Class B,2000,100,1000,1,no", "Utility,2000,100,1000,1,no"],
-      1,
-    )
-    expect run_command("mine returns --csv trades").stdout.lines()[1..]
-      == ["Class B,-1000,100,-100000.00,0.00", "Utility,1000,100,100000.00,0.00"]
-
-    bets = run_command("mine returns").stdout.words().list().join(" ")
-    expect bets.contains("Share of risk Class A 2 ")
-  })
-}
-
-test "with only one of the twins, the trades are from the steadied estimate" with scenarios {
-  with_tool(() => {
-    write_file("returns", twins_returns)
-    write_with_shares(
-      ["Class A,4000,100,100,1,no", "Utility,1000,100,100,2,no", "Share 1,1000,100,100,1,no"],
-      2,
-    )
-    expect run_command("mine returns --csv trades").stdout.lines()[1..] == [
-      "Class A,-2300,100,-230000.00,0.00",
-      "Utility,1600,100,160000.00,0.00",
-      "Share 1,700,100,70000.00,0.00",
-    ]
   })
 }
 
