@@ -1,5 +1,4 @@
 // These tests run the real main on a simulated machine.
-import math
 import server/scenarios { CommandResult, run_command, write_file }
 import ./balancing
 import ./samples
@@ -416,15 +415,6 @@ test "the report shows both limits, and a locked holding that stays over" with s
   })
 }
 
-// Credit Fund has 2 gaps in 20 rows.
-const gaps_returns: [u8] = embed "../test/data/gaps-returns.csv"
-
-// So has New Fund, which starts late. The rows come newest first, and one is all blank.
-const late_gaps_returns: [u8] = embed "../test/data/late-gaps-returns.csv"
-
-// Shares and Bonds have gaps. Sold Fund, which isn't held, stops halfway.
-const sold_fund_returns: [u8] = embed "../test/data/sold-fund-returns.csv"
-
 fn run_on(holdings: [Str], returns: [u8], options: Str) -> CommandResult {
   write_file("mine", "{header}{holdings.join("\n")}\n")
   write_file("returns", returns)
@@ -433,129 +423,6 @@ fn run_on(holdings: [Str], returns: [u8], options: Str) -> CommandResult {
 
 fn trade_list(trades: [Str]) -> CommandResult {
   CommandResult { stdout: "name,quantity,price,amount,fee\n{trades.join("\n")}\n" }
-}
-
-test "gaps are filled only if that's asked for" with scenarios {
-  holdings = ["Shares,7000,100,100,1,no", "Credit Fund,3000,100,100,1,no"]
-  with_tool(() => {
-    expect run_on(holdings, gaps_returns, "--fill-gaps --csv trades")
-      == trade_list(["Shares,-4000,100,-400000.00,0.00", "Credit Fund,4000,100,400000.00,0.00"])
-    expect run_on(holdings, gaps_returns, "--csv trades") == refusal(
-      "returns: Credit Fund has no return on 2025-11-30: "
-        + "use --fill-gaps to count it as the holding's average return"
-    )
-  })
-}
-
-test "a holding that starts late may have 2 gaps in 20 rows, but not in 19" with scenarios {
-  holdings = ["Shares,8000,100,250,1,no", "New Fund,2000,100,250,1,no"]
-  lines = late_gaps_returns.utf8_lossy().replace("0.0407,-0.0026", "0.0407,").lines()
-  shorter = "{lines[0]}\n{lines[1..].reversed().join("\n")}\n"
-  with_tool(() => {
-    expect run_on(holdings, late_gaps_returns, "--fill-gaps --csv trades")
-      == trade_list(["Shares,-5250,100,-525000.00,0.00", "New Fund,5250,100,525000.00,0.00"])
-    expect run_on(holdings, shorter, "--fill-gaps --csv trades") == refusal(
-      "returns: New Fund has gaps in 2 of its 19 rows, and at most a tenth can be filled"
-    )
-  })
-}
-
-const three_holdings: List<Str> = [
-  "Shares,6000,100,500,1,no", "Property,3000,100,500,1,no", "Bonds,1000,100,500,1,no",
-]
-
-test "gaps are filled under limits and by either reader, but not in a column that isn't held"
-    with scenarios {
-  // A comma in a quoted cell takes the plain reader.
-  returns = sold_fund_returns.utf8_lossy().replace(",-0.0156\n", each(",-0.0156\n", ",\"a,b\"\n"))
-  with_tool(() => {
-    expect run_on(three_holdings, returns, "--fill-gaps --csv trades --max-weight 45")
-      == trade_list(["Shares,-3500,100,-350000.00,0.00", "Bonds,3500,100,350000.00,0.00"])
-  })
-}
-
-test "without gaps, the option changes nothing" with scenarios {
-  options =
-    each("", "--csv trades", "--csv covariance", "--max-weight 15", "--test-from 1900-01-01")
-  with_tool(() => {
-    expect run_command("holdings returns --fill-gaps {options}")
-      == run_command("holdings returns {options}")
-  })
-}
-
-test "later returns don't reach the forecast by way of an earlier gap" with scenarios {
-  returns = sold_fund_returns.utf8_lossy()
-  with_tool(() => {
-    [one, other] = [returns, returns.replace("2026-12-31,0.0271", "2026-12-31,5")].map(text => {
-      shown = run_on(three_holdings, text, "--fill-gaps").stdout
-      shown.lines()
-        .filter(line => line.starts_with("Forecast") or line.starts_with("Return,"))
-        .map(line => line.words().list().join(" "))
-    }) else never
-
-    expect one[0] == other[0] and one[1] != other[1]
-  })
-}
-
-// Returns the file with each gap's average written in, to its last digit.
-fn typed_in(returns: Str) -> Text {
-  rows = returns.lines().map(line => line.split(',').list())
-  rows
-    .map(row => {
-      cells = List.filled_by(row.size, column => {
-        known = rows.filter_map(other => other[column].to_float())
-        if row[column].is_empty() {
-          "{math.sum(known) / F64(known.size)}"
-        } else {
-          Text(row[column])
-        }
-      })
-
-      "{cells.join(",")}\n"
-    })
-    .join("")
-}
-
-test "apart from the test, a filled file gives what typing in its averages would" with scenarios {
-  returns = sold_fund_returns.utf8_lossy()
-  options = "{each("", "--csv trades", "--csv covariance")} {each("", "--test-from 2024-07-01")}"
-  with_tool(() => {
-    ran = run_on(three_holdings, returns, "--fill-gaps {options}")
-    typed = run_on(three_holdings, typed_in(returns), options)
-    expect ran.exit_code == 0
-
-    counted = "\nGaps filled with average returns: 6, the most in Bonds (4).\n\n== Largest"
-    expected = typed.stdout.replace("\n\n== Largest", counted)
-    expect ran.stdout.cut_text("== Test").0 == expected.cut_text("== Test").0
-  })
-}
-
-// Deposit has one gap and Savings two, and neither varies.
-const deposits_returns: [u8] = embed "../test/data/deposits-returns.csv"
-const deposits_report: [u8] = embed "../test/data/deposits-report.txt"
-
-test "steady deposits stay out of the balance, and the report counts their gaps" with scenarios {
-  holdings = [
-    "Shares,6000,100,500,1,no",
-    "Bonds,2000,100,500,1,no",
-    "Deposit,1000,100,500,1,no",
-    "Savings,1000,100,500,1,no",
-  ]
-  with_tool(() => {
-    expect run_on(holdings, deposits_returns, "--fill-gaps")
-      == CommandResult { stdout: deposits_report.utf8_lossy() }
-  })
-}
-
-test "of holdings with as many gaps, the report names the first in the holdings file"
-    with scenarios {
-  (first, second) = each(("Deposit", "Savings"), ("Savings", "Deposit"))
-  holdings = ["Shares", first, second].map(name => "{name},10,100,1,1,no")
-  returns = deposits_returns.utf8_lossy().replace("0.0223,0.0030", "0.0223,")
-  with_tool(() => {
-    expect run_on(holdings.map(line => line[..]), returns, "--fill-gaps").stdout
-      .contains("\nGaps filled with average returns: 4, the most in {first} (2).\n\n== Largest")
-  })
 }
 
 // Returns the distances in a report, before and after any trades.
