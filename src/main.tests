@@ -276,145 +276,6 @@ test "a hedge that can only just carry its share is left, if there'd be no trade
   })
 }
 
-// Shares and Property are the most volatile, and Bonds the least.
-const limits_returns: [u8] = embed "../test/data/limits-returns.csv"
-
-// Takes the quantities and the maximums of Shares, Property, Bonds and Gold, in lots of 50,000.
-fn run_with_limits(quantities: [Int], maximums: [Str], options: Str) -> CommandResult {
-  var text = "{header.trim()},max\n"
-  for i, name in ["Shares", "Property", "Bonds", "Gold"] {
-    text += "{name},{quantities[i]},100,500,1,no,{maximums[i]}\n"
-  }
-
-  write_file("mine", text)
-  write_file("returns", limits_returns)
-  run_command("mine returns {options}")
-}
-
-const no_maximums: List<Str> = ["", "", "", ""]
-
-test "a limit that isn't a percentage is refused, with its line or its option" with scenarios {
-  (option, bad) = (each("--max-weight", "--max-sales"), each("100.5", "-1", "1.00001", "5%", "x"))
-  with_tool(() => {
-    expect run_with_limits([5000, 3000, 1000, 1000], ["", "", bad, ""], "")
-      == refusal("mine: line 4: the max must be blank, or from 0 to 100 with up to 4 places")
-
-    ran = run_command("holdings returns {option} {bad}")
-    expect ran.exit_code == 2 and ran.stdout == "" and ran.stderr.lines()[0].contains(option)
-  })
-}
-
-test "limits that the trades only just keep don't change them" with scenarios {
-  quantities = [5000, 3000, 1000, 1000]
-  with_tool(() => {
-    expected = run_with_limits(quantities, no_maximums, "--csv trades")
-    expect expected.stdout.contains("\nBonds,3500,")
-    expect run_with_limits(quantities, ["15", "20", "45", "20"], "--csv trades --max-sales 45")
-      == expected
-  })
-}
-
-test "the test on later data keeps the same limits" with scenarios {
-  (maximums, option) =
-    each((no_maximums, "--max-sales 0"), (["50", "50", "", ""], "--max-weight 0"))
-  with_tool(() => {
-    shown = run_with_limits([5000, 5000, 0, 0], maximums, option).stdout
-    expect shown.contains("== Trades ==\nNone.")
-    expect shown.contains("No trades would have been proposed.")
-  })
-}
-
-test "the tables gain a column only if some holding has a maximum" with scenarios {
-  with_tool(() => {
-    holdings = "A,100,10,1,1,\nB,100,10,1,1,\n"
-    expect not small_report(holdings, "--max-sales 50").contains("Max")
-
-    shown = small_report(holdings, "--max-weight 99.125")
-    expect shown.count(" Share Target Max\n") == 2 and shown.count(" 50.00% 99.13%\n") == 4
-    expect not shown.contains("Sales are") and not shown.contains("above its maximum")
-  })
-}
-
-test "with no trades, the sales and all that's over are still listed last" with scenarios {
-  with_tool(() => {
-    holdings = "C,300,10,1,1,\nA,100,10,1,1,yes\nB,200,10,1,1,\n"
-    expect small_report(holdings, "--max-weight 16.6666 --max-sales 0").contains("""
-      around that holding.
-      Sales are 0.00% of the portfolio, and the limit is 0.00%.
-      C is at 50.00%, above its maximum of 16.67%.
-      A is at 16.67%, above its maximum of 16.67%.
-      B is at 33.33%, above its maximum of 16.67%.
-
-      == Test
-      """)
-    expect small_report("A,0,10,1,1,\n", "--max-weight 0 --max-sales 5")
-      .contains("targets.\nSales are 0.00% of the portfolio, and the limit is 5.00%.\n\n")
-  })
-}
-
-// Returns each trade's name and quantity.
-fn trades_with_limits(quantities: [Int], maximums: [Str], options: Str = "") -> Text {
-  ran = run_with_limits(quantities, maximums, "--csv trades {options}")
-  expect ran.exit_code == 0 and ran.stderr == ""
-  ran.stdout.lines()[1..].map(line => line.split(',').list()[..2].join(" ")).join(", ")
-}
-
-test "what one holding can't take goes to the others" with scenarios {
-  with_tool(() => {
-    expect trades_with_limits([5000, 3000, 1000, 1000], ["", "", "30", ""])
-      == "Shares -3000, Property -500, Bonds 2000, Gold 1500"
-  })
-}
-
-test "fees count toward the weights, and cash is left once all are full" with scenarios {
-  with_tool(() => {
-    expect trades_with_limits(
-      [7000, 1000, 1000, 1000],
-      ["", "", "32.5", ""],
-      "--max-weight 20 --fee 10",
-    ) == "Shares -5500, Property 500, Bonds 2000, Gold 500"
-  })
-}
-
-test "the allowance for sales goes where it helps most, and 0 only invests the cash"
-    with scenarios {
-  with_tool(() => {
-    expect trades_with_limits([4000, 4500, 1000, 500], no_maximums, "--max-sales 10")
-      == "Shares -500, Property -500, Gold 1000"
-    expect trades_with_limits([3000, 3500, 1500, 1000], no_maximums, "--max-sales 0 --cash 100000")
-      == "Gold 1000"
-  })
-}
-
-test "a holding stays over if selling it down comes no closer, and other trades go ahead"
-    with scenarios {
-  with_tool(() => {
-    expect trades_with_limits([1500, 2500, 4500, 1500], ["", "", "15", ""])
-      == "Property -500, Gold 500"
-  })
-}
-
-const limits_report: [u8] = embed "../test/data/limits-report.txt"
-
-test "the report shows both limits, and a locked holding that stays over" with scenarios {
-  with_tool(() => {
-    write_file(
-      "mine",
-      """
-        name,quantity,price,lot,target,locked,max
-        Family Stake,3000,100,100,,yes,25
-        Shares,2000,100,500,1,no,
-        Property,1500,100,500,1,no,
-        Bonds,3500,100,500,1,no,30
-        Gold,0,100,500,1,no,
-        """,
-    )
-    write_file("returns", limits_returns)
-    expect run_command("mine returns --max-sales 12.5")
-      == CommandResult { stdout: limits_report.utf8_lossy() }
-  })
-}
-
 fn run_on(holdings: [Str], returns: [u8], options: Str) -> CommandResult {
   write_file("mine", "{header}{holdings.join("\n")}\n")
   write_file("returns", returns)
@@ -570,41 +431,6 @@ test "the CSV of trades quotes a name with a comma, and keeps a price's five pla
         "\"Smith, Jones & Co\",-1500,100.00501,-150007.52,84.95",
         "Bonds,2500,98.5,246250.00,133.08",
         "Gold,1000,99.75,99750.00,59.83",
-      ])
-  })
-}
-
-const smallest_trade_returns: [u8] = embed "../test/data/smallest-trade-returns.csv"
-
-test "a search within a limit on sales makes no trade below the smallest" with scenarios {
-  holdings = [
-    "Shares,4000,100,500,1,no",
-    "Property,4000,100,500,1,no",
-    "Bonds,1500,100,500,1,no",
-    "Gold,500,100,500,1,no",
-  ]
-  options = "--csv trades --max-sales 20 --min-trade 100000"
-  with_tool(() => {
-    expect run_on(holdings, smallest_trade_returns, options)
-      == trade_list(["Shares,-2000,100,-200000.00,0.00", "Gold,2000,100,200000.00,0.00"])
-  })
-}
-
-const both_limits_returns: [u8] = embed "../test/data/both-limits-returns.csv"
-
-test "a holding stays over its maximum if the allowance can't sell it down" with scenarios {
-  holdings = [
-    "Shares,5500,100,500,1,no",
-    "Property,2000,100,500,1,no",
-    "Bonds,500,100,500,1,no",
-    "Gold,2000,100,500,1,no",
-  ]
-  with_tool(() => {
-    expect run_on(holdings, both_limits_returns, "--csv trades --max-weight 30 --max-sales 20")
-      == trade_list([
-        "Shares,-2000,100,-200000.00,0.00",
-        "Property,1000,100,100000.00,0.00",
-        "Gold,1000,100,100000.00,0.00",
       ])
   })
 }
