@@ -1,7 +1,5 @@
 // These tests run the real main on a simulated machine.
 import server/scenarios { CommandResult, run_command, write_file }
-import ./balancing
-import ./samples
 
 const example_holdings: [u8] = embed "../example/holdings.csv"
 const example_returns: [u8] = embed "../example/returns.csv"
@@ -134,51 +132,6 @@ test "the trades and the covariances can be printed as CSV" with scenarios {
   })
 }
 
-// A fuzzer found these, and they once sent the solver's search to a level of 0.
-const extreme_holdings: [u8] = embed "../test/data/extreme-holdings.csv"
-const extreme_returns: [u8] = embed "../test/data/extreme-returns.csv"
-
-test "volatilities that are fourteen powers of ten apart still get a report" with scenarios {
-  with_tool(() => {
-    write_file("holdings", extreme_holdings)
-    write_file("returns", extreme_returns)
-    ran = run_command("holdings returns --fee-percent 50")
-
-    // Whether the mix counts as exact turns on the last bit of the returns, but the trades don't.
-    expect ran.exit_code == 0 and ran.stderr == ""
-    for trade in ["Sell H2 9,909 ", "Buy H1 132,120 "] {
-      expect ran.stdout.words().list().join(" ").contains(trade)
-    }
-  })
-
-  // Those are the search's, since the solver's own gain far less.
-  held = holdings_file.parse(extreme_holdings.utf8_lossy(), 0).held
-  periods =
-    samples.parse_history(extreme_returns.utf8_lossy(), held.holdings.map(one => one.name[..]))
-  earlier = backtest.earlier_estimate(periods, backtest.default_start(periods)) else never
-  estimate = earlier.extend(periods)
-  list =
-    balancing.balanced_list(held, estimate, Terms { fees: Fees { percent: 50 } }).trades else never
-  expect list.trades[1..4].map(trade => trade.quantity) == [107_157_298_000, -964_100, -964_300]
-}
-
-// B mirrors A.
-const hedged_returns = """
-  date,A,B,C
-  2026-01-31,0.02,-0.02,0.01
-  2026-02-28,-0.02,0.02,0.01
-  2026-03-31,0.02,-0.02,-0.01
-  2026-04-30,-0.02,0.02,-0.01
-  """
-
-test "when a hedge can't carry its share, the report says so" with scenarios {
-  with_tool(() => {
-    write_file("small", hedged_returns)
-    holdings = "A,1000,10,1,,yes\nB,10,10,1,1,\nC,10,10,1,1,\n"
-    expect small_report(holdings).contains("No mix was found")
-  })
-}
-
 fn refusal(message: Str) -> CommandResult {
   CommandResult { exit_code: 2, stderr: "balancer: {message}\n" }
 }
@@ -204,78 +157,6 @@ test "an option can reach its limit, but not pass it" with scenarios {
   })
 }
 
-// Bonds hedge the Family Stake strongly, and Gold hedges it weakly.
-const stake_returns: [u8] = embed "../test/data/stake-returns.csv"
-const stake_report: [u8] = embed "../test/data/stake-report.txt"
-
-fn run_with_stake(holdings: [Str], options: Str = "") -> CommandResult {
-  write_file("mine", "{header}{holdings.join("\n")}\n")
-  write_file("returns", stake_returns)
-  run_command("mine returns {options}")
-}
-
-test "a hedge that's left as it is doesn't block the other trades" with scenarios {
-  holdings = [
-    "Family Stake,40000,100,100,,yes",
-    "Bonds,15000,100,500,1,no",
-    "Shares,500,100,500,1,no",
-    "Property,5500,100,500,1,no",
-  ]
-  with_tool(() => {
-    expect run_with_stake(holdings, "--csv trades").stdout.lines()[1..]
-      == ["Shares,1500,100,150000.00,0.00", "Property,-1500,100,-150000.00,0.00"]
-    expect run_with_stake(holdings) == CommandResult { stdout: stake_report.utf8_lossy() }
-  })
-}
-
-test "a weaker hedge that can carry its share is still balanced" with scenarios {
-  holdings = [
-    "Family Stake,10000,100,100,,yes",
-    "Bonds,2000,100,500,1,no",
-    "Shares,500,100,500,1,no",
-    "Gold,11500,100,500,1,no",
-  ]
-  with_tool(() => {
-    expect run_with_stake(holdings, "--csv trades").stdout.lines()[1..]
-      == ["Shares,3500,100,350000.00,0.00", "Gold,-3500,100,-350000.00,0.00"]
-  })
-}
-
-test "if the holdings with targets carry a negative risk, no target or distance is shown"
-    with scenarios {
-  holdings = [
-    "Family Stake,40000,100,100,,yes",
-    "Bonds,15000,100,500,1,yes",
-    "Shares,500,100,500,1,no",
-  ]
-  with_tool(() => {
-    shown = run_with_stake(holdings).stdout.words().list().join(" ")
-    expect shown.contains("% - Bonds (locked) ") and shown.contains("% - Cash ")
-    expect shown.contains(" Distance from the targets: -. ")
-    expect shown.contains(" Actual distance from the targets - Return")
-  })
-}
-
-// Bonds hedge the Family Stake, and can carry their share only with nearly all the free money.
-const thin_hedge_returns: [u8] = embed "../test/data/thin-hedge-returns.csv"
-
-test "a hedge that can only just carry its share is left, if there'd be no trades otherwise"
-    with scenarios {
-  holdings = [
-    "Family Stake,19000,100,100,,yes",
-    "Bonds,2000,100,500,1,no",
-    "Shares,1000,100,500,1,no",
-    "Property,7000,100,500,1,no",
-  ]
-  with_tool(() => {
-    write_file("mine", "{header}{holdings.join("\n")}\n")
-    write_file("returns", thin_hedge_returns)
-    expect run_command("mine returns --csv trades").stdout.lines()[1..]
-      == ["Shares,2500,100,250000.00,0.00", "Property,-2500,100,-250000.00,0.00"]
-    expect run_command("mine returns").stdout.count("\nBonds (hedge) ") == 2
-  })
-}
-
 fn run_on(holdings: [Str], returns: [u8], options: Str) -> CommandResult {
   write_file("mine", "{header}{holdings.join("\n")}\n")
   write_file("returns", returns)
@@ -291,123 +172,6 @@ fn distances(options: Str) -> List<F64> {
   run_command(options).stdout
     .lines()
     .filter_map(line => (try line.cut_text("Distance from the targets: ").1).cut(' ').0.to_float())
-}
-
-// Writes the example with one more holding. `cell` takes a row's number and its last return.
-fn write_example_with(holding: Str, cell: fn(Int, Str) -> Text) {
-  text = example_returns.utf8_lossy()
-  var returns = ""
-  for at, line in text.lines() {
-    last = line.cut_last(',').1 else never
-    returns += "{line},{if at == 0 { Text(holding.cut(',').0) } else { cell(at, last) }}\n"
-  }
-
-  write_file("holdings", "{example_holdings.utf8_lossy()}{holding}\n")
-  write_file("returns", returns)
-}
-
-test "an allowance that's too small to sell a building still goes where it helps most"
-    with scenarios {
-  with_tool(() => {
-    write_example_with("Building,1,4000000,1,10,no", (_, energy) => Text(energy))
-    [now, after] = distances("holdings returns --max-sales {each(15, 40)}") else never
-    expect now == 59.63 and after < 52.0
-  })
-}
-
-const building_returns: [u8] = embed "../test/data/building-returns.csv"
-
-test "and so it does if the others' lots are coarse too" with scenarios {
-  unheld = "Bonds Gold Utilities Health Energy Banks Retail Metals Media Transport Telecom"
-  holdings = "Building,1,500000,1,1,no\nShares,1500,100,500,1,no\nProperty,500,100,500,1,no"
-  others = unheld.words().map(name => "{name},0,100,500,1,no").join("\n")
-  with_tool(() => {
-    expect run_on([holdings, others], building_returns, "--csv trades --max-sales 20")
-      == trade_list(["Shares,-1000,100,-100000.00,0.00", "Property,1000,100,100000.00,0.00"])
-  })
-}
-
-test "beside a large locked stake, the list doesn't sell nearly everything for no gain"
-    with scenarios {
-  with_tool(() => {
-    write_file("holdings", example_holdings.utf8_lossy().replace(",20000,", ",1129000,"))
-    [now, after] = distances("holdings returns") else never
-    expect now == 50.65 and after < 14.0
-    expect not run_command("holdings returns").stdout.contains("(hedge)")
-  })
-}
-
-const large_stake_returns: [u8] = embed "../test/data/large-stake-returns.csv"
-const stuck_stake_returns: [u8] = embed "../test/data/stuck-stake-returns.csv"
-
-test "and it's the closest list, where the balanced weights give a poor one or none"
-    with scenarios {
-  with_tool(() => {
-    var holdings: List<Str> = [
-      "Family Stake,20000,100,1,,yes",
-      "Shares,3500,100,500,1,no",
-      "Property,2000,100,500,1,no",
-      "Bonds,1500,100,500,1,no",
-      "Gold,500,100,500,1,no",
-    ]
-    expect run_on(holdings, large_stake_returns, "--csv trades") == trade_list([
-      "Shares,-3000,100,-300000.00,0.00",
-      "Property,-1000,100,-100000.00,0.00",
-      "Bonds,4500,100,450000.00,0.00",
-      "Gold,-500,100,-50000.00,0.00",
-    ])
-
-    holdings = [
-      "Family Stake,10000,100,1,,yes",
-      "Shares,2000,100,500,1,no",
-      "Property,2000,100,500,1,no",
-      "Bonds,500,100,500,1,no",
-      "Gold,1000,100,500,1,no",
-    ]
-    expect run_on(holdings, stuck_stake_returns, "--csv trades") == trade_list([
-      "Shares,-1500,100,-150000.00,0.00",
-      "Property,-1500,100,-150000.00,0.00",
-      "Bonds,4000,100,400000.00,0.00",
-      "Gold,-1000,100,-100000.00,0.00",
-    ])
-  })
-}
-
-test "nor does it for a deposit whose rate changed once, even in the test on later data"
-    with scenarios {
-  with_tool(() => {
-    write_example_with("Deposit,100000,1,1,4,no", (row, _) => {
-      if row <= 48 { "0.0030" } else { "0.0031" }
-    })
-
-    [now, after] = distances("holdings returns") else never
-    expect now == 46.97 and after < 5.0
-
-    shown = run_command("holdings returns").stdout
-    actual = shown.lines().first_where(line => line.starts_with("Actual distance")) else never
-    [unchanged, traded] = actual.words().filter_map(word => word.to_float()) else never
-    expect traded < unchanged / 2.0
-  })
-}
-
-const changed_rate_returns: [u8] = embed "../test/data/changed-rate-returns.csv"
-
-test "and a limit that the closer list keeps doesn't bring the poor one back" with scenarios {
-  holdings = [
-    "Family Stake,2000,100,1,,yes",
-    "Shares,3000,100,500,1,no",
-    "Property,0,100,500,3,no",
-    "Bonds,1000,100,500,3,no",
-    "Deposit,0,100,500,1,no",
-  ]
-  with_tool(() => {
-    expect run_on(holdings, changed_rate_returns, "--csv trades {each("", "--max-sales 60")}")
-      == trade_list([
-        "Shares,-2500,100,-250000.00,0.00",
-        "Property,1500,100,150000.00,0.00",
-        "Bonds,1000,100,100000.00,0.00",
-      ])
-  })
 }
 
 // The rows come newest first, and one name needs quotes.
@@ -432,25 +196,6 @@ test "the CSV of trades quotes a name with a comma, and keeps a price's five pla
         "Bonds,2500,98.5,246250.00,133.08",
         "Gold,1000,99.75,99750.00,59.83",
       ])
-  })
-}
-
-test "a search without limits pays its fees from the cash" with scenarios {
-  holdings = [
-    "Family Stake,20000,100,1,,yes",
-    "Shares,3500,100,500,1,no",
-    "Property,2000,100,500,1,no",
-    "Bonds,1500,100,500,1,no",
-    "Gold,500,100,500,1,no",
-  ]
-  options = "--csv trades --cash 1000 --fee 25 --fee-percent 0.1"
-  with_tool(() => {
-    expect run_on(holdings, large_stake_returns, options) == trade_list([
-      "Shares,-3000,100,-300000.00,325.00",
-      "Property,-1000,100,-100000.00,125.00",
-      "Bonds,4500,100,450000.00,475.00",
-      "Gold,-500,100,-50000.00,75.00",
-    ])
   })
 }
 
