@@ -58,3 +58,8 @@ pub fn output_of(ran: CommandResult) -> Text {
   expect ran.exit_code == 0 and ran.stderr == ""
   ran.stdout.lines().map(line => line.words().list().join(" ")).join("\n")
 }
+
+// Returns the first line that starts with this label.
+pub fn line_of(shown: Str, label: Str) -> Text {
+  shown.lines().first_where(line => line.starts_with(label)) else panic("the report has that line")
+}

@@ -2,7 +2,7 @@
 import math
 import server/scenarios
 import ./command {
-  holdings_of, output_of, printing, refusal, run_example, run_on, trade_list, with_tool,
+  holdings_of, line_of, output_of, printing, refusal, run_example, run_on, trade_list, with_tool,
 }
 
 // Credit Fund has 2 gaps in 20 rows.
@@ -62,15 +62,12 @@ test "without gaps, --fill-gaps changes nothing" with scenarios {
 
 test "later returns don't reach the forecast by way of an earlier gap" with scenarios {
   returns = sold_fund_returns.utf8_lossy()
+  changed = returns.replace("2026-12-31,0.0271", "2026-12-31,5")
   with_tool(() => {
-    [one, other] = [returns, returns.replace("2026-12-31,0.0271", "2026-12-31,5")].map(text => {
-      output_of(run_on(three_holdings, text, "--fill-gaps"))
-        .lines()
-        .filter(line => line.starts_with("Forecast") or line.starts_with("Return,"))
-        .map(line => Text(line))
-    }) else never
-
-    expect one[0] == other[0] and one[1] != other[1]
+    one = output_of(run_on(three_holdings, returns, "--fill-gaps"))
+    other = output_of(run_on(three_holdings, changed, "--fill-gaps"))
+    expect line_of(one, "Forecast") == line_of(other, "Forecast")
+    expect line_of(one, "Return,") != line_of(other, "Return,")
   })
 }
 

@@ -3,7 +3,7 @@ import server/scenarios
 import ./backtest
 import ./balancing
 import ./command {
-  example_holdings, example_returns, holdings_of, output_of, run_on, trade_list, with_tool,
+  example_holdings, example_returns, holdings_of, line_of, output_of, run_on, trade_list, with_tool,
 }
 import ./holdings_file
 import ./samples
@@ -103,7 +103,7 @@ test "a deposit whose rate changed once doesn't spoil the list, even in the test
     [now, after] = distances(shown) else never
     expect now == 46.97 and after < 5.0
 
-    actual = shown.lines().first_where(line => line.starts_with("Actual distance")) else never
+    actual = line_of(shown, "Actual distance")
     [unchanged, traded] = actual.words().filter_map(word => word.to_float()) else never
     expect traded < unchanged / 2.0
   })
