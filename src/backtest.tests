@@ -32,7 +32,7 @@ fn with_gaps(take periods: List<Period>) -> List<Period> {
   periods
 }
 
-test "nor does it reach them through the averages that fill the gaps" (seed: u8) {
+test "the future doesn't reach the trades through the averages that fill the gaps" (seed: u8) {
   periods = with_gaps(samples.starting_at(samples.market(seed, 4, 40), [0, 10, each(0, 27, 28)]))
   other = periods[..30] + samples.market(Int(seed) + 1000, 4, 50)[30..]
   (one, two) = (tested(periods, day(30)), tested(other, day(30)))

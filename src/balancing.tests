@@ -104,7 +104,7 @@ test "when a hedge puts the targets out of reach, the rest are still balanced" {
   expect outcome(holdings, covariance) == [5000, 0, 500, 500]
 }
 
-test "and so is a large holding that's only a slight hedge" {
+test "a large holding that's only a slight hedge is balanced, while a strong one is left" {
   var covariance = uniform([0.2, 0.02, 0.1, 0.1], 0.0)
   covariance.correlations = samples.correlations_by(4, (a, b) => {
     if b == 0 { [-0.4, -0.05, 0.0][a - 1] } else { 0.0 }
@@ -167,8 +167,11 @@ test "the trades are those of locking enough hedges by hand, and none that could
   expect_only_needed_hedges(seed, each(3, 4, 6))
 }
 
-test "even if some can be spared only together" { expect_only_needed_hedges(3119, 6) }
-test "or there's a second try" { expect_only_needed_hedges(49788, 6) }
+test "hedges that can be spared only together aren't left" { expect_only_needed_hedges(3119, 6) }
+
+test "the trades are those of locking the hedges by hand after a second try too" {
+  expect_only_needed_hedges(49788, 6)
+}
 
 // The distance from the targets, from its definition in the README.
 fn plain_distance(holdings: [Holding], left: [Int], covariance: Covariance) -> F64 {
@@ -227,7 +230,7 @@ type Kind = free | locked | locked_without_target
 data Drawn { quantity: u16, price_cents: u16, lot: u8, target: u8, kind: Kind }
 type SomeDrawn = List<Drawn> where 1 <= it.size <= 10
 
-test "whatever is proposed does no harm" (
+test "any balanced list comes closer, in whole lots, and loses only its fees" (
   drawn: SomeDrawn,
   seed: u8,
   cash: u32,

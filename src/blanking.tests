@@ -89,14 +89,14 @@ test "100 returns keep a link to a twin or a mirror image" {
   expect links_kept(columns, late.starts(shape, 100, edit rng)) > 0
 }
 
-test "and the links within a tight sector" {
+test "100 returns keep the links within a tight sector" {
   var rng = random.new(each(0..2))
   shape = Shape { size: 60, length: 1000, sectors: 3, market: 1.0, sector: 3.3, variety: 0.05 }
   late = each(Late.some_together, :some_apart, :sector_together, :sector_apart)
   expect links_kept(shape.draw(edit rng), late.starts(shape, 100, edit rng)) > 300
 }
 
-test "and a fund's links to both its parts, though one has many copies" {
+test "100 returns keep a fund's links to both its parts, though one has many copies" {
   var rng = random.new(each(0..4))
   shape = Shape { size: 60, length: 2000, sectors: 2, market: 0.0, sector: 0.0 }
   var columns = shape.draw(edit rng)
@@ -106,7 +106,7 @@ test "and a fund's links to both its parts, though one has many copies" {
   expect links_kept(columns, [0, 0, 1900]) == 23 * 22 / 2 + 24
 }
 
-test "and the links among funds that all blend the same few things" {
+test "100 returns keep the links among funds that all blend the same few things" {
   set_time_limit(120s)
   var rng = random.new(each(0..2))
   shape = Shape {
@@ -122,7 +122,7 @@ test "and the links among funds that all blend the same few things" {
   expect links_kept(columns, Late.some_together.starts(shape, 100, edit rng)) > 300
 }
 
-test "and when recent times are calmer or wilder, for some holdings or for all" {
+test "100 returns keep links when recent times are calmer or wilder, for some holdings or for all" {
   var rng = random.new(each(0..2))
   shape = Shape { size: 24, length: 1000, sectors: 4, market: 0.8, sector: 0.9 }
   var columns = shape.draw(edit rng)
@@ -135,7 +135,7 @@ test "and when recent times are calmer or wilder, for some holdings or for all" 
   expect links_kept(columns, List.filled_by(24, i => if i % 3 == 1 { 900 } else { 0 })) > 0
 }
 
-test "an estimate that's built on the test's keeps the links too, and so does the test's" {
+test "the test's estimate keeps a late holding's links, and so does one that's built on it" {
   var rng = random.new(each(0..2))
   shape = Shape { size: 24, length: 1000, sectors: 4, market: 0.8, sector: 0.9 }
   var columns = shape.draw(edit rng)
@@ -183,7 +183,7 @@ test "a twin stays a twin when most of the other holdings are new too" {
   expect links_kept(columns, [0] + [2420; 39]) == 1
 }
 
-test "and in any market where little else stands out, however short the other histories are" {
+test "a twin stays a twin where little else stands out, however short the other histories are" {
   var rng = random.new(each(0..2))
   (size, sector) = each((12, 0.0), (40, 0.5), (90, 0.7))
   shape = Shape { size, length: 2000, sectors: 4, market: 0.5, sector, variety: 0.05 }

@@ -140,17 +140,17 @@ fn with_fine_lots(seed: Int, size: Size, starts: Size) -> F64? {
   part_of_best(rules, covariance, around => plain_search.wander(around, covariance, starts))
 }
 
-test "with fine lots and no fees, it gets four fifths of the best gain" {
+test "with fine lots and no fees, the search gets four fifths of the best gain" {
   (size, seed) = (each(3, 6, 12), each(0..12))
   expect (with_fine_lots(seed, size, 3) else 1.0) >= 0.8
 }
 
-test "and so it does among more holdings" {
+test "among fifty holdings with fine lots, the search gets four fifths of the best gain" {
   set_time_limit(120s)
   expect with_fine_lots(each(1, 3), 50, 1) is some(part) and part >= 0.8
 }
 
-test "even if the best is far from today's mix and from the goals, or is a narrow dip" {
+test "the search gets four fifths of a gain that's far from its first starts, or in a narrow dip" {
   (size, seed) = each((3, 22), (3, 600), (5, 1496), (10, 128), (10, 294), (10, 1633))
   expect with_fine_lots(seed, size, 12) is some(part) and part >= 0.8
 }
@@ -162,7 +162,7 @@ fn with_coarse_lots(seed: Int, size: Size, fee: money.Amount) -> F64? {
   part_of_best(rules, covariance, around => plain_search.try_all(around, covariance))
 }
 
-test "with a few coarse lots, it usually finds the very best list" {
+test "with a few coarse lots, the search usually finds the very best list" {
   set_time_limit(120s)
   fee: money.Amount = each(0, 0.01)
   parts = List.filled_by(80, seed => with_coarse_lots(seed, 3 + seed % 2, fee))

@@ -93,7 +93,9 @@ test "close links are kept and the rest are steadied, wherever other histories s
   expect_drawn_market(seed, size, length)
 }
 
-test "even if a newer twin ties with an older one as a peer" { expect_drawn_market(119, 20, 180) }
+test "close links are kept when a newer twin ties with an older one as a peer" {
+  expect_drawn_market(119, 20, 180)
+}
 
 test "a file with no link beyond 0.7 is shrunk evenly, to the last bit" (seed: u8) {
   var rng = random.new(seed)
@@ -168,12 +170,14 @@ test "products and bets go by the same correlations" (seed: u8) {
   }
 }
 
-test "whatever the columns are made of" (seed: u16) {
+test "close links are kept and the rest are steadied, whatever the columns are made of" (
+  seed: u16,
+) {
   var rng = random.new(seed)
   expect_both_estimates(riskless.related_columns(each(3, 12), 48, edit rng), [])
 }
 
-test "even if twins barely vary" {
+test "close links are kept and the rest are steadied when twins barely vary" {
   var rng = random.new(80)
   expect_both_estimates(riskless.related_columns(12, 48, edit rng), [])
 }

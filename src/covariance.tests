@@ -94,13 +94,17 @@ test "the estimate matches the plain one, however the histories start" (seed: u1
   expect_plain(estimate(periods[..3 + seed % (length - 2)]).extend(periods), periods)
 }
 
-test "and when they're long enough to have peers" (seed: u8) {
+test "the estimate matches the plain one when late histories are long enough to have peers" (
+  seed: u8,
+) {
   (size, length) = each((3, 130), (14, 330))
   periods = ragged_market(seed, size, length)
   expect_plain(estimate(periods[..length * 3 / 4]).extend(periods), periods)
 }
 
-test "and when one newer holding is fairly close to several older ones" (seed: u8) {
+test "the estimate matches the plain one when a newer holding is near several older ones" (
+  seed: u8,
+) {
   var rng = random.new(seed)
   rows = List.filled_by(160, _ => {
     sector = rng.normal()
@@ -111,7 +115,7 @@ test "and when one newer holding is fairly close to several older ones" (seed: u
   expect_plain(estimate(periods[..120]).extend(periods), periods)
 }
 
-test "and when the work is cut into parts" {
+test "the estimate matches the plain one when the work is cut into parts" {
   periods = ragged_market(each(1, 2), 330, 160)
   expect_plain(estimate(periods[..each(20, 150)]).extend(periods), periods)
 }
@@ -156,7 +160,7 @@ test "no mix looks riskless, even with more holdings than periods" (seed: u8) {
   expect is_positive_definite(estimate(samples.market(seed, 20, each(3, 4, 10))))
 }
 
-test "nor with holdings that copy or mirror each other" {
+test "no mix looks riskless among holdings that copy or mirror each other" {
   sign = each(1.0, -1.0)
   rows: List<List<F64>> = [0.1, -0.1, 0.1, -0.1].map(r => [r, r, sign * r])
   expect is_positive_definite(estimate(samples.periods_of(rows)))
@@ -191,14 +195,14 @@ test "histories may start anywhere, and still no mix looks riskless" (seed: u8, 
   expect is_positive_definite(estimate(cut))
 }
 
-test "nor when they have peers, and outnumber their returns" {
+test "no mix looks riskless when late holdings have peers, and outnumber their returns" {
   var rng = random.new(each(0..3))
   spread = each(1, 200)
   starts = List.filled_by(130, i => if i < 2 { 0 } else { 300 - rng.below(spread) })
   expect is_positive_definite(estimate(samples.starting_at(samples.market(1, 130, 400), starts)))
 }
 
-test "nor when older and newer ones copy, mirror or add up to each other" {
+test "no mix looks riskless when older and newer holdings copy, mirror or add up to each other" {
   periods = samples.periods_of(samples.market(3, 3, 400).map(period => {
     [a, b, c] = period.returns.list().filter_map(cell => cell) else panic("there are three")
     [a, b, -a, a, -a, a + b, a - b, c, c, -c, a + c].map(r => r)
@@ -255,7 +259,7 @@ test "whatever the columns are made of, their last bits don't move the estimate"
   }
 }
 
-test "nor do they choose between peers that tie" (seed: u8) {
+test "rounding in the last bits doesn't choose between peers that tie" (seed: u8) {
   var rng = random.new(seed)
   factors = List.filled_by(5, _ => [1.0, -1.0, 2.0, -0.5][rng.below(4)])
   rows: List<List<F64>> = List.filled_by(200, _ => {
@@ -304,7 +308,7 @@ test "three lucky returns don't make a hedge" {
   expect estimate(cut).correlations.at(0, 1) > 0.0
 }
 
-test "nor do three lucky returns of two newer holdings, among many older ones" {
+test "three lucky returns of two newer holdings don't make a hedge, among many older ones" {
   var periods = samples.starting_at(samples.market(1, 40, 300), [297, 297])
   for at, move in [0.01, 0.02, -0.03] {
     samples.set_return(edit periods[297 + at], 0, move)

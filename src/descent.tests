@@ -18,12 +18,12 @@ fn ends_at(
   region.descend(ranges.map(_ => 0.0)).0.changes.map(change => change.round())
 }
 
-test "with room to spare, it finds the balance" {
+test "with room to spare, a descent finds the balance" {
   expect ends_at([free(450, 1.0), free(450, 1.0)], uniform([0.2, 0.1], 0.3), Limits {})
     == [-150.0, 150.0]
 }
 
-test "the others share what a quiet holding can't take" {
+test "what a quiet holding can't take is shared among the others" {
   holdings = [free(700, 1.0), free(200, 1.0), free(100, 1.0)]
   limits = Limits { max_weights: Map.of_pairs([(2, portfolio.Limit(20))]) }
   covariance = uniform([0.1, 0.1, 0.001], 0.2)
@@ -44,7 +44,7 @@ test "once the rest are full, a holding with a target of 0 is sold into cash" {
   expect found == [100.0, 0.0, -500.0]
 }
 
-test "it finds its way out of a negative risk" {
+test "a descent finds its way out of a negative risk" {
   var covariance = uniform([0.1; 3], 0.0)
   covariance.correlations =
     samples.correlations_by(3, (a, b) => if b == 0 { [-0.5, 0.5][a - 1] } else { 0.0 })

@@ -18,12 +18,12 @@ fn expect_rounded(number: F64) {
   expect text_of(:percent(number)) == figures.percent(number)
 }
 
-test "and so are floats" (number: F64, units: i32) {
+test "floats are written as the plain functions do" (number: F64, units: i32) {
   expect_rounded(number)
   expect_rounded(F64(units) / each(2.0, 2e4, 1e9))
 }
 
-test "even halves, and those that round to 0" {
+test "halves, and floats that round to 0, are written as the plain functions do" {
   expect_rounded(
     each(1.0, -1.0) * each(0.0, 1e-9, 0.00005, 0.00125, 0.5, 2.5, 9.99994, 9.99996, 999.5)
   )

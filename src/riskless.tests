@@ -67,7 +67,7 @@ pub fn related_columns(size: Size, length: Size, edit rng: random.Rng) -> List<L
   columns
 }
 
-test "whatever the columns are made of, and wherever they start" (seed: u16) {
+test "no mix looks riskless, whatever the columns are made of and wherever they start" (seed: u16) {
   (size, length) = each((6, 12), (12, 130), (30, 300))
   var rng = random.new(seed)
   var columns = related_columns(size, length, edit rng)
@@ -105,7 +105,7 @@ test "an earlier estimate is built on exactly, though its means are rounded" {
   expect_both_ways(columns, [])
 }
 
-test "newer holdings follow a market that all but cancels" {
+test "no mix looks riskless when newer holdings follow a market that all but cancels" {
   var rng = random.new(1)
   gap = (0.1).powi(each(1..=14))
   (length, count) = each((40, 30), (150, 120))
@@ -118,7 +118,7 @@ test "newer holdings follow a market that all but cancels" {
   expect_both_ways([first, mirror] + newer, [0, 0] + List.filled_by(6, i => length - count + i / 3))
 }
 
-test "or one that has stood still since before they started" {
+test "no mix looks riskless when the market has stood still since before newer holdings started" {
   var rng = random.new(each(0..6))
   is_at_mean = each(true, false)
   older = List.filled_by(each(1, 5), _ => {
@@ -130,7 +130,7 @@ test "or one that has stood still since before they started" {
   expect_both_ways(newer + older, [50, 150, 290])
 }
 
-test "and in a portfolio that's too large for its whole matrix to be checked on a run" {
+test "no mix looks riskless in a portfolio that's too large for a run to check its whole matrix" {
   set_time_limit(120s)
   var rng = random.new(each(0..2))
   var columns: List<List<F64>> = [noise(300, edit rng)]
@@ -141,7 +141,7 @@ test "and in a portfolio that's too large for its whole matrix to be checked on 
   expect_both_ways(columns, List.filled_by(270, i => if i < 3 { 0 } else { rng.below(298) }))
 }
 
-test "and when it's shrunk a long way, but for twins, mirror images and chains of them" {
+test "no mix looks riskless when a large matrix is shrunk far, but for twins, mirrors and chains" {
   var rng = random.new(each(0..3))
   market = noise(40, edit rng)
   var columns = List.filled_by(240, _ => market.map(move => move + 0.01 * rng.normal()))

@@ -21,7 +21,7 @@ test "a holding may be bought up to its maximum exactly" {
   expect bounds(in_tens(100), 29.9999, excess) == [-10, 19, 19]
 }
 
-test "one that's over is sold down, or may stay, but is full either way" {
+test "a holding that's over its maximum is sold down, or may stay, but is full either way" {
   expect bounds(in_tens(305), 20, :sell_down) == [-30, -11, -11]
   expect bounds(in_tens(305), 20, :may_stay) == [-30, -11, 0]
 }

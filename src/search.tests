@@ -43,7 +43,7 @@ fn part_of_best(seed: Int) -> F64 {
   }
 }
 
-test "among more than twelve coarse holdings, it usually finds the very best list" {
+test "among more than twelve coarse holdings, the search usually finds the very best list" {
   set_time_limit(120s)
   parts = List.filled_by(20, part_of_best)
   expect parts.count(part => part == 1.0) >= 19 and parts.all(part => part >= 0.8)

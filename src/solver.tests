@@ -85,7 +85,7 @@ test "the solution uses the budget, and divides risk as asked" (seed: u16) {
   expect_solved(market_problem(market, seed, each(0.0, 300.0, 1e5), each(1.0, 15.0)))
 }
 
-test "a budget that only just outweighs a hedge" {
+test "a budget that only just outweighs a hedge is solved" {
   market = covariance.estimate(samples.market(7763, 13, 60))
   expect_solved(market_problem(market, 7763, 300.0, 1.0))
 }

@@ -122,7 +122,7 @@ test "beside a building, a tighter limit never gives a much closer list" {
   expect worst_part(:building, each(0..6), each(13, 30, 80)) >= 0.8
 }
 
-test "nor does it beside a large stake" {
+test "beside a large stake, a tighter limit never gives a much closer list" {
   set_time_limit(120s)
 
   // The balanced weights are good beside most stakes, so most of these are where they aren't.
@@ -130,12 +130,12 @@ test "nor does it beside a large stake" {
   expect worst_part(:stake, seed, size) >= 0.8
 }
 
-test "or a deposit whose rate changed once" {
+test "beside a deposit whose rate changed once, a tighter limit never gives a much closer list" {
   set_time_limit(120s)
   expect worst_part(:deposit, each(0..3), each(13, 30, 80)) >= 0.8
 }
 
-test "even if the best is a narrow dip among hedges, which the deposit draws descents away from" {
+test "no tighter limit gives a much closer list when a deposit draws descents from a narrow dip" {
   set_time_limit(120s)
   (seed, size) = each((13_065, 42), (13_112, 21), (13_257, 18), (101_033, 122))
   expect worst_part(:deposit, seed, size) >= 0.8
