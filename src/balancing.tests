@@ -118,7 +118,7 @@ test "a large holding that's only a slight hedge is balanced, while a strong one
 }
 
 // A locked stake, and holdings that move with it or against it, and with each other.
-fn around_a_stake(seed: u16, size: Size) -> (Portfolio, Covariance) {
+fn draw_stake_and_others(seed: u16, size: Size) -> (Portfolio, Covariance) {
   var rng = random.new(seed)
   loadings = List.filled_by(size, i => {
     if i == 0 { (1.0, 0.0) } else { (1.1 * rng.float() - 0.7, rng.float() - 0.3) }
@@ -147,7 +147,7 @@ fn choose_with_locks(held: Portfolio, covariance: Covariance, bits: Int) -> Prop
 }
 
 fn expect_only_needed_hedges(seed: u16, size: Size) {
-  (held, covariance) = around_a_stake(seed, size)
+  (held, covariance) = draw_stake_and_others(seed, size)
   by_locks = List.filled_by(1 << size, bits => choose_with_locks(held, covariance, bits))
   proposed = by_locks[0]
   hedge_bits = proposed.hedges.sum(i => 1 << i)
@@ -196,7 +196,7 @@ fn plain_distance(holdings: [Holding], left: [Int], covariance: Covariance) -> F
 
 // Checks the second try for hedges against locking them by hand, and returns what it gained.
 fn gain_from_second_try(seed: u16) -> F64? {
-  var (held, covariance) = around_a_stake(seed, 5)
+  var (held, covariance) = draw_stake_and_others(seed, 5)
   for edit holding in held.holdings { holding.lot = 500 * (1 + Int(seed) % 20) }
   (first, proposed) =
     (around_hedges(held, covariance, Terms {}), balanced_list(held, covariance, Terms {}))

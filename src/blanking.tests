@@ -4,25 +4,23 @@
 // Any sample can be unlucky, so the seeds are fixed, and the markets and the starts are drawn.
 import random
 import ./covariance { Covariance }
-import ./history { Period }
-import ./samples
+import ./samples { noise, periods_from_columns }
+
+// The volatility of each source of risk, before its loading.
+const unit = 0.005
 
 // Holding i is in the sector `i % sectors`. The loadings are for a risk of its own of 1.
 data Shape { size: Size, length: Size, sectors: Size, market: F64, sector: F64, variety: F64 = 0.3 }
 
 // Returns each holding's returns.
 fn Shape.draw(self, edit rng: random.Rng) -> List<List<F64>> {
-  market = noise(@length, edit rng)
-  sectors = List.filled_by(@sectors, _ => noise(@length, edit rng))
+  market = noise(@length, unit, edit rng)
+  sectors = List.filled_by(@sectors, _ => noise(@length, unit, edit rng))
   List.filled_by(@size, i => {
     (a, b) = (1.0 + @variety * rng.normal(), 1.0 + @variety * rng.normal())
     common = mix(a * @market, market, b * @sector, sectors[i % @sectors])
-    mix(1.0, common, 1.0, noise(@length, edit rng))
+    mix(1.0, common, 1.0, noise(@length, unit, edit rng))
   })
-}
-
-fn noise(length: Size, edit rng: random.Rng) -> List<F64> {
-  List.filled_by(length, _ => 0.005 * rng.normal())
 }
 
 fn mix(a: F64, one: [F64], b: F64, other: [F64]) -> List<F64> {
@@ -46,11 +44,6 @@ fn Late.starts(self, shape: Shape, least: Size, edit rng: random.Rng) -> List<In
   })
 }
 
-fn periods_of(columns: [List<F64>], starts: [Int]) -> List<Period> {
-  rows = List.filled_by(columns[0].size, at => columns.map(column => column[at]))
-  samples.starting_at(samples.periods_of(rows), starts)
-}
-
 // Returns how many close links there were.
 fn expect_links_kept(whole: Covariance, cut: Covariance) -> Int {
   var links = 0
@@ -68,15 +61,16 @@ fn expect_links_kept(whole: Covariance, cut: Covariance) -> Int {
 }
 
 fn links_kept(columns: [List<F64>], starts: [Int]) -> Int {
-  whole = covariance.estimate(periods_of(columns, []))
-  expect_links_kept(whole, covariance.estimate(periods_of(columns, starts)))
+  whole = covariance.estimate(periods_from_columns(columns, []))
+  expect_links_kept(whole, covariance.estimate(periods_from_columns(columns, starts)))
 }
 
 // Makes every third holding a copy or a mirror image of the one before, more or less exactly.
 fn add_twins(edit columns: [List<F64>], edit rng: random.Rng) {
   for i in 1..columns.size by 3 {
     sign = if rng.below(3) == 0 { -1.0 } else { 1.0 }
-    columns[i] = mix(sign, columns[i - 1], 0.6 * rng.float(), noise(columns[i].size, edit rng))
+    columns[i] =
+      mix(sign, columns[i - 1], 0.6 * rng.float(), noise(columns[i].size, unit, edit rng))
   }
 }
 
@@ -140,8 +134,8 @@ test "the test's estimate keeps a late holding's links, and so does one that's b
   shape = Shape { size: 24, length: 1000, sectors: 4, market: 0.8, sector: 0.9 }
   var columns = shape.draw(edit rng)
   add_twins(edit columns, edit rng)
-  whole = periods_of(columns, [])
-  cut = periods_of(columns, List.filled_by(24, i => if i % 3 == 1 { 650 } else { 0 }))
+  whole = periods_from_columns(columns, [])
+  cut = periods_from_columns(columns, List.filled_by(24, i => if i % 3 == 1 { 650 } else { 0 }))
   earlier = covariance.estimate(cut[..750])
   expect expect_links_kept(covariance.estimate(whole[..750]), earlier) > 0
   expect expect_links_kept(covariance.estimate(whole), earlier.extend(cut)) > 0
@@ -154,8 +148,8 @@ fn expect_sectors_kept(shape: Shape, late: Late, markets: Int) {
   for _ in 0..markets {
     columns = shape.draw(edit rng)
     starts = late.starts(shape, 250, edit rng)
-    whole = covariance.estimate(periods_of(columns, [])).correlations
-    cut = covariance.estimate(periods_of(columns, starts)).correlations
+    whole = covariance.estimate(periods_from_columns(columns, [])).correlations
+    cut = covariance.estimate(periods_from_columns(columns, starts)).correlations
     for a in 0..shape.size {
       for b in 0..shape.size {
         if starts[a] == 0 or a == b { continue }
@@ -205,7 +199,7 @@ test "250 returns keep small sectors as they were, neither weaker nor stronger" 
 fn with_one_pair(link: F64, market: F64, edit rng: random.Rng) -> List<List<F64>> {
   shape = Shape { size: 90, length: 1000, sectors: 1, market, sector: 0.0, variety: 0.0 }
   var columns = shape.draw(edit rng)
-  own = noise(1000, edit rng)
+  own = noise(1000, unit, edit rng)
   columns[1] = mix(link, columns[0], ((1.0 - link * link) * (1.0 + market * market)).sqrt(), own)
   columns
 }
@@ -223,8 +217,8 @@ test "250 returns keep a link that's only partly spared, on average" {
   var change = 0.0
   for _ in 0..markets {
     columns = with_one_pair(link, 0.5, edit rng)
-    change += covariance.estimate(periods_of(columns, [0, 750])).correlations.at(0, 1)
-    change -= covariance.estimate(periods_of(columns, [])).correlations.at(0, 1)
+    change += covariance.estimate(periods_from_columns(columns, [0, 750])).correlations.at(0, 1)
+    change -= covariance.estimate(periods_from_columns(columns, [])).correlations.at(0, 1)
   }
 
   expect (change / F64(markets)).abs() <= 0.05

@@ -1,7 +1,7 @@
 import math
 import random
 
-fn expect_solved(size: Size, seed: u8) {
+fn expect_solving_undoes(size: Size, seed: u8) {
   var rng = random.new(seed)
 
   // With so few items in each series, the matrix is singular until the diagonal is added.
@@ -21,10 +21,12 @@ fn expect_solved(size: Size, seed: u8) {
   for row in 0..size { expect (solved[row] - answer[row]).abs() < 1e-10 }
 }
 
-test "solving undoes multiplying" (seed: u8) { expect_solved(each(0, 1, 7, 8, 9, 27), seed) }
+test "solving undoes multiplying" (seed: u8) {
+  expect_solving_undoes(each(0, 1, 7, 8, 9, 27), seed)
+}
 
 test "a matrix that's shared among tasks is solved too" {
-  expect_solved((panels_per_task + 2) * lanes + 3, 1)
+  expect_solving_undoes((panels_per_task + 2) * lanes + 3, 1)
 }
 
 test "a matrix that isn't positive definite has no factor" {

@@ -9,7 +9,7 @@ import ./trades { Fees }
 
 // A made-up market, with any mix of locks, targets of 0, cash and limits. `worth` is what the
 // largest holding may be worth, in lots.
-fn made_up(seed: Int, size: Size, worth: Int) -> (Rules, Covariance) {
+fn draw_rules(seed: Int, size: Size, worth: Int) -> (Rules, Covariance) {
   var rng = random.new(u64(seed))
   has_locks = rng.below(3) == 0
   holdings = List.filled_by(size, i => {
@@ -39,7 +39,7 @@ fn proposed_for(rules: Rules, covariance: Covariance) -> Proposal {
 
 test "whatever is proposed keeps the rules, by plain arithmetic" (seed: u32) {
   var rng = random.new(seed)
-  var (rules, covariance) = made_up(seed, 2 + rng.below(7), 3000)
+  var (rules, covariance) = draw_rules(seed, 2 + rng.below(7), 3000)
   for edit holding in rules.held.holdings {
     holding.price = money.PerUnit.units(rng.between(500_000, 3_000_000))
     holding.lot = Int(10).pow(rng.below(4))
@@ -80,7 +80,7 @@ fn just_enough(part: Money, total: Money) -> Limit {
 }
 
 test "a second kind of limit that the trades only just keep doesn't change them" {
-  var (rules, covariance) = made_up(each(0..16), 5, 1_000_000)
+  var (rules, covariance) = draw_rules(each(0..16), 5, 1_000_000)
   if rules.limits.max_sales is not none { rules.limits.max_weights.clear() }
   proposed = proposed_for(rules, covariance)
   list = proposed.trades else return
@@ -112,7 +112,7 @@ test "selling down is preferred for any gain at all, and otherwise the other tra
 
 // Returns the part of the best gain that's proposed, or none if there's no search or nothing to
 // gain. If the best sells everything down and the proposal doesn't, that counts as nothing.
-fn part_of_best(rules: Rules, covariance: Covariance, find: fn(Rules) -> Best) -> F64? {
+fn part_of_best_gain(rules: Rules, covariance: Covariance, find: fn(Rules) -> Best) -> F64? {
   (unlimited, proposed) =
     (without_limits(rules.held, covariance, rules.terms), proposed_for(rules, covariance))
   around = Rules { ..rules, held: proposed.held }
@@ -136,8 +136,8 @@ fn part_of_best(rules: Rules, covariance: Covariance, find: fn(Rules) -> Best) -
 }
 
 fn with_fine_lots(seed: Int, size: Size, starts: Size) -> F64? {
-  (rules, covariance) = made_up(seed, size, 1_000_000)
-  part_of_best(rules, covariance, around => plain_search.wander(around, covariance, starts))
+  (rules, covariance) = draw_rules(seed, size, 1_000_000)
+  part_of_best_gain(rules, covariance, around => plain_search.wander(around, covariance, starts))
 }
 
 test "with fine lots and no fees, the search gets four fifths of the best gain" {
@@ -157,9 +157,9 @@ test "the search gets four fifths of a gain that's far from its first starts, or
 
 // Few enough lots that every list can be tried.
 fn with_coarse_lots(seed: Int, size: Size, fee: money.Amount) -> F64? {
-  var (rules, covariance) = made_up(seed, size, 14)
+  var (rules, covariance) = draw_rules(seed, size, 14)
   rules.terms.fees.fixed = fee
-  part_of_best(rules, covariance, around => plain_search.try_all(around, covariance))
+  part_of_best_gain(rules, covariance, around => plain_search.try_all(around, covariance))
 }
 
 test "with a few coarse lots, the search usually finds the very best list" {
@@ -172,7 +172,7 @@ test "with a few coarse lots, the search usually finds the very best list" {
 test "with no limits, the balanced list stands only if it's nearly the best of all lists" {
   set_time_limit(120s)
   seed = each(0..80)
-  var (rules, covariance) = made_up(seed, 3 + seed % 2, 14)
+  var (rules, covariance) = draw_rules(seed, 3 + seed % 2, 14)
   rules.limits = Limits {}
   (balanced, proposed) =
     (balancing.balanced_list(rules.held, covariance, rules.terms), proposed_for(rules, covariance))

@@ -69,8 +69,7 @@ fn with_twins(size: Size, length: Size, edit rng: random.Rng) -> List<List<F64>>
 
 // Tries the test's estimate, and the one that's built on it.
 fn expect_both_estimates(columns: [List<F64>], starts: [Int]) {
-  rows = List.filled_by(columns[0].size, at => columns.map(column => column[at].clamp(-1.0, 1e6)))
-  periods = samples.starting_at(samples.periods_of(rows), starts)
+  periods = samples.periods_from_columns(columns, starts)
   past = periods[..periods.size * 3 / 4]
   earlier = covariance.estimate(past)
   expect_limits_kept(earlier, past)
@@ -151,9 +150,8 @@ test "twins still move with the market, and a mirror image against it" {
 
 test "products and bets go by the same correlations" (seed: u8) {
   var rng = random.new(seed)
-  columns = with_twins(21, 40, edit rng)
-  rows = List.filled_by(40, at => [0.001] + columns.map(column => column[at]))
-  found = covariance.estimate(samples.starting_at(samples.periods_of(rows), [0, 0, 9]))
+  columns = [List.filled(40, 0.001)] + with_twins(21, 40, edit rng)
+  found = covariance.estimate(samples.periods_from_columns(columns, [0, 0, 9]))
   vector = List.filled_by(22, _ => rng.normal())
   expected = samples.dense(found).times(vector)
   batched = found.correlations.times_each([vector], (_, product) => product)

@@ -249,7 +249,7 @@ test "whatever the columns are made of, their last bits don't move the estimate"
   columns = riskless.related_columns(size, length, edit rng)
   starts =
     List.filled_by(size, i => if i == 0 or rng.below(3) == 0 { 0 } else { rng.below(length - 2) })
-  rows = List.filled_by(length, at => columns.map(column => column[at].clamp(-1.0, 1e6)))
+  rows = samples.rows_from_columns(columns)
   nudged = rows.map(row => row.map(cell => cell * (1.0 + 2e-16 * rng.normal())))
 
   one = estimate(samples.starting_at(samples.periods_of(rows), starts)).correlations

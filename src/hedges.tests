@@ -8,7 +8,7 @@ fn Plan.distance_at_goals(self, covariance: Covariance) -> F64 {
 }
 
 // The first holding is a locked stake, and the rest are related only to it, by these links.
-fn around_a_stake(volatilities: [F64], links: [F64]) -> Covariance {
+fn linked_to_stake(volatilities: [F64], links: [F64]) -> Covariance {
   var covariance = uniform(volatilities, 0.0)
   covariance.correlations =
     samples.correlations_by(links.size, (a, b) => if b == 0 { links[a] } else { 0.0 })
@@ -16,18 +16,18 @@ fn around_a_stake(volatilities: [F64], links: [F64]) -> Covariance {
 }
 
 // `link` is the correlation with the locked holding, from -0.02 to 0.02.
-data Drawn { quantity: u16, target: u8, volatility: u8, link: i8 }
-type SomeDrawn = List<Drawn> where 1 <= it.size <= 5
+data Linked { quantity: u16, target: u8, volatility: u8, link: i8 }
+type SomeLinked = List<Linked> where 1 <= it.size <= 5
 
 test "only the hedge that can't carry its share is left, and the others meet their targets" (
-  drawn: SomeDrawn,
+  drawn: SomeLinked,
   hedge_quantity: u16,
 ) {
   others =
     [free(1_500_000, 100.0)] + drawn.map(one => free(30 * Int(one.quantity), 1.0 + F64(one.target)))
   volatilities = [0.2, 0.01, 0.2] + drawn.map(one => 0.1 + F64(one.volatility) / 1000.0)
   links = [1.0, -0.5, 0.1] + drawn.map(one => F64(one.link) / 6400.0)
-  covariance = around_a_stake(volatilities, links)
+  covariance = linked_to_stake(volatilities, links)
   holdings = [locked(5_000_000, none), free(hedge_quantity, 100.0)] + others
   found = plan(Portfolio { holdings, cash: 0 }, covariance, Terms {})
   expect found.hedges == [1] and found.distance_at_goals(covariance) <= 1e-6
@@ -35,14 +35,14 @@ test "only the hedge that can't carry its share is left, and the others meet the
 
 test "a hedge that's all there is to trade can't carry its share either" {
   held = Portfolio { holdings: [locked(5000, none), free(100, 1.0)], cash: 50 }
-  expect plan(held, around_a_stake([0.2, 0.1], [1.0, -0.5]), Terms {}).hedges == [1]
+  expect plan(held, linked_to_stake([0.2, 0.1], [1.0, -0.5]), Terms {}).hedges == [1]
 }
 
 // A stake, then bonds that hedge it by these links, and then as many shares.
 fn with_bonds(links: [F64], lot: Int) -> (Portfolio, Covariance) {
   shares = links.map(_ => 0.0)
   covariance =
-    around_a_stake([0.2] + links.map(_ => 0.05) + shares.map(_ => 0.2), [1.0] + links + shares)
+    linked_to_stake([0.2] + links.map(_ => 0.05) + shares.map(_ => 0.2), [1.0] + links + shares)
   others = List.filled_by(2 * links.size, i => Holding { ..free(1000 * (1 + i % 7), 1.0), lot })
   (Portfolio { holdings: [locked(100_000, none)] + others, cash: 0 }, covariance)
 }

@@ -1,6 +1,6 @@
 const header = "name,quantity,price,lot,target,locked\n"
 
-fn problem(text: Str) -> Text {
+fn holdings_problem(text: Str) -> Text {
   _ = parse(text, 0) catch e { return e.message }
   "no problem"
 }
@@ -47,7 +47,7 @@ test "a bad cell is refused with its line" {
     ("B,1,1,9223372036854775807,1,", "one lot is worth more"),
     ("B,10000000000000,1,1,1,", "the portfolio is worth more"),
   )
-  expect problem("{header}A,1,1,1,1,\n{row}\n").starts_with("line 3: {start}")
+  expect holdings_problem("{header}A,1,1,1,1,\n{row}\n").starts_with("line 3: {start}")
 }
 
 test "each limit can be reached, but not passed" {
@@ -59,8 +59,8 @@ test "each limit can be reached, but not passed" {
     ("1,1,10000000000000,1", "1,1,10000000000001,1"),
     ("10000000000000,1,1,1", "10000000000001,1,1,1"),
   )
-  expect problem("{header}A,{last},\n") == "no problem"
-  expect problem("{header}A,{first_past},\n").starts_with("line 2: ")
+  expect holdings_problem("{header}A,{last},\n") == "no problem"
+  expect holdings_problem("{header}A,{first_past},\n").starts_with("line 2: ")
 }
 
 test "cash counts toward the limit on the portfolio" {
@@ -81,7 +81,8 @@ test "the option's maximum applies wherever the file's is blank or missing" {
 
 test "a maximum that isn't a percentage is refused with its line" {
   cell = each("100.0001", "-0.0001", "1.00001", "5%", "1e-5", "-", "none")
-  expect problem("{max_header}A,1,1,1,1,,\nB,1,1,1,1,,{cell}\n").starts_with("line 3: the max")
+  expect holdings_problem("{max_header}A,1,1,1,1,,\nB,1,1,1,1,,{cell}\n")
+    .starts_with("line 3: the max")
 }
 
 fn quoted(cell: Str) -> Text { "\"{cell.replace("\"", "\"\"")}\"" }
@@ -97,27 +98,27 @@ test "a column that looks like maximums is kept to or refused, unless there's a 
     return
   }
 
-  expect problem(text).contains("\"{heading}\" should be called max")
+  expect holdings_problem(text).contains("\"{heading}\" should be called max")
   expect parse("{quoted(heading)},{max_header}10,A,1,1,1,1,,7\n", 0).max_weights.values() == [7]
 }
 
 test "any column that's used is named if it's repeated" {
   name = each("name", "quantity", "price", "lot", "target", "locked", "max")
   again = each(Text(name), " {name.upper_ascii()}")
-  expect problem("{again},{max_header}1,A,1,1,1,1,,\n")
+  expect holdings_problem("{again},{max_header}1,A,1,1,1,1,,\n")
     .starts_with("there are two columns for {name}: \"{again}\" and ")
 }
 
 test "columns that aren't used don't move the line of a mistake" {
-  expect problem("\u{feff}\n\"a\nb\",\"a\nb\",{header},,A,1,0,1,1,\n")
+  expect holdings_problem("\u{feff}\n\"a\nb\",\"a\nb\",{header},,A,1,0,1,1,\n")
     .starts_with("line 5: the price")
 }
 
 test "a file without a locked column is refused" {
-  expect problem("name,quantity,price,lot,target,lock\nA,1,1,1,1,yes\n").contains("locked")
+  expect holdings_problem("name,quantity,price,lot,target,lock\nA,1,1,1,1,yes\n").contains("locked")
 }
 
 test "some holding has to want risk" {
   rows = each("", "A,1,1,1,0,\nB,1,1,1,,yes\n")
-  expect problem("{header}{rows}") == "no holding has a target above 0"
+  expect holdings_problem("{header}{rows}") == "no holding has a target above 0"
 }

@@ -1,4 +1,4 @@
-// The ticket's rules for lists of trades, in the plainest arithmetic.
+// The rules that a list of trades has to keep, limits included, in the plainest arithmetic.
 import ./limits { Limits }
 import ./money
 import ./portfolio { Portfolio }

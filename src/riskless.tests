@@ -6,7 +6,7 @@ import ./cholesky
 import ./correlations { Correlations }
 import ./covariance { Covariance }
 import ./matrix { Matrix }
-import ./samples
+import ./samples { noise }
 
 // Shrinkage leaves at least 0.01 / periods, which is far more than this in any real history.
 const max_rounding = 1e-9
@@ -23,15 +23,10 @@ fn expect_no_riskless_mix(take found: Covariance) {
 
 // Tries the estimate that's made afresh, and the one that's built on an earlier one.
 fn expect_both_ways(columns: [List<F64>], starts: [Int]) {
-  rows = List.filled_by(columns[0].size, at => columns.map(column => column[at].clamp(-1.0, 1e6)))
-  periods = samples.starting_at(samples.periods_of(rows), starts)
+  periods = samples.periods_from_columns(columns, starts)
   expect_no_riskless_mix(covariance.estimate(periods))
   earlier = covariance.estimate(periods[..max(periods.size * 3 / 4, 3)])
   expect_no_riskless_mix(earlier.extend(periods))
-}
-
-fn noise(length: Size, edit rng: random.Rng) -> List<F64> {
-  List.filled_by(length, _ => 0.01 * rng.normal())
 }
 
 // How a column is made from the ones before it.
@@ -40,7 +35,7 @@ type Recipe = fresh | twin | mirror | near_twin | total | gap | turncoat | wakes
 fn Recipe.make(self, before: [List<F64>], edit rng: random.Rng) -> List<F64> {
   one = before[if rng.below(2) == 0 { before.size - 1 } else { rng.below(before.size) }]
   other = before[rng.below(before.size)]
-  (own, turn) = (noise(one.size, edit rng), rng.below(one.size))
+  (own, turn) = (noise(one.size, 0.01, edit rng), rng.below(one.size))
   faint = (0.1).powi(rng.below(8))
   List.filled_by(one.size, at => match self {
     :fresh => own[at]
@@ -59,7 +54,7 @@ fn Recipe.make(self, before: [List<F64>], edit rng: random.Rng) -> List<F64> {
 // Returns columns that are made from each other, by a few of the recipes.
 pub fn related_columns(size: Size, length: Size, edit rng: random.Rng) -> List<List<F64>> {
   recipes = List.filled_by(1 + rng.below(6), _ => Recipe.all[rng.below(Recipe.all.size)])
-  var columns: List<List<F64>> = [noise(length, edit rng)]
+  var columns: List<List<F64>> = [noise(length, 0.01, edit rng)]
   while columns.size < size {
     columns.push(recipes[rng.below(recipes.size)].make(columns, edit rng))
   }
@@ -98,7 +93,7 @@ test "huge returns that differ only in their last bits don't vary" {
 
 test "an earlier estimate is built on exactly, though its means are rounded" {
   var rng = random.new(each(0..8))
-  moves = noise(12, edit rng)
+  moves = noise(12, 0.01, edit rng)
 
   // The first eight are kept from the earlier matrix, and the rest are multiplied afresh.
   columns = List.filled_by(12, i => moves.map(move => 0.5 + 1e-7 * F64(2 + i) * move))
@@ -109,11 +104,11 @@ test "no mix looks riskless when newer holdings follow a market that all but can
   var rng = random.new(1)
   gap = (0.1).powi(each(1..=14))
   (length, count) = each((40, 30), (150, 120))
-  first = noise(length, edit rng)
+  first = noise(length, 0.01, edit rng)
   mirror = first.map(cell => gap * 0.01 * rng.normal() - cell)
 
   // The newer ones are nearly twins, which leaves rounding no room.
-  common = noise(length, edit rng)
+  common = noise(length, 0.01, edit rng)
   newer = List.filled_by(6, _ => common.map(cell => cell + 1e-7 * rng.normal()))
   expect_both_ways([first, mirror] + newer, [0, 0] + List.filled_by(6, i => length - count + i / 3))
 }
@@ -126,14 +121,14 @@ test "no mix looks riskless when the market has stood still since before newer h
     [move, -move] + List.filled(298, rest)
   })
 
-  newer = List.filled_by(3, _ => noise(300, edit rng))
+  newer = List.filled_by(3, _ => noise(300, 0.01, edit rng))
   expect_both_ways(newer + older, [50, 150, 290])
 }
 
 test "no mix looks riskless in a portfolio that's too large for a run to check its whole matrix" {
   set_time_limit(120s)
   var rng = random.new(each(0..2))
-  var columns: List<List<F64>> = [noise(300, edit rng)]
+  var columns: List<List<F64>> = [noise(300, 0.01, edit rng)]
   while columns.size < 270 {
     columns.push(Recipe.all[rng.below(Recipe.all.size)].make(columns, edit rng))
   }
@@ -143,7 +138,7 @@ test "no mix looks riskless in a portfolio that's too large for a run to check i
 
 test "no mix looks riskless when a large matrix is shrunk far, but for twins, mirrors and chains" {
   var rng = random.new(each(0..3))
-  market = noise(40, edit rng)
+  market = noise(40, 0.01, edit rng)
   var columns = List.filled_by(240, _ => market.map(move => move + 0.01 * rng.normal()))
   for i in 1..each(2, 40, 240) {
     (sign, blur) = (if rng.below(9) == 0 { -1.0 } else { 1.0 }, 0.003 * F64(rng.below(4)))

@@ -68,10 +68,10 @@ test "all is spent even when there are more lots than a float can count" {
   expect Trade.of(bought.quantity + 1, cheap.price, fees).cost() - bought.cost() > list.cash_after
 }
 
-data Drawn { quantity: u16, price: money.Price, lot: u8, weight: u8, is_locked: Bool }
+data Weighted { quantity: u16, price: money.Price, lot: u8, weight: u8, is_locked: Bool }
 
 test "every way can be traded, and the first spends all that it can" (
-  drawn: List<Drawn>,
+  drawn: List<Weighted>,
   cash: u32,
   fixed: u8,
   percent: trades.FeePercent,

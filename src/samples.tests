@@ -27,6 +27,20 @@ pub fn periods_of(rows: [List<F64>]) -> List<Period> {
   })
 }
 
+// Takes each holding's returns, and keeps them within what a file may hold.
+pub fn rows_from_columns(columns: [List<F64>]) -> List<List<F64>> {
+  List.filled_by(columns[0].size, at => columns.map(column => column[at].clamp(-1.0, 1e6)))
+}
+
+pub fn periods_from_columns(columns: [List<F64>], starts: [Int]) -> List<Period> {
+  starting_at(periods_of(rows_from_columns(columns)), starts)
+}
+
+// Returns that are related to nothing.
+pub fn noise(length: Size, volatility: F64, edit rng: random.Rng) -> List<F64> {
+  List.filled_by(length, _ => volatility * rng.normal())
+}
+
 // Returns that follow two common factors. Volatilities differ widely, and some holdings hedge
 // others.
 pub fn market(seed: Int, holdings: Size, length: Size) -> List<Period> {

@@ -12,7 +12,7 @@ fn distance_after(held: Portfolio, covariance: Covariance, lots: [Int]) -> F64 {
 }
 
 // Returns the part of the best gain that's found beside a building, with many coarse lots to buy.
-fn part_of_best(seed: Int) -> F64 {
+fn part_beside_a_building(seed: Int) -> F64 {
   var rng = random.new(u64(seed))
   size = rng.between(13, 20)
   building = Holding { ..free(10, 1.0), lot: 10 }
@@ -45,6 +45,6 @@ fn part_of_best(seed: Int) -> F64 {
 
 test "among more than twelve coarse holdings, the search usually finds the very best list" {
   set_time_limit(120s)
-  parts = List.filled_by(20, part_of_best)
+  parts = List.filled_by(20, part_beside_a_building)
   expect parts.count(part => part == 1.0) >= 19 and parts.all(part => part >= 0.8)
 }

@@ -14,18 +14,20 @@ import ./trades { Terms }
 // How far a holding moves with the market, with its sector and by itself.
 data Moves { market: F64, sector: F64, own: F64 }
 
-fn uniform(edit rng: random.Rng, low: F64, high: F64) -> F64 { low + (high - low) * rng.float() }
+fn draw_between(edit rng: random.Rng, low: F64, high: F64) -> F64 {
+  low + (high - low) * rng.float()
+}
 
 fn whole(number: F64) -> Int {
   number.round().to_int() else panic("made-up amounts are small")
 }
 
-type Kind = stake | deposit | building
+type Oddity = stake | deposit | building
 
-// Ordinary holdings of about 200,000 each, some of which hedge the market, and then one of a kind.
-fn made_up(kind: Kind, seed: Int, size: Size) -> (Portfolio, Covariance) {
+// Ordinary holdings of about 200,000 each, some of which hedge the market, and then an odd one.
+fn draw_portfolio(oddity: Oddity, seed: Int, size: Size) -> (Portfolio, Covariance) {
   var rng = random.new(u64(seed)), holdings = List<Holding>(), moves = List<Moves>()
-  (hedging, lots) = (uniform(edit rng, 0.0, 0.3), rng.below(4))
+  (hedging, lots) = (draw_between(edit rng, 0.0, 0.3), rng.below(4))
   for _ in 0..size {
     (price, lot) = (rng.between(10, 300), [1, Int(10).pow(rng.below(3)), 100, 500][lots])
     count = whole((12.0 + 0.9 * rng.normal()).exp() / F64(price * lot))
@@ -37,24 +39,24 @@ fn made_up(kind: Kind, seed: Int, size: Size) -> (Portfolio, Covariance) {
 
     scale = if rng.float() < hedging { -0.35 } else { 1.0 }
     moves.push(Moves {
-      market: scale * uniform(edit rng, 0.01, 0.06),
-      sector: scale * uniform(edit rng, 0.0, 0.03),
-      own: scale * uniform(edit rng, 0.015, 0.06),
+      market: scale * draw_between(edit rng, 0.01, 0.06),
+      sector: scale * draw_between(edit rng, 0.0, 0.03),
+      own: scale * draw_between(edit rng, 0.015, 0.06),
     })
   }
 
   worth = holdings.map(holding => F64(holding.value())).sum()
   target = [1.0, 2.0, 4.0, 10.0][rng.below(4)]
-  match kind {
+  match oddity {
     :stake => {
-      holdings.push(locked(whole(worth * uniform(edit rng, -1.6, 2.0).exp()), none))
+      holdings.push(locked(whole(worth * draw_between(edit rng, -1.6, 2.0).exp()), none))
       moves.push(Moves { market: 0.06, sector: 0.02, own: 0.04 })
     }
-    :deposit => holdings.push(free(whole(worth * uniform(edit rng, 0.0, 0.1)), target))
+    :deposit => holdings.push(free(whole(worth * draw_between(edit rng, 0.0, 0.1)), target))
     :building => {
-      price = money.PerUnit(whole(worth * uniform(edit rng, 0.15, 0.9)))
+      price = money.PerUnit(whole(worth * draw_between(edit rng, 0.15, 0.9)))
       holdings.push(Holding { ..free(1, target), price })
-      moves.push(Moves { market: uniform(edit rng, 0.01, 0.05), sector: 0.01, own: 0.03 })
+      moves.push(Moves { market: draw_between(edit rng, 0.01, 0.05), sector: 0.01, own: 0.03 })
     }
   }
 
@@ -65,7 +67,7 @@ fn made_up(kind: Kind, seed: Int, size: Size) -> (Portfolio, Covariance) {
       moves[i].market * market + moves[i].sector * sectors[i % 6] + moves[i].own * rng.normal()
     })
 
-    if kind is :deposit {
+    if oddity is :deposit {
       row.push(if month < months / 2 { 0.003 } else { 0.0031 })
     }
 
@@ -97,8 +99,8 @@ fn could_replace(other: Proposal, proposed: Proposal, limits: Limits) -> Bool {
 
 // Returns the least part that any list gets of the gain of another that would be allowed in its
 // place. A list that ends within a point of the other counts as getting all of it.
-fn worst_part(kind: Kind, seed: Int, size: Size) -> F64 {
-  (held, covariance) = made_up(kind, seed, size)
+fn worst_part(oddity: Oddity, seed: Int, size: Size) -> F64 {
+  (held, covariance) = draw_portfolio(oddity, seed, size)
   all_limits = limits_to_compare(held.holdings.size)
   proposals = all_limits.map(limits => choosing.choose(held, covariance, Terms {}, limits))
   targets = Targets.of(proposals[0].held.holdings, covariance)
