@@ -27,11 +27,6 @@
 ## Other rules
 
 ### Reading the files
-- Fractional units and short positions are refused, and all prices and returns are taken to be in one
-  currency.
-- To keep the arithmetic in range, these are refused: a portfolio, a lot or an amount above ten
-  trillion; a price outside 0.0001 to a billion, or with more than six places; a target other than 0
-  outside a millionth to a billion; a return outside -1 to a million; and a fee above 50%.
 - Rows of returns may come in any order. A repeated date is refused. The dates are in the first column,
   whatever it's called, so a later one with the same heading doesn't count as a repeat.
 - Uneven dates are refused with the longest stretch and the shortest, the earliest of each on a tie.
@@ -60,9 +55,6 @@
   the CSV and the report come from exactly the same estimate.
 
 ### The trades
-- A locked holding's target counts toward the balance unless it's blank, and may then leave no trades
-  that help.
-- Any gain of at least 0.01 points is proposed. It isn't weighed against the fees, or against taxes.
 - Of two lists within 0.01 points of each other, the one that goes less far is preferred.
 - Holdings are valued to the nearest cent, as trades are. So with prices finer than a cent, the total
   value may move by a cent a holding beyond the fees.
@@ -104,8 +96,6 @@
   `--test-from` was given for a report. `--csv` prints no test, so it takes any date.
 - In the test, cash earns nothing. A holding with fewer than three earlier returns isn't traded, adds
   nothing to the forecast, and earns nothing until its history starts.
-- The bound of a tenth on gaps is only applied to the whole history. So the test may trade a holding
-  whose gaps crowd into its earlier periods, where it can look much too calm.
 - If a hedge cancels so nearly in the test that only rounding is left, the actual risk counts as 0,
   and no actual distance is shown.
 

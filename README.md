@@ -1,35 +1,177 @@
 # Portfolio Risk Balancer
 
-Hundreds of investments may amount to one large bet. This command estimates how every holding moves
-with every other, shows where the risk comes from, proposes whole-lot trades toward the shares of
-risk that you want, and tests that advice on later data. It reads two files and writes none.
+A family's hundreds of investments may amount to one large bet without anyone noticing. This command is
+for the office that looks after them. You give it your holdings, their past returns and the share of the
+risk that you want each to carry. It shows where the risk comes from today, proposes whole-lot trades
+toward your targets, and tests that advice on later data. It reads two files and writes none.
+
+## Run the example
+
+From the top of the project, build the command and run it on a made-up family's twelve holdings.
 
     stet build -o tmp/balancer
     tmp/balancer example/holdings.csv example/returns.csv --cash 25000 --fee 9.95 --fee-percent 0.05
 
-That prints [example/report.txt](example/report.txt), in which five of a made-up family's twelve
-holdings turn out to carry 93% of its risk. A thousand holdings with ten years of daily returns take
-about 20 ms on four cores with AVX-512, and four thousand take 0.2 s and 130 MB. slow/load.py times
-that. Histories that start late add about a fifth to both if a tenth of them do. If nearly all do, it
-can take up to twice the time, and two and a half times the memory. Returns that come through a pipe,
-or have commas inside quoted cells, are read more slowly. If hedges of a large locked holding put the
-targets out of reach, four thousand holdings take up to about two seconds. A list that calls for a
-search takes longer, as "How close the trades come" says. slow/load.py's four thousand end just over a
-point from their targets, so they do, and take two or three times as long as the figure above.
+That prints [example/report.txt](example/report.txt). Five of the holdings turn out to be one bet that
+carries 93% of the risk. Eleven trades then take the portfolio from 47.11 points away from its targets
+to 0.65. To run it on your own portfolio, write two files like the example's, as "The files" describes.
 
-| Option | Meaning |
-|-|-|
-| `--cash AMOUNT` | Cash that's free to invest |
-| `--fee AMOUNT`, `--fee-percent PERCENT` | The fees for each trade, which pays both |
-| `--min-trade AMOUNT` | Skip smaller trades. Those below 20 fixed fees are always skipped |
-| `--max-weight PERCENT` | The maximum weight of each holding that has no `max` of its own |
-| `--max-sales PERCENT` | The most that may be sold, before fees, as a part of today's total with its cash |
-| `--fill-gaps` | Count a blank after a holding's first return as its average return |
-| `--test-from DATE` | Where the test on later data starts. By default it takes the last quarter of the periods |
-| `--csv trades`, `--csv covariance` | Print only the trades, or the covariance matrix, as CSV |
+The report and this page use these terms.
 
-The exit code is 0 for a report, even one with no trades, 2 for a mistake in the input, and 3 if the
-output couldn't be written.
+- *Risk* is the standard deviation of the portfolio's gain. A holding's *contribution* is its covariance
+  with the portfolio, divided by that, and its *share* is its part of the total.
+- The *distance from the targets* is the root of the summed squares of the differences between shares and
+  targets, in percentage *points*. It counts the holdings that have a target and aren't marked as hedges.
+- A *hedge* is a holding that lowers the risk. If it can't carry its share, it's left as it is.
+- The *balanced list* is the trades toward the weights that would meet the targets if there were no lots.
+  If it's poor, or breaks a limit, there's a *search* for another list.
+- *Limits* are the maximum weights and the limit on sales that you may set.
+- The *test on later data* makes the trades that the earlier returns alone would suggest for today's
+  holdings and prices. It holds the result through the later returns, beside the untraded portfolio.
+
+## What you can rely on
+
+Some rules are proved for every input, some are checked each time that the program runs, and the rest
+are only tested. The proofs start from the holdings, returns and options as they were read, and end
+before anything is printed. They take the estimate and the formulas for risk, distance and growth as
+they're written. They're about runs that finish, so they don't rule out an overflow that stops one. And
+they don't say that the trades are good: they'd hold if none were proposed, or if a list sold nearly
+everything to gain 0.01 points.
+
+### Proved
+
+These hold for every list of trades that the program can propose:
+- Each trade is a whole number of lots, and sells no more than is held. Holdings that are locked, or
+  whose estimated volatility is 0, are left alone.
+- Each amount and fee is right to the nearest cent, with halves going up.
+- No trade is worth less than `--min-trade`, 20 fixed fees or a cent.
+- The cash before, plus sales, less purchases and fees, is exactly the cash after, which is never
+  negative.
+- "Risk now" is worked out from what you hold, and "Risk after the trades" from exactly what the
+  trades leave.
+- Without limits, locking all the hedges that are left, with blank targets, gives the same trades
+  and risks. With limits, that's only tested.
+
+These hold when you set no limits:
+- No list ends further from the targets than the balanced list, and the same hedges are left.
+- A balanced list that ends within a point of the targets is the one that's proposed.
+
+These hold for the limits on weights and sales:
+- They don't change which hedges are left, or the targets.
+- If the list for no limits keeps them, and leaves nothing over but odd lots and what can't be traded,
+  it's the one that's proposed.
+- Adding `--max-sales` to maximum weights doesn't change trades that keep it anyway.
+
+These hold for the test on later data:
+- No return from its starting date on can change its estimates, its trades or its forecasts, even if
+  gaps are filled. It does use today's holdings and prices, and all the file's dates to turn a forecast
+  into a yearly figure.
+- Its trades are chosen in the same way as the real ones, and within the same limits, from the earlier
+  periods alone. Those may have too many gaps to be accepted as a file of their own.
+- "Traded" forecasts and holds exactly what those trades leave, and "Unchanged" what you have now.
+
+These hold for gaps in the returns:
+- Filling keeps every row and its date, and never changes a return that's in the file.
+- If a holding's returns are all the same, nothing but that same return is filled in.
+- If a file is accepted both with `--fill-gaps` and without, the same dates and returns are read.
+
+The check on the dates' spacing refuses exactly the histories that break its rule (see "The files"), and
+every history that's read has passed it. The dates in its message are only tested.
+
+### Checked on every run
+
+It's proved that these checks can't be skipped.
+- The search itself isn't proved. Its list keeps the rules above on lots, holdings left alone, the
+  smallest trade and not overspending because it's checked against them.
+- Trades are proposed only if the distance from the targets, worked out from the rounded holdings, is
+  at least 0.01 points less than it was, and the risk that the holdings with targets carry is above 0.
+  Both leave out the hedges that are marked.
+- No purchase leaves a holding above its maximum weight, with fees counted, and sales add up to no
+  more than their limit. Both are compared exactly.
+- Contributions add up to their total risk, within one part in a billion.
+- No mix of holdings that vary looks riskless. Shrinkage should leave a part of each holding's variance
+  that nothing can hedge, and a mix has to keep at least half of that. The part is proved to be above 0,
+  but may be tiny. Up to 200 holdings, every mix is checked. Above that, the holdings before and after
+  the trades are, but other mixes in `--csv covariance` aren't.
+
+A list that comes no closer just isn't proposed. If the search or an estimate failed any other check,
+that would be a bug, and the program would stop with code 101 and print no report.
+
+### Only tested
+
+These held in the cases that the tests try, but they aren't proved.
+- The checks above pass, and no mix looks riskless above 200 holdings. The tests use twins, mirror
+  images, sums and holdings that stand still, with histories that start anywhere.
+- Good trades are found, and the balanced list stands when it's nearly as good as the search's.
+- Only the hedges that have to be are left alone, and one that can only just carry its share is left
+  when there would be no trades otherwise.
+- No amount that's accepted overflows.
+- A search sells holdings down when it can, leaves no spare cash and gets most of the best gain.
+- The matrix kernels, the covariance estimate, the solver, and the formulas for risk, distance and
+  growth agree with plain versions. So do the fast ways to read, round, find bets and write tables.
+- Close links and holdings that start late keep the bounds under "The estimate", on made-up markets.
+- Gaps are found, counted, kept to a tenth and filled with the mean. A file without gaps prints the same
+  with `--fill-gaps`.
+- A holding that never varies, or varies too little to count, gets a volatility of 0, with or without
+  gaps.
+- The files are read and the results are printed correctly, and columns that aren't used change nothing.
+
+test/large.py also audits the built program's output for a thousand holdings, with and without limits
+and gaps, by arithmetic of its own.
+
+## Limitations
+
+These are the ways in which a report can mislead you, and the things that the program doesn't do.
+
+### In the files
+
+- **Prices in place of returns aren't noticed.** A column of prices is read as huge returns, and its
+  holding may be nearly all sold. The report's figures then look absurd, but `--csv trades` shows none.
+- **A hole in the dates can pass as even spacing.** A file that lacks fourteen months in a row, of 96, is
+  accepted. It seems to have about ten periods a year, so the yearly figures read too low.
+- Fractional units and short positions are refused, and all prices and returns are taken to be in one
+  currency.
+- To keep the arithmetic in range, these are refused: a portfolio, a lot or an amount above ten
+  trillion; a price outside 0.0001 to a billion, or with more than six places; a target other than 0
+  outside a millionth to a billion; a return outside -1 to a million; and a fee above 50%.
+
+### In the estimate
+
+- **Gaps can hide twins,** which are holdings that move as one. Among 20 unrelated holdings with 60
+  returns, twins with six filled gaps each get a correlation below 0.7 about a fifth of the time, where
+  it would be 0.95 without the gaps.
+- **A blank on the first date can hide twins too.** It's a late start and not a gap, and a holding that
+  starts late with fewer than 100 returns is estimated cautiously. The report only calls it "rougher".
+- Filling gaps makes a holding look calmer. With a tenth of its rows filled, its volatility is about 5%
+  too low, and a gap that hides a large move costs more.
+- The bounds for holdings that start late can't be certain, since 100 returns can be unlucky. About once
+  in 10,000 times, even their own correlation misses a true 0.9 by more than 0.1.
+- **The count of independent bets can exceed the count of holdings.** It measures how much of the
+  holdings' own risk cancels out. It's the sum of the risks that they'd each have alone, divided by the
+  portfolio's risk, and then squared. Ten unrelated holdings of equal risk get 10, but two that mirror
+  each other can get about 100. It doesn't say that the risk is shared evenly, so read the shares too.
+
+### In the trades
+
+- Any gain of at least 0.01 points is proposed, and it isn't weighed against the fees or against taxes.
+  So compare the distance before and after with what's sold.
+- A search may miss a better list. "How close a search comes" has the measurements.
+- **A target of 0 may sell only part of a very calm holding,** even without limits. The holding carries
+  so little risk that selling the rest comes no closer.
+- **A new maximum may sell nothing** if the portfolio is balanced already, since trades are proposed only
+  if they come closer to the targets. The report names the holdings that stay over.
+- **If a locked holding has a target, the trades may raise the total risk** to shrink that holding's
+  share. Leave its target blank to balance the others around it.
+- Among many hedges, a few more may be left alone than have to be.
+
+### In the test on later data
+
+- **A holding that has stopped reporting flatters the test.** With `--fill-gaps`, its last blanks become
+  its average return, so it seems to have no risk then. The test's section doesn't say so.
+- Only a holding's whole history has to keep its gaps to a tenth. So the test may trade one whose gaps
+  crowd into its earlier periods, where it can look much too calm.
+- The test starts from today's values, which are larger for whatever rose during it, and that can flatter
+  its returns.
 
 ## The files
 
@@ -39,10 +181,11 @@ output couldn't be written.
     Family Software,20000,41.20,1,,yes
     Chip Maker,4200,188.45,100,4,no
 
-`lot` is the number of units that trade together. `target` is the share of risk that you want.
-Targets are relative, so a 1 for each asks for equal risk, and a 0 asks for the holding to be sold.
-A locked holding is never traded. If you leave its target blank, it carries what it carries, and the
-others divide the rest. `max` is the holding's maximum weight as a percentage, or blank.
+`lot` is the number of units that trade together. `target` is the share of risk that you want. Targets
+are relative, so a 1 for each asks for equal risk, and a 0 asks for the holding to be sold. A locked
+holding is never traded. If you leave its target blank, it carries what it carries, and the others
+divide the rest. If you give it a target, that counts toward the balance, and may leave no trades that
+help. `max` is the holding's maximum weight as a percentage, or blank.
 
 Other columns are ignored, even if they repeat. But if there's no column `max`, a heading with "max" in
 it, in any letter case, is taken for a misspelling and refused. To keep one such as `max drawdown`, add
@@ -64,27 +207,30 @@ The dates have to be evenly spaced, since the yearly figures count every row as 
 first history's start, the days are counted from each date to the tenth after it, and the file is
 refused if the longest count is more than 2.5 times the shortest. Fewer than twelve rows always pass.
 
-## Gaps in the returns
+With `--fill-gaps`, each gap counts as the plain mean of the returns that its holding does have, and its
+row stays. Gaps may be at most a tenth of a holding's rows, from its first return to the last date, so 2
+in 20 pass and 2 in 19 don't. The Estimate section ends with how many were filled.
 
-With `--fill-gaps`, each gap counts as the plain mean of the returns that its holding does have, and
-its row stays. Gaps may be at most a tenth of a holding's rows, from its first return to the last date,
-so 2 in 20 pass and 2 in 19 don't. The Estimate section ends with how many were filled.
+## Options
 
-**Filling makes a holding's volatility and links look a little smaller.** With a tenth of its rows
-filled, its volatility is about 5% too low. If two twins each have that many gaps, on different dates,
-their link reads about 0.89. A gap that hides a large move costs more. The limits for close links and
-late starts, below, are about the returns once they're filled.
+| Option | Meaning |
+|-|-|
+| `--cash AMOUNT` | Cash that's free to invest |
+| `--fee AMOUNT`, `--fee-percent PERCENT` | The fees for each trade, which pays both |
+| `--min-trade AMOUNT` | Skip smaller trades. Those below 20 fixed fees are always skipped |
+| `--max-weight PERCENT` | The maximum weight of each holding that has no `max` of its own |
+| `--max-sales PERCENT` | The most that may be sold, before fees, as a part of today's total with its cash |
+| `--fill-gaps` | Count a blank after a holding's first return as its average return |
+| `--test-from DATE` | Where the test on later data starts. By default it takes the last quarter of the periods |
+| `--csv trades`, `--csv covariance` | Print only the trades, or the covariance matrix, as CSV |
 
-The test on later data mustn't see the returns that it's judged on. So to choose its trades, it fills
-the earlier gaps with the mean of the earlier returns alone. Its figures can therefore differ from those
-for a file with the averages typed in.
+The exit code is 0 for a report, even one with no trades, 2 for a mistake in the input, and 3 if the
+output couldn't be written.
 
-A large file with gaps in most of its rows takes two or three times as long, and twice the memory.
+## The trades
 
-## How close the trades come
-
-The *balanced list* goes toward the weights that would meet the targets if there were no lots. It can be
-poor beside a large locked stake, a deposit that barely varies or a holding that's only sold whole.
+The balanced list can be poor beside a large locked stake, a deposit that barely varies or a holding
+that's only sold whole.
 
 - If it ends within a point of the targets, or removes nine tenths of the distance, it's proposed.
 - Otherwise there's a search. The balanced list still stands if it ends within a point of the closest
@@ -92,29 +238,7 @@ poor beside a large locked stake, a deposit that barely varies or a holding that
 - The search leaves the same hedges alone, and doesn't sell into cash, apart from rounding. The test on
   later data chooses in the same way.
 
-It's still a search, so a better list may exist. This table is for made-up portfolios with no fees, and
-with lots of 1 to 500 units (src/tighter.tests). Each was run with no limits, with seven limits on sales
-and with up to three maximum weights, and each list was compared with every other that would have been
-allowed in its place. The last column is the least part of another's gain that any list got, among those
-that ended over a point further. None got under four fifths.
-
-| Beside | Other holdings | Portfolios | Every list within a point | The worst |
-|-|-|-:|-:|-:|
-| A stake of 17% to 88% | 4 to 12 | 200 | 199 | 96% |
-| | 13 to 100 | 400 | 392 | 90% |
-| | 101 to 300 | 100 | 98 | 88% |
-| A deposit whose rate changed once | 4 to 12 | 100 | 100 | - |
-| | 13 to 100 | 200 | 198 | 84% |
-| | 101 to 300 | 100 | 99 | 92% |
-| A building of 13% to 47% | 4 to 12 | 200 | 187 | 92% |
-| | 13 to 100 | 400 | 347 | 85% |
-| | 101 to 300 | 100 | 86 | 92% |
-
-With a search, a thousand holdings took up to about a second on four cores, and up to twice that on a
-busy machine. test/searching.py times it. A run also takes that long if only the test on later data
-needs a search, or if it has limits and the list for no limits does.
-
-## Limits on weights and sales
+### Limits on weights and sales
 
 Each limit is a percentage from 0 to 100, with up to four places. A *weight* is a holding's value over
 the total after the trades and their fees, cash included.
@@ -133,10 +257,44 @@ The targets, the distance and the hedges are as without limits, and the test on 
 `--csv trades` keep the same ones. The risk tables show each maximum, and the Trades section ends with
 the sales and with each holding that stays over.
 
-This is how much of the best gain the search got on made-up markets, with hedges, locks, cash and
-either or both limits, and no fees. It counts the portfolios that needed a search and had something to
-gain, and lets the search fall 0.01 points short. With fine lots, "the best" is what a far slower
-search found from random starts (src/plain_search.tests), so a better list may exist.
+### Hedges that are left as they are
+
+A holding that hedges what can't be sold may lower the risk even with all the free money in it, so it
+can never carry its share. It's left as it is, and marked "(hedge)". The trades and the figures are
+those that locking it with a blank target would give. A weaker hedge that can carry its share is still
+balanced. The test on later data picks its own hedges, from its earlier returns.
+
+A hedge that can only just carry its share can leave no trades that help. So if the balanced list is
+empty, every free holding whose contribution today is negative is left and marked too, provided that the
+trades then gain at least a point with those holdings' targets counted. That comes before any search.
+
+If the holdings with targets still carry a negative risk together, their targets and the distance read
+"-". Trades may start from there, but never end there.
+
+### How close a search comes
+
+The first table is for made-up portfolios with no fees, and with lots of 1 to 500 units
+(src/tighter.tests). Each was run with no limits, with seven limits on sales and with up to three
+maximum weights, and each list was compared with every other that would have been allowed in its place.
+The last column is the least part of another's gain that any list got, among those that ended over a
+point further.
+
+| Beside | Other holdings | Portfolios | Every list within a point | The worst |
+|-|-|-:|-:|-:|
+| A stake of 17% to 88% | 4 to 12 | 200 | 199 | 96% |
+| | 13 to 100 | 400 | 392 | 90% |
+| | 101 to 300 | 100 | 98 | 88% |
+| A deposit whose rate changed once | 4 to 12 | 100 | 100 | - |
+| | 13 to 100 | 200 | 198 | 84% |
+| | 101 to 300 | 100 | 99 | 92% |
+| A building of 13% to 47% | 4 to 12 | 200 | 187 | 92% |
+| | 13 to 100 | 400 | 347 | 85% |
+| | 101 to 300 | 100 | 86 | 92% |
+
+The second table shows how much of the best gain the search got on made-up markets, with hedges, locks,
+cash and either or both limits, and no fees. It counts the portfolios that needed a search and had
+something to gain, and lets the search fall 0.01 points short. With fine lots, "the best" is what a far
+slower search found from random starts (src/plain_search.tests).
 
 | Lots | Holdings | Portfolios | On average | The worst |
 |-|-|-:|-:|-:|
@@ -145,24 +303,17 @@ search found from random starts (src/plain_search.tests), so a better list may e
 | Fine | 1,000 | 3 | 100.0% | 100% |
 | Few enough to try every list | 3 to 5 | 1,269 | 100.0% | 92% |
 
-With limits, a thousand holdings took 0.1 to 1.3 seconds, the longest with hedges of a large stake.
+## The estimate
 
-## Hedges that are left as they are
+Correlations are steadied against chance, by shrinking them toward their average. The bounds below say
+what that keeps, and they're about the returns once any gaps are filled.
 
-A holding that hedges what can't be sold may lower the risk even with all the free money in it, so it
-can never carry its share. It's left as it is, and marked "(hedge)". The trades and the figures are
-those that locking it with a blank target would give. A weaker hedge that can carry its share is still
-balanced, though among many hedges a few more may be left than have to be (NOTES.md). The test on
-later data picks its own hedges, from its earlier returns.
+The test on later data makes the same estimate from its earlier returns alone, so there it's the returns
+before its start that count. To choose its trades, it also fills the earlier gaps with the mean of the
+earlier returns alone. Its figures can therefore differ from those for a file with the averages typed
+in.
 
-A hedge that can only just carry its share can leave no trades that help. So if the balanced list is
-empty, every free holding whose contribution today is negative is left and marked too, provided that
-the trades then gain at least a point with those holdings' targets counted. That comes before any search.
-
-If the holdings with targets still carry a negative risk together, their targets and the distance
-read "-". Trades may start from there, but never end there.
-
-## Close links
+### Close links
 
 A *link* is the correlation of two holdings' own returns, before any steadying.
 
@@ -173,13 +324,12 @@ A *link* is the correlation of two holdings' own returns, before any steadying.
 | Neither holding has a link beyond 0.7, either way | Within 0.02 of what shrinking all pairs alike gives, and exactly that if the file has no such link |
 
 In between, a holding is steadied less the closer its closest link is. That goes for all its
-correlations, and not only that link. The test on later data makes the same estimate from its earlier
-returns alone. Keeping close links may make a run take half as long again, and usually adds far less.
+correlations, and not only that link.
 
-## Holdings that start late
+### Holdings that start late
 
-Take a full file in which the way that holdings move together doesn't change over time, and blank
-the start of some columns. These limits compare the estimate with the one on the full file.
+Take a full file in which the way that holdings move together doesn't change over time, and blank the
+start of some columns. These bounds compare the estimate with the one on the full file.
 
 | Returns left | What's kept |
 |-|-|
@@ -187,117 +337,59 @@ the start of some columns. These limits compare the estimate with the one on the
 | 250 or more | Also, those holdings' correlations with their own sector stay within 0.05 of what they were, on average over many such files. So do their correlations with the other holdings |
 | Fewer than 100 | The estimate is cautious, and may miss a close link. Three lucky returns don't make a hedge |
 
-The limits need one holding that varies to keep its whole history. They're tested on made-up markets,
-and can't be certain, since 100 returns can be unlucky: about once in 10,000 times, even their own
-correlation misses a true 0.9 by more than 0.1. The test on later data makes the same estimate from
-its earlier returns alone, so there it's the returns before its start that count.
+These bounds need one holding that varies to keep its whole history.
 
-## How it works
+## Speed
 
-1. **Covariance.** Correlations come from a SIMD matrix product. They're shrunk toward their average
-   by as much as chance would explain, so a short history works even with fewer periods than holdings.
-   A holding with a close link is shrunk by as little as 5%, and keeps its own part in the market.
-   Before it starts, a late holding is taken to follow the market. With 100 returns or more, it also
-   follows up to 20 *peers*, the older holdings that best explain it, and the shrinkage is chosen as
+slow/load.py timed these reports on four cores with AVX-512. Each has ten years of daily returns, and a
+tenth of its holdings start late.
+
+| Holdings | Search | Time | Memory |
+|-:|-|-:|-:|
+| 1,000 | None | 0.05 s | 45 MB |
+| 1,000 | Within both kinds of limit | 0.2 s | 45 MB |
+| 4,000 | Without limits | 1.3 s | 160 MB |
+
+The longest searches on a thousand holdings take about a second, and test/searching.py times them. A run
+also pays for a search if only its test on later data needs one, or if it has limits and the list for no
+limits needs one.
+
+Some files take longer. Close links may add half as much again. If nearly all the histories start late,
+or most rows have gaps, a run can take two or three times the time and the memory. Returns that come
+through a pipe, or have commas inside quoted cells, are read more slowly.
+
+## For programmers
+
+The program is written in Stet. These two commands prove its claims and run its tests, and a change has
+to pass both. NOTES.md has the rules that must always hold, and the finer ones that this page leaves
+out.
+
+    stet prove --thorough
+    stet test --thorough --scripts
+
+A run starts in src/main.stet, which reads the inputs. analysis.stet then makes the test, the estimate
+and the trades, in that order, and report.stet lays them out.
+
+1. **Reading.** holdings_file.stet reads the holdings. history_file.stet reads the returns quickly, and
+   leaves anything unusual to history_csv.stet. Either's periods then go through history_checks.stet and
+   gaps.stet.
+2. **The estimate** starts in covariance.stet. Correlations come from a SIMD matrix product. They're
+   shrunk by as much as chance would explain, so a short history works even with fewer periods than
+   holdings. A holding with a close link is shrunk by as little as 5%, and keeps its own part in the
+   market. Before it starts, a late holding is taken to follow the market. With 100 returns or more, it
+   also follows up to 20 *peers*, the older holdings that best explain it, and the shrinkage is chosen as
    if such histories were whole.
-2. **Risk** is the standard deviation of the portfolio's gain. A holding's contribution is its
-   covariance with the portfolio, divided by that. The *distance from the targets* is the root of the
-   summed squares of the gaps between shares and targets, among the holdings that have a target
-   and aren't marked as hedges.
-3. **Balanced weights** come from Newton's method, with a SIMD Cholesky factoring at each step. For
-   a large portfolio it works within a few dozen directions, which it adds as it needs them, and
-   factors the whole matrix only if those aren't enough.
-4. **Trades.** The weights, and nine steps on the way to them, are rounded to lots that the cash can
-   pay for. The closest result is the balanced list, if it's closer than what you have. If that's poor,
-   or limits rule it out, a gradient method works on the distance itself, within any limits and from
-   many starts, and its best ends are rounded to lots. If rounding loses much, it looks again within
-   tighter limits too, and settles the coarsest lots first, so that the finer ones can make up for them.
-5. **The test** makes the trades that the earlier returns alone would suggest for today's holdings and
-   prices, and holds the result through the later returns, beside the untraded portfolio.
-   It starts from today's values, which are larger for whatever rose during the test, and that can
-   flatter its returns. It's made first, and unless gaps were filled, the full estimate is built on its
-   matrix.
+3. **Choosing a list** starts in choosing.stet, and margins.stet says when one list beats another.
+4. **The balanced list** is made in balancing.stet. Its weights come from Newton's method (solver.stet),
+   with a SIMD Cholesky factoring at each step. For a large portfolio that works within a few dozen
+   directions, and factors the whole matrix only if those aren't enough. The weights, and nine steps on
+   the way to them, are rounded to lots that the cash can pay for (rounding.stet), and the closest wins.
+5. **The search** starts in search.stet. A gradient method (descent.stet) works on the distance itself,
+   within any limits and from many starts, and its best ends are rounded to lots (fitting.stet). If
+   rounding loses much, second_look.stet tries tighter limits too, and settles the coarsest lots first.
+6. **The test on later data** is in backtest.stet. Unless gaps were filled, the full estimate is built on
+   its matrix.
 
-## What you can rely on
-
-The proofs start from the holdings, returns and options as they were read, and end before anything is
-printed. They take the estimate and the formulas for risk, distance and growth as they're written.
-They're about runs that finish, so they don't rule out an overflow that stops one. And they don't say
-that the trades are good: they'd hold if none were proposed, or if a list sold nearly everything to gain
-0.01 points. So compare the distance before and after with what's sold.
-
-**Proved,** for every list of trades that the program can propose:
-- Each trade is a whole number of lots, and sells no more than is held. Holdings that are locked, or
-  whose estimated volatility is 0, are left alone.
-- Each amount and fee is right to the nearest cent, with halves going up.
-- No trade is worth less than `--min-trade`, 20 fixed fees or a cent.
-- The cash before, plus sales, less purchases and fees, is exactly the cash after, which is never
-  negative.
-- "Risk now" is worked out from what you hold, and "Risk after the trades" from exactly what the
-  trades leave.
-- Without limits, locking all the hedges that are left, with blank targets, gives the same trades
-  and risks. With limits, that's only tested.
-
-**Proved,** without limits:
-- No list ends further from the targets than the balanced list, and the same hedges are left.
-- A balanced list that ends within a point of the targets is the one that's proposed.
-
-When there's a search, the rules on lots, holdings left alone, the smallest trade and not
-overspending hold because the list is checked on every run. The search itself isn't proved.
-
-**Proved,** for the limits:
-- They don't change which hedges are left, or the targets.
-- If the list for no limits keeps them, and leaves nothing over but odd lots and what can't be traded,
-  it's the one that's proposed.
-- Adding `--max-sales` to maximum weights doesn't change trades that keep it anyway.
-
-**Proved,** for the test on later data:
-- No return from its starting date on can change its estimates, its trades or its forecasts, even if
-  gaps are filled. It does use today's holdings and prices, and all the file's dates to turn a forecast
-  into a yearly figure.
-- Its trades are chosen in the same way as the real ones, and within the same limits, from the earlier
-  periods alone. Those may have too many gaps to be accepted as a file of their own.
-- "Traded" forecasts and holds exactly what those trades leave, and "Unchanged" what you have now.
-
-**Proved,** for gaps:
-- Filling keeps every row and its date, and never changes a return that's in the file.
-- If a holding's returns are all the same, nothing but that same return is filled in.
-- If a file is accepted both with `--fill-gaps` and without, the same dates and returns are read.
-
-**Proved,** for the dates: the check on their spacing refuses exactly the histories that break the
-rule above, and every history that's read has passed it. The message's dates are only tested.
-
-**Checked on every run.** It's proved that these checks can't be skipped.
-- Trades are proposed only if the distance from the targets, worked out from the rounded holdings, is
-  at least 0.01 points less than it was, and the risk that the holdings with targets carry is above 0.
-  Both leave out the hedges that are marked.
-- No purchase leaves a holding above its maximum weight, with fees counted, and sales add up to no
-  more than their limit. Both are compared exactly.
-- Contributions add up to their total risk, within one part in a billion.
-- No mix of holdings that vary looks riskless. Shrinkage should leave a part of each holding's variance
-  that nothing can hedge, and a mix has to keep at least half of that. The part is proved to be above 0,
-  but may be tiny. Up to 200 holdings, every mix is checked. Above that, the holdings before and after
-  the trades are, but other mixes in `--csv covariance` aren't.
-
-A list that comes no closer just isn't proposed. If the search or an estimate failed any
-other check, that would be a bug, and the program would stop with code 101 and print no report.
-
-**Only tested:**
-- That those checks pass, and that no mix looks riskless above 200 holdings. The tests use twins,
-  mirror images, sums and holdings that stand still, with histories that start anywhere.
-- That good trades are found, and when else the balanced list stands.
-- That only the hedges that have to be are left alone, and that no amount within the limits overflows.
-- In a search: that holdings are sold down when they can be, that no spare cash is left, and how much
-  of the best gain is found.
-- When a hedge that can only just carry its share is left.
-- The matrix kernels, the covariance estimate, the solver, and the formulas for risk, distance and
-  growth, against plain ones.
-- The limits for close links and for holdings that start late, on made-up markets.
-- Finding and counting gaps, their limit of a tenth, and that each is filled with the mean. Also that a
-  file without gaps prints the same with `--fill-gaps`.
-- That a holding that never varies, or too little to count, gets a volatility of 0, with or without gaps.
-- Reading the files, and printing the results. Also that columns that aren't used change nothing.
-
-The fast ways to read, estimate, solve, round, find bets and write tables are each compared with a
-plain way. test/large.py audits the built program's output for a thousand holdings, with and
-without limits and gaps, by arithmetic of its own.
+A module's tests are beside it. main.tests and the command_*.tests run the whole command, and the
+plain_*.tests hold the slow, plain versions that the fast code is compared with. Those and the spec
+functions repeat some of the code on purpose, so don't merge them with it.
