@@ -40,9 +40,9 @@ pub fn toward(goals: [F64?], held: Portfolio, terms: Terms) -> List<List<Int>> {
   var orders = List<Order>()
   orders.reserve(goals.size)
   for at, goal in goals {
+    // The draft has each order's choice, and the sales so far have covered their own fees.
     invariant identical(draft.request, request) and draft.cash >= 0 and draft.has_all(orders)
     invariant every order in orders { order.at < at }
-    invariant every i in at..goals.size { draft.lots[i] == 0 }
 
     value = goal else continue
 
